@@ -1,0 +1,18 @@
+# Notes
+
+## Open questions
+- **What is highlighted when one character stands for several letters?** "gies" is on the way to
+  "Gießen", but ends halfway through ß. We keep the match and highlight the whole character, so the
+  highlight can hold more than was typed. The same goes for æ, and for a Korean or Hindi syllable.
+- **Who is first when places share a code?** An airport's code or a flight number beats the same
+  code on an airline or a shop. Places that tie, such as two stops of one flight, all come before
+  everything else.
+- **How large is a directory?** SPEC.md doesn't say. We set no limit, and time 10,000 places with 20
+  names each, which is about every airport that has a code.
+
+## Rules that must always hold
+1. If I type an airport's code or a flight number, that place comes first.
+2. The highlighted letters spell what I typed, in order, whatever their case and accents.
+3. No place is listed twice, however many of its names match.
+4. I get the list that plainly scoring every entry would give. No shortcut loses or moves a place.
+5. Nothing that I type crashes the kiosk.
