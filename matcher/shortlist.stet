@@ -1,0 +1,42 @@
+// Keeps the best few places, each under the best of its spellings.
+
+// How exactly a spelling matches. A higher level outranks any score.
+pub table Fit       | level: Int {
+  partial           | 0
+  whole_name        | 1
+  other_code        | 2
+  airport_or_flight | 3
+}
+
+pub data Candidate { place: Size, spelling: Size, fit: Fit, score: Int }
+
+// A tie goes to the place, and then the spelling, that the directory lists first.
+pub fn Candidate.outranks(self, other: Candidate) -> Bool {
+  if @fit.level != other.fit.level { return @fit.level > other.fit.level }
+  if @score != other.score { return @score > other.score }
+  if @place != other.place { return @place < other.place }
+  @spelling < other.spelling
+}
+
+pub type Shortlist { pub readonly limit: Size, pub readonly ranked: List<Candidate> }
+  claim @ranked.size <= @limit
+  claim every i in 0..@ranked.size, j in i + 1..@ranked.size {
+    @ranked[i].place != @ranked[j].place
+  }
+  claim every i in 0..@ranked.size, j in i + 1..@ranked.size { @ranked[i].outranks(@ranked[j]) }
+
+pub fn Shortlist.new(limit: Size) -> Shortlist { Shortlist { limit, ranked: [] } }
+
+// Adds the candidate, unless its place already has a better one or the list is full of better ones.
+pub fn Shortlist.offer(edit self, candidate: Candidate) {
+  claim @limit == old @limit
+
+  if @ranked.find_where(kept => kept.place == candidate.place) is some(rival) {
+    if not candidate.outranks(@ranked[rival]) { return }
+    _ = @ranked.remove(rival)
+  }
+
+  rank = @ranked.find_where(kept => candidate.outranks(kept)) else @ranked.size
+  @ranked.insert(rank, candidate)
+  @ranked.truncate(@limit)
+}
