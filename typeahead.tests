@@ -1,0 +1,59 @@
+fn shop(name: Str) -> Entry { Entry { id: name, kind: :shop, name } }
+
+fn airport(code: Str, name: Str, take aliases: List<Text> = []) -> Entry {
+  Entry { id: code, kind: :destination, name, aliases }
+}
+
+fn shown(entries: [Entry], typed: Str, limit: Size = 8) -> List<Text> {
+  Directory(entries).search(typed, limit).map(hit => hit.marked("[", "]"))
+}
+
+test "scattered letters favor word starts and runs" {
+  entries = [shop("Transfrance"), shop("Sunglass Hut"), airport("SFO", "San Francisco")]
+  expect shown(entries, "sfran") == ["[S]an [Fran]cisco", "Tran[sfran]ce"]
+  expect shown(entries, "sfran", 1) == ["[S]an [Fran]cisco"]
+  expect shown(entries, "sfran", 0) == []
+  expect shown(entries, "narfs") == []
+}
+
+test "a typed space favors a new word, and isn't required" {
+  entries = [airport("SFB", "Sanford"), airport("SFO", "San Francisco")]
+  expect shown(entries, "sanf") == ["[Sanf]ord", "[San] [F]rancisco"]
+  expect shown(entries, "san f") == ["[San] [F]rancisco", "[Sanf]ord"]
+}
+
+test "case and accents are ignored on both sides" {
+  entries = [airport("GRU", "São Paulo"), airport("ZRH", "Zu\u{308}rich"), shop("Cafe Nero")]
+  expect shown(entries, "SAOP") == ["[São] [P]aulo"]
+  expect shown(entries, "zü") == ["[Zu\u{308}]rich"]
+  expect shown(entries, "CAFÉ") == ["[Cafe] Nero"]
+}
+
+test "a character of two letters is highlighted whole, and once" {
+  expect shown([shop("Gießen")], each("gies", "giess", "gieß")) == ["[Gieß]en"]
+}
+
+test "a place is listed once, under the name that matches best" {
+  directory = Directory([airport("MUC", "Munich", ["Monaco di Baviera", "München", "Мюнхен"])])
+  [hit] = directory.search("munc") else panic("one hit")
+  expect (hit.id, hit.name, hit.matched) == ("MUC", "Munich", "München")
+  expect hit.kind is :destination and hit.highlights == [Span { start: 0, end: 5 }]
+  expect directory.search("m").map(found => found.matched) == ["Munich"]
+  expect directory.search("МНХ").map(found => found.marked("<", ">")) == ["<М>ю<нх>ен"]
+}
+
+test "ties keep the directory's order, and eight are listed by default" {
+  entries = List.filled_by(12, i => shop("Stand {20 - i}"))
+  expect Directory(entries).search("st").map(hit => hit.id) == entries[..8].map(entry => entry.id)
+}
+
+test "no letters or no entries find nothing" {
+  expect shown([shop("H&M")], each("", " ", "&", "\u{301}")) == []
+  expect shown([], "a") == []
+}
+
+test "entries that would be listed twice or never are refused" {
+  expect Directory([shop("Gap"), shop("Zara"), shop("Gap")]) fails :duplicate_id("Gap")
+  expect Directory([shop("Gap"), shop("☕")]) fails :no_letters("☕")
+  expect shown([airport("OSL", "", ["-", "Oslo"])], "lo") == ["Os[lo]"]
+}
