@@ -15,8 +15,21 @@ import ./matcher/spellings { Spellings }
 
 pub type Kind = destination | airline | shop
 
-// One place. `id` is yours, and isn't searched. `aliases` are its other names, in any language.
-pub data Entry { id: Text, kind: Kind, name: Text, aliases: List<Text> = [] }
+// One place.
+pub data Entry {
+  // Your own key for it, which isn't searched.
+  id: Text,
+  kind: Kind,
+  name: Text,
+  // Its other names, in any language.
+  aliases: List<Text> = [],
+  // Such as "SFO" and "KSFO". A destination's codes are airport codes.
+  codes: List<Text> = [],
+}
+
+// How exactly a hit matches: `:partial`, `:whole_name`, `:other_code` or `:airport_or_flight`.
+// Each of those outranks the ones before it, and has a higher `level`.
+pub type Fit = shortlist.Fit
 
 // The bytes of a text from `start` up to but not including `end`.
 pub type Span = text_search.Span
@@ -29,7 +42,8 @@ pub data Hit {
   matched: Text,
   // The parts of `matched` to highlight. They're in order, don't touch, and hold whole characters.
   highlights: List<Span>,
-  // Higher is better. It only compares the hits of one search.
+  fit: Fit,
+  // Orders the hits of one search that have the same fit. Higher is better.
   score: Int,
 }
 
@@ -69,11 +83,11 @@ pub fn Directory.new(entries: [Entry]) -> Directory fails EntryError {
   var spellings = Spellings(), owners = List<Owner>(), texts = List<Text>()
   for place, entry in entries {
     count_before = texts.size
-    for text in take entry.searched_texts() {
+    for (text, exact_fit) in take entry.searched_texts() {
       letters = letters_of(text)
       if letters.is_empty() { continue }
       spellings.push(letters)
-      owners.push(Owner { place })
+      owners.push(Owner { place, exact_fit })
       texts.push(text)
     }
 
@@ -92,7 +106,19 @@ fn check_ids(entries: [Entry]) fails EntryError {
   }
 }
 
-fn Entry.searched_texts(self) -> List<Text> { [@name] + @aliases }
+// Returns all that the entry can be found by, each with the fit that typing all of it gives.
+fn Entry.searched_texts(self) -> List<(Text, Fit)> {
+  var texts: List<(Text, Fit)> = [(@name, :whole_name)]
+  for alias in @aliases { texts.push((alias, :whole_name)) }
+  for code in @codes { texts.push((code, code_fit(@kind))) }
+  texts
+}
+
+// Airlines and airports get their codes separately, so SAS is both. The airport has to come first.
+table code_fit(kind: Kind) -> Fit {
+  :destination      => :airport_or_flight
+  :airline or :shop => :other_code
+}
 
 // Returns up to `limit` places that have the typed letters in order, with the best first. Text with
 // no letter or digit finds nothing.
@@ -114,6 +140,7 @@ fn Directory.hit(self, candidate: Candidate, query: [Letter]) -> Hit {
     name: place.name,
     matched,
     highlights: spans_at(letters_of(matched), positions),
+    fit: candidate.fit,
     score: candidate.score,
   }
 }

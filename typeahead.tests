@@ -1,7 +1,7 @@
 fn shop(name: Str) -> Entry { Entry { id: name, kind: :shop, name } }
 
 fn airport(code: Str, name: Str, take aliases: List<Text> = []) -> Entry {
-  Entry { id: code, kind: :destination, name, aliases }
+  Entry { id: code, kind: :destination, name, aliases, codes: [code] }
 }
 
 fn shown(entries: [Entry], typed: Str, limit: Size = 8) -> List<Text> {
@@ -56,4 +56,27 @@ test "entries that would be listed twice or never are refused" {
   expect Directory([shop("Gap"), shop("Zara"), shop("Gap")]) fails :duplicate_id("Gap")
   expect Directory([shop("Gap"), shop("☕")]) fails :no_letters("☕")
   expect shown([airport("OSL", "", ["-", "Oslo"])], "lo") == ["Os[lo]"]
+}
+
+test "an airport's code beats an airline's, then a whole name, then any partial match" {
+  airline = Entry { id: "sk", kind: :airline, name: "Scandinavian", codes: ["SK", "SAS"] }
+  directory = Directory([shop("Sashimi Bar"), shop("S.A.S."), airline, airport("SAS", "Salton")])
+  typed = each("sas", " SAS ", "s a s", "šás")
+  expect directory.search(typed).map(hit => (hit.name, hit.fit)) == [
+    ("Salton", :airport_or_flight),
+    ("Scandinavian", :other_code),
+    ("S.A.S.", :whole_name),
+    ("Sashimi Bar", :partial),
+  ]
+
+  expect directory.search(typed, 1).map(hit => hit.marked("[", "]")) == ["[SAS]"]
+}
+
+test "a code that's also the place's name counts as its code" {
+  hits = Directory([shop("Gap"), airport("GAP", "Gap")]).search("gap")
+  expect hits.map(hit => (hit.id, hit.fit)) == [("GAP", :airport_or_flight), ("Gap", :whole_name)]
+}
+
+test "part of a code is an ordinary match" {
+  expect shown([shop("Origins"), airport("ORD", "Chicago")], "or") == ["[Or]igins", "[OR]D"]
 }

@@ -49,6 +49,10 @@ pub inline fn Spellings.get(self, number: Size) -> Spelling {
   }
 }
 
+pub fn Spellings.letters(self, number: Size) -> [u32] {
+  @code_points[@bounds[number]..@bounds[number + 1]]
+}
+
 // The slices run on for a block past the spelling's `size` letters.
 pub type Spelling { pub readonly size: Size, tags: [u8], code_points: [u32] }
 
