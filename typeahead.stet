@@ -7,6 +7,7 @@
 pub module
 
 import text_search
+import ./matcher/flights
 import ./matcher/index { Index, Owner }
 import ./matcher/letters { Letter, letters_of }
 import ./matcher/scoring { Scorer }
@@ -25,6 +26,8 @@ pub data Entry {
   aliases: List<Text> = [],
   // Such as "SFO" and "KSFO". A destination's codes are airport codes.
   codes: List<Text> = [],
+  // The flight numbers that lead to it, such as "UA 901". Leading zeros in one don't matter.
+  flights: List<Text> = [],
 }
 
 // How exactly a hit matches: `:partial`, `:whole_name`, `:other_code` or `:airport_or_flight`.
@@ -111,6 +114,10 @@ fn Entry.searched_texts(self) -> List<(Text, Fit)> {
   var texts: List<(Text, Fit)> = [(@name, :whole_name)]
   for alias in @aliases { texts.push((alias, :whole_name)) }
   for code in @codes { texts.push((code, code_fit(@kind))) }
+  for form in @flights.flat_map(flight => flights.forms_of(flight)) {
+    texts.push((form, :airport_or_flight))
+  }
+
   texts
 }
 

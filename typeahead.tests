@@ -80,3 +80,15 @@ test "a code that's also the place's name counts as its code" {
 test "part of a code is an ordinary match" {
   expect shown([shop("Origins"), airport("ORD", "Chicago")], "or") == ["[Or]igins", "[OR]D"]
 }
+
+test "a flight number comes first, however it's spaced or padded" {
+  entries = [
+    Entry { ..airport("NRT", "Tokyo"), flights: ["UA 901", "UA 9000"] },
+    Entry { ..airport("LHR", "London"), flights: ["UA 90"] },
+  ]
+
+  expect shown(entries, each("ua90", "UA 90", "ua-90"))[0] == "[UA] [90]"
+  expect shown(entries, "UA0090") == ["[UA] [0090]"]
+  expect shown(entries, "UA090") == ["[UA] [090]", "[UA] [090]1"]
+  expect shown(entries, "901") == ["UA [901]"]
+}

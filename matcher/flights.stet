@@ -1,0 +1,31 @@
+// A departure board shows flight UA 90, where a boarding pass may print UA090 or UA0090.
+
+const most_digits = 4
+const digits = ascii_set("0123456789")
+
+// Returns the flight number as it was given, and then with each other count of leading zeros.
+pub fn forms_of(flight: Str) -> List<Text> {
+  claim result.size >= 1 and result[0] == flight
+
+  var forms: List<Text> = [flight]
+  start = number_start(flight) else return forms
+  end = flight.skip(start, digits)
+  number = flight[start..end].to_int() else return forms
+  for width in 1..=most_digits {
+    forms.push_unique("{flight[..start]}{number.zero_pad(width)}{flight[end..]}")
+  }
+
+  forms
+}
+
+// The number starts at the first digit after the airline's two characters, since one of those may
+// be a digit too, as in U2 and 6E.
+fn number_start(flight: Str) -> Size? {
+  var seen = 0
+  for at, byte in flight.bytes {
+    if seen >= 2 and byte.is_digit() { return at }
+    if byte.is_letter() or byte.is_digit() { seen += 1 }
+  }
+
+  none
+}
