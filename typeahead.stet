@@ -30,8 +30,12 @@ pub data Entry {
   flights: List<Text> = [],
 }
 
-// How exactly a hit matches: `:partial`, `:whole_name`, `:other_code` or `:airport_or_flight`.
-// Each of those outranks the ones before it, and has a higher `level`.
+// How exactly a hit matches. Each of these outranks those below it, and has a higher `level`.
+// - `:airport_or_flight`: a destination's code or a flight number, as the entry lists it
+// - `:repadded_flight`: a flight number with more or fewer leading zeros
+// - `:other_code`: an airline's or a shop's code
+// - `:whole_name`: all of a name or an alias
+// - `:partial`: some of the letters of any of those
 pub type Fit = shortlist.Fit
 
 // The bytes of a text from `start` up to but not including `end`.
@@ -114,8 +118,9 @@ fn Entry.searched_texts(self) -> List<(Text, Fit)> {
   var texts: List<(Text, Fit)> = [(@name, :whole_name)]
   for alias in @aliases { texts.push((alias, :whole_name)) }
   for code in @codes { texts.push((code, code_fit(@kind))) }
-  for form in @flights.flat_map(flight => flights.forms_of(flight)) {
-    texts.push((form, :airport_or_flight))
+  for flight in @flights {
+    texts.push((flight, :airport_or_flight))
+    for form in flights.other_paddings(flight) { texts.push((form, :repadded_flight)) }
   }
 
   texts

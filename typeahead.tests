@@ -92,3 +92,11 @@ test "a flight number comes first, however it's spaced or padded" {
   expect shown(entries, "UA090") == ["[UA] [090]", "[UA] [090]1"]
   expect shown(entries, "901") == ["UA [901]"]
 }
+
+test "a code as it's listed beats a flight that only matches with other zeros" {
+  lagos = Entry { ..airport("LOS", "Lagos"), flights: ["BA 03", "UT 9"] }
+  entries = [lagos, Entry { ..airport("UT09", "Tavaputs"), flights: ["BA 3"] }]
+  hits = Directory(entries).search(each("BA 3", "UT09"))
+  expect hits.map(hit => (hit.id, hit.fit))
+    == [("UT09", :airport_or_flight), ("LOS", :repadded_flight)]
+}

@@ -3,19 +3,18 @@
 const most_digits = 4
 const digits = ascii_set("0123456789")
 
-// Returns the flight number as it was given, and then with each other count of leading zeros.
-pub fn forms_of(flight: Str) -> List<Text> {
-  claim result.size >= 1 and result[0] == flight
-
-  var forms: List<Text> = [flight]
-  start = number_start(flight) else return forms
+// Returns the flight number with each other count of leading zeros.
+pub fn other_paddings(flight: Str) -> List<Text> {
+  start = number_start(flight) else return []
   end = flight.skip(start, digits)
-  number = flight[start..end].to_int() else return forms
+  number = flight[start..end].to_int() else return []
+
+  var forms = List<Text>()
   for width in 1..=most_digits {
     forms.push_unique("{flight[..start]}{number.zero_pad(width)}{flight[end..]}")
   }
 
-  forms
+  forms.filter(form => form != flight)
 }
 
 // The number starts at the first digit after the airline's two characters, since one of those may

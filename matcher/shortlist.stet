@@ -5,7 +5,8 @@ pub table Fit       | level: Int {
   partial           | 0
   whole_name        | 1
   other_code        | 2
-  airport_or_flight | 3
+  repadded_flight   | 3
+  airport_or_flight | 4
 }
 
 pub data Candidate { place: Size, spelling: Size, fit: Fit, score: Int }
