@@ -48,10 +48,25 @@ fn Index.offer_exact(self, query: [Letter], edit shortlist: Shortlist) {
   }
 }
 
-fn Index.offer_partial(self, query: [Letter], edit shortlist: Shortlist) {
-  var scorer = Scorer()
-  for spelling, owner in @owners {
-    score = scorer.score(query, @spellings.get(spelling)) else continue
-    shortlist.offer(Candidate { place: owner.place, spelling, fit: :partial, score })
+// Goes through the spellings in order, so each one loses a tie with any partial match so far.
+simd fn Index.offer_partial(self, query: [Letter], edit shortlist: Shortlist) {
+  perfect = scoring.perfect_score(query)
+  var scorer = Scorer(), latest: Candidate? = none
+  for number, owner in @owners {
+    var needed = shortlist.needed_score() else return
+    if needed > perfect { return }
+
+    // A place's aliases tend to score alike, and only one that beats the others matters.
+    if latest is some(rival) and rival.place == owner.place {
+      needed = max(needed, rival.score + 1)
+    }
+
+    spelling = @spellings.get(number)
+    if not scoring.may_reach(needed, query, spelling) { continue }
+    if scorer.score(query, spelling) is some(score) and score >= needed {
+      candidate = Candidate { place: owner.place, spelling: number, fit: :partial, score }
+      shortlist.offer(candidate)
+      latest = candidate
+    }
   }
 }

@@ -17,6 +17,40 @@ pub table points(is_adjacent: Bool, is_at_word_start: Bool, opens_word: Bool) ->
   false | false | _     => 0
 }
 
+// The bounds below rely on this: being adjacent or at a word's start never costs a letter points.
+claim every other: Bool, opens_word: Bool {
+  points(true, other, opens_word) >= points(false, other, opens_word)
+    and points(other, true, opens_word) >= points(other, false, opens_word)
+}
+
+// No spelling scores more than this.
+pub fn perfect_score(query: [Letter]) -> Int {
+  query.sum(letter => points(true, true, letter.boundary is :gap))
+}
+
+// A quick test on whole masks. If it's false, the spelling has no score of `needed` or more.
+pub inline fn may_reach(needed: Int, query: [Letter], spelling: Spelling) -> Bool {
+  if spelling.size > block_size { return true }
+
+  word_starts = spelling.word_starts(0)
+  var adjacent: u64 = 1, most = 0
+  for letter in query {
+    found = spelling.positions_of(letter.folded, 0) & from_first_bit(adjacent)
+    if found == 0 { return false }
+    most += points((found & adjacent) != 0, (found & word_starts) != 0, letter.boundary is :gap)
+    adjacent = found <<% 1
+  }
+
+  most >= needed
+}
+
+// Sets every bit from the mask's lowest set bit upward.
+inline fn from_first_bit(mask: u64) -> u64 {
+  claim every k in 0..64 { has_bit(result, k) == (k >= mask.trailing_zeros()) }
+
+  mask | (0 -% mask)
+}
+
 // One position for a typed letter, with the best score of any way to reach it. `previous` is the
 // index of the step that the letter before it took on that way.
 data Step { position: Int, score: Int, previous: Size }

@@ -42,6 +42,16 @@ test "a run can cross from one block to the next" {
   expect score("xabc", "x{"y".repeat(before)}abc") == 18
 }
 
+test "the masks alone reject letters that are out of order or too scattered" {
+  spellings = packed("Barcelona")
+  expect not may_reach(0, letters_of("nol"), spellings.get(0))
+  expect not may_reach(11, letters_of("lon"), spellings.get(0))
+}
+
+test "the masks keep a match at the end of a block or past it" {
+  expect may_reach(5, letters_of("ab"), packed("{"x".repeat(each(60..66))}ab").get(0))
+}
+
 // Every text of up to `most` of these pieces.
 fn all_texts(pieces: [Str], most: Int) -> List<Text> {
   var texts: List<Text> = [""]
@@ -90,6 +100,9 @@ test "no placement beats the one that's found, in any small name" {
       placements = all_placements(query, name)
       best = placements.map(placement => total(query, name, placement)).max()
       expect scorer.score(query, spellings.get(0)) == best
+
+      expect may_reach(best else 0, query, spellings.get(0)) == (best is not none)
+      expect (best else 0) <= perfect_score(query)
 
       found = scorer.positions(query, spellings.get(0))
       expect found.map(placement => total(query, name, placement)) == best

@@ -41,3 +41,11 @@ pub fn Shortlist.offer(edit self, candidate: Candidate) {
   @ranked.insert(rank, candidate)
   @ranked.truncate(@limit)
 }
+
+// Returns the least score that gets a partial match onto the list if it loses every tie, or none if
+// no score would.
+pub fn Shortlist.needed_score(self) -> Int? {
+  if @ranked.size < @limit { return 0 }
+  worst = try @ranked.last()
+  if worst.fit is :partial { worst.score + 1 } else { none }
+}
