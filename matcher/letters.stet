@@ -13,6 +13,8 @@ pub data Letter { folded: Char, boundary: Boundary, span: Span }
 
 pub fn Letter.starts_word(self) -> Bool { @boundary is not :inside_word }
 
+pub fn Letter.code_point(self) -> u32 { u32(Int(@folded)) }
+
 pub fn letters_of(text: Str) -> List<Letter> {
   var reader = Reader {}
   reader.letters.reserve(text.size)

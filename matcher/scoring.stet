@@ -28,20 +28,21 @@ pub fn perfect_score(query: [Letter]) -> Int {
   query.sum(letter => points(true, true, letter.boundary is :gap))
 }
 
-// A quick test on whole masks. If it's false, the spelling has no score of `needed` or more.
-pub inline fn may_reach(needed: Int, query: [Letter], spelling: Spelling) -> Bool {
-  if spelling.size > block_size { return true }
+// A quick estimate from whole masks, which is never below the spelling's score. If it's none, the
+// spelling doesn't have the letters in order.
+pub inline fn score_ceiling(query: [Letter], spelling: Spelling) -> Int? {
+  if spelling.size > block_size { return perfect_score(query) }
 
   word_starts = spelling.word_starts(0)
   var adjacent: u64 = 1, most = 0
   for letter in query {
     found = spelling.positions_of(letter.folded, 0) & from_first_bit(adjacent)
-    if found == 0 { return false }
+    if found == 0 { return none }
     most += points((found & adjacent) != 0, (found & word_starts) != 0, letter.boundary is :gap)
     adjacent = found <<% 1
   }
 
-  most >= needed
+  most
 }
 
 // Sets every bit from the mask's lowest set bit upward.

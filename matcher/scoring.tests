@@ -44,12 +44,13 @@ test "a run can cross from one block to the next" {
 
 test "the masks alone reject letters that are out of order or too scattered" {
   spellings = packed("Barcelona")
-  expect not may_reach(0, letters_of("nol"), spellings.get(0))
-  expect not may_reach(11, letters_of("lon"), spellings.get(0))
+  expect score_ceiling(letters_of("nol"), spellings.get(0)) is none
+  expect score_ceiling(letters_of("lon"), spellings.get(0)) == 10
 }
 
 test "the masks keep a match at the end of a block or past it" {
-  expect may_reach(5, letters_of("ab"), packed("{"x".repeat(each(60..66))}ab").get(0))
+  spellings = packed("{"x".repeat(each(60..66))}ab")
+  expect score_ceiling(letters_of("ab"), spellings.get(0)) is some(most) and most >= 5
 }
 
 // Every text of up to `most` of these pieces.
@@ -101,8 +102,9 @@ test "no placement beats the one that's found, in any small name" {
       best = placements.map(placement => total(query, name, placement)).max()
       expect scorer.score(query, spellings.get(0)) == best
 
-      expect may_reach(best else 0, query, spellings.get(0)) == (best is not none)
-      expect (best else 0) <= perfect_score(query)
+      ceiling = score_ceiling(query, spellings.get(0))
+      expect (ceiling is none) == (best is none)
+      expect (best else 0) <= (ceiling else 0) <= perfect_score(query)
 
       found = scorer.positions(query, spellings.get(0))
       expect found.map(placement => total(query, name, placement)) == best

@@ -29,7 +29,7 @@ pub fn Spellings.push(edit self, letters: [Letter]) {
   @tags.grow_by(letters.size, 0)
   @code_points.grow_by(letters.size, 0)
   for i, letter in letters {
-    code_point = u32(Int(letter.folded))
+    code_point = letter.code_point()
     ascii: u8 = if code_point <= ascii_bits { u8(code_point) } else { 0 }
     @tags[start + i] = if letter.starts_word() { ascii | word_start_bit } else { ascii }
     @code_points[start + i] = code_point

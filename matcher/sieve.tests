@@ -1,0 +1,35 @@
+import ./letters { letters_of }
+
+fn packed(texts: [Text]) -> Spellings {
+  var spellings = Spellings()
+  for text in texts { spellings.push(letters_of(text)) }
+  spellings
+}
+
+fn Sieve.kept(self, typed: Str) -> List<Int> {
+  var numbers = List<Int>()
+  for group in 0..@groups {
+    row = @survivors(group, probes_for(letters_of(typed)))
+    for at in 0..group_size {
+      if ((row[at / 64] >> (at % 64)) & 1) == 1 { numbers.push(group * group_size + at) }
+    }
+  }
+
+  numbers
+}
+
+test "a spelling that lacks a typed letter is rejected" {
+  sieve = Sieve(packed(["Oslo", "Lagos", "Осло", "東京", "A9"]))
+  expect sieve.kept("os") == [0, 1]
+  expect sieve.kept("gs") == [1]
+  expect sieve.kept("сл") == [2]
+  expect sieve.kept("京") == [3]
+  expect sieve.kept("9") == [4]
+  expect sieve.kept("oz") == []
+}
+
+test "spellings keep their numbers at the edges of lanes and groups" {
+  edges = [0, 63, 64, 511, 512, 1023, 1024]
+  texts = List<Text>.filled_by(1025, number => if edges.has(number) { "edge" } else { "inner" })
+  expect Sieve(packed(texts)).kept("dg") == edges
+}
