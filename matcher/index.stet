@@ -58,7 +58,8 @@ simd fn Index.offer_partial(self, query: [Letter], edit shortlist: Shortlist) {
   var scorer = Scorer(), latest: Candidate? = none
   var needed = shortlist.needed_score() else return
   for group in 0..@sieve.groups {
-    for lane, survivors in @sieve.survivors(group, probes) {
+    if needed > perfect { return }
+    for lane, survivors in @sieve.survivors(group, probes, perfect - needed) {
       var left = survivors
       while left != 0 {
         number = group * group_size + lane * 64 + masks.first_set_bit(left)
@@ -67,7 +68,6 @@ simd fn Index.offer_partial(self, query: [Letter], edit shortlist: Shortlist) {
         shortlist.offer(candidate)
         latest = candidate
         needed = shortlist.needed_score() else return
-        if needed > perfect { return }
       }
     }
   }

@@ -6,10 +6,10 @@ fn packed(texts: [Text]) -> Spellings {
   spellings
 }
 
-fn Sieve.kept(self, typed: Str) -> List<Int> {
+fn Sieve.kept(self, typed: Str, slack: Size = 1000) -> List<Int> {
   var numbers = List<Int>()
   for group in 0..@groups {
-    row = @survivors(group, probes_for(letters_of(typed)))
+    row = @survivors(group, probes_for(letters_of(typed)), slack)
     for at in 0..group_size {
       if ((row[at / 64] >> (at % 64)) & 1) == 1 { numbers.push(group * group_size + at) }
     }
@@ -32,4 +32,25 @@ test "spellings keep their numbers at the edges of lanes and groups" {
   edges = [0, 63, 64, 511, 512, 1023, 1024]
   texts = List<Text>.filled_by(1025, number => if edges.has(number) { "edge" } else { "inner" })
   expect Sieve(packed(texts)).kept("dg") == edges
+}
+
+test "a spelling is kept just when the slack covers the points that it loses" {
+  losses = [
+    ("London", 0),
+    ("East London", 1),
+    ("Lake of Nemi", 2),
+    ("Barcelona", 8),
+    ("Altoran", 18),
+  ]
+  sieve = Sieve(packed(losses.map(((name, _)) => "{name}")))
+  for slack in 0..70 {
+    for number, (_, lost) in losses {
+      expect sieve.kept("lon", slack).has(number) == (lost <= slack)
+    }
+  }
+}
+
+test "a spelling stays rejected after its budget wraps around" {
+  sieve = Sieve(packed(["xa".repeat(30)]))
+  for size in 1..=30 { expect sieve.kept("a".repeat(size), 7) == [] }
 }

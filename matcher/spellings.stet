@@ -53,6 +53,10 @@ pub fn Spellings.letters(self, number: Size) -> [u32] {
   @code_points[@bounds[number]..@bounds[number + 1]]
 }
 
+pub fn Spellings.starts_word(self, number: Size, position: Size) -> Bool {
+  @tags[@bounds[number] + position] >= word_start_bit
+}
+
 // The slices run on for a block past the spelling's `size` letters.
 pub type Spelling { pub readonly size: Size, tags: [u8], code_points: [u32] }
 
