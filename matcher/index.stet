@@ -54,7 +54,7 @@ fn Index.offer_exact(self, query: [Letter], edit shortlist: Shortlist) {
 // Goes through the spellings in order, so each one loses a tie with any partial match so far.
 simd fn Index.offer_partial(self, query: [Letter], edit shortlist: Shortlist) {
   perfect = scoring.perfect_score(query)
-  probes = sieve.probes_for(query)
+  probes = @sieve.probes_for(query)
   var scorer = Scorer(), latest: Candidate? = none
   var needed = shortlist.needed_score() else return
   for group in 0..@sieve.groups {

@@ -1,10 +1,9 @@
 // Rejects 512 spellings at a time, without reading their letters.
 //
-// A column has a bit for each spelling, which says that it has some feature: a letter, a word that
-// starts with a letter, or two letters side by side. Features share columns, so a set bit only
-// means "perhaps", while a clear one is certain. A spelling is rejected if it lacks a typed letter,
-// or if the other features that it lacks would cost it too many points.
+// A column has a bit for each spelling, which says that it has some feature. A spelling is rejected
+// if it lacks a typed letter, or if the other features that it lacks would cost it too many points.
 
+import ./columns { Column, Tally }
 import ./letters { Letter }
 import ./scoring { Points, points }
 import ./spellings { Spellings }
@@ -15,76 +14,52 @@ pub const group_size = 64 * lanes
 // A bit for each spelling of a group.
 pub type Row = [u64; lanes]
 
-// ASCII's letters and digits have a column each. Ideographs are kept apart from the alphabets,
-// whose columns are much fuller.
-const ascii_columns = 36
-const alphabet_columns = 156
-const ideograph_columns = 64
-const letter_columns = ascii_columns + alphabet_columns + ideograph_columns
-
-fn letter_column(code_point: u32) -> Size {
-  claim result < letter_columns
-
-  code = Int(code_point)
-  match code_point {
-    0x30..=0x39 => code - 0x30
-    0x61..=0x7a => 10 + code - 0x61
-    0..=0x33ff => ascii_columns + code % alphabet_columns
-    else => ascii_columns + alphabet_columns + code % ideograph_columns
-  }
-}
-
-fn word_start_column(code_point: u32) -> Size { letter_columns + letter_column(code_point) }
-
-const first_letter_columns = 64
-const pair_columns = 256
-const all_columns = 2 * letter_columns + first_letter_columns + pair_columns
-
-// The column for `letters[at]` just after the letter before it, or at the very start.
-fn adjacent_column(letters: [u32], at: Size) -> Size {
-  claim result < all_columns
-
-  if at == 0 {
-    return 2 * letter_columns + letter_column(letters[0]) % first_letter_columns
-  }
-
-  hash = ((letters[at - 1] *% 0x85eb_ca6b) ^ letters[at]) *% 0x9e37_79b1
-  2 * letter_columns + first_letter_columns + Int(hash >> 24)
-}
-
 // Each column's rows are together, so a search reads a few of them from end to end.
-pub type Sieve { pub readonly groups: Size, rows: List<Row> }
+// `frequencies` says how often each column's features came up.
+pub type Sieve { pub readonly groups: Size, rows: List<Row>, frequencies: List<Size> }
 
 pub fn Sieve.new(spellings: Spellings) -> Sieve {
   groups = spellings.count().ceil_div(group_size)
-  var sieve = Sieve { groups, rows: List.filled(all_columns * groups, [u64(0); lanes]) }
+  var sieve = Sieve {
+    groups,
+    rows: List.filled(columns.count * groups, [u64(0); lanes]),
+    frequencies: List<Size>.filled(columns.count, 0),
+  }
+
   for number in 0..spellings.count() {
     letters = spellings.letters(number)
+    var tally = Tally()
     for at, letter in letters {
-      sieve.set(letter_column(letter), number)
-      sieve.set(adjacent_column(letters, at), number)
-      if spellings.starts_word(number, at) { sieve.set(word_start_column(letter), number) }
+      sieve.set(tally.add(letter), number)
+      sieve.set(columns.adjacent(letters, at), number)
+      if spellings.starts_word(number, at) { sieve.set(columns.word_start(letter), number) }
     }
   }
 
   sieve
 }
 
-fn Sieve.set(edit self, column: Size, number: Size) {
+fn Sieve.set(edit self, column: Column, number: Size) {
+  @frequencies[column] += 1
   @rows[column * @groups + number / group_size][number % group_size / 64] |= u64(1) << (number % 64)
 }
 
 // The columns to look up for one typed letter.
-pub type Probe { letter: Size, word_start: Size, adjacent: Size, opens_word: Bool }
+pub type Probe { letter: Column, word_start: Column, adjacent: Column, opens_word: Bool }
 
-pub fn probes_for(query: [Letter]) -> List<Probe> {
+// The rarest letters come first, since they empty a group soonest.
+pub fn Sieve.probes_for(self, query: [Letter]) -> List<Probe> {
   letters = query.map(letter => letter.code_point())
-  List.filled_by(query.size, at => Probe {
-    letter: letter_column(letters[at]),
-    word_start: word_start_column(letters[at]),
-    adjacent: adjacent_column(letters, at),
+  var tally = Tally()
+  var probes = List.filled_by(query.size, at => Probe {
+    letter: tally.add(letters[at]),
+    word_start: columns.word_start(letters[at]),
+    adjacent: columns.adjacent(letters, at),
     opens_word: query[at].boundary is :gap,
   })
+
+  probes.sort_by(probe => @frequencies[probe.letter])
+  probes
 }
 
 // Returns the spellings of a group that may have all of the typed letters, and may score within
@@ -119,7 +94,7 @@ pub inline fn Sieve.survivors(self, group: Size, probes: [Probe], slack: Size) -
   budgets.solvent
 }
 
-inline fn Sieve.row(self, column: Size, group: Size) -> Row { @rows[column * @groups + group] }
+inline fn Sieve.row(self, column: Column, group: Size) -> Row { @rows[column * @groups + group] }
 
 const budget_bits = 6
 const largest_budget = (1 << budget_bits) - 1

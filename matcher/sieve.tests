@@ -9,7 +9,7 @@ fn packed(texts: [Text]) -> Spellings {
 fn Sieve.kept(self, typed: Str, slack: Size = 1000) -> List<Int> {
   var numbers = List<Int>()
   for group in 0..@groups {
-    row = @survivors(group, probes_for(letters_of(typed)), slack)
+    row = @survivors(group, @probes_for(letters_of(typed)), slack)
     for at in 0..group_size {
       if ((row[at / 64] >> (at % 64)) & 1) == 1 { numbers.push(group * group_size + at) }
     }
@@ -53,4 +53,11 @@ test "a spelling is kept just when the slack covers the points that it loses" {
 test "a spelling stays rejected after its budget wraps around" {
   sieve = Sieve(packed(["xa".repeat(30)]))
   for size in 1..=30 { expect sieve.kept("a".repeat(size), 7) == [] }
+}
+
+test "a spelling needs a letter as often as it was typed, up to four times" {
+  sieve = Sieve(packed(["Lima", "Malta", "Panama", "Alabama", "Guadalajara"]))
+  expect sieve.kept("aa") == [1, 2, 3, 4]
+  expect sieve.kept("aaa") == [2, 3, 4]
+  expect sieve.kept(each("aaaa", "aaaaa")) == [3, 4]
 }
