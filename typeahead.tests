@@ -100,3 +100,14 @@ test "a code as it's listed beats a flight that only matches with other zeros" {
   expect hits.map(hit => (hit.id, hit.fit))
     == [("UT09", :airport_or_flight), ("LOS", :repadded_flight)]
 }
+
+test "a Japanese name is found in either kana, with or without voicing marks" {
+  typed = each("ドバ", "どば", "とは", "ﾄﾞﾊﾞ")
+  expect shown([airport("DXB", "Dubai", ["ドバイ"])], typed) == ["[ドバ]イ"]
+}
+
+test "a Korean name stays listed while its syllables are being composed" {
+  entries = [airport("KWJ", "광주"), airport("CJU", "제주")]
+  expect shown(entries, each("ㄱ", "고", "과", "광")) == ["[광]주"]
+  expect shown(entries, each("젲", "제주", "ㅈㅈ")) == ["[제주]"]
+}

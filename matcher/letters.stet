@@ -3,6 +3,7 @@
 
 import text_search { Span }
 import unicode
+import ./east_asian
 
 // What comes just before a letter. A `gap` is a space, punctuation or the start of the text. A
 // `change` starts a word without a gap, as in "easyJet", "UA901" and "羽田エアポート".
@@ -95,14 +96,18 @@ fn Reader.read(edit self, character: Str, at: Size) {
       @add(Char(u8('0' + value)), :digit, span)
     } else if is_gap(part) {
       @previous = none
+    } else if east_asian.keys_for(part) is some(keys) {
+      for key in keys.chars { @add(key, shape, span) }
     } else {
       @add(part, if unicode.script(part) is :han { :ideograph } else { shape }, span)
     }
   }
 }
 
-// Invisible characters, such as a soft hyphen, neither match nor split a word.
-fn is_ignored(part: Char) -> Bool { unicode.is_default_ignorable(part) }
+// Kana's accents and invisible characters, such as a soft hyphen, neither match nor split a word.
+fn is_ignored(part: Char) -> Bool {
+  east_asian.is_voicing_mark(part) or unicode.is_default_ignorable(part)
+}
 
 fn is_gap(part: Char) -> Bool {
   part == ' ' or not unicode.is_printable(part) or unicode.is_punctuation_or_symbol(part)

@@ -1,0 +1,34 @@
+// Japanese and Korean keyboards pass through text that isn't yet the name. Comparing the keys that
+// are pressed keeps a place listed all the while.
+
+import unicode
+
+// The marks that turn ハ into バ or パ, once they've been decomposed.
+pub fn is_voicing_mark(part: Char) -> Bool { part is '\u{3099}' | '\u{309a}' }
+
+// Unicode's Korean vowels and final consonants in order, each as the keys that type it. A consonant
+// is shown as a final until the next vowel arrives, so finals are compared as initials.
+const first_vowel = 0x1161
+const first_final = 0x11a8
+
+const vowels =
+  decomposed("ㅏ ㅐ ㅑ ㅒ ㅓ ㅔ ㅕ ㅖ ㅗ ㅗㅏ ㅗㅐ ㅗㅣ ㅛ ㅜ ㅜㅓ ㅜㅔ ㅜㅣ ㅠ ㅡ ㅡㅣ ㅣ")
+
+const finals = decomposed(
+  "ㄱ ㄲ ㄱㅅ ㄴ ㄴㅈ ㄴㅎ ㄷ ㄹ ㄹㄱ ㄹㅁ ㄹㅂ ㄹㅅ ㄹㅌ ㄹㅍ ㄹㅎ ㅁ ㅂ ㅂㅅ ㅅ ㅆ ㅇ ㅈ ㅊ ㅋ ㅌ ㅍ ㅎ"
+)
+
+fn decomposed(keys: Str) -> List<Text> { keys.words().map(word => unicode.nfkd(word)) }
+
+// Returns what to compare in place of a decomposed letter, or none if it stands for itself.
+pub fn keys_for(part: Char) -> Text? {
+  code = Int(part)
+  if part is 'ぁ'..='ゖ' {
+    katakana =
+      Char.of(u32(code + Int('ァ') - Int('ぁ'))) else panic("every hiragana has a katakana")
+    return "{katakana}"
+  }
+
+  if vowels.get(code - first_vowel) is some(keys) { return keys }
+  finals.get(code - first_final)
+}
