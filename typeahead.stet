@@ -82,6 +82,7 @@ data Place { id: Text, kind: Kind, name: Text }
 
 // `texts` has each of the index's spellings as it was written.
 pub type Directory { places: List<Place>, texts: List<Text>, index: Index }
+  claim every i in 0..@places.size, j in i + 1..@places.size { @places[i].id != @places[j].id }
 
 // List the most wanted places first, since that order decides between equal matches.
 pub fn Directory.new(entries: [Entry]) -> Directory fails EntryError {
@@ -106,8 +107,14 @@ pub fn Directory.new(entries: [Entry]) -> Directory fails EntryError {
 }
 
 fn check_ids(entries: [Entry]) fails EntryError {
+  claim succeeds == every i in 0..entries.size, j in 0..i { entries[j].id != entries[i].id }
+
   var ids = Set<Text>()
-  for entry in entries {
+  for at, entry in entries {
+    invariant every id: Text {
+      ids.has(id) == any i in 0..at { entries[i].id == id }
+    }
+
     if ids.has(entry.id) { fail :duplicate_id(entry.id) }
     ids.add(entry.id)
   }
@@ -135,11 +142,30 @@ table code_fit(kind: Kind) -> Fit {
 // Returns up to `limit` places that have the typed letters in order, with the best first. Text with
 // no letter or digit finds nothing.
 pub fn Directory.search(self, typed: Str, limit: Size = 8) -> List<Hit> {
+  claim result.size <= limit
+
+  // No place is listed twice.
+  claim every i in 0..result.size, j in i + 1..result.size { result[i].id != result[j].id }
+
+  // Hits are in order of fit, and then of score.
+  claim every i in 0..result.size, j in i + 1..result.size {
+    result[i].fit.level > result[j].fit.level
+      or (result[i].fit == result[j].fit and result[i].score >= result[j].score)
+  }
+
+  // Nothing else comes before an airport code or a flight number.
+  claim every i in 0..result.size, j in i + 1..result.size {
+    if result[j].fit is :airport_or_flight { result[i].fit is :airport_or_flight }
+  }
+
   query = letters_of(typed)
   @index.rank(query, limit).ranked.map(candidate => @hit(candidate, query))
 }
 
 fn Directory.hit(self, candidate: Candidate, query: [Letter]) -> Hit {
+  claim candidate.place < @places.size and result.id == @places[candidate.place].id
+  claim result.fit == candidate.fit and result.score == candidate.score
+
   var scorer = Scorer()
   positions = scorer.positions(query, @index.spellings.get(candidate.spelling))
     else panic("a candidate has the typed letters")

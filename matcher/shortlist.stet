@@ -28,9 +28,20 @@ pub type Shortlist { pub readonly limit: Size, pub readonly ranked: List<Candida
 
 pub fn Shortlist.new(limit: Size) -> Shortlist { Shortlist { limit, ranked: [] } }
 
+// The candidate's place is listed at least as well, or else the list is full of better ones.
+spec fn Shortlist.accounts_for(self, candidate: Candidate) -> Bool {
+  @ranked.any(kept => kept.place == candidate.place and not candidate.outranks(kept))
+    or (@ranked.size == @limit and @ranked.all(kept => kept.outranks(candidate)))
+}
+
 // Adds the candidate, unless its place already has a better one or the list is full of better ones.
 pub fn Shortlist.offer(edit self, candidate: Candidate) {
   claim @limit == old @limit
+
+  // Nothing is made up, and nothing is left out without a reason.
+  claim every kept in @ranked { kept == candidate or (old @ranked).has(kept) }
+  claim @accounts_for(candidate)
+  claim every earlier in old @ranked { @accounts_for(earlier) }
 
   if @ranked.find_where(kept => kept.place == candidate.place) is some(rival) {
     if not candidate.outranks(@ranked[rival]) { return }
