@@ -111,3 +111,17 @@ test "a Korean name stays listed while its syllables are being composed" {
   expect shown(entries, each("ㄱ", "고", "과", "광")) == ["[광]주"]
   expect shown(entries, each("젲", "제주", "ㅈㅈ")) == ["[제주]"]
 }
+
+test "names and queries have no limit on their size" {
+  name = "{"Krung Thep ".repeat(100)}Zoo"
+  expect shown([shop(name)], "zo") == ["{"Krung Thep ".repeat(100)}[Zo]o"]
+  expect Directory([shop(name)]).search(name).map(hit => hit.fit) == [:whole_name]
+  expect shown([shop(name), shop("Kkkk")], "k".repeat(100_000)) == []
+}
+
+test "the last of many places is found, whatever the limit" {
+  entries = List.filled_by(1500, i => shop("Sandals {i}")) + [airport("SAN", "Lindbergh Field")]
+  limit = each(1, 8, 1 << 56)
+  hits = Directory(entries).search("san", limit)
+  expect hits[0].id == "SAN" and hits.size == min(limit, entries.size)
+}
