@@ -16,3 +16,17 @@
 3. No place is listed twice, however many of its names match.
 4. I get the list that plainly scoring every entry would give. No shortcut loses or moves a place.
 5. Nothing that I type crashes the kiosk.
+
+## Other rules
+- Text with no letter or digit finds nothing. A name, alias or code with none is never matched.
+- All of the typed letters have to be in one name, alias, code or flight number. There's no allowance
+  for a wrong letter, or for words in another order.
+- A word starts after a space, punctuation or a symbol, at a capital after a small letter, and
+  wherever letters, digits and Chinese characters meet. After an apostrophe, a capital starts one
+  and a small letter doesn't.
+- Spaces and punctuation are never highlighted, and don't have to be typed, even in an exact code.
+- Digits match across scripts, and full-width letters match ordinary ones.
+- A flight number's zeros can pad it to at most four digits. The hit shows the padding that matched.
+- Hiragana matches katakana, and voicing marks count as accents. So does the mark on й.
+- Korean is compared key by key, so a half-typed syllable or initial consonants alone will match.
+- The vowel signs of Hindi and Thai count as letters.
