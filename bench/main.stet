@@ -1,64 +1,93 @@
-// Times searches of a made-up directory. Its one argument is the number of places.
+// Times a busy kiosk's day, in which the directory is rebuilt as the flights change, and searched
+// at every keystroke. Its arguments are the number of places and of searches.
 
-import typeahead { Directory, Entry }
-import unicode
-import extra/timing
+import random
+import typeahead { Directory, Hit }
+import ./travelers { Habit }
 import ./world
 
-const default_places = 10_000
-
-const samples = [
-  "s", "san", "sfran", "ua901", "airport", "intl air", "tnrtnl", "qqq", "мскв", "机场",
-]
+const builds = 5
 
 fn main() -> u8 {
-  places = requested_places() else {
-    Log.line("usage: bench [PLACES]")
+  (places, searches) = requested_load() else {
+    Log.line("usage: bench [PLACES SEARCHES]")
     return 2
   }
 
-  entries = world.made_up_entries(places)
-  start = Clock.monotonic()
-  directory = Directory(entries)
-  Console.print("{places} places were indexed in {Clock.monotonic() - start}")
+  var entries = world.made_up_entries(places), rng = random.new(2), day = Day {}
+  for build in 1..=builds {
+    start = Clock.monotonic()
+    directory = Directory(entries)
+    day.building += Clock.monotonic() - start
 
-  time_keystrokes(directory, entries)
-  time_samples(directory)
+    while day.searches < searches * build / builds {
+      day.serve(directory, travelers.next_traveler(edit rng, entries))
+    }
+
+    world.change_flights(edit rng, edit entries)
+  }
+
+  day.report()
   0
 }
 
-fn requested_places() -> Size? {
+fn requested_load() -> (Size, Size)? {
   match Env.args() {
-    [] => default_places
-    [count] => if count.to_int() is some(places) and places > 0 { Size.of(places) } else { none }
+    [] => (10_000, 200_000)
+    [places, searches] => (try positive(places.to_int()), try positive(searches.to_int()))
     else => none
   }
 }
 
-// Types an alias of each of the last places a character at a time, so no search repeats the last.
-fn time_keystrokes(directory: Directory, entries: [Entry]) {
-  var times = List<Duration>(), hits = 0
-  for entry in entries.last_items(1000) {
-    for count in 1..=unicode.grapheme_count(entry.aliases[0]) {
-      typed = unicode.first_graphemes(entry.aliases[0], count)
-      start = Clock.monotonic()
-      hits += directory.search(typed).size
-      times.push(Clock.monotonic() - start)
-    }
-  }
+fn positive(number: Int?) -> Size? {
+  if number is some(count) and count > 0 { Size.of(count) } else { none }
+}
 
-  times.sort()
-  Console.print("{times.size} keystrokes found {hits} hits")
-  for percent in [50, 99, 100] {
-    Console.print("  {percent}% took at most {times[(times.size - 1) * percent / 100]}")
+// `checksum` covers every field of every hit, so that two builds' answers can be compared.
+type Day {
+  building: Duration = 0s,
+  searching: [Duration; 4] = [0s; 4],
+  slowest: Duration = 0s,
+  searches: Int = 0,
+  hits: Int = 0,
+  checksum: u64 = 0,
+}
+
+fn Day.serve(edit self, directory: Directory, traveler: travelers.Traveler) {
+  var typed = ""
+  for char in traveler.typed {
+    typed.push_char(char)
+    start = Clock.monotonic()
+    hits = directory.search(typed)
+    took = Clock.monotonic() - start
+    @searching[Int(traveler.habit)] += took
+    @slowest = max(@slowest, took)
+    @searches += 1
+    for hit in hits { @show(hit) }
   }
 }
 
-fn time_samples(directory: Directory) {
-  cases = samples.map(typed => (typed, timing.inputs([typed])))
-  report = timing.run(timing.Options { time_per_case: 200ms, rounds: 20 }, (edit bench) => {
-    for (name, inputs) in cases { bench.time(name, inputs, typed => directory.search(typed)) }
-  })
+fn Day.show(edit self, hit: Hit) {
+  @hits += 1
+  for byte in hit.id.bytes { @mix(byte) }
+  for number in [Int(hit.kind), hit.name.size, hit.matched.size, hit.fit.level, hit.score] {
+    @mix(number)
+  }
 
-  Console.print(report.text())
+  for span in hit.highlights { @mix(span.start * 1000 + span.end) }
+}
+
+fn Day.mix(edit self, number: Int) {
+  @checksum = (@checksum.rotate_left(5) ^ u64(number)) *% 0x9e37_79b9_7f4a_7c15
+}
+
+// Times go to standard error, so that two builds print the same.
+fn Day.report(self) {
+  Console.print("{@searches} searches found {@hits} hits, with checksum {@checksum}")
+
+  var total = 0s
+  for took in @searching { total += took }
+  Log.line("{builds} builds took {@building.ms()} ms")
+  Log.line("searches took {total.ms()} ms, and the slowest {@slowest.micros()} us")
+  for habit in Habit.all { Log.line("  {habit}: {@searching[Int(habit)].ms()} ms") }
 }
