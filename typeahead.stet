@@ -9,7 +9,7 @@ pub module
 import text_search
 import ./matcher/flights
 import ./matcher/index { Index, Owner }
-import ./matcher/letters { Letter, letters_of }
+import ./matcher/letters { Letter, fold_into, letters_of }
 import ./matcher/scoring { Scorer }
 import ./matcher/shortlist { Candidate }
 import ./matcher/spellings { Spellings }
@@ -88,13 +88,13 @@ pub type Directory { places: List<Place>, texts: List<Text>, index: Index }
 pub fn Directory.new(entries: [Entry]) -> Directory fails EntryError {
   check_ids(entries)
 
-  var spellings = Spellings(), owners = List<Owner>(), texts = List<Text>()
+  var spellings = Spellings(), owners = List<Owner>(), texts = List<Text>(), folded = List<Letter>()
   for place, entry in entries {
     count_before = texts.size
     for (text, exact_fit) in take entry.searched_texts() {
-      letters = letters_of(text)
-      if letters.is_empty() { continue }
-      spellings.push(letters)
+      fold_into(edit folded, text)
+      if folded.is_empty() { continue }
+      spellings.push(folded)
       owners.push(Owner { place, exact_fit })
       texts.push(text)
     }
@@ -177,23 +177,8 @@ fn Directory.hit(self, candidate: Candidate, query: [Letter]) -> Hit {
     kind: place.kind,
     name: place.name,
     matched,
-    highlights: spans_at(letters_of(matched), positions),
+    highlights: letters.spans_at(matched, positions),
     fit: candidate.fit,
     score: candidate.score,
   }
-}
-
-// Returns the spans of the letters at rising positions, with those that touch joined into one.
-fn spans_at(letters: [Letter], positions: [Size]) -> List<Span> {
-  var spans = List<Span>()
-  for position in positions {
-    span = letters[position].span
-    if spans.last() is some(last) and last.end >= span.start {
-      spans[spans.size - 1].end = span.end
-    } else {
-      spans.push(span)
-    }
-  }
-
-  spans
 }

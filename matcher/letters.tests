@@ -1,74 +1,52 @@
-import unicode
+import sim
 
-// Shows the letters, with a space for each gap and a dot for each other start of a word.
-fn words(text: Str) -> Text {
-  var shown = ""
-  for letter in letters_of(text) {
-    if letter.boundary is :gap and not shown.is_empty() { shown.push(' ') }
-    if letter.boundary is :change { shown.push('.') }
-    shown.push_char(letter.folded)
+fn expect_as_read(text: Str) {
+  readings = reader.read_all(text)
+  expected = readings.map(reading => Letter(reading.folded, reading.boundary))
+  expect (text, letters_of(text)) == (text, expected)
+  for at, reading in readings {
+    expect (text, spans_at(text, [at])) == (text, [reading.span])
   }
-
-  shown
 }
 
-fn folded(text: Str) -> List<Char> { letters_of(text).map(letter => letter.folded) }
+fn is_common(text: Str) -> Bool { read_common(text, (_, _) => true) }
 
-fn sources(text: Str) -> List<Text> {
-  letters_of(text).map(letter => "{text[letter.span.start..letter.span.end]}")
+test "the usual scripts are read by the table" {
+  expect is_common(
+    each("São Paulo", "O’Hare", "Шереметьево", "مطار دبي", "羽田エアポート", "광주ㄱ")
+  )
+  expect not is_common(each("Zu\u{308}rich", "Gießen", "गोवा", "\u{24e61}"))
 }
 
-test words {
-  ""                     => ""
-  " -&- "                => ""
-  "San Francisco"        => "san francisco"
-  "São Paulo–Guarulhos"  => "sao paulo guarulhos"
-  "Zu\u{308}rich"        => "zurich"
-  "Łódź, Ærø, Gießen"    => "lodz aero giessen"
-  "İSTANBUL Diyarbakır"  => "istanbul diyarbakir"
-  "Đà Nẵng"              => "da nang"
-  "Αθήνας"               => "αθηνασ"
-  "Шереме́тьево"          => "шереметьево"
-  "أبو ظَبي"              => "ابو ظبي"
-  "ＳＦＯ"               => "sfo"
-  "EK٢٠١"                => "ek.201"
-  "easyJet"              => "easy.jet"
-  "O'Hare, Peet’s"       => "o.hare peets"
-  "Hawaiʻi"              => "hawaii"
-  "H&M™ ✈️"              => "h m"
-  "Flug\u{ad}hafen"      => "flughafen"
-  "New\u{a0}York\r\nJFK" => "new york jfk"
-  "成田エリア"           => "成田.エリア"
+test "each character of the table is read as the reader does, beside every kind of neighbor" {
+  set_time_limit(120s)
+  for code in 0..roles.size {
+    char = char_at(code)
+    expect_as_read("{char}A{char}{char}a{char}1{char}東{char} {char}가{char}'{char}")
+  }
 }
 
-test "a letter's span is the whole character that it came from" {
-  expect sources("a-É") == ["a", "É"]
-  expect sources("e\u{301}ß") == ["e\u{301}", "ß", "ß"]
-  expect sources("गोवा") == ["गो", "गो", "वा", "वा"]
-}
-
-test "no character's case or composition changes its letters" {
-  for code in 0..0x1f000 {
+test "each later character is read as the reader does" {
+  set_time_limit(120s)
+  for code in roles.size..0x1_0000 {
     char = Char.of(u32(code)) else continue
-    text = "{char}"
-    for other in ["{unicode.upper_char(char)}", "{unicode.lower_char(char)}", unicode.nfd(text)] {
-      if other != text { expect (code, folded(other)) == (code, folded(text)) }
-    }
+    expect_as_read("{char}a")
   }
 }
 
-test "ASCII reads the same beside other text" (bytes: List<u8>) {
-  var text = ""
-  for byte in bytes { text.push_char(Char(byte & 127)) }
-  expect letters_of(text) == letters_of("{text}—")
+const pieces: List<Text> =
+  "a|B|7| |'|’|\r|\n|é|\u{301}|ß|ŉ|Я|ب|東|ド|\u{3099}|가|괅|\u{11a8}|ㄱ|\u{200d}|✈".split('|')
+    .map(piece => "{piece}")
+
+test "mixtures are read as the reader does" (size: u8) {
+  for _ in 0..20 {
+    expect_as_read(List.filled_by(size % 8, _ => sim.one_of(pieces)).join(""))
+  }
 }
 
-test "any text starts with a word, and its spans are in order" (text: Text) {
-  letters = letters_of(text)
-  expect sources(text).all(source => not source.is_empty())
-  if letters.first() is some(first) { expect first.boundary is :gap }
-  for i in 1..letters.size {
-    expect letters[i - 1].span == letters[i].span
-      or letters[i - 1].span.end <= letters[i].span.start
-  }
+test "any text is read as the reader does" (text: Text) { expect_as_read(text) }
+
+test "spans that touch are joined" {
+  expect spans_at("São P", [0, 1, 3]) == [Span { start: 0, end: 3 }, Span { start: 5, end: 6 }]
+  expect spans_at("aß", [1, 2]) == [Span { start: 1, end: 3 }]
 }

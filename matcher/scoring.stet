@@ -25,7 +25,7 @@ claim every other: Bool, opens_word: Bool {
 
 // No spelling scores more than this.
 pub fn perfect_score(query: [Letter]) -> Int {
-  query.sum(letter => points(true, true, letter.boundary is :gap))
+  query.sum(letter => points(true, true, letter.follows_gap()))
 }
 
 // A quick estimate from whole masks, which is never below the spelling's score. If it's none, the
@@ -36,9 +36,9 @@ pub inline fn score_ceiling(query: [Letter], spelling: Spelling) -> Int? {
   word_starts = spelling.word_starts(0)
   var adjacent: u64 = 1, most = 0
   for letter in query {
-    found = spelling.positions_of(letter.folded, 0) & from_first_bit(adjacent)
+    found = spelling.positions_of(letter.code_point(), 0) & from_first_bit(adjacent)
     if found == 0 { return none }
-    most += points((found & adjacent) != 0, (found & word_starts) != 0, letter.boundary is :gap)
+    most += points((found & adjacent) != 0, (found & word_starts) != 0, letter.follows_gap())
     adjacent = found <<% 1
   }
 
@@ -104,14 +104,14 @@ simd fn find_steps(edit steps: List<Step>, query: [Letter], spelling: Spelling) 
 // Adds a step for each position of `letter` that can follow one in the row `steps[row_start..]`.
 inline fn add_row(edit steps: List<Step>, row_start: Size, letter: Letter, spelling: Spelling) {
   row_end = steps.size
-  opens_word = letter.boundary is :gap
+  opens_word = letter.follows_gap()
 
   // Of that row's steps before the current position, these are the last and the one that scores
   // most.
   var nearest = row_start, best = row_start
   for from in steps[row_start].position + 1..spelling.size by block_size {
     word_starts = spelling.word_starts(from)
-    var found = spelling.positions_of(letter.folded, from)
+    var found = spelling.positions_of(letter.code_point(), from)
     while found != 0 {
       bit = masks.first_set_bit(found)
       found = masks.clear_first_set_bit(found)

@@ -70,7 +70,7 @@ fn all_placements(query: [Letter], name: [Letter]) -> List<List<Size>> {
     if subset.count_ones() != query.size { continue }
     var chosen = List<Size>()
     for at, letter in name {
-      if ((subset >> at) & 1) == 1 and letter.folded == query[chosen.size].folded {
+      if ((subset >> at) & 1) == 1 and letter.code_point() == query[chosen.size].code_point() {
         chosen.push(at)
       }
     }
@@ -84,7 +84,7 @@ fn all_placements(query: [Letter], name: [Letter]) -> List<List<Size>> {
 fn total(query: [Letter], name: [Letter], placement: [Size]) -> Int {
   var sum = 0, next = 0
   for i, at in placement {
-    sum += points(at == next, name[at].starts_word(), query[i].boundary is :gap)
+    sum += points(at == next, name[at].starts_word(), query[i].follows_gap())
     next = at + 1
   }
 

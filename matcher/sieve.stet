@@ -55,7 +55,7 @@ pub fn Sieve.probes_for(self, query: [Letter]) -> List<Probe> {
     letter: tally.add(letters[at]),
     word_start: columns.word_start(letters[at]),
     adjacent: columns.adjacent(letters, at),
-    opens_word: query[at].boundary is :gap,
+    opens_word: query[at].follows_gap(),
   })
 
   probes.sort_by(probe => @frequencies[probe.letter])

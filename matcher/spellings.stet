@@ -60,9 +60,8 @@ pub fn Spellings.starts_word(self, number: Size, position: Size) -> Bool {
 // The slices run on for a block past the spelling's `size` letters.
 pub type Spelling { pub readonly size: Size, tags: [u8], code_points: [u32] }
 
-// Returns where `letter` is in the block that begins at position `from`.
-pub inline fn Spelling.positions_of(self, letter: Char, from: Size) -> u64 {
-  code_point = u32(Int(letter))
+// Returns where a letter is in the block that begins at position `from`.
+pub inline fn Spelling.positions_of(self, code_point: u32, from: Size) -> u64 {
   found = if 0 < code_point <= ascii_bits {
     ascii = u8(code_point)
     block = @tags[from..from + block_size]

@@ -10,16 +10,16 @@ fn packed(texts: [Text]) -> Spellings {
 test "masks stop at the end of their spelling" {
   spellings = packed(["San Ana", "Aaa Aaa"])
   expect spellings.count() == 2
-  expect spellings.get(0).positions_of('a', 0) == 0b101010
+  expect spellings.get(0).positions_of(u32(Int('a')), 0) == 0b101010
   expect spellings.get(0).word_starts(0) == 0b001001
 }
 
 test "letters with the same low bits are told apart" {
   spellings = packed(["a\u{4e61}\u{24e61}"])
-  expect spellings.get(0).positions_of('a', 0) == 0b001
-  expect spellings.get(0).positions_of('\u{4e61}', 0) == 0b010
-  expect spellings.get(0).positions_of('\u{24e61}', 0) == 0b100
-  expect spellings.get(0).positions_of('\u{0}', 0) == 0
+  expect spellings.get(0).positions_of(u32(Int('a')), 0) == 0b001
+  expect spellings.get(0).positions_of(u32(Int('\u{4e61}')), 0) == 0b010
+  expect spellings.get(0).positions_of(u32(Int('\u{24e61}')), 0) == 0b100
+  expect spellings.get(0).positions_of(u32(Int('\u{0}')), 0) == 0
 }
 
 test "masks agree with the letters, across blocks" (size: u8) {
@@ -35,7 +35,8 @@ test "masks agree with the letters, across blocks" (size: u8) {
       letter = letters.get(from + k)
       expect Int((spelling.word_starts(from) >> k) & 1) == Int(letter?.starts_word() == true)
       for wanted in "abя東".chars {
-        expect Int((spelling.positions_of(wanted, from) >> k) & 1) == Int(letter?.folded == wanted)
+        expect Int((spelling.positions_of(u32(Int(wanted)), from) >> k) & 1)
+          == Int(letter?.code_point() == u32(Int(wanted)))
       }
     }
   }

@@ -1,0 +1,134 @@
+// Says which letters a text has, without case, accents or punctuation. It reads any text, slowly.
+// letters.stet makes its table by this, and falls back on it.
+
+import text_search { Span }
+import unicode
+import ./east_asian
+
+// What comes just before a letter. A `gap` is a space, punctuation or the start of the text. A
+// `change` starts a word without a gap, as in "easyJet", "UA901" and "羽田エアポート".
+pub type Boundary = inside_word | change | gap
+
+// `span` is the character that a reader sees, with its accents. The two letters of ß share one.
+pub data Reading { folded: Char, boundary: Boundary, span: Span }
+
+pub fn read_all(text: Str) -> List<Reading> {
+  var reader = Reader {}
+  reader.letters.reserve(text.size)
+  if text.is_ascii() {
+    for at, byte in text.bytes { reader.read_ascii(byte, at) }
+  } else {
+    var at: Size = 0
+    for character in unicode.graphemes(text) {
+      if character.size == 1 {
+        reader.read_ascii(character[0], at)
+      } else {
+        reader.read(character, at)
+      }
+
+      at += character.size
+    }
+  }
+
+  take reader.letters
+}
+
+pub type Shape = capital | small | digit | ideograph
+
+table is_change(before: Shape, after: Shape) -> Bool {
+  :capital   | :capital or :small => false
+  :small     | :small             => false
+  :digit     | :digit             => false
+  :ideograph | :ideograph         => false
+  _          | _                  => true
+}
+
+// `previous` is the shape of the last letter, or none after a gap.
+pub fn boundary_after(previous: Shape?, shape: Shape) -> Boundary {
+  before = previous else return :gap
+  if is_change(before, shape) { :change } else { :inside_word }
+}
+
+type Reader { letters: List<Reading> = [], previous: Shape? = none }
+
+inline fn Reader.add(edit self, folded: Char, shape: Shape, span: Span) {
+  @letters.push(Reading { folded, boundary: boundary_after(@previous, shape), span })
+  @previous = shape
+}
+
+// Only a capital starts a word after an apostrophe, so "O'Hare" has two words and "Peet's" has one.
+fn Reader.pass_apostrophe(edit self) {
+  if @previous is not none { @previous = :small }
+}
+
+inline fn Reader.read_ascii(edit self, byte: u8, at: Size) {
+  span = Span { start: at, end: at + 1 }
+  match byte {
+    'a'..='z' => @add(Char(byte), :small, span)
+    'A'..='Z' => @add(Char(byte.lower_ascii()), :capital, span)
+    '0'..='9' => @add(Char(byte), :digit, span)
+    '\'' => @pass_apostrophe()
+    else => @previous = none
+  }
+}
+
+// Reads one character as a reader sees it, which may hold several letters or none.
+fn Reader.read(edit self, character: Str, at: Size) {
+  (first, _) = character.decode_char(0) else panic("a grapheme is never empty")
+
+  // This comes before decomposing, which would turn ™ into the letters TM.
+  if unicode.is_punctuation_or_symbol(first) {
+    if first is '‘' | '’' { @pass_apostrophe() } else { @previous = none }
+    return
+  }
+
+  span = Span { start: at, end: at + character.size }
+  shape: Shape = if unicode.is_upper(first) { :capital } else { :small }
+  for part in text_search.fold(unicode.fold_simple(unicode.nfkd(character))).chars {
+    if is_ignored(part) { continue }
+    if part == '\'' {
+      @pass_apostrophe()
+    } else if unicode.digit_value(part) is some(value) {
+      @add(Char(u8('0' + value)), :digit, span)
+    } else if is_gap(part) {
+      @previous = none
+    } else if east_asian.keys_for(part) is some(keys) {
+      for key in keys.chars { @add(key, shape, span) }
+    } else {
+      @add(part, if unicode.script(part) is :han { :ideograph } else { shape }, span)
+    }
+  }
+}
+
+// Kana's accents and invisible characters, such as a soft hyphen, neither match nor split a word.
+fn is_ignored(part: Char) -> Bool {
+  east_asian.is_voicing_mark(part) or unicode.is_default_ignorable(part)
+}
+
+fn is_gap(part: Char) -> Bool {
+  part == ' ' or not unicode.is_printable(part) or unicode.is_punctuation_or_symbol(part)
+}
+
+// What a character does wherever it stands, so long as no `:unusual` one is beside it. An unusual
+// one joins its neighbor, as an accent does, or holds several letters, or is ignored.
+pub type Role = letter(Char, Shape) | gap | apostrophe | unusual
+
+pub fn role_of(char: Char) -> Role {
+  if unicode.grapheme_count("a{char}{char}a") != 4 { return :unusual }
+
+  // Only a gap loses track of the digit, and only an apostrophe changes it without adding a letter.
+  var reader = Reader { previous: :digit }
+  if Int(char) < 0x80 { reader.read_ascii(u8(Int(char)), 0) } else { reader.read("{char}", 0) }
+  match (reader.letters[..], reader.previous) {
+    ([], none) => :gap
+    ([], some(:small)) => :apostrophe
+    ([only], some(shape)) if unicode.nfkd("{char}").char_list().all(part => is_plain(part)) =>
+      :letter(only.folded, shape)
+    else => :unusual
+  }
+}
+
+// Some characters hold a gap or an apostrophe beside their letter, as ŉ does.
+fn is_plain(part: Char) -> Bool {
+  not text_search.fold("{part}").char_list().any(folded => is_gap(folded))
+}

@@ -1,0 +1,74 @@
+import unicode
+
+// Shows the letters, with a space for each gap and a dot for each other start of a word.
+fn words(text: Str) -> Text {
+  var shown = ""
+  for letter in read_all(text) {
+    if letter.boundary is :gap and not shown.is_empty() { shown.push(' ') }
+    if letter.boundary is :change { shown.push('.') }
+    shown.push_char(letter.folded)
+  }
+
+  shown
+}
+
+fn folded(text: Str) -> List<Char> { read_all(text).map(letter => letter.folded) }
+
+fn sources(text: Str) -> List<Text> {
+  read_all(text).map(letter => "{text[letter.span.start..letter.span.end]}")
+}
+
+test words {
+  ""                     => ""
+  " -&- "                => ""
+  "San Francisco"        => "san francisco"
+  "São Paulo–Guarulhos"  => "sao paulo guarulhos"
+  "Zu\u{308}rich"        => "zurich"
+  "Łódź, Ærø, Gießen"    => "lodz aero giessen"
+  "İSTANBUL Diyarbakır"  => "istanbul diyarbakir"
+  "Đà Nẵng"              => "da nang"
+  "Αθήνας"               => "αθηνασ"
+  "Шереме́тьево"          => "шереметьево"
+  "أبو ظَبي"              => "ابو ظبي"
+  "ＳＦＯ"               => "sfo"
+  "EK٢٠١"                => "ek.201"
+  "easyJet"              => "easy.jet"
+  "O'Hare, Peet’s"       => "o.hare peets"
+  "Hawaiʻi"              => "hawaii"
+  "H&M™ ✈️"              => "h m"
+  "Flug\u{ad}hafen"      => "flughafen"
+  "New\u{a0}York\r\nJFK" => "new york jfk"
+  "成田エリア"           => "成田.エリア"
+}
+
+test "a letter's span is the whole character that it came from" {
+  expect sources("a-É") == ["a", "É"]
+  expect sources("e\u{301}ß") == ["e\u{301}", "ß", "ß"]
+  expect sources("गोवा") == ["गो", "गो", "वा", "वा"]
+}
+
+test "no character's case or composition changes its letters" {
+  for code in 0..0x1f000 {
+    char = Char.of(u32(code)) else continue
+    text = "{char}"
+    for other in ["{unicode.upper_char(char)}", "{unicode.lower_char(char)}", unicode.nfd(text)] {
+      if other != text { expect (code, folded(other)) == (code, folded(text)) }
+    }
+  }
+}
+
+test "ASCII reads the same beside other text" (bytes: List<u8>) {
+  var text = ""
+  for byte in bytes { text.push_char(Char(byte & 127)) }
+  expect read_all(text) == read_all("{text}—")
+}
+
+test "any text starts with a word, and its spans are in order" (text: Text) {
+  letters = read_all(text)
+  expect sources(text).all(source => not source.is_empty())
+  if letters.first() is some(first) { expect first.boundary is :gap }
+  for i in 1..letters.size {
+    expect letters[i - 1].span == letters[i].span
+      or letters[i - 1].span.end <= letters[i].span.start
+  }
+}
