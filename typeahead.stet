@@ -8,6 +8,7 @@ pub module
 
 import text_search
 import ./matcher/flights
+import ./matcher/grouping { Profile }
 import ./matcher/index { Index, Owner }
 import ./matcher/letters { Letter, fold_into, letters_of }
 import ./matcher/scoring { Scorer }
@@ -89,12 +90,14 @@ pub fn Directory.new(entries: [Entry]) -> Directory fails EntryError {
   check_ids(entries)
 
   var spellings = Spellings(), owners = List<Owner>(), texts = List<Text>(), folded = List<Letter>()
+  var profiles = List<Profile>()
   for place, entry in entries {
     count_before = texts.size
     for (text, exact_fit) in take entry.searched_texts() {
       fold_into(edit folded, text)
       if folded.is_empty() { continue }
       spellings.push(folded)
+      profiles.push(Profile(folded))
       owners.push(Owner { place, exact_fit })
       texts.push(text)
     }
@@ -103,7 +106,7 @@ pub fn Directory.new(entries: [Entry]) -> Directory fails EntryError {
   }
 
   places = entries.map(entry => Place { id: entry.id, kind: entry.kind, name: entry.name })
-  Directory { places, texts, index: Index(spellings, owners) }
+  Directory { places, texts, index: Index(spellings, owners, profiles) }
 }
 
 fn check_ids(entries: [Entry]) fails EntryError {

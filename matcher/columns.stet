@@ -1,63 +1,60 @@
-// Says which of the sieve's columns records each feature of a spelling. Rarer features share
-// columns, so a set bit only means "perhaps", while a clear one is certain.
+// Says which of the sieve's columns records each feature of a spelling. Features share columns, so
+// a set bit only means "perhaps", while a clear one is certain.
 
-// ASCII's letters and digits have a bucket each. Ideographs are kept apart from the alphabets,
-// whose buckets are much fuller.
-const ascii_buckets = 36
-const alphabet_buckets = 156
-const ideograph_buckets = 64
-const letter_buckets = ascii_buckets + alphabet_buckets + ideograph_buckets
-const first_letter_buckets = 64
-const pair_buckets = 256
+import ./letters { Letter }
 
-// How many times an ASCII letter is counted again, after its first.
-const most_repeats = 3
+// The letters of one alphabet seldom share a bucket. Different alphabets use the same buckets, but
+// are kept in different blocks.
+pub const buckets = 32
 
-// Where each kind of feature's columns begin. Those for having a letter at all begin at 0.
-const repeats = letter_buckets
-const word_starts = repeats + most_repeats * ascii_buckets
-const first_letters = word_starts + letter_buckets
-const pairs = first_letters + first_letter_buckets
-pub const count = pairs + pair_buckets
+pub inline fn bucket(letter: Letter) -> Size {
+  claim result < buckets
 
-pub type Column = Int where 0 <= it < count
-
-fn bucket(letter: u32) -> Size {
-  claim result < letter_buckets
-
-  code = Int(letter)
-  match letter {
-    0x30..=0x39 => code - 0x30
-    0x61..=0x7a => 10 + code - 0x61
-    0..=0x33ff => ascii_buckets + code % alphabet_buckets
-    else => ascii_buckets + alphabet_buckets + code % ideograph_buckets
-  }
+  Int(letter.code_point() % buckets)
 }
 
-// Counts the letters of one spelling or query. Most long names have an n, but few have four.
-pub type Tally { seen: [u8; ascii_buckets] }
+// A spelling is cut into this many zones of about equal size. Each bucket has a column for having
+// one of its letters in each zone, and then one for having a word that starts with one.
+pub const zones = 4
+pub const word_start = zones
+pub const per_bucket = zones + 1
 
-pub fn Tally.new() -> Tally { Tally { seen: [u8(0); ascii_buckets] } }
+// The other columns are for the first letter, and for pairs of neighbors.
+const pair_bits = 7
+pub const other_count = buckets + (1 << pair_bits)
 
-// Counts a letter, and returns the column for having it as many times as it's now been seen.
-pub fn Tally.add(edit self, letter: u32) -> Column {
-  own = bucket(letter)
-  if own >= ascii_buckets { return own }
+pub inline fn first(letter: Letter) -> Size { bucket(letter) }
 
-  before = Int(@seen[own])
-  if before < most_repeats { @seen[own] += 1 }
-  if before == 0 { own } else { repeats + (before - 1) * ascii_buckets + own }
+pub inline fn pair(before: Letter, letter: Letter) -> Size {
+  hashed_pair(before.code_point(), letter.code_point())
 }
 
-// The column for having a word that starts with the letter.
-pub fn word_start(letter: u32) -> Column { word_starts + bucket(letter) }
+inline fn hashed_pair(before: u32, after: u32) -> Size {
+  claim result < other_count
 
-// The column for having `letters[at]` just after the letter before it, or at the very start.
-pub fn adjacent(letters: [u32], at: Size) -> Column {
-  if at == 0 {
-    return first_letters + bucket(letters[0]) % first_letter_buckets
+  buckets + Int((((before *% 0x85eb_ca6b) ^ after) *% 0x9e37_79b1) >> (32 - pair_bits))
+}
+
+pub inline fn is_ideograph(letter: Letter) -> Bool { letter.code_point() >= 0x3400 }
+
+// Hundreds of ideographs share each bucket. Their names are short, which leaves room among the
+// pairs for two more columns to tell them apart.
+pub inline fn ideograph_marks(letter: Letter) -> [Size; 2] {
+  [hashed_pair(letter.code_point(), 0), hashed_pair(1, letter.code_point())]
+}
+
+// The sieve also notes which blocks have each letter at all. That's exact for ASCII.
+pub const block_notes = 512
+
+pub inline fn block_note(letter: Letter) -> Size {
+  claim result < block_notes
+
+  code = Int(letter.code_point())
+  if code < 0x80 {
+    code
+  } else if is_ideograph(letter) {
+    0
+  } else {
+    0x80 + code % (block_notes - 0x80)
   }
-
-  hash = ((letters[at - 1] *% 0x85eb_ca6b) ^ letters[at]) *% 0x9e37_79b1
-  pairs + Int(hash >> 24)
 }

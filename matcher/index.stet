@@ -1,11 +1,12 @@
 // Ranks places by their spellings. It knows both only by number.
 
-import masks
+import ./grouping { Profile }
 import ./letters { Letter }
 import ./scoring { Scorer }
 import ./shortlist { Candidate, Fit, Shortlist }
-import ./sieve { Sieve, group_size }
+import ./sieve { Sieve }
 import ./spellings { Spellings }
+import ./survivors { largest_loss }
 
 // The place that a spelling belongs to, and how well it fits if all of that spelling is typed.
 pub data Owner { place: Size, exact_fit: Fit }
@@ -19,12 +20,16 @@ pub type Index {
   sieve: Sieve,
 }
 
-pub fn Index.new(take spellings: Spellings, take owners: List<Owner>) -> Index {
+pub fn Index.new(
+  take spellings: Spellings,
+  take owners: List<Owner>,
+  profiles: [Profile],
+) -> Index {
   require owners.size == spellings.count()
 
   var alphabetical = List<Size>.filled_by(owners.size, number => number)
   alphabetical.sort_with((a, b) => spellings.letters(a) < spellings.letters(b))
-  Index { sieve: Sieve(spellings), spellings, owners, alphabetical }
+  Index { sieve: Sieve(spellings, profiles), spellings, owners, alphabetical }
 }
 
 pub fn Index.rank(self, query: [Letter], limit: Size) -> Shortlist {
@@ -51,45 +56,48 @@ fn Index.offer_exact(self, query: [Letter], edit shortlist: Shortlist) {
   }
 }
 
-// Goes through the spellings in order, so each one loses a tie with any partial match so far.
-simd fn Index.offer_partial(self, query: [Letter], edit shortlist: Shortlist) {
+// Survivors are scored in bands, by the points that they must lose. Each band ends at one of these.
+const band_ends = [0, 2, 5, 7, 10, largest_loss]
+
+fn Index.offer_partial(self, query: [Letter], edit shortlist: Shortlist) {
   perfect = scoring.perfect_score(query)
-  probes = @sieve.probes_for(query)
-  var scorer = Scorer(), latest: Candidate? = none
-  var needed = shortlist.needed_score() else return
-  for group in 0..@sieve.groups {
-    if needed > perfect { return }
-    for lane, survivors in @sieve.survivors(group, probes, perfect - needed) {
-      var left = survivors
-      while left != 0 {
-        number = group * group_size + lane * 64 + masks.first_set_bit(left)
-        left = masks.clear_first_set_bit(left)
-        candidate = @contender(number, query, needed, latest, edit scorer) else continue
-        shortlist.offer(candidate)
-        latest = candidate
-        needed = shortlist.needed_score() else return
-      }
+  var survivors = @sieve.sift(query), batch = List<Size>(), scorer = Scorer(), least_loss = 0
+  for band_end in band_ends {
+    best_score = perfect - least_loss
+    bar = shortlist.bar()
+    if best_score < bar.score { return }
+
+    survivors.release(if perfect - bar.score < band_end { perfect - bar.score } else { band_end })
+    while survivors.next_batch(@sieve.order, shortlist.bar().cutoff(best_score), edit batch) {
+      @offer_batch(batch, query, edit scorer, edit shortlist)
     }
+
+    least_loss = band_end + 1
   }
 }
 
-// Returns a spelling's match if it has the needed score. A place's aliases tend to score alike, so
-// one that can't beat the latest match of its own place isn't scored.
-inline fn Index.contender(
+simd fn Index.offer_batch(
   self,
-  number: Size,
+  batch: [Size],
   query: [Letter],
-  needed: Int,
-  latest: Candidate?,
   edit scorer: Scorer,
-) -> Candidate? {
-  spelling = @spellings.get(number)
-  most = try scoring.score_ceiling(query, spelling)
-  if most < needed { return none }
+  edit shortlist: Shortlist,
+) {
+  var bar = shortlist.bar()
+  for number in batch {
+    spelling = @spellings.get(number)
+    most = scoring.score_ceiling(query, spelling) else continue
+    if number >= bar.cutoff(most) { continue }
 
-  place = @owners[number].place
-  if latest is some(rival) and rival.place == place and most <= rival.score { return none }
+    // A place's aliases tend to score alike, so most of them can't beat the one that's listed.
+    place = @owners[number].place
+    if shortlist.has_better(Candidate { place, spelling: number, fit: :partial, score: most }) {
+      continue
+    }
 
-  score = try scorer.score(query, spelling)
-  if score < needed { none } else { Candidate { place, spelling: number, fit: :partial, score } }
+    score = scorer.score(query, spelling) else continue
+    if number >= bar.cutoff(score) { continue }
+    shortlist.offer(Candidate { place, spelling: number, fit: :partial, score })
+    bar = shortlist.bar()
+  }
 }

@@ -53,10 +53,28 @@ pub fn Shortlist.offer(edit self, candidate: Candidate) {
   @ranked.truncate(@limit)
 }
 
-// Returns the least score that gets a partial match onto the list if it loses every tie, or none if
-// no score would.
-pub fn Shortlist.needed_score(self) -> Int? {
-  if @ranked.size < @limit { return 0 }
-  worst = try @ranked.last()
-  if worst.fit is :partial { worst.score + 1 } else { none }
+// Returns true if the candidate's place is already listed with one that it doesn't outrank.
+pub fn Shortlist.has_better(self, candidate: Candidate) -> Bool {
+  @ranked.first_where(kept => kept.place == candidate.place) is some(rival)
+    and not candidate.outranks(rival)
+}
+
+// To get onto the list, a partial match needs more than `score`, or that much and a spelling before
+// `spelling`. That relies on spellings being numbered in order of place.
+pub data Bar { score: Int, spelling: Size }
+
+const past_every_spelling: Size = 1 << 56
+
+pub fn Shortlist.bar(self) -> Bar {
+  if @ranked.size < @limit { return Bar { score: 0, spelling: past_every_spelling } }
+  if @ranked.last() is some(worst) and worst.fit is :partial {
+    Bar { score: worst.score, spelling: worst.spelling }
+  } else {
+    Bar { score: Int.max_value(), spelling: 0 }
+  }
+}
+
+// Only the spellings before this one get onto the list with a partial match of that score.
+pub inline fn Bar.cutoff(self, score: Int) -> Size {
+  if score > @score { past_every_spelling } else if score == @score { @spelling } else { 0 }
 }

@@ -1,141 +1,168 @@
 // Rejects 512 spellings at a time, without reading their letters.
 //
 // A column has a bit for each spelling, which says that it has some feature. A spelling is rejected
-// if it lacks a typed letter, or if the other features that it lacks would cost it too many points.
+// if it can't have the typed letters in order. The other features that it lacks give the fewest
+// points that it must lose, so that the likeliest spellings can be scored first.
 
-import ./columns { Column, Tally }
+import masks
+import ./columns { buckets, per_bucket, zones }
+import ./grouping { Profile }
 import ./letters { Letter }
-import ./scoring { Points, points }
 import ./spellings { Spellings }
+import ./survivors { Losses, Row, Survivors, block_size, lanes }
 
-const lanes = 8
-pub const group_size = 64 * lanes
+// A u64 has a bit for each block of a shard.
+const shard_size = 64 * block_size
 
-// A bit for each spelling of a group.
-pub type Row = [u64; lanes]
+// `order` says which spelling is in each slot.
+pub type Sieve { shards: List<Shard>, pub readonly order: List<Size> }
 
-// Each column's rows are together, so a search reads a few of them from end to end.
-// `frequencies` says how often each column's features came up.
-pub type Sieve { pub readonly groups: Size, rows: List<Row>, frequencies: List<Size> }
+// Each column's rows are together, one for each block, so a search reads a few runs of them.
+type Shard {
+  blocks: Size,
+  blocks_with: List<u64>,
+  bucket_rows: List<[Row; per_bucket]>,
+  other_rows: List<Row>,
+}
 
-pub fn Sieve.new(spellings: Spellings) -> Sieve {
-  groups = spellings.count().ceil_div(group_size)
-  var sieve = Sieve {
-    groups,
-    rows: List.filled(columns.count * groups, [u64(0); lanes]),
-    frequencies: List<Size>.filled(columns.count, 0),
+pub fn Sieve.new(spellings: Spellings, profiles: [Profile]) -> Sieve {
+  order = grouping.in_blocks(profiles, block_size)
+  shards = order.chunks(shard_size).map(members => Shard(spellings, members))
+  Sieve { shards, order }
+}
+
+fn Shard.new(spellings: Spellings, members: [Size]) -> Shard {
+  blocks = members.size.ceil_div(block_size)
+  var shard = Shard {
+    blocks,
+    blocks_with: List.filled(columns.block_notes, u64(0)),
+    bucket_rows: List.filled(buckets * blocks, [[u64(0); lanes]; per_bucket]),
+    other_rows: List.filled(columns.other_count * blocks, [u64(0); lanes]),
   }
 
-  for number in 0..spellings.count() {
-    letters = spellings.letters(number)
-    var tally = Tally()
-    for at, letter in letters {
-      sieve.set(tally.add(letter), number)
-      sieve.set(columns.adjacent(letters, at), number)
-      if spellings.starts_word(number, at) { sieve.set(columns.word_start(letter), number) }
+  var letters = List<Letter>()
+  for number in 0..members.size.ceil_div(64) {
+    block = number / lanes
+    var lane = Lane {}
+    for bit, spelling in members.chunk_up_to(number, 64) {
+      spellings.fold_into(edit letters, spelling)
+      lane.add(letters, u64(1) << bit)
+      for letter in letters {
+        shard.blocks_with[columns.block_note(letter)] |= u64(1) << block
+      }
+    }
+
+    shard.store(lane, block, number % lanes)
+  }
+
+  shard
+}
+
+// The columns of 64 spellings, while they're being filled in.
+type Lane {
+  by_bucket: [[u64; per_bucket]; buckets] = [[u64(0); per_bucket]; buckets],
+  others: [u64; columns.other_count] = [u64(0); columns.other_count],
+}
+
+fn Lane.add(edit self, letters: [Letter], bit: u64) {
+  @others[columns.first(letters[0])] |= bit
+  for at, letter in letters {
+    edit own = @by_bucket[columns.bucket(letter)]
+    own[at * zones / letters.size] |= bit
+    own[columns.word_start] |= if letter.starts_word() { bit } else { 0 }
+    if at > 0 { @others[columns.pair(letters[at - 1], letter)] |= bit }
+    if columns.is_ideograph(letter) {
+      for mark in columns.ideograph_marks(letter) { @others[mark] |= bit }
     }
   }
-
-  sieve
 }
 
-fn Sieve.set(edit self, column: Column, number: Size) {
-  @frequencies[column] += 1
-  @rows[column * @groups + number / group_size][number % group_size / 64] |= u64(1) << (number % 64)
+fn Shard.store(edit self, lane: Lane, block: Size, k: Size) {
+  for bucket, words in lane.by_bucket {
+    for column, word in words { @bucket_rows[bucket * @blocks + block][column][k] = word }
+  }
+
+  for column, word in lane.others { @other_rows[column * @blocks + block][k] = word }
 }
 
-// The columns to look up for one typed letter.
-pub type Probe { letter: Column, word_start: Column, adjacent: Column, opens_word: Bool }
+// The columns to look up for one typed letter. `adjacent` is for having it just after the letter
+// that was typed before it, or at the very start.
+data Probe { bucket: Size, adjacent: Size }
 
-// The rarest letters come first, since they empty a group soonest.
-pub fn Sieve.probes_for(self, query: [Letter]) -> List<Probe> {
-  letters = query.map(letter => letter.code_point())
-  var tally = Tally()
-  var probes = List.filled_by(query.size, at => Probe {
-    letter: tally.add(letters[at]),
-    word_start: columns.word_start(letters[at]),
-    adjacent: columns.adjacent(letters, at),
-    opens_word: query[at].follows_gap(),
+// Returns the spellings that may have the typed letters in order.
+pub simd fn Sieve.sift(self, query: [Letter]) -> Survivors {
+  require not query.is_empty()
+
+  probes = List.filled_by(query.size, at => Probe {
+    bucket: columns.bucket(query[at]),
+    adjacent: if at == 0 {
+      columns.first(query[0])
+    } else {
+      columns.pair(query[at - 1], query[at])
+    },
   })
 
-  probes.sort_by(probe => @frequencies[probe.letter])
-  probes
+  var marks = List<Size>()
+  for letter in query {
+    if columns.is_ideograph(letter) { marks.extend(columns.ideograph_marks(letter)) }
+  }
+
+  var survivors = Survivors()
+  for number, shard in @shards {
+    var left = u64.max_value()
+    for letter in query { left &= shard.blocks_with[columns.block_note(letter)] }
+    while left != 0 {
+      block = masks.first_set_bit(left)
+      left = masks.clear_first_set_bit(left)
+      alive = shard.in_order(block, probes, marks)
+      var any_alive: u64 = 0
+      for k in 0..lanes { any_alive |= alive[k] }
+      if any_alive != 0 {
+        survivors.add(number * shard_size + block * block_size, alive, shard.losses(block, probes))
+      }
+    }
+  }
+
+  survivors
 }
 
-// Returns the spellings of a group that may have all of the typed letters, and may score within
-// `slack` points of a perfect match.
-pub inline fn Sieve.survivors(self, group: Size, probes: [Probe], slack: Size) -> Row {
-  require not probes.is_empty()
-
-  var alive = [u64.max_value(); lanes]
+// Returns the spellings that have each typed letter in the zone of the one before it, or a later
+// one.
+inline fn Shard.in_order(self, block: Size, probes: [Probe], marks: [Size]) -> Row {
+  // `reached[z]` has the spellings whose letters so far can all be placed by the end of zone z.
+  var reached = [[u64.max_value(); lanes]; zones]
   for probe in probes {
-    row = @row(probe.letter, group)
-    var any_alive: u64 = 0
+    rows = @bucket_rows[probe.bucket * @blocks + block]
+    for k in 0..lanes { reached[0][k] &= rows[0][k] }
+    for z in 1..zones {
+      for k in 0..lanes {
+        reached[z][k] = reached[z - 1][k] | (reached[z][k] & rows[z][k])
+      }
+    }
+  }
+
+  var alive = reached[zones - 1]
+  for mark in marks {
+    row = @other_rows[mark * @blocks + block]
     for k in 0..lanes { alive[k] &= row[k] }
-    for k in 0..lanes { any_alive |= alive[k] }
-    if any_alive == 0 { return alive }
   }
 
-  if slack > largest_budget { return alive }
+  alive
+}
 
-  var budgets = Budgets(slack, alive)
-  for probe in probes {
-    adjacent = @row(probe.adjacent, group)
-    word_start = @row(probe.word_start, group)
-
-    // With a literal argument, each side is compiled with its points as constants.
-    if probe.opens_word {
-      budgets.charge(adjacent, word_start, true)
-    } else {
-      budgets.charge(adjacent, word_start, false)
-    }
+inline fn Shard.losses(self, block: Size, probes: [Probe]) -> Losses {
+  var losses = Losses.of_first(@adjacent(block, probes[0]), @word_start(block, probes[0]))
+  for probe in probes[1..] {
+    losses.add_next(@adjacent(block, probe), @word_start(block, probe))
   }
 
-  budgets.solvent
+  losses
 }
 
-inline fn Sieve.row(self, column: Column, group: Size) -> Row { @rows[column * @groups + group] }
-
-const budget_bits = 6
-const largest_budget = (1 << budget_bits) - 1
-
-// The points that each spelling of a group can still afford to lose. `digits[n]` holds bit n of all
-// 512 numbers, so a few vector instructions subtract from them all. A spelling whose number has
-// gone below zero is cleared from `solvent`.
-type Budgets { digits: [Row; budget_bits], solvent: Row }
-
-inline fn Budgets.new(slack: Size, solvent: Row) -> Budgets {
-  var digits = [[u64(0); lanes]; budget_bits]
-  for n in 0..budget_bits {
-    for k in 0..lanes { digits[n][k] = spread_bit(slack, n) }
-  }
-
-  Budgets { digits, solvent }
+inline fn Shard.adjacent(self, block: Size, probe: Probe) -> Row {
+  @other_rows[probe.adjacent * @blocks + block]
 }
 
-// Subtracts the least that one typed letter must lose, given which spellings have its two features.
-inline fn Budgets.charge(edit self, adjacent: Row, word_start: Row, opens_word: Bool) {
-  var borrow = [u64(0); lanes]
-  for n in 0..budget_bits {
-    for k in 0..lanes {
-      lost = (adjacent[k] & ~word_start[k] & spread_bit(loss(true, false, opens_word), n))
-        | (~adjacent[k] & word_start[k] & spread_bit(loss(false, true, opens_word), n))
-        | (~adjacent[k] & ~word_start[k] & spread_bit(loss(false, false, opens_word), n))
-
-      digit = @digits[n][k]
-      @digits[n][k] = digit ^ lost ^ borrow[k]
-      borrow[k] = (~digit & (lost | borrow[k])) | (lost & borrow[k])
-    }
-  }
-
-  for k in 0..lanes { @solvent[k] &= ~borrow[k] }
-}
-
-inline fn loss(is_adjacent: Bool, is_at_word_start: Bool, opens_word: Bool) -> Points {
-  points(true, true, opens_word) - points(is_adjacent, is_at_word_start, opens_word)
-}
-
-// Returns 64 copies of bit n of `number`.
-inline fn spread_bit(number: Size, n: Size) -> u64 {
-  if ((number >> n) & 1) == 1 { u64.max_value() } else { 0 }
+inline fn Shard.word_start(self, block: Size, probe: Probe) -> Row {
+  @bucket_rows[probe.bucket * @blocks + block][columns.word_start]
 }

@@ -1,4 +1,7 @@
+import random
 import ./letters { letters_of }
+import ./scoring { Scorer }
+import ./survivors { largest_loss }
 
 fn packed(texts: [Text]) -> Spellings {
   var spellings = Spellings()
@@ -6,20 +9,22 @@ fn packed(texts: [Text]) -> Spellings {
   spellings
 }
 
-fn Sieve.kept(self, typed: Str, slack: Size = 1000) -> List<Int> {
-  var numbers = List<Int>()
-  for group in 0..@groups {
-    row = @survivors(group, @probes_for(letters_of(typed)), slack)
-    for at in 0..group_size {
-      if ((row[at / 64] >> (at % 64)) & 1) == 1 { numbers.push(group * group_size + at) }
-    }
+fn sieve_of(texts: [Text]) -> Sieve {
+  Sieve(packed(texts), texts.map(text => Profile(letters_of(text))))
+}
+
+fn Sieve.kept(self, typed: Str, slack: Size = 1000, cutoff: Size = 1 << 56) -> List<Int> {
+  var survivors = @sift(letters_of(typed)), numbers = List<Int>(), batch = List<Size>()
+  survivors.release(slack)
+  while survivors.next_batch(@order, cutoff, edit batch) {
+    for spelling in batch { numbers.push(spelling) }
   }
 
-  numbers
+  numbers.sorted()
 }
 
 test "a spelling that lacks a typed letter is rejected" {
-  sieve = Sieve(packed(["Oslo", "Lagos", "Осло", "東京", "A9"]))
+  sieve = sieve_of(["Oslo", "Lagos", "Осло", "東京", "A9"])
   expect sieve.kept("os") == [0, 1]
   expect sieve.kept("gs") == [1]
   expect sieve.kept("сл") == [2]
@@ -28,10 +33,18 @@ test "a spelling that lacks a typed letter is rejected" {
   expect sieve.kept("oz") == []
 }
 
-test "spellings keep their numbers at the edges of lanes and groups" {
-  edges = [0, 63, 64, 511, 512, 1023, 1024]
-  texts = List<Text>.filled_by(1025, number => if edges.has(number) { "edge" } else { "inner" })
-  expect Sieve(packed(texts)).kept("dg") == edges
+test "a spelling whose letters are far out of order is rejected" {
+  expect sieve_of(["Lima", "Mali", "Milan"]).kept("lm") == [0]
+}
+
+test "spellings keep their numbers at the edges of lanes, blocks and shards" {
+  // These all have the same letters, so each stays in the slot of its own number.
+  edges = [0, 63, 64, 511, 512, 1023, 1024, shard_size - 1, shard_size]
+  texts =
+    List<Text>.filled_by(shard_size + 1, number => if edges.has(number) { "edge" } else { "geed" })
+  sieve = sieve_of(texts)
+  expect sieve.kept("dg") == edges
+  expect sieve.kept("dg", cutoff: 512) == edges[..4]
 }
 
 test "a spelling is kept just when the slack covers the points that it loses" {
@@ -42,22 +55,32 @@ test "a spelling is kept just when the slack covers the points that it loses" {
     ("Barcelona", 8),
     ("Altoran", 18),
   ]
-  sieve = Sieve(packed(losses.map(((name, _)) => "{name}")))
+  sieve = sieve_of(losses.map(((name, _)) => "{name}"))
   for slack in 0..70 {
     for number, (_, lost) in losses {
-      expect sieve.kept("lon", slack).has(number) == (lost <= slack)
+      expect sieve.kept("lon", slack).has(number) == (min(lost, largest_loss) <= slack)
     }
   }
 }
 
-test "a spelling stays rejected after its budget wraps around" {
-  sieve = Sieve(packed(["xa".repeat(30)]))
+test "a spelling stays rejected after its loss wraps around" {
+  sieve = sieve_of(["xa".repeat(30)])
   for size in 1..=30 { expect sieve.kept("a".repeat(size), 7) == [] }
 }
 
-test "a spelling needs a letter as often as it was typed, up to four times" {
-  sieve = Sieve(packed(["Lima", "Malta", "Panama", "Alabama", "Guadalajara"]))
-  expect sieve.kept("aa") == [1, 2, 3, 4]
-  expect sieve.kept("aaa") == [2, 3, 4]
-  expect sieve.kept(each("aaaa", "aaaaa")) == [3, 4]
+test "no spelling is held back for more points than it loses" (seed: u64) {
+  var rng = random.new(seed), scorer = Scorer()
+  pieces = ["a", "b", "c", "d", " a", "B", "1", "я", "東", "京"]
+  words = List.filled_by(
+    40,
+    at => List.filled_by(1 + rng.below(at + 1), _ => pieces[rng.below(pieces.size)]).join(""),
+  )
+  (spellings, sieve) = (packed(words), sieve_of(words))
+  for typed in words[..10] {
+    query = letters_of(typed)
+    for number in 0..words.size {
+      score = scorer.score(query, spellings.get(number)) else continue
+      expect sieve.kept(typed, scoring.perfect_score(query) - score).has(number)
+    }
+  }
 }

@@ -53,8 +53,11 @@ pub fn Spellings.letters(self, number: Size) -> [u32] {
   @code_points[@bounds[number]..@bounds[number + 1]]
 }
 
-pub fn Spellings.starts_word(self, number: Size, position: Size) -> Bool {
-  @tags[@bounds[number] + position] >= word_start_bit
+pub fn Spellings.fold_into(self, edit letters: List<Letter>, number: Size) {
+  letters.clear()
+  for at in @bounds[number]..@bounds[number + 1] {
+    letters.push(Letter.restored(@code_points[at], @tags[at] >= word_start_bit))
+  }
 }
 
 // The slices run on for a block past the spelling's `size` letters.
