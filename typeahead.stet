@@ -9,11 +9,11 @@ pub module
 import text_search
 import ./matcher/flights
 import ./matcher/grouping { Profile }
-import ./matcher/index { Index, Owner }
+import ./matcher/index { Index }
 import ./matcher/letters { Letter, fold_into, letters_of }
 import ./matcher/scoring { Scorer }
 import ./matcher/shortlist { Candidate }
-import ./matcher/spellings { Spellings }
+import ./matcher/spellings { Owner, Packer, Spellings }
 
 pub type Kind = destination | airline | shop
 
@@ -81,32 +81,29 @@ pub EntryError is Shown {
 
 data Place { id: Text, kind: Kind, name: Text }
 
-// `texts` has each of the index's spellings as it was written.
-pub type Directory { places: List<Place>, texts: List<Text>, index: Index }
+pub type Directory { places: List<Place>, index: Index }
   claim every i in 0..@places.size, j in i + 1..@places.size { @places[i].id != @places[j].id }
 
 // List the most wanted places first, since that order decides between equal matches.
 pub fn Directory.new(entries: [Entry]) -> Directory fails EntryError {
   check_ids(entries)
 
-  var spellings = Spellings(), owners = List<Owner>(), texts = List<Text>(), folded = List<Letter>()
+  var packer = Packer(), addresses = List<Size>(), folded = List<Letter>()
   var profiles = List<Profile>()
   for place, entry in entries {
-    count_before = texts.size
+    count_before = addresses.size
     for (text, exact_fit) in take entry.searched_texts() {
       fold_into(edit folded, text)
       if folded.is_empty() { continue }
-      spellings.push(folded)
+      addresses.push(packer.push(folded, text, Owner { place, exact_fit }))
       profiles.push(Profile(folded))
-      owners.push(Owner { place, exact_fit })
-      texts.push(text)
     }
 
-    if texts.size == count_before { fail :no_letters(entry.id) }
+    if addresses.size == count_before { fail :no_letters(entry.id) }
   }
 
   places = entries.map(entry => Place { id: entry.id, kind: entry.kind, name: entry.name })
-  Directory { places, texts, index: Index(spellings, owners, profiles) }
+  Directory { places, index: Index(Spellings(packer), addresses, profiles) }
 }
 
 fn check_ids(entries: [Entry]) fails EntryError {
@@ -169,12 +166,12 @@ fn Directory.hit(self, candidate: Candidate, query: [Letter]) -> Hit {
   claim candidate.place < @places.size and result.id == @places[candidate.place].id
   claim result.fit == candidate.fit and result.score == candidate.score
 
+  matched = @index.spellings.text(candidate.spelling)
   var scorer = Scorer()
-  positions = scorer.positions(query, @index.spellings.get(candidate.spelling))
-    else panic("a candidate has the typed letters")
+  positions =
+    scorer.positions(query, letters_of(matched)) else panic("a candidate has the typed letters")
 
   place = @places[candidate.place]
-  matched = @texts[candidate.spelling]
   Hit {
     id: place.id,
     kind: place.kind,

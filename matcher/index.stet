@@ -1,35 +1,30 @@
-// Ranks places by their spellings. It knows both only by number.
+// Ranks places by their spellings. It knows a place by its number, and a spelling by its address.
 
 import ./grouping { Profile }
-import ./letters { Letter }
+import ./letters { Letter, letters_of }
 import ./scoring { Scorer }
 import ./shortlist { Candidate, Fit, Shortlist }
 import ./sieve { Sieve }
-import ./spellings { Spellings }
+import ./spellings { Spellings, mask_size, tag_of }
 import ./survivors { largest_loss }
-
-// The place that a spelling belongs to, and how well it fits if all of that spelling is typed.
-pub data Owner { place: Size, exact_fit: Fit }
 
 pub type Index {
   pub readonly spellings: Spellings,
-  // One for each spelling, in order of place.
-  owners: List<Owner>,
-  // The spellings' numbers, sorted by their letters.
+  // The spellings, sorted by their tags.
   alphabetical: List<Size>,
   sieve: Sieve,
 }
 
-pub fn Index.new(
-  take spellings: Spellings,
-  take owners: List<Owner>,
-  profiles: [Profile],
-) -> Index {
-  require owners.size == spellings.count()
+// Each spelling has an address and a profile, in order of place.
+pub fn Index.new(take spellings: Spellings, addresses: [Size], profiles: [Profile]) -> Index {
+  var alphabetical = copy addresses
+  alphabetical.sort_by(address => tags_at(spellings, address))
+  Index { sieve: Sieve(spellings, addresses, profiles), spellings, alphabetical }
+}
 
-  var alphabetical = List<Size>.filled_by(owners.size, number => number)
-  alphabetical.sort_with((a, b) => spellings.letters(a) < spellings.letters(b))
-  Index { sieve: Sieve(spellings, profiles), spellings, owners, alphabetical }
+fn tags_at(spellings: Spellings, address: Size) -> List<u8> {
+  tags = spellings.tags(address)
+  List.filled_by(tags.size, position => tags.at(position))
 }
 
 pub fn Index.rank(self, query: [Letter], limit: Size) -> Shortlist {
@@ -46,12 +41,14 @@ pub fn Index.rank(self, query: [Letter], limit: Size) -> Shortlist {
 // Spellings that were typed in full are looked up, so no shortcut in the scan can lose one.
 fn Index.offer_exact(self, query: [Letter], edit shortlist: Shortlist) {
   var scorer = Scorer()
-  wanted = query.map(letter => letter.code_point())
-  first = @alphabetical.partition_point(spelling => @spellings.letters(spelling) < wanted[..])
+  wanted = query.first_items(mask_size).map(letter => tag_of(letter))
+  first = @alphabetical.partition_point(spelling => tags_at(@spellings, spelling) < wanted)
   for spelling in @alphabetical[first..] {
-    if @spellings.letters(spelling) != wanted { break }
-    score = scorer.score(query, @spellings.get(spelling)) else panic("a spelling matches itself")
-    owner = @owners[spelling]
+    if tags_at(@spellings, spelling) != wanted { break }
+    folded = letters_of(@spellings.text(spelling))
+    if folded.size != query.size { continue }
+    score = scorer.score(query, folded) else continue
+    owner = @spellings.owner(spelling)
     shortlist.offer(Candidate { place: owner.place, spelling, fit: owner.exact_fit, score })
   }
 }
@@ -84,20 +81,18 @@ simd fn Index.offer_batch(
   edit shortlist: Shortlist,
 ) {
   var bar = shortlist.bar()
-  for number in batch {
-    spelling = @spellings.get(number)
-    most = scoring.score_ceiling(query, spelling) else continue
-    if number >= bar.cutoff(most) { continue }
+  for spelling in batch { @spellings.prefetch(spelling) }
+  for spelling in batch {
+    most = scoring.score_ceiling(query, @spellings.tags(spelling)) else continue
+    if spelling >= bar.cutoff(most) { continue }
 
     // A place's aliases tend to score alike, so most of them can't beat the one that's listed.
-    place = @owners[number].place
-    if shortlist.has_better(Candidate { place, spelling: number, fit: :partial, score: most }) {
-      continue
-    }
+    place = @spellings.owner(spelling).place
+    if shortlist.has_better(Candidate { place, spelling, fit: :partial, score: most }) { continue }
 
-    score = scorer.score(query, spelling) else continue
-    if number >= bar.cutoff(score) { continue }
-    shortlist.offer(Candidate { place, spelling: number, fit: :partial, score })
+    score = scorer.score(query, letters_of(@spellings.text(spelling))) else continue
+    if spelling >= bar.cutoff(score) { continue }
+    shortlist.offer(Candidate { place, spelling, fit: :partial, score })
     bar = shortlist.bar()
   }
 }

@@ -20,13 +20,6 @@ fn Letter.new(folded: Char, boundary: Boundary) -> Letter {
   Letter { bits: u32(Int(folded) * 4 + Int(boundary)) }
 }
 
-// It doesn't say whether a word starts after a gap, which only matters in what's typed.
-pub fn Letter.restored(code_point: u32, starts_word: Bool) -> Letter {
-  Letter {
-    bits: code_point * 4 + u32(Int(if starts_word { Boundary.change } else { :inside_word })),
-  }
-}
-
 pub fn letters_of(text: Str) -> List<Letter> {
   var letters = List<Letter>()
   letters.reserve(text.size)

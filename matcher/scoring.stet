@@ -2,7 +2,7 @@
 
 import masks
 import ./letters { Letter }
-import ./spellings { Spelling, block_size }
+import ./spellings { Tags, mask_size, tag_of }
 
 pub type Points = Int where 0 <= it <= 8
 
@@ -30,13 +30,13 @@ pub fn perfect_score(query: [Letter]) -> Int {
 
 // A quick estimate from whole masks, which is never below the spelling's score. If it's none, the
 // spelling doesn't have the letters in order.
-pub inline fn score_ceiling(query: [Letter], spelling: Spelling) -> Int? {
-  if spelling.size > block_size { return perfect_score(query) }
+pub inline fn score_ceiling(query: [Letter], tags: Tags) -> Int? {
+  if tags.is_long() { return perfect_score(query) }
 
-  word_starts = spelling.word_starts(0)
+  word_starts = tags.word_starts()
   var adjacent: u64 = 1, most = 0
   for letter in query {
-    found = spelling.positions_of(letter.code_point(), 0) & from_first_bit(adjacent)
+    found = tags.positions_of(tag_of(letter)) & from_first_bit(adjacent)
     if found == 0 { return none }
     most += points((found & adjacent) != 0, (found & word_starts) != 0, letter.follows_gap())
     adjacent = found <<% 1
@@ -62,13 +62,13 @@ pub type Scorer { steps: List<Step> }
 pub fn Scorer.new() -> Scorer { Scorer { steps: [] } }
 
 // Returns the best total of points, or none if the spelling doesn't have the letters in order.
-pub fn Scorer.score(edit self, query: [Letter], spelling: Spelling) -> Int? {
+pub fn Scorer.score(edit self, query: [Letter], spelling: [Letter]) -> Int? {
   last = try find_steps(edit @steps, query, spelling)
   @steps[last].score
 }
 
 // Returns where each typed letter lands to earn that total.
-pub fn Scorer.positions(edit self, query: [Letter], spelling: Spelling) -> List<Size>? {
+pub fn Scorer.positions(edit self, query: [Letter], spelling: [Letter]) -> List<Size>? {
   var at = try find_steps(edit @steps, query, spelling)
   var positions = List<Size>.filled(query.size, 0)
   for i in reverse 0..query.size {
@@ -81,7 +81,7 @@ pub fn Scorer.positions(edit self, query: [Letter], spelling: Spelling) -> List<
 
 // Makes a row of steps for each typed letter, from the set bits of its masks, and returns the index
 // of the best step in the last row. Of those that tie, that's the earliest.
-simd fn find_steps(edit steps: List<Step>, query: [Letter], spelling: Spelling) -> Size? {
+simd fn find_steps(edit steps: List<Step>, query: [Letter], spelling: [Letter]) -> Size? {
   steps.clear()
   steps.push(Step { position: -1, score: 0, previous: 0 })
 
@@ -102,31 +102,40 @@ simd fn find_steps(edit steps: List<Step>, query: [Letter], spelling: Spelling) 
 }
 
 // Adds a step for each position of `letter` that can follow one in the row `steps[row_start..]`.
-inline fn add_row(edit steps: List<Step>, row_start: Size, letter: Letter, spelling: Spelling) {
+inline fn add_row(edit steps: List<Step>, row_start: Size, letter: Letter, spelling: [Letter]) {
   row_end = steps.size
   opens_word = letter.follows_gap()
 
   // Of that row's steps before the current position, these are the last and the one that scores
   // most.
   var nearest = row_start, best = row_start
-  for from in steps[row_start].position + 1..spelling.size by block_size {
-    word_starts = spelling.word_starts(from)
-    var found = spelling.positions_of(letter.code_point(), from)
+  for from in steps[row_start].position + 1..spelling.size by mask_size {
+    var found = positions_of(letter, spelling[from..].first_items(mask_size))
     while found != 0 {
-      bit = masks.first_set_bit(found)
+      position = from + masks.first_set_bit(found)
       found = masks.clear_first_set_bit(found)
-      position = from + bit
       while nearest + 1 < row_end and steps[nearest + 1].position < position {
         nearest += 1
         if steps[nearest].score > steps[best].score { best = nearest }
       }
 
       is_adjacent = steps[nearest].position + 1 == position
-      is_at_word_start = ((word_starts >> bit) & 1) == 1
+      is_at_word_start = spelling[position].starts_word()
       by_nearest = steps[nearest].score + points(is_adjacent, is_at_word_start, opens_word)
       by_best = steps[best].score + points(false, is_at_word_start, opens_word)
       previous = if by_nearest >= by_best { nearest } else { best }
       steps.push(Step { position, score: max(by_nearest, by_best), previous })
     }
   }
+}
+
+inline fn positions_of(wanted: Letter, block: [Letter]) -> u64 {
+  require block.size <= mask_size
+
+  var found: u64 = 0
+  for k, letter in block {
+    found |= u64(Int(letter.code_point() == wanted.code_point())) << k
+  }
+
+  found
 }

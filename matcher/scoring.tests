@@ -1,20 +1,19 @@
 import ./letters { letters_of }
-import ./spellings { Spellings }
+import ./spellings { packed }
 
-fn packed(name: Str) -> Spellings {
-  var spellings = Spellings()
-  spellings.push(letters_of(name))
-  spellings
+fn ceiling(query: [Letter], name: Str) -> Int? {
+  (spellings, addresses) = packed([name])
+  score_ceiling(query, spellings.tags(addresses[0]))
 }
 
 fn score(typed: Str, name: Str) -> Int? {
   var scorer = Scorer()
-  scorer.score(letters_of(typed), packed(name).get(0))
+  scorer.score(letters_of(typed), letters_of(name))
 }
 
 fn positions(typed: Str, name: Str) -> List<Size>? {
   var scorer = Scorer()
-  scorer.positions(letters_of(typed), packed(name).get(0))
+  scorer.positions(letters_of(typed), letters_of(name))
 }
 
 test score {
@@ -43,14 +42,13 @@ test "a run can cross from one block to the next" {
 }
 
 test "the masks alone reject letters that are out of order or too scattered" {
-  spellings = packed("Barcelona")
-  expect score_ceiling(letters_of("nol"), spellings.get(0)) is none
-  expect score_ceiling(letters_of("lon"), spellings.get(0)) == 10
+  expect ceiling(letters_of("nol"), "Barcelona") is none
+  expect ceiling(letters_of("lon"), "Barcelona") == 10
 }
 
 test "the masks keep a match at the end of a block or past it" {
-  spellings = packed("{"x".repeat(each(60..66))}ab")
-  expect score_ceiling(letters_of("ab"), spellings.get(0)) is some(most) and most >= 5
+  name = "{"x".repeat(each(60..66))}ab"
+  expect ceiling(letters_of("ab"), name) is some(most) and most >= 5
 }
 
 // Every text of up to `most` of these pieces.
@@ -96,19 +94,22 @@ test "no placement beats the one that's found, in any small name" {
   var scorer = Scorer()
   for text in all_texts(["a", "b", " a"], 5) {
     name = letters_of(text)
-    spellings = packed(text)
     for query in queries {
       placements = all_placements(query, name)
       best = placements.map(placement => total(query, name, placement)).max()
-      expect scorer.score(query, spellings.get(0)) == best
+      expect scorer.score(query, name) == best
 
-      ceiling = score_ceiling(query, spellings.get(0))
-      expect (ceiling is none) == (best is none)
-      expect (best else 0) <= (ceiling else 0) <= perfect_score(query)
+      most = ceiling(query, text)
+      expect (most is none) == (best is none)
+      expect (best else 0) <= (most else 0) <= perfect_score(query)
 
-      found = scorer.positions(query, spellings.get(0))
+      found = scorer.positions(query, name)
       expect found.map(placement => total(query, name, placement)) == best
       if found is some(placement) { expect placements.has(placement) }
     }
   }
+}
+
+test "letters with the same low bits are told apart" {
+  expect positions("\u{24e61}", "a\u{4e61}\u{24e61}") == [2]
 }

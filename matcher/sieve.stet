@@ -7,7 +7,7 @@
 import masks
 import ./columns { buckets, per_bucket, zones }
 import ./grouping { Profile }
-import ./letters { Letter }
+import ./letters { Letter, fold_into }
 import ./spellings { Spellings }
 import ./survivors { Losses, Row, Survivors, block_size, lanes }
 
@@ -25,8 +25,8 @@ type Shard {
   other_rows: List<Row>,
 }
 
-pub fn Sieve.new(spellings: Spellings, profiles: [Profile]) -> Sieve {
-  order = grouping.in_blocks(profiles, block_size)
+pub fn Sieve.new(spellings: Spellings, addresses: [Size], profiles: [Profile]) -> Sieve {
+  order = grouping.in_blocks(profiles, block_size).map(index => addresses[index])
   shards = order.chunks(shard_size).map(members => Shard(spellings, members))
   Sieve { shards, order }
 }
@@ -45,7 +45,7 @@ fn Shard.new(spellings: Spellings, members: [Size]) -> Shard {
     block = number / lanes
     var lane = Lane {}
     for bit, spelling in members.chunk_up_to(number, 64) {
-      spellings.fold_into(edit letters, spelling)
+      fold_into(edit letters, spellings.text(spelling))
       lane.add(letters, u64(1) << bit)
       for letter in letters {
         shard.blocks_with[columns.block_note(letter)] |= u64(1) << block

@@ -1,23 +1,27 @@
 import random
 import ./letters { letters_of }
 import ./scoring { Scorer }
+import ./spellings { packed }
 import ./survivors { largest_loss }
 
-fn packed(texts: [Text]) -> Spellings {
-  var spellings = Spellings()
-  for text in texts { spellings.push(letters_of(text)) }
-  spellings
+data Sample { sieve: Sieve, addresses: List<Size> }
+
+fn sieve_of(texts: [Text]) -> Sample {
+  (spellings, addresses) = packed(texts)
+  Sample {
+    sieve: Sieve(spellings, addresses, texts.map(text => Profile(letters_of(text)))),
+    addresses,
+  }
 }
 
-fn sieve_of(texts: [Text]) -> Sieve {
-  Sieve(packed(texts), texts.map(text => Profile(letters_of(text))))
-}
-
-fn Sieve.kept(self, typed: Str, slack: Size = 1000, cutoff: Size = 1 << 56) -> List<Int> {
-  var survivors = @sift(letters_of(typed)), numbers = List<Int>(), batch = List<Size>()
+// Returns the indexes of the texts that get through.
+fn Sample.kept(self, typed: Str, slack: Size = 1000, cutoff: Size = 1 << 56) -> List<Int> {
+  var survivors = @sieve.sift(letters_of(typed)), numbers = List<Int>(), batch = List<Size>()
   survivors.release(slack)
-  while survivors.next_batch(@order, cutoff, edit batch) {
-    for spelling in batch { numbers.push(spelling) }
+  while survivors.next_batch(@sieve.order, cutoff, edit batch) {
+    for spelling in batch {
+      numbers.push(@addresses.partition_point(address => address < spelling))
+    }
   }
 
   numbers.sorted()
@@ -44,7 +48,7 @@ test "spellings keep their numbers at the edges of lanes, blocks and shards" {
     List<Text>.filled_by(shard_size + 1, number => if edges.has(number) { "edge" } else { "geed" })
   sieve = sieve_of(texts)
   expect sieve.kept("dg") == edges
-  expect sieve.kept("dg", cutoff: 512) == edges[..4]
+  expect sieve.kept("dg", cutoff: sieve.addresses[512]) == edges[..4]
 }
 
 test "a spelling is kept just when the slack covers the points that it loses" {
@@ -75,11 +79,11 @@ test "no spelling is held back for more points than it loses" (seed: u64) {
     40,
     at => List.filled_by(1 + rng.below(at + 1), _ => pieces[rng.below(pieces.size)]).join(""),
   )
-  (spellings, sieve) = (packed(words), sieve_of(words))
+  sieve = sieve_of(words)
   for typed in words[..10] {
     query = letters_of(typed)
     for number in 0..words.size {
-      score = scorer.score(query, spellings.get(number)) else continue
+      score = scorer.score(query, letters_of(words[number])) else continue
       expect sieve.kept(typed, scoring.perfect_score(query) - score).has(number)
     }
   }

@@ -1,89 +1,116 @@
-// Packs every name, alias and code end to end, and compares 64 of their letters at a time. A
-// spelling is one such text after folding, and is known by its number.
+// Packs every name, alias and code end to end, each with all that's known about it, so that one
+// trip to memory fetches it. A spelling is known by its address, and addresses rise in the
+// directory's order. A record holds:
+//
+//     its count of tags, its tags, its fit, its place, its text's size, and its text
 
+import leb128
 import masks
 import ./letters { Letter }
+import ./shortlist { Fit }
 
-// A mask has one bit for each letter of a block, and the first letter has the lowest.
-pub const block_size = 64
+// A mask has one bit for each letter, and the first letter has the lowest.
+pub const mask_size = 64
 
-// A tag has its letter's ASCII code, or 0 for any other letter, below a bit that marks the start of
-// a word. Most searches then read one byte for each letter, instead of the four in `code_points`.
-const ascii_bits: u8 = 0x7f
+// A tag is a byte that stands for a letter, with a top bit that marks the start of a word. ASCII's
+// letters and digits have their own, while other letters share the rest.
+const shared_tags: u8 = 0x40
+const letter_bits: u8 = 0x7f
 const word_start_bit: u8 = 0x80
 
-// Both lists end with a block of padding, so that a block can be loaded from any letter. Spelling n
-// runs from `bounds[n]` to `bounds[n + 1]`.
-pub type Spellings { tags: List<u8>, code_points: List<u32>, bounds: List<Size> }
-
-pub fn Spellings.new() -> Spellings {
-  Spellings {
-    tags: List.filled(block_size, u8(0)),
-    code_points: List.filled(block_size, u32(0)),
-    bounds: [0],
-  }
-}
-
-pub fn Spellings.push(edit self, letters: [Letter]) {
-  start = @bounds[@count()]
-  @tags.grow_by(letters.size, 0)
-  @code_points.grow_by(letters.size, 0)
-  for i, letter in letters {
-    code_point = letter.code_point()
-    ascii: u8 = if code_point <= ascii_bits { u8(code_point) } else { 0 }
-    @tags[start + i] = if letter.starts_word() { ascii | word_start_bit } else { ascii }
-    @code_points[start + i] = code_point
-  }
-
-  @bounds.push(start + letters.size)
-}
-
-pub fn Spellings.count(self) -> Size { @bounds.size - 1 }
-
-pub inline fn Spellings.get(self, number: Size) -> Spelling {
-  (start, end) = (@bounds[number], @bounds[number + 1])
-  Spelling {
-    size: end - start,
-    tags: @tags[start..end + block_size],
-    code_points: @code_points[start..end + block_size],
-  }
-}
-
-pub fn Spellings.letters(self, number: Size) -> [u32] {
-  @code_points[@bounds[number]..@bounds[number + 1]]
-}
-
-pub fn Spellings.fold_into(self, edit letters: List<Letter>, number: Size) {
-  letters.clear()
-  for at in @bounds[number]..@bounds[number + 1] {
-    letters.push(Letter.restored(@code_points[at], @tags[at] >= word_start_bit))
-  }
-}
-
-// The slices run on for a block past the spelling's `size` letters.
-pub type Spelling { pub readonly size: Size, tags: [u8], code_points: [u32] }
-
-// Returns where a letter is in the block that begins at position `from`.
-pub inline fn Spelling.positions_of(self, code_point: u32, from: Size) -> u64 {
-  found = if 0 < code_point <= ascii_bits {
-    ascii = u8(code_point)
-    block = @tags[from..from + block_size]
-    masks.bitmask_x64(k => (block[k] & ascii_bits) == ascii)
+pub inline fn tag_of(letter: Letter) -> u8 {
+  code = letter.code_point()
+  if 'a' <= code <= 'z' {
+    u8(code % 32)
+  } else if '0' <= code <= '9' {
+    u8(code)
   } else {
-    block = @code_points[from..from + block_size]
-    masks.bitmask_x64(k => block[k] == code_point)
+    shared_tags + u8(code % 64)
+  }
+}
+
+pub inline fn has_own_tag(letter: Letter) -> Bool { tag_of(letter) < shared_tags }
+
+// The place that a spelling belongs to, and how well it fits if all of that spelling is typed.
+pub data Owner { place: Size, exact_fit: Fit }
+
+// Collects records, until `Spellings.new` joins them.
+pub type Packer { bytes: List<u8> }
+
+pub fn Packer.new() -> Packer { Packer { bytes: [] } }
+
+// Returns the spelling's address among this packer's.
+pub fn Packer.push(edit self, letters: [Letter], text: Str, owner: Owner) -> Size {
+  address = @bytes.size
+  tagged = letters.first_items(mask_size)
+  @bytes.push(u8(tagged.size))
+  for letter in tagged {
+    @bytes.push(tag_of(letter) | if letter.starts_word() { word_start_bit } else { 0 })
   }
 
-  found & first_bits(@size - from)
+  @bytes.push(u8(Int(owner.exact_fit)))
+  leb128.put(edit @bytes, u64(owner.place))
+  leb128.put(edit @bytes, u64(text.size))
+  @bytes.extend(text)
+  address
 }
 
-// Returns where words start in the block that begins at position `from`.
-pub inline fn Spelling.word_starts(self, from: Size) -> u64 {
-  block = @tags[from..from + block_size]
-  masks.bitmask_x64(k => block[k] >= word_start_bit) & first_bits(@size - from)
+// It ends with padding, so that a whole mask's tags can be loaded from any record.
+pub type Spellings { bytes: List<u8> }
+
+pub fn Spellings.new(take packer: Packer) -> Spellings {
+  var bytes = take packer.bytes
+  bytes.grow_by(mask_size, 0)
+  Spellings { bytes }
 }
 
-// Masks off the letters of a block that belong to later spellings.
+pub inline fn Spellings.prefetch(self, address: Size) {
+  @bytes.prefetch(address)
+  @bytes.prefetch(address + mask_size)
+}
+
+pub inline fn Spellings.tags(self, address: Size) -> Tags {
+  Tags { size: @bytes[address], padded: @bytes[address + 1..address + 1 + mask_size] }
+}
+
+pub inline fn Spellings.owner(self, address: Size) -> Owner {
+  var at: Int = address + 1 + @bytes[address]
+  exact_fit = Fit.all[Int(@bytes[at])]
+  at += 1
+  Owner { place: @next_number(edit at), exact_fit }
+}
+
+// Returns the name, alias or code as it was written.
+pub fn Spellings.text(self, address: Size) -> Str {
+  var at: Int = address + 2 + @bytes[address]
+  _ = @next_number(edit at)
+  size = @next_number(edit at)
+  @bytes[at..at + size].utf8() else panic("it was packed from text")
+}
+
+inline fn Spellings.next_number(self, edit at: Int) -> Size {
+  Int(leb128.read(@bytes, edit at) else panic("an address is the start of a record"))
+}
+
+// A spelling's first `size` tags, and whatever follows them.
+pub type Tags { pub readonly size: Size, padded: [u8] }
+
+// A long spelling may have more letters than tags.
+pub inline fn Tags.is_long(self) -> Bool { @size >= mask_size }
+
+pub inline fn Tags.at(self, position: Size) -> u8 { @padded[position] & letter_bits }
+
+pub inline fn Tags.positions_of(self, tag: u8) -> u64 {
+  block = @padded[..mask_size]
+  masks.bitmask_x64(k => (block[k] & letter_bits) == tag) & first_bits(@size)
+}
+
+pub inline fn Tags.word_starts(self) -> u64 {
+  block = @padded[..mask_size]
+  masks.bitmask_x64(k => block[k] >= word_start_bit) & first_bits(@size)
+}
+
+// Masks off the bytes that follow the tags.
 inline fn first_bits(count: Size) -> u64 {
   claim every k in 0..64 { has_bit(result, k) == (k < count) }
 

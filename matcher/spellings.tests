@@ -1,43 +1,42 @@
 import sim
 import ./letters { letters_of }
 
-fn packed(texts: [Text]) -> Spellings {
-  var spellings = Spellings()
-  for text in texts { spellings.push(letters_of(text)) }
-  spellings
-}
+fn tag(text: Str) -> u8 { tag_of(letters_of(text)[0]) }
 
 test "masks stop at the end of their spelling" {
-  spellings = packed(["San Ana", "Aaa Aaa"])
-  expect spellings.count() == 2
-  expect spellings.get(0).positions_of(u32(Int('a')), 0) == 0b101010
-  expect spellings.get(0).word_starts(0) == 0b001001
+  (spellings, addresses) = packed(["San Ana", "Aaa Aaa"])
+  expect spellings.tags(addresses[0]).positions_of(tag("a")) == 0b101010
+  expect spellings.tags(addresses[0]).word_starts() == 0b001001
 }
 
-test "letters with the same low bits are told apart" {
-  spellings = packed(["a\u{4e61}\u{24e61}"])
-  expect spellings.get(0).positions_of(u32(Int('a')), 0) == 0b001
-  expect spellings.get(0).positions_of(u32(Int('\u{4e61}')), 0) == 0b010
-  expect spellings.get(0).positions_of(u32(Int('\u{24e61}')), 0) == 0b100
-  expect spellings.get(0).positions_of(u32(Int('\u{0}')), 0) == 0
+test "each of ASCII's letters and digits has a tag that no other letter has" {
+  own = letters_of("abcdefghijklmnopqrstuvwxyz0123456789")
+  expect own.all(letter => has_own_tag(letter))
+  expect Set.of(own.map(letter => tag_of(letter))).size == own.size
+  expect not letters_of("я\u{4e61}\u{24e61}").any(letter => has_own_tag(letter))
 }
 
-test "masks agree with the letters, across blocks" (size: u8) {
+test "a record gives back its text and its owner" (text: Text, owner: Owner) {
+  var packer = Packer()
+  address = packer.push(letters_of(text), text, owner)
+  spellings = Spellings(packer)
+  expect spellings.text(address) == text and spellings.owner(address) == owner
+}
+
+test "masks agree with the letters, as far as they reach" (size: u8) {
   var text = ""
   for _ in 0..size { text.add(["a", "b", " a", "я", " 東"][Sim.below(5)]) }
-  letters = letters_of(text)
-  spellings = packed(["ab", text, "a я"])
-  spelling = spellings.get(1)
-  expect spelling.size == letters.size
+  folded = letters_of(text)
+  (spellings, addresses) = packed(["ab", text, "a я"])
+  tags = spellings.tags(addresses[1])
+  expect tags.size == min(folded.size, mask_size) and tags.is_long() == (folded.size >= mask_size)
 
-  for from in 0..spelling.size by block_size {
-    for k in 0..block_size {
-      letter = letters.get(from + k)
-      expect Int((spelling.word_starts(from) >> k) & 1) == Int(letter?.starts_word() == true)
-      for wanted in "abя東".chars {
-        expect Int((spelling.positions_of(u32(Int(wanted)), from) >> k) & 1)
-          == Int(letter?.code_point() == u32(Int(wanted)))
-      }
+  for k in 0..mask_size {
+    letter = folded.get(k)
+    expect Int((tags.word_starts() >> k) & 1) == Int(letter?.starts_word() == true)
+    for wanted in letters_of("abя東") {
+      expect Int((tags.positions_of(tag_of(wanted)) >> k) & 1)
+        == Int(letter?.code_point() == wanted.code_point())
     }
   }
 }
