@@ -89,13 +89,14 @@ pub fn Directory.new(entries: [Entry]) -> Directory fails EntryError {
   check_ids(entries)
 
   var packer = Packer(), addresses = List<Size>(), folded = List<Letter>()
-  var profiles = List<Profile>()
+  var first_letters = List<u32>(), profiles = List<Profile>()
   for place, entry in entries {
     count_before = addresses.size
     for (text, exact_fit) in take entry.searched_texts() {
       fold_into(edit folded, text)
       if folded.is_empty() { continue }
       addresses.push(packer.push(folded, text, Owner { place, exact_fit }))
+      first_letters.push(folded[0].code_point())
       profiles.push(Profile(folded))
     }
 
@@ -103,7 +104,7 @@ pub fn Directory.new(entries: [Entry]) -> Directory fails EntryError {
   }
 
   places = entries.map(entry => Place { id: entry.id, kind: entry.kind, name: entry.name })
-  Directory { places, index: Index(Spellings(packer), addresses, profiles) }
+  Directory { places, index: Index(Spellings(packer), addresses, first_letters, profiles) }
 }
 
 fn check_ids(entries: [Entry]) fails EntryError {

@@ -125,3 +125,22 @@ test "the last of many places is found, whatever the limit" {
   hits = Directory(entries).search("san", limit)
   expect hits[0].id == "SAN" and hits.size == min(limit, entries.size)
 }
+
+test "a common start doesn't stand in for other letters, or for a typed space" {
+  // я and 丏 have the same tag.
+  entries = List.filled_by(10, i => shop("A丏 {i}"))
+    + [shop("Aя"), shop("Sanford")]
+    + List.filled_by(9, i => shop("San F{i}"))
+
+  expect shown(entries, "aя") == ["[Aя]"]
+  expect shown(entries, "sanf", 2) == ["[Sanf]ord", "[San] [F]0"]
+  expect shown(entries, "san f", 2) == ["[San] [F]0", "[San] [F]1"]
+}
+
+test "every exact match is found, however many there are" {
+  exact = each(0..12)
+  entries = List.filled_by(700, i => shop("Sandals {i}"))
+    + List.filled_by(exact, i => Entry { ..shop("San"), id: "{i}" })
+  hits = Directory(entries).search(each("san", "s an"), 10)
+  expect hits.size == 10 and hits.count(hit => hit.fit is :whole_name) == min(exact, 10)
+}

@@ -3,69 +3,89 @@
 import ./grouping { Profile }
 import ./letters { Letter, letters_of }
 import ./scoring { Scorer }
-import ./shortlist { Candidate, Fit, Shortlist }
+import ./shortlist { Candidate, Fit, Shortlist, past_every_spelling }
 import ./sieve { Sieve }
-import ./spellings { Spellings, mask_size, tag_of }
+import ./spellings { Owner, Spellings, has_own_tag, mask_size }
+import ./starts { Starts, leader_count }
 import ./survivors { largest_loss }
 
-pub type Index {
-  pub readonly spellings: Spellings,
-  // The spellings, sorted by their tags.
-  alphabetical: List<Size>,
-  sieve: Sieve,
-}
+pub type Index { pub readonly spellings: Spellings, starts: Starts, sieve: Sieve }
 
-// Each spelling has an address and a profile, in order of place.
-pub fn Index.new(take spellings: Spellings, addresses: [Size], profiles: [Profile]) -> Index {
-  var alphabetical = copy addresses
-  alphabetical.sort_by(address => tags_at(spellings, address))
-  Index { sieve: Sieve(spellings, addresses, profiles), spellings, alphabetical }
-}
-
-fn tags_at(spellings: Spellings, address: Size) -> List<u8> {
-  tags = spellings.tags(address)
-  List.filled_by(tags.size, position => tags.at(position))
+// Each spelling has an address, a first letter and a profile, in order of place.
+pub fn Index.new(
+  take spellings: Spellings,
+  addresses: [Size],
+  first_letters: [u32],
+  profiles: [Profile],
+) -> Index {
+  Index {
+    starts: Starts(spellings, addresses, first_letters),
+    sieve: Sieve(spellings, addresses, profiles),
+    spellings,
+  }
 }
 
 pub fn Index.rank(self, query: [Letter], limit: Size) -> Shortlist {
   claim result.limit == limit
 
   var shortlist = Shortlist(limit)
-  if query.is_empty() { return shortlist }
+  if query.is_empty() or limit == 0 { return shortlist }
 
-  @offer_exact(query, edit shortlist)
-  @offer_partial(query, edit shortlist)
+  has_leaders = @offer_leaders(query, edit shortlist)
+  if has_leaders and limit <= leader_count { return shortlist }
+
+  // Exact matches lead, so if a partial one is among the leaders, there are no others.
+  has_exact_matches = has_leaders and shortlist.ranked.any(leader => leader.fit is :partial)
+  @offer_survivors(query, has_exact_matches, edit shortlist)
   shortlist
 }
 
-// Spellings that were typed in full are looked up, so no shortcut in the scan can lose one.
-fn Index.offer_exact(self, query: [Letter], edit shortlist: Shortlist) {
-  var scorer = Scorer()
-  wanted = query.first_items(mask_size).map(letter => tag_of(letter))
-  first = @alphabetical.partition_point(spelling => tags_at(@spellings, spelling) < wanted)
-  for spelling in @alphabetical[first..] {
-    if tags_at(@spellings, spelling) != wanted { break }
-    folded = letters_of(@spellings.text(spelling))
-    if folded.size != query.size { continue }
-    score = scorer.score(query, folded) else continue
+// Returns true if the query has leaders, and all that fit on the list were perfect matches.
+fn Index.offer_leaders(self, query: [Letter], edit shortlist: Shortlist) -> Bool {
+  leaders = (@starts.leaders_for(query) else return false).first_items(shortlist.limit)
+  for spelling in leaders { @spellings.prefetch(spelling) }
+
+  score = scoring.perfect_score(query)
+  has_own_tags = query.all(letter => has_own_tag(letter))
+  for spelling in leaders {
+    tags = @spellings.tags(spelling)
+    is_perfect = if has_own_tags {
+      scoring.is_perfect_by_tags(query, tags)
+    } else {
+      scoring.is_perfect(query, letters_of(@spellings.text(spelling)))
+    }
+
+    if not is_perfect { return false }
     owner = @spellings.owner(spelling)
-    shortlist.offer(Candidate { place: owner.place, spelling, fit: owner.exact_fit, score })
+    fit: Fit = if tags.size == query.size { owner.exact_fit } else { :partial }
+    shortlist.offer(Candidate { place: owner.place, spelling, fit, score })
   }
+
+  true
 }
 
 // Survivors are scored in bands, by the points that they must lose. Each band ends at one of these.
 const band_ends = [0, 2, 5, 7, 10, largest_loss]
 
-fn Index.offer_partial(self, query: [Letter], edit shortlist: Shortlist) {
+fn Index.offer_survivors(
+  self,
+  query: [Letter],
+  has_exact_matches: Bool,
+  edit shortlist: Shortlist,
+) {
   perfect = scoring.perfect_score(query)
   var survivors = @sieve.sift(query), batch = List<Size>(), scorer = Scorer(), least_loss = 0
   for band_end in band_ends {
+    // The first band has all of the exact matches, which don't have to score well.
+    must_try_all = least_loss == 0 and not has_exact_matches
     best_score = perfect - least_loss
-    bar = shortlist.bar()
-    if best_score < bar.score { return }
+    slack = if must_try_all { 0 } else { perfect - shortlist.bar().score }
+    if slack < least_loss { return }
 
-    survivors.release(if perfect - bar.score < band_end { perfect - bar.score } else { band_end })
-    while survivors.next_batch(@sieve.order, shortlist.bar().cutoff(best_score), edit batch) {
+    survivors.release(min(slack, band_end))
+    loop {
+      cutoff = if must_try_all { past_every_spelling } else { shortlist.bar().cutoff(best_score) }
+      if not survivors.next_batch(@sieve.order, cutoff, edit batch) { break }
       @offer_batch(batch, query, edit scorer, edit shortlist)
     }
 
@@ -83,16 +103,20 @@ simd fn Index.offer_batch(
   var bar = shortlist.bar()
   for spelling in batch { @spellings.prefetch(spelling) }
   for spelling in batch {
-    most = scoring.score_ceiling(query, @spellings.tags(spelling)) else continue
-    if spelling >= bar.cutoff(most) { continue }
+    tags = @spellings.tags(spelling)
+    most = scoring.score_ceiling(query, tags) else continue
+    may_be_exact = tags.size == min(query.size, mask_size)
+    if not may_be_exact and spelling >= bar.cutoff(most) { continue }
 
     // A place's aliases tend to score alike, so most of them can't beat the one that's listed.
-    place = @spellings.owner(spelling).place
-    if shortlist.has_better(Candidate { place, spelling, fit: :partial, score: most }) { continue }
+    Owner { place, exact_fit } = @spellings.owner(spelling)
+    best_fit: Fit = if may_be_exact { exact_fit } else { :partial }
+    if shortlist.has_better(Candidate { place, spelling, fit: best_fit, score: most }) { continue }
 
-    score = scorer.score(query, letters_of(@spellings.text(spelling))) else continue
-    if spelling >= bar.cutoff(score) { continue }
-    shortlist.offer(Candidate { place, spelling, fit: :partial, score })
+    folded = letters_of(@spellings.text(spelling))
+    score = scorer.score(query, folded) else continue
+    fit: Fit = if folded.size == query.size { exact_fit } else { :partial }
+    shortlist.offer(Candidate { place, spelling, fit, score })
     bar = shortlist.bar()
   }
 }

@@ -28,6 +28,28 @@ pub fn perfect_score(query: [Letter]) -> Int {
   query.sum(letter => points(true, true, letter.follows_gap()))
 }
 
+// A perfect match starts with the typed letters, and starts a word after each typed gap.
+pub fn is_perfect(query: [Letter], spelling: [Letter]) -> Bool {
+  if spelling.size < query.size { return false }
+  for at, letter in query {
+    if spelling[at].code_point() != letter.code_point() { return false }
+    if letter.follows_gap() and not spelling[at].starts_word() { return false }
+  }
+
+  true
+}
+
+// This can only be trusted if each typed letter has its own tag.
+pub fn is_perfect_by_tags(query: [Letter], tags: Tags) -> Bool {
+  if tags.size < query.size { return false }
+  for at, letter in query {
+    if tags.at(at) != tag_of(letter) { return false }
+    if letter.follows_gap() and not tags.starts_word(at) { return false }
+  }
+
+  true
+}
+
 // A quick estimate from whole masks, which is never below the spelling's score. If it's none, the
 // spelling doesn't have the letters in order.
 pub inline fn score_ceiling(query: [Letter], tags: Tags) -> Int? {

@@ -63,7 +63,7 @@ pub fn Shortlist.has_better(self, candidate: Candidate) -> Bool {
 // `spelling`. That relies on spellings being numbered in order of place.
 pub data Bar { score: Int, spelling: Size }
 
-const past_every_spelling: Size = 1 << 56
+pub const past_every_spelling: Size = 1 << 56
 
 pub fn Shortlist.bar(self) -> Bar {
   if @ranked.size < @limit { return Bar { score: 0, spelling: past_every_spelling } }

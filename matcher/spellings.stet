@@ -14,6 +14,7 @@ pub const mask_size = 64
 
 // A tag is a byte that stands for a letter, with a top bit that marks the start of a word. ASCII's
 // letters and digits have their own, while other letters share the rest.
+pub const tag_count = 0x80
 const shared_tags: u8 = 0x40
 const letter_bits: u8 = 0x7f
 const word_start_bit: u8 = 0x80
@@ -99,6 +100,8 @@ pub type Tags { pub readonly size: Size, padded: [u8] }
 pub inline fn Tags.is_long(self) -> Bool { @size >= mask_size }
 
 pub inline fn Tags.at(self, position: Size) -> u8 { @padded[position] & letter_bits }
+
+pub inline fn Tags.starts_word(self, position: Size) -> Bool { @padded[position] >= word_start_bit }
 
 pub inline fn Tags.positions_of(self, tag: u8) -> u64 {
   block = @padded[..mask_size]

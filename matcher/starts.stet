@@ -1,0 +1,151 @@
+// Remembers the best places for each way of starting that many places share. Nothing outscores a
+// spelling that starts with what was typed, so that settles about half of all keystrokes.
+//
+// After its first letter, a start is known only by its tags, so what's found here has to be
+// checked.
+
+import ./letters { Letter }
+import ./shortlist { Candidate, Shortlist }
+import ./spellings { Spellings, tag_count, tag_of }
+
+// This is the length of a search's list, unless its caller says otherwise.
+pub const leader_count = 8
+
+// Longer starts are left to the sieve.
+const longest = 24
+
+// A hash of the start, above its size. That's never 0, which marks a free slot.
+type Key = u64
+
+fn first_key(code_point: u32) -> Key { next_key(u64(code_point) << 8, 0) }
+
+inline fn next_key(key: Key, tag: u8) -> Key {
+  hash = (key.rotate_left(32) ^ tag) *% 0x9e37_79b9_7f4a_7c15
+  (hash & ~u64(0xff)) | ((key & 0xff) + 1)
+}
+
+data Start { key: Key, leaders: [Size; leader_count] }
+
+// A hash table. Each slot has a key, and `leader_count` addresses in `leaders`.
+pub type Starts { keys: List<Key>, leaders: List<Size> }
+
+// Each spelling has an address and a first letter, in order of place.
+pub fn Starts.new(spellings: Spellings, addresses: [Size], first_letters: [u32]) -> Starts {
+  var by_letter = Map<u32, List<Size>>()
+  for index, letter in first_letters { by_letter.get_or_insert(letter, []).push(addresses[index]) }
+
+  var finder = Finder {}
+  for letter, edit members in by_letter {
+    finder.explore(spellings, edit members, first_key(letter), 1)
+  }
+
+  slots = finder.found.size * 3 / 2 + 1
+  var starts = Starts {
+    keys: List.filled(slots, Key(0)),
+    leaders: List<Size>.filled(slots * leader_count, 0),
+  }
+
+  for start in finder.found {
+    slot = starts.slot_for(start.key)
+    starts.keys[slot] = start.key
+    starts.leaders.chunk(slot, leader_count).copy_from(start.leaders)
+  }
+
+  starts
+}
+
+// Returns the slot that has the key, or else a free one.
+fn Starts.slot_for(self, key: Key) -> Size {
+  var slot = Int(key.mul_high(u64(@keys.size)))
+  @leaders.prefetch(slot * leader_count)
+  while @keys[slot] != key and @keys[slot] != 0 {
+    slot = if slot + 1 == @keys.size { 0 } else { slot + 1 }
+  }
+
+  slot
+}
+
+// Returns the spellings that lead the ranking, in order, provided that each is a perfect match.
+pub fn Starts.leaders_for(self, query: [Letter]) -> [Size]? {
+  if not (1 <= query.size <= longest) { return none }
+
+  var key = first_key(query[0].code_point())
+  for letter in query[1..] { key = next_key(key, tag_of(letter)) }
+  slot = @slot_for(key)
+  if @keys[slot] == key { @leaders.chunk(slot, leader_count) } else { none }
+}
+
+// Apart from `found`, its lists are only kept to reuse their memory.
+type Finder { found: List<Start> = [], next_tags: List<u8> = [], unsorted: List<Size> = [] }
+
+// Stands for the tag after a spelling's last.
+const ended: u8 = tag_count
+
+// Finds the leaders of `members`, which rise and share their first `size` letters, and then those
+// of each longer start.
+fn Finder.explore(edit self, spellings: Spellings, edit members: [Size], key: Key, size: Size) {
+  if members.size < leader_count or size > longest { return }
+
+  var shortlist = Shortlist(leader_count)
+  for spelling in members {
+    shortlist.offer(Candidate {
+      place: spellings.owner(spelling).place,
+      spelling,
+      fit: :partial,
+      score: 0,
+    })
+
+    if shortlist.ranked.size == leader_count { break }
+  }
+
+  if shortlist.ranked.size < leader_count { return }
+
+  bounds = @sort_by_tag(spellings, edit members, size)
+  for spelling in members[bounds[Int(ended)]..] {
+    owner = spellings.owner(spelling)
+    shortlist.offer(Candidate { place: owner.place, spelling, fit: owner.exact_fit, score: 0 })
+  }
+
+  var leaders: [Size; leader_count] = [0; leader_count]
+  for rank, leader in shortlist.ranked { leaders[rank] = leader.spelling }
+  @found.push(Start { key, leaders })
+
+  for tag in 0..tag_count {
+    if bounds[tag + 1] - bounds[tag] < leader_count { continue }
+    @explore(
+      spellings,
+      edit members[bounds[tag]..bounds[tag + 1]],
+      next_key(key, u8(tag)),
+      size + 1,
+    )
+  }
+}
+
+// Sorts by the tag at `position`, keeping the order of equal ones, and returns where each tag
+// begins.
+fn Finder.sort_by_tag(
+  edit self,
+  spellings: Spellings,
+  edit members: [Size],
+  position: Size,
+) -> [Size; tag_count + 1] {
+  var bounds: [Size; tag_count + 1] = [0; tag_count + 1]
+  @next_tags.grow_to(members.size, 0)
+  for index, spelling in members {
+    tags = spellings.tags(spelling)
+    @next_tags[index] = if position < tags.size { tags.at(position) } else { ended }
+  }
+
+  for tag in @next_tags[..members.size] { bounds[Int(tag)] += 1 }
+  for tag in 1..=tag_count { bounds[tag] += bounds[tag - 1] }
+
+  @unsorted.clear()
+  @unsorted.extend(members)
+  for index, spelling in reverse @unsorted {
+    tag = Int(@next_tags[index])
+    bounds[tag] -= 1
+    members[bounds[tag]] = spelling
+  }
+
+  bounds
+}
