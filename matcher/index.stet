@@ -3,9 +3,10 @@
 import ./grouping { Profile }
 import ./letters { Letter, letters_of }
 import ./scoring { Scorer }
+import ./screening { Prospect, Screen }
 import ./shortlist { Candidate, Fit, Shortlist, past_every_spelling }
 import ./sieve { Sieve }
-import ./spellings { Owner, Spellings, has_own_tag, mask_size }
+import ./spellings { Owner, Spellings, has_own_tag }
 import ./starts { Starts, leader_count }
 import ./survivors { largest_loss }
 
@@ -75,6 +76,7 @@ fn Index.offer_survivors(
 ) {
   perfect = scoring.perfect_score(query)
   var survivors = @sieve.sift(query), batch = List<Size>(), scorer = Scorer(), least_loss = 0
+  var screen = Screen(query), prospects = List<Prospect>()
   for band_end in band_ends {
     // The first band has all of the exact matches, which don't have to score well.
     must_try_all = least_loss == 0 and not has_exact_matches
@@ -86,37 +88,39 @@ fn Index.offer_survivors(
     loop {
       cutoff = if must_try_all { past_every_spelling } else { shortlist.bar().cutoff(best_score) }
       if not survivors.next_batch(@sieve.order, cutoff, edit batch) { break }
-      @offer_batch(batch, query, edit scorer, edit shortlist)
+      screen.pass(@spellings, batch, shortlist.bar(), edit prospects)
+      @offer_prospects(prospects, query, edit scorer, edit shortlist)
     }
 
     least_loss = band_end + 1
   }
 }
 
-simd fn Index.offer_batch(
+fn Index.offer_prospects(
   self,
-  batch: [Size],
+  prospects: [Prospect],
   query: [Letter],
   edit scorer: Scorer,
   edit shortlist: Shortlist,
 ) {
   var bar = shortlist.bar()
-  for spelling in batch { @spellings.prefetch(spelling) }
-  for spelling in batch {
-    tags = @spellings.tags(spelling)
-    most = scoring.score_ceiling(query, tags) else continue
-    may_be_exact = tags.size == min(query.size, mask_size)
-    if not may_be_exact and spelling >= bar.cutoff(most) { continue }
+  for prospect in prospects {
+    spelling = prospect.spelling
+    if not prospect.may_be_whole and spelling >= bar.cutoff(prospect.most) { continue }
 
     // A place's aliases tend to score alike, so most of them can't beat the one that's listed.
     Owner { place, exact_fit } = @spellings.owner(spelling)
-    best_fit: Fit = if may_be_exact { exact_fit } else { :partial }
-    if shortlist.has_better(Candidate { place, spelling, fit: best_fit, score: most }) { continue }
+    fit: Fit = if prospect.may_be_whole { exact_fit } else { :partial }
+    var candidate = Candidate { place, spelling, fit, score: prospect.most }
+    if shortlist.has_better(candidate) { continue }
 
-    folded = letters_of(@spellings.text(spelling))
-    score = scorer.score(query, folded) else continue
-    fit: Fit = if folded.size == query.size { exact_fit } else { :partial }
-    shortlist.offer(Candidate { place, spelling, fit, score })
+    if not prospect.is_sure {
+      folded = letters_of(@spellings.text(spelling))
+      candidate.score = scorer.score(query, folded) else continue
+      if folded.size != query.size { candidate.fit = :partial }
+    }
+
+    shortlist.offer(candidate)
     bar = shortlist.bar()
   }
 }

@@ -50,30 +50,6 @@ pub fn is_perfect_by_tags(query: [Letter], tags: Tags) -> Bool {
   true
 }
 
-// A quick estimate from whole masks, which is never below the spelling's score. If it's none, the
-// spelling doesn't have the letters in order.
-pub inline fn score_ceiling(query: [Letter], tags: Tags) -> Int? {
-  if tags.is_long() { return perfect_score(query) }
-
-  word_starts = tags.word_starts()
-  var adjacent: u64 = 1, most = 0
-  for letter in query {
-    found = tags.positions_of(tag_of(letter)) & from_first_bit(adjacent)
-    if found == 0 { return none }
-    most += points((found & adjacent) != 0, (found & word_starts) != 0, letter.follows_gap())
-    adjacent = found <<% 1
-  }
-
-  most
-}
-
-// Sets every bit from the mask's lowest set bit upward.
-inline fn from_first_bit(mask: u64) -> u64 {
-  claim every k in 0..64 { has_bit(result, k) == (k >= mask.trailing_zeros()) }
-
-  mask | (0 -% mask)
-}
-
 // One position for a typed letter, with the best score of any way to reach it. `previous` is the
 // index of the step that the letter before it took on that way.
 data Step { position: Int, score: Int, previous: Size }

@@ -1,10 +1,4 @@
 import ./letters { letters_of }
-import ./spellings { packed }
-
-fn ceiling(query: [Letter], name: Str) -> Int? {
-  (spellings, addresses) = packed([name])
-  score_ceiling(query, spellings.tags(addresses[0]))
-}
 
 fn score(typed: Str, name: Str) -> Int? {
   var scorer = Scorer()
@@ -39,16 +33,6 @@ test "a run can cross from one block to the next" {
   before = each(58..70)
   expect positions("xabc", "x{"y".repeat(before)}abc") == [0, before + 1, before + 2, before + 3]
   expect score("xabc", "x{"y".repeat(before)}abc") == 18
-}
-
-test "the masks alone reject letters that are out of order or too scattered" {
-  expect ceiling(letters_of("nol"), "Barcelona") is none
-  expect ceiling(letters_of("lon"), "Barcelona") == 10
-}
-
-test "the masks keep a match at the end of a block or past it" {
-  name = "{"x".repeat(each(60..66))}ab"
-  expect ceiling(letters_of("ab"), name) is some(most) and most >= 5
 }
 
 // Every text of up to `most` of these pieces.
@@ -99,9 +83,8 @@ test "no placement beats the one that's found, in any small name" {
       best = placements.map(placement => total(query, name, placement)).max()
       expect scorer.score(query, name) == best
 
-      most = ceiling(query, text)
-      expect (most is none) == (best is none)
-      expect (best else 0) <= (most else 0) <= perfect_score(query)
+      expect (best else 0) <= perfect_score(query)
+      expect is_perfect(query, name) == (best == perfect_score(query))
 
       found = scorer.positions(query, name)
       expect found.map(placement => total(query, name, placement)) == best

@@ -93,11 +93,9 @@ inline fn Spellings.next_number(self, edit at: Int) -> Size {
   Int(leb128.read(@bytes, edit at) else panic("an address is the start of a record"))
 }
 
-// A spelling's first `size` tags, and whatever follows them.
+// A spelling's `size` tags, and whatever follows them, which its masks take in too. If `size` is
+// `mask_size`, it may have more letters than that.
 pub type Tags { pub readonly size: Size, padded: [u8] }
-
-// A long spelling may have more letters than tags.
-pub inline fn Tags.is_long(self) -> Bool { @size >= mask_size }
 
 pub inline fn Tags.at(self, position: Size) -> u8 { @padded[position] & letter_bits }
 
@@ -105,17 +103,10 @@ pub inline fn Tags.starts_word(self, position: Size) -> Bool { @padded[position]
 
 pub inline fn Tags.positions_of(self, tag: u8) -> u64 {
   block = @padded[..mask_size]
-  masks.bitmask_x64(k => (block[k] & letter_bits) == tag) & first_bits(@size)
+  masks.bitmask_x64(k => (block[k] & letter_bits) == tag)
 }
 
 pub inline fn Tags.word_starts(self) -> u64 {
   block = @padded[..mask_size]
-  masks.bitmask_x64(k => block[k] >= word_start_bit) & first_bits(@size)
-}
-
-// Masks off the bytes that follow the tags.
-inline fn first_bits(count: Size) -> u64 {
-  claim every k in 0..64 { has_bit(result, k) == (k < count) }
-
-  if count >= 64 { u64.max_value() } else { (u64(1) << count) - 1 }
+  masks.bitmask_x64(k => block[k] >= word_start_bit)
 }

@@ -3,10 +3,10 @@ import ./letters { letters_of }
 
 fn tag(text: Str) -> u8 { tag_of(letters_of(text)[0]) }
 
-test "masks stop at the end of their spelling" {
+test "masks have a bit for each position" {
   (spellings, addresses) = packed(["San Ana", "Aaa Aaa"])
-  expect spellings.tags(addresses[0]).positions_of(tag("a")) == 0b101010
-  expect spellings.tags(addresses[0]).word_starts() == 0b001001
+  expect (spellings.tags(addresses[0]).positions_of(tag("a")) & 0b111111) == 0b101010
+  expect (spellings.tags(addresses[0]).word_starts() & 0b111111) == 0b001001
 }
 
 test "each of ASCII's letters and digits has a tag that no other letter has" {
@@ -29,9 +29,9 @@ test "masks agree with the letters, as far as they reach" (size: u8) {
   folded = letters_of(text)
   (spellings, addresses) = packed(["ab", text, "a я"])
   tags = spellings.tags(addresses[1])
-  expect tags.size == min(folded.size, mask_size) and tags.is_long() == (folded.size >= mask_size)
+  expect tags.size == min(folded.size, mask_size)
 
-  for k in 0..mask_size {
+  for k in 0..tags.size {
     letter = folded.get(k)
     expect Int((tags.word_starts() >> k) & 1) == Int(letter?.starts_word() == true)
     for wanted in letters_of("abя東") {

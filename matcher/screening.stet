@@ -1,0 +1,191 @@
+// Scores eight spellings side by side, by their tags, and rejects those that can't make the list.
+//
+// SIMD comparisons build a mask of each typed letter's positions, and one of word starts. The rest
+// is done on whole masks. For each number of points, one says where the next letter would be
+// adjacent, on some way of placing the letters so far that has lost no more than that.
+
+import masks
+import ./letters { Letter }
+import ./scoring { points }
+import ./shortlist { Bar }
+import ./spellings { Spellings, has_own_tag, mask_size, tag_of }
+
+const lanes = 8
+
+// A mask or a number for each lane.
+type Row = [u64; lanes]
+
+// Losses below this are told apart.
+const most_levels = 24
+
+// The most that one letter can lose.
+const largest_step = 8
+
+type Step = Int where 0 <= it <= largest_step
+
+// What a typed letter loses if it's only adjacent, only at the start of a word, or neither.
+data Wanted { tag: u8, only_adjacent: Step, only_word_start: Step, astray: Step }
+
+fn Wanted.new(letter: Letter) -> Wanted {
+  opens_word = letter.follows_gap()
+  best = points(true, true, opens_word)
+  Wanted {
+    tag: tag_of(letter),
+    only_adjacent: best - points(true, false, opens_word),
+    only_word_start: best - points(false, true, opens_word),
+    astray: best - points(false, false, opens_word),
+  }
+}
+
+// A spelling that may make the list. It scores no more than `most`, and just that if `is_sure`. If
+// it `may_be_whole`, it may have no letters but the typed ones.
+pub data Prospect { spelling: Size, most: Int, is_sure: Bool, may_be_whole: Bool }
+
+pub type Screen {
+  // No spelling has tags for more than the first `mask_size` of the typed letters.
+  wanted: List<Wanted>,
+  perfect: Int,
+  has_own_tags: Bool,
+  // Where each wanted letter is, in the current lanes.
+  positions: List<Row>,
+}
+
+pub fn Screen.new(query: [Letter]) -> Screen {
+  wanted = query.first_items(mask_size).map(letter => Wanted(letter))
+  Screen {
+    perfect: scoring.perfect_score(query),
+    has_own_tags: query.all(letter => has_own_tag(letter)),
+    positions: List.filled(wanted.size, [u64(0); lanes]),
+    wanted,
+  }
+}
+
+// Fills `prospects` with those of the batch that may clear the bar, or be exact matches.
+pub simd fn Screen.pass(
+  edit self,
+  spellings: Spellings,
+  batch: [Size],
+  bar: Bar,
+  edit prospects: List<Prospect>,
+) {
+  prospects.clear()
+  for spelling in batch { spellings.prefetch(spelling) }
+
+  slack = max(@perfect - bar.score, 0)
+  levels = min(slack + 1, most_levels)
+  var ways = Ways {}
+  var sizes = [u64(0); lanes]
+  var word_starts = [u64(0); lanes]
+  var addresses = [u64(0); lanes]
+  for group in batch.chunks(lanes) {
+    for k, spelling in group {
+      tags = spellings.tags(spelling)
+      (addresses[k], sizes[k], word_starts[k]) = (u64(spelling), u64(tags.size), tags.word_starts())
+      for i, letter in @wanted { @positions[i][k] = tags.positions_of(letter.tag) }
+    }
+
+    matches = in_order(@positions, sizes)
+    long = lanes_where(k => sizes[k] >= mask_size)
+    whole = lanes_where(k => sizes[k] == u64(@wanted.size))
+    in_use = (u64(1) << group.size) - 1
+    if ((matches | long) & in_use) == 0 { continue }
+
+    losses = ways.least_losses(@wanted, @positions, word_starts, sizes, levels)
+    clear = lanes_where(k => losses[k] +% u64(Int(addresses[k] >= u64(bar.spelling))) <= u64(slack))
+    var kept = (long | (matches & (whole | clear))) & in_use
+    while kept != 0 {
+      k = masks.first_set_bit(kept)
+      kept = masks.clear_first_set_bit(kept)
+      is_long = sizes[k] >= mask_size
+      prospects.push(Prospect {
+        spelling: group[k],
+        most: if is_long { @perfect } else { @perfect - Int(losses[k]) },
+        is_sure: @has_own_tags and not is_long and losses[k] < u64(levels),
+        may_be_whole: sizes[k] == u64(@wanted.size),
+      })
+    }
+  }
+}
+
+inline fn lanes_where(is_set: fn(Size) -> Bool) -> u64 {
+  var found: u64 = 0
+  for k in 0..lanes {
+    found |= if is_set(k) { u64(1) << k } else { 0 }
+  }
+
+  found
+}
+
+// Returns a bit for each lane that has the letters in order.
+inline fn in_order(positions: [Row], sizes: Row) -> u64 {
+  var next = [u64(1); lanes]
+  for row in positions {
+    for k in 0..lanes { next[k] = (row[k] & from_first_bit(next[k])) <<% 1 }
+  }
+
+  lanes_where(k => (next[k] & through_bit(sizes[k])) != 0)
+}
+
+// For each loss, `adjacent` has the positions just after the last letter, and `later` has those and
+// all that follow. They begin with empty rows for losses below zero.
+type Ways {
+  adjacent: [Row; largest_step + most_levels] = [[u64(0); lanes]; largest_step + most_levels],
+  later: [Row; largest_step + most_levels] = [[u64(0); lanes]; largest_step + most_levels],
+}
+
+// Returns the fewest points that each lane loses, or `levels` if it's that many or more.
+inline fn Ways.least_losses(
+  edit self,
+  wanted: [Wanted],
+  positions: [Row],
+  word_starts: Row,
+  sizes: Row,
+  levels: Size,
+) -> Row {
+  require levels <= most_levels, wanted.size == positions.size
+
+  for level in largest_step..largest_step + levels {
+    @adjacent[level] = [u64(1); lanes]
+    @later[level] = [u64.max_value(); lanes]
+  }
+
+  for i, letter in wanted {
+    found = positions[i]
+    for level in reverse largest_step..largest_step + levels {
+      var next = [u64(0); lanes]
+      for k in 0..lanes {
+        at_word_start = @adjacent[level][k] | @later[level - letter.only_word_start][k]
+        anywhere = @adjacent[level - letter.only_adjacent][k] | @later[level - letter.astray][k]
+        next[k] = (found[k] & ((word_starts[k] & at_word_start) | anywhere)) <<% 1
+      }
+
+      for k in 0..lanes { @adjacent[level][k] = next[k] }
+      for k in 0..lanes { @later[level][k] = from_first_bit(next[k]) }
+    }
+  }
+
+  var losses = [u64(0); lanes]
+  for ends in @adjacent[largest_step..largest_step + levels] {
+    for k in 0..lanes {
+      losses[k] = losses[k] +% if (ends[k] & through_bit(sizes[k])) == 0 { 1 } else { 0 }
+    }
+  }
+
+  losses
+}
+
+// Sets every bit from the mask's lowest set bit upward.
+inline fn from_first_bit(mask: u64) -> u64 {
+  claim every k in 0..64 { has_bit(result, k) == (k >= mask.trailing_zeros()) }
+
+  mask | (0 -% mask)
+}
+
+// Masks run on into the bytes after a spelling's tags. A way that uses those ends past bit `size`.
+inline fn through_bit(size: u64) -> u64 {
+  claim if size < 64 {
+    every k in 0..64 { has_bit(result, k) == (k <= Int(size)) }
+  }
+
+  (u64(2) <<% Int(size % 64)) -% 1
+}
