@@ -6,14 +6,14 @@
 
 pub module
 
+import parallel
 import text_search
 import ./matcher/flights
-import ./matcher/grouping { Profile }
 import ./matcher/index { Index }
-import ./matcher/letters { Letter, fold_into, letters_of }
+import ./matcher/letters { Letter, letters_of }
+import ./matcher/parts { Part }
 import ./matcher/scoring { Scorer }
 import ./matcher/shortlist { Candidate }
-import ./matcher/spellings { Owner, Packer, Spellings }
 
 pub type Kind = destination | airline | shop
 
@@ -84,27 +84,19 @@ data Place { id: Text, kind: Kind, name: Text }
 pub type Directory { places: List<Place>, index: Index }
   claim every i in 0..@places.size, j in i + 1..@places.size { @places[i].id != @places[j].id }
 
+// How many entries one core packs at a time.
+const part_size = 256
+
 // List the most wanted places first, since that order decides between equal matches.
 pub fn Directory.new(entries: [Entry]) -> Directory fails EntryError {
   check_ids(entries)
 
-  var packer = Packer(), addresses = List<Size>(), folded = List<Letter>()
-  var first_letters = List<u32>(), profiles = List<Profile>()
-  for place, entry in entries {
-    count_before = addresses.size
-    for (text, exact_fit) in take entry.searched_texts() {
-      fold_into(edit folded, text)
-      if folded.is_empty() { continue }
-      addresses.push(packer.push(folded, text, Owner { place, exact_fit }))
-      first_letters.push(folded[0].code_point())
-      profiles.push(Profile(folded))
-    }
-
-    if addresses.size == count_before { fail :no_letters(entry.id) }
-  }
+  parts = parallel.filled_by(entries.size.ceil_div(part_size), number => {
+    pack(entries.chunk_up_to(number, part_size), number * part_size)
+  })
 
   places = entries.map(entry => Place { id: entry.id, kind: entry.kind, name: entry.name })
-  Directory { places, index: Index(Spellings(packer), addresses, first_letters, profiles) }
+  Directory { places, index: Index(parts) }
 }
 
 fn check_ids(entries: [Entry]) fails EntryError {
@@ -121,17 +113,23 @@ fn check_ids(entries: [Entry]) fails EntryError {
   }
 }
 
-// Returns all that the entry can be found by, each with the fit that typing all of it gives.
-fn Entry.searched_texts(self) -> List<(Text, Fit)> {
-  var texts: List<(Text, Fit)> = [(@name, :whole_name)]
-  for alias in @aliases { texts.push((alias, :whole_name)) }
-  for code in @codes { texts.push((code, code_fit(@kind))) }
-  for flight in @flights {
-    texts.push((flight, :airport_or_flight))
-    for form in flights.other_paddings(flight) { texts.push((form, :repadded_flight)) }
+// Packs all that the entries can be found by, each with the fit that typing all of it gives.
+fn pack(entries: [Entry], first_place: Size) -> Part fails EntryError {
+  var part = Part()
+  for offset, entry in entries {
+    part.begin_place(first_place + offset)
+    part.add(entry.name, :whole_name)
+    for alias in entry.aliases { part.add(alias, :whole_name) }
+    for code in entry.codes { part.add(code, code_fit(entry.kind)) }
+    for flight in entry.flights {
+      part.add(flight, :airport_or_flight)
+      flights.each_other_padding(flight, form => part.add(form, :repadded_flight))
+    }
+
+    if not part.place_has_letters() { fail :no_letters(entry.id) }
   }
 
-  texts
+  part
 }
 
 // Airlines and airports get their codes separately, so SAS is both. The airport has to come first.

@@ -144,3 +144,13 @@ test "every exact match is found, however many there are" {
   hits = Directory(entries).search(each("san", "s an"), 10)
   expect hits.size == 10 and hits.count(hit => hit.fit is :whole_name) == min(exact, 10)
 }
+
+test "the first entry with no letters is the one that's refused, in a directory of any size" {
+  entries = List.filled_by(1000, i => shop(match i {
+    300 => "?"
+    900 => "!"
+    else => "Gap {i}"
+  }))
+
+  expect Directory(entries) fails :no_letters("?")
+}

@@ -3,18 +3,22 @@
 const most_digits = 4
 const digits = ascii_set("0123456789")
 
-// Returns the flight number with each other count of leading zeros.
-pub fn other_paddings(flight: Str) -> List<Text> {
-  start = number_start(flight) else return []
+// Visits the flight number with each other count of leading zeros.
+pub fn each_other_padding(flight: Str, visit: fn(Str)) {
+  start = number_start(flight) else return
   end = flight.skip(start, digits)
-  number = flight[start..end].to_int() else return []
+  number = flight[start..end].to_int() else return
 
-  var forms = List<Text>()
-  for width in 1..=most_digits {
-    forms.push_unique("{flight[..start]}{number.zero_pad(width)}{flight[end..]}")
+  fewest = if number == 0 { 1 } else { u64(number).ilog10() + 1 }
+  var form = ""
+  for width in fewest..=max(fewest, most_digits) {
+    if width == end - start { continue }
+    form.clear()
+    form.add(flight[..start])
+    form.add_padded(number, width)
+    form.add(flight[end..])
+    visit(form)
   }
-
-  forms.filter(form => form != flight)
 }
 
 // The number starts at the first digit after the airline's two characters, since one of those may

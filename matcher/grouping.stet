@@ -1,6 +1,7 @@
 // Puts spellings with the same script and the same rare letters together, so that most of the
 // sieve's blocks lack one of the typed letters altogether, and are never read.
 
+import parallel
 import ./columns { buckets }
 import ./letters { Letter }
 
@@ -28,21 +29,23 @@ pub fn Profile.new(letters: [Letter]) -> Profile {
   Profile { letters: found, script: u8(script) }
 }
 
-// Returns the profiles' indexes, in blocks of similar ones. Within a block, they rise.
-pub fn in_blocks(profiles: [Profile], block_size: Size) -> List<Size> {
-  require block_size > 0
-
-  keys = sort_keys(profiles)
-  var order = List<Size>.filled_by(profiles.size, index => index)
-  order.sort_by_int(index => keys[index])
-  for block in 0..order.size.ceil_div(block_size) { order.chunk_up_to(block, block_size).sort() }
-
+// Returns the profiles' indexes, with similar ones together.
+pub fn similar_order(profiles: [Profile]) -> List<Size> {
+  // Each index goes below its key, which gives up its least bits if there isn't room for both.
+  index_bits = profiles.size.bit_width()
+  dropped_bits = max(key_bits + index_bits - 56, 0)
+  var order = sort_keys(profiles)
+  for index, edit key in order { key = ((key >> dropped_bits) << index_bits) + index }
+  parallel.sort_by_int(edit order, key => key >> index_bits)
+  for edit key in order { key &= (1 << index_bits) - 1 }
   order
 }
 
+const key_bits = scripts.bit_width() + buckets
+
 // A key has the script, and then a bit for each letter, with that script's rarest highest. The bits
 // are read as a Gray code, so that neighbors differ in fewer of them.
-simd fn sort_keys(profiles: [Profile]) -> List<Int> {
+simd fn sort_keys(profiles: [Profile]) -> List<Size> {
   var counts = List.filled(scripts, [0; buckets])
   for profile in profiles {
     edit row = counts[Int(profile.script)]

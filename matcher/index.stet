@@ -1,29 +1,36 @@
 // Ranks places by their spellings. It knows a place by its number, and a spelling by its address.
 
-import ./grouping { Profile }
+import parallel
 import ./letters { Letter, letters_of }
+import ./parts { Part, Summary }
 import ./scoring { Scorer }
 import ./screening { Prospect, Screen }
 import ./shortlist { Candidate, Fit, Shortlist, past_every_spelling }
 import ./sieve { Sieve }
-import ./spellings { Owner, Spellings, has_own_tag }
+import ./spellings { Owner, Packer, Spellings, has_own_tag }
 import ./starts { Starts, leader_count }
 import ./survivors { largest_loss }
 
 pub type Index { pub readonly spellings: Spellings, starts: Starts, sieve: Sieve }
 
-// Each spelling has an address, a first letter and a profile, in order of place.
-pub fn Index.new(
-  take spellings: Spellings,
-  addresses: [Size],
-  first_letters: [u32],
-  profiles: [Profile],
-) -> Index {
-  Index {
-    starts: Starts(spellings, addresses, first_letters),
-    sieve: Sieve(spellings, addresses, profiles),
-    spellings,
+// The parts are in order of place.
+pub fn Index.new(take parts: List<Part>) -> Index {
+  count = parts.sum(part => part.summaries.size)
+  var packers = List<Packer>(), summaries = List<Summary>(), before: Size = 0
+  summaries.reserve_exact(count)
+  for part in take parts {
+    for summary in part.summaries {
+      summaries.push(Summary { ..summary, address: before + summary.address })
+    }
+
+    before += part.packer.size()
+    packers.push(take part.packer)
   }
+
+  spellings = Spellings(packers)
+  (sieve, starts) =
+    parallel.both_complete(() => Sieve(spellings, summaries), () => Starts(spellings, summaries))
+  Index { spellings, starts, sieve }
 }
 
 pub fn Index.rank(self, query: [Letter], limit: Size) -> Shortlist {
@@ -43,7 +50,8 @@ pub fn Index.rank(self, query: [Letter], limit: Size) -> Shortlist {
 
 // Returns true if the query has leaders, and all that fit on the list were perfect matches.
 fn Index.offer_leaders(self, query: [Letter], edit shortlist: Shortlist) -> Bool {
-  leaders = (@starts.leaders_for(query) else return false).first_items(shortlist.limit)
+  all_leaders = @starts.leaders_for(query) else return false
+  leaders = all_leaders.first_items(shortlist.limit)
   for spelling in leaders { @spellings.prefetch(spelling) }
 
   score = scoring.perfect_score(query)

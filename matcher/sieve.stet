@@ -5,17 +5,20 @@
 // points that it must lose, so that the likeliest spellings can be scored first.
 
 import masks
+import parallel
+import ./addresses { Addresses }
 import ./columns { buckets, per_bucket, zones }
-import ./grouping { Profile }
+import ./grouping
 import ./letters { Letter, fold_into }
+import ./parts { Summary }
 import ./spellings { Spellings }
 import ./survivors { Losses, Row, Survivors, block_size, lanes }
 
 // A u64 has a bit for each block of a shard.
 const shard_size = 64 * block_size
 
-// `order` says which spelling is in each slot.
-pub type Sieve { shards: List<Shard>, pub readonly order: List<Size> }
+// `order` says which spelling is in each slot. Within a block, they rise.
+pub type Sieve { shards: List<Shard>, pub readonly order: Addresses }
 
 // Each column's rows are together, one for each block, so a search reads a few runs of them.
 type Shard {
@@ -25,10 +28,15 @@ type Shard {
   other_rows: List<Row>,
 }
 
-pub fn Sieve.new(spellings: Spellings, addresses: [Size], profiles: [Profile]) -> Sieve {
-  order = grouping.in_blocks(profiles, block_size).map(index => addresses[index])
-  shards = order.chunks(shard_size).map(members => Shard(spellings, members))
-  Sieve { shards, order }
+pub fn Sieve.new(spellings: Spellings, summaries: [Summary]) -> Sieve {
+  var order = grouping.similar_order(summaries.map(summary => summary.profile))
+  order.parallel_chunks(block_size, (_, edit block) => {
+    for edit member in block { member = summaries[member].address }
+    block.sort()
+  })
+
+  shards = parallel.map(order.chunks(shard_size).list(), members => Shard(spellings, members))
+  Sieve { shards, order: Addresses(order) }
 }
 
 fn Shard.new(spellings: Spellings, members: [Size]) -> Shard {
@@ -44,6 +52,7 @@ fn Shard.new(spellings: Spellings, members: [Size]) -> Shard {
   for number in 0..members.size.ceil_div(64) {
     block = number / lanes
     var lane = Lane {}
+    for spelling in members.chunk_up_to(number, 64) { spellings.prefetch(spelling) }
     for bit, spelling in members.chunk_up_to(number, 64) {
       fold_into(edit letters, spellings.text(spelling))
       lane.add(letters, u64(1) << bit)

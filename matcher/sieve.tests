@@ -1,16 +1,16 @@
 import random
 import ./letters { letters_of }
+import ./parts { summarized }
 import ./scoring { Scorer }
-import ./spellings { packed }
 import ./survivors { largest_loss }
 
 data Sample { sieve: Sieve, addresses: List<Size> }
 
 fn sieve_of(texts: [Text]) -> Sample {
-  (spellings, addresses) = packed(texts)
+  (spellings, summaries) = summarized(texts)
   Sample {
-    sieve: Sieve(spellings, addresses, texts.map(text => Profile(letters_of(text)))),
-    addresses,
+    sieve: Sieve(spellings, summaries),
+    addresses: summaries.map(summary => summary.address),
   }
 }
 

@@ -4,8 +4,10 @@ import ./letters { letters_of }
 pub fn packed(texts: [Text]) -> (Spellings, List<Size>) {
   var packer = Packer()
   addresses = List.filled_by(texts.size, place => {
+    address = packer.size()
     packer.push(letters_of(texts[place]), texts[place], Owner { place, exact_fit: :whole_name })
+    address
   })
 
-  (Spellings(packer), addresses)
+  (Spellings([packer]), addresses)
 }

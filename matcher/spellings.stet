@@ -40,9 +40,10 @@ pub type Packer { bytes: List<u8> }
 
 pub fn Packer.new() -> Packer { Packer { bytes: [] } }
 
-// Returns the spelling's address among this packer's.
-pub fn Packer.push(edit self, letters: [Letter], text: Str, owner: Owner) -> Size {
-  address = @bytes.size
+// The address of the next record, among this packer's.
+pub fn Packer.size(self) -> Size { @bytes.size }
+
+pub fn Packer.push(edit self, letters: [Letter], text: Str, owner: Owner) {
   tagged = letters.first_items(mask_size)
   @bytes.push(u8(tagged.size))
   for letter in tagged {
@@ -53,14 +54,16 @@ pub fn Packer.push(edit self, letters: [Letter], text: Str, owner: Owner) -> Siz
   leb128.put(edit @bytes, u64(owner.place))
   leb128.put(edit @bytes, u64(text.size))
   @bytes.extend(text)
-  address
 }
 
 // It ends with padding, so that a whole mask's tags can be loaded from any record.
 pub type Spellings { bytes: List<u8> }
 
-pub fn Spellings.new(take packer: Packer) -> Spellings {
-  var bytes = take packer.bytes
+// Each packer's addresses move up by the sizes of those before it.
+pub fn Spellings.new(take packers: List<Packer>) -> Spellings {
+  var bytes = List<u8>()
+  bytes.reserve_exact(packers.sum(packer => packer.size()) + mask_size)
+  for packer in take packers { bytes.extend(packer.bytes) }
   bytes.grow_by(mask_size, 0)
   Spellings { bytes }
 }

@@ -18,9 +18,9 @@ test "each of ASCII's letters and digits has a tag that no other letter has" {
 
 test "a record gives back its text and its owner" (text: Text, owner: Owner) {
   var packer = Packer()
-  address = packer.push(letters_of(text), text, owner)
-  spellings = Spellings(packer)
-  expect spellings.text(address) == text and spellings.owner(address) == owner
+  packer.push(letters_of(text), text, owner)
+  spellings = Spellings([packer])
+  expect spellings.text(0) == text and spellings.owner(0) == owner
 }
 
 test "masks agree with the letters, as far as they reach" (size: u8) {

@@ -4,7 +4,10 @@
 // After its first letter, a start is known only by its tags, so what's found here has to be
 // checked.
 
+import parallel
+import ./addresses { Addresses }
 import ./letters { Letter }
+import ./parts { Summary }
 import ./shortlist { Candidate, Shortlist }
 import ./spellings { Spellings, tag_count, tag_of }
 
@@ -27,52 +30,59 @@ inline fn next_key(key: Key, tag: u8) -> Key {
 data Start { key: Key, leaders: [Size; leader_count] }
 
 // A hash table. Each slot has a key, and `leader_count` addresses in `leaders`.
-pub type Starts { keys: List<Key>, leaders: List<Size> }
+pub type Starts { keys: List<Key>, leaders: Addresses }
 
-// Each spelling has an address and a first letter, in order of place.
-pub fn Starts.new(spellings: Spellings, addresses: [Size], first_letters: [u32]) -> Starts {
+// The summaries are in order of place.
+pub fn Starts.new(spellings: Spellings, summaries: [Summary]) -> Starts {
   var by_letter = Map<u32, List<Size>>()
-  for index, letter in first_letters { by_letter.get_or_insert(letter, []).push(addresses[index]) }
+  for summary in summaries {
+    by_letter.get_or_insert(summary.first_letter, []).push(summary.address)
+  }
 
-  var finder = Finder {}
-  for letter, edit members in by_letter {
+  found = parallel.map(by_letter.keys(), letter => {
+    var finder = Finder {}, members = copy (by_letter.get(letter) else panic("it's a key"))
     finder.explore(spellings, edit members, first_key(letter), 1)
+    take finder.found
+  })
+
+  slots = found.sum(family => family.size) * 3 / 2 + 1
+  var keys = List.filled(slots, Key(0)), leaders = List<Size>.filled(slots * leader_count, 0)
+  for family in found {
+    for start in family {
+      slot = slot_for(keys, start.key)
+      keys[slot] = start.key
+      leaders.chunk(slot, leader_count).copy_from(start.leaders)
+    }
   }
 
-  slots = finder.found.size * 3 / 2 + 1
-  var starts = Starts {
-    keys: List.filled(slots, Key(0)),
-    leaders: List<Size>.filled(slots * leader_count, 0),
-  }
-
-  for start in finder.found {
-    slot = starts.slot_for(start.key)
-    starts.keys[slot] = start.key
-    starts.leaders.chunk(slot, leader_count).copy_from(start.leaders)
-  }
-
-  starts
+  Starts { keys, leaders: Addresses(leaders) }
 }
 
+inline fn home_slot(keys: [Key], key: Key) -> Size { Int(key.mul_high(u64(keys.size))) }
+
 // Returns the slot that has the key, or else a free one.
-fn Starts.slot_for(self, key: Key) -> Size {
-  var slot = Int(key.mul_high(u64(@keys.size)))
-  @leaders.prefetch(slot * leader_count)
-  while @keys[slot] != key and @keys[slot] != 0 {
-    slot = if slot + 1 == @keys.size { 0 } else { slot + 1 }
+fn slot_for(keys: [Key], key: Key) -> Size {
+  var slot = home_slot(keys, key)
+  while keys[slot] != key and keys[slot] != 0 {
+    slot = if slot + 1 == keys.size { 0 } else { slot + 1 }
   }
 
   slot
 }
 
 // Returns the spellings that lead the ranking, in order, provided that each is a perfect match.
-pub fn Starts.leaders_for(self, query: [Letter]) -> [Size]? {
+pub fn Starts.leaders_for(self, query: [Letter]) -> [Size; leader_count]? {
   if not (1 <= query.size <= longest) { return none }
 
   var key = first_key(query[0].code_point())
   for letter in query[1..] { key = next_key(key, tag_of(letter)) }
-  slot = @slot_for(key)
-  if @keys[slot] == key { @leaders.chunk(slot, leader_count) } else { none }
+  @leaders.prefetch(home_slot(@keys, key) * leader_count)
+  slot = slot_for(@keys, key)
+  if @keys[slot] != key { return none }
+
+  var leaders: [Size; leader_count] = [0; leader_count]
+  for rank in 0..leader_count { leaders[rank] = @leaders.get(slot * leader_count + rank) }
+  leaders
 }
 
 // Apart from `found`, its lists are only kept to reuse their memory.

@@ -1,10 +1,10 @@
 import ./letters { letters_of }
-import ./spellings { packed }
+import ./parts { summarized }
 
 // Returns the leaders' texts.
 fn leaders_among(texts: [Text], typed: Str) -> List<Text>? {
-  (spellings, addresses) = packed(texts)
-  starts = Starts(spellings, addresses, texts.map(text => letters_of(text)[0].code_point()))
+  (spellings, summaries) = summarized(texts)
+  starts = Starts(spellings, summaries)
   (try starts.leaders_for(letters_of(typed))).map(spelling => "{spellings.text(spelling)}")
 }
 

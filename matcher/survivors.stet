@@ -2,6 +2,7 @@
 // against a perfect match, and hands them out by that number.
 
 import masks
+import ./addresses { Addresses }
 import ./scoring { points }
 
 pub const lanes = 8
@@ -109,7 +110,7 @@ const batch_size = 64
 // Those from `cutoff` on are dropped. A block's spellings rise, so one of those ends its word.
 pub fn Survivors.next_batch(
   edit self,
-  order: [Size],
+  order: Addresses,
   cutoff: Size,
   edit batch: List<Size>,
 ) -> Bool {
@@ -118,7 +119,7 @@ pub fn Survivors.next_batch(
     var kept: Size = max(@released.size - batch_size, 0)
     for at in kept..@released.size {
       word = @released[at]
-      spelling = order[word.first_slot + masks.first_set_bit(word.bits)]
+      spelling = order.get(word.first_slot + masks.first_set_bit(word.bits))
       bits = masks.clear_first_set_bit(word.bits)
       @released[kept] = Word { ..word, bits }
       kept += Int((bits != 0) & (spelling < cutoff))

@@ -1,0 +1,62 @@
+// Folds and packs the spellings of some places in a row, so that each core can take a part.
+
+import ./grouping { Profile }
+import ./letters { Letter, fold_into }
+import ./shortlist { Fit }
+import ./spellings { Owner, Packer }
+
+// What the sieve and the table of starts sort a spelling by.
+pub data Summary { address: Size, first_letter: u32, profile: Profile }
+
+pub type Part {
+  pub packer: Packer,
+  pub readonly summaries: List<Summary>,
+  place: Size,
+  // The letters of the current place's spellings, end to end, and where to find each.
+  place_letters: List<Letter>,
+  kept: List<Kept>,
+  // This is only here to reuse its memory.
+  folded: List<Letter>,
+}
+
+data Kept { start: Size, size: Size, exact_fit: Fit }
+
+pub fn Part.new() -> Part {
+  Part { packer: Packer(), summaries: [], place: 0, place_letters: [], kept: [], folded: [] }
+}
+
+pub fn Part.begin_place(edit self, place: Size) {
+  @place = place
+  @place_letters.clear()
+  @kept.clear()
+}
+
+pub fn Part.place_has_letters(self) -> Bool { not @kept.is_empty() }
+
+// Adds a spelling of the current place, unless it could never be that place's best match.
+pub fn Part.add(edit self, text: Str, exact_fit: Fit) {
+  fold_into(edit @folded, text)
+  if @folded.is_empty() or @is_repeat(exact_fit) { return }
+
+  @kept.push(Kept { start: @place_letters.size, size: @folded.size, exact_fit })
+  @place_letters.extend(@folded)
+  @summaries.push(Summary {
+    address: @packer.size(),
+    first_letter: @folded[0].code_point(),
+    profile: Profile(@folded),
+  })
+
+  @packer.push(@folded, text, Owner { place: @place, exact_fit })
+}
+
+// A repeat that's further back is kept, so that a place with thousands of names isn't slow to add.
+const look_back = 32
+
+// Many languages write a name alike, apart from accents. The first of those wins every tie.
+fn Part.is_repeat(self, exact_fit: Fit) -> Bool {
+  @kept.last_items(look_back).any(earlier => {
+    earlier.size == @folded.size
+      and earlier.exact_fit.level >= exact_fit.level
+      and @place_letters[earlier.start..earlier.start + earlier.size] == @folded[..]
+  })
+}
