@@ -5,7 +5,7 @@ import ./letters { Letter, letters_of }
 import ./parts { Part, Summary }
 import ./scoring { Scorer }
 import ./screening { Prospect, Screen }
-import ./shortlist { Candidate, Fit, Shortlist, past_every_spelling }
+import ./shortlist { Candidate, Fit, Shortlist }
 import ./sieve { Sieve }
 import ./spellings { Owner, Packer, Spellings, has_own_tag }
 import ./starts { Starts, leader_count }
@@ -74,7 +74,7 @@ fn Index.offer_leaders(self, query: [Letter], edit shortlist: Shortlist) -> Bool
 }
 
 // Survivors are scored in bands, by the points that they must lose. Each band ends at one of these.
-const band_ends = [0, 2, 5, 7, 10, largest_loss]
+const band_ends = [0, 2, 5, 7, 10, 15, largest_loss]
 
 fn Index.offer_survivors(
   self,
@@ -88,15 +88,15 @@ fn Index.offer_survivors(
   for band_end in band_ends {
     // The first band has all of the exact matches, which don't have to score well.
     must_try_all = least_loss == 0 and not has_exact_matches
-    best_score = perfect - least_loss
-    slack = if must_try_all { 0 } else { perfect - shortlist.bar().score }
-    if slack < least_loss { return }
-
-    survivors.release(min(slack, band_end))
+    survivors.begin_band()
     loop {
-      cutoff = if must_try_all { past_every_spelling } else { shortlist.bar().cutoff(best_score) }
-      if not survivors.next_batch(@sieve.order, cutoff, edit batch) { break }
-      screen.pass(@spellings, batch, shortlist.bar(), edit prospects)
+      bar = shortlist.bar()
+      slack = if must_try_all { Int.max_value() } else { perfect - bar.score }
+      if slack < least_loss { return }
+
+      cutoff: Size? = if slack <= band_end { bar.spelling } else { none }
+      if not survivors.next_batch(@sieve.order, min(slack, band_end), cutoff, edit batch) { break }
+      screen.pass(@spellings, batch, bar, edit prospects)
       @offer_prospects(prospects, query, edit scorer, edit shortlist)
     }
 

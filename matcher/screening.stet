@@ -6,14 +6,10 @@
 
 import masks
 import ./letters { Letter }
+import ./rows { Row, lanes, lanes_where }
 import ./scoring { points }
 import ./shortlist { Bar }
 import ./spellings { Spellings, has_own_tag, mask_size, tag_of }
-
-const lanes = 8
-
-// A mask or a number for each lane.
-type Row = [u64; lanes]
 
 // Losses below this are told apart.
 const most_levels = 24
@@ -105,15 +101,6 @@ pub simd fn Screen.pass(
       })
     }
   }
-}
-
-inline fn lanes_where(is_set: fn(Size) -> Bool) -> u64 {
-  var found: u64 = 0
-  for k in 0..lanes {
-    found |= if is_set(k) { u64(1) << k } else { 0 }
-  }
-
-  found
 }
 
 // Returns a bit for each lane that has the letters in order.

@@ -11,8 +11,9 @@ import ./columns { buckets, per_bucket, zones }
 import ./grouping
 import ./letters { Letter, fold_into }
 import ./parts { Summary }
+import ./rows { Row, lanes, lanes_where }
 import ./spellings { Spellings }
-import ./survivors { Losses, Row, Survivors, block_size, lanes }
+import ./survivors { Losses, Survivors, block_size }
 
 // A u64 has a bit for each block of a shard.
 const shard_size = 64 * block_size
@@ -116,23 +117,27 @@ pub simd fn Sieve.sift(self, query: [Letter]) -> Survivors {
     if columns.is_ideograph(letter) { marks.extend(columns.ideograph_marks(letter)) }
   }
 
-  var survivors = Survivors()
+  to_read = @shards.map(shard => shard.blocks_with_all(query))
+  var survivors = Survivors(to_read.sum(blocks => blocks.count_ones()))
   for number, shard in @shards {
-    var left = u64.max_value()
-    for letter in query { left &= shard.blocks_with[columns.block_note(letter)] }
+    var left = to_read[number]
     while left != 0 {
       block = masks.first_set_bit(left)
       left = masks.clear_first_set_bit(left)
       alive = shard.in_order(block, probes, marks)
-      var any_alive: u64 = 0
-      for k in 0..lanes { any_alive |= alive[k] }
-      if any_alive != 0 {
+      if lanes_where(k => alive[k] != 0) != 0 {
         survivors.add(number * shard_size + block * block_size, alive, shard.losses(block, probes))
       }
     }
   }
 
   survivors
+}
+
+inline fn Shard.blocks_with_all(self, query: [Letter]) -> u64 {
+  var blocks = u64.max_value()
+  for letter in query { blocks &= @blocks_with[columns.block_note(letter)] }
+  blocks
 }
 
 // Returns the spellings that have each typed letter in the zone of the one before it, or a later

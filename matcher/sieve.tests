@@ -15,10 +15,9 @@ fn sieve_of(texts: [Text]) -> Sample {
 }
 
 // Returns the indexes of the texts that get through.
-fn Sample.kept(self, typed: Str, slack: Size = 1000, cutoff: Size = 1 << 56) -> List<Int> {
+fn Sample.kept(self, typed: Str, slack: Size = 1000, cutoff: Size? = none) -> List<Int> {
   var survivors = @sieve.sift(letters_of(typed)), numbers = List<Int>(), batch = List<Size>()
-  survivors.release(slack)
-  while survivors.next_batch(@sieve.order, cutoff, edit batch) {
+  while survivors.next_batch(@sieve.order, slack, cutoff, edit batch) {
     for spelling in batch {
       numbers.push(@addresses.partition_point(address => address < spelling))
     }
@@ -48,7 +47,11 @@ test "spellings keep their numbers at the edges of lanes, blocks and shards" {
     List<Text>.filled_by(shard_size + 1, number => if edges.has(number) { "edge" } else { "geed" })
   sieve = sieve_of(texts)
   expect sieve.kept("dg") == edges
-  expect sieve.kept("dg", cutoff: sieve.addresses[512]) == edges[..4]
+}
+
+test "ties are dropped from the cutoff on, and better ones aren't" {
+  sieve = sieve_of(List<Text>.filled(100, "East London") + ["London"])
+  expect sieve.kept("lon", 1, sieve.addresses[3]) == [0, 1, 2, 100]
 }
 
 test "a spelling is kept just when the slack covers the points that it loses" {

@@ -3,15 +3,13 @@
 
 import masks
 import ./addresses { Addresses }
+import ./rows { Row, lanes, lanes_where }
 import ./scoring { points }
 
-pub const lanes = 8
+// A block has a bit for each of its spellings in one row.
 pub const block_size = 64 * lanes
 
-// A bit for each spelling of a block.
-pub type Row = [u64; lanes]
-
-const loss_bits = 4
+const loss_bits = 5
 
 // A loss of this much stands for any greater one too.
 pub const largest_loss = (1 << loss_bits) - 1
@@ -57,12 +55,15 @@ pub inline fn Losses.add_next(edit self, adjacent: Row, word_start: Row) {
 
 type Block { waiting: Row, digits: [Row; loss_bits] }
 
-// 64 slots in a row, with a bit for each that's still to be handed out.
-type Word { first_slot: Size, bits: u64 }
+// `next` is the block that the current band has got to.
+pub type Survivors { blocks: List<Block>, first_slots: List<Size>, next: Size }
 
-pub type Survivors { blocks: List<Block>, first_slots: List<Size>, released: List<Word> }
-
-pub fn Survivors.new() -> Survivors { Survivors { blocks: [], first_slots: [], released: [] } }
+pub fn Survivors.new(most_blocks: Size) -> Survivors {
+  var survivors = Survivors { blocks: [], first_slots: [], next: 0 }
+  survivors.blocks.reserve(most_blocks)
+  survivors.first_slots.reserve(most_blocks)
+  survivors
+}
 
 pub inline fn Survivors.add(edit self, first_slot: Size, alive: Row, losses: Losses) {
   var digits = [[u64(0); lanes]; loss_bits]
@@ -76,58 +77,94 @@ pub inline fn Survivors.add(edit self, first_slot: Size, alive: Row, losses: Los
   @first_slots.push(first_slot)
 }
 
-// Readies those that may lose no more than `most` points, and haven't been released before.
-pub simd fn Survivors.release(edit self, most: Size) {
-  for number, edit block in @blocks {
-    var within = [u64.max_value(); lanes]
-    for n in 0..loss_bits {
-      allowed = if ((min(most, largest_loss) >> n) & 1) == 1 { u64.max_value() } else { 0 }
-      for k in 0..lanes {
-        within[k] = (~block.digits[n][k] & (allowed | within[k])) | (allowed & within[k])
-      }
-    }
-
-    for k in 0..lanes { within[k] &= block.waiting[k] }
-    for k in 0..lanes { block.waiting[k] ^= within[k] }
-
-    var filled: u64 = 0
-    for k in 0..lanes {
-      filled |= if within[k] != 0 { u64(1) << k } else { 0 }
-    }
-
-    while filled != 0 {
-      k = masks.first_set_bit(filled)
-      filled = masks.clear_first_set_bit(filled)
-      @released.push(Word { first_slot: @first_slots[number] + 64 * k, bits: within[k] })
-    }
-  }
-}
+pub fn Survivors.begin_band(edit self) { @next = 0 }
 
 // Enough for their reads from memory to overlap.
 const batch_size = 64
 
-// Fills `batch` with some of the released spellings, and returns false if there were none left.
-// Those from `cutoff` on are dropped. A block's spellings rise, so one of those ends its word.
-pub fn Survivors.next_batch(
+// It's quicker to screen this many ties than to find out whether they're past the cutoff.
+const few_ties = 4
+
+// Fills `batch` with more of the spellings that may lose no more than `slack`, and returns false if
+// the band has none left. Those that lose just that much are only wanted before `cutoff`.
+pub simd fn Survivors.next_batch(
   edit self,
   order: Addresses,
-  cutoff: Size,
+  slack: Size,
+  cutoff: Size?,
   edit batch: List<Size>,
 ) -> Bool {
   batch.clear()
-  while batch.size < batch_size and not @released.is_empty() {
-    var kept: Size = max(@released.size - batch_size, 0)
-    for at in kept..@released.size {
-      word = @released[at]
-      spelling = order.get(word.first_slot + masks.first_set_bit(word.bits))
-      bits = masks.clear_first_set_bit(word.bits)
-      @released[kept] = Word { ..word, bits }
-      kept += Int((bits != 0) & (spelling < cutoff))
-      if spelling < cutoff { batch.push(spelling) }
+  while batch.size < batch_size and @next < @blocks.size {
+    edit block = @blocks[@next]
+    first_slot = @first_slots[@next]
+    @next += 1
+
+    var (wanted, ties) = block.hand_out(slack)
+    if filled_lanes(wanted) == 0 { continue }
+
+    if cutoff is some(too_late) and count_of(ties) > few_ties {
+      for k in 0..lanes { wanted[k] ^= ties[k] }
+
+      // A block's spellings rise, so once one is past the cutoff, the rest are too.
+      each_bit(ties, bit => {
+        if order.get(first_slot + bit) >= too_late { return false }
+        batch.push(first_slot + bit)
+        true
+      })
     }
 
-    @released.truncate(kept)
+    each_bit(wanted, bit => {
+      order.prefetch(first_slot + bit)
+      batch.push(first_slot + bit)
+      true
+    })
   }
 
+  for edit slot in batch { slot = order.get(slot) }
   not batch.is_empty()
+}
+
+// Returns those that lose no more than `slack`, which stop waiting, and those that lose just that.
+inline fn Block.hand_out(edit self, slack: Size) -> (Row, Row) {
+  var within = @waiting, equal = @waiting
+  for n in 0..loss_bits {
+    allowed = spread_bit(min(slack, largest_loss), n)
+    for k in 0..lanes {
+      within[k] = (~@digits[n][k] & (allowed | within[k])) | (allowed & within[k])
+    }
+
+    for k in 0..lanes { equal[k] &= ~(allowed ^ @digits[n][k]) }
+  }
+
+  for k in 0..lanes { within[k] &= @waiting[k] }
+  for k in 0..lanes { @waiting[k] ^= within[k] }
+  (within, equal)
+}
+
+// Returns 64 copies of bit n of `number`.
+inline fn spread_bit(number: Size, n: Size) -> u64 {
+  if ((number >> n) & 1) == 1 { u64.max_value() } else { 0 }
+}
+
+inline fn filled_lanes(row: Row) -> u64 { lanes_where(k => row[k] != 0) }
+
+inline fn count_of(row: Row) -> Int {
+  var count = 0
+  for k in 0..lanes { count += row[k].count_ones() }
+  count
+}
+
+// Visits the set bits in order, for as long as `visit` returns true. It's one loop and not two,
+// since the end of each is hard to predict.
+inline fn each_bit(row: Row, visit: fn(Size) -> Bool) {
+  var left = row, filled = filled_lanes(row)
+  while filled != 0 {
+    k = masks.first_set_bit(filled)
+    word = left[k]
+    if not visit(64 * k + masks.first_set_bit(word)) { return }
+    rest = masks.clear_first_set_bit(word)
+    left[k] = rest
+    filled &= filled -% u64(Int(rest == 0))
+  }
 }
