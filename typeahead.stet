@@ -10,9 +10,9 @@ import parallel
 import text_search
 import ./matcher/flights
 import ./matcher/index { Index }
-import ./matcher/letters { Letter, letters_of }
 import ./matcher/parts { Part }
-import ./matcher/scoring { Scorer }
+import ./matcher/placing { Placer }
+import ./matcher/query { Query }
 import ./matcher/shortlist { Candidate }
 
 pub type Kind = destination | airline | shop
@@ -157,26 +157,31 @@ pub fn Directory.search(self, typed: Str, limit: Size = 8) -> List<Hit> {
     if result[j].fit is :airport_or_flight { result[i].fit is :airport_or_flight }
   }
 
-  query = letters_of(typed)
-  @index.rank(query, limit).ranked.map(candidate => @hit(candidate, query))
+  query = Query(typed)
+  best = @index.rank(query, limit)
+  for candidate in best.ranked { @places.prefetch(candidate.place) }
+
+  var placer = Placer()
+  best.ranked.map(candidate => @hit(candidate, query, edit placer))
 }
 
-fn Directory.hit(self, candidate: Candidate, query: [Letter]) -> Hit {
+fn Directory.hit(self, candidate: Candidate, query: Query, edit placer: Placer) -> Hit {
   claim candidate.place < @places.size and result.id == @places[candidate.place].id
   claim result.fit == candidate.fit and result.score == candidate.score
 
-  matched = @index.spellings.text(candidate.spelling)
-  var scorer = Scorer()
-  positions =
-    scorer.positions(query, letters_of(matched)) else panic("a candidate has the typed letters")
-
   place = @places[candidate.place]
+  place.id.bytes.prefetch(0)
+  place.name.bytes.prefetch(0)
+
+  matched = @index.spellings.text(candidate.spelling)
+  highlights =
+    placer.highlights(query, @index.spellings, candidate.spelling, candidate.score, matched)
   Hit {
     id: place.id,
     kind: place.kind,
     name: place.name,
     matched,
-    highlights: letters.spans_at(matched, positions),
+    highlights,
     fit: candidate.fit,
     score: candidate.score,
   }

@@ -1,13 +1,13 @@
 // Ranks places by their spellings. It knows a place by its number, and a spelling by its address.
 
 import parallel
-import ./letters { Letter, letters_of }
 import ./parts { Part, Summary }
-import ./scoring { Scorer }
+import ./placing { Placer }
+import ./query { Query }
 import ./screening { Prospect, Screen }
 import ./shortlist { Candidate, Fit, Shortlist }
 import ./sieve { Sieve }
-import ./spellings { Owner, Packer, Spellings, has_own_tag }
+import ./spellings { Owner, Packer, Spellings }
 import ./starts { Starts, leader_count }
 import ./survivors { largest_loss }
 
@@ -33,11 +33,11 @@ pub fn Index.new(take parts: List<Part>) -> Index {
   Index { spellings, starts, sieve }
 }
 
-pub fn Index.rank(self, query: [Letter], limit: Size) -> Shortlist {
+pub fn Index.rank(self, query: Query, limit: Size) -> Shortlist {
   claim result.limit == limit
 
   var shortlist = Shortlist(limit)
-  if query.is_empty() or limit == 0 { return shortlist }
+  if query.letters.is_empty() or limit == 0 { return shortlist }
 
   has_leaders = @offer_leaders(query, edit shortlist)
   if has_leaders and limit <= leader_count { return shortlist }
@@ -49,25 +49,21 @@ pub fn Index.rank(self, query: [Letter], limit: Size) -> Shortlist {
 }
 
 // Returns true if the query has leaders, and all that fit on the list were perfect matches.
-fn Index.offer_leaders(self, query: [Letter], edit shortlist: Shortlist) -> Bool {
-  all_leaders = @starts.leaders_for(query) else return false
+fn Index.offer_leaders(self, query: Query, edit shortlist: Shortlist) -> Bool {
+  all_leaders = @starts.leaders_for(query.letters) else return false
   leaders = all_leaders.first_items(shortlist.limit)
   for spelling in leaders { @spellings.prefetch(spelling) }
 
-  score = scoring.perfect_score(query)
-  has_own_tags = query.all(letter => has_own_tag(letter))
   for spelling in leaders {
-    tags = @spellings.tags(spelling)
-    is_perfect = if has_own_tags {
-      scoring.is_perfect_by_tags(query, tags)
+    if not query.matches_perfectly(@spellings, spelling) { return false }
+    owner = @spellings.owner(spelling)
+    fit: Fit = if @spellings.tags(spelling).size == query.letters.size {
+      owner.exact_fit
     } else {
-      scoring.is_perfect(query, letters_of(@spellings.text(spelling)))
+      :partial
     }
 
-    if not is_perfect { return false }
-    owner = @spellings.owner(spelling)
-    fit: Fit = if tags.size == query.size { owner.exact_fit } else { :partial }
-    shortlist.offer(Candidate { place: owner.place, spelling, fit, score })
+    shortlist.offer(Candidate { place: owner.place, spelling, fit, score: query.perfect })
   }
 
   true
@@ -76,14 +72,11 @@ fn Index.offer_leaders(self, query: [Letter], edit shortlist: Shortlist) -> Bool
 // Survivors are scored in bands, by the points that they must lose. Each band ends at one of these.
 const band_ends = [0, 2, 5, 7, 10, 15, largest_loss]
 
-fn Index.offer_survivors(
-  self,
-  query: [Letter],
-  has_exact_matches: Bool,
-  edit shortlist: Shortlist,
-) {
-  perfect = scoring.perfect_score(query)
-  var survivors = @sieve.sift(query), batch = List<Size>(), scorer = Scorer(), least_loss = 0
+fn Index.offer_survivors(self, query: Query, has_exact_matches: Bool, edit shortlist: Shortlist) {
+  var survivors = @sieve.sift(query.letters)
+  var batch = List<Size>()
+  var placer = Placer()
+  var least_loss = 0
   var screen = Screen(query), prospects = List<Prospect>()
   for band_end in band_ends {
     // The first band has all of the exact matches, which don't have to score well.
@@ -91,13 +84,13 @@ fn Index.offer_survivors(
     survivors.begin_band()
     loop {
       bar = shortlist.bar()
-      slack = if must_try_all { Int.max_value() } else { perfect - bar.score }
+      slack = if must_try_all { Int.max_value() } else { query.perfect - bar.score }
       if slack < least_loss { return }
 
       cutoff: Size? = if slack <= band_end { bar.spelling } else { none }
       if not survivors.next_batch(@sieve.order, min(slack, band_end), cutoff, edit batch) { break }
       screen.pass(@spellings, batch, bar, edit prospects)
-      @offer_prospects(prospects, query, edit scorer, edit shortlist)
+      @offer_prospects(prospects, query, edit placer, edit shortlist)
     }
 
     least_loss = band_end + 1
@@ -107,8 +100,8 @@ fn Index.offer_survivors(
 fn Index.offer_prospects(
   self,
   prospects: [Prospect],
-  query: [Letter],
-  edit scorer: Scorer,
+  query: Query,
+  edit placer: Placer,
   edit shortlist: Shortlist,
 ) {
   var bar = shortlist.bar()
@@ -123,9 +116,13 @@ fn Index.offer_prospects(
     if shortlist.has_better(candidate) { continue }
 
     if not prospect.is_sure {
-      folded = letters_of(@spellings.text(spelling))
-      candidate.score = scorer.score(query, folded) else continue
-      if folded.size != query.size { candidate.fit = :partial }
+      (score, is_whole) = placer.score(query, @spellings, spelling) else continue
+      candidate = Candidate {
+        place,
+        spelling,
+        fit: if is_whole { exact_fit } else { :partial },
+        score,
+      }
     }
 
     shortlist.offer(candidate)

@@ -40,25 +40,42 @@ pub fn fold_into(edit letters: List<Letter>, text: Str) {
   }
 }
 
-// Returns the spans of the letters at rising positions, with those that touch joined into one.
-pub fn spans_at(text: Str, positions: [Size]) -> List<Span> {
-  var spans = List<Span>(), position: Size = 0, done: Size = 0
+// Returns how many letters pass the test, before the first that doesn't.
+pub inline fn letters_while(text: Str, passes: fn(Size, Letter) -> Bool) -> Size {
+  var count: Size = 0, has_failed = false
+  is_common = read_common(text, (letter, _) => {
+    if has_failed { return false }
+    has_failed = not passes(count, letter)
+    count += Int(not has_failed)
+    true
+  })
+
+  if is_common { return count }
+
+  folded = letters_of(text)
+  for at, letter in folded {
+    if not passes(at, letter) { return at }
+  }
+
+  folded.size
+}
+
+// Returns the spans of the lit ones among the first `count` letters, with those that touch joined.
+pub inline fn spans_where(text: Str, count: Size, is_lit: fn(Size) -> Bool) -> List<Span> {
+  var spans = List<Span>(), position: Size = 0
   is_common = read_common(text, (_, span) => {
     // This reads one letter too far, in case an accent follows the last.
-    if done == positions.size { return false }
-    if positions[done] == position {
-      add_span(edit spans, span)
-      done += 1
-    }
-
+    if position == count { return false }
+    if is_lit(position) { add_span(edit spans, span) }
     position += 1
     true
   })
 
   if not is_common {
     spans.clear()
-    readings = reader.read_all(text)
-    for at in positions { add_span(edit spans, readings[at].span) }
+    for at, reading in reader.read_all(text).first_items(count) {
+      if is_lit(at) { add_span(edit spans, reading.span) }
+    }
   }
 
   spans

@@ -1,9 +1,15 @@
 import sim
 
+fn spans_at(text: Str, positions: [Size]) -> List<Span> {
+  spans_where(text, positions[positions.size - 1] + 1, position => positions.has(position))
+}
+
 fn expect_as_read(text: Str) {
   readings = reader.read_all(text)
   expected = readings.map(reading => Letter(reading.folded, reading.boundary))
   expect (text, letters_of(text)) == (text, expected)
+  expect letters_while(text, (at, letter) => at < 2 and letter == expected[at])
+    == min(expected.size, 2)
   for at, reading in readings {
     expect (text, spans_at(text, [at])) == (text, [reading.span])
   }

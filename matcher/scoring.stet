@@ -2,7 +2,7 @@
 
 import masks
 import ./letters { Letter }
-import ./spellings { Tags, mask_size, tag_of }
+import ./spellings { mask_size }
 
 pub type Points = Int where 0 <= it <= 8
 
@@ -26,28 +26,6 @@ claim every other: Bool, opens_word: Bool {
 // No spelling scores more than this.
 pub fn perfect_score(query: [Letter]) -> Int {
   query.sum(letter => points(true, true, letter.follows_gap()))
-}
-
-// A perfect match starts with the typed letters, and starts a word after each typed gap.
-pub fn is_perfect(query: [Letter], spelling: [Letter]) -> Bool {
-  if spelling.size < query.size { return false }
-  for at, letter in query {
-    if spelling[at].code_point() != letter.code_point() { return false }
-    if letter.follows_gap() and not spelling[at].starts_word() { return false }
-  }
-
-  true
-}
-
-// This can only be trusted if each typed letter has its own tag.
-pub fn is_perfect_by_tags(query: [Letter], tags: Tags) -> Bool {
-  if tags.size < query.size { return false }
-  for at, letter in query {
-    if tags.at(at) != tag_of(letter) { return false }
-    if letter.follows_gap() and not tags.starts_word(at) { return false }
-  }
-
-  true
 }
 
 // One position for a typed letter, with the best score of any way to reach it. `previous` is the

@@ -84,7 +84,6 @@ test "no placement beats the one that's found, in any small name" {
       expect scorer.score(query, name) == best
 
       expect (best else 0) <= perfect_score(query)
-      expect is_perfect(query, name) == (best == perfect_score(query))
 
       found = scorer.positions(query, name)
       expect found.map(placement => total(query, name, placement)) == best

@@ -6,10 +6,11 @@
 
 import masks
 import ./letters { Letter }
+import ./query { Query }
 import ./rows { Row, lanes, lanes_where }
 import ./scoring { points }
 import ./shortlist { Bar }
-import ./spellings { Spellings, has_own_tag, mask_size, tag_of }
+import ./spellings { Spellings, mask_size, tag_of }
 
 // Losses below this are told apart.
 const most_levels = 24
@@ -46,11 +47,11 @@ pub type Screen {
   positions: List<Row>,
 }
 
-pub fn Screen.new(query: [Letter]) -> Screen {
-  wanted = query.first_items(mask_size).map(letter => Wanted(letter))
+pub fn Screen.new(query: Query) -> Screen {
+  wanted = query.letters.first_items(mask_size).map(letter => Wanted(letter))
   Screen {
-    perfect: scoring.perfect_score(query),
-    has_own_tags: query.all(letter => has_own_tag(letter)),
+    perfect: query.perfect,
+    has_own_tags: query.has_own_tags,
     positions: List.filled(wanted.size, [u64(0); lanes]),
     wanted,
   }

@@ -13,7 +13,7 @@ fn screened(
 ) -> List<(Int, Prospect)> {
   (spellings, addresses) = packed(names)
   bar = Bar { score, spelling: before.map(index => addresses[index]) else past_every_spelling }
-  var screen = Screen(letters_of(typed)), prospects = List<Prospect>()
+  var screen = Screen(Query(typed)), prospects = List<Prospect>()
   screen.pass(spellings, addresses, bar, edit prospects)
   prospects.map(prospect => (addresses.find(prospect.spelling) else panic("it's packed"), prospect))
 }

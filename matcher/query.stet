@@ -1,0 +1,44 @@
+// What was typed, with the facts about it that each stage of a search asks for.
+
+import ./letters { Letter, letters_of, letters_while }
+import ./scoring
+import ./spellings { Spellings, has_own_tag, tag_of }
+
+pub type Query {
+  pub readonly letters: List<Letter>,
+  // No spelling scores more than this.
+  pub readonly perfect: Int,
+  // If so, a spelling's tags are enough to tell where the letters are.
+  pub readonly has_own_tags: Bool,
+}
+
+pub fn Query.new(typed: Str) -> Query {
+  folded = letters_of(typed)
+  Query {
+    perfect: scoring.perfect_score(folded),
+    has_own_tags: folded.all(letter => has_own_tag(letter)),
+    letters: folded,
+  }
+}
+
+// A perfect match starts with the typed letters, and starts a word after each typed gap.
+pub fn Query.matches_perfectly(self, spellings: Spellings, spelling: Size) -> Bool {
+  tags = spellings.tags(spelling)
+  if @has_own_tags and @letters.size <= tags.size {
+    for at, letter in @letters {
+      if tags.at(at) != tag_of(letter) or (letter.follows_gap() and not tags.starts_word(at)) {
+        return false
+      }
+    }
+
+    return true
+  }
+
+  agreeing = letters_while(spellings.text(spelling), (at, found) => {
+    @letters.get(at) is some(letter)
+      and found.code_point() == letter.code_point()
+      and (found.starts_word() or not letter.follows_gap())
+  })
+
+  agreeing == @letters.size
+}
