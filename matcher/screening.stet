@@ -66,7 +66,7 @@ pub simd fn Screen.pass(
   edit prospects: List<Prospect>,
 ) {
   prospects.clear()
-  for spelling in batch { spellings.prefetch(spelling) }
+  for spelling in batch.first_items(read_ahead) { spellings.prefetch(spelling) }
 
   slack = max(@perfect - bar.score, 0)
   levels = min(slack + 1, most_levels)
@@ -74,44 +74,86 @@ pub simd fn Screen.pass(
   var sizes = [u64(0); lanes]
   var word_starts = [u64(0); lanes]
   var addresses = [u64(0); lanes]
-  for group in batch.chunks(lanes) {
+  for first in 0..batch.size by lanes {
+    group = batch[first..].first_items(lanes)
     for k, spelling in group {
+      if batch.get(first + k + read_ahead) is some(later) { spellings.prefetch(later) }
       tags = spellings.tags(spelling)
       (addresses[k], sizes[k], word_starts[k]) = (u64(spelling), u64(tags.size), tags.word_starts())
       for i, letter in @wanted { @positions[i][k] = tags.positions_of(letter.tag) }
     }
 
-    matches = in_order(@positions, sizes)
-    long = lanes_where(k => sizes[k] >= mask_size)
-    whole = lanes_where(k => sizes[k] == u64(@wanted.size))
-    in_use = (u64(1) << group.size) - 1
-    if ((matches | long) & in_use) == 0 { continue }
+    // A tie with the bar is lost by a spelling that's listed later.
+    var allowed = [u64(0); lanes]
+    for k in 0..lanes {
+      allowed[k] = if sizes[k] == u64(@wanted.size) {
+        no_match
+      } else {
+        u64(slack) +% u64(Int(addresses[k] < u64(bar.spelling)))
+      }
+    }
 
-    losses = ways.least_losses(@wanted, @positions, word_starts, sizes, levels)
-    clear = lanes_where(k => losses[k] +% u64(Int(addresses[k] >= u64(bar.spelling))) <= u64(slack))
-    var kept = (long | (matches & (whole | clear))) & in_use
+    in_use = (u64(1) << group.size) - 1
+    long = lanes_where(k => sizes[k] >= mask_size) & in_use
+    var losses = rough_losses(@wanted, @positions, word_starts, sizes)
+    var kept = lanes_where(k => losses[k] < allowed[k]) & in_use & ~long, sure: u64 = 0
+    if (kept | long) == 0 { continue }
+
+    if kept.count_ones() * levels_per_placing > levels {
+      closer = ways.least_losses(@wanted, @positions, word_starts, sizes, levels)
+      for k in 0..lanes { losses[k] = max(losses[k], closer[k]) }
+      kept &= lanes_where(k => losses[k] < allowed[k])
+      if @has_own_tags { sure = lanes_where(k => closer[k] < u64(levels)) & kept }
+    }
+
+    kept |= long
     while kept != 0 {
       k = masks.first_set_bit(kept)
       kept = masks.clear_first_set_bit(kept)
-      is_long = sizes[k] >= mask_size
       prospects.push(Prospect {
         spelling: group[k],
-        most: if is_long { @perfect } else { @perfect - Int(losses[k]) },
-        is_sure: @has_own_tags and not is_long and losses[k] < u64(levels),
+        most: if sizes[k] >= mask_size { @perfect } else { @perfect - Int(losses[k]) },
+        is_sure: ((sure >> k) & 1) == 1,
         may_be_whole: sizes[k] == u64(@wanted.size),
       })
     }
   }
 }
 
-// Returns a bit for each lane that has the letters in order.
-inline fn in_order(positions: [Row], sizes: Row) -> u64 {
-  var next = [u64(1); lanes]
-  for row in positions {
-    for k in 0..lanes { next[k] = (row[k] & from_first_bit(next[k])) <<% 1 }
+// How many spellings ahead their records are asked for.
+const read_ahead = 24
+
+// Placing the letters in one spelling takes about as long as this many levels do for a whole group.
+const levels_per_placing = 8
+
+// It's more than any match can lose.
+const no_match: u64 = 1 << 32
+
+// Returns no more than what each lane loses, by giving each letter the best of its positions. It's
+// `no_match` if a lane doesn't have the letters in order.
+inline fn rough_losses(wanted: [Wanted], positions: [Row], word_starts: Row, sizes: Row) -> Row {
+  require wanted.size == positions.size
+
+  var next = [u64(1); lanes], losses = [u64(0); lanes], inside = [u64(0); lanes]
+  for k in 0..lanes { inside[k] = through_bit(sizes[k]) >> 1 }
+  for i, letter in wanted {
+    row = positions[i]
+    (astray, only_adjacent, only_word_start) =
+      (u64(letter.astray), u64(letter.only_adjacent), u64(letter.only_word_start))
+    for k in 0..lanes {
+      found = row[k] & inside[k] & from_first_bit(next[k])
+      var lost = if (found & next[k]) != 0 { only_adjacent } else { astray }
+      lost = if (found & word_starts[k]) != 0 { min(lost, only_word_start) } else { lost }
+      losses[k] = losses[k] +% if (found & next[k] & word_starts[k]) != 0 { 0 } else { lost }
+      next[k] = found <<% 1
+    }
   }
 
-  lanes_where(k => (next[k] & through_bit(sizes[k])) != 0)
+  for k in 0..lanes {
+    losses[k] = if next[k] == 0 { no_match } else { losses[k] }
+  }
+
+  losses
 }
 
 // For each loss, `adjacent` has the positions just after the last letter, and `later` has those and
@@ -132,12 +174,20 @@ inline fn Ways.least_losses(
 ) -> Row {
   require levels <= most_levels, wanted.size == positions.size
 
-  for level in largest_step..largest_step + levels {
-    @adjacent[level] = [u64(1); lanes]
-    @later[level] = [u64.max_value(); lanes]
+  // The first letter is adjacent only at the very start, where a word starts too.
+  for level in 0..levels {
+    var next = [u64(0); lanes]
+    anywhere = if level >= wanted[0].astray { u64.max_value() } else { 1 }
+    at_word_start = if level >= wanted[0].only_word_start { u64.max_value() } else { 0 }
+    for k in 0..lanes {
+      next[k] = (positions[0][k] & ((word_starts[k] & at_word_start) | anywhere)) <<% 1
+    }
+
+    @set(largest_step + level, next)
   }
 
-  for i, letter in wanted {
+  for i in 1..wanted.size {
+    letter = wanted[i]
     found = positions[i]
     for level in reverse largest_step..largest_step + levels {
       var next = [u64(0); lanes]
@@ -147,8 +197,7 @@ inline fn Ways.least_losses(
         next[k] = (found[k] & ((word_starts[k] & at_word_start) | anywhere)) <<% 1
       }
 
-      for k in 0..lanes { @adjacent[level][k] = next[k] }
-      for k in 0..lanes { @later[level][k] = from_first_bit(next[k]) }
+      @set(level, next)
     }
   }
 
@@ -160,6 +209,11 @@ inline fn Ways.least_losses(
   }
 
   losses
+}
+
+inline fn Ways.set(edit self, level: Size, next: Row) {
+  for k in 0..lanes { @adjacent[level][k] = next[k] }
+  for k in 0..lanes { @later[level][k] = from_first_bit(next[k]) }
 }
 
 // Sets every bit from the mask's lowest set bit upward.

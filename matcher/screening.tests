@@ -62,6 +62,11 @@ fn expect_as_scored(typed: Str, names: [Text], least: Int) {
   }
 }
 
+fn has_in_order(typed: Str, name: Str) -> Bool {
+  var scorer = Scorer()
+  scorer.score(letters_of(typed), letters_of(name)) is not none
+}
+
 test "it agrees with the scorer on every small name" {
   pieces: List<Text> = ["a", "b", " a"]
   var names = copy pieces
@@ -71,7 +76,8 @@ test "it agrees with the scorer on every small name" {
 
   for typed in names.filter(name => letters_of(name).size <= 3) {
     expect_as_scored(typed, names, 0)
-    expect screened(typed, names).all(((_, prospect)) => prospect.is_sure)
+    expect screened(typed, names).size == names.count(name => has_in_order(typed, name))
+    expect screened(typed, names).any(((_, prospect)) => prospect.is_sure)
   }
 }
 
