@@ -18,15 +18,22 @@ import ./survivors { Losses, Survivors, block_size }
 // A u64 has a bit for each block of a shard.
 const shard_size = 64 * block_size
 
-// `order` says which spelling is in each slot. Within a block, they rise.
-pub type Sieve { shards: List<Shard>, pub readonly order: Addresses }
+// `order` says which spelling is in each slot. Within a block, they rise. The rows are all in one
+// list, since the runtime gives a large one huge pages.
+pub type Sieve { shards: List<Shard>, rows: List<Row>, pub readonly order: Addresses }
 
-// Each column's rows are together, one for each block, so a search reads a few runs of them.
-type Shard {
-  blocks: Size,
-  blocks_with: List<u64>,
-  bucket_rows: List<[Row; per_bucket]>,
-  other_rows: List<Row>,
+// Its rows begin at `first_row`. Each column's are together, so a search reads a few runs of them.
+type Shard { first_row: Size, blocks: Size, blocks_with: List<u64> }
+
+const rows_per_block = buckets * per_bucket + columns.other_count
+
+// Returns the first of a bucket's `per_bucket` rows, counting from the shard's first.
+inline fn bucket_row(bucket: Size, block: Size, blocks: Size) -> Size {
+  (bucket * blocks + block) * per_bucket
+}
+
+inline fn other_row(column: Size, block: Size, blocks: Size) -> Size {
+  (buckets * per_bucket + column) * blocks + block
 }
 
 pub fn Sieve.new(spellings: Spellings, summaries: [Summary]) -> Sieve {
@@ -36,19 +43,21 @@ pub fn Sieve.new(spellings: Spellings, summaries: [Summary]) -> Sieve {
     block.sort()
   })
 
-  shards = parallel.map(order.chunks(shard_size).list(), members => Shard(spellings, members))
-  Sieve { shards, order: Addresses(order) }
+  var rows = List.filled(order.size.ceil_div(block_size) * rows_per_block, [u64(0); lanes])
+  bounds = List.filled_by(
+    order.size.ceil_div(shard_size) + 1,
+    number => min(number * 64 * rows_per_block, rows.size),
+  )
+  shards = parallel.map_parts(edit rows, bounds, (number, edit own_rows) => {
+    Shard(spellings, order.chunk_up_to(number, shard_size), bounds[number], edit own_rows)
+  })
+
+  Sieve { shards, rows, order: Addresses(order) }
 }
 
-fn Shard.new(spellings: Spellings, members: [Size]) -> Shard {
+fn Shard.new(spellings: Spellings, members: [Size], first_row: Size, edit rows: [Row]) -> Shard {
   blocks = members.size.ceil_div(block_size)
-  var shard = Shard {
-    blocks,
-    blocks_with: List.filled(columns.block_notes, u64(0)),
-    bucket_rows: List.filled(buckets * blocks, [[u64(0); lanes]; per_bucket]),
-    other_rows: List.filled(columns.other_count * blocks, [u64(0); lanes]),
-  }
-
+  var shard = Shard { first_row, blocks, blocks_with: List.filled(columns.block_notes, u64(0)) }
   var letters = List<Letter>()
   for number in 0..members.size.ceil_div(64) {
     block = number / lanes
@@ -62,7 +71,7 @@ fn Shard.new(spellings: Spellings, members: [Size]) -> Shard {
       }
     }
 
-    shard.store(lane, block, number % lanes)
+    lane.store(edit rows, block, blocks, number % lanes)
   }
 
   shard
@@ -87,46 +96,39 @@ fn Lane.add(edit self, letters: [Letter], bit: u64) {
   }
 }
 
-fn Shard.store(edit self, lane: Lane, block: Size, k: Size) {
-  for bucket, words in lane.by_bucket {
-    for column, word in words { @bucket_rows[bucket * @blocks + block][column][k] = word }
+fn Lane.store(self, edit rows: [Row], block: Size, blocks: Size, k: Size) {
+  for bucket, words in @by_bucket {
+    for column, word in words { rows[bucket_row(bucket, block, blocks) + column][k] = word }
   }
 
-  for column, word in lane.others { @other_rows[column * @blocks + block][k] = word }
+  for column, word in @others { rows[other_row(column, block, blocks)][k] = word }
 }
 
-// The columns to look up for one typed letter. `adjacent` is for having it just after the letter
-// that was typed before it, or at the very start.
+// Where one typed letter's rows are for a shard's first block. `adjacent` is for having it just
+// after the letter that was typed before it, or at the very start.
 data Probe { bucket: Size, adjacent: Size }
 
 // Returns the spellings that may have the typed letters in order.
 pub simd fn Sieve.sift(self, query: [Letter]) -> Survivors {
   require not query.is_empty()
 
-  probes = List.filled_by(query.size, at => Probe {
-    bucket: columns.bucket(query[at]),
-    adjacent: if at == 0 {
-      columns.first(query[0])
-    } else {
-      columns.pair(query[at - 1], query[at])
-    },
-  })
-
-  var marks = List<Size>()
-  for letter in query {
-    if columns.is_ideograph(letter) { marks.extend(columns.ideograph_marks(letter)) }
-  }
-
   to_read = @shards.map(shard => shard.blocks_with_all(query))
   var survivors = Survivors(to_read.sum(blocks => blocks.count_ones()))
+  var probes = List.filled(query.size, Probe { bucket: 0, adjacent: 0 }), marks = List<Size>()
   for number, shard in @shards {
     var left = to_read[number]
+    if left == 0 { continue }
+
+    shard.aim(query, edit probes, edit marks)
+    @prefetch(masks.first_set_bit(left), probes)
     while left != 0 {
       block = masks.first_set_bit(left)
       left = masks.clear_first_set_bit(left)
-      alive = shard.in_order(block, probes, marks)
+      if left != 0 { @prefetch(masks.first_set_bit(left), probes) }
+
+      alive = @in_order(block, probes, marks)
       if lanes_where(k => alive[k] != 0) != 0 {
-        survivors.add(number * shard_size + block * block_size, alive, shard.losses(block, probes))
+        survivors.add(number * shard_size + block * block_size, alive, @losses(block, probes))
       }
     }
   }
@@ -140,13 +142,39 @@ inline fn Shard.blocks_with_all(self, query: [Letter]) -> u64 {
   blocks
 }
 
+// Points the probes at this shard, and lists the rows that the typed ideographs need too.
+fn Shard.aim(self, query: [Letter], edit probes: [Probe], edit marks: List<Size>) {
+  marks.clear()
+  for at, letter in query {
+    adjacent = if at == 0 { columns.first(letter) } else { columns.pair(query[at - 1], letter) }
+    probes[at] = Probe {
+      bucket: @first_row + bucket_row(columns.bucket(letter), 0, @blocks),
+      adjacent: @first_row + other_row(adjacent, 0, @blocks),
+    }
+
+    if columns.is_ideograph(letter) {
+      for mark in columns.ideograph_marks(letter) {
+        marks.push(@first_row + other_row(mark, 0, @blocks))
+      }
+    }
+  }
+}
+
+inline fn Sieve.prefetch(self, block: Size, probes: [Probe]) {
+  for probe in probes {
+    for column in 0..per_bucket { @rows.prefetch(probe.bucket + block * per_bucket + column) }
+    @rows.prefetch(probe.adjacent + block)
+  }
+}
+
 // Returns the spellings that have each typed letter in the zone of the one before it, or a later
 // one.
-inline fn Shard.in_order(self, block: Size, probes: [Probe], marks: [Size]) -> Row {
+inline fn Sieve.in_order(self, block: Size, probes: [Probe], marks: [Size]) -> Row {
   // `reached[z]` has the spellings whose letters so far can all be placed by the end of zone z.
   var reached = [[u64.max_value(); lanes]; zones]
   for probe in probes {
-    rows = @bucket_rows[probe.bucket * @blocks + block]
+    first = probe.bucket + block * per_bucket
+    rows = @rows[first..first + zones]
     for k in 0..lanes { reached[0][k] &= rows[0][k] }
     for z in 1..zones {
       for k in 0..lanes {
@@ -157,26 +185,22 @@ inline fn Shard.in_order(self, block: Size, probes: [Probe], marks: [Size]) -> R
 
   var alive = reached[zones - 1]
   for mark in marks {
-    row = @other_rows[mark * @blocks + block]
+    row = @rows[mark + block]
     for k in 0..lanes { alive[k] &= row[k] }
   }
 
   alive
 }
 
-inline fn Shard.losses(self, block: Size, probes: [Probe]) -> Losses {
-  var losses = Losses.of_first(@adjacent(block, probes[0]), @word_start(block, probes[0]))
+inline fn Sieve.losses(self, block: Size, probes: [Probe]) -> Losses {
+  var losses = Losses.of_first(@rows[probes[0].adjacent + block], @word_start(block, probes[0]))
   for probe in probes[1..] {
-    losses.add_next(@adjacent(block, probe), @word_start(block, probe))
+    losses.add_next(@rows[probe.adjacent + block], @word_start(block, probe))
   }
 
   losses
 }
 
-inline fn Shard.adjacent(self, block: Size, probe: Probe) -> Row {
-  @other_rows[probe.adjacent * @blocks + block]
-}
-
-inline fn Shard.word_start(self, block: Size, probe: Probe) -> Row {
-  @bucket_rows[probe.bucket * @blocks + block][columns.word_start]
+inline fn Sieve.word_start(self, block: Size, probe: Probe) -> Row {
+  @rows[probe.bucket + block * per_bucket + columns.word_start]
 }
