@@ -15,12 +15,12 @@ pub inline fn bucket(letter: Letter) -> Size {
 
 // A spelling is cut into this many zones of about equal size. Each bucket has a column for having
 // one of its letters in each zone, and then one for having a word that starts with one.
-pub const zones = 4
+pub const zones = 6
 pub const word_start = zones
 pub const per_bucket = zones + 1
 
 // The other columns are for the first letter, and for pairs of neighbors.
-const pair_bits = 7
+const pair_bits = 8
 pub const other_count = buckets + (1 << pair_bits)
 
 pub inline fn first(letter: Letter) -> Size { bucket(letter) }
