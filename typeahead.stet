@@ -85,18 +85,27 @@ pub type Directory { places: List<Place>, index: Index }
   claim every i in 0..@places.size, j in i + 1..@places.size { @places[i].id != @places[j].id }
 
 // How many entries one core packs at a time.
-const part_size = 256
+const part_size = 64
+
+// Parts are joined a wave at a time, so that the records are never all in memory twice.
+const wave_size = 16 * part_size
 
 // List the most wanted places first, since that order decides between equal matches.
 pub fn Directory.new(entries: [Entry]) -> Directory fails EntryError {
   check_ids(entries)
 
-  parts = parallel.filled_by(entries.size.ceil_div(part_size), number => {
-    pack(entries.chunk_up_to(number, part_size), number * part_size)
-  })
+  var packed = part_with_room_for(entries)
+  for wave in 0..entries.size by wave_size {
+    parts = parallel.filled_by(min(entries.size - wave, wave_size).ceil_div(part_size), number => {
+      first_place = wave + number * part_size
+      pack(entries[first_place..].first_items(part_size), first_place)
+    })
+
+    for part in parts { packed.append(part) }
+  }
 
   places = entries.map(entry => Place { id: entry.id, kind: entry.kind, name: entry.name })
-  Directory { places, index: Index(parts) }
+  Directory { places, index: Index(packed) }
 }
 
 fn check_ids(entries: [Entry]) fails EntryError {
@@ -113,9 +122,27 @@ fn check_ids(entries: [Entry]) fails EntryError {
   }
 }
 
+fn part_with_room_for(entries: [Entry]) -> Part {
+  var count: Size = 0, text_size: Size = 0
+  for entry in entries {
+    // A flight number usually has one or two other paddings.
+    count += 1 + entry.aliases.size + entry.codes.size + 3 * entry.flights.size
+    text_size += entry.name.size
+      + total_size(entry.aliases)
+      + total_size(entry.codes)
+      + 3 * total_size(entry.flights)
+  }
+
+  var part = Part()
+  part.reserve(count, text_size)
+  part
+}
+
+fn total_size(texts: [Text]) -> Size { texts.sum(text => text.size) }
+
 // Packs all that the entries can be found by, each with the fit that typing all of it gives.
 fn pack(entries: [Entry], first_place: Size) -> Part fails EntryError {
-  var part = Part()
+  var part = part_with_room_for(entries)
   for offset, entry in entries {
     part.begin_place(first_place + offset)
     part.add(entry.name, :whole_name)

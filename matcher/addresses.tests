@@ -1,5 +1,5 @@
 fn read_back(addresses: [Size]) -> List<Size> {
-  packed = Addresses(addresses)
+  packed = Addresses(addresses.map(address => Int(address)))
   List.filled_by(addresses.size, index => packed.get(index))
 }
 

@@ -1,7 +1,7 @@
 // Puts spellings with the same script and the same rare letters together, so that most of the
 // sieve's blocks lack one of the typed letters altogether, and are never read.
 
-import parallel
+import sorted/numbers
 import ./columns { buckets }
 import ./letters { Letter }
 
@@ -9,10 +9,12 @@ import ./letters { Letter }
 // points between them count as one more.
 const scripts = 2 + 0x34 + 1
 
-// `letters` has a bit for each bucket that the spelling has a letter in.
-pub type Profile { letters: u32, script: u8 }
+// A spelling's script, above a bit for each bucket that it has a letter in.
+pub type Profile = Int
 
-pub fn Profile.new(letters: [Letter]) -> Profile {
+const profile_bits = scripts.bit_width() + buckets
+
+pub inline fn profile_of(letters: [Letter]) -> Profile {
   var found: u32 = 0, lowest = u32.max_value(), highest: u32 = 0
   for letter in letters {
     found |= u32(1) << columns.bucket(letter)
@@ -26,42 +28,42 @@ pub fn Profile.new(letters: [Letter]) -> Profile {
     u32(Int(lowest <= '9'))
   }
 
-  Profile { letters: found, script: u8(script) }
+  (Int(script) << buckets) + Int(found)
 }
 
-// Returns the profiles' indexes, with similar ones together.
-pub fn similar_order(profiles: [Profile]) -> List<Size> {
-  // Each index goes below its key, which gives up its least bits if there isn't room for both.
+// Returns the addresses with similar spellings together. Each has the profile at its own index.
+pub fn similar_order(addresses: [Size], take profiles: List<Profile>) -> List<Int> {
+  make_sort_keys(edit profiles)
+
+  // Each index goes below its key, which gives up its lowest bits if there isn't room for both.
   index_bits = profiles.size.bit_width()
-  dropped_bits = max(key_bits + index_bits - 56, 0)
-  var order = sort_keys(profiles)
-  for index, edit key in order { key = ((key >> dropped_bits) << index_bits) + index }
-  parallel.sort_by_int(edit order, key => key >> index_bits)
-  for edit key in order { key &= (1 << index_bits) - 1 }
-  order
+  dropped_bits = max(profile_bits + index_bits - 56, 0)
+  for index, edit key in profiles { key = ((key >> dropped_bits) << index_bits) + index }
+  numbers.sort_ints(edit profiles)
+  for edit key in profiles { key = addresses[key & ((1 << index_bits) - 1)] }
+  profiles
 }
-
-const key_bits = scripts.bit_width() + buckets
 
 // A key has the script, and then a bit for each letter, with that script's rarest highest. The bits
 // are read as a Gray code, so that neighbors differ in fewer of them.
-simd fn sort_keys(profiles: [Profile]) -> List<Size> {
+simd fn make_sort_keys(edit profiles: [Profile]) {
   var counts = List.filled(scripts, [0; buckets])
   for profile in profiles {
-    edit row = counts[Int(profile.script)]
-    for k in 0..buckets { row[k] += Int((profile.letters >> k) & 1) }
+    edit row = counts[profile >> buckets]
+    for k in 0..buckets { row[k] += (profile >> k) & 1 }
   }
 
   weights = counts.map(row => weights_for(row))
-  profiles.map(profile => {
-    row = weights[Int(profile.script)]
+  for edit profile in profiles {
+    (script, found) = (profile >> buckets, u32.wrap(profile))
+    row = weights[script]
     var key: u32 = 0
     for k in 0..buckets {
-      key ^= if ((profile.letters >> k) & 1) == 1 { row[k] } else { 0 }
+      key ^= if ((found >> k) & 1) == 1 { row[k] } else { 0 }
     }
 
-    (Int(profile.script) << buckets) + Int(key)
-  })
+    profile = (script << buckets) + Int(key)
+  }
 }
 
 fn weights_for(counts: [Int; buckets]) -> [u32; buckets] {

@@ -1,36 +1,34 @@
 // Ranks places by their spellings. It knows a place by its number, and a spelling by its address.
 
 import parallel
-import ./parts { Part, Summary }
+import ./addresses { Addresses }
+import ./parts { Part, Summaries }
 import ./placing { Placer }
 import ./query { Query }
 import ./screening { Prospect, Screen }
 import ./shortlist { Candidate, Fit, Shortlist }
 import ./sieve { Sieve }
-import ./spellings { Owner, Packer, Spellings }
+import ./spellings { Owner, Spellings }
 import ./starts { Starts, leader_count }
 import ./survivors { largest_loss }
 
 pub type Index { pub readonly spellings: Spellings, starts: Starts, sieve: Sieve }
 
-// The parts are in order of place.
-pub fn Index.new(take parts: List<Part>) -> Index {
-  count = parts.sum(part => part.summaries.size)
-  var packers = List<Packer>(), summaries = List<Summary>(), before: Size = 0
-  summaries.reserve_exact(count)
-  for part in take parts {
-    for summary in part.summaries {
-      summaries.push(Summary { ..summary, address: before + summary.address })
-    }
+// The part has all of the places.
+pub fn Index.new(take part: Part) -> Index {
+  (spellings, summaries) = part.finish()
+  (starts, order) = sort_both_ways(spellings, summaries)
+  Index { sieve: Sieve(spellings, order), spellings, starts }
+}
 
-    before += part.packer.size()
-    packers.push(take part.packer)
-  }
-
-  spellings = Spellings(packers)
-  (sieve, starts) =
-    parallel.both_complete(() => Sieve(spellings, summaries), () => Starts(spellings, summaries))
-  Index { spellings, starts, sieve }
+// This takes the summaries so that they're freed before the sieve is made.
+fn sort_both_ways(spellings: Spellings, take summaries: Summaries) -> (Starts, Addresses) {
+  Summaries { addresses, first_letters, profiles } = take summaries
+  var keys = profiles
+  parallel.both_complete(
+    () => Starts(spellings, addresses, first_letters),
+    () => sieve.slot_order(addresses, keys.take()),
+  )
 }
 
 pub fn Index.rank(self, query: Query, limit: Size) -> Shortlist {

@@ -1,7 +1,7 @@
 fn kept_count(texts: [(Str, Fit)]) -> Size {
   var part = Part()
   for (text, fit) in texts { part.add(text, fit) }
-  part.summaries.size
+  part.summaries.addresses.size
 }
 
 test "a name that only differs by case or accents is left out" {
@@ -14,4 +14,6 @@ test "a name with other words, other letters or a better fit is kept" {
   expect kept_count([("Gap", :whole_name), ("GAP", :airport_or_flight)]) == 2
 }
 
-test "another place's name is never a repeat" { expect summarized(["Gap", "Gap"]).1.size == 2 }
+test "another place's name is never a repeat" {
+  expect summarized(["Gap", "Gap"]).1.addresses.size == 2
+}

@@ -6,24 +6,25 @@
 
 import masks
 import parallel
+import sorted/numbers
 import ./addresses { Addresses }
 import ./columns { buckets, per_bucket, zones }
-import ./grouping
+import ./grouping { Profile }
 import ./letters { Letter, fold_into }
-import ./parts { Summary }
 import ./rows { Row, lanes, lanes_where }
 import ./spellings { Spellings }
 import ./survivors { Losses, Survivors, block_size }
 
 // A u64 has a bit for each block of a shard.
-const shard_size = 64 * block_size
+const shard_blocks = 64
+const shard_size = shard_blocks * block_size
 
 // `order` says which spelling is in each slot. Within a block, they rise. The rows are all in one
 // list, since the runtime gives a large one huge pages.
 pub type Sieve { shards: List<Shard>, rows: List<Row>, pub readonly order: Addresses }
 
 // Its rows begin at `first_row`. Each column's are together, so a search reads a few runs of them.
-type Shard { first_row: Size, blocks: Size, blocks_with: List<u64> }
+type Shard { first_row: Size, blocks: Size, blocks_with: [u64; columns.block_notes] }
 
 const rows_per_block = buckets * per_bucket + columns.other_count
 
@@ -36,28 +37,32 @@ inline fn other_row(column: Size, block: Size, blocks: Size) -> Size {
   (buckets * per_bucket + column) * blocks + block
 }
 
-pub fn Sieve.new(spellings: Spellings, summaries: [Summary]) -> Sieve {
-  var order = grouping.similar_order(summaries.map(summary => summary.profile))
-  order.parallel_chunks(block_size, (_, edit block) => {
-    for edit member in block { member = summaries[member].address }
-    block.sort()
-  })
+// Returns the spellings in the order of their slots.
+pub fn slot_order(addresses: [Size], take profiles: List<Profile>) -> Addresses {
+  var order = grouping.similar_order(addresses, profiles)
+  order.parallel_chunks(block_size, (_, edit block) => numbers.sort_ints(edit block))
+  Addresses(order)
+}
 
+pub fn Sieve.new(spellings: Spellings, take order: Addresses) -> Sieve {
   var rows = List.filled(order.size.ceil_div(block_size) * rows_per_block, [u64(0); lanes])
-  bounds = List.filled_by(
-    order.size.ceil_div(shard_size) + 1,
-    number => min(number * 64 * rows_per_block, rows.size),
-  )
-  shards = parallel.map_parts(edit rows, bounds, (number, edit own_rows) => {
-    Shard(spellings, order.chunk_up_to(number, shard_size), bounds[number], edit own_rows)
+  bounds = List.filled_by(order.size.ceil_div(shard_size) + 1, number => {
+    min(number * shard_blocks * rows_per_block, rows.size)
   })
 
-  Sieve { shards, rows, order: Addresses(order) }
+  shards = parallel.map_parts(edit rows, bounds, (number, edit own_rows) => {
+    first_slot = number * shard_size
+    members =
+      List.filled_by(min(order.size - first_slot, shard_size), at => order.get(first_slot + at))
+    Shard(spellings, members, bounds[number], edit own_rows)
+  })
+
+  Sieve { shards, rows, order }
 }
 
 fn Shard.new(spellings: Spellings, members: [Size], first_row: Size, edit rows: [Row]) -> Shard {
   blocks = members.size.ceil_div(block_size)
-  var shard = Shard { first_row, blocks, blocks_with: List.filled(columns.block_notes, u64(0)) }
+  var notes = [u64(0); columns.block_notes]
   var letters = List<Letter>()
   for number in 0..members.size.ceil_div(64) {
     block = number / lanes
@@ -66,15 +71,13 @@ fn Shard.new(spellings: Spellings, members: [Size], first_row: Size, edit rows: 
     for bit, spelling in members.chunk_up_to(number, 64) {
       fold_into(edit letters, spellings.text(spelling))
       lane.add(letters, u64(1) << bit)
-      for letter in letters {
-        shard.blocks_with[columns.block_note(letter)] |= u64(1) << block
-      }
+      for letter in letters { notes[columns.block_note(letter)] |= u64(1) << block }
     }
 
     lane.store(edit rows, block, blocks, number % lanes)
   }
 
-  shard
+  Shard { first_row, blocks, blocks_with: notes }
 }
 
 // The columns of 64 spellings, while they're being filled in.
@@ -85,9 +88,12 @@ type Lane {
 
 fn Lane.add(edit self, letters: [Letter], bit: u64) {
   @others[columns.first(letters[0])] |= bit
+
+  // Any cuts would do, so this only has to be about `at * zones / letters.size`.
+  per_letter = (zones << 16) / letters.size
   for at, letter in letters {
     edit own = @by_bucket[columns.bucket(letter)]
-    own[at * zones / letters.size] |= bit
+    own[(at * per_letter) >> 16] |= bit
     own[columns.word_start] |= if letter.starts_word() { bit } else { 0 }
     if at > 0 { @others[columns.pair(letters[at - 1], letter)] |= bit }
     if columns.is_ideograph(letter) {

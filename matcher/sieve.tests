@@ -9,8 +9,8 @@ data Sample { sieve: Sieve, addresses: List<Size> }
 fn sieve_of(texts: [Text]) -> Sample {
   (spellings, summaries) = summarized(texts)
   Sample {
-    sieve: Sieve(spellings, summaries),
-    addresses: summaries.map(summary => summary.address),
+    sieve: Sieve(spellings, slot_order(summaries.addresses, summaries.profiles)),
+    addresses: summaries.addresses,
   }
 }
 

@@ -9,5 +9,5 @@ pub fn packed(texts: [Text]) -> (Spellings, List<Size>) {
     address
   })
 
-  (Spellings([packer]), addresses)
+  (Spellings(packer), addresses)
 }

@@ -35,35 +35,43 @@ pub inline fn has_own_tag(letter: Letter) -> Bool { tag_of(letter) < shared_tags
 // The place that a spelling belongs to, and how well it fits if all of that spelling is typed.
 pub data Owner { place: Size, exact_fit: Fit }
 
-// Collects records, until `Spellings.new` joins them.
+// Collects records.
 pub type Packer { bytes: List<u8> }
 
 pub fn Packer.new() -> Packer { Packer { bytes: [] } }
 
+// Makes room for about that many records, with that much text.
+pub fn Packer.reserve(edit self, count: Size, text_size: Size) {
+  @bytes.reserve_exact(6 * count + 2 * text_size + mask_size)
+}
+
 // The address of the next record, among this packer's.
 pub fn Packer.size(self) -> Size { @bytes.size }
 
-pub fn Packer.push(edit self, letters: [Letter], text: Str, owner: Owner) {
+pub inline fn Packer.push(edit self, letters: [Letter], text: Str, owner: Owner) {
   tagged = letters.first_items(mask_size)
-  @bytes.push(u8(tagged.size))
-  for letter in tagged {
-    @bytes.push(tag_of(letter) | if letter.starts_word() { word_start_bit } else { 0 })
+  start = @bytes.size
+  @bytes.grow_by(tagged.size + 2, 0)
+  @bytes[start] = u8(tagged.size)
+  edit tags = @bytes[start + 1..start + 1 + tagged.size]
+  for at, letter in tagged {
+    tags[at] = tag_of(letter) | if letter.starts_word() { word_start_bit } else { 0 }
   }
 
-  @bytes.push(u8(Int(owner.exact_fit)))
+  @bytes[start + 1 + tagged.size] = u8(Int(owner.exact_fit))
   leb128.put(edit @bytes, u64(owner.place))
   leb128.put(edit @bytes, u64(text.size))
   @bytes.extend(text)
 }
 
+// The later records' addresses move up by this packer's size.
+pub fn Packer.append(edit self, later: Packer) { @bytes.extend(later.bytes) }
+
 // It ends with padding, so that a whole mask's tags can be loaded from any record.
 pub type Spellings { bytes: List<u8> }
 
-// Each packer's addresses move up by the sizes of those before it.
-pub fn Spellings.new(take packers: List<Packer>) -> Spellings {
-  var bytes = List<u8>()
-  bytes.reserve_exact(packers.sum(packer => packer.size()) + mask_size)
-  for packer in take packers { bytes.extend(packer.bytes) }
+pub fn Spellings.new(take packer: Packer) -> Spellings {
+  var bytes = take packer.bytes
   bytes.grow_by(mask_size, 0)
   Spellings { bytes }
 }

@@ -19,7 +19,7 @@ test "each of ASCII's letters and digits has a tag that no other letter has" {
 test "a record gives back its text and its owner" (text: Text, owner: Owner) {
   var packer = Packer()
   packer.push(letters_of(text), text, owner)
-  spellings = Spellings([packer])
+  spellings = Spellings(packer)
   expect spellings.text(0) == text and spellings.owner(0) == owner
 }
 

@@ -7,7 +7,6 @@
 import parallel
 import ./addresses { Addresses }
 import ./letters { Letter }
-import ./parts { Summary }
 import ./shortlist { Candidate, Shortlist }
 import ./spellings { Spellings, tag_count, tag_of }
 
@@ -27,26 +26,40 @@ inline fn next_key(key: Key, tag: u8) -> Key {
   (hash & ~u64(0xff)) | ((key & 0xff) + 1)
 }
 
-data Start { key: Key, leaders: [Size; leader_count] }
+data Start { key: Key, leaders: [Int; leader_count] }
 
 // A hash table. Each slot has a key, and `leader_count` addresses in `leaders`.
 pub type Starts { keys: List<Key>, leaders: Addresses }
 
-// The summaries are in order of place.
-pub fn Starts.new(spellings: Spellings, summaries: [Summary]) -> Starts {
-  var by_letter = Map<u32, List<Size>>()
-  for summary in summaries {
-    by_letter.get_or_insert(summary.first_letter, []).push(summary.address)
+// Each spelling has an address and a first letter, in order of place.
+pub fn Starts.new(spellings: Spellings, addresses: [Size], first_letters: [u32]) -> Starts {
+  var family_sizes = Map<u32, Int>()
+  for letter in first_letters { family_sizes.increment(letter) }
+
+  // Each first letter gets a run of `members`, and its size becomes where its next member goes.
+  var bounds: List<Int> = [0]
+  for _, edit size in family_sizes {
+    start = bounds[bounds.size - 1]
+    bounds.push(start + size)
+    size = start
   }
 
-  found = parallel.map(by_letter.keys(), letter => {
-    var finder = Finder {}, members = copy (by_letter.get(letter) else panic("it's a key"))
-    finder.explore(spellings, edit members, first_key(letter), 1)
+  var members = List<Size>.filled(addresses.size, 0)
+  for index, letter in first_letters {
+    edit next = family_sizes.get(letter) else panic("it was counted")
+    members[next] = addresses[index]
+    next += 1
+  }
+
+  family_letters = family_sizes.keys()
+  found = parallel.map_parts(edit members, bounds, (number, edit family) => {
+    var finder = Finder {}
+    finder.explore(spellings, edit family, first_key(family_letters[number]), 1)
     take finder.found
   })
 
   slots = found.sum(family => family.size) * 3 / 2 + 1
-  var keys = List.filled(slots, Key(0)), leaders = List<Size>.filled(slots * leader_count, 0)
+  var keys = List.filled(slots, Key(0)), leaders = List.filled(slots * leader_count, 0)
   for family in found {
     for start in family {
       slot = slot_for(keys, start.key)
@@ -116,7 +129,7 @@ fn Finder.explore(edit self, spellings: Spellings, edit members: [Size], key: Ke
     shortlist.offer(Candidate { place: owner.place, spelling, fit: owner.exact_fit, score: 0 })
   }
 
-  var leaders: [Size; leader_count] = [0; leader_count]
+  var leaders = [0; leader_count]
   for rank, leader in shortlist.ranked { leaders[rank] = leader.spelling }
   @found.push(Start { key, leaders })
 

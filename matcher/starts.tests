@@ -4,7 +4,7 @@ import ./parts { summarized }
 // Returns the leaders' texts.
 fn leaders_among(texts: [Text], typed: Str) -> List<Text>? {
   (spellings, summaries) = summarized(texts)
-  starts = Starts(spellings, summaries)
+  starts = Starts(spellings, summaries.addresses, summaries.first_letters)
   (try starts.leaders_for(letters_of(typed))).map(spelling => "{spellings.text(spelling)}")
 }
 
