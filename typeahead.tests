@@ -154,3 +154,9 @@ test "the first entry with no letters is the one that's refused, in a directory 
 
   expect Directory(entries) fails :no_letters("?")
 }
+
+test "a long query's later letters count, though the sieve only sees its start" {
+  start = "ab".repeat(40)
+  entries = [shop("{start}x"), shop("{start}yz"), shop("{start}y")]
+  expect Directory(entries).search("{start}y").map(hit => hit.fit) == [:whole_name, :partial]
+}

@@ -67,15 +67,18 @@ fn Index.offer_leaders(self, query: Query, edit shortlist: Shortlist) -> Bool {
   true
 }
 
+// A match has any start of what was typed, and by this many letters the sieve has done what it can.
+const most_sifted = 64
+
 // Survivors are scored in bands, by the points that they must lose. Each band ends at one of these.
 const band_ends = [0, 2, 5, 7, 10, 15, largest_loss]
 
 fn Index.offer_survivors(self, query: Query, has_exact_matches: Bool, edit shortlist: Shortlist) {
-  var survivors = @sieve.sift(query.letters)
-  var batch = List<Size>()
-  var placer = Placer()
+  var survivors = @sieve.sift(query.letters.first_items(most_sifted))
+  if survivors.is_empty() { return }
+
+  var screen = Screen(query), placer = Placer(), batch = List<Size>(), prospects = List<Prospect>()
   var least_loss = 0
-  var screen = Screen(query), prospects = List<Prospect>()
   for band_end in band_ends {
     // The first band has all of the exact matches, which don't have to score well.
     must_try_all = least_loss == 0 and not has_exact_matches
@@ -107,13 +110,12 @@ fn Index.offer_prospects(
     spelling = prospect.spelling
     if not prospect.may_be_whole and spelling >= bar.cutoff(prospect.most) { continue }
 
-    // A place's aliases tend to score alike, so most of them can't beat the one that's listed.
     Owner { place, exact_fit } = @spellings.owner(spelling)
     fit: Fit = if prospect.may_be_whole { exact_fit } else { :partial }
     var candidate = Candidate { place, spelling, fit, score: prospect.most }
-    if shortlist.has_better(candidate) { continue }
-
     if not prospect.is_sure {
+      // A place's aliases tend to score alike, so most of them can't beat the one that's listed.
+      if shortlist.has_better(candidate) { continue }
       (score, is_whole) = placer.score(query, @spellings, spelling) else continue
       candidate = Candidate {
         place,

@@ -108,6 +108,10 @@ inline fn add_row(edit steps: List<Step>, row_start: Size, letter: Letter, spell
 inline fn positions_of(wanted: Letter, block: [Letter]) -> u64 {
   require block.size <= mask_size
 
+  if block.size == mask_size {
+    return masks.bitmask_x64(k => block[k].code_point() == wanted.code_point())
+  }
+
   var found: u64 = 0
   for k, letter in block {
     found |= u64(Int(letter.code_point() == wanted.code_point())) << k

@@ -45,6 +45,7 @@ pub type Screen {
   has_own_tags: Bool,
   // Where each wanted letter is, in the current lanes.
   positions: List<Row>,
+  ways: Ways = Ways {},
 }
 
 pub fn Screen.new(query: Query) -> Screen {
@@ -70,7 +71,6 @@ pub simd fn Screen.pass(
 
   slack = max(@perfect - bar.score, 0)
   levels = min(slack + 1, most_levels)
-  var ways = Ways {}
   var sizes = [u64(0); lanes]
   var word_starts = [u64(0); lanes]
   var addresses = [u64(0); lanes]
@@ -100,7 +100,7 @@ pub simd fn Screen.pass(
     if (kept | long) == 0 { continue }
 
     if kept.count_ones() * levels_per_placing > levels {
-      closer = ways.least_losses(@wanted, @positions, word_starts, sizes, levels)
+      closer = @ways.least_losses(@wanted, @positions, word_starts, sizes, levels)
       for k in 0..lanes { losses[k] = max(losses[k], closer[k]) }
       kept &= lanes_where(k => losses[k] < allowed[k])
       if @has_own_tags { sure = lanes_where(k => closer[k] < u64(levels)) & kept }

@@ -48,7 +48,8 @@ pub fn Shortlist.offer(edit self, candidate: Candidate) {
     _ = @ranked.remove(rival)
   }
 
-  rank = @ranked.find_where(kept => candidate.outranks(kept)) else @ranked.size
+  // Candidates tend to come best first, so this looks from the end.
+  rank = (@ranked.find_last_where(kept => kept.outranks(candidate)) else -1) + 1
   @ranked.insert(rank, candidate)
   @ranked.truncate(@limit)
 }

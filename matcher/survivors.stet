@@ -77,6 +77,8 @@ pub inline fn Survivors.add(edit self, first_slot: Size, alive: Row, losses: Los
   @first_slots.push(first_slot)
 }
 
+pub fn Survivors.is_empty(self) -> Bool { @blocks.is_empty() }
+
 pub fn Survivors.begin_band(edit self) { @next = 0 }
 
 // Enough for their reads from memory to overlap.
