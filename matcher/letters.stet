@@ -16,7 +16,7 @@ pub inline fn Letter.starts_word(self) -> Bool { (@bits & 3) != u32(Int(Boundary
 // It's first, or comes after a space or punctuation.
 pub inline fn Letter.follows_gap(self) -> Bool { (@bits & 3) == u32(Int(Boundary.gap)) }
 
-fn Letter.new(folded: Char, boundary: Boundary) -> Letter {
+pub fn Letter.new(folded: Char, boundary: Boundary) -> Letter {
   Letter { bits: u32(Int(folded) * 4 + Int(boundary)) }
 }
 
