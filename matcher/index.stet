@@ -24,6 +24,8 @@ pub fn Index.new(take part: Part) -> Index {
 // This takes the summaries so that they're freed before the sieve is made.
 fn sort_both_ways(spellings: Spellings, take summaries: Summaries) -> (Starts, Addresses) {
   Summaries { addresses, first_letters, profiles } = take summaries
+
+  // The sort uses up the profiles, and a closure can only take them out of a variable.
   var keys = profiles
   parallel.both_complete(
     () => Starts(spellings, addresses, first_letters),

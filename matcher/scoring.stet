@@ -1,4 +1,5 @@
-// Finds the best way to place the typed letters, in order, in one spelling.
+// Finds the best way to place the typed letters, in order, in one spelling of any length. It sets
+// the rules, which screening.stet and placing.stet follow faster for spellings that fit in a mask.
 
 import masks
 import ./letters { Letter }

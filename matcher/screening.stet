@@ -12,11 +12,20 @@ import ./scoring { points }
 import ./shortlist { Bar }
 import ./spellings { Spellings, mask_size, tag_of }
 
-// Losses below this are told apart.
+// A level is a number of points lost. Losses below this are told apart.
 const most_levels = 24
 
 // The most that one letter can lose.
 const largest_step = 8
+
+// How many spellings ahead their records are asked for.
+const read_ahead = 24
+
+// Placing the letters in one spelling takes about as long as this many levels do for a whole group.
+const levels_per_placing = 8
+
+// It's more than any match can lose.
+const no_match: u64 = 1 << 32
 
 type Step = Int where 0 <= it <= largest_step
 
@@ -83,26 +92,24 @@ pub simd fn Screen.pass(
       for i, letter in @wanted { @positions[i][k] = tags.positions_of(letter.tag) }
     }
 
-    // A tie with the bar is lost by a spelling that's listed later.
-    var allowed = [u64(0); lanes]
+    // A lane has to lose less than this. A tie with the bar only counts if it's listed earlier, and
+    // a whole name gets through with any score.
+    var too_much = [u64(0); lanes]
     for k in 0..lanes {
-      allowed[k] = if sizes[k] == u64(@wanted.size) {
-        no_match
-      } else {
-        u64(slack) +% u64(Int(addresses[k] < u64(bar.spelling)))
-      }
+      for_partial = if addresses[k] < u64(bar.spelling) { u64(slack + 1) } else { u64(slack) }
+      too_much[k] = if sizes[k] == u64(@wanted.size) { no_match } else { for_partial }
     }
 
     in_use = (u64(1) << group.size) - 1
     long = lanes_where(k => sizes[k] >= mask_size) & in_use
     var losses = rough_losses(@wanted, @positions, word_starts, sizes)
-    var kept = lanes_where(k => losses[k] < allowed[k]) & in_use & ~long, sure: u64 = 0
+    var kept = lanes_where(k => losses[k] < too_much[k]) & in_use & ~long, sure: u64 = 0
     if (kept | long) == 0 { continue }
 
     if kept.count_ones() * levels_per_placing > levels {
       closer = @ways.least_losses(@wanted, @positions, word_starts, sizes, levels)
       for k in 0..lanes { losses[k] = max(losses[k], closer[k]) }
-      kept &= lanes_where(k => losses[k] < allowed[k])
+      kept &= lanes_where(k => losses[k] < too_much[k])
       if @has_own_tags { sure = lanes_where(k => closer[k] < u64(levels)) & kept }
     }
 
@@ -120,15 +127,6 @@ pub simd fn Screen.pass(
   }
 }
 
-// How many spellings ahead their records are asked for.
-const read_ahead = 24
-
-// Placing the letters in one spelling takes about as long as this many levels do for a whole group.
-const levels_per_placing = 8
-
-// It's more than any match can lose.
-const no_match: u64 = 1 << 32
-
 // Returns no more than what each lane loses, by giving each letter the best of its positions. It's
 // `no_match` if a lane doesn't have the letters in order.
 inline fn rough_losses(wanted: [Wanted], positions: [Row], word_starts: Row, sizes: Row) -> Row {
@@ -144,7 +142,7 @@ inline fn rough_losses(wanted: [Wanted], positions: [Row], word_starts: Row, siz
       found = row[k] & inside[k] & from_first_bit(next[k])
       var lost = if (found & next[k]) != 0 { only_adjacent } else { astray }
       lost = if (found & word_starts[k]) != 0 { min(lost, only_word_start) } else { lost }
-      losses[k] = losses[k] +% if (found & next[k] & word_starts[k]) != 0 { 0 } else { lost }
+      losses[k] += if (found & next[k] & word_starts[k]) != 0 { 0 } else { lost }
       next[k] = found <<% 1
     }
   }
@@ -204,7 +202,7 @@ inline fn Ways.least_losses(
   var losses = [u64(0); lanes]
   for ends in @adjacent[largest_step..largest_step + levels] {
     for k in 0..lanes {
-      losses[k] = losses[k] +% if (ends[k] & through_bit(sizes[k])) == 0 { 1 } else { 0 }
+      losses[k] += if (ends[k] & through_bit(sizes[k])) == 0 { 1 } else { 0 }
     }
   }
 

@@ -135,6 +135,8 @@ fn Finder.explore(edit self, spellings: Spellings, edit members: [Size], key: Ke
 
   for tag in 0..tag_count {
     if bounds[tag + 1] - bounds[tag] < leader_count { continue }
+
+    // allow(may-not-terminate): each call adds one to `size`, which stops at `longest`.
     @explore(
       spellings,
       edit members[bounds[tag]..bounds[tag + 1]],

@@ -167,6 +167,6 @@ inline fn each_bit(row: Row, visit: fn(Size) -> Bool) {
     if not visit(64 * k + masks.first_set_bit(word)) { return }
     rest = masks.clear_first_set_bit(word)
     left[k] = rest
-    filled &= filled -% u64(Int(rest == 0))
+    filled &= filled - u64(Int(rest == 0))
   }
 }
