@@ -59,16 +59,29 @@ Next comes its `score`, and then the directory's order. The letters are placed t
 | At the start of a word, when it was typed first or after a space or punctuation | 3 more |
 
 ## Speed
-A sieve of bit columns rejects 512 texts at a time, if they lack a typed letter or can't score enough
-to make the list. For each survivor, SIMD comparisons build masks of each letter's positions and of
-word starts, which reject most of the rest. Only what's left is scored.
+A search goes through these stages, which are in matcher/:
+1. **Common starts** (starts.stet). If eight places start with what was typed, the best of them were
+   noted when the directory was built. That settles about half of all keystrokes.
+2. **The sieve** (sieve.stet). Bit columns reject 512 texts at a time if they can't have the letters
+   in order, and say how many points each of the rest must lose. Texts with the same rare letters are
+   kept together, so most are never looked at.
+3. **Masks** (screening.stet). For the survivors, likeliest first, SIMD comparisons build masks of each
+   letter's positions and of word starts, and score eight texts at once. That ends when no survivor
+   could make the list.
+4. **Highlights** (placing.stet), for just the hits.
 
-    stet build bench/main.stet -o tmp/bench && tmp/bench 10000
+The benchmark is a busy kiosk's day. It builds a made-up directory of 10,000 places, with 20 names
+each, five times, and makes 200,000 searches.
 
-That makes up 10,000 places, each with 20 names, two codes and a flight. On one core of an AMD EPYC
-they're indexed in 0.3 s, and the whole program peaks at about 80 MB. Half of all keystrokes take
-under 30 µs, 99% under 1 ms, and the slowest about 4 ms. A search is slower if it asks for thousands
-of hits, or if a query and a name both have thousands of letters.
+    stet build bench/main.stet -o tmp/bench && tmp/bench
+
+On a shared Xeon with four cores, a build takes 45 to 90 ms, or 135 ms on one core. A search takes
+about 13 µs on average and 2 to 4 ms at worst, and the day takes about a quarter longer without
+AVX-512. The program peaks at about 60 MB, a third of which is its own list of entries.
+
+Building uses every core that's idle, and a search uses one. A `limit` over 8 skips the first stage's
+shortcut, which doubles the time. These are much slower than usual: a limit in the thousands, many
+names of 64 letters or more, and names with combining marks, as Hindi and Thai have.
 
 ## What's proved and what's tested
 Proved, for every search that returns:
@@ -79,9 +92,12 @@ Proved, for every search that returns:
   good, or the list is full of better ones. That the right matches are offered is only tested.
 
 Only tested:
-- The ranking equals a plain scoring of every entry (tests/plain.tests), on generated directories.
+- The ranking equals a plain scoring of every entry, on generated directories (tests/plain.tests), and
+  so do the highlights on one like the benchmark's (tests/kiosk.tests). That's the only check on the
+  stages above, apart from each one's own tests.
 - Every airport code and flight number finds its places, and puts them first.
 - The highlights spell the query in order. A character of several letters, such as ß, is highlighted
   whole even if only part of it was typed.
-- Case and accents are ignored, and words are split where NOTES.md says.
+- Case and accents are ignored, and words are split where NOTES.md says. The table that does most of
+  that agrees with the slow reader on every character that it covers.
 - No name or query causes a panic. Indexes and sums that aren't proved safe are checked at run time.

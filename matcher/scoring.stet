@@ -18,7 +18,8 @@ pub table points(is_adjacent: Bool, is_at_word_start: Bool, opens_word: Bool) ->
   false | false | _     => 0
 }
 
-// The bounds below rely on this: being adjacent or at a word's start never costs a letter points.
+// The sieve and the screen rely on this: being adjacent or at a word's start never costs a letter
+// points.
 claim every other: Bool, opens_word: Bool {
   points(true, other, opens_word) >= points(false, other, opens_word)
     and points(other, true, opens_word) >= points(other, false, opens_word)
