@@ -49,7 +49,7 @@ pub fn Placer.highlights(
   }
 
   var scorer = Scorer()
-  fold_into(edit @folded, text)
+  fold_into(edit @folded, spellings.text(spelling))
   positions = scorer.positions(query.letters, @folded) else panic("a hit has the typed letters")
   var is_lit = List.filled(@folded.size, false)
   for position in positions { is_lit[position] = true }

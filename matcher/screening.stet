@@ -58,6 +58,8 @@ pub type Screen {
 }
 
 pub fn Screen.new(query: Query) -> Screen {
+  require not query.letters.is_empty()
+
   wanted = query.letters.first_items(mask_size).map(letter => Wanted(letter))
   Screen {
     perfect: query.perfect,
