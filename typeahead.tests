@@ -29,6 +29,11 @@ test "case and accents are ignored on both sides" {
   expect shown(entries, "CAFÉ") == ["[Cafe] Nero"]
 }
 
+test "the mark on й is an accent" {
+  name = each("Йорк", "И\u{306}орк", "Иорк")
+  expect shown([shop(name)], each("иорк", "йорк", "ИОРК", "и\u{306}орк")) == ["[{name}]"]
+}
+
 test "a character of two letters is highlighted whole, and once" {
   expect shown([shop("Gießen")], each("gies", "giess", "gieß")) == ["[Gieß]en"]
 }

@@ -84,7 +84,7 @@ fn Reader.read(edit self, character: Str, at: Size) {
 
   span = Span { start: at, end: at + character.size }
   shape: Shape = if unicode.is_upper(first) { :capital } else { :small }
-  for part in text_search.fold(unicode.fold_simple(unicode.nfkd(character))).chars {
+  for part in without_case_or_accents(character).chars {
     if is_ignored(part) { continue }
     if part == '\'' {
       @pass_apostrophe()
@@ -98,6 +98,11 @@ fn Reader.read(edit self, character: Str, at: Size) {
       @add(part, if unicode.script(part) is :han { :ideograph } else { shape }, span)
     }
   }
+}
+
+// `text_search.fold` treats й as a letter of its own, but a traveler may not be able to type it.
+fn without_case_or_accents(character: Str) -> Text {
+  text_search.fold(unicode.fold_simple(unicode.nfkd(character))).replace("й", "и")
 }
 
 // Kana's accents and invisible characters, such as a soft hyphen, neither match nor split a word.

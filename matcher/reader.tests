@@ -57,6 +57,19 @@ test "no character's case or composition changes its letters" {
   }
 }
 
+test "every accented Latin, Greek or Cyrillic letter reads as its plain one" {
+  for code in 0..0x2200 {
+    char = Char.of(u32(code)) else continue
+    if unicode.script(char) is not (:latin | :greek | :cyrillic) { continue }
+
+    // Greek's iota subscript is a letter, which its capitals write in full.
+    parts = unicode.nfd("{char}").char_list()
+    if not parts.has('\u{345}') {
+      expect (code, folded("{char}")) == (code, folded("{parts[0]}"))
+    }
+  }
+}
+
 test "ASCII reads the same beside other text" (bytes: List<u8>) {
   var text = ""
   for byte in bytes { text.push_char(Char(byte & 127)) }

@@ -1,11 +1,12 @@
 #!/bin/sh
 # Runs the whole of a busy kiosk's day through the built benchmark, on several cores and on one. The
-# checksum is what the untuned package gave, in the commit that added this benchmark.
+# checksum is what the untuned package gave, in the commit that added this benchmark, once it too
+# read й as и.
 set -eu
 cd "$(dirname "$0")/.."
 stet build bench/main.stet -o tmp/day >/dev/null
 
-expected="200003 searches found 1309844 hits, with checksum 2350823291427690807"
+expected="200003 searches found 1310052 hits, with checksum 3078464872823127058"
 for cores in 4 1; do
   found=$(STET_CORES=$cores tmp/day)
   if [ "$found" != "$expected" ]; then
