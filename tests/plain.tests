@@ -1,107 +1,117 @@
 // The plain version: it scores every text of every entry, and sorts. It calls none of the package's
-// code, so it has its own folding, which knows only the characters that the tests use.
+// code, so that a slip there can't change both sides.
 
-import typeahead { Entry, Fit }
+import typeahead { Entry, Fit, Hit, Span }
+import ./alphabets { Letter, letters }
 
-pub data Row { id: Text, matched: Text, fit: Fit, score: Int }
+data Written { text: Text, exact_fit: Fit, letters: List<Letter> }
 
-pub fn search(entries: [Entry], typed: Str) -> List<Row> {
-  if fold(typed).is_empty() { return [] }
+pub type Directory { places: List<(Entry, List<Written>)> }
 
-  best_rows =
-    entries.filter_map(entry => rows_of(entry, typed).min_by(sort_key).map(row => copy row))
-  best_rows.sorted_by(sort_key)
+pub fn Directory.new(entries: [Entry]) -> Directory {
+  Directory { places: entries.map(entry => (copy entry, texts_of(entry))) }
 }
 
-fn sort_key(row: Row) -> (Int, Int) {
-  best_first = [Fit.airport_or_flight, :repadded_flight, :other_code, :whole_name, :partial]
-  (best_first.find(row.fit) else panic("every fit is listed"), -row.score)
-}
+pub fn Directory.search(self, typed: Str) -> List<Hit> {
+  query = letters(typed)
+  if query.is_empty() { return [] }
 
-fn rows_of(entry: Entry, typed: Str) -> List<Row> {
-  code_fit: Fit = if entry.kind is :destination { :airport_or_flight } else { :other_code }
-  rows_for(entry.id, [entry.name] + entry.aliases, :whole_name, typed)
-    + rows_for(entry.id, entry.codes, code_fit, typed)
-    + entry.flights.flat_map(flight => flight_rows(entry.id, flight, typed))
-}
-
-fn flight_rows(id: Str, flight: Text, typed: Str) -> List<Row> {
-  rows_for(id, [flight], :airport_or_flight, typed)
-    + rows_for(id, paddings(flight), :repadded_flight, typed)
-}
-
-// The tests write each flight as an airline, a space and a number.
-fn paddings(flight: Text) -> List<Text> {
-  [airline, digits] = flight.words().list() else panic("a flight has two words")
-  number = digits.to_int() else panic("a flight ends with a number")
-  [1, 2, 3, 4].map(width => "{airline} {number.zero_pad(width)}")
-}
-
-fn rows_for(id: Str, texts: [Text], exact_fit: Fit, typed: Str) -> List<Row> {
-  texts.filter_map(text => {
-    fit: Fit = if fold(text) == fold(typed) { exact_fit } else { :partial }
-    Row { id, matched: text, fit, score: try score(typed, text, _ => true) }
+  best_hits = @places.filter_map(((entry, texts)) => {
+    texts.filter_map(name => hit_for(entry, name, query)).min_by(sort_key).map(hit => copy hit)
   })
+
+  best_hits.sorted_by(sort_key)
 }
 
-// Returns the best score that uses only the characters at the allowed byte offsets.
-pub fn score(typed: Str, text: Str, is_allowed: fn(Int) -> Bool) -> Int? {
-  name = letters(text)
+fn sort_key(hit: Hit) -> (Int, Int) {
+  best_first = [Fit.airport_or_flight, :repadded_flight, :other_code, :whole_name, :partial]
+  (best_first.find(hit.fit) else panic("every fit is listed"), -hit.score)
+}
 
-  // Each way so far is its next free position and its score.
-  var ways: List<(Int, Int)> = [(0, 0)]
-  for wanted in letters(typed) {
-    var longer = List<(Int, Int)>()
+fn texts_of(entry: Entry) -> List<Written> {
+  code_fit: Fit = if entry.kind is :destination { :airport_or_flight } else { :other_code }
+  written([entry.name] + entry.aliases, :whole_name)
+    + written(entry.codes, code_fit)
+    + entry.flights.flat_map(flight => {
+      written([flight], :airport_or_flight) + written(paddings(flight), :repadded_flight)
+    })
+}
+
+fn written(texts: [Text], exact_fit: Fit) -> List<Written> {
+  texts.map(text => Written { text, exact_fit, letters: letters(text) })
+}
+
+// A flight is an airline, of two letters or digits and maybe more letters, then a number, and then
+// anything.
+fn paddings(flight: Str) -> List<Text> {
+  var airline = "", digits = "", rest = ""
+  for char in flight.chars {
+    has_airline = airline.bytes.count(byte => byte.is_letter() or byte.is_digit()) >= 2
+    if has_airline and char is '0'..='9' and rest.is_empty() {
+      digits.push_char(char)
+    } else if digits.is_empty() {
+      airline.push_char(char)
+    } else {
+      rest.push_char(char)
+    }
+  }
+
+  number = digits.to_int() else return []
+  [1, 2, 3, 4].map(width => "{airline}{number.zero_pad(width)}{rest}")
+}
+
+fn hit_for(entry: Entry, name: Written, query: [Letter]) -> Hit? {
+  way = try best_way(query, name.letters)
+  var highlights = List<Span>()
+  for position in way.positions {
+    span = name.letters[position].span
+    if highlights.last() is some(last) and last.end >= span.start {
+      highlights[highlights.size - 1].end = span.end
+    } else {
+      highlights.push(span)
+    }
+  }
+
+  Hit {
+    id: entry.id,
+    kind: entry.kind,
+    name: entry.name,
+    matched: name.text,
+    highlights,
+    fit: if name.letters.size == query.size { name.exact_fit } else { :partial },
+    score: way.score,
+  }
+}
+
+// A way to place some of the typed letters. `next` is the first position that's still free.
+data Way { positions: List<Size>, next: Size, score: Int }
+
+// Of the ways that tie, the one that ends first wins.
+fn best_way(query: [Letter], name: [Letter]) -> Way? {
+  var ways: List<Way> = [Way { positions: [], next: 0, score: 0 }]
+  for wanted in query {
+    var longer = List<Way>()
     for at, letter in name {
-      if letter.char != wanted.char or not is_allowed(letter.offset) { continue }
-      apart = if letter.starts_word { 4 } else { 0 }
-      bonus = if letter.starts_word and wanted.follows_gap { 3 } else { 0 }
-      totals = ways
-        .filter(((next, _)) => next <= at)
-        .map(((next, total)) => total + bonus + if next == at { 5 } else { apart })
-      if totals.max() is some(best) { longer.push((at + 1, best)) }
+      if letter.char == wanted.char and best_to(at, letter, wanted, ways) is some(way) {
+        longer.push(way)
+      }
     }
 
+    if longer.is_empty() { return none }
     ways = longer
   }
 
-  ways.map(((_, total)) => total).max()
+  ways.min_by(way => -way.score).map(way => copy way)
 }
 
-pub fn fold(text: Str) -> List<Char> { letters(text).map(letter => letter.char) }
-
-data Letter { char: Char, offset: Int, starts_word: Bool, follows_gap: Bool }
-type Sort = gap | upper | lower | digit | han
-
-fn letters(text: Str) -> List<Letter> {
-  var found = List<Letter>(), before = Sort.gap, offset = 0
-  for written in text.chars {
-    (folded, sort) = describe(written)
-    if sort is :gap { before = :gap }
-    for char in folded.chars {
-      starts_word = sort != before and not (before is :upper and sort is :lower)
-      found.push(Letter { char, offset, starts_word, follows_gap: before is :gap })
-      before = sort
-    }
-
-    offset += written.utf8_size()
-  }
-
-  found
-}
-
-fn describe(written: Char) -> (Text, Sort) {
-  match written {
-    'a'..='z' | 'я' => ("{written}", :lower)
-    'A'..='Z' => ("{written.lower_ascii()}", :upper)
-    '0'..='9' => ("{written}", :digit)
-    'á' => ("a", :lower)
-    'Á' => ("a", :upper)
-    '\u{301}' => ("", :lower)
-    'ß' => ("ss", :lower)
-    'Я' => ("я", :upper)
-    '東' => ("東", :han)
-    ' ' | '-' => ("", :gap)
-    else => panic("the plain version doesn't know this character")
-  }
+// Of the ways to one position that tie, the one from nearest by wins, or else the one from
+// furthest.
+fn best_to(at: Size, letter: Letter, wanted: Letter, ways: [Way]) -> Way? {
+  apart = if letter.starts_word { 4 } else { 0 }
+  bonus = if letter.starts_word and wanted.follows_gap { 3 } else { 0 }
+  earlier = ways[..ways.count(way => way.next <= at)]
+  totals = earlier.map(way => way.score + bonus + if way.next == at { 5 } else { apart })
+  score = try totals.max()
+  chosen = if totals.last() == score { totals.size - 1 } else { try totals.find(score) }
+  Way { positions: earlier[chosen].positions + [at], next: at + 1, score }
 }

@@ -1,58 +1,78 @@
-// Tries the rules in NOTES.md on generated directories. They have few letters, so that matches,
-// ties and shared codes are common.
+// Tries the rules in NOTES.md on generated directories. Each has few letters, so that matches, ties
+// and shared codes are common.
 
 import random { Rng }
 import typeahead { Directory, Entry, Hit, Kind }
+import ./alphabets { characters, fold }
 import ./plain
 
-const characters: List<Text> =
-  "a|a|A|b|b|B|s|n|á|Á|a\u{301}|ß|я|Я|東|0|1| | |-".split('|').map(piece => "{piece}")
+fn pieces(list: Str) -> List<Text> { list.split('|').map(piece => "{piece}") }
 
-fn any_text(edit rng: Rng, most: Size) -> Text {
-  List.filled_by(rng.below(most + 1), _ => characters[rng.below(characters.size)]).join("")
+const usual = pieces("a|a|A|b|b|B|s|n|á|Á|a\u{301}|ß|я|Я|東|0|1| | |-")
+
+// я, 丏 and 𠀏 share a tag, as и and 丸 do. б shares a column of the sieve with q and 1.
+const lookalikes = pieces("a|я|я|丏|丏|𠀏|и|й|丸|б|q|1| ")
+
+const unusual = pieces(
+  "a|Ａ|e|æ|Æ|f|i|ﬁ|İ|ı|o|Ø|Σ|ς|и|Й|и\u{306}|Ё|ب|ب\u{64e}|1|١|ト|ど|ﾄ|ト\u{3099}|ー|가|각|괅|ㄱ|ㅏ|ग|गो|वा"
+    + "|東|'|’|\u{ad}| |–|™|✈|\t"
+)
+
+const every_alphabet = [usual, lookalikes, unusual]
+
+type Maker { rng: Rng, alphabet: List<Text> }
+
+fn Maker.new(seed: u64, alphabet: [Text]) -> Maker { Maker { rng: random.new(seed), alphabet } }
+
+fn Maker.text(edit self, most: Size) -> Text {
+  List.filled_by(@rng.below(most + 1), _ => @alphabet[@rng.below(@alphabet.size)]).join("")
 }
 
-fn any_entries(edit rng: Rng, count: Size, name_size: Size) -> List<Entry> {
+const airlines = pieces("BA |BA |BA|ba-|B1|B1 |1A|BAN| B A ")
+const flight_endings = pieces("|||A| 1")
+
+fn Maker.flight(edit self) -> Text {
+  number = if @rng.chance(0.8) { @rng.below(12) } else { [100, 1000, 10_001][@rng.below(3)] }
+  airlines[@rng.below(airlines.size)]
+    + number.zero_pad(@rng.below(6))
+    + flight_endings[@rng.below(flight_endings.size)]
+}
+
+fn Maker.entries(edit self, count: Size, name_size: Size) -> List<Entry> {
   List.filled_by(count, number => Entry {
     id: "{number}",
-    kind: Kind.all[rng.below(Kind.all.size)],
-    name: "{any_text(edit rng, name_size)}a",
-    aliases: List.filled_by(rng.below(4), _ => any_text(edit rng, name_size)),
-    codes: List.filled_by(rng.below(3), _ => any_text(edit rng, 3)),
-    flights: List.filled_by(rng.below(2), _ => "BA {rng.below(12).zero_pad(rng.below(5))}"),
+    kind: Kind.all[@rng.below(Kind.all.size)],
+    name: "{@text(name_size)}a",
+    aliases: List.filled_by(@rng.below(4), _ => @text(name_size)),
+    codes: List.filled_by(@rng.below(3), _ => @text(3)),
+    flights: List.filled_by(@rng.below(2), _ => @flight()),
   })
 }
 
-// Either any few characters, or one of an entry's texts with some left out.
-fn any_query(edit rng: Rng, entries: [Entry]) -> Text {
-  entry = rng.choice(entries) else return any_text(edit rng, 6)
-  if rng.chance(0.5) { return any_text(edit rng, 6) }
+// Any few characters, any flight, or one of an entry's texts with some characters left out.
+fn Maker.query(edit self, entries: [Entry]) -> Text {
+  entry = @rng.choice(entries) else return @text(6)
+  if @rng.chance(0.45) { return @text(6) }
+  if @rng.chance(0.15) { return @flight() }
 
   texts = [entry.name] + entry.aliases + entry.codes + entry.flights
-  share = [0.3, 0.8, 1.0][rng.below(3)]
+  (text, share) = (texts[@rng.below(texts.size)], [0.3, 0.8, 1.0][@rng.below(3)])
   var typed = ""
-  for char in texts[rng.below(texts.size)].chars {
-    if rng.chance(share) { typed.push_char(char) }
+  for span in characters(text) {
+    if @rng.chance(share) { typed.add(text[span.start..span.end]) }
   }
 
   typed
 }
 
-fn expect_rules(edit rng: Rng, entries: [Entry], searches: Size) {
-  directory = Directory(entries)
+fn Maker.expect_rules(edit self, entries: [Entry], searches: Size) {
+  (directory, plain_directory) = (Directory(entries), plain.Directory(entries))
   for _ in 0..searches {
-    typed = any_query(edit rng, entries)
-    expected = plain.search(entries, typed)
+    typed = @query(entries)
+    expected = plain_directory.search(typed)
     for limit in [1, 3, 8, 50] {
       hits = directory.search(typed, limit)
-      rows = hits.map(hit => plain.Row {
-        id: hit.id,
-        matched: hit.matched,
-        fit: hit.fit,
-        score: hit.score,
-      })
-
-      expect (typed, rows) == (typed, copy expected.first_items(limit))
+      expect (typed, hits) == (typed, copy expected.first_items(limit))
       expect Set.of(hits.map(hit => hit.id)).size == hits.size
     }
 
@@ -60,53 +80,86 @@ fn expect_rules(edit rng: Rng, entries: [Entry], searches: Size) {
   }
 }
 
+// This doesn't rely on how the plain version places the letters.
 fn expect_highlights(hit: Hit, typed: Str) {
   spans = hit.highlights
   for i in 1..spans.size { expect spans[i - 1].end < spans[i].start }
-  expect not spans.any(span => hit.matched[span.end..].starts_with("\u{301}"))
 
-  // The highlighted characters are enough to spell the query and earn the score.
-  expect plain.score(typed, hit.matched, at => spans.any(span => span.start <= at < span.end))
-    == hit.score
+  lit = spans.flat_map(span => {
+    whole = characters(hit.matched).filter(one => span.start <= one.start and one.end <= span.end)
+    expect whole.first()?.start == span.start and whole.last()?.end == span.end
+    whole.map(one => fold(hit.matched[one.start..one.end]))
+  })
 
-  // They hold nothing more, apart from the other half of a ß.
-  lit = spans.map(span => hit.matched[span.start..span.end]).join("")
-  expect plain.fold(lit).size - lit.count("ß") <= plain.fold(typed).size
+  expect spells(lit, fold(typed))
+}
+
+// True if each character gives at least one of the typed letters, and together they give them all.
+fn spells(lit: [List<Char>], typed: [Char]) -> Bool {
+  var counts: List<Size> = [0]
+  for character in lit {
+    counts = counts.flat_map(done => {
+      var more = List<Size>(), next = done
+      for letter in character {
+        if typed.get(next) == letter {
+          next += 1
+          more.push(next)
+        }
+      }
+
+      more
+    })
+
+    counts = Set.of(counts).keys()
+  }
+
+  counts.has(typed.size)
 }
 
 test "small directories match the plain version" (seed: u64) {
-  var rng = random.new(seed)
-  entries = any_entries(edit rng, rng.below(20), 8)
-  expect_rules(edit rng, entries, 10)
+  for alphabet in every_alphabet {
+    var maker = Maker(seed, alphabet)
+    entries = maker.entries(maker.rng.below(20), 8)
+    maker.expect_rules(entries, 10)
+  }
 }
 
 test "names of several blocks match the plain version" (seed: u64) {
-  var rng = random.new(seed)
-  entries = any_entries(edit rng, 5, 170)
-  expect_rules(edit rng, entries, 4)
+  set_time_limit(120s)
+  for alphabet in every_alphabet {
+    var maker = Maker(seed, alphabet)
+    entries = maker.entries(5, 170)
+    maker.expect_rules(entries, 4)
+  }
 }
 
 test "a directory of thousands of names matches the plain version" {
-  var rng = random.new(each(0..4))
-  entries = any_entries(edit rng, 500, 12)
-  expect_rules(edit rng, entries, 25)
+  set_time_limit(120s)
+  var maker = Maker(u64(each(0..4)), every_alphabet[each(0..3)])
+
+  // The places of a second wave come after the first 1,024.
+  entries = maker.entries(1100, 12)
+  maker.expect_rules(entries, 25)
 }
 
 test "every airport code and flight number puts its places first" (seed: u64) {
-  var rng = random.new(seed)
-  entries = any_entries(edit rng, 25, 3)
-  directory = Directory(entries)
-  for code in entries.flat_map(top_codes) {
-    owners =
-      entries.filter(entry => top_codes(entry).any(other => plain.fold(other) == plain.fold(code)))
-    first_ids = directory.search(code, owners.size).map(hit => hit.id)
-    expect first_ids.sorted() == owners.map(entry => entry.id).sorted()
+  for alphabet in every_alphabet {
+    var maker = Maker(seed, alphabet)
+    entries = maker.entries(25, 3)
+    directory = Directory(entries)
+    listed = entries.map(entry => (copy entry.id, top_codes(entry).map(code => fold(code))))
+    for code in entries.flat_map(top_codes) {
+      wanted = fold(code)
+      owners = listed.filter(((_, codes)) => codes.has(wanted)).map(((id, _)) => copy id)
+      first_ids = directory.search(code, owners.size).map(hit => hit.id)
+      expect first_ids.sorted() == owners.sorted()
+    }
   }
 }
 
 fn top_codes(entry: Entry) -> List<Text> {
   codes = if entry.kind is :destination { entry.codes + entry.flights } else { entry.flights }
-  codes.filter(code => not plain.fold(code).is_empty())
+  codes.filter(code => not fold(code).is_empty())
 }
 
 test "any text at all can be a name or a query" (name: Text, typed: Text) {

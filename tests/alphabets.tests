@@ -1,0 +1,102 @@
+// The plain version's own reading of text, written from NOTES.md. It calls neither the package nor
+// Unicode's tables, so it knows only the characters that are listed here.
+
+import typeahead { Span }
+
+// `span` is the character that it's part of, with that character's marks.
+pub data Letter { char: Char, span: Span, starts_word: Bool, follows_gap: Bool }
+
+type Sort = gap | apostrophe | invisible | upper | lower | digit | han
+
+pub fn letters(text: Str) -> List<Letter> {
+  var found = List<Letter>(), before = Sort.gap
+  for span in characters(text) {
+    written = text[span.start..span.end].char_list()
+    (base, sort) = describe(written[0])
+    match sort {
+      :gap => before = :gap
+      :apostrophe => if before is not :gap { before = :lower }
+      :invisible => {}
+      :upper | :lower | :digit | :han => {
+        for char in base.char_list() + written[1..].filter(is_vowel_sign) {
+          starts_word = sort != before and not (before is :upper and sort is :lower)
+          found.push(Letter { char, span, starts_word, follows_gap: before is :gap })
+          before = sort
+        }
+      }
+    }
+  }
+
+  found
+}
+
+pub fn fold(text: Str) -> List<Char> { letters(text).map(letter => letter.char) }
+
+// Cuts the text before each character that isn't a mark on the one before it.
+pub fn characters(text: Str) -> List<Span> {
+  var spans = List<Span>(), start: Size = 0
+  for char in text.chars {
+    end = start + char.utf8_size()
+    if is_accent(char) or is_vowel_sign(char) {
+      spans[spans.size - 1].end = end
+    } else {
+      spans.push(Span { start, end })
+    }
+
+    start = end
+  }
+
+  spans
+}
+
+fn is_accent(char: Char) -> Bool { char is '\u{301}' | '\u{306}' | '\u{3099}' | '\u{64e}' }
+
+fn is_vowel_sign(char: Char) -> Bool { char is '\u{93e}' | '\u{94b}' }
+
+// Each group is the plain letters, and then the characters that are read as them.
+fn readings(groups: Str) -> Map<Char, Text> {
+  Map.of_pairs(groups.words().list().flat_map(group => {
+    (plain, written) = group.cut(':')
+    (written else panic("a group has a colon")).char_list().map(char => (char, "{plain}"))
+  }))
+}
+
+const capitals = readings("a:ÁＡ o:Ø ae:Æ i:İ и:Й е:Ё σ:Σ")
+
+const small_letters = readings(
+  "a:áãâａ e:éế i:íı o:öøố u:ü ss:ß ae:æ fi:ﬁ и:й е:ё σ:σς ग:ग व:व ー:ー カ:ガ キ:ギ ク:グ ケ:ゲ コ:ゴ"
+    + " サ:ザ シ:ジ ス:ズ セ:ゼ ソ:ゾ タ:ダ チ:ヂ ツ:ヅ テ:デ ト:ドとどﾄ ハ:バパ ヒ:ビピ フ:ブプ ヘ:ベペ ホ:ボポ"
+)
+
+fn describe(written: Char) -> (Text, Sort) {
+  if capitals.get(written) is some(plain) { return (plain, :upper) }
+  if small_letters.get(written) is some(plain) { return (plain, :lower) }
+
+  match written {
+    'a'..='z' | 'а'..='я' | 'ا'..='ي' | 'ァ'..='ン' | 'ㄱ' | 'ㅏ' => ("{written}", :lower)
+    'A'..='Z' | 'А'..='Я' => ("{shifted(written, 32)}", :upper)
+    '0'..='9' => ("{written}", :digit)
+    '٠'..='٩' => ("{Int(written) - Int('٠')}", :digit)
+    '가'..='힣' => (korean_keys(Int(written) - Int('가')), :lower)
+    '一'..='\u{9fff}' | '\u{20000}'..='\u{2a6df}' => ("{written}", :han)
+    '\'' | '’' => ("", :apostrophe)
+    '\u{ad}' => ("", :invisible)
+    '\0'..='\u{7f}' | '–' | '™' | '✈' => ("", :gap)
+    else => panic("the plain version doesn't know this character")
+  }
+}
+
+fn shifted(char: Char, by: Int) -> Char { Char.of(u32(Int(char) + by)) else panic("it's a letter") }
+
+fn keys(list: Str) -> List<Text> { list.split('|').map(piece => "{piece}") }
+
+const initials = keys("ㄱ|ㄲ|ㄴ|ㄷ|ㄸ|ㄹ|ㅁ|ㅂ|ㅃ|ㅅ|ㅆ|ㅇ|ㅈ|ㅉ|ㅊ|ㅋ|ㅌ|ㅍ|ㅎ")
+const vowels = keys("ㅏ|ㅐ|ㅑ|ㅒ|ㅓ|ㅔ|ㅕ|ㅖ|ㅗ|ㅗㅏ|ㅗㅐ|ㅗㅣ|ㅛ|ㅜ|ㅜㅓ|ㅜㅔ|ㅜㅣ|ㅠ|ㅡ|ㅡㅣ|ㅣ")
+
+const finals = keys(
+  "|ㄱ|ㄲ|ㄱㅅ|ㄴ|ㄴㅈ|ㄴㅎ|ㄷ|ㄹ|ㄹㄱ|ㄹㅁ|ㄹㅂ|ㄹㅅ|ㄹㅌ|ㄹㅍ|ㄹㅎ|ㅁ|ㅂ|ㅂㅅ|ㅅ|ㅆ|ㅇ|ㅈ|ㅊ|ㅋ|ㅌ|ㅍ|ㅎ"
+)
+
+fn korean_keys(syllable: Int) -> Text {
+  initials[syllable / (21 * 28)] + vowels[syllable / 28 % 21] + finals[syllable % 28]
+}
