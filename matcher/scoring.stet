@@ -3,6 +3,9 @@
 
 import masks
 import ./letters { Letter }
+import ./model {
+  best_at, best_by, best_score, earned, is_placement, is_same, no_score, none_between, perfect_for,
+}
 import ./spellings { mask_size }
 
 pub type Points = Int where 0 <= it <= 8
@@ -27,12 +30,21 @@ claim every other: Bool, opens_word: Bool {
 
 // No spelling scores more than this.
 pub fn perfect_score(query: [Letter]) -> Int {
-  query.sum(letter => points(true, true, letter.follows_gap()))
+  claim result == perfect_for(query, query.size)
+
+  var total = 0
+  for count, letter in query {
+    invariant total == perfect_for(query, count)
+
+    total += points(true, true, letter.follows_gap())
+  }
+
+  total
 }
 
 // One position for a typed letter, with the best score of any way to reach it. `previous` is the
 // index of the step that the letter before it took on that way.
-data Step { position: Int, score: Int, previous: Size }
+data Step { position: Int, score: Int, previous: Size, way: ProofOnly<List<Size>> }
 
 // Keeps its steps between spellings only to reuse their memory.
 pub type Scorer { steps: List<Step> }
@@ -41,74 +53,243 @@ pub fn Scorer.new() -> Scorer { Scorer { steps: [] } }
 
 // Returns the best total of points, or none if the spelling doesn't have the letters in order.
 pub fn Scorer.score(edit self, query: [Letter], spelling: [Letter]) -> Int? {
+  claim (result else no_score) == best_score(query, spelling) and result != no_score
+  claim never panics
+  claim terminates
+
   last = try find_steps(edit @steps, query, spelling)
   @steps[last].score
 }
 
 // Returns where each typed letter lands to earn that total.
 pub fn Scorer.positions(edit self, query: [Letter], spelling: [Letter]) -> List<Size>? {
+  claim (result is none) == (best_score(query, spelling) == no_score)
+  claim if result is some(found) { model.is_best_placement(query, spelling, found) }
+  claim never panics
+  claim terminates
+
   var at = try find_steps(edit @steps, query, spelling)
+  spec whole = @steps[at].way
   var positions = List<Size>.filled(query.size, 0)
   for i in reverse 0..query.size {
+    invariant at < @steps.size and @steps[at].way == whole[..i]
+    invariant positions.size == query.size and every j in i..query.size { positions[j] == whole[j] }
+
     positions[i] = @steps[at].position
     at = @steps[at].previous
   }
 
+  prove positions == whole
   positions
+}
+
+// The step's way is a placement that earns its score, and goes on from its previous step's.
+spec fn is_linked(steps: [Step], step: Step, query: [Letter], spelling: [Letter]) -> Bool {
+  is_placement(query, spelling, step.way)
+    and earned(query, spelling, step.way) == step.score
+    and model.end_of(step.way) == step.position + 1
+    and step.previous < steps.size
+    and (step.way.size == 0 or steps[step.previous].way == step.way[..step.way.size - 1])
+}
+
+spec fn all_linked(steps: [Step], query: [Letter], spelling: [Letter]) -> Bool {
+  every at in 0..steps.size { is_linked(steps, steps[at], query, spelling) }
+}
+
+// Where the letters of the step before `at` end, in the row that begins at `first`.
+spec fn end_before(steps: [Step], first: Int, at: Int) -> Int {
+  if 0 <= first < at <= steps.size { steps[at - 1].position + 1 } else { -1 }
+}
+
+// `steps[first..last]` has, in order, each way for `count` letters to end by `end`, with its score.
+spec fn is_row(
+  steps: [Step],
+  first: Int,
+  last: Int,
+  query: [Letter],
+  spelling: [Letter],
+  count: Int,
+  end: Int,
+) -> Bool {
+  0 <= first <= last <= steps.size
+    and (every at in first..last {
+      steps[at].way.size == count
+        and end_before(steps, first, at) <= steps[at].position < end
+        and 0 <= steps[at].score == best_at(query, spelling, count, steps[at].position + 1)
+        and none_between(query, spelling, count, end_before(steps, first, at), steps[at].position)
+    })
+    and none_between(query, spelling, count, end_before(steps, first, last), end)
 }
 
 // Makes a row of steps for each typed letter, from the set bits of its masks, and returns the index
 // of the best step in the last row. Of those that tie, that's the earliest.
 simd fn find_steps(edit steps: List<Step>, query: [Letter], spelling: [Letter]) -> Size? {
+  claim (result is none) == (best_score(query, spelling) == no_score)
+  claim if result is some(best) {
+    best < steps.size
+      and steps[best].score == best_score(query, spelling)
+      and steps[best].way.size == query.size
+      and all_linked(steps, query, spelling)
+  }
+
   steps.clear()
-  steps.push(Step { position: -1, score: 0, previous: 0 })
+  steps.push(Step { position: -1, score: 0, previous: 0, way: proof_only([]) })
 
   var row_start: Size = 0
-  for letter in query {
+  for count in 0..query.size {
+    invariant row_start < steps.size and all_linked(steps, query, spelling)
+    invariant is_row(steps, row_start, steps.size, query, spelling, count, spelling.size)
+
     row_end = steps.size
-    add_row(edit steps, row_start, letter, spelling)
-    if steps.size == row_end { return none }
+    add_row(edit steps, row_start, query, count, spelling)
+    if steps.size == row_end {
+      proof model.best_by_stays(query, spelling, count + 1, -1, spelling.size)
+      proof if best_score(query, spelling) != no_score {
+        model.has_fewer(query, spelling, count + 1, query.size, spelling.size)
+      }
+
+      return none
+    }
+
     row_start = row_end
   }
 
   var best = row_start
+  proof model.best_by_stays(query, spelling, query.size, -1, steps[best].position)
   for at in row_start + 1..steps.size {
+    invariant row_start <= best < at
+    invariant steps[best].score == best_by(query, spelling, query.size, steps[at - 1].position + 1)
+
+    proof model.best_by_stays(
+      query,
+      spelling,
+      query.size,
+      steps[at - 1].position + 1,
+      steps[at].position,
+    )
     if steps[at].score > steps[best].score { best = at }
   }
 
+  proof model.best_by_stays(
+    query,
+    spelling,
+    query.size,
+    steps[steps.size - 1].position + 1,
+    spelling.size,
+  )
   best
 }
 
-// Adds a step for each position of `letter` that can follow one in the row `steps[row_start..]`.
-inline fn add_row(edit steps: List<Step>, row_start: Size, letter: Letter, spelling: [Letter]) {
-  row_end = steps.size
+// Adds a step for each position of `query[count]` that can follow one in the row
+// `steps[row_start..]`.
+inline fn add_row(
+  edit steps: List<Step>,
+  row_start: Size,
+  query: [Letter],
+  count: Size,
+  spelling: [Letter],
+) {
+  proved require count < query.size
+    and row_start < steps.size
+    and all_linked(steps, query, spelling)
+  proved require is_row(steps, row_start, steps.size, query, spelling, count, spelling.size)
+  claim all_linked(steps, query, spelling)
+  claim is_row(steps, old steps.size, steps.size, query, spelling, count + 1, spelling.size)
+
+  (letter, row_end) = (query[count], steps.size)
   opens_word = letter.follows_gap()
+  spec before = steps
 
   // Of that row's steps before the current position, these are the last and the one that scores
   // most.
   var nearest = row_start, best = row_start
-  for from in steps[row_start].position + 1..spelling.size by mask_size {
+  first = steps[row_start].position + 1
+  proof model.best_by_stays(query, spelling, count, -1, first - 1)
+  prove every end in 0..first { best_by(query, spelling, count, end) == no_score } by {
+    model.best_by_rises(query, spelling, count, end, first - 1)
+  }
+
+  spec var done = first
+  for from in first..spelling.size by mask_size {
+    invariant done == min(from, spelling.size)
+    invariant row_end <= steps.size and every at in 0..row_end { steps[at] == before[at] }
+    invariant all_linked(steps, query, spelling)
+      and is_row(steps, row_end, steps.size, query, spelling, count + 1, done)
+    invariant row_start <= best <= nearest < row_end
+      and before[best].position <= before[nearest].position < done
+    invariant before[best].score == best_by(query, spelling, count, before[nearest].position + 1)
+
     var found = positions_of(letter, spelling[from..].first_items(mask_size))
     while found != 0 {
+      invariant from <= done <= min(from + mask_size, spelling.size)
+      invariant every k in 0..64 {
+        has_bit(found, k)
+          == (done <= from + k < spelling.size and is_same(letter, spelling[from + k]))
+      }
+
+      invariant row_end <= steps.size and every at in 0..row_end { steps[at] == before[at] }
+      invariant all_linked(steps, query, spelling)
+        and is_row(steps, row_end, steps.size, query, spelling, count + 1, done)
+      invariant row_start <= best <= nearest < row_end
+        and before[best].position <= before[nearest].position < done
+      invariant before[best].score == best_by(query, spelling, count, before[nearest].position + 1)
+      decreases found
+
       position = from + masks.first_set_bit(found)
+      prove every at in done..position {
+        not has_bit(found, at - from) and not is_same(letter, spelling[at])
+      }
+
+      prove none_between(query, spelling, count + 1, done, position)
       found = masks.clear_first_set_bit(found)
       while nearest + 1 < row_end and steps[nearest + 1].position < position {
+        invariant row_start <= best <= nearest < row_end
+          and before[best].position <= before[nearest].position < position
+        invariant before[best].score
+          == best_by(query, spelling, count, before[nearest].position + 1)
+
+        proof model.best_by_stays(
+          query,
+          spelling,
+          count,
+          before[nearest].position + 1,
+          before[nearest + 1].position,
+        )
         nearest += 1
         if steps[nearest].score > steps[best].score { best = nearest }
       }
 
+      proof model.best_by_stays(query, spelling, count, before[nearest].position + 1, position)
       is_adjacent = steps[nearest].position + 1 == position
       is_at_word_start = spelling[position].starts_word()
       by_nearest = steps[nearest].score + points(is_adjacent, is_at_word_start, opens_word)
       by_best = steps[best].score + points(false, is_at_word_start, opens_word)
       previous = if by_nearest >= by_best { nearest } else { best }
-      steps.push(Step { position, score: max(by_nearest, by_best), previous })
+      prove max(by_nearest, by_best) == best_at(query, spelling, count + 1, position + 1)
+      steps.push(Step {
+        position,
+        score: max(by_nearest, by_best),
+        previous,
+        way: proof_only(steps[previous].way + [position]),
+      })
+
+      spec done = position + 1
     }
+
+    prove every at in done..min(from + mask_size, spelling.size) {
+      not has_bit(found, at - from) and not is_same(letter, spelling[at])
+    }
+
+    prove none_between(query, spelling, count + 1, done, min(from + mask_size, spelling.size))
+    spec done = min(from + mask_size, spelling.size)
   }
 }
 
 inline fn positions_of(wanted: Letter, block: [Letter]) -> u64 {
   require block.size <= mask_size
+  claim every k in 0..64 {
+    has_bit(result, k) == (k < block.size and is_same(wanted, block[k]))
+  }
 
   if block.size == mask_size {
     return masks.bitmask_x64(k => block[k].code_point() == wanted.code_point())
@@ -116,6 +297,8 @@ inline fn positions_of(wanted: Letter, block: [Letter]) -> u64 {
 
   var found: u64 = 0
   for k, letter in block {
+    invariant every j in 0..64 { has_bit(found, j) == (j < k and is_same(wanted, block[j])) }
+
     found |= u64(Int(letter.code_point() == wanted.code_point())) << k
   }
 

@@ -1,0 +1,145 @@
+// What a match is and what it scores, for the other modules' claims. None of this runs.
+
+import ./letters { Letter }
+import ./scoring { points }
+
+pub spec fn is_same(typed: Letter, letter: Letter) -> Bool {
+  typed.code_point() == letter.code_point()
+}
+
+// Each of the first typed letters lands at its position in the name, and they're in order.
+pub spec fn is_placement(query: [Letter], name: [Letter], positions: [Size]) -> Bool {
+  positions.size <= query.size
+    and (every i, at in positions { at < name.size and is_same(query[i], name[at]) })
+    and (every j in 0..positions.size, i in 0..j { positions[i] < positions[j] })
+}
+
+// Stands for the score of a name that doesn't have the letters in order.
+pub const no_score = -1
+
+// The most that any placement of all the typed letters earns.
+pub spec fn best_score(query: [Letter], name: [Letter]) -> Int {
+  best_by(query, name, query.size, name.size)
+}
+
+// The most that the first `count` typed letters earn, if the last of them lands just before `end`.
+pub spec fn best_at(query: [Letter], name: [Letter], count: Int, end: Int) -> Int {
+  claim no_score <= result <= 8 * max(count, 0)
+  decreases (max(count, 0), max(end, 0), 0)
+
+  if count == 0 and end == 0 { return 0 }
+  if not (0 < count <= query.size and 0 < end <= name.size) { return no_score }
+
+  (typed, letter) = (query[count - 1], name[end - 1])
+  (adjacent, apart) =
+    (best_at(query, name, count - 1, end - 1), best_by(query, name, count - 1, end - 1))
+  if apart == no_score or not is_same(typed, letter) { return no_score }
+
+  by_apart = apart + points(false, letter.starts_word(), typed.follows_gap())
+  by_adjacent = adjacent + points(true, letter.starts_word(), typed.follows_gap())
+  if adjacent == no_score { by_apart } else { max(by_apart, by_adjacent) }
+}
+
+// The same, if the last of them lands anywhere before `end`.
+pub spec fn best_by(query: [Letter], name: [Letter], count: Int, end: Int) -> Int {
+  claim no_score <= result <= 8 * max(count, 0)
+  decreases (max(count, 0), max(end, 0), 1)
+
+  if end < 0 { return no_score }
+  if end == 0 { return best_at(query, name, count, 0) }
+  max(best_by(query, name, count, end - 1), best_at(query, name, count, end))
+}
+
+// Where the next letter would be adjacent.
+pub spec fn end_of(positions: [Size]) -> Int {
+  if positions.size == 0 { 0 } else { positions[positions.size - 1] + 1 }
+}
+
+// The points that a placement earns, as README.md lists them.
+pub spec fn earned(query: [Letter], name: [Letter], positions: [Size]) -> Int {
+  require is_placement(query, name, positions)
+
+  at = positions.last() else return 0
+  before = positions[..positions.size - 1]
+  earned(query, name, before)
+    + points(at == end_of(before), name[at].starts_word(), query[before.size].follows_gap())
+}
+
+// It places all of the typed letters, and earns the best score.
+pub spec fn is_best_placement(query: [Letter], name: [Letter], positions: [Size]) -> Bool {
+  positions.size == query.size
+    and is_placement(query, name, positions)
+    and earned(query, name, positions) == best_score(query, name)
+}
+
+// No placement earns more than the best score.
+pub proof fn none_earns_more(query: [Letter], name: [Letter], positions: [Size]) {
+  require is_placement(query, name, positions)
+  claim 0
+    <= earned(query, name, positions)
+    <= best_at(query, name, positions.size, end_of(positions))
+  claim if positions.size == query.size {
+    earned(query, name, positions) <= best_score(query, name)
+  }
+
+  best_by_rises(query, name, positions.size, end_of(positions), name.size)
+  if positions.last() is some(at) {
+    before = positions[..positions.size - 1]
+    none_earns_more(query, name, before)
+    best_by_rises(query, name, before.size, end_of(before), at)
+  }
+}
+
+// What the first `count` typed letters earn if none of them loses a point.
+pub spec fn perfect_for(query: [Letter], count: Int) -> Int {
+  claim 0 <= result <= 8 * max(count, 0)
+
+  if not (0 < count <= query.size) { return 0 }
+  perfect_for(query, count - 1) + points(true, true, query[count - 1].follows_gap())
+}
+
+pub proof fn best_by_rises(query: [Letter], name: [Letter], count: Int, early: Int, late: Int) {
+  require 0 <= early <= late
+  claim best_at(query, name, count, early) <= best_by(query, name, count, early)
+  claim best_by(query, name, count, early) <= best_by(query, name, count, late)
+}
+
+// The typed letters can't end anywhere after `early`, up to and including `late`.
+pub spec fn none_between(
+  query: [Letter],
+  name: [Letter],
+  count: Int,
+  early: Int,
+  late: Int,
+) -> Bool {
+  every end in early + 1..late + 1 { best_at(query, name, count, end) == no_score }
+}
+
+pub proof fn best_by_stays(query: [Letter], name: [Letter], count: Int, early: Int, late: Int) {
+  require -1 <= early <= late, none_between(query, name, count, early, late)
+  claim best_by(query, name, count, early) == best_by(query, name, count, late)
+}
+
+pub proof fn at_most_perfect(query: [Letter], name: [Letter], count: Int, end: Int) {
+  require 0 <= count <= query.size, 0 <= end
+  claim best_at(query, name, count, end)
+    <= best_by(query, name, count, end)
+    <= perfect_for(query, count)
+  decreases end
+
+  if end > 0 { at_most_perfect(query, name, count, end - 1) }
+  if end > 0 and count > 0 { at_most_perfect(query, name, count - 1, end - 1) }
+}
+
+// A name that has all of the typed letters has the first of them too.
+pub proof fn has_fewer(query: [Letter], name: [Letter], fewer: Int, count: Int, end: Int) {
+  require 0 <= fewer <= count, 0 <= end, best_by(query, name, count, end) != no_score
+  claim count <= end and best_by(query, name, fewer, end) != no_score
+  decreases end
+
+  if end > 0 and best_by(query, name, count, end - 1) != no_score {
+    has_fewer(query, name, fewer, count, end - 1)
+  } else if end > 0 {
+    has_fewer(query, name, min(fewer, count - 1), count - 1, end - 1)
+  }
+}
