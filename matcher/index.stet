@@ -2,6 +2,7 @@
 
 import parallel
 import ./addresses { Addresses }
+import ./letters { Letter }
 import ./parts { Part, Summaries }
 import ./placing { Placer }
 import ./query { Query }
@@ -54,8 +55,9 @@ fn Index.offer_leaders(self, query: Query, edit shortlist: Shortlist) -> Bool {
   leaders = all_leaders.first_items(shortlist.limit)
   for spelling in leaders { @spellings.prefetch(spelling) }
 
+  var folded = List<Letter>()
   for spelling in leaders {
-    if not query.matches_perfectly(@spellings, spelling) { return false }
+    if not query.matches_perfectly(@spellings, spelling, edit folded) { return false }
     owner = @spellings.owner(spelling)
     fit: Fit = if @spellings.tags(spelling).size == query.letters.size {
       owner.exact_fit

@@ -20,7 +20,25 @@ pub fn Letter.new(folded: Char, boundary: Boundary) -> Letter {
   Letter { bits: u32(Int(folded) * 4 + Int(boundary)) }
 }
 
+// The letters of a text. Each claim about a search is in terms of these.
+pub spec fn letters_in(text: Str) -> [Letter] {
+  if is_covered(text.bytes, 0, gap_kind) { return table_letters(text.bytes, 0, gap_kind) }
+  reader.readings(text).map(reading => Letter(reading.folded, reading.boundary))
+}
+
+// For each of those letters, the bytes of the character that it came from.
+pub spec fn spans_in(text: Str) -> [Span] {
+  if is_covered(text.bytes, 0, gap_kind) { return table_spans(text.bytes, 0, gap_kind) }
+  reader.readings(text).map(reading => reading.span)
+}
+
+pub spec fn opens_with_gap(letters: [Letter]) -> Bool {
+  letters.size == 0 or letters[0].follows_gap()
+}
+
 pub fn letters_of(text: Str) -> List<Letter> {
+  claim result == letters_in(text) and opens_with_gap(result)
+
   var letters = List<Letter>()
   letters.reserve(text.size)
   fold_into(edit letters, text)
@@ -29,63 +47,54 @@ pub fn letters_of(text: Str) -> List<Letter> {
 
 // Like `letters_of`, but reuses a list's memory.
 pub fn fold_into(edit letters: List<Letter>, text: Str) {
+  claim letters == letters_in(text) and opens_with_gap(letters)
+
   letters.clear()
-  is_common = read_common(text, (letter, _) => {
-    letters.push(letter)
-    true
-  })
+  var at: Size = 0, previous: Previous = gap_kind
+  while at < text.size {
+    invariant is_covered(text.bytes, at, previous) == is_covered(text.bytes, 0, gap_kind)
+    invariant letters + table_letters(text.bytes, at, previous)
+      == table_letters(text.bytes, 0, gap_kind)
+    invariant opens_with_gap(letters) and (letters.size > 0 or previous == gap_kind)
+    decreases text.size - at
 
-  if not is_common {
-    letters = reader.read_all(text).map(reading => Letter(reading.folded, reading.boundary))
-  }
-}
-
-// Returns how many letters pass the test, before the first that doesn't.
-pub inline fn letters_while(text: Str, passes: fn(Size, Letter) -> Bool) -> Size {
-  var count: Size = 0, has_failed = false
-  is_common = read_common(text, (letter, _) => {
-    if has_failed { return false }
-    has_failed = not passes(count, letter)
-    count += Int(not has_failed)
-    true
-  })
-
-  if is_common { return count }
-
-  folded = letters_of(text)
-  for at, letter in folded {
-    if not passes(at, letter) { return at }
-  }
-
-  folded.size
-}
-
-// Returns the spans of the lit ones among the first `count` letters, with those that touch joined.
-pub inline fn spans_where(text: Str, count: Size, is_lit: fn(Size) -> Bool) -> List<Span> {
-  var spans = List<Span>(), position: Size = 0
-  is_common = read_common(text, (_, span) => {
-    // This reads one letter too far, in case an accent follows the last.
-    if position == count { return false }
-    if is_lit(position) { add_span(edit spans, span) }
-    position += 1
-    true
-  })
-
-  if not is_common {
-    spans.clear()
-    for at, reading in reader.read_all(text).first_items(count) {
-      if is_lit(at) { add_span(edit spans, reading.span) }
+    step = step_at(text.bytes, at, previous) else {
+      letters = reader.read_all(text).map(reading => Letter(reading.folded, reading.boundary))
+      return
     }
-  }
 
-  spans
+    if step.letter is some(letter) { letters.push(letter) }
+    if step.ending is some(ending) { letters.extend(ending_keys[ending]) }
+    (at, previous) = (step.end, step.previous)
+  }
 }
 
-inline fn add_span(edit spans: List<Span>, span: Span) {
-  if spans.last() is some(last) and last.end >= span.start {
-    spans[spans.size - 1].end = span.end
-  } else {
-    spans.push(span)
+// Lists the spans of at least the first `count` letters, or of all if there are fewer.
+pub fn spans_into(edit spans: List<Span>, text: Str, count: Size) {
+  claim spans.is_prefix_of(spans_in(text)) and spans.size >= min(count, letters_in(text).size)
+  claim reader.are_in_order(spans)
+
+  // In other text, a later character could join an earlier one, or send it all to the reader.
+  can_stop = text.is_ascii()
+  spans.clear()
+  var at: Size = 0, previous: Previous = gap_kind
+  proof if can_stop { ascii_is_covered(text.bytes, 0, gap_kind) }
+  proof one_span_each(text.bytes, 0, gap_kind)
+  while at < text.size and not (can_stop and spans.size >= count) {
+    invariant is_covered(text.bytes, at, previous) == is_covered(text.bytes, 0, gap_kind)
+    invariant spans + table_spans(text.bytes, at, previous) == table_spans(text.bytes, 0, gap_kind)
+    invariant reader.are_in_order(spans) and every span in spans { span.end <= at }
+    decreases text.size - at
+
+    step = step_at(text.bytes, at, previous) else {
+      spans = reader.read_all(text).map(reading => reading.span)
+      return
+    }
+
+    span = Span { start: at, end: step.end }
+    if step.letter is not none { spans.push(span) }
+    if step.ending is some(ending) { spans.grow_by(ending_keys[ending].size, span) }
+    (at, previous) = (step.end, step.previous)
   }
 }
 
@@ -128,60 +137,110 @@ const ending_keys: List<List<Letter>> = List.filled_by(endings, ending => {
   keys[1..].map(key => Letter(key.folded, key.boundary))
 })
 
-// Visits each letter and its span, for as long as `visit` returns true. Returns false if it meets a
-// character that the table doesn't cover, and then what was visited can't be trusted.
-inline fn read_common(text: Str, visit: fn(Letter, Span) -> Bool) -> Bool {
-  bytes = text.bytes
-  var at: Size = 0, previous = gap_kind
-  while at < bytes.size {
-    start = at
-    var code = Int(bytes[at])
-    if code < 0x80 {
-      at += 1
-    } else if code < 0xe0 {
-      code = ((code & 0x1f) << 6) | Int(bytes[at + 1] & 0x3f)
-      at += 2
-    } else if code < 0xf0 {
-      code = ((code & 0x0f) << 12) | (Int(bytes[at + 1] & 0x3f) << 6) | Int(bytes[at + 2] & 0x3f)
-      at += 3
-    } else {
-      return false
-    }
+// The kind of the last letter, or `gap_kind` after a gap.
+type Previous = Int where 0 <= it <= gap_kind
+type Ending = Int where 0 <= it < endings
 
-    span = Span { start, end: at }
-    if code < roles.size {
-      role = roles[code]
-      kind = Int(role & 0xff)
-      if kind < gap_kind {
-        if not visit(letter_after(previous, role >> 8, kind), span) { return true }
-        previous = kind
-      } else if kind == gap_kind {
-        previous = gap_kind
-      } else if kind == unusual_kind {
-        return false
-      } else if previous != gap_kind {
-        previous = small_kind
-      }
-    } else if 0x3400 <= code <= 0x4dbf or 0x4e00 <= code <= 0x9fff {
-      if not visit(letter_after(previous, u32(code), Int(Shape.ideograph)), span) { return true }
-      previous = Int(Shape.ideograph)
-    } else if first_syllable <= code < first_syllable + syllables {
-      initial = u32(first_initial + (code - first_syllable) / endings)
-      if not visit(letter_after(previous, initial, small_kind), span) { return true }
-      for key in ending_keys[(code - first_syllable) % endings] {
-        // The syllable's span isn't settled until the next character has been read.
-        _ = visit(key, span)
-      }
+// One character, which stops at `end`. If it's a Korean syllable, its `ending` follows its
+// `letter`.
+data Step { end: Size, previous: Previous, letter: Letter? = none, ending: Ending? = none }
 
-      previous = small_kind
+// Reads the character at `at`, or returns none if the table doesn't cover it.
+inline fn step_at(bytes: [u8], at: Size, previous: Previous) -> Step? {
+  claim if result is some(step) { at < step.end <= bytes.size }
+  claim if previous == gap_kind and result is some(step) {
+    if step.letter is some(letter) {
+      letter.follows_gap()
     } else {
-      return false
+      step.previous == gap_kind and step.ending is none
     }
   }
 
-  true
+  (code, end) = try decode(bytes, at)
+  if code < roles.size {
+    role = roles[code]
+    kind = Int(role & 0xff)
+    if kind < gap_kind { return letter_step(end, previous, role >> 8, kind) }
+    if kind == unusual_kind { return none }
+    return Step {
+      end,
+      previous: if kind == gap_kind or previous == gap_kind { gap_kind } else { small_kind },
+    }
+  }
+
+  if 0x3400 <= code <= 0x4dbf or 0x4e00 <= code <= 0x9fff {
+    return letter_step(end, previous, u32(code), Int(Shape.ideograph))
+  }
+
+  if not (first_syllable <= code < first_syllable + syllables) { return none }
+  initial = u32(first_initial + (code - first_syllable) / endings)
+  Step {
+    ..letter_step(end, previous, initial, small_kind),
+    ending: (code - first_syllable) % endings,
+  }
 }
 
-inline fn letter_after(previous: Int, code_point: u32, kind: Int) -> Letter {
-  Letter { bits: (code_point << 2) | u32(boundaries[4 * previous + kind]) }
+// Returns a character of up to three bytes, and where it ends.
+inline fn decode(bytes: [u8], at: Size) -> (Size, Size)? {
+  lead = Int(try bytes.get(at))
+  if lead < 0x80 { return (lead, at + 1) }
+
+  second = Int((try bytes.get(at + 1)) & 0x3f)
+  if lead < 0xe0 { return (((lead & 0x1f) << 6) | second, at + 2) }
+
+  third = Int((try bytes.get(at + 2)) & 0x3f)
+  if lead < 0xf0 { (((lead & 0x0f) << 12) | (second << 6) | third, at + 3) } else { none }
+}
+
+inline fn letter_step(end: Size, previous: Previous, code_point: u32, kind: Int) -> Step {
+  require 0 <= kind < gap_kind and code_point < 1 << 24
+
+  letter = Letter { bits: (code_point << 2) | u32(boundaries[4 * previous + kind]) }
+  Step { end, previous: kind, letter }
+}
+
+spec fn is_covered(bytes: [u8], at: Size, previous: Previous) -> Bool {
+  require bytes.size <= 1 << 48
+  decreases max(bytes.size - at, 0)
+
+  step = step_at(bytes, at, previous) else return at >= bytes.size
+  is_covered(bytes, step.end, step.previous)
+}
+
+spec fn letters_of_step(step: Step) -> [Letter] {
+  (if step.letter is some(letter) { [letter] } else { [] })
+    + if step.ending is some(ending) { ending_keys[ending] } else { [] }
+}
+
+spec fn table_letters(bytes: [u8], at: Size, previous: Previous) -> [Letter] {
+  require bytes.size <= 1 << 48
+  decreases max(bytes.size - at, 0)
+
+  step = step_at(bytes, at, previous) else return []
+  letters_of_step(step) + table_letters(bytes, step.end, step.previous)
+}
+
+spec fn table_spans(bytes: [u8], at: Size, previous: Previous) -> [Span] {
+  require bytes.size <= 1 << 48
+  decreases max(bytes.size - at, 0)
+
+  step = step_at(bytes, at, previous) else return []
+  letters_of_step(step).map(_ => Span { start: at, end: step.end })
+    + table_spans(bytes, step.end, step.previous)
+}
+
+proof fn one_span_each(bytes: [u8], at: Size, previous: Previous) {
+  require bytes.size <= 1 << 48
+  claim table_spans(bytes, at, previous).size == table_letters(bytes, at, previous).size
+  decreases max(bytes.size - at, 0)
+
+  if step_at(bytes, at, previous) is some(step) { one_span_each(bytes, step.end, step.previous) }
+}
+
+proof fn ascii_is_covered(bytes: [u8], at: Size, previous: Previous) {
+  require bytes.size <= 1 << 48, every byte in bytes { byte < 0x80 }
+  claim is_covered(bytes, at, previous)
+  decreases max(bytes.size - at, 0)
+
+  if step_at(bytes, at, previous) is some(step) { ascii_is_covered(bytes, step.end, step.previous) }
 }

@@ -1,21 +1,23 @@
 import sim
 
-fn spans_at(text: Str, positions: [Size]) -> List<Span> {
-  spans_where(text, positions[positions.size - 1] + 1, position => positions.has(position))
-}
-
 fn expect_as_read(text: Str) {
   readings = reader.read_all(text)
   expected = readings.map(reading => Letter(reading.folded, reading.boundary))
   expect (text, letters_of(text)) == (text, expected)
-  expect letters_while(text, (at, letter) => at < 2 and letter == expected[at])
-    == min(expected.size, 2)
-  for at, reading in readings {
-    expect (text, spans_at(text, [at])) == (text, [reading.span])
+
+  var spans = List<Span>()
+  for count in 0..=readings.size {
+    spans_into(edit spans, text, count)
+    expect (text, copy spans.first_items(count))
+      == (text, readings[..count].map(reading => reading.span))
   }
 }
 
-fn is_common(text: Str) -> Bool { read_common(text, (_, _) => true) }
+fn is_common(text: Str) -> Bool {
+  var at: Size = 0
+  while step_at(text.bytes, at, gap_kind) is some(step) { at = step.end }
+  at == text.size
+}
 
 test "the usual scripts are read by the table" {
   expect is_common(
@@ -51,8 +53,3 @@ test "mixtures are read as the reader does" (size: u8) {
 }
 
 test "any text is read as the reader does" (text: Text) { expect_as_read(text) }
-
-test "spans that touch are joined" {
-  expect spans_at("São P", [0, 1, 3]) == [Span { start: 0, end: 3 }, Span { start: 5, end: 6 }]
-  expect spans_at("aß", [1, 2]) == [Span { start: 1, end: 3 }]
-}

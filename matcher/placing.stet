@@ -3,7 +3,8 @@
 
 import masks
 import text_search { Span }
-import ./letters { Letter, fold_into, spans_where }
+import ./highlights { Highlighter }
+import ./letters { Letter, fold_into }
 import ./query { Query }
 import ./scoring { Scorer, points }
 import ./spellings { Spellings, Tags, mask_size, tag_of }
@@ -14,9 +15,16 @@ data Way { score: Int, path: u64 }
 const no_way = Way { score: 0, path: 0 }
 
 // It's kept between spellings only to reuse its memory.
-pub type Placer { folded: List<Letter>, found: List<u64>, ways: List<[Way; mask_size]> }
+pub type Placer {
+  folded: List<Letter>,
+  found: List<u64>,
+  ways: List<[Way; mask_size]>,
+  highlighter: Highlighter,
+}
 
-pub fn Placer.new() -> Placer { Placer { folded: [], found: [], ways: [] } }
+pub fn Placer.new() -> Placer {
+  Placer { folded: [], found: [], ways: [], highlighter: Highlighter() }
+}
 
 // Returns the best total of points and whether every letter of the spelling was typed, or none if
 // it doesn't have the letters in order.
@@ -41,11 +49,17 @@ pub fn Placer.highlights(
   score: Int,
   text: Str,
 ) -> List<Span> {
-  if score == query.perfect { return spans_where(text, query.letters.size, _ => true) }
+  if score == query.perfect {
+    return @highlighter.spans_where(text, query.letters.size, _ => true)
+  }
 
   if spellings.tags(spelling).size < mask_size {
     way = @best_way(query, spellings, spelling) else panic("a hit has the typed letters")
-    return spans_where(text, way.path.bit_width(), position => ((way.path >> position) & 1) == 1)
+    return @highlighter.spans_where(
+      text,
+      way.path.bit_width(),
+      position => ((way.path >> position) & 1) == 1,
+    )
   }
 
   var scorer = Scorer()
@@ -53,7 +67,7 @@ pub fn Placer.highlights(
   positions = scorer.positions(query.letters, @folded) else panic("a hit has the typed letters")
   var is_lit = List.filled(@folded.size, false)
   for position in positions { is_lit[position] = true }
-  spans_where(text, is_lit.size, position => is_lit[position])
+  @highlighter.spans_where(text, is_lit.size, position => is_lit[position])
 }
 
 simd fn Placer.best_way(edit self, query: Query, spellings: Spellings, spelling: Size) -> Way? {

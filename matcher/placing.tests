@@ -5,16 +5,16 @@ import ./spellings { packed }
 fn expect_as_scored(edit placer: Placer, typed: Str, name: Text) {
   (spellings, _) = packed([name])
   (query, folded) = (Query(typed), letters_of(name))
-  var scorer = Scorer()
+  var scorer = Scorer(), highlighter = Highlighter(), scratch = List<Letter>()
   expected = scorer.score(query.letters, folded)
   expect placer.score(query, spellings, 0)
     == expected.map(score => (score, folded.size == query.letters.size))
-  expect query.matches_perfectly(spellings, 0) == (expected == query.perfect)
+  expect query.matches_perfectly(spellings, 0, edit scratch) == (expected == query.perfect)
 
   score = expected else return
   positions = scorer.positions(query.letters, folded) else panic("it has a score")
   expect placer.highlights(query, spellings, 0, score, name)
-    == spans_where(name, folded.size, position => positions.has(position))
+    == highlighter.spans_where(name, folded.size, position => positions.has(position))
 }
 
 test "it finds the scorer's way in every small name" {

@@ -1,6 +1,6 @@
 // What was typed, with the facts about it that each stage of a search asks for.
 
-import ./letters { Letter, letters_of, letters_while }
+import ./letters { Letter, fold_into, letters_of }
 import ./scoring
 import ./spellings { Spellings, has_own_tag, tag_of }
 
@@ -21,8 +21,14 @@ pub fn Query.new(typed: Str) -> Query {
   }
 }
 
-// A perfect match starts with the typed letters, and starts a word after each typed gap.
-pub fn Query.matches_perfectly(self, spellings: Spellings, spelling: Size) -> Bool {
+// A perfect match starts with the typed letters, and starts a word after each typed gap. `folded`
+// is only there to reuse its memory.
+pub fn Query.matches_perfectly(
+  self,
+  spellings: Spellings,
+  spelling: Size,
+  edit folded: List<Letter>,
+) -> Bool {
   tags = spellings.tags(spelling)
   if @has_own_tags and @letters.size <= tags.size {
     for at, letter in @letters {
@@ -34,11 +40,14 @@ pub fn Query.matches_perfectly(self, spellings: Spellings, spelling: Size) -> Bo
     return true
   }
 
-  agreeing = letters_while(spellings.text(spelling), (at, found) => {
-    @letters.get(at) is some(letter)
-      and found.code_point() == letter.code_point()
-      and (found.starts_word() or not letter.follows_gap())
-  })
+  fold_into(edit folded, spellings.text(spelling))
+  if folded.size < @letters.size { return false }
+  for at, letter in @letters {
+    if folded[at].code_point() != letter.code_point()
+        or (letter.follows_gap() and not folded[at].starts_word()) {
+      return false
+    }
+  }
 
-  agreeing == @letters.size
+  true
 }

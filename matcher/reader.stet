@@ -12,14 +12,36 @@ pub type Boundary = inside_word | change | gap
 // `span` is the character that a reader sees, with its accents. The two letters of ß share one.
 pub data Reading { folded: Char, boundary: Boundary, span: Span }
 
+// What `read_all` returns, for claims.
+pub spec fn readings(text: Str) -> [Reading] { known_readings(text) else [] }
+
+// To a proof, this is none if the call doesn't return.
+fn known_readings(text: Str) -> List<Reading>? { read_all(text) }
+
+// Neighbors are the same character, or one comes after the other.
+pub spec fn are_in_order(spans: [Span]) -> Bool {
+  (every span in spans { span.start <= span.end }) and every j in 0..spans.size, i in 0..j {
+    spans[i] == spans[j] or spans[i].end <= spans[j].start
+  }
+}
+
 pub fn read_all(text: Str) -> List<Reading> {
+  claim result.size == 0 or result[0].boundary is :gap
+  claim are_in_order(result.map(reading => reading.span))
+
   var reader = Reader {}
   reader.letters.reserve(text.size)
   if text.is_ascii() {
-    for at, byte in text.bytes { reader.read_ascii(byte, at) }
+    for at, byte in text.bytes {
+      invariant reader.is_at(at, at)
+
+      reader.read_ascii(byte, at)
+    }
   } else {
     var at: Size = 0
     for character in unicode.graphemes(text) {
+      invariant reader.is_at(at, at)
+
       if character.size == 1 {
         reader.read_ascii(character[0], at)
       } else {
@@ -51,6 +73,18 @@ pub fn boundary_after(previous: Shape?, shape: Shape) -> Boundary {
 
 type Reader { letters: List<Reading> = [], previous: Shape? = none }
 
+// It has read everything before the character from `start` to `end`, and perhaps some of that.
+spec fn Reader.is_at(self, start: Int, end: Int) -> Bool {
+  (if @letters.size == 0 { @previous is none } else { @letters[0].boundary is :gap })
+    and (every letter in @letters {
+      letter.span.start <= letter.span.end
+        and ((letter.span.start == start and letter.span.end == end) or letter.span.end <= start)
+    })
+    and every j in 0..@letters.size, i in 0..j {
+      @letters[i].span == @letters[j].span or @letters[i].span.end <= @letters[j].span.start
+    }
+}
+
 inline fn Reader.add(edit self, folded: Char, shape: Shape, span: Span) {
   @letters.push(Reading { folded, boundary: boundary_after(@previous, shape), span })
   @previous = shape
@@ -74,6 +108,8 @@ inline fn Reader.read_ascii(edit self, byte: u8, at: Size) {
 
 // Reads one character as a reader sees it, which may hold several letters or none.
 fn Reader.read(edit self, character: Str, at: Size) {
+  claim if (old self).is_at(at, at) { @is_at(at + character.size, at + character.size) }
+
   (first, _) = character.decode_char(0) else panic("a grapheme is never empty")
 
   // This comes before decomposing, which would turn ™ into the letters TM.
@@ -84,7 +120,10 @@ fn Reader.read(edit self, character: Str, at: Size) {
 
   span = Span { start: at, end: at + character.size }
   shape: Shape = if unicode.is_upper(first) { :capital } else { :small }
+  spec was_there = @is_at(at, at)
   for part in without_case_or_accents(character).chars {
+    invariant if was_there { @is_at(at, span.end) }
+
     if is_ignored(part) { continue }
     if part == '\'' {
       @pass_apostrophe()
@@ -93,7 +132,11 @@ fn Reader.read(edit self, character: Str, at: Size) {
     } else if is_gap(part) {
       @previous = none
     } else if east_asian.keys_for(part) is some(keys) {
-      for key in keys.chars { @add(key, shape, span) }
+      for key in keys.chars {
+        invariant if was_there { @is_at(at, span.end) }
+
+        @add(key, shape, span)
+      }
     } else {
       @add(part, if unicode.script(part) is :han { :ideograph } else { shape }, span)
     }

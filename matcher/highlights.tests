@@ -1,0 +1,13 @@
+fn spans_at(text: Str, positions: [Size]) -> List<Span> {
+  var highlighter = Highlighter()
+  highlighter.spans_where(
+    text,
+    positions[positions.size - 1] + 1,
+    position => positions.has(position),
+  )
+}
+
+test "spans that touch are joined" {
+  expect spans_at("São P", [0, 1, 3]) == [Span { start: 0, end: 3 }, Span { start: 5, end: 6 }]
+  expect spans_at("aß", [1, 2]) == [Span { start: 1, end: 3 }]
+}
