@@ -1,11 +1,5 @@
 import sim
 
-fn other_paddings(flight: Str) -> List<Text> {
-  var forms = List<Text>()
-  each_other_padding(flight, form => forms.push(form))
-  forms
-}
-
 fn plain_other_paddings(flight: Str) -> List<Text> {
   start = number_start(flight) else return []
   end = flight.skip(start, digits)

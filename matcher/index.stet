@@ -17,6 +17,8 @@ pub type Index { pub readonly spellings: Spellings, starts: Starts, sieve: Sieve
 
 // The part has all of the places.
 pub fn Index.new(take part: Part) -> Index {
+  claim result.spellings.records == old part.packer.records
+
   (spellings, summaries) = part.finish()
   (starts, order) = sort_both_ways(spellings, summaries)
   Index { sieve: Sieve(spellings, order), spellings, starts }

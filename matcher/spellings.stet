@@ -97,6 +97,8 @@ pub fn Packer.new() -> Packer { Packer { bytes: [], records: proof_only([]) } }
 
 // Makes room for about that many records, with that much text.
 pub fn Packer.reserve(edit self, count: Size, text_size: Size) {
+  claim @records == old @records
+
   @bytes.reserve_exact(6 * count + 2 * text_size + mask_size)
 }
 
