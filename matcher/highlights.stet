@@ -1,7 +1,8 @@
 // Turns the positions of letters into the bytes to highlight.
 
 import text_search { Span }
-import ./letters { spans_in, spans_into }
+import ./letters { Letter, letters_in, spans_in, spans_into }
+import ./model { is_best_placement }
 
 pub spec fn covers(span: Span, byte: Int) -> Bool { span.start <= byte < span.end }
 
@@ -9,6 +10,37 @@ pub spec fn covers(span: Span, byte: Int) -> Bool { span.start <= byte < span.en
 pub spec fn are_apart(spans: [Span]) -> Bool {
   (every span in spans { span.start <= span.end })
     and every j in 0..spans.size, i in 0..j { spans[i].end < spans[j].start }
+}
+
+// The highlights hold the characters of the text's letters at these positions, and nothing else.
+pub spec fn light(highlights: [Span], text: Str, positions: [Size]) -> Bool {
+  every byte: Int {
+    (any span in highlights { covers(span, byte) })
+      == any at in positions { spans_in(text).get(at) is some(span) and covers(span, byte) }
+  }
+}
+
+spec data Choice { positions: List<Size> }
+
+// The highlighted letters are the typed ones, in order, where they earn the most.
+pub spec fn spell(highlights: [Span], text: Str, query: [Letter]) -> Bool {
+  opaque
+
+  are_apart(highlights) and any choice: Choice {
+    is_best_placement(query, letters_in(text), choice.positions)
+      and light(highlights, text, choice.positions)
+  }
+}
+
+pub proof fn spell_by(highlights: [Span], text: Str, query: [Letter], positions: [Size]) {
+  require are_apart(highlights),
+    is_best_placement(query, letters_in(text), positions),
+    light(highlights, text, positions)
+  claim spell(highlights, text, query)
+
+  spec choice = Choice { positions }
+  prove is_best_placement(query, letters_in(text), choice.positions)
+    and light(highlights, text, choice.positions)
 }
 
 // It's kept between hits only to reuse its memory.
@@ -23,6 +55,7 @@ pub inline fn Highlighter.spans_where(
   count: Size,
   is_lit: pure fn(Size) -> Bool,
 ) -> List<Span> {
+  proved require count <= letters_in(text).size
   claim count <= spans_in(text).size and are_apart(result)
   claim every byte: Int {
     (any span in result { covers(span, byte) })

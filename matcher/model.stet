@@ -120,6 +120,30 @@ pub proof fn best_by_stays(query: [Letter], name: [Letter], count: Int, early: I
   claim best_by(query, name, count, early) == best_by(query, name, count, late)
 }
 
+// Ending just there earns more than ending anywhere earlier.
+pub spec fn leads(query: [Letter], name: [Letter], count: Int, end: Int) -> Bool {
+  best_at(query, name, count, end) > best_by(query, name, count, end - 1)
+}
+
+pub proof fn lead_lasts(query: [Letter], name: [Letter], count: Int, early: Int, late: Int) {
+  require -1 <= early <= late,
+    every end in early + 1..late + 1 { not leads(query, name, count, end) }
+  claim best_by(query, name, count, early) == best_by(query, name, count, late)
+  decreases late - early
+
+  if early < late { lead_lasts(query, name, count, early, late - 1) }
+}
+
+pub proof fn last_needs_room(query: [Letter], name: [Letter], count: Int, end: Int) {
+  require count > 0, best_by(query, name, count, end) != no_score
+  claim end > 0 and best_by(query, name, count - 1, end - 1) != no_score
+  decreases max(end, 0)
+
+  if best_by(query, name, count, end - 1) != no_score {
+    last_needs_room(query, name, count, end - 1)
+  }
+}
+
 pub proof fn at_most_perfect(query: [Letter], name: [Letter], count: Int, end: Int) {
   require 0 <= count <= query.size, 0 <= end
   claim best_at(query, name, count, end)
@@ -142,4 +166,62 @@ pub proof fn has_fewer(query: [Letter], name: [Letter], fewer: Int, count: Int, 
   } else if end > 0 {
     has_fewer(query, name, min(fewer, count - 1), count - 1, end - 1)
   }
+}
+
+// The name starts with the first `count` typed letters.
+pub spec fn starts_with(query: [Letter], name: [Letter], count: Int) -> Bool {
+  0 <= count <= min(query.size, name.size) and every i in 0..count { is_same(query[i], name[i]) }
+}
+
+// It also starts a word after each typed gap.
+pub spec fn starts_perfectly(query: [Letter], name: [Letter], count: Int) -> Bool {
+  starts_with(query, name, count)
+    and every i in 0..count { name[i].starts_word() or not query[i].follows_gap() }
+}
+
+pub proof fn only_a_start_is_perfect(query: [Letter], name: [Letter], count: Int, end: Int) {
+  require 0 <= count <= query.size, 0 <= end
+  claim (best_at(query, name, count, end) == perfect_for(query, count))
+    == (end == count and starts_perfectly(query, name, count))
+  claim (best_by(query, name, count, end) == perfect_for(query, count))
+    == (end >= count and starts_perfectly(query, name, count))
+  decreases end
+
+  at_most_perfect(query, name, count, end)
+  if end > 0 {
+    only_a_start_is_perfect(query, name, count, end - 1)
+    at_most_perfect(query, name, count, end - 1)
+  }
+
+  if end > 0 and count > 0 {
+    only_a_start_is_perfect(query, name, count - 1, end - 1)
+    at_most_perfect(query, name, count - 1, end - 1)
+  }
+}
+
+// With no letter to spare, a name only matches by being what was typed.
+pub proof fn whole_is_a_start(query: [Letter], name: [Letter], count: Int) {
+  require 0 <= count <= min(query.size, name.size)
+  claim (best_by(query, name, count, count) != no_score) == starts_with(query, name, count)
+
+  if count > 0 {
+    whole_is_a_start(query, name, count - 1)
+    if best_by(query, name, count, count - 1) != no_score {
+      has_fewer(query, name, 0, count, count - 1)
+    }
+  }
+}
+
+pub spec fn first_positions(count: Size) -> [Size] {
+  claim result.size == count and every i, at in result { at == i }
+
+  if count == 0 { [] } else { first_positions(count - 1) + [count - 1] }
+}
+
+pub proof fn start_earns_perfect(query: [Letter], name: [Letter], count: Size) {
+  require starts_perfectly(query, name, count)
+  claim is_placement(query, name, first_positions(count))
+  claim earned(query, name, first_positions(count)) == perfect_for(query, count)
+
+  if count > 0 { start_earns_perfect(query, name, count - 1) }
 }

@@ -3,16 +3,26 @@
 
 import masks
 import text_search { Span }
-import ./highlights { Highlighter }
+import ./bits {
+  after_each, first_bits, from_first_bit, has, last_set_bit, through_first_bit, with_bit,
+}
+import ./highlights { Highlighter, spell, spell_by }
 import ./letters { Letter, fold_into }
+import ./model { best_at, best_by, best_score, is_same, no_score }
 import ./query { Query }
 import ./scoring { Scorer, points }
-import ./spellings { Spellings, Tags, mask_size, tag_of }
+import ./spellings { Spellings, Tags, mask_size, is_listed, tag_of, tags_tell_apart }
 
 // `path` has a bit for where each letter so far has landed.
-data Way { score: Int, path: u64 }
+data Way { score: Int = 0, path: u64 = 0, positions: ProofOnly<List<Size>> = proof_only([]) }
 
-const no_way = Way { score: 0, path: 0 }
+// It places the first `count` typed letters, and earns its score.
+spec fn Way.places(self, query: [Letter], name: [Letter], count: Int) -> Bool {
+  @positions.size == count
+    and model.is_placement(query, name, @positions)
+    and model.earned(query, name, @positions) == @score
+    and every k in 0..64 { has_bit(@path, k) == @positions.has(k) }
+}
 
 // It's kept between spellings only to reuse its memory.
 pub type Placer {
@@ -21,6 +31,7 @@ pub type Placer {
   ways: List<[Way; mask_size]>,
   highlighter: Highlighter,
 }
+  claim @ways.size == 0 or @ways.size == 2
 
 pub fn Placer.new() -> Placer {
   Placer { folded: [], found: [], ways: [], highlighter: Highlighter() }
@@ -29,6 +40,13 @@ pub fn Placer.new() -> Placer {
 // Returns the best total of points and whether every letter of the spelling was typed, or none if
 // it doesn't have the letters in order.
 pub fn Placer.score(edit self, query: Query, spellings: Spellings, spelling: Size) -> (Int, Bool)? {
+  proved require spellings.has(spelling)
+  spec name = spellings.at(spelling).letters
+  claim (result is none) == (best_score(query.letters, name) == no_score)
+  claim if result is some((score, is_whole)) {
+    score == best_score(query.letters, name) and is_whole == (name.size == query.letters.size)
+  }
+
   tags = spellings.tags(spelling)
   if tags.size < mask_size {
     way = try @best_way(query, spellings, spelling)
@@ -49,28 +67,77 @@ pub fn Placer.highlights(
   score: Int,
   text: Str,
 ) -> List<Span> {
+  proved require spellings.has(spelling) and text == spellings.at(spelling).text
+  spec name = spellings.at(spelling).letters
+  proved require score == best_score(query.letters, name) and score != no_score
+  claim spell(result, text, query.letters)
+
+  proof is_listed(spellings, spelling)
   if score == query.perfect {
-    return @highlighter.spans_where(text, query.letters.size, _ => true)
+    proof model.only_a_start_is_perfect(query.letters, name, query.letters.size, name.size)
+    proof model.start_earns_perfect(query.letters, name, query.letters.size)
+    spans = @highlighter.spans_where(text, query.letters.size, _ => true)
+    prove every at in 0..query.letters.size { model.first_positions(query.letters.size)[at] == at }
+    proof spell_by(spans, text, query.letters, model.first_positions(query.letters.size))
+    return spans
   }
 
   if spellings.tags(spelling).size < mask_size {
     way = @best_way(query, spellings, spelling) else panic("a hit has the typed letters")
-    return @highlighter.spans_where(
-      text,
-      way.path.bit_width(),
-      position => ((way.path >> position) & 1) == 1,
-    )
+    spans =
+      @highlighter.spans_where(text, last_set_bit(way.path) + 1, at => ((way.path >> at) & 1) == 1)
+    prove every at in way.positions { has_bit(way.path, at) }
+    proof spell_by(spans, text, query.letters, way.positions)
+    return spans
   }
 
   var scorer = Scorer()
   fold_into(edit @folded, spellings.text(spelling))
   positions = scorer.positions(query.letters, @folded) else panic("a hit has the typed letters")
   var is_lit = List.filled(@folded.size, false)
-  for position in positions { is_lit[position] = true }
-  @highlighter.spans_where(text, is_lit.size, position => is_lit[position])
+  for done, position in positions {
+    invariant is_lit.size == name.size and every at in 0..name.size {
+      is_lit[at] == any i in 0..done { positions[i] == at }
+    }
+
+    is_lit[position] = true
+  }
+
+  spans = @highlighter.spans_where(text, is_lit.size, position => is_lit[position])
+  proof spell_by(spans, text, query.letters, positions)
+  spans
+}
+
+// The last position for typed letter `i` that leaves room for the later ones.
+spec fn room(found: [u64], query: [Letter], name: [Letter], i: Int) -> Int {
+  if 0 <= i < min(query.size, found.size) { last_set_bit(found[i]) } else { name.size }
+}
+
+// From `first` on, each typed letter has a mask of its positions that leave room, and has some.
+spec fn are_found(found: [u64], query: [Letter], name: [Letter], first: Int) -> Bool {
+  0 <= first
+    and name.size < mask_size
+    and query.size <= found.size
+    and every i in first..query.size {
+      is_found(found[i], query[i], name, room(found, query, name, i + 1))
+    }
+}
+
+spec fn is_found(mask: u64, typed: Letter, name: [Letter], end: Int) -> Bool {
+  mask != 0
+    and end <= name.size
+    and every k in 0..64 { has_bit(mask, k) == (k < end and is_same(typed, name[k])) }
 }
 
 simd fn Placer.best_way(edit self, query: Query, spellings: Spellings, spelling: Size) -> Way? {
+  spec name = spellings.at(spelling).letters
+  proved require spellings.has(spelling) and name.size < mask_size
+  claim (result is none) == (best_score(query.letters, name) == no_score)
+  claim if result is some(way) {
+    way.places(query.letters, name, query.letters.size)
+      and way.score == best_score(query.letters, name)
+  }
+
   tags = spellings.tags(spelling)
   if not query.has_own_tags { fold_into(edit @folded, spellings.text(spelling)) }
 
@@ -78,65 +145,360 @@ simd fn Placer.best_way(edit self, query: Query, spellings: Spellings, spelling:
   @found.grow_to(query.letters.size, 0)
   var end = tags.size
   for i, letter in reverse query.letters {
-    var found = tags.positions_of(tag_of(letter)) & ((u64(1) << end) - 1)
+    invariant are_found(@found, query.letters, name, i)
+      and 0 <= end <= name.size
+      and end == room(@found, query.letters, name, i)
+    invariant if best_score(query.letters, name) != no_score {
+      best_by(query.letters, name, i, end) != no_score
+    }
+
+    var found = tags.positions_of(tag_of(letter)) & first_bits(end)
+    prove every k in 0..64 {
+      has_bit(found, k) == (k < end and tag_of(letter) == tag_of(name[k]))
+    }
+
     if not query.has_own_tags { found = without_lookalikes(found, letter, @folded) }
+    prove every k in 0..64 { has_bit(found, k) == (k < end and is_same(letter, name[k])) } by {
+      if k < end { tags_tell_apart(letter, name[k]) }
+    }
+
+    prove every k in last_set_bit(found) + 1..end {
+      not has_bit(found, k) and not is_same(letter, name[k])
+    }
+
+    proof model.best_by_stays(query.letters, name, i + 1, last_set_bit(found) + 1, end)
     if found == 0 { return none }
+
+    proof if best_score(query.letters, name) != no_score {
+      model.last_needs_room(query.letters, name, i + 1, last_set_bit(found) + 1)
+    }
+
     @found[i] = found
-    end = found.bit_width() - 1
+    end = last_set_bit(found)
   }
 
-  if @ways.is_empty() { @ways.grow_by(2, [no_way; mask_size]) }
-  best_of(query.letters, @found, tags.word_starts(), edit @ways)
+  if @ways.is_empty() { @ways.grow_by(2, [Way {}; mask_size]) }
+  best_of(query.letters, @found, tags.word_starts(), edit @ways, proof_only(name))
 }
 
 // Clears the positions of other letters that have the same tag.
 inline fn without_lookalikes(found: u64, wanted: Letter, spelling: [Letter]) -> u64 {
+  proved require every k in 0..64 {
+    if has_bit(found, k) { k < spelling.size }
+  }
+
+  claim every k in 0..64 {
+    has_bit(result, k) == (has_bit(found, k) and is_same(wanted, spelling[k]))
+  }
+
   var kept: u64 = 0, left = found
   while left != 0 {
+    invariant every k in 0..64 {
+      if has_bit(left, k) { has_bit(found, k) }
+    }
+
+    invariant every k in 0..64 {
+      has_bit(kept, k)
+        == (has_bit(found, k) and not has_bit(left, k) and is_same(wanted, spelling[k]))
+    }
+
+    decreases left
+
     position = masks.first_set_bit(left)
     left = masks.clear_first_set_bit(left)
-    kept |= u64(Int(spelling[position].code_point() == wanted.code_point())) << position
+    kept = with_bit(kept, position, spelling[position].code_point() == wanted.code_point())
   }
 
   kept
 }
 
-// The two rows of `ways` take turns to hold the best way to each position of one typed letter. A
-// way is kept at the position just after its last letter.
+// The best way for some of the typed letters to end at each position. A way is kept just after its
+// last letter. `ends` has those positions, and `leaders` has the ones that outscore all before
+// them.
+data Ends { ends: u64, leaders: u64 }
+
+// The row has the ways for `count` letters to end, up to and including `last`.
+spec fn is_row(
+  row: [Way; mask_size],
+  marks: Ends,
+  query: [Letter],
+  name: [Letter],
+  count: Int,
+  last: Int,
+) -> Bool {
+  (every end in 0..64 {
+    has_bit(marks.ends, end) == (end <= last and best_at(query, name, count, end) != no_score)
+  })
+    and (every end in 0..64 {
+      has_bit(marks.leaders, end) == (end <= last and model.leads(query, name, count, end))
+    })
+    and every end in 0..64 {
+      if has_bit(marks.ends, end) { is_best_to(row[end], query, name, count, end) }
+    }
+}
+
+spec fn is_best_to(way: Way, query: [Letter], name: [Letter], count: Int, end: Int) -> Bool {
+  opaque
+
+  claim if result { way.score == best_at(query, name, count, end) }
+
+  way.places(query, name, count)
+    and model.end_of(way.positions) == end
+    and way.score == best_at(query, name, count, end)
+}
+
+// The two rows of `ways` take turns to hold the ways of one typed letter.
 inline fn best_of(
   query: [Letter],
   found: [u64],
   word_starts: u64,
   edit ways: [[Way; mask_size]],
+  name: ProofOnly<List<Letter>>,
 ) -> Way {
-  ways[0][0] = no_way
+  proved require ways.size == 2 and are_found(found, query, name, 0)
+  proved require every k in 0..name.size { has_bit(word_starts, k) == name[k].starts_word() }
+  claim result.places(query, name, query.size)
+    and result.score == best_score(query, name)
+    and result.score != no_score
 
-  // `ends` has the last letter's ways, and `leaders` has those that outscore all before them.
-  var ends: u64 = 1, leaders: u64 = 1
-  for i, letter in query {
-    opens_word = letter.follows_gap()
-    var left = found[i] & (ends | (0 -% ends)), new_leaders: u64 = 0, top_score = -1
-    new_ends = left << 1
-    while left != 0 {
-      position = masks.first_set_bit(left)
-      so_far = left ^ (left - 1)
-      left = masks.clear_first_set_bit(left)
+  ways[0][0] = Way {}
+  var marks = Ends { ends: 1, leaders: 1 }
+  prove is_best_to(Way {}, query, name, 0, 0)
+  proof model.best_by_rises(query, name, 0, 0, room(found, query, name, 0))
+  for i in 0..query.size {
+    invariant is_row(ways[i % 2], marks, query, name, i, room(found, query, name, i))
+    invariant best_by(query, name, i, room(found, query, name, i)) != no_score
 
-      nearest = ways[i % 2][(ends & so_far).bit_width() - 1]
-      best = ways[i % 2][(leaders & so_far).bit_width() - 1]
-      is_adjacent = ((ends >> position) & 1) == 1
-      is_at_word_start = ((word_starts >> position) & 1) == 1
-      by_nearest = nearest.score + points(is_adjacent, is_at_word_start, opens_word)
-      by_best = best.score + points(false, is_at_word_start, opens_word)
-      score = max(by_nearest, by_best)
-      path = if by_nearest >= by_best { nearest.path } else { best.path }
-      ways[1 - i % 2][position + 1] = Way { score, path: path | (u64(1) << position) }
-      new_leaders |= u64(Int(score > top_score)) << (position + 1)
-      top_score = max(top_score, score)
-    }
-
-    (ends, leaders) = (new_ends, new_leaders)
+    spec (last, next_last) = (room(found, query, name, i), room(found, query, name, i + 1))
+    marks = add_row(edit ways, i, marks, query, found[i], word_starts, name, proof_only(next_last))
+    prove best_at(query, name, i + 1, last + 1) != no_score
+    proof model.best_by_rises(query, name, i + 1, last + 1, next_last)
   }
 
-  ways[query.size % 2][leaders.bit_width() - 1]
+  proof last_leader_is_best(
+    ways[query.size % 2],
+    marks,
+    marks.leaders,
+    query,
+    name,
+    query.size,
+    name.size,
+    name.size,
+  )
+  ways[query.size % 2][last_set_bit(marks.leaders)]
+}
+
+// Fills in the row for `query[i]`, which may land at any position of `found`, from the one before.
+inline fn add_row(
+  edit ways: [[Way; mask_size]],
+  i: Size,
+  marks: Ends,
+  query: [Letter],
+  found: u64,
+  word_starts: u64,
+  name: ProofOnly<List<Letter>>,
+  last: ProofOnly<Int>,
+) -> Ends {
+  proved require ways.size == 2
+    and i < query.size
+    and name.size < mask_size
+    and is_found(found, query[i], name, last)
+  proved require is_row(ways[i % 2], marks, query, name, i, last_set_bit(found))
+  proved require every k in 0..name.size { has_bit(word_starts, k) == name[k].starts_word() }
+  claim is_row(ways[1 - i % 2], result, query, name, i + 1, last)
+
+  ends = marks.ends
+  opens_word = query[i].follows_gap()
+  var left = found & from_first_bit(ends), new_leaders: u64 = 0, top_score = no_score
+  prove every k in 0..64 {
+    has_bit(left, k) == (k < last and best_at(query, name, i + 1, k + 1) != no_score)
+  } by {
+    if has_bit(found, k) {
+      first_end_is_enough(ways[i % 2], marks, query, name, i, last_set_bit(found), k)
+    }
+  }
+
+  new_ends = after_each(left)
+  spec (landings, row) = (left, ways[i % 2])
+  spec var done = 0
+  while left != 0 {
+    invariant 0 <= done <= last
+      and ways[i % 2] == row
+      and top_score == best_by(query, name, i + 1, done)
+    invariant every k in 0..64 { has_bit(left, k) == (has_bit(landings, k) and k >= done) }
+    invariant every end in 0..64 {
+      has_bit(new_leaders, end) == (end <= done and model.leads(query, name, i + 1, end))
+    }
+
+    invariant every end in 0..done + 1 {
+      if has_bit(new_ends, end) { is_best_to(ways[1 - i % 2][end], query, name, i + 1, end) }
+    }
+
+    decreases left
+
+    position = masks.first_set_bit(left)
+    so_far = through_first_bit(left)
+    prove every end in done + 1..position + 1 {
+      not has_bit(left, end - 1) and best_at(query, name, i + 1, end) == no_score
+    }
+
+    proof model.best_by_stays(query, name, i + 1, done, position)
+    prove has_bit(found, position)
+      and position < last
+      and best_at(query, name, i + 1, position + 1) != no_score
+    left = masks.clear_first_set_bit(left)
+
+    way = way_to(
+      position,
+      so_far,
+      ways[i % 2],
+      marks,
+      has(word_starts, position),
+      opens_word,
+      proof_only(query),
+      name,
+      proof_only(i),
+      proof_only(last_set_bit(found)),
+    )
+    ways[1 - i % 2][position + 1] = way
+    new_leaders = with_bit(new_leaders, position + 1, way.score > top_score)
+    top_score = max(top_score, way.score)
+    spec done = position + 1
+  }
+
+  prove every end in done + 1..last + 1 {
+    not has_bit(left, end - 1) and best_at(query, name, i + 1, end) == no_score
+  }
+
+  Ends { ends: new_ends, leaders: new_leaders }
+}
+
+// Returns the best way on from the row to `position`. `so_far` has the bits up to and including it.
+inline fn way_to(
+  position: Size,
+  so_far: u64,
+  row: [Way; mask_size],
+  marks: Ends,
+  is_at_word_start: Bool,
+  opens_word: Bool,
+  query: ProofOnly<List<Letter>>,
+  name: ProofOnly<List<Letter>>,
+  i: ProofOnly<Size>,
+  last: ProofOnly<Int>,
+) -> Way {
+  proved require position <= last < mask_size and is_row(row, marks, query, name, i, last)
+  proved require best_at(query, name, i + 1, position + 1) != no_score
+  proved require is_at_word_start == name[position].starts_word()
+    and opens_word == query[i].follows_gap()
+  proved require every k in 0..64 { has_bit(so_far, k) == (k <= position) }
+  claim is_best_to(result, query, name, i + 1, position + 1)
+
+  proof last_leader_is_best(row, marks, marks.leaders & so_far, query, name, i, last, position)
+  prove has_bit(marks.ends & so_far, last_set_bit(marks.leaders & so_far))
+  (nearest_end, best_end) =
+    (last_set_bit(marks.ends & so_far), last_set_bit(marks.leaders & so_far))
+  (nearest, best) = (row[nearest_end], row[best_end])
+  is_adjacent = has(marks.ends, position)
+  prove has_bit(marks.ends, nearest_end) and best_end <= nearest_end <= position
+  prove is_adjacent == has_bit(marks.ends & so_far, position)
+  prove is_adjacent == (nearest_end == position)
+  proof model.best_by_rises(query, name, i, nearest_end, position)
+  by_nearest = nearest.score + points(is_adjacent, is_at_word_start, opens_word)
+  by_best = best.score + points(false, is_at_word_start, opens_word)
+  prove max(by_nearest, by_best) == best_at(query, name, i + 1, position + 1)
+  before = if by_nearest >= by_best { nearest } else { best }
+  way = Way {
+    score: max(by_nearest, by_best),
+    path: with_bit(before.path, position, true),
+    positions: proof_only(before.positions + [position]),
+  }
+
+  proof goes_on(
+    before,
+    way,
+    query,
+    name,
+    i,
+    if by_nearest >= by_best { nearest_end } else { best_end },
+    position,
+  )
+  way
+}
+
+proof fn goes_on(
+  before: Way,
+  way: Way,
+  query: [Letter],
+  name: [Letter],
+  i: Size,
+  end: Int,
+  position: Size,
+) {
+  require is_best_to(before, query, name, i, end),
+    end <= position < min(name.size, 64),
+    i < query.size,
+    is_same(query[i], name[position])
+  require way.positions == before.positions + [position],
+    way.path == with_bit(before.path, position, true)
+  require way.score == best_at(query, name, i + 1, position + 1)
+  require way.score
+    == before.score + points(end == position, name[position].starts_word(), query[i].follows_gap())
+  claim is_best_to(way, query, name, i + 1, position + 1)
+
+  prove way.positions[..i] == before.positions
+  prove model.is_placement(query, name, way.positions)
+}
+
+proof fn first_end_is_enough(
+  row: [Way; mask_size],
+  marks: Ends,
+  query: [Letter],
+  name: [Letter],
+  count: Int,
+  last: Int,
+  end: Int,
+) {
+  require is_row(row, marks, query, name, count, last), 0 <= end <= last < 64
+  claim (end >= marks.ends.trailing_zeros()) == (best_by(query, name, count, end) != no_score)
+
+  if end >= marks.ends.trailing_zeros() {
+    prove has_bit(marks.ends, marks.ends.trailing_zeros())
+    model.best_by_rises(query, name, count, marks.ends.trailing_zeros(), end)
+  } else {
+    prove every k in 0..end + 1 {
+      not has_bit(marks.ends, k) and best_at(query, name, count, k) == no_score
+    }
+
+    model.best_by_stays(query, name, count, -1, end)
+  }
+}
+
+proof fn last_leader_is_best(
+  row: [Way; mask_size],
+  marks: Ends,
+  leaders: u64,
+  query: [Letter],
+  name: [Letter],
+  count: Int,
+  last: Int,
+  end: Int,
+) {
+  require is_row(row, marks, query, name, count, last),
+    0 <= end <= last < 64,
+    best_by(query, name, count, end) != no_score
+  require every k in 0..64 {
+    has_bit(leaders, k) == (has_bit(marks.leaders, k) and k <= end)
+  }
+
+  spec best = last_set_bit(leaders)
+  claim 0 <= best <= end
+    and has_bit(marks.ends, best)
+    and is_best_to(row[best], query, name, count, best)
+  claim row[best].score == best_by(query, name, count, end)
+
+  prove every k in best + 1..end + 1 {
+    not has_bit(leaders, k) and not model.leads(query, name, count, k)
+  }
+
+  model.lead_lasts(query, name, count, best, end)
 }

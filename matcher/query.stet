@@ -1,8 +1,9 @@
 // What was typed, with the facts about it that each stage of a search asks for.
 
-import ./letters { Letter, fold_into, letters_of }
+import ./letters { Letter, fold_into, letters_in, letters_of }
+import ./model { perfect_for }
 import ./scoring
-import ./spellings { Spellings, has_own_tag, tag_of }
+import ./spellings { Spellings, has_own_tag, tag_of, tags_tell_apart }
 
 pub type Query {
   pub readonly letters: List<Letter>,
@@ -11,8 +12,12 @@ pub type Query {
   // If so, a spelling's tags are enough to tell where the letters are.
   pub readonly has_own_tags: Bool,
 }
+  claim @perfect == perfect_for(@letters, @letters.size) and letters.opens_with_gap(@letters)
+  claim @has_own_tags == every letter in @letters { has_own_tag(letter) }
 
 pub fn Query.new(typed: Str) -> Query {
+  claim result.letters == letters_in(typed)
+
   folded = letters_of(typed)
   Query {
     perfect: scoring.perfect_score(folded),
@@ -29,9 +34,16 @@ pub fn Query.matches_perfectly(
   spelling: Size,
   edit folded: List<Letter>,
 ) -> Bool {
+  proved require spellings.has(spelling)
+  spec name = spellings.at(spelling).letters
+  claim result == model.starts_perfectly(@letters, name, @letters.size)
+
   tags = spellings.tags(spelling)
   if @has_own_tags and @letters.size <= tags.size {
     for at, letter in @letters {
+      invariant model.starts_perfectly(@letters, name, at)
+
+      proof tags_tell_apart(letter, name[at])
       if tags.at(at) != tag_of(letter) or (letter.follows_gap() and not tags.starts_word(at)) {
         return false
       }
@@ -43,6 +55,8 @@ pub fn Query.matches_perfectly(
   fold_into(edit folded, spellings.text(spelling))
   if folded.size < @letters.size { return false }
   for at, letter in @letters {
+    invariant model.starts_perfectly(@letters, name, at)
+
     if folded[at].code_point() != letter.code_point()
         or (letter.follows_gap() and not folded[at].starts_word()) {
       return false

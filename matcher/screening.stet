@@ -5,6 +5,7 @@
 // adjacent, on some way of placing the letters so far that has lost no more than that.
 
 import masks
+import ./bits { from_first_bit }
 import ./letters { Letter }
 import ./query { Query }
 import ./rows { Row, lanes, lanes_where }
@@ -214,13 +215,6 @@ inline fn Ways.least_losses(
 inline fn Ways.set(edit self, level: Size, next: Row) {
   for k in 0..lanes { @adjacent[level][k] = next[k] }
   for k in 0..lanes { @later[level][k] = from_first_bit(next[k]) }
-}
-
-// Sets every bit from the mask's lowest set bit upward.
-inline fn from_first_bit(mask: u64) -> u64 {
-  claim every k in 0..64 { has_bit(result, k) == (k >= mask.trailing_zeros()) }
-
-  mask | (0 -% mask)
 }
 
 // Masks run on into the bytes after a spelling's tags. A way that uses those ends past bit `size`.
