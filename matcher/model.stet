@@ -225,3 +225,22 @@ pub proof fn start_earns_perfect(query: [Letter], name: [Letter], count: Size) {
 
   if count > 0 { start_earns_perfect(query, name, count - 1) }
 }
+
+// Where the letters end to earn `best_by`.
+pub spec fn best_end(query: [Letter], name: [Letter], count: Int, end: Int) -> Int {
+  claim 0 <= result <= max(end, 0)
+  claim end < 0 or best_at(query, name, count, result) == best_by(query, name, count, end)
+
+  if end <= 0 {
+    0
+  } else if leads(query, name, count, end) {
+    end
+  } else {
+    best_end(query, name, count, end - 1)
+  }
+}
+
+// The score is a match, and loses no more than `loss` of what `count` letters can earn.
+pub spec fn is_within(score: Int, loss: Int, query: [Letter], count: Int) -> Bool {
+  score != no_score and perfect_for(query, count) - score <= loss
+}

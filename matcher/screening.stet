@@ -4,14 +4,17 @@
 // is done on whole masks. For each number of points, one says where the next letter would be
 // adjacent, on some way of placing the letters so far that has lost no more than that.
 
+part proofs/screening
+
 import masks
-import ./bits { from_first_bit }
+import ./bits { after_each, from_first_bit }
 import ./letters { Letter }
+import ./model { best_at, best_by, best_score, is_same, is_within, no_score, perfect_for }
 import ./query { Query }
 import ./rows { Row, lanes, lanes_where }
 import ./scoring { points }
 import ./shortlist { Bar }
-import ./spellings { Spellings, mask_size, tag_of }
+import ./spellings { Spellings, has_own_tag, mask_size, tag_of, tags_tell_apart }
 
 // A level is a number of points lost. Losses below this are told apart.
 const most_levels = 24
@@ -48,7 +51,24 @@ fn Wanted.new(letter: Letter) -> Wanted {
 // it `may_be_whole`, it may have no letters but the typed ones.
 pub data Prospect { spelling: Size, most: Int, is_sure: Bool, may_be_whole: Bool }
 
+pub spec fn Prospect.is_right(self, query: [Letter], name: [Letter]) -> Bool {
+  score = best_score(query, name)
+  (score == no_score or score <= @most)
+    and (@may_be_whole or name.size != query.size)
+    and if @is_sure {
+      score == @most and score != no_score and @may_be_whole == (name.size == query.size)
+    }
+}
+
+// The spelling doesn't match, or it's a partial match that doesn't clear the bar.
+pub spec fn falls_short(spellings: Spellings, spelling: Size, query: [Letter], bar: Bar) -> Bool {
+  name = spellings.at(spelling).letters
+  score = best_score(query, name)
+  score == no_score or (name.size != query.size and bar.keeps_out(spelling, score))
+}
+
 pub type Screen {
+  pub readonly typed: ProofOnly<List<Letter>>,
   // No spelling has tags for more than the first `mask_size` of the typed letters.
   wanted: List<Wanted>,
   perfect: Int,
@@ -57,12 +77,17 @@ pub type Screen {
   positions: List<Row>,
   ways: Ways = Ways {},
 }
+  claim are_wanted(@wanted, @typed) and @positions.size == @wanted.size
+  claim @perfect == perfect_for(@typed, @typed.size) and @typed.size <= 1 << 48
+  claim if @has_own_tags { all_have_own_tags(@typed) }
 
 pub fn Screen.new(query: Query) -> Screen {
   require not query.letters.is_empty()
+  claim result.typed == query.letters
 
   wanted = query.letters.first_items(mask_size).map(letter => Wanted(letter))
   Screen {
+    typed: proof_only(query.letters),
     perfect: query.perfect,
     has_own_tags: query.has_own_tags,
     positions: List.filled(wanted.size, [u64(0); lanes]),
@@ -78,83 +103,275 @@ pub simd fn Screen.pass(
   bar: Bar,
   edit prospects: List<Prospect>,
 ) {
+  proved require bar.score >= 0 and every spelling in batch { spellings.has(spelling) }
+  claim @typed == old @typed
+  claim every prospect in prospects {
+    spellings.has(prospect.spelling)
+      and prospect.is_right(@typed, spellings.at(prospect.spelling).letters)
+  }
+
+  // What's rejected couldn't have made the list.
+  claim every spelling in batch {
+    falls_short(spellings, spelling, @typed, bar)
+      or any prospect in prospects { prospect.spelling == spelling }
+  }
+
   prospects.clear()
   for spelling in batch.first_items(read_ahead) { spellings.prefetch(spelling) }
 
   slack = max(@perfect - bar.score, 0)
-  levels = min(slack + 1, most_levels)
   var sizes = [u64(0); lanes]
   var word_starts = [u64(0); lanes]
   var addresses = [u64(0); lanes]
   for first in 0..batch.size by lanes {
+    invariant @positions.size == @wanted.size
+      and are_screened(prospects, spellings, batch, first, @typed, bar)
+
     group = batch[first..].first_items(lanes)
+    spec names = group.map(spelling => spellings.at(spelling).letters)
     for k, spelling in group {
+      invariant @positions.size == @wanted.size
+      invariant every j in 0..k {
+        addresses[j] == u64(group[j])
+          and shows(@positions, word_starts[j], sizes[j], j, @typed, names[j])
+      }
+
       if batch.get(first + k + read_ahead) is some(later) { spellings.prefetch(later) }
       tags = spellings.tags(spelling)
       (addresses[k], sizes[k], word_starts[k]) = (u64(spelling), u64(tags.size), tags.word_starts())
-      for i, letter in @wanted { @positions[i][k] = tags.positions_of(letter.tag) }
+      spec before = @positions
+      for i, letter in @wanted {
+        invariant @positions.size == @wanted.size
+        invariant every n in 0..@wanted.size, j in 0..lanes {
+          @positions[n][j]
+            == if j == k and n < i { tags.positions_of(@wanted[n].tag) } else { before[n][j] }
+        }
+
+        @positions[i][k] = tags.positions_of(letter.tag)
+      }
     }
 
     // A lane has to lose less than this. A tie with the bar only counts if it's listed earlier, and
     // a whole name gets through with any score.
     var too_much = [u64(0); lanes]
     for k in 0..lanes {
+      invariant every j in 0..k {
+        too_much[j]
+          == if sizes[j] == u64(@wanted.size) {
+            no_match
+          } else if addresses[j] < u64(bar.spelling) {
+            u64(slack + 1)
+          } else {
+            u64(slack)
+          }
+      }
+
       for_partial = if addresses[k] < u64(bar.spelling) { u64(slack + 1) } else { u64(slack) }
       too_much[k] = if sizes[k] == u64(@wanted.size) { no_match } else { for_partial }
     }
 
-    in_use = (u64(1) << group.size) - 1
-    long = lanes_where(k => sizes[k] >= mask_size) & in_use
-    var losses = rough_losses(@wanted, @positions, word_starts, sizes)
-    var kept = lanes_where(k => losses[k] < too_much[k]) & in_use & ~long, sure: u64 = 0
-    if (kept | long) == 0 { continue }
-
-    if kept.count_ones() * levels_per_placing > levels {
-      closer = @ways.least_losses(@wanted, @positions, word_starts, sizes, levels)
-      for k in 0..lanes { losses[k] = max(losses[k], closer[k]) }
-      kept &= lanes_where(k => losses[k] < too_much[k])
-      if @has_own_tags { sure = lanes_where(k => closer[k] < u64(levels)) & kept }
+    verdict = @ways.judge(
+      @wanted,
+      @positions,
+      word_starts,
+      sizes,
+      too_much,
+      group.size,
+      min(slack + 1, most_levels),
+      @has_own_tags,
+      @typed,
+      proof_only(names),
+    )
+    var kept = verdict.kept
+    prove every k in 0..group.size {
+      has_bit(kept, k) or falls_short(spellings, group[k], @typed, bar)
+    } by {
+      prove verdict.is_right(k, too_much[k], @typed, names[k])
     }
 
-    kept |= long
     while kept != 0 {
+      invariant are_screened(prospects, spellings, batch, first, @typed, bar)
+      invariant every k in 0..64 {
+        if has_bit(kept, k) { k < group.size and has_bit(verdict.kept, k) }
+      }
+
+      invariant every k in 0..group.size {
+        has_bit(kept, k)
+          or falls_short(spellings, group[k], @typed, bar)
+          or any prospect in prospects { prospect.spelling == group[k] }
+      }
+
+      decreases kept
+
       k = masks.first_set_bit(kept)
       kept = masks.clear_first_set_bit(kept)
+      prove verdict.is_right(k, too_much[k], @typed, names[k])
+      proof model.at_most_perfect(@typed, names[k], @typed.size, names[k].size)
       prospects.push(Prospect {
         spelling: group[k],
-        most: if sizes[k] >= mask_size { @perfect } else { @perfect - Int(losses[k]) },
-        is_sure: ((sure >> k) & 1) == 1,
+        most: if sizes[k] >= mask_size { @perfect } else { @perfect - Int(verdict.losses[k]) },
+        is_sure: bits.has(verdict.sure, k),
         may_be_whole: sizes[k] == u64(@wanted.size),
       })
+    }
+
+    prove every at in first..first + group.size {
+      batch[at] == group[at - first] and not has_bit(kept, at - first)
     }
   }
 }
 
+// Which lanes of a group are `kept`, and the fewest points that each may lose. Those that are
+// `sure` lose just that.
+data Verdict { kept: u64, sure: u64, losses: Row }
+
+// Keeps those of the first `count` lanes that may lose less than `too_much`, or are too long to
+// tell.
+inline fn Ways.judge(
+  edit self,
+  wanted: [Wanted],
+  positions: [Row],
+  word_starts: Row,
+  sizes: Row,
+  too_much: Row,
+  count: Size,
+  levels: Size,
+  has_own_tags: Bool,
+  query: ProofOnly<List<Letter>>,
+  names: ProofOnly<List<List<Letter>>>,
+) -> Verdict {
+  proved require count == names.size
+    and 1 <= levels <= most_levels
+    and wanted.size == positions.size
+    and are_wanted(wanted, query)
+  proved require show_all(positions, word_starts, sizes, query, names)
+    and (all_have_own_tags(query) or not has_own_tags)
+  claim every k in 0..64 {
+    if has_bit(result.kept, k) { k < count }
+  }
+
+  claim every k, name in names { result.is_right(k, too_much[k], query, name) }
+
+  in_use = bits.first_bits(count)
+  long = lanes_where(k => sizes[k] >= mask_size) & in_use
+  var losses = rough_losses(wanted, positions, word_starts, sizes, query, names)
+  var kept = lanes_where(k => losses[k] < too_much[k]) & in_use & ~long, sure: u64 = 0
+  prove every name in names {
+    name.size >= mask_size or best_score(query, name) == no_score or query.size <= name.size
+  } by {
+    if best_score(query, name) != no_score {
+      model.has_fewer(query, name, 0, query.size, name.size)
+    }
+  }
+
+  if kept.count_ones() * levels_per_placing > levels {
+    closer = @least_losses(wanted, positions, word_starts, sizes, levels, query, names)
+    spec rough = losses
+    for k in 0..lanes {
+      invariant every j in 0..lanes {
+        losses[j] == if j < k { max(rough[j], closer[j]) } else { rough[j] }
+      }
+
+      losses[k] = max(losses[k], closer[k])
+    }
+
+    kept &= lanes_where(k => losses[k] < too_much[k])
+    if has_own_tags { sure = lanes_where(k => closer[k] < u64(levels)) & kept }
+    prove every name in names {
+      name.size >= mask_size
+        or best_by(query, name, wanted.size, name.size) == no_score
+        or wanted.size <= name.size
+    } by {
+      if best_by(query, name, wanted.size, name.size) != no_score {
+        model.has_fewer(query, name, 0, wanted.size, name.size)
+      }
+    }
+  }
+
+  Verdict { kept: kept | long, sure, losses }
+}
+
 // Returns no more than what each lane loses, by giving each letter the best of its positions. It's
 // `no_match` if a lane doesn't have the letters in order.
-inline fn rough_losses(wanted: [Wanted], positions: [Row], word_starts: Row, sizes: Row) -> Row {
+inline fn rough_losses(
+  wanted: [Wanted],
+  positions: [Row],
+  word_starts: Row,
+  sizes: Row,
+  query: ProofOnly<List<Letter>>,
+  names: ProofOnly<List<List<Letter>>>,
+) -> Row {
   require wanted.size == positions.size
+  proved require are_wanted(wanted, query) and show_all(positions, word_starts, sizes, query, names)
+  claim every k in 0..lanes { result[k] <= no_match }
+  claim every k, name in names {
+    name.size >= mask_size
+      or not is_within(
+        best_by(query, name, wanted.size, name.size),
+        Int(result[k]) - 1,
+        query,
+        wanted.size,
+      )
+  }
 
   var next = [u64(1); lanes], losses = [u64(0); lanes], inside = [u64(0); lanes]
   for k in 0..lanes { inside[k] = through_bit(sizes[k]) >> 1 }
   for i, letter in wanted {
+    invariant every k in 0..lanes { losses[k] <= largest_step * i }
+    invariant every k, name in names { is_rough_bound(next[k], losses[k], query, name, i) }
+
     row = positions[i]
-    (astray, only_adjacent, only_word_start) =
-      (u64(letter.astray), u64(letter.only_adjacent), u64(letter.only_word_start))
+    spec (was_next, had_lost) = (next, losses)
     for k in 0..lanes {
+      invariant every j in k..lanes { next[j] == was_next[j] and losses[j] == had_lost[j] }
+      invariant every j in 0..k { losses[j] <= had_lost[j] + largest_step }
+      invariant every j in 0..min(k, names.size) {
+        is_rough_bound(next[j], losses[j], query, names[j], i + 1)
+      }
+
       found = row[k] & inside[k] & from_first_bit(next[k])
-      var lost = if (found & next[k]) != 0 { only_adjacent } else { astray }
-      lost = if (found & word_starts[k]) != 0 { min(lost, only_word_start) } else { lost }
-      losses[k] += if (found & next[k] & word_starts[k]) != 0 { 0 } else { lost }
-      next[k] = found <<% 1
+      proof if k < names.size {
+        rough_step(row[k], word_starts[k], sizes[k], next[k], losses[k], query, names[k], i)
+      }
+
+      losses[k] += letter.least_loss(found, next[k], word_starts[k])
+      next[k] = after_each(found)
     }
   }
 
+  spec totals = losses
   for k in 0..lanes {
+    invariant every j in 0..lanes {
+      losses[j] == if j < k and next[j] == 0 { no_match } else { totals[j] }
+    }
+
     losses[k] = if next[k] == 0 { no_match } else { losses[k] }
   }
 
+  prove every k, name in names {
+    name.size >= mask_size
+      or not is_within(
+        best_by(query, name, wanted.size, name.size),
+        Int(losses[k]) - 1,
+        query,
+        wanted.size,
+      )
+  } by {
+    prove is_rough_bound(next[k], totals[k], query, name, wanted.size)
+    prove best_at(query, name, wanted.size, model.best_end(query, name, wanted.size, name.size))
+      == best_by(query, name, wanted.size, name.size)
+  }
+
   losses
+}
+
+// What the letter loses at the best of the `found` positions. It's adjacent at those in `next`.
+inline fn Wanted.least_loss(self, found: u64, next: u64, word_starts: u64) -> u64 {
+  claim result <= largest_step
+
+  var lost = if (found & next) != 0 { u64(@only_adjacent) } else { u64(@astray) }
+  lost = if (found & word_starts) != 0 { min(lost, u64(@only_word_start)) } else { lost }
+  if (found & next & word_starts) != 0 { 0 } else { lost }
 }
 
 // For each loss, `adjacent` has the positions just after the last letter, and `later` has those and
@@ -163,6 +380,10 @@ type Ways {
   adjacent: [Row; largest_step + most_levels] = [[u64(0); lanes]; largest_step + most_levels],
   later: [Row; largest_step + most_levels] = [[u64(0); lanes]; largest_step + most_levels],
 }
+  claim every level in 0..largest_step, k in 0..lanes { @adjacent[level][k] == 0 }
+  claim every level in 0..largest_step + most_levels, k in 0..lanes {
+    @later[level][k] == from_first_bit(@adjacent[level][k])
+  }
 
 // Returns the fewest points that each lane loses, or `levels` if it's that many or more.
 inline fn Ways.least_losses(
@@ -172,30 +393,76 @@ inline fn Ways.least_losses(
   word_starts: Row,
   sizes: Row,
   levels: Size,
+  query: ProofOnly<List<Letter>>,
+  names: ProofOnly<List<List<Letter>>>,
 ) -> Row {
   require levels <= most_levels, wanted.size == positions.size
+  proved require are_wanted(wanted, query) and show_all(positions, word_starts, sizes, query, names)
+  claim every k in 0..lanes { result[k] <= levels }
+  claim every k, name in names { is_least_loss(result[k], levels, query, name, wanted.size) }
 
-  // The first letter is adjacent only at the very start, where a word starts too.
   for level in 0..levels {
+    invariant every done in largest_step..largest_step + level {
+      is_row(@adjacent[done], done, query, names, 1)
+    }
+
     var next = [u64(0); lanes]
-    anywhere = if level >= wanted[0].astray { u64.max_value() } else { 1 }
-    at_word_start = if level >= wanted[0].only_word_start { u64.max_value() } else { 0 }
     for k in 0..lanes {
-      next[k] = (positions[0][k] & ((word_starts[k] & at_word_start) | anywhere)) <<% 1
+      invariant every j in 0..min(k, names.size) { is_level(next[j], level, query, names[j], 1) }
+
+      proof if k < names.size {
+        first_level(positions[0][k], word_starts[k], level, query, names[k])
+      }
+
+      next[k] = wanted[0].first_ends(positions[0][k], word_starts[k], level)
     }
 
     @set(largest_step + level, next)
   }
 
   for i in 1..wanted.size {
+    invariant every level in largest_step..largest_step + levels {
+      is_row(@adjacent[level], level, query, names, i)
+    }
+
     letter = wanted[i]
     found = positions[i]
+    prove every level in 0..largest_step, k in 0..names.size {
+      is_level(@adjacent[level][k], level - largest_step, query, names[k], i)
+    } by {
+      nothing_gains(level - largest_step, query, names[k], i)
+    }
+
     for level in reverse largest_step..largest_step + levels {
+      invariant every to_do in 0..level { is_row(@adjacent[to_do], to_do, query, names, i) }
+      invariant every done in level..largest_step + levels {
+        is_row(@adjacent[done], done, query, names, i + 1)
+      }
+
       var next = [u64(0); lanes]
       for k in 0..lanes {
+        invariant every j in 0..min(k, names.size) {
+          is_level(next[j], level - largest_step, query, names[j], i + 1)
+        }
+
+        proof if k < names.size {
+          next_level(
+            found[k],
+            word_starts[k],
+            level - largest_step,
+            query,
+            names[k],
+            i,
+            @adjacent[level][k],
+            @adjacent[level - letter.only_word_start][k],
+            @adjacent[level - letter.only_adjacent][k],
+            @adjacent[level - letter.astray][k],
+          )
+        }
+
         at_word_start = @adjacent[level][k] | @later[level - letter.only_word_start][k]
         anywhere = @adjacent[level - letter.only_adjacent][k] | @later[level - letter.astray][k]
-        next[k] = (found[k] & ((word_starts[k] & at_word_start) | anywhere)) <<% 1
+        next[k] = after_each(found[k] & ((word_starts[k] & at_word_start) | anywhere))
       }
 
       @set(level, next)
@@ -203,8 +470,24 @@ inline fn Ways.least_losses(
   }
 
   var losses = [u64(0); lanes]
-  for ends in @adjacent[largest_step..largest_step + levels] {
+  prove every name in names { is_least_loss(0, 0, query, name, wanted.size) } by {
+    model.at_most_perfect(query, name, wanted.size, name.size)
+  }
+
+  for loss, ends in @adjacent[largest_step..largest_step + levels] {
+    invariant every k in 0..lanes { losses[k] <= loss }
+    invariant every k, name in names { is_least_loss(losses[k], loss, query, name, wanted.size) }
+
     for k in 0..lanes {
+      invariant every j in 0..lanes { losses[j] <= loss + Int(j < k) }
+      invariant every j, name in names {
+        is_least_loss(losses[j], loss + Int(j < k), query, name, wanted.size)
+      }
+
+      proof if k < names.size {
+        any_end(ends[k], sizes[k], loss, query, names[k], wanted.size)
+      }
+
       losses[k] += if (ends[k] & through_bit(sizes[k])) == 0 { 1 } else { 0 }
     }
   }
@@ -212,7 +495,19 @@ inline fn Ways.least_losses(
   losses
 }
 
+// The first letter is adjacent only at the very start, where a word starts too.
+inline fn Wanted.first_ends(self, found: u64, word_starts: u64, loss: Int) -> u64 {
+  anywhere = if loss >= @astray { u64.max_value() } else { 1 }
+  at_word_start = if loss >= @only_word_start { u64.max_value() } else { 0 }
+  after_each(found & ((word_starts & at_word_start) | anywhere))
+}
+
 inline fn Ways.set(edit self, level: Size, next: Row) {
+  require largest_step <= level < largest_step + most_levels
+  claim every other in 0..largest_step + most_levels {
+    @adjacent[other] == if other == level { next } else { (old @adjacent)[other] }
+  }
+
   for k in 0..lanes { @adjacent[level][k] = next[k] }
   for k in 0..lanes { @later[level][k] = from_first_bit(next[k]) }
 }

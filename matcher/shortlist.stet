@@ -29,7 +29,7 @@ pub type Shortlist { pub readonly limit: Size, pub readonly ranked: List<Candida
 pub fn Shortlist.new(limit: Size) -> Shortlist { Shortlist { limit, ranked: [] } }
 
 // The candidate's place is listed at least as well, or else the list is full of better ones.
-spec fn Shortlist.accounts_for(self, candidate: Candidate) -> Bool {
+pub spec fn Shortlist.accounts_for(self, candidate: Candidate) -> Bool {
   @ranked.any(kept => kept.place == candidate.place and not candidate.outranks(kept))
     or (@ranked.size == @limit and @ranked.all(kept => kept.outranks(candidate)))
 }
@@ -42,6 +42,15 @@ pub fn Shortlist.offer(edit self, candidate: Candidate) {
   claim every kept in @ranked { kept == candidate or (old @ranked).has(kept) }
   claim @accounts_for(candidate)
   claim every earlier in old @ranked { @accounts_for(earlier) }
+  claim every other: Candidate {
+    if (old self).accounts_for(other) { @accounts_for(other) }
+  }
+
+  // Candidates that come in order are listed in order.
+  claim if old @ranked.size < @limit
+      and every kept in old @ranked { kept.outranks(candidate) and kept.place != candidate.place } {
+    @ranked == old @ranked + [candidate]
+  }
 
   if @ranked.find_where(kept => kept.place == candidate.place) is some(rival) {
     if not candidate.outranks(@ranked[rival]) { return }
@@ -56,17 +65,35 @@ pub fn Shortlist.offer(edit self, candidate: Candidate) {
 
 // Returns true if the candidate's place is already listed with one that it doesn't outrank.
 pub fn Shortlist.has_better(self, candidate: Candidate) -> Bool {
+  claim if result { @accounts_for(candidate) }
+
   @ranked.first_where(kept => kept.place == candidate.place) is some(rival)
     and not candidate.outranks(rival)
 }
 
 // To get onto the list, a partial match needs more than `score`, or that much and a spelling before
-// `spelling`. That relies on spellings being numbered in order of place.
+// `spelling`.
 pub data Bar { score: Int, spelling: Size }
+
+pub spec fn Bar.keeps_out(self, spelling: Size, score: Int) -> Bool {
+  score < @score or (score == @score and spelling >= @spelling)
+}
 
 pub const past_every_spelling: Size = 1 << 56
 
 pub fn Shortlist.bar(self) -> Bar {
+  // What it keeps out couldn't get onto the list, so long as a later spelling never has an earlier
+  // place.
+  claim every other: Candidate {
+    if other.fit is :partial
+        and 0 <= other.score < Int.max_value()
+        and other.spelling < past_every_spelling
+        and result.keeps_out(other.spelling, other.score)
+        and every kept in @ranked { kept.spelling > other.spelling or kept.place <= other.place } {
+      @accounts_for(other)
+    }
+  }
+
   if @ranked.size < @limit { return Bar { score: 0, spelling: past_every_spelling } }
   if @ranked.last() is some(worst) and worst.fit is :partial {
     Bar { score: worst.score, spelling: worst.spelling }
@@ -77,5 +104,9 @@ pub fn Shortlist.bar(self) -> Bar {
 
 // Only the spellings before this one get onto the list with a partial match of that score.
 pub inline fn Bar.cutoff(self, score: Int) -> Size {
+  claim every spelling in 0..past_every_spelling {
+    (spelling >= result) == @keeps_out(spelling, score)
+  }
+
   if score > @score { past_every_spelling } else if score == @score { @spelling } else { 0 }
 }
