@@ -33,15 +33,58 @@ pub inline fn profile_of(letters: [Letter]) -> Profile {
 
 // Returns the addresses with similar spellings together. Each has the profile at its own index.
 pub fn similar_order(addresses: [Size], take profiles: List<Profile>) -> List<Int> {
+  proved require profiles.size == addresses.size
+  claim result.size == addresses.size
+  claim every address in addresses { result.has(address) }
+  claim every at in 0..result.size {
+    any address in addresses { address == result[at] }
+  }
+
   make_sort_keys(edit profiles)
 
   // Each index goes below its key, which gives up its lowest bits if there isn't room for both.
   index_bits = profiles.size.bit_width()
   dropped_bits = max(profile_bits + index_bits - 56, 0)
-  for index, edit key in profiles { key = ((key >> dropped_bits) << index_bits) + index }
+  for index, edit key in profiles {
+    invariant every done in 0..index { index_in(profiles[done], index_bits) == done }
+
+    key = with_index(key >> dropped_bits, index, index_bits)
+  }
+
+  spec unsorted = profiles
   numbers.sort_ints(edit profiles)
-  for edit key in profiles { key = addresses[key & ((1 << index_bits) - 1)] }
+  spec keys = profiles
+  prove every index, key in unsorted { keys.has(key) and index_in(key, index_bits) == index }
+  for at, edit key in profiles {
+    invariant every k in 0..profiles.size {
+      if k < at {
+        addresses.get(index_in(keys[k], index_bits)) is some(address) and profiles[k] == address
+      } else {
+        profiles[k] == keys[k]
+      }
+    }
+
+    key = addresses[index_in(key, index_bits)]
+  }
+
+  prove every index, address in addresses { profiles.has(address) } by {
+    if keys.find(unsorted[index]) is some(at) { prove profiles[at] == address }
+  }
+
   profiles
+}
+
+inline fn with_index(key: Int, index: Size, index_bits: Size) -> Int {
+  require index_bits <= 56 and index < 1 << index_bits
+  claim index_in(result, index_bits) == index
+
+  (key << index_bits) | index
+}
+
+inline fn index_in(key: Int, index_bits: Size) -> Int {
+  require index_bits <= 56
+
+  key & ((1 << index_bits) - 1)
 }
 
 // A key has the script, and then a bit for each letter, with that script's rarest highest. The bits
