@@ -73,14 +73,11 @@ fn Index.offer_leaders(self, query: Query, edit shortlist: Shortlist) -> Bool {
   true
 }
 
-// A match has any start of what was typed, and by this many letters the sieve has done what it can.
-const most_sifted = 64
-
 // Survivors are scored in bands, by the points that they must lose. Each band ends at one of these.
 const band_ends = [0, 2, 5, 7, 10, 15, largest_loss]
 
 fn Index.offer_survivors(self, query: Query, has_exact_matches: Bool, edit shortlist: Shortlist) {
-  var survivors = @sieve.sift(query.letters.first_items(most_sifted))
+  var survivors = @sieve.sift(query.letters, proof_only(@spellings))
   if survivors.is_empty() { return }
 
   var screen = Screen(query), placer = Placer(), batch = List<Size>(), prospects = List<Prospect>()

@@ -244,3 +244,14 @@ pub spec fn best_end(query: [Letter], name: [Letter], count: Int, end: Int) -> I
 pub spec fn is_within(score: Int, loss: Int, query: [Letter], count: Int) -> Bool {
   score != no_score and perfect_for(query, count) - score <= loss
 }
+
+// A position of typed letter `i` in a name that matches.
+pub spec fn position_of(query: [Letter], name: [Letter], i: Int) -> Int {
+  claim if 0 <= i < query.size and best_score(query, name) != no_score {
+    0 <= result < name.size and is_same(query[i], name[result])
+  } by {
+    has_fewer(query, name, i + 1, query.size, name.size)
+  }
+
+  best_end(query, name, i + 1, name.size) - 1
+}

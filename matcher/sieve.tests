@@ -2,21 +2,23 @@ import random
 import ./letters { letters_of }
 import ./parts { summarized }
 import ./scoring { Scorer }
-import ./survivors { largest_loss }
 
-data Sample { sieve: Sieve, addresses: List<Size> }
+data Sample { sieve: Sieve, spellings: Spellings, addresses: List<Size> }
 
 fn sieve_of(texts: [Text]) -> Sample {
   (spellings, summaries) = summarized(texts)
   Sample {
     sieve: Sieve(spellings, slot_order(summaries.addresses, summaries.profiles)),
+    spellings,
     addresses: summaries.addresses,
   }
 }
 
 // Returns the indexes of the texts that get through.
 fn Sample.kept(self, typed: Str, slack: Size = 1000, cutoff: Size? = none) -> List<Int> {
-  var survivors = @sieve.sift(letters_of(typed)), numbers = List<Int>(), batch = List<Size>()
+  var survivors = @sieve.sift(letters_of(typed), proof_only(@spellings))
+  var numbers = List<Int>()
+  var batch = List<Size>()
   while survivors.next_batch(@sieve.order, slack, cutoff, edit batch) {
     for spelling in batch {
       numbers.push(@addresses.partition_point(address => address < spelling))
