@@ -53,7 +53,7 @@ pub fn Index.rank(self, query: Query, limit: Size) -> Shortlist {
 
 // Returns true if the query has leaders, and all that fit on the list were perfect matches.
 fn Index.offer_leaders(self, query: Query, edit shortlist: Shortlist) -> Bool {
-  all_leaders = @starts.leaders_for(query.letters) else return false
+  all_leaders = @starts.leaders_for(query.letters, proof_only(@spellings)) else return false
   leaders = all_leaders.first_items(shortlist.limit)
   for spelling in leaders { @spellings.prefetch(spelling) }
 

@@ -108,7 +108,7 @@ pub fn Sieve.new(spellings: Spellings, take order: Addresses) -> Sieve {
     shard.first_row == bounds[number] and shard.stored.size == bounds[number + 1] - bounds[number]
   }
 
-  prove every number, shard in shards { shard.is_in(shard.stored) }
+  prove every shard in shards { shard.is_in(shard.stored) }
   prove every number, shard in shards {
     shard.describes(
       order.items[number * shard_size..min((number + 1) * shard_size, order.size)],

@@ -4,11 +4,14 @@
 // After its first letter, a start is known only by its tags, so what's found here has to be
 // checked.
 
+part proofs/starts
+
 import parallel
 import ./addresses { Addresses }
 import ./letters { Letter }
+import ./model { is_same }
 import ./shortlist { Candidate, Shortlist }
-import ./spellings { Spellings, tag_count, tag_of }
+import ./spellings { Spellings, mask_size, places_rise, tag_count, tag_of }
 
 // This is the length of a search's list, unless its caller says otherwise.
 pub const leader_count = 8
@@ -19,64 +22,212 @@ const longest = 24
 // A hash of the start, above its size. That's never 0, which marks a free slot.
 type Key = u64
 
-fn first_key(code_point: u32) -> Key { next_key(u64(code_point) << 8, 0) }
+fn first_key(code_point: u32) -> Key {
+  claim size_in(result) == 1
+
+  next_key(u64(code_point) << 8, 0)
+}
 
 inline fn next_key(key: Key, tag: u8) -> Key {
+  claim size_in(key) > longest or size_in(result) == size_in(key) + 1
+
   hash = (key.rotate_left(32) ^ tag) *% 0x9e37_79b9_7f4a_7c15
   (hash & ~u64(0xff)) | ((key & 0xff) + 1)
+}
+
+// They have the same first letter, and then the same tags, for `size` letters in all.
+pub spec fn share_start(one: [Letter], other: [Letter], size: Int) -> Bool {
+  1 <= size <= min(one.size, other.size)
+    and is_same(one[0], other[0])
+    and every at in 1..size { tag_of(one[at]) == tag_of(other[at]) }
+}
+
+// How a spelling ranks among those that score alike, when its first `size` letters are typed.
+pub spec fn as_start(spellings: Spellings, spelling: Size, size: Int) -> Candidate {
+  record = spellings.at(spelling)
+  Candidate {
+    place: record.owner.place,
+    spelling,
+    fit: if record.letters.size == size { record.owner.exact_fit } else { :partial },
+    score: 0,
+  }
+}
+
+// They're the best of the spellings that share their start, in order and with no place twice.
+pub spec fn are_leaders(leaders: [Int], spellings: Spellings, size: Int) -> Bool {
+  opaque
+
+  claim if result {
+    leaders.size == leader_count and every leader in leaders { spellings.has(leader) }
+  }
+
+  leaders.size == leader_count
+    and (every leader in leaders { spellings.has(leader) })
+    and (every j in 0..leader_count, i in 0..j {
+      as_start(spellings, leaders[i], size).outranks(as_start(spellings, leaders[j], size))
+        and spellings.at(leaders[i]).owner.place != spellings.at(leaders[j]).owner.place
+    })
+    and every other: Size {
+      if spellings.has(other)
+          and share_start(spellings.at(leaders[0]).letters, spellings.at(other).letters, size) {
+        is_led(leaders, spellings, other, size)
+      }
+    }
+}
+
+// The spelling's place has a leader that's at least as good, or all of the leaders are better.
+pub spec fn is_led(leaders: [Int], spellings: Spellings, spelling: Size, size: Int) -> Bool {
+  require every leader in leaders { spellings.has(leader) }
+
+  led = as_start(spellings, spelling, size)
+  (any leader in leaders {
+    spellings.at(leader).owner.place == led.place
+      and not led.outranks(as_start(spellings, leader, size))
+  }) or every leader in leaders { as_start(spellings, leader, size).outranks(led) }
 }
 
 data Start { key: Key, leaders: [Int; leader_count] }
 
 // A hash table. Each slot has a key, and `leader_count` addresses in `leaders`.
 pub type Starts { keys: List<Key>, leaders: Addresses }
+  claim @leaders.size == @keys.size * leader_count and @keys.has(0)
 
-// Each spelling has an address and a first letter, in order of place.
+// A key may stand for more than one start, but each slot's leaders are right for a start of theirs.
+pub spec fn Starts.is_for(self, spellings: Spellings) -> Bool {
+  opaque
+
+  is_table(@keys, @leaders.items, spellings)
+}
+
+// The lists have each spelling's address and first letter, in order.
+pub spec fn are_listed(addresses: [Size], first_letters: [u32], spellings: Spellings) -> Bool {
+  addresses.size == first_letters.size
+    and rises(addresses)
+    and (every at, address in addresses {
+      spellings.has(address) and first_letters[at] == spellings.at(address).letters[0].code_point()
+    })
+    and every spelling: Size {
+      if spellings.has(spelling) { addresses.has(spelling) }
+    }
+}
+
 pub fn Starts.new(spellings: Spellings, addresses: [Size], first_letters: [u32]) -> Starts {
-  var family_sizes = Map<u32, Int>()
-  for letter in first_letters { family_sizes.increment(letter) }
+  proved require are_listed(addresses, first_letters, spellings)
+  claim result.is_for(spellings)
 
-  // Each first letter gets a run of `members`, and its size becomes where its next member goes.
-  var bounds: List<Int> = [0]
-  for _, edit size in family_sizes {
-    start = bounds[bounds.size - 1]
-    bounds.push(start + size)
-    size = start
-  }
-
-  var members = List<Size>.filled(addresses.size, 0)
-  for index, letter in first_letters {
-    edit next = family_sizes.get(letter) else panic("it was counted")
-    members[next] = addresses[index]
-    next += 1
-  }
-
-  family_letters = family_sizes.keys()
-  found = parallel.map_parts(edit members, bounds, (number, edit family) => {
-    var finder = Finder {}
-    finder.explore(spellings, edit family, first_key(family_letters[number]), 1)
-    take finder.found
-  })
+  found = parallel.map(
+    families(addresses, first_letters, proof_only(spellings)),
+    family => starts_in(family, spellings),
+  )
+  prove every starts in found { are_right(starts, spellings) }
 
   slots = found.sum(family => family.size) * 3 / 2 + 1
   var keys = List.filled(slots, Key(0)), leaders = List.filled(slots * leader_count, 0)
-  for family in found {
-    for start in family {
-      slot = slot_for(keys, start.key)
-      keys[slot] = start.key
-      leaders.chunk(slot, leader_count).copy_from(start.leaders)
+  for number, family in found {
+    invariant keys.size == slots and is_table(keys, leaders, spellings)
+    invariant keys.count(key => key == 0) >= slots - found[..number].sum(starts => starts.size)
+
+    prove found[..number].sum(starts => starts.size) + family.size
+      <= found.sum(starts => starts.size)
+    for done, start in family {
+      invariant keys.size == slots and is_table(keys, leaders, spellings)
+      invariant keys.count(key => key == 0)
+        >= slots - found[..number].sum(starts => starts.size) - done
+
+      insert(edit keys, edit leaders, start, proof_only(spellings))
     }
   }
 
   Starts { keys, leaders: Addresses(leaders) }
 }
 
-inline fn home_slot(keys: [Key], key: Key) -> Size { Int(key.mul_high(u64(keys.size))) }
+// The spellings that have one first letter.
+data Family { first_letter: u32, members: List<Size> }
+
+fn families(
+  addresses: [Size],
+  first_letters: [u32],
+  spellings: ProofOnly<Spellings>,
+) -> List<Family> {
+  proved require are_listed(addresses, first_letters, spellings)
+  claim every family in result { is_family(family.members, spellings, 1) }
+
+  var numbers = Map<u32, Size>(), found = List<Family>()
+  for index, letter in first_letters {
+    invariant every known, number in numbers {
+      number < found.size and found[number].first_letter == known
+    }
+
+    invariant every number, family in found { numbers.get(family.first_letter) == number }
+    invariant every done in 0..index { numbers.has(first_letters[done]) }
+    invariant every family in found {
+      family.members == with_key(addresses, first_letters, family.first_letter, 0, index)
+    }
+
+    number = numbers.get_or_insert(letter, found.size)
+    proof if number == found.size { none_with_key(addresses, first_letters, letter, index) }
+    if number == found.size { found.push(Family { first_letter: letter, members: [] }) }
+    found[number].members.push(addresses[index])
+  }
+
+  prove every family in found { is_family(family.members, spellings, 1) } by {
+    first_family(addresses, first_letters, family.first_letter, spellings)
+  }
+
+  found
+}
+
+fn starts_in(family: Family, spellings: Spellings) -> List<Start> {
+  proved require is_family(family.members, spellings, 1)
+  claim are_right(result, spellings)
+
+  if family.members.size < leader_count { return [] }
+  var finder = Finder {}, members = copy family.members
+  finder.explore(spellings, edit members, first_key(family.first_letter), 1)
+  take finder.found
+}
+
+inline fn insert(
+  edit keys: [Key],
+  edit leaders: [Int],
+  start: Start,
+  spellings: ProofOnly<Spellings>,
+) {
+  proved require keys.count(key => key == 0) > 0
+    and is_table(keys, leaders, spellings)
+    and are_leaders(start.leaders, spellings, size_in(start.key))
+  claim is_table(keys, leaders, spellings)
+    and keys.count(key => key == 0) >= (old keys).count(key => key == 0) - 1
+
+  slot = slot_for(keys, start.key)
+  keys[slot] = start.key
+  leaders.chunk(slot, leader_count).copy_from(start.leaders)
+  prove leaders[slot * leader_count..(slot + 1) * leader_count] == start.leaders[..]
+  prove every other in 0..keys.size {
+    other == slot
+      or leaders[other * leader_count..(other + 1) * leader_count]
+        == (old leaders)[other * leader_count..(other + 1) * leader_count]
+  }
+}
+
+inline fn home_slot(keys: [Key], key: Key) -> Size {
+  claim result < max(keys.size, 1)
+
+  Int(key.mul_high(u64(keys.size)))
+}
 
 // Returns the slot that has the key, or else a free one.
 fn slot_for(keys: [Key], key: Key) -> Size {
+  proved require keys.has(0)
+  claim result < keys.size
+  claim terminates
+
+  spec free = keys.find(0) else 0
   var slot = home_slot(keys, key)
   while keys[slot] != key and keys[slot] != 0 {
+    invariant slot < keys.size
+    decreases if slot <= free { free - slot } else { keys.size + free - slot }
+
     slot = if slot + 1 == keys.size { 0 } else { slot + 1 }
   }
 
@@ -84,17 +235,35 @@ fn slot_for(keys: [Key], key: Key) -> Size {
 }
 
 // Returns the spellings that lead the ranking, in order, provided that each is a perfect match.
-pub fn Starts.leaders_for(self, query: [Letter]) -> [Size; leader_count]? {
+pub fn Starts.leaders_for(
+  self,
+  query: [Letter],
+  spellings: ProofOnly<Spellings>,
+) -> [Int; leader_count]? {
+  proved require @is_for(spellings)
+  claim if result is some(leaders) { are_leaders(leaders, spellings, query.size) }
+
   if not (1 <= query.size <= longest) { return none }
 
   var key = first_key(query[0].code_point())
-  for letter in query[1..] { key = next_key(key, tag_of(letter)) }
+  for at in 1..query.size {
+    invariant size_in(key) == at
+
+    key = next_key(key, tag_of(query[at]))
+  }
+
   @leaders.prefetch(home_slot(@keys, key) * leader_count)
   slot = slot_for(@keys, key)
   if @keys[slot] != key { return none }
 
-  var leaders: [Size; leader_count] = [0; leader_count]
-  for rank in 0..leader_count { leaders[rank] = @leaders.get(slot * leader_count + rank) }
+  var leaders = [0; leader_count]
+  for rank in 0..leader_count {
+    invariant every done in 0..rank { leaders[done] == @leaders.items[slot * leader_count + done] }
+
+    leaders[rank] = @leaders.get(slot * leader_count + rank)
+  }
+
+  prove leaders[..] == @leaders.items[slot * leader_count..(slot + 1) * leader_count]
   leaders
 }
 
@@ -104,39 +273,45 @@ type Finder { found: List<Start> = [], next_tags: List<u8> = [], unsorted: List<
 // Stands for the tag after a spelling's last.
 const ended: u8 = tag_count
 
-// Finds the leaders of `members`, which rise and share their first `size` letters, and then those
-// of each longer start.
+// Finds the leaders of `members`, which share their first `size` letters, and then those of each
+// longer start.
 fn Finder.explore(edit self, spellings: Spellings, edit members: [Size], key: Key, size: Size) {
+  proved require is_family(members, spellings, size)
+    and size_in(key) == size
+    and are_right(@found, spellings)
+  claim are_right(@found, spellings)
+  decreases max(longest + 1 - size, 0)
+
   if members.size < leader_count or size > longest { return }
 
-  var shortlist = Shortlist(leader_count)
-  for spelling in members {
-    shortlist.offer(Candidate {
-      place: spellings.owner(spelling).place,
-      spelling,
-      fit: :partial,
-      score: 0,
-    })
-
-    if shortlist.ranked.size == leader_count { break }
-  }
-
+  var shortlist = first_places(spellings, members, proof_only(size))
   if shortlist.ranked.size < leader_count { return }
 
+  spec family = members
+  spec tags = next_tags_of(family, spellings, size)
   bounds = @sort_by_tag(spellings, edit members, size)
-  for spelling in members[bounds[Int(ended)]..] {
-    owner = spellings.owner(spelling)
-    shortlist.offer(Candidate { place: owner.place, spelling, fit: owner.exact_fit, score: 0 })
-  }
+  proof members_with_key(family, tags, u32(ended), 0, family.size)
+  prove members[bounds[Int(ended)]..] == with_key(family, tags, u32(ended), 0, family.size)
+  @found.push(Start {
+    key,
+    leaders: leaders_of(
+      shortlist,
+      members[bounds[Int(ended)]..],
+      spellings,
+      proof_only(family),
+      proof_only(size),
+    ),
+  })
 
-  var leaders = [0; leader_count]
-  for rank, leader in shortlist.ranked { leaders[rank] = leader.spelling }
-  @found.push(Start { key, leaders })
-
+  spec sorted = members
   for tag in 0..tag_count {
+    invariant are_right(@found, spellings)
+      and every at in bounds[tag]..members.size { members[at] == sorted[at] }
+
     if bounds[tag + 1] - bounds[tag] < leader_count { continue }
 
-    // allow(may-not-terminate): each call adds one to `size`, which stops at `longest`.
+    prove members[bounds[tag]..bounds[tag + 1]] == sorted[bounds[tag]..bounds[tag + 1]]
+    proof next_family(family, spellings, size, u32(tag))
     @explore(
       spellings,
       edit members[bounds[tag]..bounds[tag + 1]],
@@ -144,6 +319,101 @@ fn Finder.explore(edit self, spellings: Spellings, edit members: [Size], key: Ke
       size + 1,
     )
   }
+}
+
+// Lists the first few places among the members, as if none of them were typed in full.
+inline fn first_places(spellings: Spellings, members: [Size], size: ProofOnly<Size>) -> Shortlist {
+  proved require is_family(members, spellings, size)
+  claim result.limit == leader_count
+  claim every kept in result.ranked {
+    members.has(kept.spelling) and kept == as_start(spellings, kept.spelling, 0)
+  }
+
+  claim every spelling in members { result.accounts_for(as_start(spellings, spelling, 0)) }
+
+  var shortlist = Shortlist(leader_count)
+  for at, spelling in members {
+    invariant shortlist.limit == leader_count
+    invariant every kept in shortlist.ranked {
+      (any done in 0..at { members[done] == kept.spelling })
+        and kept == as_start(spellings, kept.spelling, 0)
+    }
+
+    invariant every done in 0..at {
+      shortlist.accounts_for(as_start(spellings, members[done], 0))
+    }
+
+    if shortlist.ranked.size == leader_count {
+      prove every later in at..members.size, kept in shortlist.ranked {
+        kept.outranks(as_start(spellings, members[later], 0))
+      } by {
+        places_rise(spellings, kept.spelling, members[later])
+      }
+
+      break
+    }
+
+    place = spellings.owner(spelling).place
+    shortlist.offer(Candidate { place, spelling, fit: :partial, score: 0 })
+  }
+
+  shortlist
+}
+
+// Adds the members that are `whole` to the first places.
+inline fn leaders_of(
+  take first: Shortlist,
+  whole: [Size],
+  spellings: Spellings,
+  members: ProofOnly<List<Size>>,
+  size: ProofOnly<Size>,
+) -> [Int; leader_count] {
+  proved require is_family(members, spellings, size)
+    and first.ranked.size == leader_count
+    and first.limit == leader_count
+  proved require every kept in first.ranked {
+    members.has(kept.spelling) and kept == as_start(spellings, kept.spelling, 0)
+  }
+
+  proved require every spelling in members { first.accounts_for(as_start(spellings, spelling, 0)) }
+  proved require every spelling in whole {
+    members.has(spelling) and spellings.at(spelling).letters.size == size
+  }
+
+  proved require every spelling in members {
+    whole.has(spelling) or spellings.at(spelling).letters.size != size
+  }
+
+  claim are_leaders(result, spellings, size)
+
+  var shortlist = first
+  for at, spelling in whole {
+    invariant shortlist.ranked.size == leader_count and shortlist.limit == leader_count
+    invariant every kept in shortlist.ranked {
+      members.has(kept.spelling)
+        and (kept == as_start(spellings, kept.spelling, 0)
+          or kept == as_start(spellings, kept.spelling, size))
+    }
+
+    invariant every member in members { shortlist.accounts_for(as_start(spellings, member, 0)) }
+    invariant every done in 0..at {
+      shortlist.accounts_for(as_start(spellings, whole[done], size))
+    }
+
+    owner = spellings.owner(spelling)
+    shortlist.offer(Candidate { place: owner.place, spelling, fit: owner.exact_fit, score: 0 })
+  }
+
+  var leaders = [0; leader_count]
+  for rank, leader in shortlist.ranked {
+    invariant every done in 0..rank { leaders[done] == shortlist.ranked[done].spelling }
+
+    leaders[rank] = leader.spelling
+  }
+
+  prove every member in members { shortlist.accounts_for(as_start(spellings, member, size)) }
+  proof list_leads(shortlist, leaders, members, spellings, size)
+  leaders
 }
 
 // Sorts by the tag at `position`, keeping the order of equal ones, and returns where each tag
@@ -154,22 +424,72 @@ fn Finder.sort_by_tag(
   edit members: [Size],
   position: Size,
 ) -> [Size; tag_count + 1] {
+  proved require position < mask_size and every spelling in members { spellings.has(spelling) }
+  spec tags = next_tags_of(old members, spellings, position)
+  claim @found == old @found
+  claim every tag in 0..tag_count + 1 { result[tag] == count_below(tags, tag) }
+  claim every tag in 0..tag_count + 1 {
+    members[count_below(tags, tag)..count_below(tags, tag + 1)]
+      == with_key(old members, tags, u32(tag), 0, members.size)
+  }
+
   var bounds: [Size; tag_count + 1] = [0; tag_count + 1]
   @next_tags.grow_to(members.size, 0)
   for index, spelling in members {
-    tags = spellings.tags(spelling)
-    @next_tags[index] = if position < tags.size { tags.at(position) } else { ended }
+    invariant @next_tags.size >= members.size
+      and every done in 0..index { u32(@next_tags[done]) == tags[done] }
+
+    found = spellings.tags(spelling)
+    @next_tags[index] = if position < found.size { found.at(position) } else { ended }
   }
 
-  for tag in @next_tags[..members.size] { bounds[Int(tag)] += 1 }
-  for tag in 1..=tag_count { bounds[tag] += bounds[tag - 1] }
+  for index, tag in @next_tags[..members.size] {
+    invariant every other in 0..tag_count + 1 {
+      bounds[other] == with_key(old members, tags, u32(other), 0, index).size
+    }
+
+    bounds[Int(tag)] += 1
+  }
+
+  proof one_more_below(old members, tags, 0)
+  for tag in 1..tag_count + 1 {
+    invariant every other in 0..tag_count + 1 {
+      bounds[other]
+        == if other < tag {
+          count_below(tags, other + 1)
+        } else {
+          with_key(old members, tags, u32(other), 0, members.size).size
+        }
+    }
+
+    proof one_more_below(old members, tags, u32(tag))
+    bounds[tag] += bounds[tag - 1]
+  }
 
   @unsorted.clear()
   @unsorted.extend(members)
+  prove every tag in 0..tag_count + 1 {
+    is_placed(members, bounds[tag], old members, tags, u32(tag), members.size)
+  } by {
+    one_more_below(old members, tags, u32(tag))
+  }
+
   for index, spelling in reverse @unsorted {
+    invariant every other in 0..tag_count + 1 {
+      is_placed(members, bounds[other], old members, tags, u32(other), index)
+    }
+
     tag = Int(@next_tags[index])
+    spec (before, was) = (members, bounds)
+    prove is_placed(members, bounds[tag], old members, tags, u32(tag), index + 1)
+      and bounds[tag] > count_below(tags, tag)
     bounds[tag] -= 1
     members[bounds[tag]] = spelling
+    prove every other in 0..tag_count + 1 {
+      is_placed(members, bounds[other], old members, tags, u32(other), index)
+    } by {
+      places_one(before, members, was[other], was[tag] - 1, old members, tags, u32(other), index)
+    }
   }
 
   bounds

@@ -5,7 +5,9 @@ import ./parts { summarized }
 fn leaders_among(texts: [Text], typed: Str) -> List<Text>? {
   (spellings, summaries) = summarized(texts)
   starts = Starts(spellings, summaries.addresses, summaries.first_letters)
-  (try starts.leaders_for(letters_of(typed))).map(spelling => "{spellings.text(spelling)}")
+  (try starts.leaders_for(letters_of(typed), proof_only(spellings))).map(
+    spelling => "{spellings.text(spelling)}"
+  )
 }
 
 const stands: List<Text> = List.filled_by(12, i => "Stand {20 - i}")
