@@ -1,19 +1,23 @@
 // Ranks places by their spellings. It knows a place by its number, and a spelling by its address.
 
+part proofs/index
+
 import parallel
 import ./addresses { Addresses }
 import ./letters { Letter }
+import ./model { best_score, no_score }
 import ./parts { Part, Summaries }
 import ./placing { Placer }
 import ./query { Query }
 import ./screening { Prospect, Screen }
-import ./shortlist { Candidate, Fit, Shortlist }
+import ./shortlist { Bar, Candidate, Fit, Shortlist }
 import ./sieve { Sieve }
-import ./spellings { Owner, Spellings }
+import ./spellings { Owner, Spellings, places_rise }
 import ./starts { Starts, leader_count }
-import ./survivors { largest_loss }
+import ./survivors { Survivors, largest_loss }
 
 pub type Index { pub readonly spellings: Spellings, starts: Starts, sieve: Sieve }
+  claim @starts.is_for(@spellings) and @sieve.is_for(@spellings)
 
 // The part has all of the places.
 pub fn Index.new(take part: Part) -> Index {
@@ -26,6 +30,10 @@ pub fn Index.new(take part: Part) -> Index {
 
 // This takes the summaries so that they're freed before the sieve is made.
 fn sort_both_ways(spellings: Spellings, take summaries: Summaries) -> (Starts, Addresses) {
+  proved require summaries.describe(spellings.records)
+  claim result.0.is_for(spellings) and sieve.is_order_of(result.1.items, spellings)
+
+  proof lists_all(summaries, spellings)
   Summaries { addresses, first_letters, profiles } = take summaries
 
   // The sort uses up the profiles, and a closure can only take them out of a variable.
@@ -36,8 +44,46 @@ fn sort_both_ways(spellings: Spellings, take summaries: Summaries) -> (Starts, A
   )
 }
 
+// What plainly scoring the spelling gives.
+pub spec fn Index.candidate(self, query: Query, spelling: Size) -> Candidate {
+  record = @spellings.at(spelling)
+  Candidate {
+    place: record.owner.place,
+    spelling,
+    fit: if record.letters.size == query.letters.size { record.owner.exact_fit } else { :partial },
+    score: best_score(query.letters, record.letters),
+  }
+}
+
+// Each candidate on the list is a match, with its plain fit and score.
+pub spec fn Index.is_true(self, query: Query, shortlist: Shortlist) -> Bool {
+  every kept in shortlist.ranked {
+    @spellings.has(kept.spelling)
+      and kept == @candidate(query, kept.spelling)
+      and kept.score != no_score
+  }
+}
+
+// Offering the spelling would change nothing.
+pub spec fn Index.is_settled(self, query: Query, shortlist: Shortlist, spelling: Size) -> Bool {
+  @candidate(query, spelling).score == no_score
+    or shortlist.accounts_for(@candidate(query, spelling))
+}
+
+pub spec fn Index.is_complete(self, query: Query, shortlist: Shortlist) -> Bool {
+  every spelling: Size {
+    if @spellings.has(spelling) { @is_settled(query, shortlist, spelling) }
+  }
+}
+
+// Returns the list that offering it every spelling that matches would give.
 pub fn Index.rank(self, query: Query, limit: Size) -> Shortlist {
-  claim result.limit == limit
+  claim result.limit == limit and @is_true(query, result)
+  claim if query.letters.is_empty() {
+    result.ranked.is_empty()
+  } else {
+    @is_complete(query, result)
+  }
 
   var shortlist = Shortlist(limit)
   if query.letters.is_empty() or limit == 0 { return shortlist }
@@ -53,12 +99,23 @@ pub fn Index.rank(self, query: Query, limit: Size) -> Shortlist {
 
 // Returns true if the query has leaders, and all that fit on the list were perfect matches.
 fn Index.offer_leaders(self, query: Query, edit shortlist: Shortlist) -> Bool {
+  proved require shortlist.ranked.is_empty() and shortlist.limit > 0
+  claim shortlist.limit == old shortlist.limit and @is_true(query, shortlist)
+  claim if result and shortlist.limit <= leader_count { @is_complete(query, shortlist) }
+  claim if result and shortlist.ranked.any(leader => leader.fit is :partial) {
+    @has_exact_matches(query, shortlist)
+  }
+
   all_leaders = @starts.leaders_for(query.letters, proof_only(@spellings)) else return false
   leaders = all_leaders.first_items(shortlist.limit)
   for spelling in leaders { @spellings.prefetch(spelling) }
 
   var folded = List<Letter>()
-  for spelling in leaders {
+  for rank, spelling in leaders {
+    invariant shortlist.limit == old shortlist.limit
+      and shortlist.ranked.size == rank
+      and @lists_leaders(query, shortlist, all_leaders)
+
     if not query.matches_perfectly(@spellings, spelling, edit folded) { return false }
     owner = @spellings.owner(spelling)
     fit: Fit = if @spellings.tags(spelling).size == query.letters.size {
@@ -67,7 +124,14 @@ fn Index.offer_leaders(self, query: Query, edit shortlist: Shortlist) -> Bool {
       :partial
     }
 
+    proof next_leader(self, query, shortlist, all_leaders)
     shortlist.offer(Candidate { place: owner.place, spelling, fit, score: query.perfect })
+  }
+
+  prove every spelling: Size {
+    if @spellings.has(spelling) { @is_settled_by_leaders(query, shortlist, spelling) }
+  } by {
+    leaders_settle(self, query, shortlist, all_leaders, spelling)
   }
 
   true
@@ -77,28 +141,75 @@ fn Index.offer_leaders(self, query: Query, edit shortlist: Shortlist) -> Bool {
 const band_ends = [0, 2, 5, 7, 10, 15, largest_loss]
 
 fn Index.offer_survivors(self, query: Query, has_exact_matches: Bool, edit shortlist: Shortlist) {
+  proved require query.letters.size > 0 and @is_true(query, shortlist)
+  proved require if has_exact_matches { @has_exact_matches(query, shortlist) }
+  claim shortlist.limit == old shortlist.limit
+    and @is_true(query, shortlist)
+    and @is_complete(query, shortlist)
+
   var survivors = @sieve.sift(query.letters, proof_only(@spellings))
-  if survivors.is_empty() { return }
+  prove @are_waiting(query, shortlist, survivors, 0, -1)
+  if survivors.is_empty() {
+    proof none_waiting(self, query, shortlist, survivors, 0, -1)
+    return
+  }
 
   var screen = Screen(query), placer = Placer(), batch = List<Size>(), prospects = List<Prospect>()
   var least_loss = 0
-  for band_end in band_ends {
+  for band, band_end in band_ends {
+    invariant least_loss == if band == 0 { 0 } else { band_ends[band - 1] + 1 }
+    invariant shortlist.limit == old shortlist.limit
+      and screen.typed == query.letters
+      and @is_true(query, shortlist)
+    invariant @are_waiting(query, shortlist, survivors, least_loss, -1)
+      and if has_exact_matches { @has_exact_matches(query, shortlist) }
+
     // The first band has all of the exact matches, which don't have to score well.
     must_try_all = least_loss == 0 and not has_exact_matches
+    spec waiting = survivors
     survivors.begin_band()
+    proof band_begins(self, query, shortlist, waiting, survivors, least_loss, band_end)
     loop {
+      invariant shortlist.limit == old shortlist.limit
+        and screen.typed == query.letters
+        and @is_true(query, shortlist)
+      invariant @are_waiting(query, shortlist, survivors, least_loss, band_end)
+        and if has_exact_matches { @has_exact_matches(query, shortlist) }
+      decreases max(survivors.blocks_ahead(), 0)
+
       bar = shortlist.bar()
+      proof bar_is_fair(self, query, shortlist, bar)
       slack = if must_try_all { Int.max_value() } else { query.perfect - bar.score }
-      if slack < least_loss { return }
+      proof if not must_try_all {
+        hopeless_are_settled(self, query, shortlist, survivors, bar, least_loss, band_end)
+      }
+
+      if slack < least_loss {
+        proof none_waiting(self, query, shortlist, survivors, least_loss, band_end)
+        return
+      }
 
       cutoff: Size? = if slack <= band_end { bar.spelling } else { none }
-      if not survivors.next_batch(@sieve.order, min(slack, band_end), cutoff, edit batch) { break }
+      spec (listed, unserved) = (shortlist, survivors)
+      has_more = survivors.next_batch(@sieve.order, min(slack, band_end), cutoff, edit batch)
+      proof batch_is_taken(
+        self, query, shortlist, unserved, survivors, least_loss, band_end, slack, cutoff, batch,
+      )
+      if not has_more {
+        proof band_ends_well(self, query, shortlist, survivors, least_loss, band_end)
+        break
+      }
+
       screen.pass(@spellings, batch, bar, edit prospects)
       @offer_prospects(prospects, query, edit placer, edit shortlist)
+      prove every spelling in batch { @is_settled(query, shortlist, spelling) }
+      proof batch_is_settled(self, query, listed, shortlist, survivors, least_loss, band_end, batch)
     }
 
     least_loss = band_end + 1
   }
+
+  proof none_waiting(self, query, shortlist, survivors, least_loss, -1)
 }
 
 fn Index.offer_prospects(
@@ -108,9 +219,24 @@ fn Index.offer_prospects(
   edit placer: Placer,
   edit shortlist: Shortlist,
 ) {
+  proved require @is_true(query, shortlist)
+  proved require every prospect in prospects {
+    @spellings.has(prospect.spelling)
+      and prospect.is_right(query.letters, @spellings.at(prospect.spelling).letters)
+  }
+
+  claim @is_true(query, shortlist) and goes_on(old shortlist, shortlist)
+  claim every prospect in prospects { @is_settled(query, shortlist, prospect.spelling) }
+
   var bar = shortlist.bar()
-  for prospect in prospects {
+  for at, prospect in prospects {
+    invariant @is_true(query, shortlist)
+      and goes_on(old shortlist, shortlist)
+      and bar == shortlist.bar()
+    invariant every done in 0..at { @is_settled(query, shortlist, prospects[done].spelling) }
+
     spelling = prospect.spelling
+    proof bar_is_fair(self, query, shortlist, bar)
     if not prospect.may_be_whole and spelling >= bar.cutoff(prospect.most) { continue }
 
     Owner { place, exact_fit } = @spellings.owner(spelling)
@@ -128,6 +254,7 @@ fn Index.offer_prospects(
       }
     }
 
+    prove candidate == @candidate(query, spelling)
     shortlist.offer(candidate)
     bar = shortlist.bar()
   }

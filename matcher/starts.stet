@@ -241,7 +241,9 @@ pub fn Starts.leaders_for(
   spellings: ProofOnly<Spellings>,
 ) -> [Int; leader_count]? {
   proved require @is_for(spellings)
-  claim if result is some(leaders) { are_leaders(leaders, spellings, query.size) }
+  claim if result is some(leaders) {
+    query.size < mask_size and are_leaders(leaders, spellings, query.size)
+  }
 
   if not (1 <= query.size <= longest) { return none }
 

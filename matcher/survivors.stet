@@ -232,6 +232,25 @@ pub spec fn is_late_tie(order: [Int], slot: Int, loss: Int, slack: Int, cutoff: 
   loss >= slack and 0 <= slot < order.size and cutoff is some(too_late) and order[slot] >= too_late
 }
 
+// A slot only stops waiting if it's handed out, or is a tie past the cutoff. The band only passes
+// it by if it loses more than the slack.
+pub spec fn Survivors.goes_on(
+  self,
+  before: Survivors,
+  order: [Int],
+  slack: Int,
+  cutoff: Size?,
+  batch: [Size],
+) -> Bool {
+  every slot in 0..order.size, most: Int, ahead: Bool {
+    if before.has(slot, most, ahead) and (most <= slack or not ahead) {
+      @has(slot, most, ahead)
+        or is_late_tie(order, slot, most, slack, cutoff)
+        or any spelling in batch { spelling == order[slot] }
+    }
+  }
+}
+
 // Fills `batch` with more of the spellings that may lose no more than `slack`, and returns false if
 // the band has none left. Those that lose just that much are only wanted before `cutoff`.
 pub simd fn Survivors.next_batch(
@@ -249,15 +268,7 @@ pub simd fn Survivors.next_batch(
     batch.is_empty() and every slot: Size, most: Int { not @has(slot, most, true) }
   }
 
-  // A slot only stops waiting if it's handed out, or is a tie past the cutoff. The band only passes
-  // it by if it loses more than the slack.
-  claim every slot in 0..order.size, most: Int, ahead: Bool {
-    if (old self).has(slot, most, ahead) and (most <= slack or not ahead) {
-      @has(slot, most, ahead)
-        or is_late_tie(order.items, slot, most, slack, cutoff)
-        or any spelling in batch { spelling == order.items[slot] }
-    }
-  }
+  claim @goes_on(old self, order.items, slack, cutoff, batch)
 
   batch.clear()
   while batch.size < batch_size and @next < @blocks.size {
