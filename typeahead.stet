@@ -6,15 +6,19 @@
 
 pub module
 
+part matcher/proofs/typeahead
+
 import parallel
 import text_search
 import ./matcher/flights
+import ./matcher/highlights
 import ./matcher/index { Index }
-import ./matcher/letters { letters_in }
+import ./matcher/letters { Letter, letters_in }
+import ./matcher/model { best_score, no_score }
 import ./matcher/parts { Part, is_packed }
 import ./matcher/placing { Placer }
 import ./matcher/query { Query }
-import ./matcher/shortlist { Candidate }
+import ./matcher/shortlist { Candidate, Shortlist }
 import ./matcher/spellings { Record }
 
 pub type Kind = destination | airline | shop
@@ -34,7 +38,7 @@ pub data Entry {
 }
 
 // The entry can be found by this text, and typing all of it gives this fit.
-pub spec fn Entry.has_spelling(self, text: Text, fit: Fit) -> Bool {
+spec fn Entry.has_spelling(self, text: Text, fit: Fit) -> Bool {
   match fit {
     :airport_or_flight => @flights.has(text) or (@kind is :destination and @codes.has(text))
     :repadded_flight => any flight in @flights { flights.paddings_of(flight).has(text) }
@@ -44,7 +48,7 @@ pub spec fn Entry.has_spelling(self, text: Text, fit: Fit) -> Bool {
   }
 }
 
-pub spec fn Entry.has_letters(self) -> Bool {
+spec fn Entry.has_letters(self) -> Bool {
   opaque
 
   any text: Text, fit: Fit { @has_spelling(text, fit) and letters_in(text).size > 0 }
@@ -100,22 +104,8 @@ pub EntryError is Shown {
 
 data Place { id: Text, kind: Kind, name: Text }
 
-// The records are the spellings of the entries from `first` up to `last`, apart from repeats.
-spec fn are_packed(records: [Record], entries: [Entry], first: Int, last: Int) -> Bool {
-  0 <= first <= last <= entries.size
-    and (every record in records {
-      first <= record.owner.place < last
-        and entries[record.owner.place].has_spelling(record.text, record.owner.exact_fit)
-    })
-    and every place in first..last { has_entry(records, place, entries[place]) }
-}
-
 // Only proofs keep the entries.
-pub type Directory {
-  places: List<Place>,
-  index: Index,
-  pub readonly entries: ProofOnly<List<Entry>>,
-}
+pub type Directory { places: List<Place>, index: Index, entries: ProofOnly<List<Entry>> }
   claim @places == @entries.map(entry => Place { id: entry.id, kind: entry.kind, name: entry.name })
   claim are_packed(@index.spellings.records, @entries, 0, @entries.size)
   claim every i in 0..@places.size, j in i + 1..@places.size { @places[i].id != @places[j].id }
@@ -175,23 +165,6 @@ pub fn Directory.new(entries: [Entry]) -> Directory fails EntryError {
   Directory { places, index: Index(packed), entries: proof_only(entries) }
 }
 
-proof fn packs_join(
-  early: [Record],
-  late: [Record],
-  both: [Record],
-  by: Int,
-  entries: [Entry],
-  middle: Int,
-  last: Int,
-) {
-  require are_packed(early, entries, 0, middle), are_packed(late, entries, middle, last)
-  require both == early + late.map(record => spellings.moved(record, by))
-  claim are_packed(both, entries, 0, last)
-
-  prove every at, record in early { both[at] == record }
-  prove every at, record in late { both[early.size + at] == spellings.moved(record, by) }
-}
-
 fn check_ids(entries: [Entry]) fails EntryError {
   claim succeeds == every i in 0..entries.size, j in 0..i { entries[j].id != entries[i].id }
 
@@ -248,50 +221,6 @@ fn pack(entries: [Entry], first: Size, last: Size) -> Part fails EntryError {
   part
 }
 
-// The part has gone on from `before` with nothing but the entry's spellings.
-spec fn only_adds(part: Part, before: [Record], place: Int, entry: Entry) -> Bool {
-  records = part.packer.records
-  part.place == place
-    and before.is_prefix_of(records)
-    and (every record in before { record.owner.place <= place })
-    and every at in before.size..records.size {
-      records[at].owner.place == place
-        and entry.has_spelling(records[at].text, records[at].owner.exact_fit)
-    }
-}
-
-spec fn has_all(part: Part, texts: [Text], fit: Fit) -> Bool {
-  every text in texts { is_packed(part.packer.records, part.place, text, fit) }
-}
-
-spec fn has_entry(records: [Record], place: Int, entry: Entry) -> Bool {
-  opaque
-
-  every text: Text, fit: Fit {
-    if entry.has_spelling(text, fit) { is_packed(records, place, text, fit) }
-  }
-}
-
-proof fn keeps_entry(before: [Record], records: [Record], place: Size, entry: Entry) {
-  require before.is_prefix_of(records), has_entry(before, place, entry)
-  claim has_entry(records, place, entry)
-
-  parts.stays_packed(before, records)
-}
-
-proof fn packs_one_more(before: [Record], part: Part, entries: [Entry], first: Size, place: Size) {
-  require are_packed(before, entries, first, place), place < entries.size
-  require only_adds(part, before, place, entries[place]),
-    has_entry(part.packer.records, place, entries[place])
-  claim are_packed(part.packer.records, entries, first, place + 1)
-
-  prove every earlier in first..place {
-    has_entry(part.packer.records, earlier, entries[earlier])
-  } by {
-    keeps_entry(before, part.packer.records, earlier, entries[earlier])
-  }
-}
-
 fn add_entry(edit part: Part, entry: Entry) {
   proved require every record in part.packer.records { record.owner.place < part.place }
   claim only_adds(part, old part.packer.records, old part.place, entry)
@@ -322,51 +251,178 @@ table code_fit(kind: Kind) -> Fit {
   :airline or :shop => :other_code
 }
 
+// Where a plain scoring puts one of a place's spellings. `place` is the entry's position.
+spec data Standing { level: Int, score: Int, place: Int }
+
+spec fn Standing.is_before(self, other: Standing) -> Bool {
+  (-@level, -@score, @place) < (-other.level, -other.score, other.place)
+}
+
+// How the text matches what was typed, or none if it lacks the letters. `fit` is for all of it.
+spec fn plain_standing(query: [Letter], text: Str, fit: Fit, place: Int) -> Standing? {
+  name = letters_in(text)
+  if query.size == 0 or best_score(query, name) == no_score { return none }
+  Standing {
+    level: if name.size == query.size { fit.level } else { 0 },
+    score: best_score(query, name),
+    place,
+  }
+}
+
+spec fn Directory.standing(self, hit: Hit) -> Standing {
+  Standing {
+    level: hit.fit.level,
+    score: hit.score,
+    place: @entries.find_where(entry => entry.id == hit.id) else -1,
+  }
+}
+
+// The hit shows an entry and one of its spellings, with the fit and score that plain scoring gives.
+spec fn Directory.is_true(self, hit: Hit, query: [Letter]) -> Bool {
+  place = @standing(hit).place
+  @entries.get(place) is some(entry)
+    and (hit.id, hit.kind, hit.name) == (entry.id, entry.kind, entry.name)
+    and any fit: Fit {
+      entry.has_spelling(hit.matched, fit)
+        and plain_standing(query, hit.matched, fit, place) == @standing(hit)
+    }
+}
+
+// The place is listed at least that well, or the list is full of better ones.
+spec fn Directory.accounts_for(self, hits: [Hit], limit: Size, found: Standing) -> Bool {
+  (any hit in hits {
+    @standing(hit).place == found.place and not found.is_before(@standing(hit))
+  }) or (hits.size == limit and every hit in hits { @standing(hit).is_before(found) })
+}
+
+// The hits account for this spelling of that place, if it's one and it matches.
+spec fn Directory.considers(
+  self,
+  hits: [Hit],
+  limit: Size,
+  query: [Letter],
+  place: Int,
+  text: Text,
+  fit: Fit,
+) -> Bool {
+  opaque
+
+  entry = @entries.get(place) else return true
+  found = plain_standing(query, text, fit, place) else return true
+  @accounts_for(hits, limit, found) or not entry.has_spelling(text, fit)
+}
+
+spec fn Directory.misses_nothing(self, hits: [Hit], limit: Size, query: [Letter]) -> Bool {
+  every place: Size, text: Text, fit: Fit { @considers(hits, limit, query, place, text, fit) }
+}
+
+// What was typed is all of an airport code or a flight number of this entry, apart from case,
+// accents and punctuation.
+spec fn Entry.has_code(self, query: [Letter]) -> Bool {
+  any code: Text {
+    @has_spelling(code, :airport_or_flight) and has_same_letters(query, code)
+  }
+}
+
+spec fn has_same_letters(query: [Letter], text: Str) -> Bool {
+  name = letters_in(text)
+  query.size > 0 and name.size == query.size and model.starts_with(query, name, query.size)
+}
+
 // Returns up to `limit` places that have the typed letters in order, with the best first. Text with
 // no letter or digit finds nothing.
 pub fn Directory.search(self, typed: Str, limit: Size = 8) -> List<Hit> {
+  spec wanted = letters_in(typed)
   claim result.size <= limit
 
   // No place is listed twice.
   claim every i in 0..result.size, j in i + 1..result.size { result[i].id != result[j].id }
 
-  // Hits are in order of fit, and then of score.
+  // Hits are in order of fit, then of score, and then of the directory.
   claim every i in 0..result.size, j in i + 1..result.size {
-    result[i].fit.level > result[j].fit.level
-      or (result[i].fit == result[j].fit and result[i].score >= result[j].score)
+    @standing(result[i]).is_before(@standing(result[j]))
   }
 
-  // Nothing else comes before an airport code or a flight number.
+  // No hit is made up.
+  claim every hit in result { @is_true(hit, wanted) }
+
+  // No shortcut loses or moves a place.
+  claim @misses_nothing(result, limit, wanted)
+
+  // A place whose airport code or flight number was typed is listed as such, unless others with
+  // that code fill the list. No other place is listed as such, and nothing else comes before them.
+  claim every entry in @entries {
+    if entry.has_code(wanted) {
+      (any hit in result { hit.id == entry.id and hit.fit is :airport_or_flight })
+        or (result.size == limit and every hit in result { hit.fit is :airport_or_flight })
+    }
+  }
+
+  claim every hit in result {
+    if hit.fit is :airport_or_flight {
+      any entry in @entries { entry.id == hit.id and entry.has_code(wanted) }
+    }
+  }
+
   claim every i in 0..result.size, j in i + 1..result.size {
     if result[j].fit is :airport_or_flight { result[i].fit is :airport_or_flight }
   }
+
+  // The highlighted letters spell what was typed.
+  claim every hit in result { highlights.spell(hit.highlights, hit.matched, wanted) }
 
   query = Query(typed)
   best = @index.rank(query, limit)
   for candidate in best.ranked { @places.prefetch(candidate.place) }
 
-  var placer = Placer()
-  best.ranked.map(candidate => @hit(candidate, query, edit placer))
+  var placer = Placer(), hits = List<Hit>()
+  hits.reserve_exact(best.ranked.size)
+  for rank, candidate in best.ranked {
+    invariant hits.size == rank
+      and every done in 0..rank { @shows(hits[done], best.ranked[done], wanted) }
+
+    hits.push(@hit(candidate, query, edit placer))
+  }
+
+  proof is_plain(self, query, best, hits)
+  proof codes_lead(self, wanted, hits, limit)
+  hits
 }
 
 fn Directory.hit(self, candidate: Candidate, query: Query, edit placer: Placer) -> Hit {
-  claim candidate.place < @places.size and result.id == @places[candidate.place].id
-  claim result.fit == candidate.fit and result.score == candidate.score
+  proved require query.letters.size > 0 and @index.spellings.has(candidate.spelling)
+  proved require candidate == @index.candidate(query, candidate.spelling)
+    and candidate.score != no_score
+  claim @shows(result, candidate, query.letters)
 
+  proof spellings.is_listed(@index.spellings, candidate.spelling)
   place = @places[candidate.place]
   place.id.bytes.prefetch(0)
   place.name.bytes.prefetch(0)
 
   matched = @index.spellings.text(candidate.spelling)
-  highlights =
-    placer.highlights(query, @index.spellings, candidate.spelling, candidate.score, matched)
-  Hit {
+  hit = Hit {
     id: place.id,
     kind: place.kind,
     name: place.name,
+    highlights: placer.highlights(
+      query, @index.spellings, candidate.spelling, candidate.score, matched,
+    ),
     matched,
-    highlights,
     fit: candidate.fit,
     score: candidate.score,
   }
+
+  prove every at in 0..candidate.place {
+    @entries[at].id == @places[at].id and @places[at].id != place.id
+  }
+
+  prove @standing(hit).place == candidate.place
+  prove plain_standing(
+    query.letters,
+    hit.matched,
+    @index.spellings.at(candidate.spelling).owner.exact_fit,
+    candidate.place,
+  ) == @standing(hit)
+  hit
 }

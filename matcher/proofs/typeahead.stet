@@ -1,0 +1,194 @@
+// The terms and lemmas that tie a directory's records to its entries.
+
+part of typeahead
+
+// The records are the spellings of the entries from `first` up to `last`, apart from repeats.
+spec fn are_packed(records: [Record], entries: [Entry], first: Int, last: Int) -> Bool {
+  0 <= first <= last <= entries.size
+    and (every record in records {
+      first <= record.owner.place < last
+        and entries[record.owner.place].has_spelling(record.text, record.owner.exact_fit)
+    })
+    and every place in first..last { has_entry(records, place, entries[place]) }
+}
+
+proof fn packs_join(
+  early: [Record],
+  late: [Record],
+  both: [Record],
+  by: Int,
+  entries: [Entry],
+  middle: Int,
+  last: Int,
+) {
+  require are_packed(early, entries, 0, middle), are_packed(late, entries, middle, last)
+  require both == early + late.map(record => spellings.moved(record, by))
+  claim are_packed(both, entries, 0, last)
+
+  prove every at, record in early { both[at] == record }
+  prove every at, record in late { both[early.size + at] == spellings.moved(record, by) }
+}
+
+// The part has gone on from `before` with nothing but the entry's spellings.
+spec fn only_adds(part: Part, before: [Record], place: Int, entry: Entry) -> Bool {
+  records = part.packer.records
+  part.place == place
+    and before.is_prefix_of(records)
+    and (every record in before { record.owner.place <= place })
+    and every at in before.size..records.size {
+      records[at].owner.place == place
+        and entry.has_spelling(records[at].text, records[at].owner.exact_fit)
+    }
+}
+
+spec fn has_all(part: Part, texts: [Text], fit: Fit) -> Bool {
+  every text in texts { is_packed(part.packer.records, part.place, text, fit) }
+}
+
+spec fn has_entry(records: [Record], place: Int, entry: Entry) -> Bool {
+  opaque
+
+  every text: Text, fit: Fit {
+    if entry.has_spelling(text, fit) { is_packed(records, place, text, fit) }
+  }
+}
+
+proof fn keeps_entry(before: [Record], records: [Record], place: Size, entry: Entry) {
+  require before.is_prefix_of(records), has_entry(before, place, entry)
+  claim has_entry(records, place, entry)
+
+  parts.stays_packed(before, records)
+}
+
+proof fn packs_one_more(before: [Record], part: Part, entries: [Entry], first: Size, place: Size) {
+  require are_packed(before, entries, first, place), place < entries.size
+  require only_adds(part, before, place, entries[place]),
+    has_entry(part.packer.records, place, entries[place])
+  claim are_packed(part.packer.records, entries, first, place + 1)
+
+  prove every earlier in first..place {
+    has_entry(part.packer.records, earlier, entries[earlier])
+  } by {
+    keeps_entry(before, part.packer.records, earlier, entries[earlier])
+  }
+}
+
+spec fn standing_of(candidate: Candidate) -> Standing {
+  Standing { level: candidate.fit.level, score: candidate.score, place: candidate.place }
+}
+
+spec fn Directory.shows(self, hit: Hit, candidate: Candidate, query: [Letter]) -> Bool {
+  @standing(hit) == standing_of(candidate)
+    and @is_true(hit, query)
+    and highlights.spell(hit.highlights, hit.matched, query)
+}
+
+spec fn Directory.shows_all(self, hits: [Hit], best: Shortlist) -> Bool {
+  hits.size == best.ranked.size
+    and every rank, hit in hits { @standing(hit) == standing_of(best.ranked[rank]) }
+}
+
+proof fn is_plain(directory: Directory, query: Query, best: Shortlist, hits: [Hit]) {
+  require query.letters.size == 0 or directory.index.is_complete(query, best),
+    directory.shows_all(hits, best)
+  claim directory.misses_nothing(hits, best.limit, query.letters)
+
+  prove every place: Size, text: Text, fit: Fit {
+    directory.considers(hits, best.limit, query.letters, place, text, fit)
+  } by {
+    if directory.entries.get(place) is some(entry)
+        and entry.has_spelling(text, fit)
+        and query.letters.size > 0 {
+      finds_spelling(directory, query, best, hits, place, text, fit)
+    }
+  }
+}
+
+proof fn finds_spelling(
+  directory: Directory,
+  query: Query,
+  best: Shortlist,
+  hits: [Hit],
+  place: Size,
+  text: Text,
+  fit: Fit,
+) {
+  require directory.index.is_complete(query, best), directory.shows_all(hits, best)
+  require place < directory.entries.size, directory.entries[place].has_spelling(text, fit)
+  claim if plain_standing(query.letters, text, fit, place) is some(found) {
+    directory.accounts_for(hits, best.limit, found)
+  }
+
+  spec all = directory.index.spellings
+  if plain_standing(query.letters, text, fit, place) is some(found) {
+    model.has_fewer(query.letters, letters_in(text), 0, query.letters.size, letters_in(text).size)
+    prove has_entry(all.records, place, directory.entries[place])
+      and is_packed(all.records, place, text, fit)
+    if all.records.first_where(record => parts.stands_for(record, place, letters_in(text), fit))
+        is some(record) {
+      spellings.is_at_its_address(all, record)
+      prove directory.index.is_settled(query, best, record.address)
+      lists_it(directory, best, hits, directory.index.candidate(query, record.address), found)
+    }
+  }
+}
+
+proof fn lists_it(
+  directory: Directory,
+  best: Shortlist,
+  hits: [Hit],
+  candidate: Candidate,
+  found: Standing,
+) {
+  require best.accounts_for(candidate),
+    found.place == candidate.place,
+    not found.is_before(standing_of(candidate))
+  require directory.shows_all(hits, best)
+  claim directory.accounts_for(hits, best.limit, found)
+
+  if best.ranked.find_where(kept => kept.place == candidate.place) is some(rank) {
+    prove directory.standing(hits[rank]) == standing_of(best.ranked[rank])
+      and not candidate.outranks(best.ranked[rank])
+  }
+}
+
+proof fn codes_lead(directory: Directory, query: [Letter], hits: [Hit], limit: Size) {
+  require directory.misses_nothing(hits, limit, query),
+    every hit in hits { directory.is_true(hit, query) }
+  claim every entry in directory.entries {
+    if entry.has_code(query) {
+      (any hit in hits { hit.id == entry.id and hit.fit is :airport_or_flight })
+        or (hits.size == limit and every hit in hits { hit.fit is :airport_or_flight })
+    }
+  }
+
+  claim every hit in hits {
+    if hit.fit is :airport_or_flight {
+      any entry in directory.entries { entry.id == hit.id and entry.has_code(query) }
+    }
+  }
+
+  prove every text: Text {
+    has_same_letters(query, text)
+      == (0 < query.size
+        and query.size == letters_in(text).size
+        and best_score(query, letters_in(text)) != no_score)
+  } by {
+    if query.size == letters_in(text).size {
+      model.whole_is_a_start(query, letters_in(text), query.size)
+    }
+  }
+
+  prove every place in 0..directory.entries.size, code: Text {
+    if directory.entries[place].has_spelling(code, :airport_or_flight)
+        and has_same_letters(query, code) {
+      directory.accounts_for(hits, limit, Standing {
+        level: Fit.airport_or_flight.level,
+        score: best_score(query, letters_in(code)),
+        place,
+      })
+    }
+  } by {
+    prove directory.considers(hits, limit, query, place, code, :airport_or_flight)
+  }
+}
