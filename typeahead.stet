@@ -371,6 +371,10 @@ pub fn Directory.search(self, typed: Str, limit: Size = 8) -> List<Hit> {
   // The highlighted letters spell what was typed.
   claim every hit in result { highlights.spell(hit.highlights, hit.matched, wanted) }
 
+  // Nothing that's typed crashes or hangs the kiosk.
+  claim never panics
+  claim terminates
+
   query = Query(typed)
   best = @index.rank(query, limit)
   for candidate in best.ranked { @places.prefetch(candidate.place) }

@@ -307,7 +307,7 @@ proof fn reads_back(spellings: Spellings, address: Int) {
 
 // A spelling's `size` tags, and whatever follows them, which its masks take in too. If `size` is
 // `mask_size`, it may have more letters than that.
-pub type Tags { pub readonly size: Size, padded: [u8] }
+pub type Tags { pub readonly size: Size, padded: [u8] } where padded.size == mask_size
 
 pub spec fn Tags.describes(self, letters: [Letter]) -> Bool {
   @size == min(letters.size, mask_size) and @padded.size == mask_size and every k in 0..@size {
