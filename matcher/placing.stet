@@ -1,6 +1,8 @@
 // Places the typed letters in one packed spelling, to settle its score or to highlight it. It finds
 // the same way as scoring.stet does, which it leaves the long spellings to.
 
+part proofs/placing
+
 import masks
 import text_search { Span }
 import ./bits {
@@ -15,14 +17,6 @@ import ./spellings { Spellings, Tags, mask_size, is_listed, tag_of, tags_tell_ap
 
 // `path` has a bit for where each letter so far has landed.
 data Way { score: Int = 0, path: u64 = 0, positions: ProofOnly<List<Size>> = proof_only([]) }
-
-// It places the first `count` typed letters, and earns its score.
-spec fn Way.places(self, query: [Letter], name: [Letter], count: Int) -> Bool {
-  @positions.size == count
-    and model.is_placement(query, name, @positions)
-    and model.earned(query, name, @positions) == @score
-    and every k in 0..64 { has_bit(@path, k) == @positions.has(k) }
-}
 
 // It's kept between spellings only to reuse its memory.
 pub type Placer {
@@ -106,27 +100,6 @@ pub fn Placer.highlights(
   spans = @highlighter.spans_where(text, is_lit.size, position => is_lit[position])
   proof spell_by(spans, text, query.letters, positions)
   spans
-}
-
-// The last position for typed letter `i` that leaves room for the later ones.
-spec fn room(found: [u64], query: [Letter], name: [Letter], i: Int) -> Int {
-  if 0 <= i < min(query.size, found.size) { last_set_bit(found[i]) } else { name.size }
-}
-
-// From `first` on, each typed letter has a mask of its positions that leave room, and has some.
-spec fn are_found(found: [u64], query: [Letter], name: [Letter], first: Int) -> Bool {
-  0 <= first
-    and name.size < mask_size
-    and query.size <= found.size
-    and every i in first..query.size {
-      is_found(found[i], query[i], name, room(found, query, name, i + 1))
-    }
-}
-
-spec fn is_found(mask: u64, typed: Letter, name: [Letter], end: Int) -> Bool {
-  mask != 0
-    and end <= name.size
-    and every k in 0..64 { has_bit(mask, k) == (k < end and is_same(typed, name[k])) }
 }
 
 simd fn Placer.best_way(edit self, query: Query, spellings: Spellings, spelling: Size) -> Way? {
@@ -216,36 +189,6 @@ inline fn without_lookalikes(found: u64, wanted: Letter, spelling: [Letter]) -> 
 // last letter. `ends` has those positions, and `leaders` has the ones that outscore all before
 // them.
 data Ends { ends: u64, leaders: u64 }
-
-// The row has the ways for `count` letters to end, up to and including `last`.
-spec fn is_row(
-  row: [Way; mask_size],
-  marks: Ends,
-  query: [Letter],
-  name: [Letter],
-  count: Int,
-  last: Int,
-) -> Bool {
-  (every end in 0..64 {
-    has_bit(marks.ends, end) == (end <= last and best_at(query, name, count, end) != no_score)
-  })
-    and (every end in 0..64 {
-      has_bit(marks.leaders, end) == (end <= last and model.leads(query, name, count, end))
-    })
-    and every end in 0..64 {
-      if has_bit(marks.ends, end) { is_best_to(row[end], query, name, count, end) }
-    }
-}
-
-spec fn is_best_to(way: Way, query: [Letter], name: [Letter], count: Int, end: Int) -> Bool {
-  opaque
-
-  claim if result { way.score == best_at(query, name, count, end) }
-
-  way.places(query, name, count)
-    and model.end_of(way.positions) == end
-    and way.score == best_at(query, name, count, end)
-}
 
 // The two rows of `ways` take turns to hold the ways of one typed letter.
 inline fn best_of(
@@ -423,82 +366,4 @@ inline fn way_to(
     position,
   )
   way
-}
-
-proof fn goes_on(
-  before: Way,
-  way: Way,
-  query: [Letter],
-  name: [Letter],
-  i: Size,
-  end: Int,
-  position: Size,
-) {
-  require is_best_to(before, query, name, i, end),
-    end <= position < min(name.size, 64),
-    i < query.size,
-    is_same(query[i], name[position])
-  require way.positions == before.positions + [position],
-    way.path == with_bit(before.path, position, true)
-  require way.score == best_at(query, name, i + 1, position + 1)
-  require way.score
-    == before.score + points(end == position, name[position].starts_word(), query[i].follows_gap())
-  claim is_best_to(way, query, name, i + 1, position + 1)
-
-  prove way.positions[..i] == before.positions
-  prove model.is_placement(query, name, way.positions)
-}
-
-proof fn first_end_is_enough(
-  row: [Way; mask_size],
-  marks: Ends,
-  query: [Letter],
-  name: [Letter],
-  count: Int,
-  last: Int,
-  end: Int,
-) {
-  require is_row(row, marks, query, name, count, last), 0 <= end <= last < 64
-  claim (end >= marks.ends.trailing_zeros()) == (best_by(query, name, count, end) != no_score)
-
-  if end >= marks.ends.trailing_zeros() {
-    prove has_bit(marks.ends, marks.ends.trailing_zeros())
-    model.best_by_rises(query, name, count, marks.ends.trailing_zeros(), end)
-  } else {
-    prove every k in 0..end + 1 {
-      not has_bit(marks.ends, k) and best_at(query, name, count, k) == no_score
-    }
-
-    model.best_by_stays(query, name, count, -1, end)
-  }
-}
-
-proof fn last_leader_is_best(
-  row: [Way; mask_size],
-  marks: Ends,
-  leaders: u64,
-  query: [Letter],
-  name: [Letter],
-  count: Int,
-  last: Int,
-  end: Int,
-) {
-  require is_row(row, marks, query, name, count, last),
-    0 <= end <= last < 64,
-    best_by(query, name, count, end) != no_score
-  require every k in 0..64 {
-    has_bit(leaders, k) == (has_bit(marks.leaders, k) and k <= end)
-  }
-
-  spec best = last_set_bit(leaders)
-  claim 0 <= best <= end
-    and has_bit(marks.ends, best)
-    and is_best_to(row[best], query, name, count, best)
-  claim row[best].score == best_by(query, name, count, end)
-
-  prove every k in best + 1..end + 1 {
-    not has_bit(leaders, k) and not model.leads(query, name, count, k)
-  }
-
-  model.lead_lasts(query, name, count, best, end)
 }

@@ -4,6 +4,8 @@
 //
 //     its count of tags, its tags, its fit, its place, its text's size, and its text
 
+part proofs/spellings
+
 import leb128
 import masks
 import ./letters { Letter, letters_in }
@@ -46,31 +48,6 @@ pub data Owner { place: Size, exact_fit: Fit }
 
 // What was packed at an address. Only proofs keep these.
 pub data Record { address: Size, text: Text, letters: List<Letter>, owner: Owner }
-
-spec fn tag_byte(letter: Letter) -> u8 {
-  tag_of(letter) | if letter.starts_word() { word_start_bit } else { 0 }
-}
-
-spec fn Record.tag_size(self) -> Int { min(@letters.size, mask_size) }
-
-// What follows a record's tags.
-spec fn tail_of(owner: Owner, text: Str) -> [u8] {
-  [u8(Int(owner.exact_fit))]
-    + leb128.encoding(owner.place)
-    + leb128.encoding(text.size)
-    + text.bytes
-}
-
-spec fn holds(bytes: [u8], record: Record) -> Bool {
-  tail_start = record.address + 1 + record.tag_size()
-  tail_end = tail_start + tail_of(record.owner, record.text).size
-  tail_end <= bytes.size
-    and bytes[record.address] == record.tag_size()
-    and (every k in 0..record.tag_size() {
-      bytes[record.address + 1 + k] == tag_byte(record.letters[k])
-    })
-    and bytes[tail_start..tail_end] == tail_of(record.owner, record.text)
-}
 
 // Each has its text's letters, and the first of those starts a word.
 pub spec fn are_folded(records: [Record]) -> Bool {
@@ -160,14 +137,6 @@ pub fn Packer.append(edit self, later: Packer) {
 
 pub spec fn moved(record: Record, by: Int) -> Record {
   Record { ..record, address: (record.address + by).clamp(0, 1 << 56) }
-}
-
-proof fn still_holds(bytes: [u8], more: [u8], by: Int, record: Record) {
-  require holds(bytes, record),
-    0 <= by,
-    by + bytes.size <= more.size <= 1 << 48,
-    more[by..by + bytes.size] == bytes
-  claim holds(more, moved(record, by))
 }
 
 // It ends with padding, so that a whole mask's tags can be loaded from any record.
@@ -275,34 +244,6 @@ pub fn Spellings.text(self, address: Size) -> Str {
 
 inline fn Spellings.next_number(self, edit at: Int) -> Size {
   Int(leb128.read(@bytes, edit at) else panic("an address is the start of a record"))
-}
-
-spec fn has_number(bytes: [u8], at: Int, number: Size) -> Bool {
-  0 <= at <= bytes.size
-    and leb128.first(bytes[at..]) == u64(number)
-    and leb128.end(bytes[at..], 0) == leb128.encoding(number).size > 0
-}
-
-proof fn reads_back(spellings: Spellings, address: Int) {
-  require spellings.has(address)
-
-  spec record = spellings.at(address)
-  spec bytes = spellings.bytes
-  spec place_at = address + 2 + record.tag_size()
-  spec size_at = place_at + leb128.encoding(record.owner.place).size
-  spec text_at = size_at + leb128.encoding(record.text.size).size
-  claim record.letters == letters_in(record.text) and text_at + record.text.size <= bytes.size
-  claim bytes[address] == record.tag_size() and bytes[place_at - 1] == Int(record.owner.exact_fit)
-  claim has_number(bytes, place_at, record.owner.place)
-    and has_number(bytes, size_at, record.text.size)
-  claim bytes[text_at..text_at + record.text.size] == record.text.bytes
-
-  is_listed(spellings, address)
-  prove holds(bytes, record)
-  prove bytes[place_at..] == leb128.encoding(record.owner.place) + bytes[size_at..]
-  prove bytes[size_at..] == leb128.encoding(record.text.size) + bytes[text_at..]
-  leb128.reads_back(bytes[place_at..], u64(record.owner.place))
-  leb128.reads_back(bytes[size_at..], u64(record.text.size))
 }
 
 // A spelling's `size` tags, and whatever follows them, which its masks take in too. If `size` is
