@@ -209,6 +209,7 @@ fn pack(entries: [Entry], first: Size, last: Size) -> Part fails EntryError {
 
   var part = part_with_room_for(entries[first..last])
   for place in first..last {
+    // Each place so far has all of its spellings, or ones that stand for them.
     invariant are_packed(part.packer.records, entries, first, place)
 
     spec before = part.packer.records
@@ -415,10 +416,6 @@ fn Directory.hit(self, candidate: Candidate, query: Query, edit placer: Placer) 
     matched,
     fit: candidate.fit,
     score: candidate.score,
-  }
-
-  prove every at in 0..candidate.place {
-    @entries[at].id == @places[at].id and @places[at].id != place.id
   }
 
   prove @standing(hit).place == candidate.place

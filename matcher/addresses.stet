@@ -28,18 +28,14 @@ pub fn Addresses.new(addresses: [Int]) -> Addresses {
   // Eight bytes are read and written at a time, so the last address needs room after it.
   var bytes = List.filled(addresses.size * width + 8, u8(0))
   for index, address in addresses {
-    invariant bytes.size == addresses.size * width + 8
-    invariant every done in 0..index { holds(bytes, done * width, width, addresses[done]) }
-
     spec before = bytes
     bytes.store_le64(index * width, u64(address))
     prove every done in 0..index { holds(bytes, done * width, width, addresses[done]) } by {
-      prove done * width + width <= index * width
       still_holds(before, bytes, done * width, width, addresses[done])
     }
 
     prove bytes.load_le64(index * width) == u64(address) and u64(address) <= mask_for(width)
-    prove holds(bytes, index * width, width, address) by { cases width }
+    prove holds(bytes, index * width, width, address)
   }
 
   Addresses {
@@ -72,5 +68,5 @@ proof fn still_holds(before: [u8], bytes: [u8], at: Int, width: Width, address: 
   require holds(before, at, width, address),
     bytes.size == before.size,
     every k in at..at + width { bytes[k] == before[k] }
-  claim holds(bytes, at, width, address) by { cases width }
+  claim holds(bytes, at, width, address)
 }

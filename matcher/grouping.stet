@@ -54,7 +54,6 @@ pub fn similar_order(addresses: [Size], take profiles: List<Profile>) -> List<In
   spec unsorted = profiles
   numbers.sort_ints(edit profiles)
   spec keys = profiles
-  prove every index, key in unsorted { keys.has(key) and index_in(key, index_bits) == index }
   for at, edit key in profiles {
     invariant every k in 0..profiles.size {
       if k < at {

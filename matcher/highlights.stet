@@ -37,10 +37,6 @@ pub proof fn spell_by(highlights: [Span], text: Str, query: [Letter], positions:
     is_best_placement(query, letters_in(text), positions),
     light(highlights, text, positions)
   claim spell(highlights, text, query)
-
-  spec choice = Choice { positions }
-  prove is_best_placement(query, letters_in(text), choice.positions)
-    and light(highlights, text, choice.positions)
 }
 
 // It's kept between hits only to reuse its memory.
@@ -65,7 +61,6 @@ pub inline fn Highlighter.spans_where(
   spans_into(edit @characters, text, count)
   var spans = List<Span>()
   for position, character in @characters[..count] {
-    invariant are_apart(spans)
     invariant spans.size == 0
       or (position > 0
         and spans[spans.size - 1].start <= @characters[position - 1].start

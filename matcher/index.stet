@@ -33,7 +33,6 @@ fn sort_both_ways(spellings: Spellings, take summaries: Summaries) -> (Starts, A
   proved require summaries.describe(spellings.records)
   claim result.0.is_for(spellings) and sieve.is_order_of(result.1.items, spellings)
 
-  proof lists_all(summaries, spellings)
   Summaries { addresses, first_letters, profiles } = take summaries
 
   // The sort uses up the profiles, and a closure can only take them out of a variable.
@@ -158,9 +157,6 @@ fn Index.offer_survivors(self, query: Query, has_exact_matches: Bool, edit short
   var least_loss = 0
   for band, band_end in band_ends {
     invariant least_loss == if band == 0 { 0 } else { band_ends[band - 1] + 1 }
-    invariant shortlist.limit == old shortlist.limit
-      and screen.typed == query.letters
-      and @is_true(query, shortlist)
     invariant @are_waiting(query, shortlist, survivors, least_loss, -1)
       and if has_exact_matches { @has_exact_matches(query, shortlist) }
 
@@ -170,9 +166,6 @@ fn Index.offer_survivors(self, query: Query, has_exact_matches: Bool, edit short
     survivors.begin_band()
     proof band_begins(self, query, shortlist, waiting, survivors, least_loss, band_end)
     loop {
-      invariant shortlist.limit == old shortlist.limit
-        and screen.typed == query.letters
-        and @is_true(query, shortlist)
       invariant @are_waiting(query, shortlist, survivors, least_loss, band_end)
         and if has_exact_matches { @has_exact_matches(query, shortlist) }
       decreases max(survivors.blocks_ahead(), 0)

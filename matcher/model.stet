@@ -82,7 +82,6 @@ pub proof fn none_earns_more(query: [Letter], name: [Letter], positions: [Size])
     earned(query, name, positions) <= best_score(query, name)
   }
 
-  best_by_rises(query, name, positions.size, end_of(positions), name.size)
   if positions.last() is some(at) {
     before = positions[..positions.size - 1]
     none_earns_more(query, name, before)
@@ -188,15 +187,9 @@ pub proof fn only_a_start_is_perfect(query: [Letter], name: [Letter], count: Int
   decreases end
 
   at_most_perfect(query, name, count, end)
-  if end > 0 {
-    only_a_start_is_perfect(query, name, count, end - 1)
-    at_most_perfect(query, name, count, end - 1)
-  }
+  if end > 0 { only_a_start_is_perfect(query, name, count, end - 1) }
 
-  if end > 0 and count > 0 {
-    only_a_start_is_perfect(query, name, count - 1, end - 1)
-    at_most_perfect(query, name, count - 1, end - 1)
-  }
+  if end > 0 and count > 0 { only_a_start_is_perfect(query, name, count - 1, end - 1) }
 }
 
 // With no letter to spare, a name only matches by being what was typed.

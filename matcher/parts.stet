@@ -36,15 +36,6 @@ pub spec fn is_packed(records: [Record], place: Int, text: Str, fit: Fit) -> Boo
     or any record in records { stands_for(record, place, letters_in(text), fit) }
 }
 
-pub proof fn stays_packed(before: [Record], records: [Record]) {
-  require before.is_prefix_of(records)
-  claim every place: Size, text: Text, fit: Fit {
-    if is_packed(before, place, text, fit) { is_packed(records, place, text, fit) }
-  }
-
-  prove every at, record in before { records[at] == record }
-}
-
 pub type Part {
   pub readonly packer: Packer,
   summaries: Summaries,
@@ -146,21 +137,7 @@ pub fn Part.add_all(edit self, texts: [Text], exact_fit: Fit) {
 
   claim every text in texts { is_packed(@packer.records, @place, text, exact_fit) }
 
-  for done, text in texts {
-    invariant @place == old @place and before.is_prefix_of(@packer.records)
-    invariant @place_has_letters()
-      or (not (old self).place_has_letters() and @packer.records == before)
-    invariant every at in before.size..@packer.records.size {
-      texts.has(@packer.records[at].text)
-        and @packer.records[at].owner == Owner { place: @place, exact_fit }
-    }
-
-    invariant every k in 0..done { is_packed(@packer.records, @place, texts[k], exact_fit) }
-
-    spec so_far = @packer.records
-    @add(text, exact_fit)
-    proof stays_packed(so_far, @packer.records)
-  }
+  for text in texts { @add(text, exact_fit) }
 }
 
 // A repeat that's further back is kept, so that a place with thousands of names isn't slow to add.

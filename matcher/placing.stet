@@ -66,12 +66,10 @@ pub fn Placer.highlights(
   proved require score == best_score(query.letters, name) and score != no_score
   claim spell(result, text, query.letters)
 
-  proof is_listed(spellings, spelling)
   if score == query.perfect {
     proof model.only_a_start_is_perfect(query.letters, name, query.letters.size, name.size)
     proof model.start_earns_perfect(query.letters, name, query.letters.size)
     spans = @highlighter.spans_where(text, query.letters.size, _ => true)
-    prove every at in 0..query.letters.size { model.first_positions(query.letters.size)[at] == at }
     proof spell_by(spans, text, query.letters, model.first_positions(query.letters.size))
     return spans
   }
@@ -214,7 +212,6 @@ inline fn best_of(
 
     spec (last, next_last) = (room(found, query, name, i), room(found, query, name, i + 1))
     marks = add_row(edit ways, i, marks, query, found[i], word_starts, name, proof_only(next_last))
-    prove best_at(query, name, i + 1, last + 1) != no_score
     proof model.best_by_rises(query, name, i + 1, last + 1, next_last)
   }
 
@@ -337,18 +334,14 @@ inline fn way_to(
   claim is_best_to(result, query, name, i + 1, position + 1)
 
   proof last_leader_is_best(row, marks, marks.leaders & so_far, query, name, i, last, position)
-  prove has_bit(marks.ends & so_far, last_set_bit(marks.leaders & so_far))
   (nearest_end, best_end) =
     (last_set_bit(marks.ends & so_far), last_set_bit(marks.leaders & so_far))
   (nearest, best) = (row[nearest_end], row[best_end])
   is_adjacent = has(marks.ends, position)
   prove has_bit(marks.ends, nearest_end) and best_end <= nearest_end <= position
-  prove is_adjacent == has_bit(marks.ends & so_far, position)
-  prove is_adjacent == (nearest_end == position)
   proof model.best_by_rises(query, name, i, nearest_end, position)
   by_nearest = nearest.score + points(is_adjacent, is_at_word_start, opens_word)
   by_best = best.score + points(false, is_at_word_start, opens_word)
-  prove max(by_nearest, by_best) == best_at(query, name, i + 1, position + 1)
   before = if by_nearest >= by_best { nearest } else { best }
   way = Way {
     score: max(by_nearest, by_best),

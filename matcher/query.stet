@@ -41,8 +41,6 @@ pub fn Query.matches_perfectly(
   tags = spellings.tags(spelling)
   if @has_own_tags and @letters.size <= tags.size {
     for at, letter in @letters {
-      invariant model.starts_perfectly(@letters, name, at)
-
       proof tags_tell_apart(letter, name[at])
       if tags.at(at) != tag_of(letter) or (letter.follows_gap() and not tags.starts_word(at)) {
         return false
@@ -55,8 +53,6 @@ pub fn Query.matches_perfectly(
   fold_into(edit folded, spellings.text(spelling))
   if folded.size < @letters.size { return false }
   for at, letter in @letters {
-    invariant model.starts_perfectly(@letters, name, at)
-
     if folded[at].code_point() != letter.code_point()
         or (letter.follows_gap() and not folded[at].starts_word()) {
       return false

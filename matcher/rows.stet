@@ -46,13 +46,9 @@ pub inline fn SetBits.next(edit self) -> Size? {
     every bit in 0..64 * lanes { not row_has(old @left, bit) and not row_has(@left, bit) }
   }
 
-  if @filled == 0 {
-    prove every k in 0..lanes { not has_bit(@filled, k) and @left[k] == 0 }
-    return none
-  }
+  if @filled == 0 { return none }
 
   k = masks.first_set_bit(@filled)
-  prove every j in 0..k { not has_bit(@filled, j) and @left[j] == 0 }
   word = @left[k]
   rest = masks.clear_first_set_bit(word)
   @left[k] = rest

@@ -35,11 +35,7 @@ pub fn perfect_score(query: [Letter]) -> Int {
   claim result == perfect_for(query, query.size)
 
   var total = 0
-  for count, letter in query {
-    invariant total == perfect_for(query, count)
-
-    total += points(true, true, letter.follows_gap())
-  }
+  for letter in query { total += points(true, true, letter.follows_gap()) }
 
   total
 }
@@ -81,7 +77,6 @@ pub fn Scorer.positions(edit self, query: [Letter], spelling: [Letter]) -> List<
     at = @steps[at].previous
   }
 
-  prove positions == whole
   positions
 }
 
@@ -101,9 +96,6 @@ simd fn find_steps(edit steps: List<Step>, query: [Letter], spelling: [Letter]) 
 
   var row_start: Size = 0
   for count in 0..query.size {
-    invariant row_start < steps.size and all_linked(steps, query, spelling)
-    invariant is_row(steps, row_start, steps.size, query, spelling, count, spelling.size)
-
     row_end = steps.size
     add_row(edit steps, row_start, query, count, spelling)
     if steps.size == row_end {
@@ -121,7 +113,6 @@ simd fn find_steps(edit steps: List<Step>, query: [Letter], spelling: [Letter]) 
   var best = row_start
   proof model.best_by_stays(query, spelling, query.size, -1, steps[best].position)
   for at in row_start + 1..steps.size {
-    invariant row_start <= best < at
     invariant steps[best].score == best_by(query, spelling, query.size, steps[at - 1].position + 1)
 
     proof model.best_by_stays(
@@ -169,19 +160,15 @@ inline fn add_row(
   var nearest = row_start, best = row_start
   first = steps[row_start].position + 1
   proof model.best_by_stays(query, spelling, count, -1, first - 1)
-  prove every end in 0..first { best_by(query, spelling, count, end) == no_score } by {
-    model.best_by_rises(query, spelling, count, end, first - 1)
-  }
+  prove every end in 0..first { best_by(query, spelling, count, end) == no_score }
 
   spec var done = first
   for from in first..spelling.size by mask_size {
     invariant done == min(from, spelling.size)
-    invariant row_end <= steps.size and every at in 0..row_end { steps[at] == before[at] }
     invariant all_linked(steps, query, spelling)
       and is_row(steps, row_end, steps.size, query, spelling, count + 1, done)
     invariant row_start <= best <= nearest < row_end
       and before[best].position <= before[nearest].position < done
-    invariant before[best].score == best_by(query, spelling, count, before[nearest].position + 1)
 
     var found = positions_of(letter, spelling[from..].first_items(mask_size))
     while found != 0 {
@@ -191,7 +178,6 @@ inline fn add_row(
           == (done <= from + k < spelling.size and is_same(letter, spelling[from + k]))
       }
 
-      invariant row_end <= steps.size and every at in 0..row_end { steps[at] == before[at] }
       invariant all_linked(steps, query, spelling)
         and is_row(steps, row_end, steps.size, query, spelling, count + 1, done)
       invariant row_start <= best <= nearest < row_end
@@ -200,9 +186,6 @@ inline fn add_row(
       decreases found
 
       position = from + masks.first_set_bit(found)
-      prove every at in done..position {
-        not has_bit(found, at - from) and not is_same(letter, spelling[at])
-      }
 
       prove none_between(query, spelling, count + 1, done, position)
       found = masks.clear_first_set_bit(found)
@@ -244,7 +227,6 @@ inline fn add_row(
       not has_bit(found, at - from) and not is_same(letter, spelling[at])
     }
 
-    prove none_between(query, spelling, count + 1, done, min(from + mask_size, spelling.size))
     spec done = min(from + mask_size, spelling.size)
   }
 }
@@ -261,8 +243,6 @@ inline fn positions_of(wanted: Letter, block: [Letter]) -> u64 {
 
   var found: u64 = 0
   for k, letter in block {
-    invariant every j in 0..64 { has_bit(found, j) == (j < k and is_same(wanted, block[j])) }
-
     found |= u64(Int(letter.code_point() == wanted.code_point())) << k
   }
 

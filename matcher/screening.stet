@@ -9,7 +9,7 @@ part proofs/screening
 import masks
 import ./bits { after_each, from_first_bit }
 import ./letters { Letter }
-import ./model { best_at, best_by, best_score, is_same, is_within, no_score, perfect_for }
+import ./model { best_at, best_by, best_score, is_within, no_score, perfect_for }
 import ./query { Query }
 import ./rows { Row, lanes, lanes_where }
 import ./scoring { points }
@@ -130,7 +130,6 @@ pub simd fn Screen.pass(
     group = batch[first..].first_items(lanes)
     spec names = group.map(spelling => spellings.at(spelling).letters)
     for k, spelling in group {
-      invariant @positions.size == @wanted.size
       invariant every j in 0..k {
         addresses[j] == u64(group[j])
           and shows(@positions, word_starts[j], sizes[j], j, @typed, names[j])
@@ -141,7 +140,7 @@ pub simd fn Screen.pass(
       (addresses[k], sizes[k], word_starts[k]) = (u64(spelling), u64(tags.size), tags.word_starts())
       spec before = @positions
       for i, letter in @wanted {
-        invariant @positions.size == @wanted.size
+        // The other lanes are left alone.
         invariant every n in 0..@wanted.size, j in 0..lanes {
           @positions[n][j]
             == if j == k and n < i { tags.positions_of(@wanted[n].tag) } else { before[n][j] }
@@ -185,8 +184,6 @@ pub simd fn Screen.pass(
     var kept = verdict.kept
     prove every k in 0..group.size {
       has_bit(kept, k) or falls_short(spellings, group[k], @typed, bar)
-    } by {
-      prove verdict.is_right(k, too_much[k], @typed, names[k])
     }
 
     while kept != 0 {
@@ -213,10 +210,6 @@ pub simd fn Screen.pass(
         is_sure: bits.has(verdict.sure, k),
         may_be_whole: sizes[k] == u64(@wanted.size),
       })
-    }
-
-    prove every at in first..first + group.size {
-      batch[at] == group[at - first] and not has_bit(kept, at - first)
     }
   }
 }
@@ -321,10 +314,7 @@ inline fn rough_losses(
     invariant every k, name in names { is_rough_bound(next[k], losses[k], query, name, i) }
 
     row = positions[i]
-    spec (was_next, had_lost) = (next, losses)
     for k in 0..lanes {
-      invariant every j in k..lanes { next[j] == was_next[j] and losses[j] == had_lost[j] }
-      invariant every j in 0..k { losses[j] <= had_lost[j] + largest_step }
       invariant every j in 0..min(k, names.size) {
         is_rough_bound(next[j], losses[j], query, names[j], i + 1)
       }
@@ -341,10 +331,6 @@ inline fn rough_losses(
 
   spec totals = losses
   for k in 0..lanes {
-    invariant every j in 0..lanes {
-      losses[j] == if j < k and next[j] == 0 { no_match } else { totals[j] }
-    }
-
     losses[k] = if next[k] == 0 { no_match } else { losses[k] }
   }
 
@@ -476,10 +462,8 @@ inline fn Ways.least_losses(
 
   for loss, ends in @adjacent[largest_step..largest_step + levels] {
     invariant every k in 0..lanes { losses[k] <= loss }
-    invariant every k, name in names { is_least_loss(losses[k], loss, query, name, wanted.size) }
 
     for k in 0..lanes {
-      invariant every j in 0..lanes { losses[j] <= loss + Int(j < k) }
       invariant every j, name in names {
         is_least_loss(losses[j], loss + Int(j < k), query, name, wanted.size)
       }

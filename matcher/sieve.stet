@@ -108,18 +108,6 @@ pub fn Sieve.new(spellings: Spellings, take order: Addresses) -> Sieve {
     shard.first_row == bounds[number] and shard.stored.size == bounds[number + 1] - bounds[number]
   }
 
-  prove every shard in shards { shard.is_in(shard.stored) }
-  prove every number, shard in shards {
-    shard.describes(
-      order.items[number * shard_size..min((number + 1) * shard_size, order.size)],
-      spellings,
-    )
-  }
-
-  prove every number, shard in shards {
-    every at in bounds[number]..bounds[number + 1] { rows[at] == shard.stored[at - bounds[number]] }
-  }
-
   prove every number, shard in shards { rows[bounds[number]..bounds[number + 1]] == shard.stored }
   prove every number, shard in shards { shard.is_number(number, rows, order.items, spellings) }
   Sieve { shards, rows, order }
@@ -142,9 +130,6 @@ fn Shard.new(spellings: Spellings, members: [Size], first_row: Size, edit rows: 
   for number in 0..blocks * lanes {
     invariant filled.size == number and are_stored(filled, rows, blocks)
     invariant every done, lane in filled { lane.describes(done, slots, spellings) }
-    invariant every at in 0..min(64 * number, slots.size) {
-      are_noted(notes, at / block_size, spellings.at(slots[at]).letters)
-    }
 
     block = number / lanes
     own = members[min(64 * number, members.size)..].first_items(64)
@@ -165,15 +150,8 @@ fn Shard.new(spellings: Spellings, members: [Size], first_row: Size, edit rows: 
       }
 
       note(edit notes, block, letters)
-      prove every at in 0..64 * number + bit {
-        are_noted(notes, at / block_size, spellings.at(slots[at]).letters)
-      } by {
-        still_noted(noted, notes, at / block_size, spellings.at(slots[at]).letters)
-      }
     }
 
-    prove every bit in 0..own.size { own[bit] == slots[64 * number + bit] }
-    prove lane.describes(number, slots, spellings)
     lane.store(edit rows, block, blocks, number % lanes)
     spec filled = filled + [lane]
   }
@@ -191,10 +169,7 @@ inline fn note(edit notes: [u64; columns.block_notes], block: Size, letters: [Le
   require block < shard_blocks
   claim are_noted(notes, block, letters) and keeps_bits(old notes, notes)
 
-  for at, letter in letters {
-    invariant keeps_bits(old notes, notes)
-      and every done in 0..at { has_bit(notes[columns.block_note(letters[done])], block) }
-
+  for letter in letters {
     notes[columns.block_note(letter)] =
       bits.with_bit(notes[columns.block_note(letter)], block, true)
   }
@@ -257,8 +232,6 @@ fn Lane.store(self, edit rows: [Row], block: Size, blocks: Size, k: Size) {
   claim is_stored_up_to(self, old rows, rows, block * lanes + k, blocks, rows_per_block)
 
   for bucket, words in @by_bucket {
-    invariant is_stored_up_to(self, old rows, rows, block * lanes + k, blocks, bucket * per_bucket)
-
     for column, word in words {
       invariant is_stored_up_to(
         self,
@@ -411,14 +384,7 @@ inline fn Sieve.sift_block(
     }
 
     row = @rows[shard.first_row + other_row(mark, block, shard.blocks)]
-    spec so_far = alive
-    for k in 0..lanes {
-      invariant every j in 0..lanes {
-        alive[j] == if j < k { so_far[j] & row[j] } else { so_far[j] }
-      }
-
-      alive[k] &= row[k]
-    }
+    for k in 0..lanes { alive[k] &= row[k] }
   }
 
   prove every bit in 0..block_size {
@@ -438,27 +404,7 @@ inline fn Sieve.sift_block(
 
   if lanes_where(k => alive[k] != 0) != 0 {
     survivors.add(first_slot, alive, @losses(block, probes, query, proof_only(group)))
-  } else {
-    prove every k in 0..lanes { alive[k] == 0 }
-    prove every bit in 0..block_size { not row_has(alive, bit) }
-  }
-
-  prove every slot in first_slot..min(first_slot + block_size, @order.size) {
-    is_let_through(survivors, slot, query, spellings.at(@order.items[slot]).letters)
-  } by {
-    prove is_kept(
-      row_has(alive, slot - first_slot),
-      group[(slot - first_slot) / 64].loss((slot - first_slot) % 64, query, probes.size),
-      query,
-      spellings.at(@order.items[slot]).letters,
-    )
-    model.at_most_perfect(
-      query,
-      spellings.at(@order.items[slot]).letters,
-      query.size,
-      spellings.at(@order.items[slot]).letters.size,
-    )
-  }
+  } else {}
 }
 
 inline fn Shard.blocks_with_all(self, query: [Letter]) -> u64 {
@@ -468,16 +414,7 @@ inline fn Shard.blocks_with_all(self, query: [Letter]) -> u64 {
   }
 
   var blocks = if @blocks < 64 { bits.first_bits(@blocks) } else { u64.max_value() }
-  for at, letter in query {
-    invariant every block in 0..64 {
-      has_bit(blocks, block)
-        == (block < @blocks and every done in 0..at {
-          has_bit(@blocks_with[columns.block_note(query[done])], block)
-        })
-    }
-
-    blocks &= @blocks_with[columns.block_note(letter)]
-  }
+  for letter in query { blocks &= @blocks_with[columns.block_note(letter)] }
 
   blocks
 }
@@ -488,8 +425,6 @@ fn marks_of(query: [Letter]) -> List<Size> {
 
   var marks = List<Size>()
   for letter in query {
-    invariant are_marks(marks, query)
-
     if columns.is_ideograph(letter) { marks.extend(columns.ideograph_marks(letter)) }
   }
 
@@ -501,11 +436,7 @@ fn Shard.aim(self, query: [Letter], edit probes: [Probe]) {
   require probes.size == query.size and @blocks <= shard_blocks and @first_row <= 1 << 48
   claim @is_aimed_at(query, probes)
 
-  for at in 0..query.size {
-    invariant every done in 0..at { probes[done] == @probe(query, done) }
-
-    probes[at] = @probe(query, at)
-  }
+  for at in 0..query.size { probes[at] = @probe(query, at) }
 }
 
 inline fn Shard.probe(self, query: [Letter], at: Size) -> Probe {
@@ -557,10 +488,6 @@ inline fn Sieve.in_order(
     }
 
     for z in 1..zones {
-      invariant every y in 0..zones, j in 0..lanes {
-        reached[y][j] == group[j].reached(query, i + Int(y < z), y)
-      }
-
       for k in 0..lanes {
         invariant every y in 0..zones, j in 0..lanes {
           reached[y][j] == group[j].reached(query, i + Int(y < z or (y == z and j < k)), y)

@@ -105,11 +105,7 @@ pub inline fn Packer.push(edit self, letters: [Letter], text: Str, owner: Owner)
   @bytes.extend(text)
   spec added = Record { address: start, text, letters, owner }
   prove before.is_prefix_of(@bytes)
-  prove @bytes[start + 1 + tagged.size..] == tail_of(owner, text)
-  prove holds(@bytes, added)
-  prove every record in @records { holds(@bytes, record) } by {
-    still_holds(before, @bytes, 0, record)
-  }
+  prove every record in @records { holds(@bytes, record) }
 
   @records = proof_only(@records + [added])
 }
@@ -124,13 +120,6 @@ pub fn Packer.append(edit self, later: Packer) {
 
   spec before = @bytes
   @bytes.extend(later.bytes)
-  prove every record in @records { holds(@bytes, record) } by {
-    still_holds(before, @bytes, 0, record)
-  }
-
-  prove every record in later.records { holds(@bytes, moved(record, before.size)) } by {
-    still_holds(later.bytes, @bytes, before.size, record)
-  }
 
   @records = proof_only(@records + later.records.map(record => moved(record, before.size)))
 }
@@ -149,13 +138,9 @@ pub type Spellings { bytes: List<u8>, pub readonly records: ProofOnly<List<Recor
 pub fn Spellings.new(take packer: Packer) -> Spellings {
   claim result.records == old packer.records
 
-  spec before = packer.bytes
   records = packer.records
   var bytes = take packer.bytes
   bytes.grow_by(mask_size, 0)
-  prove every record in records { holds(bytes, record) } by {
-    still_holds(before, bytes, 0, record)
-  }
 
   Spellings { bytes, records }
 }
@@ -198,9 +183,6 @@ pub proof fn is_at_its_address(spellings: Spellings, record: Record) {
 pub proof fn places_rise(spellings: Spellings, early: Int, late: Int) {
   require spellings.has(early), spellings.has(late), early <= late
   claim spellings.at(early).owner.place <= spellings.at(late).owner.place
-
-  is_listed(spellings, early)
-  is_listed(spellings, late)
 }
 
 pub inline fn Spellings.prefetch(self, address: Size) {
@@ -213,7 +195,6 @@ pub inline fn Spellings.tags(self, address: Size) -> Tags {
   claim result.describes(@at(address).letters)
   claim never panics
 
-  proof is_listed(self, address)
   Tags { size: @bytes[address], padded: @bytes[address + 1..address + 1 + mask_size] }
 }
 
@@ -222,7 +203,6 @@ pub inline fn Spellings.owner(self, address: Size) -> Owner {
   claim result == @at(address).owner
   claim never panics
 
-  proof reads_back(self, address)
   var at: Int = address + 1 + @bytes[address]
   exact_fit = Fit.all[Int(@bytes[at])]
   at += 1

@@ -119,16 +119,12 @@ pub fn Starts.new(spellings: Spellings, addresses: [Size], first_letters: [u32])
     families(addresses, first_letters, proof_only(spellings)),
     family => starts_in(family, spellings),
   )
-  prove every starts in found { are_right(starts, spellings) }
 
   slots = found.sum(family => family.size) * 3 / 2 + 1
   var keys = List.filled(slots, Key(0)), leaders = List.filled(slots * leader_count, 0)
   for number, family in found {
-    invariant keys.size == slots and is_table(keys, leaders, spellings)
     invariant keys.count(key => key == 0) >= slots - found[..number].sum(starts => starts.size)
 
-    prove found[..number].sum(starts => starts.size) + family.size
-      <= found.sum(starts => starts.size)
     for done, start in family {
       invariant keys.size == slots and is_table(keys, leaders, spellings)
       invariant keys.count(key => key == 0)
@@ -202,12 +198,6 @@ inline fn insert(
   slot = slot_for(keys, start.key)
   keys[slot] = start.key
   leaders.chunk(slot, leader_count).copy_from(start.leaders)
-  prove leaders[slot * leader_count..(slot + 1) * leader_count] == start.leaders[..]
-  prove every other in 0..keys.size {
-    other == slot
-      or leaders[other * leader_count..(other + 1) * leader_count]
-        == (old leaders)[other * leader_count..(other + 1) * leader_count]
-  }
 }
 
 inline fn home_slot(keys: [Key], key: Key) -> Size {
@@ -225,7 +215,6 @@ fn slot_for(keys: [Key], key: Key) -> Size {
   spec free = keys.find(0) else 0
   var slot = home_slot(keys, key)
   while keys[slot] != key and keys[slot] != 0 {
-    invariant slot < keys.size
     decreases if slot <= free { free - slot } else { keys.size + free - slot }
 
     slot = if slot + 1 == keys.size { 0 } else { slot + 1 }
@@ -259,13 +248,8 @@ pub fn Starts.leaders_for(
   if @keys[slot] != key { return none }
 
   var leaders = [0; leader_count]
-  for rank in 0..leader_count {
-    invariant every done in 0..rank { leaders[done] == @leaders.items[slot * leader_count + done] }
+  for rank in 0..leader_count { leaders[rank] = @leaders.get(slot * leader_count + rank) }
 
-    leaders[rank] = @leaders.get(slot * leader_count + rank)
-  }
-
-  prove leaders[..] == @leaders.items[slot * leader_count..(slot + 1) * leader_count]
   leaders
 }
 
@@ -335,14 +319,9 @@ inline fn first_places(spellings: Spellings, members: [Size], size: ProofOnly<Si
 
   var shortlist = Shortlist(leader_count)
   for at, spelling in members {
-    invariant shortlist.limit == leader_count
     invariant every kept in shortlist.ranked {
       (any done in 0..at { members[done] == kept.spelling })
         and kept == as_start(spellings, kept.spelling, 0)
-    }
-
-    invariant every done in 0..at {
-      shortlist.accounts_for(as_start(spellings, members[done], 0))
     }
 
     if shortlist.ranked.size == leader_count {
@@ -407,13 +386,8 @@ inline fn leaders_of(
   }
 
   var leaders = [0; leader_count]
-  for rank, leader in shortlist.ranked {
-    invariant every done in 0..rank { leaders[done] == shortlist.ranked[done].spelling }
+  for rank, leader in shortlist.ranked { leaders[rank] = leader.spelling }
 
-    leaders[rank] = leader.spelling
-  }
-
-  prove every member in members { shortlist.accounts_for(as_start(spellings, member, size)) }
   proof list_leads(shortlist, leaders, members, spellings, size)
   leaders
 }
@@ -454,26 +428,12 @@ fn Finder.sort_by_tag(
   }
 
   proof one_more_below(old members, tags, 0)
-  for tag in 1..tag_count + 1 {
-    invariant every other in 0..tag_count + 1 {
-      bounds[other]
-        == if other < tag {
-          count_below(tags, other + 1)
-        } else {
-          with_key(old members, tags, u32(other), 0, members.size).size
-        }
-    }
-
-    proof one_more_below(old members, tags, u32(tag))
-    bounds[tag] += bounds[tag - 1]
-  }
+  for tag in 1..tag_count + 1 { bounds[tag] += bounds[tag - 1] }
 
   @unsorted.clear()
   @unsorted.extend(members)
   prove every tag in 0..tag_count + 1 {
     is_placed(members, bounds[tag], old members, tags, u32(tag), members.size)
-  } by {
-    one_more_below(old members, tags, u32(tag))
   }
 
   for index, spelling in reverse @unsorted {

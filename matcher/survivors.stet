@@ -61,35 +61,15 @@ pub inline fn Losses.add_next(edit self, adjacent: Row, word_start: Row) {
   var carry = [u64(0); lanes]
   spec before = @digits
   for n in 0..loss_bits {
-    invariant every later in n..loss_bits + 1 { @digits[later] == before[later] }
     invariant every bit in 0..block_size {
       low_digits(@digits, bit, n) + (if row_has(carry, bit) { 1 << n } else { 0 })
         == low_digits(before, bit, n)
           + next_loss(row_has(adjacent, bit), row_has(word_start, bit)) % (1 << n)
     }
 
-    spec (so_far, carried) = (@digits, carry)
     for k in 0..lanes {
-      invariant every other in 0..loss_bits + 1 { other == n or @digits[other] == so_far[other] }
-      invariant every j in 0..lanes {
-        (@digits[n][j], carry[j])
-          == if j < k {
-            add_bits(before[n][j], lost_digit(n, adjacent[j], word_start[j]), carried[j])
-          } else {
-            (before[n][j], carried[j])
-          }
-      }
-
       (@digits[n][k], carry[k]) =
         add_bits(@digits[n][k], lost_digit(n, adjacent[k], word_start[k]), carry[k])
-    }
-
-    prove every bit in 0..block_size {
-      low_digits(@digits, bit, n + 1) + (if row_has(carry, bit) { 2 << n } else { 0 })
-        == low_digits(before, bit, n + 1)
-          + next_loss(row_has(adjacent, bit), row_has(word_start, bit)) % (2 << n)
-    } by {
-      cases n
     }
   }
 
@@ -183,11 +163,6 @@ pub inline fn Survivors.add(edit self, first_slot: Size, alive: Row, losses: Los
     }
 
     for k in 0..lanes {
-      invariant every done in 0..n + 1, j in 0..lanes {
-        (done == n and j >= k)
-          or digits[done][j] == losses.digits[done][j] | losses.digits[loss_bits][j]
-      }
-
       digits[n][k] = losses.digits[n][k] | losses.digits[loss_bits][k]
     }
   }
@@ -195,8 +170,6 @@ pub inline fn Survivors.add(edit self, first_slot: Size, alive: Row, losses: Los
   prove every bit in 0..block_size { number_in(digits, bit) == losses.at(bit) }
   @blocks.push(Block { waiting: alive, digits })
   @first_slots.push(first_slot)
-  prove @blocks[@blocks.size - 1].waiting == alive
-    and every n, block in old @blocks { @blocks[n] == block }
 }
 
 pub fn Survivors.is_empty(self) -> Bool {
@@ -275,7 +248,6 @@ pub simd fn Survivors.next_batch(
     invariant @blocks.size == old @blocks.size
       and old @next <= @next <= @blocks.size
       and (batch.is_empty() or old @next < @next)
-    invariant every slot in batch { slot < order.size }
     invariant every n, block in @blocks {
       if old @next <= n < @next {
         is_served((old @blocks)[n], block, @first_slots[n], order.items, slack, cutoff, batch)
@@ -286,20 +258,12 @@ pub simd fn Survivors.next_batch(
 
     decreases @blocks.size - @next
 
-    spec before = batch
     @blocks[@next].serve(@first_slots[@next], order, slack, cutoff, edit batch)
-    prove every at, slot in before { batch[at] == slot }
     @next += 1
   }
 
   spec slots = batch
-  for at, edit slot in batch {
-    invariant every k in 0..batch.size {
-      batch[k] == if k < at { order.items[slots[k]] } else { slots[k] }
-    }
-
-    slot = order.get(slot)
-  }
+  for edit slot in batch { slot = order.get(slot) }
 
   prove every at, slot in slots { batch[at] == order.items[slot] }
   prove every n, block in old @blocks { @blocks[n].digits == block.digits }
@@ -325,25 +289,15 @@ inline fn Block.serve(
   claim is_served(old self, self, first_slot, order.items, slack, cutoff, batch)
 
   var (wanted, ties) = @hand_out(slack)
-  if lanes_where(k => wanted[k] != 0) == 0 {
-    prove every k in 0..lanes { wanted[k] == 0 }
-    prove every bit in 0..block_size { not row_has(wanted, bit) }
-    return
-  }
+  if lanes_where(k => wanted[k] != 0) == 0 { return }
 
-  spec handed_out = wanted
   if cutoff is some(too_late) and count_of(ties) > few_ties {
     for k in 0..lanes { wanted[k] ^= ties[k] }
-    prove every bit in 0..block_size {
-      row_has(wanted, bit) == (row_has(handed_out, bit) != row_has(ties, bit))
-    }
 
     push_slots(edit batch, ties, first_slot, order, too_late)
   }
 
-  spec so_far = batch
   push_slots(edit batch, wanted, first_slot, order, none)
-  prove every at, slot in so_far { batch[at] == slot }
 }
 
 // Pushes the slot of each set bit, unless its spelling is at the cutoff or past it.
@@ -371,9 +325,6 @@ inline fn push_slots(
   var set_bits = SetBits(row)
   spec var done = 0
   loop {
-    invariant 0 <= done <= block_size
-      and (old batch).is_prefix_of(batch)
-      and every slot in batch { slot < order.size }
     invariant every bit in 0..block_size {
       row_has(set_bits.left, bit) == (row_has(row, bit) and bit >= done)
     }
@@ -395,9 +346,7 @@ inline fn push_slots(
       order.prefetch(first_slot + bit)
     }
 
-    spec before = batch
     batch.push(first_slot + bit)
-    prove batch[before.size] == first_slot + bit and every at, slot in before { batch[at] == slot }
     spec done = bit + 1
   }
 }
@@ -428,25 +377,10 @@ inline fn Block.hand_out(edit self, slack: Size) -> (Row, Row) {
     allowed = spread_bit(min(slack, largest_loss), n)
     spec (was_within, was_equal) = (within, equal)
     for k in 0..lanes {
-      invariant every j in 0..lanes {
-        within[j]
-          == if j < k {
-            (~@digits[n][j] & (allowed | was_within[j])) | (allowed & was_within[j])
-          } else {
-            was_within[j]
-          }
-      }
-
       within[k] = (~@digits[n][k] & (allowed | within[k])) | (allowed & within[k])
     }
 
-    for k in 0..lanes {
-      invariant every j in 0..lanes {
-        equal[j] == if j < k { was_equal[j] & ~(allowed ^ @digits[n][j]) } else { was_equal[j] }
-      }
-
-      equal[k] &= ~(allowed ^ @digits[n][k])
-    }
+    for k in 0..lanes { equal[k] &= ~(allowed ^ @digits[n][k]) }
 
     prove every bit in 0..block_size {
       has_bit(allowed, bit % 64) == (allowed != 0)

@@ -2,26 +2,6 @@
 
 part of index
 
-proof fn lists_all(summaries: Summaries, all: Spellings) {
-  require summaries.describe(all.records)
-  claim starts.are_listed(summaries.addresses, summaries.first_letters, all)
-  claim every record in all.records { summaries.addresses.has(record.address) }
-
-  prove every at, record in all.records {
-    all.has(record.address)
-      and all.at(record.address) == record
-      and summaries.addresses[at] == record.address
-  } by {
-    spellings.is_at_its_address(all, record)
-  }
-
-  prove every spelling: Size {
-    if all.has(spelling) { summaries.addresses.has(spelling) }
-  } by {
-    spellings.is_listed(all, spelling)
-  }
-}
-
 // Whatever was settled still is.
 spec fn goes_on(before: Shortlist, shortlist: Shortlist) -> Bool {
   shortlist.limit == before.limit and every other: Candidate {
@@ -149,6 +129,7 @@ proof fn bar_is_fair(index: Index, query: Query, shortlist: Shortlist, bar: Bar)
   require index.is_true(query, shortlist), bar == shortlist.bar()
   claim bar.score >= 0 and index.is_fair(query, shortlist, bar)
 
+  // The bar compares addresses, where the list compares places. Those are in the same order.
   prove every spelling in 0..1 << 48, kept in shortlist.ranked {
     if index.spellings.has(spelling) and kept.spelling <= spelling {
       kept.place <= index.candidate(query, spelling).place
@@ -275,15 +256,6 @@ proof fn none_waiting(
   }
 
   claim index.is_complete(query, shortlist)
-
-  prove every spelling: Size {
-    if index.spellings.has(spelling) { index.is_settled(query, shortlist, spelling) }
-  } by {
-    spellings.is_listed(index.spellings, spelling)
-    if index.sieve.order.items.find(spelling) is some(slot) {
-      prove index.spelling_in(slot) == spelling
-    }
-  }
 }
 
 proof fn band_begins(

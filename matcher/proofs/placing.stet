@@ -80,9 +80,6 @@ proof fn goes_on(
   require way.score
     == before.score + points(end == position, name[position].starts_word(), query[i].follows_gap())
   claim is_best_to(way, query, name, i + 1, position + 1)
-
-  prove way.positions[..i] == before.positions
-  prove model.is_placement(query, name, way.positions)
 }
 
 proof fn first_end_is_enough(
@@ -97,15 +94,10 @@ proof fn first_end_is_enough(
   require is_row(row, marks, query, name, count, last), 0 <= end <= last < 64
   claim (end >= marks.ends.trailing_zeros()) == (best_by(query, name, count, end) != no_score)
 
-  if end >= marks.ends.trailing_zeros() {
-    prove has_bit(marks.ends, marks.ends.trailing_zeros())
-    model.best_by_rises(query, name, count, marks.ends.trailing_zeros(), end)
-  } else {
+  if end >= marks.ends.trailing_zeros() {} else {
     prove every k in 0..end + 1 {
       not has_bit(marks.ends, k) and best_at(query, name, count, k) == no_score
     }
-
-    model.best_by_stays(query, name, count, -1, end)
   }
 }
 
@@ -131,10 +123,4 @@ proof fn last_leader_is_best(
     and has_bit(marks.ends, best)
     and is_best_to(row[best], query, name, count, best)
   claim row[best].score == best_by(query, name, count, end)
-
-  prove every k in best + 1..end + 1 {
-    not has_bit(leaders, k) and not model.leads(query, name, count, k)
-  }
-
-  model.lead_lasts(query, name, count, best, end)
 }

@@ -126,12 +126,6 @@ proof fn rough_step(
       spec earlier = model.best_end(query, name, i, at)
       prove has_bit(next, earlier) and best_by(query, name, i, at) <= perfect_for(query, i) - loss
       prove has_bit(through_bit(size), at + 1) and has_bit(mask, at)
-      prove has_bit(found, at)
-      prove if has_bit(next, at) { has_bit(found & next, at) }
-      prove if has_bit(word_starts, at) { has_bit(found & word_starts, at) }
-      prove if has_bit(next, at) and has_bit(word_starts, at) {
-        has_bit(found & next & word_starts, at)
-      }
     }
   }
 }
@@ -202,11 +196,7 @@ proof fn first_level(found: u64, word_starts: u64, loss: Size, query: [Letter], 
       )
     } by {
       tags_tell_apart(query[0], name[at])
-      model.at_most_perfect(query, name, 0, at)
       model.best_by_rises(query, name, 0, 0, at)
-      prove has_bit(ends, at + 1)
-        == (has_bit(found, at)
-          and (at == 0 or loss >= 8 or (loss >= 1 and has_bit(word_starts, at))))
     }
   }
 }
@@ -227,16 +217,7 @@ proof fn any_earlier_end(
   )
 
   spec (best, first) = (model.best_end(query, name, count, end), mask.trailing_zeros())
-  prove agrees(
-    has_bit(mask, best),
-    is_within(best_at(query, name, count, best), loss, query, count),
-    query,
-  )
-  if first <= end {
-    prove has_bit(mask, first)
-      and agrees(true, is_within(best_at(query, name, count, first), loss, query, count), query)
-    model.best_by_rises(query, name, count, first, end)
-  }
+  if first <= end { model.best_by_rises(query, name, count, first, end) }
 }
 
 // The last four are the levels that the letter comes from, by what it loses.
@@ -280,25 +261,8 @@ proof fn next_level(
       )
     } by {
       tags_tell_apart(query[i], name[at])
-      model.best_by_rises(query, name, i, at, at)
       any_earlier_end(only_word_start, loss - letter.only_word_start, query, name, i, at)
       any_earlier_end(astray, loss - letter.astray, query, name, i, at)
-      prove agrees(
-        has_bit(lossless, at),
-        is_within(best_at(query, name, i, at), loss, query, i),
-        query,
-      )
-      prove agrees(
-        has_bit(only_adjacent, at),
-        is_within(best_at(query, name, i, at), loss - letter.only_adjacent, query, i),
-        query,
-      )
-      prove has_bit(ends, at + 1)
-        == (has_bit(found, at)
-          and ((has_bit(word_starts, at)
-              and (has_bit(lossless, at) or has_bit(from_first_bit(only_word_start), at)))
-            or has_bit(only_adjacent, at)
-            or has_bit(from_first_bit(astray), at)))
     }
   }
 }
@@ -312,8 +276,5 @@ proof fn any_end(mask: u64, size: u64, loss: Int, query: [Letter], name: [Letter
       query,
     )
 
-  if name.size < mask_size {
-    any_earlier_end(mask, loss, query, name, count, name.size)
-    prove ((mask & through_bit(size)) != 0) == has_bit(from_first_bit(mask), name.size)
-  }
+  if name.size < mask_size { any_earlier_end(mask, loss, query, name, count, name.size) }
 }

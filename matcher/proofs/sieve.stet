@@ -31,11 +31,6 @@ spec fn zone_of(size: Int, at: Int) -> Int {
   if 0 <= at < size { at * ((zones << 16) / size) / (1 << 16) } else { 0 }
 }
 
-proof fn zones_rise(size: Int, at: Int) {
-  require at < size
-  claim zone_of(size, at - 1) <= zone_of(size, at)
-}
-
 spec fn adjacent_column(letters: [Letter], at: Int) -> Size {
   require 0 <= at < letters.size
   claim result < columns.other_count
@@ -71,10 +66,6 @@ proof fn still_has_letter(before: Lane, lane: Lane, bit: Int, name: [Letter], at
 proof fn still_has(before: Lane, lane: Lane, bit: Int, name: [Letter]) {
   require before.has(bit, name), lane.keeps(before)
   claim lane.has(bit, name)
-
-  prove every at in 0..name.size { lane.has_letter(bit, name, at) } by {
-    still_has_letter(before, lane, bit, name, at)
-  }
 }
 
 // It's the lane of that number among these members.
@@ -90,16 +81,6 @@ spec fn Lane.describes(self, number: Int, members: [Int], spellings: Spellings) 
 
 spec fn are_noted(notes: [u64; columns.block_notes], block: Int, letters: [Letter]) -> Bool {
   every letter in letters { has_bit(notes[columns.block_note(letter)], block) }
-}
-
-proof fn still_noted(
-  before: [u64; columns.block_notes],
-  notes: [u64; columns.block_notes],
-  block: Int,
-  letters: [Letter],
-) {
-  require are_noted(before, block, letters), keeps_bits(before, notes)
-  claim are_noted(notes, block, letters)
 }
 
 // Where a lane is stored. Here the columns of both kinds are numbered together.
@@ -281,22 +262,6 @@ spec fn are_probed(
   }
 }
 
-proof fn finds_word(shard: Shard, rows: [Row], column: Int, block: Size, k: Size) {
-  require shard.first_row + shard.blocks * rows_per_block <= rows.size,
-    shard.filled.size == shard.blocks * lanes
-  require shard.is_in(rows[shard.first_row..shard.first_row + shard.blocks * rows_per_block])
-  require 0 <= column < rows_per_block, block < shard.blocks, k < lanes
-  claim rows[shard.first_row + row_of(column, block, shard.blocks)][k]
-    == shard.filled[block * lanes + k].word(column)
-
-  prove word_at(
-    rows[shard.first_row..shard.first_row + shard.blocks * rows_per_block],
-    column,
-    block * lanes + k,
-    shard.blocks,
-  ) == shard.filled[block * lanes + k].word(column)
-}
-
 proof fn finds_rows(
   shard: Shard,
   rows: [Row],
@@ -321,17 +286,11 @@ proof fn finds_rows(
     shard.first_row + other_row(column, block, shard.blocks) < rows.size
       and rows[shard.first_row + other_row(column, block, shard.blocks)][k]
         == group[k].others[column]
-  } by {
-    in_others(group[k], column, block, shard.blocks)
-    finds_word(shard, rows, bucket_columns + column, block, k)
   }
 
   prove every i in 0..probes.size, k in 0..lanes {
     probes[i].adjacent + block < rows.size
       and rows[probes[i].adjacent + block][k] == group[k].others[adjacent_column(query, i)]
-  } by {
-    in_others(group[k], adjacent_column(query, i), block, shard.blocks)
-    finds_word(shard, rows, bucket_columns + adjacent_column(query, i), block, k)
   }
 
   prove every i in 0..probes.size, k in 0..lanes, column in 0..per_bucket {
@@ -340,15 +299,6 @@ proof fn finds_rows(
         == group[k].by_bucket[columns.bucket(query[i])][column]
   } by {
     in_bucket(group[k], columns.bucket(query[i]), column, block, shard.blocks)
-    finds_word(shard, rows, columns.bucket(query[i]) * per_bucket + column, block, k)
-  }
-
-  prove every i in 0..probes.size {
-    probes[i].bucket + (block + 1) * per_bucket <= rows.size
-      and probes[i].adjacent + block < rows.size
-  } by {
-    in_bucket(group[0], columns.bucket(query[i]), per_bucket - 1, block, shard.blocks)
-    in_others(group[0], adjacent_column(query, i), block, shard.blocks)
   }
 }
 
@@ -390,7 +340,6 @@ proof fn match_reaches(
   decreases end + zone
 
   if count > 0 {
-    zones_rise(name.size, end - 1)
     if zone > zone_of(name.size, end - 1) {
       match_reaches(lane, bit, query, name, count, end, zone - 1)
     } else if best_at(query, name, count, end) == no_score {
@@ -447,7 +396,6 @@ proof fn loses_at_least(
     prove lane.has_letter(bit, name, end - 1)
     if best_at(query, name, count - 1, end - 1) != no_score {
       loses_at_least(lane, bit, query, name, count - 1, end - 1)
-      prove adjacent_column(query, count - 1) == adjacent_column(name, end - 1)
     }
   }
 }
@@ -575,7 +523,6 @@ proof fn sifts_slot(
   }
 
   spec members = order[number * shard_size..min((number + 1) * shard_size, order.size)]
-  prove lane.describes(block * lanes + bit / 64, members, spellings)
   if slot >= order.size {
     blank_never_reaches(
       lane,
@@ -586,7 +533,6 @@ proof fn sifts_slot(
       zones - 1,
     )
   } else {
-    prove members[64 * (block * lanes + bit / 64) + bit % 64] == order[slot]
     match_is_kept(lane, bit % 64, query, spellings.at(order[slot]).letters, count, marks)
   }
 }

@@ -27,14 +27,6 @@ spec fn holds(bytes: [u8], record: Record) -> Bool {
     and bytes[tail_start..tail_end] == tail_of(record.owner, record.text)
 }
 
-proof fn still_holds(bytes: [u8], more: [u8], by: Int, record: Record) {
-  require holds(bytes, record),
-    0 <= by,
-    by + bytes.size <= more.size <= 1 << 48,
-    more[by..by + bytes.size] == bytes
-  claim holds(more, moved(record, by))
-}
-
 spec fn has_number(bytes: [u8], at: Int, number: Size) -> Bool {
   0 <= at <= bytes.size
     and leb128.first(bytes[at..]) == u64(number)
@@ -55,10 +47,7 @@ proof fn reads_back(spellings: Spellings, address: Int) {
     and has_number(bytes, size_at, record.text.size)
   claim bytes[text_at..text_at + record.text.size] == record.text.bytes
 
-  is_listed(spellings, address)
   prove holds(bytes, record)
-  prove bytes[place_at..] == leb128.encoding(record.owner.place) + bytes[size_at..]
-  prove bytes[size_at..] == leb128.encoding(record.text.size) + bytes[text_at..]
   leb128.reads_back(bytes[place_at..], u64(record.owner.place))
   leb128.reads_back(bytes[size_at..], u64(record.text.size))
 }

@@ -117,8 +117,6 @@ proof fn next_family(family: [Size], spellings: Spellings, size: Size, tag: u32)
         chosen.has(other)
       }
     } by {
-      prove share_start(start, spellings.at(other).letters, size)
-        and next_tag(spellings.at(other).letters, size) == tag
       prove family.has(other)
     }
   }
@@ -158,7 +156,6 @@ proof fn list_leads(
       is_led(leaders, spellings, other, size)
     }
   } by {
-    prove share_start(spellings.at(members[0]).letters, spellings.at(leaders[0]).letters, size)
     prove share_start(spellings.at(members[0]).letters, spellings.at(other).letters, size)
     prove members.has(other) and shortlist.accounts_for(as_start(spellings, other, size))
   }
@@ -232,10 +229,4 @@ proof fn places_one(
     sorted == before.with_item_at(at, members[index])
   require key != keys[index] or at == bound - 1
   claim is_placed(sorted, bound - Int(key == keys[index]), members, keys, key, index)
-
-  spec end = count_below(keys, key + 1)
-  prove sorted[bound..end] == before[bound..end]
-  if key == keys[index] {
-    prove sorted[at..end] == [members[index]] + before[bound..end]
-  }
 }

@@ -57,7 +57,5 @@ proof fn compare_one_more(digits: [Row; loss_bits], slack: Size, n: Size) {
     } else {
       compared(digits, bit, slack, n + 1) > 0
     }
-  } by {
-    cases n
   }
 }

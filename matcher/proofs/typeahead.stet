@@ -24,9 +24,6 @@ proof fn packs_join(
   require are_packed(early, entries, 0, middle), are_packed(late, entries, middle, last)
   require both == early + late.map(record => spellings.moved(record, by))
   claim are_packed(both, entries, 0, last)
-
-  prove every at, record in early { both[at] == record }
-  prove every at, record in late { both[early.size + at] == spellings.moved(record, by) }
 }
 
 // The part has gone on from `before` with nothing but the entry's spellings.
@@ -53,24 +50,11 @@ spec fn has_entry(records: [Record], place: Int, entry: Entry) -> Bool {
   }
 }
 
-proof fn keeps_entry(before: [Record], records: [Record], place: Size, entry: Entry) {
-  require before.is_prefix_of(records), has_entry(before, place, entry)
-  claim has_entry(records, place, entry)
-
-  parts.stays_packed(before, records)
-}
-
 proof fn packs_one_more(before: [Record], part: Part, entries: [Entry], first: Size, place: Size) {
   require are_packed(before, entries, first, place), place < entries.size
   require only_adds(part, before, place, entries[place]),
     has_entry(part.packer.records, place, entries[place])
   claim are_packed(part.packer.records, entries, first, place + 1)
-
-  prove every earlier in first..place {
-    has_entry(part.packer.records, earlier, entries[earlier])
-  } by {
-    keeps_entry(before, part.packer.records, earlier, entries[earlier])
-  }
 }
 
 spec fn standing_of(candidate: Candidate) -> Standing {
@@ -121,13 +105,11 @@ proof fn finds_spelling(
 
   spec all = directory.index.spellings
   if plain_standing(query.letters, text, fit, place) is some(found) {
-    model.has_fewer(query.letters, letters_in(text), 0, query.letters.size, letters_in(text).size)
     prove has_entry(all.records, place, directory.entries[place])
       and is_packed(all.records, place, text, fit)
     if all.records.first_where(record => parts.stands_for(record, place, letters_in(text), fit))
         is some(record) {
       spellings.is_at_its_address(all, record)
-      prove directory.index.is_settled(query, best, record.address)
       lists_it(directory, best, hits, directory.index.candidate(query, record.address), found)
     }
   }
@@ -145,11 +127,6 @@ proof fn lists_it(
     not found.is_before(standing_of(candidate))
   require directory.shows_all(hits, best)
   claim directory.accounts_for(hits, best.limit, found)
-
-  if best.ranked.find_where(kept => kept.place == candidate.place) is some(rank) {
-    prove directory.standing(hits[rank]) == standing_of(best.ranked[rank])
-      and not candidate.outranks(best.ranked[rank])
-  }
 }
 
 proof fn codes_lead(directory: Directory, query: [Letter], hits: [Hit], limit: Size) {
