@@ -51,16 +51,16 @@ pub inline fn Highlighter.spans_where(
   count: Size,
   is_lit: pure fn(Size) -> Bool,
 ) -> List<Span> {
-  proved require count <= letters_in(text).size
-  claim count <= spans_in(text).size and are_apart(result)
+  claim are_apart(result)
   claim every byte: Int {
-    (any span in result { covers(span, byte) })
-      == any at in 0..count { is_lit(at) and covers(spans_in(text)[at], byte) }
+    (any span in result { covers(span, byte) }) == any at in 0..min(count, letters_in(text).size) {
+      is_lit(at) and covers(spans_in(text)[at], byte)
+    }
   }
 
   spans_into(edit @characters, text, count)
   var spans = List<Span>()
-  for position, character in @characters[..count] {
+  for position, character in @characters.first_items(count) {
     invariant spans.size == 0
       or (position > 0
         and spans[spans.size - 1].start <= @characters[position - 1].start

@@ -1,9 +1,11 @@
 import random
 import ./letters { letters_of }
-import ./spellings { packed }
+import ./parts { summarized }
 
 fn expect_as_scored(edit placer: Placer, typed: Str, name: Text) {
-  (spellings, _) = packed([name])
+  (spellings, summaries) = summarized([name])
+  expect summaries.addresses == [0]
+
   (query, folded) = (Query(typed), letters_of(name))
   var scorer = Scorer(), highlighter = Highlighter(), scratch = List<Letter>()
   expected = scorer.score(query.letters, folded)
