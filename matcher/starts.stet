@@ -115,11 +115,7 @@ pub fn Starts.new(spellings: Spellings, addresses: [Size], first_letters: [u32])
   proved require are_listed(addresses, first_letters, spellings)
   claim result.is_for(spellings)
 
-  found = parallel.map(
-    families(addresses, first_letters, proof_only(spellings)),
-    family => starts_in(family, spellings),
-  )
-
+  found = starts_by_family(spellings, addresses, first_letters)
   slots = found.sum(family => family.size) * 3 / 2 + 1
   var keys = List.filled(slots, Key(0)), leaders = List.filled(slots * leader_count, 0)
   for number, family in found {
@@ -137,50 +133,49 @@ pub fn Starts.new(spellings: Spellings, addresses: [Size], first_letters: [u32])
   Starts { keys, leaders: Addresses(leaders) }
 }
 
-// The spellings that have one first letter.
-data Family { first_letter: u32, members: List<Size> }
-
-fn families(
+// A family is the spellings that have one first letter. Each gets a run of one list.
+fn starts_by_family(
+  spellings: Spellings,
   addresses: [Size],
   first_letters: [u32],
-  spellings: ProofOnly<Spellings>,
-) -> List<Family> {
+) -> List<List<Start>> {
   proved require are_listed(addresses, first_letters, spellings)
-  claim every family in result { is_family(family.members, spellings, 1) }
+  claim every starts in result { are_right(starts, spellings) }
 
-  var numbers = Map<u32, Size>(), found = List<Family>()
-  for index, letter in first_letters {
-    invariant every known, number in numbers {
-      number < found.size and found[number].first_letter == known
-    }
+  (numbers, family_letters) = number_families(first_letters)
+  var members = List<Size>.filled(addresses.size, 0)
+  var bounds = List.filled(family_letters.size + 1, 0)
+  sort_by_key(edit members, edit bounds, addresses, numbers)
 
-    invariant every number, family in found { numbers.get(family.first_letter) == number }
-    invariant every done in 0..index { numbers.has(first_letters[done]) }
-    invariant every family in found {
-      family.members == with_key(addresses, first_letters, family.first_letter, 0, index)
-    }
+  spec sorted = members
+  parallel.map_parts(edit members, bounds, (number, edit family) => {
+    invariant every at in bounds[number]..members.size { members[at] == sorted[at] }
 
-    number = numbers.get_or_insert(letter, found.size)
-    proof if number == found.size { none_with_key(addresses, first_letters, letter, index) }
-    if number == found.size { found.push(Family { first_letter: letter, members: [] }) }
-    found[number].members.push(addresses[index])
-  }
-
-  prove every family in found { is_family(family.members, spellings, 1) } by {
-    first_family(addresses, first_letters, family.first_letter, spellings)
-  }
-
-  found
+    prove family == sorted[bounds[number]..bounds[number + 1]]
+    proof first_family(addresses, first_letters, numbers, family_letters, u32(number), spellings)
+    var finder = Finder {}
+    finder.explore(spellings, edit family, first_key(family_letters[number]), 1)
+    take finder.found
+  })
 }
 
-fn starts_in(family: Family, spellings: Spellings) -> List<Start> {
-  proved require is_family(family.members, spellings, 1)
-  claim are_right(result, spellings)
+// Returns each spelling's family's number, and each family's letter.
+fn number_families(first_letters: [u32]) -> (List<u32>, List<u32>) {
+  claim are_numbered(first_letters, result.0, result.1)
 
-  if family.members.size < leader_count { return [] }
-  var finder = Finder {}, members = copy family.members
-  finder.explore(spellings, edit members, first_key(family.first_letter), 1)
-  take finder.found
+  var known = Map<u32, u32>(), numbers = List<u32>(), family_letters = List<u32>()
+  numbers.reserve_exact(first_letters.size)
+  for index, letter in first_letters {
+    invariant are_numbered(first_letters[..index], numbers, family_letters)
+    invariant every other, number in known { family_letters.get(Int(number)) == other }
+    invariant every other in family_letters { known.has(other) }
+
+    number = known.get_or_insert(letter, u32(family_letters.size))
+    if number == family_letters.size { family_letters.push(letter) }
+    numbers.push(number)
+  }
+
+  (numbers, family_letters)
 }
 
 inline fn insert(
@@ -254,7 +249,7 @@ pub fn Starts.leaders_for(
 }
 
 // Apart from `found`, its lists are only kept to reuse their memory.
-type Finder { found: List<Start> = [], next_tags: List<u8> = [], unsorted: List<Size> = [] }
+type Finder { found: List<Start> = [], next_tags: List<u32> = [], unsorted: List<Size> = [] }
 
 // Stands for the tag after a spelling's last.
 const ended: u8 = tag_count
@@ -399,60 +394,78 @@ fn Finder.sort_by_tag(
   spellings: Spellings,
   edit members: [Size],
   position: Size,
-) -> [Size; tag_count + 1] {
+) -> [Int; tag_count + 1] {
   proved require position < mask_size and every spelling in members { spellings.has(spelling) }
   spec tags = next_tags_of(old members, spellings, position)
-  claim @found == old @found
-  claim every tag in 0..tag_count + 1 { result[tag] == count_below(tags, tag) }
-  claim every tag in 0..tag_count + 1 {
-    members[count_below(tags, tag)..count_below(tags, tag + 1)]
-      == with_key(old members, tags, u32(tag), 0, members.size)
-  }
+  claim @found == old @found and is_sorted_by_key(members, result, old members, tags)
 
-  var bounds: [Size; tag_count + 1] = [0; tag_count + 1]
   @next_tags.grow_to(members.size, 0)
   for index, spelling in members {
-    invariant @next_tags.size >= members.size
-      and every done in 0..index { u32(@next_tags[done]) == tags[done] }
+    invariant every done in 0..index { @next_tags[done] == tags[done] }
 
     found = spellings.tags(spelling)
     @next_tags[index] = if position < found.size { found.at(position) } else { ended }
   }
 
-  for index, tag in @next_tags[..members.size] {
-    invariant every other in 0..tag_count + 1 {
-      bounds[other] == with_key(old members, tags, u32(other), 0, index).size
-    }
-
-    bounds[Int(tag)] += 1
-  }
-
-  proof one_more_below(old members, tags, 0)
-  for tag in 1..tag_count + 1 { bounds[tag] += bounds[tag - 1] }
-
+  var bounds = [0; tag_count + 1]
   @unsorted.clear()
   @unsorted.extend(members)
-  prove every tag in 0..tag_count + 1 {
-    is_placed(members, bounds[tag], old members, tags, u32(tag), members.size)
-  }
-
-  for index, spelling in reverse @unsorted {
-    invariant every other in 0..tag_count + 1 {
-      is_placed(members, bounds[other], old members, tags, u32(other), index)
-    }
-
-    tag = Int(@next_tags[index])
-    spec (before, was) = (members, bounds)
-    prove is_placed(members, bounds[tag], old members, tags, u32(tag), index + 1)
-      and bounds[tag] > count_below(tags, tag)
-    bounds[tag] -= 1
-    members[bounds[tag]] = spelling
-    prove every other in 0..tag_count + 1 {
-      is_placed(members, bounds[other], old members, tags, u32(other), index)
-    } by {
-      places_one(before, members, was[other], was[tag] - 1, old members, tags, u32(other), index)
-    }
-  }
-
+  prove @next_tags[..members.size] == tags
+  sort_by_key(edit members, edit bounds, @unsorted, @next_tags[..members.size])
   bounds
+}
+
+// Copies the members to `sorted` in order of their keys, keeping the order of equal ones. `bounds`
+// goes from zeros to where each key begins.
+inline fn sort_by_key(edit sorted: [Size], edit bounds: [Int], members: [Size], keys: [u32]) {
+  proved require sorted.size == members.size
+    and keys.size == members.size
+    and 0 < bounds.size <= 1 << 32
+  proved require (every key in keys { key < bounds.size }) and every bound in bounds { bound == 0 }
+  claim is_sorted_by_key(sorted, bounds, members, keys)
+
+  for index, key in keys {
+    invariant every other, count in bounds {
+      count == with_key(members, keys, u32(other), 0, index).size
+    }
+
+    bounds[Int(key)] += 1
+  }
+
+  proof one_more_below(members, keys, 0)
+  for key in 1..bounds.size {
+    invariant every other, bound in bounds {
+      bound
+        == if other < key {
+          count_below(keys, other + 1)
+        } else {
+          with_key(members, keys, u32(other), 0, members.size).size
+        }
+    }
+
+    proof one_more_below(members, keys, u32(key))
+    bounds[key] += bounds[key - 1]
+  }
+
+  prove every key, bound in bounds {
+    is_placed(sorted, bound, members, keys, u32(key), members.size)
+  } by {
+    one_more_below(members, keys, u32(key))
+  }
+
+  for index, member in reverse members {
+    invariant every other, bound in bounds {
+      is_placed(sorted, bound, members, keys, u32(other), index)
+    }
+
+    key = Int(keys[index])
+    spec (before, was) = (sorted, bounds)
+    bounds[key] -= 1
+    sorted[bounds[key]] = member
+    prove every other, bound in bounds {
+      is_placed(sorted, bound, members, keys, u32(other), index)
+    } by {
+      places_one(before, sorted, was[other], was[key] - 1, members, keys, u32(other), index)
+    }
+  }
 }

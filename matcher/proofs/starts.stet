@@ -58,13 +58,6 @@ spec fn with_key(members: [Size], keys: [u32], key: u32, first: Int, last: Int) 
   if keys[last - 1] == key { earlier + [members[last - 1]] } else { earlier }
 }
 
-proof fn none_with_key(members: [Size], keys: [u32], key: u32, last: Int) {
-  require 0 <= last <= keys.size, every at in 0..last { keys[at] != key }
-  claim with_key(members, keys, key, 0, last) == []
-
-  if last > 0 { none_with_key(members, keys, key, last - 1) }
-}
-
 proof fn members_with_key(members: [Size], keys: [u32], key: u32, first: Int, last: Int) {
   require 0 <= first <= last <= members.size, keys.size == members.size, rises(members)
 
@@ -80,11 +73,28 @@ proof fn members_with_key(members: [Size], keys: [u32], key: u32, first: Int, la
   if first < last { members_with_key(members, keys, key, first, last - 1) }
 }
 
-proof fn first_family(addresses: [Size], first_letters: [u32], letter: u32, spellings: Spellings) {
-  require are_listed(addresses, first_letters, spellings)
-  claim is_family(with_key(addresses, first_letters, letter, 0, addresses.size), spellings, 1)
+spec fn are_numbered(first_letters: [u32], numbers: [u32], family_letters: [u32]) -> Bool {
+  numbers.size == first_letters.size
+    and family_letters.size < 1 << 32
+    and (every at, number in numbers {
+      number < family_letters.size and family_letters[Int(number)] == first_letters[at]
+    })
+    and every j in 0..family_letters.size, i in 0..j { family_letters[i] != family_letters[j] }
+}
 
-  members_with_key(addresses, first_letters, letter, 0, addresses.size)
+proof fn first_family(
+  addresses: [Size],
+  first_letters: [u32],
+  numbers: [u32],
+  family_letters: [u32],
+  number: u32,
+  spellings: Spellings,
+) {
+  require are_listed(addresses, first_letters, spellings),
+    are_numbered(first_letters, numbers, family_letters)
+  claim is_family(with_key(addresses, numbers, number, 0, addresses.size), spellings, 1)
+
+  members_with_key(addresses, numbers, number, 0, addresses.size)
 }
 
 spec fn next_tag(name: [Letter], position: Int) -> u32 {
@@ -193,6 +203,15 @@ proof fn counts_split(members: [Size], keys: [u32], key: u32, last: Int) {
     == count_below(keys[..last], key) + with_key(members, keys, key, 0, last).size
 
   if last > 0 { counts_split(members, keys, key, last - 1) }
+}
+
+// Each key has a run of `sorted`, which begins at its bound and holds its members in order.
+spec fn is_sorted_by_key(sorted: [Size], bounds: [Int], members: [Size], keys: [u32]) -> Bool {
+  sorted.size == keys.size and bounds.size <= 1 << 32 and every key, bound in bounds {
+    bound == count_below(keys, key)
+      and sorted[bound..count_below(keys, key + 1)]
+        == with_key(members, keys, u32(key), 0, members.size)
+  }
 }
 
 // Those of `members[index..]` that have this key fill the end of its range, from `bound` on.
