@@ -26,7 +26,10 @@
   and a small letter doesn't.
 - Spaces and punctuation are never highlighted, and don't have to be typed, even in an exact code.
 - Digits match across scripts, and full-width letters match ordinary ones.
-- A flight number's zeros can pad it to at most four digits. The hit shows the padding that matched.
+- A flight's number starts at the first digit after the airline's two characters. Its zeros can pad it
+  to at most four digits, and the hit shows the padding that matched.
+- If several of a place's texts match equally well, the hit shows the first: its name, then its
+  aliases, codes and flights.
 - Hiragana matches katakana, and voicing marks count as accents. So does the mark on й.
 - Korean is compared key by key, so a half-typed syllable or initial consonants alone will match.
 - The vowel signs of Hindi and Thai count as letters.

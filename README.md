@@ -84,20 +84,39 @@ shortcut, which doubles the time. These are much slower than usual: a limit in t
 names of 64 letters or more, and names with combining marks, as Hindi and Thai have.
 
 ## What's proved and what's tested
-Proved, for every search that returns:
-- No place is listed twice, and the list is no longer than its limit.
-- The hits are in order of fit and then score, so nothing else comes before a hit that was recognized
-  as an exact airport code or flight number. Recognizing those is only tested.
-- Once a match is offered to the list, it's only left out if its place is listed with one at least as
-  good, or the list is full of better ones. That the right matches are offered is only tested.
+The claims are on `Directory.new` and `Directory.search`, in typeahead.stet. matcher/model.stet says
+what a match scores, and matcher/proofs/ has the lemmas.
 
-Only tested:
-- The ranking equals a plain scoring of every entry, on generated directories (tests/plain.tests), and
-  so do the highlights on one like the benchmark's (tests/kiosk.tests). That's the only check on the
-  stages above, apart from each one's own tests.
-- Every airport code and flight number finds its places, and puts them first.
-- The highlights spell the query in order. A character of several letters, such as ß, is highlighted
-  whole even if only part of it was typed.
-- Case and accents are ignored, and words are split where NOTES.md says. The table that does most of
-  that agrees with the slow reader on every character that it covers.
-- No name or query causes a panic. Indexes and sums that aren't proved safe are checked at run time.
+Proved, for every directory that's built, whatever is typed and whatever the limit:
+- **The list is the one that plainly scoring every entry gives.** Each hit shows a name, alias, code
+  or flight number of its entry, with the fit and score that it earns. Hits are in order of fit, score
+  and then the directory. A place that matches is listed under its best match, unless the list is full
+  of better places. So no stage above loses or moves a place, and nor does dropping repeated names.
+- **A place whose airport code or flight number is typed is found, and comes first.** If several
+  share it, they all come before everything else, as far as the limit allows.
+- **No place is listed twice,** and the list is no longer than its limit.
+- **The highlights spell what was typed, in order.** They cover the characters of letters that earn the
+  hit's score, and nothing else. A character of several letters, such as ß, is highlighted whole.
+- **A search never panics or hangs,** unless memory runs out. The build still keeps some guards, and
+  warns of two loops, which this proof covers.
+- Entries are only refused if two share an id, or one has nothing to find it by.
+
+Those proofs start from the letters that a text is read as, a flight's paddings, and the tables of
+points and fits. They assume that reading and padding return, and hold whatever they say. These are
+only tested:
+- **Reading text:** that case and accents are ignored, where words start, and which bytes each letter
+  came from. The table that reads most text agrees with the slow reader on every character that it
+  covers.
+- **Which other paddings a flight number has.** The proofs cover finding those that are listed.
+- **Ties within one place:** which of its equally good names is shown, and which of two equally good
+  sets of letters is highlighted.
+- **That the points and the order of fits are those under Ranking.**
+- **That building a directory never panics or hangs,** and that it refuses an entry with no letters.
+- **That `hit.marked` never panics** on a hit that a search returned.
+
+In those last two, any index or sum that isn't proved safe is checked at run time.
+
+The main tests compare whole hits with a plain version that shares no code with the package, and reads
+text by its own short list of characters (tests/plain.tests and tests/alphabets.tests). They use
+generated directories in many scripts (tests/rules.tests), and the benchmark's kind with up to 2,100
+places (tests/kiosk.tests). test/day.sh checks the built benchmark's answers on one core and on four.
