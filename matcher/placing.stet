@@ -338,7 +338,6 @@ inline fn way_to(
     (last_set_bit(marks.ends & so_far), last_set_bit(marks.leaders & so_far))
   (nearest, best) = (row[nearest_end], row[best_end])
   is_adjacent = has(marks.ends, position)
-  prove has_bit(marks.ends, nearest_end) and best_end <= nearest_end <= position
   proof model.best_by_rises(query, name, i, nearest_end, position)
   by_nearest = nearest.score + points(is_adjacent, is_at_word_start, opens_word)
   by_best = best.score + points(false, is_at_word_start, opens_word)

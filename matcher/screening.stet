@@ -182,6 +182,8 @@ pub simd fn Screen.pass(
       proof_only(names),
     )
     var kept = verdict.kept
+
+    // Losing too much is the same as falling short of the bar.
     prove every k in 0..group.size {
       has_bit(kept, k) or falls_short(spellings, group[k], @typed, bar)
     }

@@ -99,8 +99,6 @@ pub fn Sieve.new(spellings: Spellings, take order: Addresses) -> Sieve {
     first_slot = number * shard_size
     members =
       List.filled_by(min(order.size - first_slot, shard_size), at => order.get(first_slot + at))
-    spec own_slots = order.items[first_slot..min(first_slot + shard_size, order.size)]
-    prove members.map(spelling => Int(spelling)) == own_slots
     Shard(spellings, members, bounds[number], edit own_rows)
   })
 
@@ -108,7 +106,6 @@ pub fn Sieve.new(spellings: Spellings, take order: Addresses) -> Sieve {
     shard.first_row == bounds[number] and shard.stored.size == bounds[number + 1] - bounds[number]
   }
 
-  prove every number, shard in shards { rows[bounds[number]..bounds[number + 1]] == shard.stored }
   prove every number, shard in shards { shard.is_number(number, rows, order.items, spellings) }
   Sieve { shards, rows, order }
 }
@@ -257,7 +254,6 @@ fn Lane.store(self, edit rows: [Row], block: Size, blocks: Size, k: Size) {
       buckets * per_bucket + column,
     )
 
-    proof in_others(self, column, block, blocks)
     rows[other_row(column, block, blocks)][k] = word
   }
 }

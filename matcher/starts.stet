@@ -122,7 +122,6 @@ pub fn Starts.new(spellings: Spellings, addresses: [Size], first_letters: [u32])
     invariant keys.count(key => key == 0) >= slots - found[..number].sum(starts => starts.size)
 
     for done, start in family {
-      invariant keys.size == slots and is_table(keys, leaders, spellings)
       invariant keys.count(key => key == 0)
         >= slots - found[..number].sum(starts => starts.size) - done
 
@@ -165,10 +164,8 @@ fn number_families(first_letters: [u32]) -> (List<u32>, List<u32>) {
 
   var known = Map<u32, u32>(), numbers = List<u32>(), family_letters = List<u32>()
   numbers.reserve_exact(first_letters.size)
-  for index, letter in first_letters {
-    invariant are_numbered(first_letters[..index], numbers, family_letters)
+  for letter in first_letters {
     invariant every other, number in known { family_letters.get(Int(number)) == other }
-    invariant every other in family_letters { known.has(other) }
 
     number = known.get_or_insert(letter, u32(family_letters.size))
     if number == family_letters.size { family_letters.push(letter) }
@@ -291,7 +288,6 @@ fn Finder.explore(edit self, spellings: Spellings, edit members: [Size], key: Ke
 
     if bounds[tag + 1] - bounds[tag] < leader_count { continue }
 
-    prove members[bounds[tag]..bounds[tag + 1]] == sorted[bounds[tag]..bounds[tag + 1]]
     proof next_family(family, spellings, size, u32(tag))
     @explore(
       spellings,
@@ -410,7 +406,6 @@ fn Finder.sort_by_tag(
   var bounds = [0; tag_count + 1]
   @unsorted.clear()
   @unsorted.extend(members)
-  prove @next_tags[..members.size] == tags
   sort_by_key(edit members, edit bounds, @unsorted, @next_tags[..members.size])
   bounds
 }
@@ -443,14 +438,7 @@ inline fn sort_by_key(edit sorted: [Size], edit bounds: [Int], members: [Size], 
         }
     }
 
-    proof one_more_below(members, keys, u32(key))
     bounds[key] += bounds[key - 1]
-  }
-
-  prove every key, bound in bounds {
-    is_placed(sorted, bound, members, keys, u32(key), members.size)
-  } by {
-    one_more_below(members, keys, u32(key))
   }
 
   for index, member in reverse members {

@@ -93,12 +93,6 @@ proof fn first_end_is_enough(
 ) {
   require is_row(row, marks, query, name, count, last), 0 <= end <= last < 64
   claim (end >= marks.ends.trailing_zeros()) == (best_by(query, name, count, end) != no_score)
-
-  if end >= marks.ends.trailing_zeros() {} else {
-    prove every k in 0..end + 1 {
-      not has_bit(marks.ends, k) and best_at(query, name, count, k) == no_score
-    }
-  }
 }
 
 proof fn last_leader_is_best(

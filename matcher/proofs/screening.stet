@@ -215,9 +215,6 @@ proof fn any_earlier_end(
     is_within(best_by(query, name, count, end), loss, query, count),
     query,
   )
-
-  spec (best, first) = (model.best_end(query, name, count, end), mask.trailing_zeros())
-  if first <= end { model.best_by_rises(query, name, count, first, end) }
 }
 
 // The last four are the levels that the letter comes from, by what it loses.

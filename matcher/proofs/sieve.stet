@@ -128,12 +128,6 @@ proof fn in_bucket(lane: Lane, bucket: Size, column: Size, block: Size, blocks: 
   claim lane.word(bucket * per_bucket + column) == lane.by_bucket[bucket][column]
 }
 
-proof fn in_others(lane: Lane, column: Size, block: Size, blocks: Size) {
-  require column < columns.other_count, block < blocks <= shard_blocks
-  claim other_row(column, block, blocks) == row_of(bucket_columns + column, block, blocks)
-  claim lane.word(bucket_columns + column) == lane.others[column]
-}
-
 spec fn word_at(rows: [Row], column: Int, number: Int, blocks: Int) -> u64 {
   require 0 <= column < rows_per_block,
     0 <= number < blocks * lanes,

@@ -121,7 +121,6 @@ proof fn next_family(family: [Size], spellings: Spellings, size: Size, tag: u32)
         and next_tag(spellings.at(member).letters, size) == tag
     }
 
-    prove every member in chosen { share_start(longer, spellings.at(member).letters, size + 1) }
     prove every other: Size {
       if spellings.has(other) and share_start(longer, spellings.at(other).letters, size + 1) {
         chosen.has(other)
@@ -156,8 +155,6 @@ proof fn list_leads(
 
   prove every rank, leader in leaders {
     spellings.has(leader) and shortlist.ranked[rank] == as_start(spellings, leader, size)
-  } by {
-    prove shortlist.accounts_for(as_start(spellings, shortlist.ranked[rank].spelling, size))
   }
 
   prove every other: Size {
