@@ -106,6 +106,17 @@ test "a code as it's listed beats a flight that only matches with other zeros" {
     == [("UT09", :airport_or_flight), ("LOS", :repadded_flight)]
 }
 
+test "a flight number is padded alike in any script" {
+  entries = [
+    Entry { ..airport("SGC", "Surgut"), flights: ["ЮТ 105"] },
+    Entry { ..airport("HND", "Tokyo"), flights: ["ＮＨ９０"] },
+  ]
+
+  expect shown(entries, "ЮТ 1005") == []
+  expect shown(entries, "ЮТ 0105") == ["[ЮТ] [0105]"]
+  expect shown(entries, "nh090") == ["[ＮＨ０９０]"]
+}
+
 test "a Japanese name is found in either kana, with or without voicing marks" {
   typed = each("ドバ", "どば", "とは", "ﾄﾞﾊﾞ")
   expect shown([airport("DXB", "Dubai", ["ドバイ"])], typed) == ["[ドバ]イ"]
