@@ -42,13 +42,13 @@ fn written(texts: [Text], exact_fit: Fit) -> List<Written> {
 }
 
 // A flight is an airline, of two letters or digits and maybe more letters, then a number, and then
-// anything.
+// anything. Its zeros are in the script of the number's first digit.
 fn paddings(flight: Str) -> List<Text> {
-  var airline = "", digits = "", rest = ""
+  var airline = "", digits = List<Char>(), rest = ""
   for char in flight.chars {
-    has_airline = airline.bytes.count(byte => byte.is_letter() or byte.is_digit()) >= 2
-    if has_airline and char is '0'..='9' and rest.is_empty() {
-      digits.push_char(char)
+    has_airline = letters(airline).size >= 2
+    if has_airline and char is '0'..='9' | '٠'..='٩' and rest.is_empty() {
+      digits.push(char)
     } else if digits.is_empty() {
       airline.push_char(char)
     } else {
@@ -56,8 +56,10 @@ fn paddings(flight: Str) -> List<Text> {
     }
   }
 
-  number = digits.to_int() else return []
-  [1, 2, 3, 4].map(width => "{airline}{number.zero_pad(width)}{rest}")
+  zero = if (digits.first() else return []) is '0'..='9' { "0" } else { "٠" }
+  while digits.size > 1 and digits[0] is '0' | '٠' { _ = digits.remove(0) }
+  number = digits.map(digit => "{digit}").join("")
+  [1, 2, 3, 4].map(width => "{airline}{zero.repeat(max(width - digits.size, 0))}{number}{rest}")
 }
 
 fn hit_for(entry: Entry, name: Written, query: [Letter]) -> Hit? {

@@ -28,13 +28,14 @@ fn Maker.text(edit self, most: Size) -> Text {
   List.filled_by(@rng.below(most + 1), _ => @alphabet[@rng.below(@alphabet.size)]).join("")
 }
 
-const airlines = pieces("BA |BA |BA|ba-|B1|B1 |1A|BAN| B A ")
+const airlines = pieces("BA |BA |BA|ba-|B1|B1 |1A|BAN| B A |ЯБ |1Я|ÁＡ")
 const flight_endings = pieces("|||A| 1")
 
 fn Maker.flight(edit self) -> Text {
   number = if @rng.chance(0.8) { @rng.below(12) } else { [100, 1000, 10_001][@rng.below(3)] }
+  digits = number.zero_pad(@rng.below(6))
   airlines[@rng.below(airlines.size)]
-    + number.zero_pad(@rng.below(6))
+    + (if @rng.chance(0.8) { digits } else { digits.replace("0", "٠").replace("1", "١") })
     + flight_endings[@rng.below(flight_endings.size)]
 }
 
