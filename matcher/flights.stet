@@ -1,7 +1,11 @@
 // A departure board shows flight UA 90, where a boarding pass may print UA090 or UA0090.
+//
+// A flight is read as any other text is, since its airline and its digits can be in any script.
+
+import unicode
+import ./reader { Reading }
 
 const most_digits = 4
-const digits = ascii_set("0123456789")
 
 // What `other_paddings` returns, for claims.
 pub spec fn paddings_of(flight: Str) -> [Text] { known_paddings(flight) else [] }
@@ -11,17 +15,18 @@ fn known_paddings(flight: Str) -> List<Text>? { other_paddings(flight) }
 
 // Returns the flight number with each other count of leading zeros.
 pub fn other_paddings(flight: Str) -> List<Text> {
-  start = number_start(flight) else return []
-  end = flight.skip(start, digits)
-  number = flight[start..end].to_int() else return []
+  letters = reader.read_all(flight)
+  digits = number_in(letters) else return []
+  zeros = digits.find_where(digit => digit.folded != '0') else (digits.size - 1)
 
-  fewest = if number == 0 { 1 } else { u64(number).ilog10() + 1 }
+  (start, significant) = (digits[0].span.start, digits[zeros].span.start)
+  zero = zero_for(flight[start..])
   var forms = List<Text>()
-  for width in fewest..=max(fewest, most_digits) {
-    if width == end - start { continue }
+  for count in 0..=max(most_digits - (digits.size - zeros), 0) {
+    if count == zeros { continue }
     var form = "{flight[..start]}"
-    form.add_padded(number, width)
-    form.add(flight[end..])
+    for _ in 0..count { form.push_char(zero) }
+    form.add(flight[significant..])
     forms.push(form)
   }
 
@@ -30,12 +35,21 @@ pub fn other_paddings(flight: Str) -> List<Text> {
 
 // The number starts at the first digit after the airline's two characters, since one of those may
 // be a digit too, as in U2 and 6E.
-fn number_start(flight: Str) -> Size? {
-  var seen = 0
-  for at, byte in flight.bytes {
-    if seen >= 2 and byte.is_digit() { return at }
-    if byte.is_letter() or byte.is_digit() { seen += 1 }
-  }
+fn number_in(letters: [Reading]) -> [Reading]? {
+  after_airline = letters[min(2, letters.size)..]
+  rest = after_airline[try after_airline.find_where(is_digit)..]
 
-  none
+  // Anything but another digit starts a word.
+  size = rest[1..].find_where(letter => letter.boundary is not :inside_word)
+  rest[..1 + (size else (rest.size - 1))]
+}
+
+fn is_digit(letter: Reading) -> Bool { letter.folded.is_digit() }
+
+// Returns the zero of the script that the number starts in. Unicode keeps each one's digits in
+// order.
+fn zero_for(number: Str) -> Char {
+  (first, _) = number.decode_char(0) else panic("a number has a digit")
+  value = unicode.digit_value(first) else return '0'
+  Char.of(u32(Int(first) - value)) else panic("a script has all ten digits")
 }

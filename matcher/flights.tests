@@ -1,13 +1,14 @@
 import sim
 
+// The flight is UA, and then letters and digits of ASCII.
 fn plain_other_paddings(flight: Str) -> List<Text> {
-  start = number_start(flight) else return []
-  end = flight.skip(start, digits)
-  number = flight[start..end].to_int() else return []
+  start = flight.bytes.find_where(byte => byte.is_digit()) else return []
+  end = flight.skip(start, ascii_set("0123456789"))
+  first = min(flight.skip(start, "0"), end - 1)
 
   var forms = List<Text>()
-  for width in 1..=most_digits {
-    forms.push_unique("{flight[..start]}{number.zero_pad(width)}{flight[end..]}")
+  for width in 1..=4 {
+    forms.push_unique("{flight[..start]}{flight[first..end].pad_start(width, '0')}{flight[end..]}")
   }
 
   forms.filter(form => form != flight)
@@ -19,6 +20,8 @@ test other_paddings {
   "U2812"   => ["U20812"]
   " 6E-204" => [" 6E-0204"]
   "DLH454A" => ["DLH0454A"]
+  "СУ 0012" => ["СУ 12", "СУ 012"]
+  "EK ٢٠١"  => ["EK ٠٢٠١"]
   "LH1000"  => []
   "Charter" => []
   ""        => []
