@@ -117,6 +117,12 @@ test "a flight number is padded alike in any script" {
   expect shown(entries, "nh090") == ["[ＮＨ０９０]"]
 }
 
+test "a flight that's listed without its airline is padded in front" {
+  entries = [Entry { ..airport("LHR", "London"), flights: ["901"] }]
+  expect shown(entries, "9001") == []
+  expect shown(entries, "0901") == ["[0901]"]
+}
+
 test "a Japanese name is found in either kana, with or without voicing marks" {
   typed = each("ドバ", "どば", "とは", "ﾄﾞﾊﾞ")
   expect shown([airport("DXB", "Dubai", ["ドバイ"])], typed) == ["[ドバ]イ"]
