@@ -17,6 +17,9 @@ const airlines: List<Text> = [
   "ÖS",
   "O\u{308}S",
   "全日空",
+  // A letter alone has a space, since G1 could be an airline.
+  "G ",
+  "",
 ]
 
 const separators: List<Text> = ["", " ", "-", "\u{a0}", "\u{200e} "]

@@ -41,13 +41,23 @@ fn written(texts: [Text], exact_fit: Fit) -> List<Written> {
   texts.map(text => Written { text, exact_fit, letters: letters(text) })
 }
 
-// A flight is an airline, of two letters or digits and maybe more letters, then a number, and then
-// anything. Its zeros are in the script of the number's first digit.
+// An airline's two characters are two letters, or a letter and a digit side by side.
+fn starts_with_airline(flight: Str) -> Bool {
+  [first, second, _, ..] = letters(flight) else return false
+  match (first.char.is_digit(), second.char.is_digit()) {
+    (true, true) => false
+    (false, true) => not second.follows_gap
+    (_, false) => true
+  }
+}
+
+// A flight is an airline if it has one, and maybe more letters, then a number, and then anything.
+// Its zeros are in the script of the number's first digit.
 fn paddings(flight: Str) -> List<Text> {
   var airline = "", digits = List<Char>(), rest = ""
   for char in flight.chars {
-    has_airline = letters(airline).size >= 2
-    if has_airline and char is '0'..='9' | '٠'..='٩' and rest.is_empty() {
+    is_past_airline = letters(airline).size >= 2 or not starts_with_airline(flight)
+    if is_past_airline and char is '0'..='9' | '٠'..='٩' and rest.is_empty() {
       digits.push(char)
     } else if digits.is_empty() {
       airline.push_char(char)

@@ -28,7 +28,7 @@ fn Maker.text(edit self, most: Size) -> Text {
   List.filled_by(@rng.below(most + 1), _ => @alphabet[@rng.below(@alphabet.size)]).join("")
 }
 
-const airlines = pieces("BA |BA |BA|ba-|B1|B1 |1A|BAN| B A |ЯБ |1Я|ÁＡ")
+const airlines = pieces("BA |BA |BA|ba-|B1|B1 |1A|BAN| B A |ЯБ |1Я|ÁＡ|B |")
 const flight_endings = pieces("|||A| 1")
 
 fn Maker.flight(edit self) -> Text {
