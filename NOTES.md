@@ -26,8 +26,10 @@
   and a small letter doesn't.
 - Spaces and punctuation are never highlighted, and don't have to be typed, even in an exact code.
 - Digits match across scripts, and full-width letters match ordinary ones.
-- A flight's number starts at the first digit after the airline's two characters. Its zeros can pad it
-  to at most four digits, and the hit shows the padding that matched.
+- A flight's number starts at the first digit after the airline's two characters, in any script. 901
+  and G 105 have no such airline, so their numbers start at their first digit.
+- Zeros can pad a flight's number to at most four digits, and the hit shows the padding that matched.
+  Part of a padding matches too, so "ua00" lists UA 90 as UA 0090.
 - If several of a place's texts match equally well, the hit shows the first: its name, then its
   aliases, codes and flights.
 - Hiragana matches katakana, and voicing marks count as accents. So does the mark on й.

@@ -33,15 +33,21 @@ pub fn other_paddings(flight: Str) -> List<Text> {
   forms
 }
 
-// The number starts at the first digit after the airline's two characters, since one of those may
-// be a digit too, as in U2 and 6E.
+// The number starts at the first digit after the airline's code, since that may have a digit too,
+// as U2 and 6E do.
 fn number_in(letters: [Reading]) -> [Reading]? {
-  after_airline = letters[min(2, letters.size)..]
+  after_airline = if starts_with_airline(letters) { letters[2..] } else { letters }
   rest = after_airline[try after_airline.find_where(is_digit)..]
 
   // Anything but another digit starts a word.
   size = rest[1..].find_where(letter => letter.boundary is not :inside_word)
   rest[..1 + (size else (rest.size - 1))]
+}
+
+// A code's digit is right beside its letter, so "901" and "G 105" keep their numbers whole.
+fn starts_with_airline(letters: [Reading]) -> Bool {
+  [first, second, _, ..] = letters else return false
+  not (is_digit(second) and (is_digit(first) or second.boundary is :gap))
 }
 
 fn is_digit(letter: Reading) -> Bool { letter.folded.is_digit() }
