@@ -134,6 +134,11 @@ test "a Korean name stays listed while its syllables are being composed" {
   expect shown(entries, each("젲", "제주", "ㅈㅈ")) == ["[제주]"]
 }
 
+test "initial consonants still match when the keyboard joins them" {
+  expect shown([airport("PUS", "부산")], each("ㅂㅅ", "ㅄ")) == ["[부산]"]
+  expect shown([airport("LHE", "라호르")], each("ㄹㅎ", "ㅀ")) == ["[라호]르"]
+}
+
 test "names and queries have no limit on their size" {
   name = "{"Krung Thep ".repeat(100)}Zoo"
   expect shown([shop(name)], "zo") == ["{"Krung Thep ".repeat(100)}[Zo]o"]
