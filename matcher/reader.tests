@@ -85,3 +85,24 @@ test "any text starts with a word, and its spans are in order" (text: Text) {
       or letters[i - 1].span.end <= letters[i].span.start
   }
 }
+
+const korean_keys = "ㄱㄲㄴㄷㄸㄹㅁㅂㅃㅅㅆㅇㅈㅉㅊㅋㅌㅍㅎㅏㅐㅑㅒㅓㅔㅕㅖㅗㅛㅜㅠㅡㅣ"
+
+test "all that a Korean keyboard can show reads as its keys" {
+  keys = folded(korean_keys)
+  expect Set.of(keys).size == 33
+
+  // These are letters that stand alone, their half-width forms, and syllables.
+  (first, last) = each(('ㄱ', 'ㅣ'), ('\u{ffa1}', '\u{ffdc}'), ('가', '힣'))
+  for code in Int(first)..=Int(last) {
+    char = Char.of(u32(code)) else continue
+    expect (char, folded("{char}").filter(letter => not keys.has(letter))) == (char, [])
+  }
+}
+
+test "keys that a Korean keyboard joins read as they do apart" {
+  joined = folded("ㄳ ㄵ ㄶ ㄺ ㄻ ㄼ ㄽ ㄾ ㄿ ㅀ ㅄ ㅘ ㅙ ㅚ ㅝ ㅞ ㅟ ㅢ")
+  expect joined == folded(
+    "ㄱㅅ ㄴㅈ ㄴㅎ ㄹㄱ ㄹㅁ ㄹㅂ ㄹㅅ ㄹㅌ ㄹㅍ ㄹㅎ ㅂㅅ ㅗㅏ ㅗㅐ ㅗㅣ ㅜㅓ ㅜㅔ ㅜㅣ ㅡㅣ"
+  )
+}
