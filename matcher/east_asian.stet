@@ -29,6 +29,10 @@ pub fn keys_for(part: Char) -> Text? {
     return "{katakana}"
   }
 
+  // Typed alone, ㅀ and ㅄ decompose to old initials, where the other pairs give finals.
+  if part == '\u{111a}' { return unicode.nfkd("ㄹㅎ") }
+  if part == '\u{1121}' { return unicode.nfkd("ㅂㅅ") }
+
   if vowels.get(code - first_vowel) is some(keys) { return keys }
   finals.get(code - first_final)
 }
