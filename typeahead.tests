@@ -34,6 +34,14 @@ test "the mark on й is an accent" {
   expect shown([shop(name)], each("иорк", "йорк", "ИОРК", "и\u{306}орк")) == ["[{name}]"]
 }
 
+test "a rare accent is ignored like a common one" {
+  // Library catalogs write Я as I and A under a tie, which comes in two halves.
+  directory =
+    Directory([shop("Iaroslavl Gifts"), shop("I\u{fe20}A\u{fe21}roslavl"), shop("Gate 1")])
+  expect directory.search("iaroslavl").map(hit => hit.fit) == [:whole_name, :partial]
+  expect directory.search("gate 1\u{fe0f}\u{20e3}").map(hit => hit.name) == ["Gate 1"]
+}
+
 test "a character of two letters is highlighted whole, and once" {
   expect shown([shop("Gießen")], each("gies", "giess", "gieß")) == ["[Gieß]en"]
 }
