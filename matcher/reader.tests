@@ -70,6 +70,38 @@ test "every accented Latin, Greek or Cyrillic letter reads as its plain one" {
   }
 }
 
+// Unicode's blocks of diacritical marks, and then those that hold Cyrillic's, Hebrew's, Arabic's
+// and kana's marks.
+const blocks_with_accents = [
+  (0x300, 0x36f),
+  (0x1ab0, 0x1aff),
+  (0x1dc0, 0x1dff),
+  (0x20d0, 0x20ff),
+  (0xfe20, 0xfe2f),
+  (0x400, 0x4ff),
+  (0xa640, 0xa69f),
+  (0x590, 0x6ff),
+  (0x870, 0x8ff),
+  (0xfb1d, 0xfb4f),
+  (0x3040, 0x30ff),
+]
+
+test "no accent is a letter or splits a word, and each is highlighted with its letter" {
+  for (first, last) in blocks_with_accents {
+    for code in first..=last {
+      mark = Char.of(u32(code)) else continue
+      if not unicode.category(mark).label.starts_with("M") or mark == '\u{345}' { continue }
+
+      expect (code, words("a{mark}b {mark}")) == (code, "ab")
+      expect sources("a{mark}b") == ["a{mark}", "b"]
+    }
+  }
+}
+
+test "the vowel signs of Hindi and Thai aren't accents" {
+  for sign in "ािीुूृेैोौัิีึืุู".chars { expect folded("a{sign}") == ['a', sign] }
+}
+
 test "ASCII reads the same beside other text" (bytes: List<u8>) {
   var text = ""
   for byte in bytes { text.push_char(Char(byte & 127)) }
