@@ -34,4 +34,5 @@
   aliases, codes and flights.
 - Hiragana matches katakana, and voicing marks count as accents. So does the mark on й.
 - Korean is compared key by key, so a half-typed syllable or initial consonants alone will match.
-- The vowel signs of Hindi and Thai count as letters.
+- The marks of Arabic and Hebrew count as accents. Those of Hindi, Thai and other scripts count as
+  letters, be they vowel signs, tones or dots. So does Greek's iota subscript.

@@ -3,9 +3,6 @@
 
 import unicode
 
-// The marks that turn ハ into バ or パ, once they've been decomposed.
-pub fn is_voicing_mark(part: Char) -> Bool { part is '\u{3099}' | '\u{309a}' }
-
 // Unicode's Korean vowels and final consonants in order, each as the keys that type it. A consonant
 // is shown as a final until the next vowel arrives, so finals are compared as initials.
 const first_vowel = 0x1161

@@ -148,9 +148,15 @@ fn without_case_or_accents(character: Str) -> Text {
   text_search.fold(unicode.fold_simple(unicode.nfkd(character))).replace("й", "и")
 }
 
-// Kana's accents and invisible characters, such as a soft hyphen, neither match nor split a word.
-fn is_ignored(part: Char) -> Bool {
-  east_asian.is_voicing_mark(part) or unicode.is_default_ignorable(part)
+// Accents and invisible characters, such as a soft hyphen, neither match nor split a word.
+fn is_ignored(part: Char) -> Bool { is_accent(part) or unicode.is_default_ignorable(part) }
+
+// `text_search.fold` only drops the common ones. A mark is `:inherited` if several scripts share
+// it, as the two kana share their voicing marks. In other scripts, such as Hindi's, marks spell the
+// word.
+fn is_accent(part: Char) -> Bool {
+  unicode.category(part) is :nonspacing_mark | :enclosing_mark
+    and unicode.script(part) is :inherited | :cyrillic | :hebrew | :arabic
 }
 
 fn is_gap(part: Char) -> Bool {
