@@ -136,6 +136,10 @@ test "a Japanese name is found in either kana, with or without voicing marks" {
   expect shown([airport("DXB", "Dubai", ["ドバイ"])], typed) == ["[ドバ]イ"]
 }
 
+test "the mark that repeats a kana matches in either kana" {
+  expect shown([shop("いすゞ")], "イスヾ") == ["[いすゞ]"]
+}
+
 test "a Korean name stays listed while its syllables are being composed" {
   entries = [airport("KWJ", "광주"), airport("CJU", "제주")]
   expect shown(entries, each("ㄱ", "고", "과", "광")) == ["[광]주"]
