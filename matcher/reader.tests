@@ -138,3 +138,13 @@ test "keys that a Korean keyboard joins read as they do apart" {
     "ㄱㅅ ㄴㅈ ㄴㅎ ㄹㄱ ㄹㅁ ㄹㅂ ㄹㅅ ㄹㅌ ㄹㅍ ㄹㅎ ㅂㅅ ㅗㅏ ㅗㅐ ㅗㅣ ㅜㅓ ㅜㅔ ㅜㅣ ㅡㅣ"
   )
 }
+
+test "all hiragana reads as katakana" {
+  for code in 0x3040..0x30a0 {
+    char = Char.of(u32(code)) else continue
+    if unicode.script(char) is not :hiragana { continue }
+
+    scripts = Set.of(folded("{char}").map(letter => unicode.script(letter)))
+    expect (char, scripts.keys()) == (char, [:katakana])
+  }
+}
