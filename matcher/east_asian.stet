@@ -20,7 +20,7 @@ fn decomposed(keys: Str) -> List<Text> { keys.words().map(word => unicode.nfkd(w
 // Returns what to compare in place of a decomposed letter, or none if it stands for itself.
 pub fn keys_for(part: Char) -> Text? {
   code = Int(part)
-  if part is 'ぁ'..='ゖ' {
+  if part is 'ぁ'..='ゖ' | 'ゝ' {
     katakana =
       Char.of(u32(code + Int('ァ') - Int('ぁ'))) else panic("every hiragana has a katakana")
     return "{katakana}"
