@@ -44,10 +44,12 @@ fn number_in(letters: [Reading]) -> [Reading]? {
   rest[..1 + (size else (rest.size - 1))]
 }
 
-// A code's digit is right beside its letter, so "901" and "G 105" keep their numbers whole.
+// A code's digit is right beside its letter, and is a whole character. So "901", "G 105" and "G⑩5"
+// keep their numbers whole.
 fn starts_with_airline(letters: [Reading]) -> Bool {
-  [first, second, _, ..] = letters else return false
-  not (is_digit(second) and (is_digit(first) or second.boundary is :gap))
+  [first, second, third, ..] = letters else return false
+  not is_digit(second)
+    or (not is_digit(first) and second.boundary is not :gap and second.span != third.span)
 }
 
 fn is_digit(letter: Reading) -> Bool { letter.folded.is_digit() }

@@ -22,6 +22,7 @@ test other_paddings {
   "DLH454A" => ["DLH0454A"]
   "СУ 0012" => ["СУ 12", "СУ 012"]
   "EK ٢٠١"  => ["EK ٠٢٠١"]
+  "G⑩5"     => ["G0⑩5"]
   "LH1000"  => []
   "Charter" => []
   ""        => []
@@ -36,5 +37,19 @@ test "the paddings are the plain version's" (size: u8) {
     "UA" + List.filled_by(size % 25, _ => sim.one_of(["0", "0", "0", "1", "9", "9", "A"])).join("")
   for end in 0..=flight.size {
     expect other_paddings(flight[..end]) == plain_other_paddings(flight[..end])
+  }
+}
+
+fn without_zeros(text: Str) -> List<Char> {
+  reader.read_all(text).map(letter => letter.folded).filter(char => char != '0')
+}
+
+test "a padding only adds or drops zeros, however the digits are written" (size: u8) {
+  pieces = "U|Я|0|1| |'|٠|２|①|⑩|½|⒈|\u{301}|\u{ad}".split('|').list()
+  for _ in 0..20 {
+    flight = List.filled_by(size % 8, _ => sim.one_of(pieces)).join("")
+    for form in other_paddings(flight) {
+      expect (form, without_zeros(form)) == (form, without_zeros(flight))
+    }
   }
 }
