@@ -9,6 +9,15 @@
   everything else.
 - **How large is a directory?** SPEC.md doesn't say. We set no limit, and time 10,000 places with 20
   names each, which is about every airport that has a code.
+- **Will anyone ask for every match?** SPEC.md wants a short list, so a long one's time grows with
+  the square of its length. README.md has the figures. Sorting once would mend that, but needs a
+  second way of ranking, with its own proof.
+- **Should more marks count as accents?** Hindi's dots and Thai's tones are letters, so typing one
+  that the name lacks finds nothing. Small kana are letters too, so とうきょう leaves the list while
+  とうきよ is on the way to it. Ignoring them would find more places, and tell fewer apart.
+- **Should more letters have a plain spelling?** "thors" doesn't find Þórshöfn, nor к find қ. The ʾ
+  and ʿ of romanized Arabic are letters and not apostrophes, so "hail" is only part of Ḥāʾil, and
+  "Ṣanʿāʾ" doesn't find Sana'a. For now such a place needs an alias.
 
 ## Rules that must always hold
 1. If I type an airport's code or a flight number, that place comes first.

@@ -80,8 +80,12 @@ about 13 µs on average and 2 to 4 ms at worst, and the day takes about a quarte
 AVX-512. The program peaks at about 60 MB, a third of which is its own list of entries.
 
 Building uses every core that's idle, and a search uses one. A `limit` over 8 skips the first stage's
-shortcut, which doubles the time. These are much slower than usual: a limit in the thousands, many
-names of 64 letters or more, and names with combining marks, as Hindi and Thai have.
+shortcut, which doubles the time. These are much slower than usual:
+- **A limit in the thousands.** The time grows with the square of the list's length: 3 ms for 1,000
+  hits, 0.2 s for 10,000 and over 20 s for 100,000.
+- **Many names of 64 letters or more.** Each takes time and memory in proportion to its length times
+  the query's. One letter repeated 16,000 times, with half of that typed, takes 2.5 s.
+- **Names with combining marks,** as Hindi and Thai have.
 
 ## What's proved and what's tested
 The claims are on `Directory.new` and `Directory.search`, in typeahead.stet. matcher/model.stet says
@@ -89,9 +93,10 @@ what a match scores, and matcher/proofs/ has the lemmas.
 
 Proved, for every directory that's built, whatever is typed and whatever the limit:
 - **The list is the one that plainly scoring every entry gives.** Each hit shows a name, alias, code
-  or flight number of its entry, with the fit and score that it earns. Hits are in order of fit, score
-  and then the directory. A place that matches is listed under its best match, unless the list is full
-  of better places. So no stage above loses or moves a place, and nor does dropping repeated names.
+  or flight number of its entry, or a padding of that number, with the fit and score that it earns.
+  Hits are in order of fit, score and then the directory. A place that matches is listed under its
+  best match, unless the list is full of better places. So no stage above loses or moves a place, and
+  nor does dropping repeated names.
 - **A place whose airport code or flight number is typed is found, and comes first.** If several
   share it, they all come before everything else, as far as the limit allows.
 - **No place is listed twice,** and the list is no longer than its limit.
@@ -107,7 +112,8 @@ only tested:
 - **Reading text:** that case and accents are ignored, where words start, and which bytes each letter
   came from. The table that reads most text agrees with the slow reader on every character that it
   covers.
-- **Which other paddings a flight number has.** The proofs cover finding those that are listed.
+- **Which other paddings a flight number has,** and that none is another flight's number
+  (tests/flights.tests). The proofs cover finding those that are listed.
 - **Ties within one place:** which of its equally good names is shown, and which of two equally good
   sets of letters is highlighted.
 - **That the points and the order of fits are those under Ranking.**
