@@ -8,6 +8,12 @@ fn shown(entries: [Entry], typed: Str, limit: Size = 8) -> List<Text> {
   Directory(entries).search(typed, limit).map(hit => hit.marked("[", "]"))
 }
 
+// Searches a directory of just these shops.
+fn scored(names: [Text], typed: Str) -> List<(Text, Fit, Int)> {
+  hits = Directory(names.map(name => shop(name))).search(typed)
+  hits.map(hit => (hit.marked("[", "]"), hit.fit, hit.score))
+}
+
 test "scattered letters favor word starts and runs" {
   entries = [shop("Transfrance"), shop("Sunglass Hut"), airport("SFO", "San Francisco")]
   expect shown(entries, "sfran") == ["[S]an [Fran]cisco", "Tran[sfran]ce"]
@@ -40,6 +46,10 @@ test "a rare accent is ignored like a common one" {
     Directory([shop("Iaroslavl Gifts"), shop("I\u{fe20}A\u{fe21}roslavl"), shop("Gate 1")])
   expect directory.search("iaroslavl").map(hit => hit.fit) == [:whole_name, :partial]
   expect directory.search("gate 1\u{fe0f}\u{20e3}").map(hit => hit.name) == ["Gate 1"]
+}
+
+test "an invisible character doesn't split a word" {
+  expect scored(["Flug\u{200b}hafen"], "hafen") == [("Flug\u{200b}[hafen]", :partial, 20)]
 }
 
 test "a character of two letters is highlighted whole, and once" {

@@ -18,6 +18,12 @@ fn sources(text: Str) -> List<Text> {
   read_all(text).map(letter => "{text[letter.span.start..letter.span.end]}")
 }
 
+fn chars_in(ranges: [(Int, Int)]) -> List<Char> {
+  ranges.flat_map(((first, last)) => {
+    List.filled_by(last - first + 1, i => first + i).filter_map(code => Char.of(u32(code)))
+  })
+}
+
 test words {
   ""                     => ""
   " -&- "                => ""
@@ -100,6 +106,35 @@ test "no accent is a letter or splits a word, and each is highlighted with its l
 
 test "the vowel signs of Hindi and Thai aren't accents" {
   for sign in "ािीुूृेैोौัิีึืุู".chars { expect folded("a{sign}") == ['a', sign] }
+}
+
+// Unicode's default ignorable code points, written out so that the reader's source isn't the
+// test's.
+const invisibles = chars_in([
+  (0xad, 0xad),
+  (0x34f, 0x34f),
+  (0x61c, 0x61c),
+  (0x115f, 0x1160),
+  (0x17b4, 0x17b5),
+  (0x180b, 0x180f),
+  (0x200b, 0x200f),
+  (0x202a, 0x202e),
+  (0x2060, 0x206f),
+  (0x3164, 0x3164),
+  (0xfe00, 0xfe0f),
+  (0xfeff, 0xfeff),
+  (0xffa0, 0xffa0),
+  (0xfff0, 0xfff8),
+  (0x1bca0, 0x1bca3),
+  (0x1d173, 0x1d17a),
+  (0xe0000, 0xe0fff),
+])
+
+test "no invisible character is a letter, or changes where words start" {
+  for unseen in invisibles {
+    text = "{unseen}a{unseen}b{unseen}C{unseen}D{unseen}1{unseen}2 {unseen}می{unseen}ل"
+    expect (Int(unseen), words(text)) == (Int(unseen), "ab.cd.12 ميل")
+  }
 }
 
 test "ASCII reads the same beside other text" (bytes: List<u8>) {

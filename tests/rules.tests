@@ -18,7 +18,10 @@ const unusual = pieces(
     + "|東|'|’|\u{ad}| |–|™|✈|\t"
 )
 
-const every_alphabet = [usual, lookalikes, unusual]
+// Some of these are read alike, and some only look alike.
+const variants = pieces("t|T|h| |\u{200b}|\u{200f}|\u{feff}")
+
+const every_alphabet = [usual, lookalikes, unusual, variants]
 
 type Maker { rng: Rng, alphabet: List<Text> }
 
@@ -136,7 +139,7 @@ test "names of several blocks match the plain version" (seed: u64) {
 
 test "a directory of thousands of names matches the plain version" {
   set_time_limit(120s)
-  var maker = Maker(u64(each(0..4)), every_alphabet[each(0..3)])
+  var maker = Maker(u64(each(0..4)), every_alphabet[each(0..every_alphabet.size)])
 
   // The places of a second wave come after the first 1,024.
   entries = maker.entries(1100, 12)
