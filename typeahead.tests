@@ -48,6 +48,10 @@ test "a rare accent is ignored like a common one" {
   expect directory.search("gate 1\u{fe0f}\u{20e3}").map(hit => hit.name) == ["Gate 1"]
 }
 
+test "‘ is an apostrophe, so a small letter after it doesn't start a word" {
+  expect scored(["Ma‘an", "Amman"], "an") == [("[A]mma[n]", :partial, 8), ("Ma‘[an]", :partial, 5)]
+}
+
 test "an invisible character doesn't split a word" {
   expect scored(["Flug\u{200b}hafen"], "hafen") == [("Flug\u{200b}[hafen]", :partial, 20)]
 }

@@ -137,6 +137,22 @@ test "no invisible character is a letter, or changes where words start" {
   }
 }
 
+const apostrophes = "'‘’ʻʼ".char_list()
+
+test "after any apostrophe, a capital starts a word and a small letter doesn't" {
+  mark = each(apostrophes)
+  expect words("{mark}Ma{mark}an O{mark}Hare O{mark}o {mark}s 1{mark}2") == "maan o.hare oo s 1.2"
+}
+
+test "any other punctuation, symbol, space or control character is a gap" {
+  for char in chars_in([(0, 0x1ffff)]) {
+    label = unicode.category(char).label
+    if not (label[0] is 'P' | 'S' | 'Z' or label == "Cc") or apostrophes.has(char) { continue }
+
+    expect (Int(char), words("a{char}b")) == (Int(char), "a b")
+  }
+}
+
 test "ASCII reads the same beside other text" (bytes: List<u8>) {
   var text = ""
   for byte in bytes { text.push_char(Char(byte & 127)) }
