@@ -48,6 +48,15 @@ test "a rare accent is ignored like a common one" {
   expect directory.search("gate 1\u{fe0f}\u{20e3}").map(hit => hit.name) == ["Gate 1"]
 }
 
+test "Thai's tones tell names apart" {
+  expect scored(["ไม้", "ไม่"], "ไม่") == [("[ไม่]", :whole_name, 18)]
+}
+
+test "a letter that an alphabet adds to Russian's needs an alias" {
+  expect shown([shop("Қостанай")], "костанай") == []
+  expect shown([Entry { ..shop("Қостанай"), aliases: ["Костанай"] }], "кос") == ["[Кос]танай"]
+}
+
 test "‘ is an apostrophe, so a small letter after it doesn't start a word" {
   expect scored(["Ma‘an", "Amman"], "an") == [("[A]mma[n]", :partial, 8), ("Ma‘[an]", :partial, 5)]
 }

@@ -77,7 +77,8 @@ test "every accented Latin, Greek or Cyrillic letter reads as its plain one" {
 }
 
 // Unicode's blocks of diacritical marks, and then those that hold Cyrillic's, Hebrew's, Arabic's
-// and kana's marks.
+// and kana's marks. The rest are rare marks that several scripts share, such as Vedic and musical
+// ones.
 const blocks_with_accents = [
   (0x300, 0x36f),
   (0x1ab0, 0x1aff),
@@ -85,11 +86,25 @@ const blocks_with_accents = [
   (0x20d0, 0x20ff),
   (0xfe20, 0xfe2f),
   (0x400, 0x4ff),
+  (0x2de0, 0x2dff),
   (0xa640, 0xa69f),
+  (0x1e030, 0x1e08f),
   (0x590, 0x6ff),
   (0x870, 0x8ff),
   (0xfb1d, 0xfb4f),
+  (0x10ec0, 0x10eff),
   (0x3040, 0x30ff),
+  (0x951, 0x954),
+  (0x1cd0, 0x1ce0),
+  (0x1ce2, 0x1cf4),
+  (0x1cf8, 0x1cf9),
+  (0x302a, 0x302d),
+  (0x101fd, 0x101fd),
+  (0x102e0, 0x102e0),
+  (0x1133b, 0x1133b),
+  (0x1cf00, 0x1cf46),
+  (0x1d167, 0x1d169),
+  (0x1d17b, 0x1d1ad),
 ]
 
 test "no accent is a letter or splits a word, and each is highlighted with its letter" {
@@ -106,6 +121,33 @@ test "no accent is a letter or splits a word, and each is highlighted with its l
 
 test "the vowel signs of Hindi and Thai aren't accents" {
   for sign in "ािीुूृेैोौัิีึืุู".chars { expect folded("a{sign}") == ['a', sign] }
+}
+
+test "every other mark is a letter, as Thai's tones and Hindi's virama are" {
+  ignored = Set.of(chars_in(blocks_with_accents) + invisibles)
+  for mark in chars_in([(0, 0x1ffff)]) {
+    if not unicode.category(mark).label.starts_with("M") or ignored.has(mark) { continue }
+
+    expect (Int(mark), folded("a{mark}")) == (Int(mark), unicode.nfkd("a{mark}").char_list())
+  }
+}
+
+// Unicode doesn't decompose these, and yet they're read as other letters, or as none.
+const respelled = "æðøßđħıĸłŋœŧƀɓƃɔƈɖɗƌǝəɛƒɠɣɩɨƙƚɲƞɵƥʃƭʈʊʋƴƶʒǥȥⱥȼⱦʉʌɇɉɋɍɏґىکیـ"
+
+test "every other letter is read as itself, as қ and ー are" {
+  others = Set.of(respelled.char_list() + apostrophes + invisibles)
+  for char in chars_in([(0, 0x1ffff)]) {
+    letter = unicode.fold_char(char)
+    if not unicode.is_letter(char) or others.has(letter) { continue }
+
+    // Those that decompose, Korean and hiragana have tests of their own.
+    if unicode.nfkd("{char}") != "{char}" or unicode.script(char) is :hangul | :hiragana {
+      continue
+    }
+
+    expect (char, folded("{char}")) == (char, [letter])
+  }
 }
 
 // Unicode's default ignorable code points, written out so that the reader's source isn't the

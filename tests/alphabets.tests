@@ -18,7 +18,7 @@ pub fn letters(text: Str) -> List<Letter> {
       :apostrophe => if before is not :gap { before = :lower }
       :invisible => {}
       :upper | :lower | :digit | :han => {
-        for char in base.char_list() + written[1..].filter(is_vowel_sign) {
+        for char in base.char_list() + written[1..].filter(is_letter_mark) {
           starts_word = sort != before and not (before is :upper and sort is :lower)
           found.push(Letter { char, span, starts_word, follows_gap: before is :gap })
           before = sort
@@ -37,7 +37,7 @@ pub fn characters(text: Str) -> List<Span> {
   var spans = List<Span>(), start: Size = 0
   for char in text.chars {
     end = start + char.utf8_size()
-    if is_accent(char) or is_vowel_sign(char) {
+    if is_accent(char) or is_letter_mark(char) {
       spans[spans.size - 1].end = end
     } else {
       spans.push(Span { start, end })
@@ -51,7 +51,10 @@ pub fn characters(text: Str) -> List<Span> {
 
 fn is_accent(char: Char) -> Bool { char is '\u{301}' | '\u{306}' | '\u{3099}' | '\u{64e}' }
 
-fn is_vowel_sign(char: Char) -> Bool { char is '\u{93e}' | '\u{94b}' }
+// These are two of Hindi's vowel signs, its nasal dot, and two of Thai's tones.
+fn is_letter_mark(char: Char) -> Bool {
+  char is '\u{93e}' | '\u{94b}' | '\u{902}' | '\u{e48}' | '\u{e49}'
+}
 
 // Each group is the plain letters, and then the characters that are read as them.
 fn readings(groups: Str) -> Map<Char, Text> {
@@ -73,7 +76,8 @@ fn describe(written: Char) -> (Text, Sort) {
   if small_letters.get(written) is some(plain) { return (plain, :lower) }
 
   match written {
-    'a'..='z' | 'а'..='я' | 'ا'..='ي' | 'ァ'..='ン' | 'ㄱ' | 'ㅏ' => ("{written}", :lower)
+    'a'..='z' | 'а'..='я' | 'ا'..='ي' | 'ァ'..='ン' | 'ㄱ' | 'ㅏ' | 'қ' | 'ม' =>
+      ("{written}", :lower)
     'A'..='Z' | 'А'..='Я' => ("{shifted(written, 32)}", :upper)
     '0'..='9' => ("{written}", :digit)
     '٠'..='٩' => ("{Int(written) - Int('٠')}", :digit)
