@@ -159,6 +159,16 @@ test "a Japanese name is found in either kana, with or without voicing marks" {
   expect shown([airport("DXB", "Dubai", ["ドバイ"])], typed) == ["[ドバ]イ"]
 }
 
+test "a small kana is read as its large one" {
+  names: List<Text> = ["とうきょう", "サッポロ"]
+  expect scored(names, each("とうきよ", "とうきょ")) == [("[とうきょ]う", :partial, 23)]
+  expect scored(names, each("さつぽろ", "ｻｯﾎﾟﾛ")) == [("[サッポロ]", :whole_name, 23)]
+}
+
+test "the mark that lengthens a kana is a letter" {
+  expect scored(["ロマ", "ローマ"], each("ろーま", "ﾛｰﾏ")) == [("[ローマ]", :whole_name, 18)]
+}
+
 test "the mark that repeats a kana matches in either kana" {
   expect shown([shop("いすゞ")], "イスヾ") == ["[いすゞ]"]
 }

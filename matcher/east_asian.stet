@@ -23,8 +23,10 @@ pub fn keys_for(part: Char) -> Text? {
   if part is 'ぁ'..='ゖ' | 'ゝ' {
     katakana =
       Char.of(u32(code + Int('ァ') - Int('ぁ'))) else panic("every hiragana has a katakana")
-    return "{katakana}"
+    return "{large_kana(katakana) else katakana}"
   }
+
+  if large_kana(part) is some(large) { return "{large}" }
 
   // Typed alone, ㅀ and ㅄ decompose to old initials, where the other pairs give finals.
   if part == '\u{111a}' { return unicode.nfkd("ㄹㅎ") }
@@ -32,4 +34,44 @@ pub fn keys_for(part: Char) -> Text? {
 
   if vowels.get(code - first_vowel) is some(keys) { return keys }
   finals.get(code - first_final)
+}
+
+// A touch keyboard types the large kana first, and then makes it small.
+table large_kana(small: Char) -> Char? {
+  'ァ'                       => 'ア'
+  'ィ'                       => 'イ'
+  'ゥ'                       => 'ウ'
+  'ェ'                       => 'エ'
+  'ォ'                       => 'オ'
+  'ヵ'                       => 'カ'
+  'ヶ'                       => 'ケ'
+  'ッ'                       => 'ツ'
+  'ャ'                       => 'ヤ'
+  'ュ'                       => 'ユ'
+  'ョ'                       => 'ヨ'
+  'ヮ'                       => 'ワ'
+  // Ainu adds these.
+  'ㇰ'                       => 'ク'
+  'ㇱ'                       => 'シ'
+  'ㇲ'                       => 'ス'
+  'ㇳ'                       => 'ト'
+  'ㇴ'                       => 'ヌ'
+  'ㇵ'                       => 'ハ'
+  'ㇶ'                       => 'ヒ'
+  'ㇷ'                       => 'フ'
+  'ㇸ'                       => 'ヘ'
+  'ㇹ'                       => 'ホ'
+  'ㇺ'                       => 'ム'
+  'ㇻ'                       => 'ラ'
+  'ㇼ'                       => 'リ'
+  'ㇽ'                       => 'ル'
+  'ㇾ'                       => 'レ'
+  'ㇿ'                       => 'ロ'
+  // These rare ones are hiragana and then katakana, which few fonts have.
+  '\u{1b132}' or '\u{1b155}' => 'コ'
+  '\u{1b150}' or '\u{1b164}' => 'ヰ'
+  '\u{1b151}' or '\u{1b165}' => 'ヱ'
+  '\u{1b152}' or '\u{1b166}' => 'ヲ'
+  '\u{1b167}'                => 'ン'
+  else                       => none
 }

@@ -135,8 +135,19 @@ test "every other mark is a letter, as Thai's tones and Hindi's virama are" {
 // Unicode doesn't decompose these, and yet they're read as other letters, or as none.
 const respelled = "æðøßđħıĸłŋœŧƀɓƃɔƈɖɗƌǝəɛƒɠɣɩɨƙƚɲƞɵƥʃƭʈʊʋƴƶʒǥȥⱥȼⱦʉʌɇɉɋɍɏґىکیـ"
 
+// Every kana that Unicode calls small, in hiragana, katakana and half-width, and the large ones.
+const small_kana = "ぁぃぅぇぉっゃゅょゎゕゖ\u{1b132}\u{1b150}\u{1b151}\u{1b152}"
+  + "ァィゥェォッャュョヮヵヶ\u{1b155}\u{1b164}\u{1b165}\u{1b166}\u{1b167}"
+  + "ㇰㇱㇲㇳㇴㇵㇶㇷㇸㇹㇺㇻㇼㇽㇾㇿｧｨｩｪｫｬｭｮｯ"
+
+const large_kana = "あいうえおつやゆよわかけこゐゑを"
+  + "アイウエオツヤユヨワカケコヰヱヲン"
+  + "クシストヌハヒフヘホムラリルレロｱｲｳｴｵﾔﾕﾖﾂ"
+
+test "every small kana is read as its large one" { expect words(small_kana) == words(large_kana) }
+
 test "every other letter is read as itself, as қ and ー are" {
-  others = Set.of(respelled.char_list() + apostrophes + invisibles)
+  others = Set.of(respelled.char_list() + small_kana.char_list() + apostrophes + invisibles)
   for char in chars_in([(0, 0x1ffff)]) {
     letter = unicode.fold_char(char)
     if not unicode.is_letter(char) or others.has(letter) { continue }

@@ -67,8 +67,9 @@ fn readings(groups: Str) -> Map<Char, Text> {
 const capitals = readings("a:ÁＡ o:Ø ae:Æ i:İ и:Й е:Ё σ:Σ")
 
 const small_letters = readings(
-  "a:áãâａ e:éế i:íı o:öøố u:ü ss:ß ae:æ fi:ﬁ и:й е:ё σ:σς ग:ग व:व ー:ー カ:ガ キ:ギ ク:グ ケ:ゲ コ:ゴ"
-    + " サ:ザ シ:ジ ス:ズ セ:ゼ ソ:ゾ タ:ダ チ:ヂ ツ:ヅ テ:デ ト:ドとどﾄ ハ:バパ ヒ:ビピ フ:ブプ ヘ:ベペ ホ:ボポ"
+  "a:áãâａ e:éế i:íı o:öøố u:ü ss:ß ae:æ fi:ﬁ и:й е:ё σ:σς ग:ग व:व ー:ー カ:ガ キ:ギ ク:グㇰ ケ:ゲ コ:ゴ"
+    + " サ:ザ シ:ジ ス:ズ セ:ゼ ソ:ゾ タ:ダ チ:ヂ ツ:ヅッっつｯ テ:デ ト:ドとどﾄ ハ:バパ ヒ:ビピ フ:ブプ ヘ:ベペ ホ:ボポ"
+    + " ア:ァ イ:ィ ウ:ゥ エ:ェ オ:ォ ヤ:ャ ユ:ュ ヨ:ョょよｮﾖ ワ:ヮ"
 )
 
 fn describe(written: Char) -> (Text, Sort) {

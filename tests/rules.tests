@@ -19,7 +19,7 @@ const unusual = pieces(
 )
 
 // Some of these are read alike, and some only look alike.
-const variants = pieces("t|T|h| |'|‘|ʻ|ʼ|\u{200b}|\u{200f}|\u{feff}|к|қ|ग|गं|ม|ม่|ม้")
+const variants = pieces("t|T|h| |'|‘|ʻ|ʼ|\u{200b}|\u{200f}|\u{feff}|к|қ|ग|गं|ม|ม่|ม้|ょ|よ|ｮ|ヨ|ㇰ|ク")
 
 const every_alphabet = [usual, lookalikes, unusual, variants]
 
@@ -164,6 +164,17 @@ test "every airport code and flight number puts its places first" (seed: u64) {
 fn top_codes(entry: Entry) -> List<Text> {
   codes = if entry.kind is :destination { entry.codes + entry.flights } else { entry.flights }
   codes.filter(code => not fold(code).is_empty())
+}
+
+const kana = pieces("き|ト|ー|東|a| |ょ|よ|ョ|ｮ|っ|ッ|ツ|ㇰ|ク")
+
+test "a place that's listed for a small kana is listed while that kana is still large" (seed: u64) {
+  var maker = Maker(seed, kana)
+  directory = Directory(maker.entries(30, 6))
+  for (small, large) in [("ょ", "よ"), ("ッ", "ツ"), ("ｮ", "ﾖ"), ("ㇰ", "ク")] {
+    so_far = maker.text(2)
+    expect directory.search("{so_far}{large}") == directory.search("{so_far}{small}")
+  }
 }
 
 test "any text at all can be a name or a query" (name: Text, typed: Text) {
