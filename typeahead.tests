@@ -48,6 +48,13 @@ test "a rare accent is ignored like a common one" {
   expect directory.search("gate 1\u{fe0f}\u{20e3}").map(hit => hit.name) == ["Gate 1"]
 }
 
+test "a nukta may be typed or left out" {
+  names: List<Text> = ["फ्रैंकफर्ट", "ज़्यूरिख़"]
+  expect scored(names, each("फ\u{93c}\u{094d}रैंक", "\u{95e}\u{094d}रैंक"))
+    == [("[फ्रैंक]फर्ट", :partial, 33)]
+  expect scored(names, "ज्यूरिख") == [("[ज़्यूरिख़]", :whole_name, 38)]
+}
+
 test "Thai's tones tell names apart" {
   expect scored(["ไม้", "ไม่"], "ไม่") == [("[ไม่]", :whole_name, 18)]
 }

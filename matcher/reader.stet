@@ -153,10 +153,30 @@ fn is_ignored(part: Char) -> Bool { is_accent(part) or unicode.is_default_ignora
 
 // `text_search.fold` only drops the common ones. A mark is `:inherited` if several scripts share
 // it, as the two kana share their voicing marks. In other scripts, such as Hindi's, marks spell the
-// word.
+// word, apart from the nukta.
 fn is_accent(part: Char) -> Bool {
-  unicode.category(part) is :nonspacing_mark | :enclosing_mark
-    and unicode.script(part) is :inherited | :cyrillic | :hebrew | :arabic
+  match unicode.category(part) {
+    :nonspacing_mark | :enclosing_mark =>
+      unicode.script(part) is :inherited | :cyrillic | :hebrew | :arabic or is_nukta(part)
+    :spacing_mark => is_nukta(part)
+    else => false
+  }
+}
+
+// People put this dot in or leave it out as they please. These are the marks that Unicode names or
+// classes (by Indic_Syllabic_Category) as one, which the unicode package has no table for.
+fn is_nukta(mark: Char) -> Bool {
+  match Int(mark) {
+    // Devanagari, Bengali, Gurmukhi, Gujarati, Odia, Telugu and Kannada
+    0x93c | 0x9bc | 0xa3c | 0xabc | 0xafd..=0xaff | 0xb3c | 0xc3c | 0xcbc => true
+    // Tibetan, Balinese, Batak, Lepcha, Javanese and Adlam
+    0xf39 | 0x1b34 | 0x1be6 | 0x1c37 | 0xa9b3 | 0x1e94a => true
+    // Kharoshthi, Kaithi, Mahajani, Sharada, Khojki, Khudawadi and Grantha
+    0x10a38..=0x10a3a | 0x110ba | 0x11173 | 0x111ca | 0x11236 | 0x112e9 | 0x1133b | 0x1133c => true
+    // Newa, Tirhuta, Siddham, Takri, Dogra, Dives Akuru, Masaram Gondi and Kawi
+    0x11446 | 0x114c3 | 0x115c0 | 0x116b7 | 0x1183a | 0x11943 | 0x11d42 | 0x11f5a => true
+    else => false
+  }
 }
 
 fn is_gap(part: Char) -> Bool {

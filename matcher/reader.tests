@@ -40,6 +40,7 @@ test words {
   "EK٢٠١"                => "ek.201"
   "easyJet"              => "easy.jet"
   "O'Hare, Peet’s"       => "o.hare peets"
+  "ᾳ"                    => "αι"
   "Hawaiʻi"              => "hawaii"
   "H&M™ ✈️"              => "h m"
   "Flug\u{ad}hafen"      => "flughafen"
@@ -107,15 +108,34 @@ const blocks_with_accents = [
   (0x1d17b, 0x1d1ad),
 ]
 
-test "no accent is a letter or splits a word, and each is highlighted with its letter" {
-  for (first, last) in blocks_with_accents {
-    for code in first..=last {
-      mark = Char.of(u32(code)) else continue
-      if not unicode.category(mark).label.starts_with("M") or mark == '\u{345}' { continue }
+// Normalizing sorts marks by their combining class, and the nukta's comes between those of these
+// two. Burmese's dot below has that class too, but is a tone.
+fn has_nukta_class(mark: Char) -> Bool {
+  (lower, higher) = ('\u{16ff0}', '\u{3099}')
+  mark != lower
+    and mark != higher
+    and unicode.nfd("{higher}{mark}{lower}") == "{lower}{mark}{higher}"
+}
 
-      expect (code, words("a{mark}b {mark}")) == (code, "ab")
-      expect sources("a{mark}b") == ["a{mark}", "b"]
-    }
+// The rest are Gujarati's other three, and Tibetan's, Kharoshthi's and Kawi's.
+fn is_any_nukta(mark: Char) -> Bool {
+  (has_nukta_class(mark) and mark != '\u{1037}')
+    or Int(mark) is 0xafd..=0xaff | 0xf39 | 0x10a38..=0x10a3a | 0x11f5a
+}
+
+fn marks_in(ranges: [(Int, Int)]) -> List<Char> {
+  chars_in(ranges).filter(char => unicode.category(char).label.starts_with("M"))
+}
+
+fn accents() -> List<Char> {
+  marks_in(blocks_with_accents).filter(mark => mark != '\u{345}')
+    + marks_in([(0, 0x1ffff)]).filter(is_any_nukta)
+}
+
+test "no accent is a letter or splits a word, and each is highlighted with its letter" {
+  for mark in accents() {
+    expect (Int(mark), words("a{mark}b {mark}")) == (Int(mark), "ab")
+    expect sources("a{mark}b") == ["a{mark}", "b"]
   }
 }
 
@@ -124,9 +144,10 @@ test "the vowel signs of Hindi and Thai aren't accents" {
 }
 
 test "every other mark is a letter, as Thai's tones and Hindi's virama are" {
-  ignored = Set.of(chars_in(blocks_with_accents) + invisibles)
-  for mark in chars_in([(0, 0x1ffff)]) {
-    if not unicode.category(mark).label.starts_with("M") or ignored.has(mark) { continue }
+  ignored = Set.of(accents() + invisibles)
+  for mark in marks_in([(0, 0x1ffff)]) {
+    // The iota subscript is read as ι.
+    if ignored.has(mark) or mark == '\u{345}' { continue }
 
     expect (Int(mark), folded("a{mark}")) == (Int(mark), unicode.nfkd("a{mark}").char_list())
   }

@@ -49,7 +49,9 @@ pub fn characters(text: Str) -> List<Span> {
   spans
 }
 
-fn is_accent(char: Char) -> Bool { char is '\u{301}' | '\u{306}' | '\u{3099}' | '\u{64e}' }
+fn is_accent(char: Char) -> Bool {
+  char is '\u{301}' | '\u{306}' | '\u{3099}' | '\u{64e}' | '\u{93c}'
+}
 
 // These are two of Hindi's vowel signs, its nasal dot, and two of Thai's tones.
 fn is_letter_mark(char: Char) -> Bool {
@@ -67,7 +69,7 @@ fn readings(groups: Str) -> Map<Char, Text> {
 const capitals = readings("a:ÁＡ o:Ø ae:Æ i:İ и:Й е:Ё σ:Σ")
 
 const small_letters = readings(
-  "a:áãâａ e:éế i:íı o:öøố u:ü ss:ß ae:æ fi:ﬁ и:й е:ё σ:σς ग:ग व:व ー:ー カ:ガ キ:ギ ク:グㇰ ケ:ゲ コ:ゴ"
+  "a:áãâａ e:éế i:íı o:öøố u:ü ss:ß ae:æ fi:ﬁ и:й е:ё σ:σς ग:ग\u{95a} व:व ー:ー カ:ガ キ:ギ ク:グㇰ ケ:ゲ コ:ゴ"
     + " サ:ザ シ:ジ ス:ズ セ:ゼ ソ:ゾ タ:ダ チ:ヂ ツ:ヅッっつｯ テ:デ ト:ドとどﾄ ハ:バパ ヒ:ビピ フ:ブプ ヘ:ベペ ホ:ボポ"
     + " ア:ァ イ:ィ ウ:ゥ エ:ェ オ:ォ ヤ:ャ ユ:ュ ヨ:ョょよｮﾖ ワ:ヮ"
 )
