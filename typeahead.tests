@@ -76,6 +76,13 @@ test "a character of two letters is highlighted whole, and once" {
   expect shown([shop("Gießen")], each("gies", "giess", "gieß")) == ["[Gieß]en"]
 }
 
+test "þ is read as th, and is highlighted whole" {
+  names: List<Text> = ["Þórshöfn", "Thorshavn"]
+  expect scored(names, each("thors", "þors"))
+    == [("[Þórs]höfn", :partial, 28), ("[Thors]havn", :partial, 28)]
+  expect scored(names, "t") == [("[Þ]órshöfn", :partial, 8), ("[T]horshavn", :partial, 8)]
+}
+
 test "a place is listed once, under the name that matches best" {
   directory = Directory([airport("MUC", "Munich", ["Monaco di Baviera", "München", "Мюнхен"])])
   [hit] = directory.search("munc") else panic("one hit")

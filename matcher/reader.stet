@@ -131,7 +131,7 @@ fn Reader.read(edit self, character: Str, at: Size) {
       @add(Char(u8('0' + value)), :digit, span)
     } else if is_gap(part) {
       @previous = none
-    } else if east_asian.keys_for(part) is some(keys) {
+    } else if keys_for(part) is some(keys) {
       for key in keys.chars {
         invariant if was_there { @is_at(at, span.end) }
 
@@ -146,6 +146,14 @@ fn Reader.read(edit self, character: Str, at: Size) {
 // `text_search.fold` treats й as a letter of its own, but a traveler may not be able to type it.
 fn without_case_or_accents(character: Str) -> Text {
   text_search.fold(unicode.fold_simple(unicode.nfkd(character))).replace("й", "и")
+}
+
+// Returns what a traveler types for a letter that has no accent to drop, or none if it's just that.
+fn keys_for(part: Char) -> Text? {
+  match part {
+    'þ' => "th"
+    else => east_asian.keys_for(part)
+  }
 }
 
 // Accents and invisible characters, such as a soft hyphen, neither match nor split a word.

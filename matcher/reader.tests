@@ -31,6 +31,7 @@ test words {
   "São Paulo–Guarulhos"  => "sao paulo guarulhos"
   "Zu\u{308}rich"        => "zurich"
   "Łódź, Ærø, Gießen"    => "lodz aero giessen"
+  "ÞÓR Alþingi aÞ"       => "thor althingi a.th"
   "İSTANBUL Diyarbakır"  => "istanbul diyarbakir"
   "Đà Nẵng"              => "da nang"
   "Αθήνας"               => "αθηνασ"
@@ -154,7 +155,12 @@ test "every other mark is a letter, as Thai's tones and Hindi's virama are" {
 }
 
 // Unicode doesn't decompose these, and yet they're read as other letters, or as none.
-const respelled = "æðøßđħıĸłŋœŧƀɓƃɔƈɖɗƌǝəɛƒɠɣɩɨƙƚɲƞɵƥʃƭʈʊʋƴƶʒǥȥⱥȼⱦʉʌɇɉɋɍɏґىکیـ"
+const respelled = "æðøßþđħıĸłŋœŧƀɓƃɔƈɖɗƌǝəɛƒɠɣɩɨƙƚɲƞɵƥʃƭʈʊʋƴƶʒǥȥⱥȼⱦʉʌɇɉɋɍɏґىکیـ"
+
+test "those letters are read as their plain spellings, in either case" {
+  plain = "aedossthdhiklnoetbbbocdddeeefggiiklnnopsttuvyzzgzactuvejqryгيكي"
+  expect folded(each(respelled, unicode.upper(respelled))) == plain.char_list()
+}
 
 // Every kana that Unicode calls small, in hiragana, katakana and half-width, and the large ones.
 const small_kana = "ぁぃぅぇぉっゃゅょゎゕゖ\u{1b132}\u{1b150}\u{1b151}\u{1b152}"
