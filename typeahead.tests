@@ -83,6 +83,12 @@ test "þ is read as th, and is highlighted whole" {
   expect scored(names, "t") == [("[Þ]órshöfn", :partial, 8), ("[T]horshavn", :partial, 8)]
 }
 
+test "ة is read as ه" {
+  // The last two names end in its presentation forms.
+  name = each("جدة", "جده", "جد\u{fe93}", "جد\u{fe94}")
+  expect scored([name], each("جده", "جدة")) == [("[{name}]", :whole_name, 18)]
+}
+
 test "a place is listed once, under the name that matches best" {
   directory = Directory([airport("MUC", "Munich", ["Monaco di Baviera", "München", "Мюнхен"])])
   [hit] = directory.search("munc") else panic("one hit")

@@ -152,6 +152,7 @@ fn without_case_or_accents(character: Str) -> Text {
 fn keys_for(part: Char) -> Text? {
   match part {
     'þ' => "th"
+    'ة' => "ه"
     else => east_asian.keys_for(part)
   }
 }

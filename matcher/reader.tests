@@ -155,10 +155,10 @@ test "every other mark is a letter, as Thai's tones and Hindi's virama are" {
 }
 
 // Unicode doesn't decompose these, and yet they're read as other letters, or as none.
-const respelled = "æðøßþđħıĸłŋœŧƀɓƃɔƈɖɗƌǝəɛƒɠɣɩɨƙƚɲƞɵƥʃƭʈʊʋƴƶʒǥȥⱥȼⱦʉʌɇɉɋɍɏґىکیـ"
+const respelled = "æðøßþđħıĸłŋœŧƀɓƃɔƈɖɗƌǝəɛƒɠɣɩɨƙƚɲƞɵƥʃƭʈʊʋƴƶʒǥȥⱥȼⱦʉʌɇɉɋɍɏґةىکیـ"
 
 test "those letters are read as their plain spellings, in either case" {
-  plain = "aedossthdhiklnoetbbbocdddeeefggiiklnnopsttuvyzzgzactuvejqryгيكي"
+  plain = "aedossthdhiklnoetbbbocdddeeefggiiklnnopsttuvyzzgzactuvejqryгهيكي"
   expect folded(each(respelled, unicode.upper(respelled))) == plain.char_list()
 }
 

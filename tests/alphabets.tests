@@ -69,7 +69,7 @@ fn readings(groups: Str) -> Map<Char, Text> {
 const capitals = readings("a:ÁＡ o:Ø ae:Æ th:Þ i:İ и:Й е:Ё σ:Σ")
 
 const small_letters = readings(
-  "a:áãâａ e:éế i:íı o:öøố u:ü ss:ß ae:æ th:þ fi:ﬁ и:й е:ё σ:σς ग:ग\u{95a} व:व ー:ー カ:ガ キ:ギ ク:グㇰ ケ:ゲ コ:ゴ"
+  "a:áãâａ e:éế i:íı o:öøố u:ü ss:ß ae:æ th:þ fi:ﬁ и:й ه:ة е:ё σ:σς ग:ग\u{95a} व:व ー:ー カ:ガ キ:ギ ク:グㇰ ケ:ゲ コ:ゴ"
     + " サ:ザ シ:ジ ス:ズ セ:ゼ ソ:ゾ タ:ダ チ:ヂ ツ:ヅッっつｯ テ:デ ト:ドとどﾄ ハ:バパ ヒ:ビピ フ:ブプ ヘ:ベペ ホ:ボポ"
     + " ア:ァ イ:ィ ウ:ゥ エ:ェ オ:ォ ヤ:ャ ユ:ュ ヨ:ョょよｮﾖ ワ:ヮ"
 )
