@@ -68,6 +68,14 @@ test "‘ is an apostrophe, so a small letter after it doesn't start a word" {
   expect scored(["Ma‘an", "Amman"], "an") == [("[A]mma[n]", :partial, 8), ("Ma‘[an]", :partial, 5)]
 }
 
+test "ʾ and ʿ are apostrophes" {
+  names: List<Text> = ["Haile Selassie Street", "Ḥāʾil", "Sana'a"]
+  expect scored(names, "hail")
+    == [("[Ḥā]ʾ[il]", :whole_name, 23), ("[Hail]e Selassie Street", :partial, 23)]
+  expect scored(names, "Ṣanʿāʾ") == [("[Sana]'a", :partial, 23)]
+  expect scored(names, "ʾʿ") == []
+}
+
 test "an invisible character doesn't split a word" {
   expect scored(["Flug\u{200b}hafen"], "hafen") == [("Flug\u{200b}[hafen]", :partial, 20)]
 }

@@ -42,9 +42,9 @@ test "each later character is read as the reader does" {
   }
 }
 
-const pieces: List<Text> =
-  "a|B|7| |'|’|\r|\n|é|\u{301}|ß|ŉ|Я|ب|東|ド|\u{3099}|가|괅|\u{11a8}|ㄱ|\u{200d}|✈".split('|')
-    .map(piece => "{piece}")
+const pieces: List<Text> = "a|B|7| |'|’|ʾ|ẚ|þ|ょ|\u{95a}|\u{93c}|\r|\n|é|\u{301}|ß|ŉ|Я|ب|東|ド|\u{3099}|가|괅|\u{11a8}|ㄱ|\u{200d}|✈".split(
+  '|'
+).map(piece => "{piece}")
 
 test "mixtures are read as the reader does" (size: u8) {
   for _ in 0..20 {

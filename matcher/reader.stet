@@ -125,7 +125,7 @@ fn Reader.read(edit self, character: Str, at: Size) {
     invariant if was_there { @is_at(at, span.end) }
 
     if is_ignored(part) { continue }
-    if part == '\'' {
+    if part is '\'' | 'ʾ' | 'ʿ' {
       @pass_apostrophe()
     } else if unicode.digit_value(part) is some(value) {
       @add(Char(u8('0' + value)), :digit, span)

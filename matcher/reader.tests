@@ -217,7 +217,7 @@ test "no invisible character is a letter, or changes where words start" {
   }
 }
 
-const apostrophes = "'‘’ʻʼ".char_list()
+const apostrophes = "'‘’ʻʼʾʿ".char_list()
 
 test "after any apostrophe, a capital starts a word and a small letter doesn't" {
   mark = each(apostrophes)
