@@ -164,12 +164,8 @@ fn is_ignored(part: Char) -> Bool { is_accent(part) or unicode.is_default_ignora
 // it, as the two kana share their voicing marks. In other scripts, such as Hindi's, marks spell the
 // word, apart from the nukta.
 fn is_accent(part: Char) -> Bool {
-  match unicode.category(part) {
-    :nonspacing_mark | :enclosing_mark =>
-      unicode.script(part) is :inherited | :cyrillic | :hebrew | :arabic or is_nukta(part)
-    :spacing_mark => is_nukta(part)
-    else => false
-  }
+  unicode.category(part) is :nonspacing_mark | :enclosing_mark
+    and (unicode.script(part) is :inherited | :cyrillic | :hebrew | :arabic or is_nukta(part))
 }
 
 // People put this dot in or leave it out as they please. These are the marks that Unicode names or
