@@ -143,14 +143,15 @@ fn Reader.read(edit self, character: Str, at: Size) {
   }
 }
 
-// `text_search.fold` treats й as a letter of its own, but a traveler may not be able to type it.
 fn without_case_or_accents(character: Str) -> Text {
-  text_search.fold(unicode.fold_simple(unicode.nfkd(character))).replace("й", "и")
+  text_search.fold(unicode.fold_simple(unicode.nfkd(character)))
 }
 
-// Returns what a traveler types for a letter that has no accent to drop, or none if it's just that.
+// Returns what to compare in place of a letter, or none if it stands for itself. `text_search.fold`
+// treats these as letters of their own, but a traveler may not be able to type them, or not bother.
 fn keys_for(part: Char) -> Text? {
   match part {
+    'й' => "и"
     'þ' => "th"
     'ة' => "ه"
     else => east_asian.keys_for(part)
