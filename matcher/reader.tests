@@ -233,6 +233,23 @@ test "any other punctuation, symbol, space or control character is a gap" {
   }
 }
 
+test "every script's digits are read as 0 to 9" {
+  digits = chars_in([(0, 0x1ffff)]).filter(char => unicode.category(char).label == "Nd")
+  for ten in digits.chunks(10) {
+    expect (ten[0], words("a{ten.map(digit => "{digit}").join("")}b")) == (ten[0], "a.0123456789.b")
+  }
+}
+
+test "after a small letter, only a capital or a Chinese character starts a word" {
+  for char in chars_in([(0, 0x1ffff)]) {
+    if not unicode.is_letter(char) or unicode.nfkd("{char}") != "{char}" { continue }
+
+    letter = read_all("a{char}").get(1) else continue
+    starts_word = unicode.is_upper(char) or unicode.script(char) is :han
+    expect (char, letter.boundary) == (char, if starts_word { :change } else { :inside_word })
+  }
+}
+
 test "ASCII reads the same beside other text" (bytes: List<u8>) {
   var text = ""
   for byte in bytes { text.push_char(Char(byte & 127)) }
