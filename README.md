@@ -1,7 +1,8 @@
 # typeahead
 Finds destinations, airlines and shops from a few scattered letters, and says which letters matched.
 "sfran" finds **S**an **Fran**cisco. Case, accents and punctuation are ignored, and a place can have
-aliases in any language. It needs no permissions.
+aliases in any language. Many letters can be typed in a plain form, such as th for þ, よ for ょ and ه
+for ة, and NOTES.md has those rules. It needs no permissions.
 
 ## Using it
 Add it to your program with `stet add PATH/TO/THIS/FOLDER kiosk/typeahead`. Build a `Directory` once,
@@ -85,7 +86,7 @@ shortcut, which doubles the time. These are much slower than usual:
   hits, 0.2 s for 10,000 and over 20 s for 100,000.
 - **Many names of 64 letters or more.** Each takes time and memory in proportion to its length times
   the query's. One letter repeated 16,000 times, with half of that typed, takes 2.5 s.
-- **Names with combining marks,** as Hindi and Thai have.
+- **Names with combining marks,** as Hindi and Thai have, or with ß, æ or þ.
 
 ## What's proved and what's tested
 The claims are on `Directory.new` and `Directory.search`, in typeahead.stet. matcher/model.stet says
@@ -109,9 +110,11 @@ Proved, for every directory that's built, whatever is typed and whatever the lim
 Those proofs start from the letters that a text is read as, a flight's paddings, and the tables of
 points and fits. They assume that reading and padding return, and hold whatever they say. These are
 only tested:
-- **Reading text:** that case and accents are ignored, where words start, and which bytes each letter
-  came from. The table that reads most text agrees with the slow reader on every character that it
-  covers.
+- **Reading text:** that case and accents are ignored, which letters have a plain form, where words
+  start, and which bytes each letter came from. So it's only tested that a place stays listed while a
+  small kana is still large. Each mark, punctuation character, digit and letter that doesn't
+  decompose is tried up to U+1FFFF, as is every invisible character. The table that reads most text
+  agrees with the slow reader on every character that it covers.
 - **Which other paddings a flight number has,** and that none is another flight's number
   (tests/flights.tests). The proofs cover finding those that are listed.
 - **Ties within one place:** which of its equally good names is shown, and which of two equally good
