@@ -1,18 +1,21 @@
 # Notes
 
 ## Open questions
-- **Should ' stay an apostrophe when an accent or an invisible joiner (such as U+200C) follows it?**
-  Today that pair splits a word, though ’, ʾ and the other apostrophes don't. The place is still
-  found, with another score. It's left alone, since mending it changes answers for text that has no
-  newly read character.
+- **Should ' also stay an apostrophe before a mark that counts as a letter,** such as a Hindi vowel
+  sign? That pair splits a word, though ’ with the same mark doesn't. It's left alone, since the
+  owner allowed just one change to an ordinary search, for accents and invisible characters.
 
 ## Rules that must always hold
 1. If I type an airport's code or a flight number, that place comes first.
-2. The highlighted letters spell what I typed, in order, whatever their case and accents.
+2. The highlighted letters spell what I typed, in order, whatever their case and accents, apart from
+   the one letter that a near hit says was left out.
 3. No place is listed twice, however many of its names match.
-4. I get the list that plainly scoring every entry would give. No shortcut loses or moves a place.
+4. I get the list that plainly scoring every entry would give, trying every left-out letter if the
+   search forgives. No shortcut loses or moves a place.
 5. Nothing that I type crashes the kiosk.
 6. A place that's listed when I type a small kana is also listed while that kana is still large.
+7. Forgiving never shows a code or a flight number that lacks a letter that I typed, and never moves
+   or changes a hit for a whole code, flight number or name.
 
 ## Other rules
 - A directory has no limit on its size. Lists are short, so a limit in the thousands may be slow.
@@ -22,11 +25,12 @@
 - A character of several letters is highlighted whole, even if only part of it was typed. That goes
   for ß, æ and þ, and for a Korean or Hindi syllable.
 - Text with no letter or digit finds nothing. A name, alias or code with none is never matched.
-- All of the typed letters have to be in one name, alias, code or flight number. There's no allowance
-  for a wrong letter, or for words in another order.
+- All of the typed letters have to be in one name, alias, code or flight number. A search that
+  forgives may leave one out, but there's no allowance for words in another order.
 - A word starts after a space, punctuation or a symbol, at a capital after a small letter, and
   wherever letters, digits and Chinese characters meet. After an apostrophe, a capital starts one
-  and a small letter doesn't. The apostrophes are ' ‘ ’ ʻ ʼ ʾ and ʿ.
+  and a small letter doesn't. The apostrophes are ' ‘ ’ ʻ ʼ ʾ and ʿ. Each stays one when an accent or
+  an invisible character follows it.
 - An invisible character, such as a soft hyphen or a zero-width space, doesn't split a word.
 - Spaces and punctuation are never highlighted, and don't have to be typed, even in an exact code.
 - Digits match across scripts, and full-width letters match ordinary ones.
@@ -47,3 +51,18 @@
   which is a tone.
 - The other marks of Hindi, Thai and other scripts count as letters, be they vowel signs, tones, ं or
   the virama. So does Greek's iota subscript.
+
+## Forgiving a slip
+- A name or an alias is a near match if it has all but one of the typed letters, in order. Any one
+  may be left out. A code or a flight number never is, but a name that's spelled like one may be.
+- There are near matches only when 4 to 32 letters are typed, and no digit. Letters are counted and
+  left out as they're read, so ß is two and Korean goes key by key. A digit is anything that's read
+  as 0 to 9, such as ٥ or ②, but not 五.
+- A near match scores what the other letters would earn if that one had never been typed, less 8, and
+  is only listed if that's over 0. Its fit is always partial.
+- Near and ordinary matches share one list and one limit. At the same fit and score, an ordinary one
+  comes first. A place is listed under its best match, which may be near though it has an ordinary one.
+- If a place's near matches tie, the hit shows the first text, and leaves out the last letter that
+  gives that text that score.
+- A near hit gives the bytes of the whole typed character that held the left-out letter, with its
+  accents. Its highlights are those that the other letters would get.
