@@ -76,6 +76,10 @@ test "ʾ and ʿ are apostrophes" {
   expect scored(names, "ʾʿ") == []
 }
 
+test "' is an apostrophe though an invisible character follows it" {
+  expect scored(["O'\u{200c}hare"], "hare") == [("O'\u{200c}[hare]", :partial, 15)]
+}
+
 test "an invisible character doesn't split a word" {
   expect scored(["Flug\u{200b}hafen"], "hafen") == [("Flug\u{200b}[hafen]", :partial, 20)]
 }

@@ -114,7 +114,8 @@ fn Reader.read(edit self, character: Str, at: Size) {
 
   // This comes before decomposing, which would turn ™ into the letters TM.
   if unicode.is_punctuation_or_symbol(first) {
-    if first is '‘' | '’' { @pass_apostrophe() } else { @previous = none }
+    is_apostrophe = first is '‘' | '’' or (first == '\'' and starts_with_ignored(character[1..]))
+    if is_apostrophe { @pass_apostrophe() } else { @previous = none }
     return
   }
 
@@ -160,6 +161,11 @@ fn keys_for(part: Char) -> Text? {
 
 // Accents and invisible characters, such as a soft hyphen, neither match nor split a word.
 fn is_ignored(part: Char) -> Bool { is_accent(part) or unicode.is_default_ignorable(part) }
+
+fn starts_with_ignored(text: Str) -> Bool {
+  (first, _) = text.decode_char(0) else return false
+  without_case_or_accents("{first}").chars.all(is_ignored)
+}
 
 // `text_search.fold` only drops the common ones. A mark is `:inherited` if several scripts share
 // it, as the two kana share their voicing marks. In other scripts, such as Hindi's, marks spell the

@@ -224,6 +224,20 @@ test "after any apostrophe, a capital starts a word and a small letter doesn't" 
   expect words("{mark}Ma{mark}an O{mark}Hare O{mark}o {mark}s 1{mark}2") == "maan o.hare oo s 1.2"
 }
 
+test "any apostrophe stays one when an accent or an invisible character follows it" {
+  mark = each(apostrophes)
+
+  // The last is half-width kana's voicing mark.
+  for next in accents() + invisibles + ['\u{ff9e}'] {
+    pair = "{mark}{next}"
+    expect (Int(next), words("{pair}Ma{pair}an O{pair}Hare")) == (Int(next), "maan o.hare")
+  }
+}
+
+test "' is a gap when a mark that counts as a letter follows it" {
+  expect words("a'{each('\u{93e}', '\u{e48}', '\u{345}')}b") == "a b"
+}
+
 test "any other punctuation, symbol, space or control character is a gap" {
   for char in chars_in([(0, 0x1ffff)]) {
     label = unicode.category(char).label

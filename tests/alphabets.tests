@@ -87,7 +87,7 @@ fn describe(written: Char) -> (Text, Sort) {
     '가'..='힣' => (korean_keys(Int(written) - Int('가')), :lower)
     '一'..='\u{9fff}' | '\u{20000}'..='\u{2a6df}' => ("{written}", :han)
     '\'' | '‘' | '’' | 'ʻ' | 'ʼ' | 'ʾ' | 'ʿ' => ("", :apostrophe)
-    '\u{ad}' | '\u{200b}' | '\u{200f}' | '\u{feff}' => ("", :invisible)
+    '\u{ad}' | '\u{200b}' | '\u{200c}' | '\u{200f}' | '\u{feff}' => ("", :invisible)
     '\0'..='\u{7f}' | '–' | '™' | '✈' => ("", :gap)
     else => panic("the plain version doesn't know this character")
   }
