@@ -22,6 +22,12 @@ pub fn Letter.new(folded: Char, boundary: Boundary) -> Letter {
   Letter { bits: u32(Int(folded) * 4 + Int(boundary)) }
 }
 
+pub fn Letter.after_gap(self) -> Letter {
+  claim result.code_point() == @code_point() and result.follows_gap()
+
+  Letter { bits: (@bits & ~u32(3)) | u32(Int(Boundary.gap)) }
+}
+
 // The letters of a text. Each claim about a search is in terms of these.
 pub spec fn letters_in(text: Str) -> [Letter] {
   if is_covered(text.bytes, 0, gap_kind) { return table_letters(text.bytes, 0, gap_kind) }

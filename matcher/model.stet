@@ -50,6 +50,18 @@ pub spec fn best_by(query: [Letter], name: [Letter], count: Int, end: Int) -> In
   max(best_by(query, name, count, end - 1), best_at(query, name, count, end))
 }
 
+// The letters as they'd be if one had never been typed, so a gap before it passes to the next.
+pub spec fn without(typed: [Letter], at: Int) -> [Letter] {
+  if not (0 <= at < typed.size) { return typed }
+  if at + 1 == typed.size or not typed[at].follows_gap() { return typed[..at] + typed[at + 1..] }
+  typed[..at] + [typed[at + 1].after_gap()] + typed[at + 2..]
+}
+
+// A slip is only forgiven among 4 to 32 letters, with no digit.
+pub spec fn allows_slip(typed: [Letter]) -> Bool {
+  4 <= typed.size <= 32 and every letter in typed { not ('0' <= letter.code_point() <= '9') }
+}
+
 // Where the next letter would be adjacent.
 pub spec fn end_of(positions: [Size]) -> Int {
   if positions.size == 0 { 0 } else { positions[positions.size - 1] + 1 }

@@ -6,7 +6,10 @@ import ./scoring
 import ./spellings { Spellings, has_own_tag, tag_of, tags_tell_apart }
 
 pub type Query {
+  // The letters to match. In a query for near matches, one of those that were typed is left out.
   pub readonly letters: List<Letter>,
+  pub readonly typed: ProofOnly<List<Letter>>,
+  pub readonly left_out: Size?,
   // No spelling scores more than this.
   pub readonly perfect: Int,
   // If so, a spelling's tags are enough to tell where the letters are.
@@ -14,16 +17,44 @@ pub type Query {
 }
   claim @perfect == perfect_for(@letters, @letters.size) and letters.opens_with_gap(@letters)
   claim @has_own_tags == every letter in @letters { has_own_tag(letter) }
+  claim @letters == if @left_out is some(at) { model.without(@typed, at) } else { @typed }
+  claim if @left_out is some(at) { at < @typed.size and model.allows_slip(@typed) }
 
 pub fn Query.new(typed: Str) -> Query {
-  claim result.letters == letters_in(typed)
+  claim result.typed == letters_in(typed) and result.left_out is none
 
   folded = letters_of(typed)
+  query_of(folded, proof_only(folded), none)
+}
+
+inline fn query_of(
+  take folded: List<Letter>,
+  take typed: ProofOnly<List<Letter>>,
+  left_out: Size?,
+) -> Query {
   Query {
     perfect: scoring.perfect_score(folded),
     has_own_tags: folded.all(letter => has_own_tag(letter)),
     letters: folded,
+    typed,
+    left_out,
   }
+}
+
+pub fn Query.allows_slip(self) -> Bool {
+  claim result == model.allows_slip(@letters)
+
+  4 <= @letters.size <= 32 and not @letters.any(letter => '0' <= letter.code_point() <= '9')
+}
+
+// Returns the query for the near matches that leave out the letter at `at`.
+pub fn Query.without(self, at: Size) -> Query {
+  proved require @left_out is none and model.allows_slip(@letters) and at < @letters.size
+  claim result.typed == @typed and result.left_out == at
+
+  var others = copy @letters
+  if others.remove(at).follows_gap() and at < others.size { others[at] = others[at].after_gap() }
+  query_of(others, @typed, at)
 }
 
 // A perfect match starts with the typed letters, and starts a word after each typed gap. `folded`
