@@ -170,7 +170,7 @@ fn Index.offer_survivors(self, query: Query, has_exact_matches: Bool, edit short
         and if has_exact_matches { @has_exact_matches(query, shortlist) }
       decreases max(survivors.blocks_ahead(), 0)
 
-      bar = shortlist.bar()
+      bar = shortlist.bar(for_near: false)
       proof bar_is_fair(self, query, shortlist, bar)
       slack = if must_try_all { Int.max_value() } else { query.perfect - bar.score }
       proof if not must_try_all {
@@ -221,11 +221,11 @@ fn Index.offer_prospects(
   claim @is_true(query, shortlist) and goes_on(old shortlist, shortlist)
   claim every prospect in prospects { @is_settled(query, shortlist, prospect.spelling) }
 
-  var bar = shortlist.bar()
+  var bar = shortlist.bar(for_near: false)
   for at, prospect in prospects {
     invariant @is_true(query, shortlist)
       and goes_on(old shortlist, shortlist)
-      and bar == shortlist.bar()
+      and bar == shortlist.bar(for_near: false)
     invariant every done in 0..at { @is_settled(query, shortlist, prospects[done].spelling) }
 
     spelling = prospect.spelling
@@ -249,6 +249,6 @@ fn Index.offer_prospects(
 
     prove candidate == @candidate(query, spelling)
     shortlist.offer(candidate)
-    bar = shortlist.bar()
+    bar = shortlist.bar(for_near: false)
   }
 }

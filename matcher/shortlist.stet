@@ -9,12 +9,17 @@ pub table Fit       | level: Int {
   airport_or_flight | 4
 }
 
-pub data Candidate { place: Size, spelling: Size, fit: Fit, score: Int }
+// A near match lacks the typed letter at `left_out`.
+pub data Candidate { place: Size, spelling: Size, fit: Fit, score: Int, left_out: Size? = none }
 
-// A tie goes to the place, and then the spelling, that the directory lists first.
+pub inline fn Candidate.is_near(self) -> Bool { @left_out is not none }
+
+// A tie goes to an ordinary match over a near one. Then it goes to the place, and then the
+// spelling, that the directory lists first.
 pub fn Candidate.outranks(self, other: Candidate) -> Bool {
   if @fit.level != other.fit.level { return @fit.level > other.fit.level }
   if @score != other.score { return @score > other.score }
+  if @is_near() != other.is_near() { return other.is_near() }
   if @place != other.place { return @place < other.place }
   @spelling < other.spelling
 }
@@ -81,11 +86,13 @@ pub spec fn Bar.keeps_out(self, spelling: Size, score: Int) -> Bool {
 
 pub const past_every_spelling: Size = 1 << 56
 
-pub fn Shortlist.bar(self) -> Bar {
+// Returns the bar for near matches, or else the one for ordinary ones.
+pub fn Shortlist.bar(self, for_near: Bool) -> Bar {
   // What it keeps out couldn't get onto the list, so long as a later spelling never has an earlier
   // place.
   claim every other: Candidate {
     if other.fit is :partial
+        and other.is_near() == for_near
         and 0 <= other.score < Int.max_value()
         and other.spelling < past_every_spelling
         and result.keeps_out(other.spelling, other.score)
@@ -96,7 +103,8 @@ pub fn Shortlist.bar(self) -> Bar {
 
   if @ranked.size < @limit { return Bar { score: 0, spelling: past_every_spelling } }
   if @ranked.last() is some(worst) and worst.fit is :partial {
-    Bar { score: worst.score, spelling: worst.spelling }
+    if worst.is_near() == for_near { return Bar { score: worst.score, spelling: worst.spelling } }
+    Bar { score: worst.score, spelling: if for_near { 0 } else { past_every_spelling } }
   } else {
     Bar { score: Int.max_value(), spelling: 0 }
   }
