@@ -76,6 +76,9 @@ pub data Hit {
   fit: Fit,
   // Orders the hits of one search that have the same fit. Higher is better.
   score: Int,
+  // For a near match, the bytes of what was typed that hold the letter that was left out. That's a
+  // whole character, even if it has other letters too.
+  left_out: Span? = none,
 }
 
 // Returns `matched` with each highlight between `open` and `close`. Nothing is escaped, so build
@@ -332,7 +335,15 @@ spec fn has_same_letters(query: [Letter], text: Str) -> Bool {
 
 // Returns up to `limit` places that have the typed letters in order, with the best first. Text with
 // no letter or digit finds nothing.
-pub fn Directory.search(self, typed: Str, limit: Size = 8) -> List<Hit> {
+//
+// With `forgive_slip`, a name or an alias may lack one of the letters, and scores 8 less for it.
+// That's only if 4 to 32 letters were typed, and no digit.
+pub fn Directory.search(
+  self,
+  typed: Str,
+  limit: Size = 8,
+  forgive_slip: Bool = false,
+) -> List<Hit> {
   spec wanted = letters_in(typed)
   claim result.size <= limit
 
@@ -377,7 +388,8 @@ pub fn Directory.search(self, typed: Str, limit: Size = 8) -> List<Hit> {
   claim terminates
 
   query = Query(typed)
-  best = @index.rank(query, limit)
+  var best = @index.rank(query, limit)
+  if forgive_slip { @index.forgive(query, edit best) }
   for candidate in best.ranked { @places.prefetch(candidate.place) }
 
   var placer = Placer(), hits = List<Hit>()
@@ -386,7 +398,16 @@ pub fn Directory.search(self, typed: Str, limit: Size = 8) -> List<Hit> {
     invariant hits.size == rank
       and every done in 0..rank { @shows(hits[done], best.ranked[done], wanted) }
 
-    hits.push(@hit(candidate, query, edit placer))
+    hits.push(
+      if candidate.left_out is some(at) {
+        Hit {
+          ..@hit(candidate, query.without(at), edit placer),
+          left_out: letters.span_of(typed, at),
+        }
+      } else {
+        @hit(candidate, query, edit placer)
+      }
+    )
   }
 
   proof is_plain(self, query, best, hits)
@@ -411,7 +432,11 @@ fn Directory.hit(self, candidate: Candidate, query: Query, edit placer: Placer) 
     kind: place.kind,
     name: place.name,
     highlights: placer.highlights(
-      query, @index.spellings, candidate.spelling, candidate.score, matched,
+      query,
+      @index.spellings,
+      candidate.spelling,
+      candidate.score + query.cost(),
+      matched,
     ),
     matched,
     fit: candidate.fit,

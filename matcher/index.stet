@@ -96,6 +96,21 @@ pub fn Index.rank(self, query: Query, limit: Size) -> Shortlist {
   shortlist
 }
 
+// Offers the near matches to the list of ordinary ones.
+pub fn Index.forgive(self, query: Query, edit shortlist: Shortlist) {
+  if not query.allows_slip() { return }
+
+  // The list keeps the first of a spelling's matches that tie, so the last letter goes first.
+  for at in reverse 0..query.letters.size {
+    near = query.without(at)
+
+    // Most often, the list is already full of better matches. No near match is an exact one.
+    if near.perfect >= near.bar(shortlist).score {
+      @offer_survivors(near, has_exact_matches: true, edit shortlist)
+    }
+  }
+}
+
 // Returns true if the query has leaders, and all that fit on the list were perfect matches.
 fn Index.offer_leaders(self, query: Query, edit shortlist: Shortlist) -> Bool {
   proved require shortlist.ranked.is_empty() and shortlist.limit > 0
@@ -170,7 +185,7 @@ fn Index.offer_survivors(self, query: Query, has_exact_matches: Bool, edit short
         and if has_exact_matches { @has_exact_matches(query, shortlist) }
       decreases max(survivors.blocks_ahead(), 0)
 
-      bar = shortlist.bar(for_near: false)
+      bar = query.bar(shortlist)
       proof bar_is_fair(self, query, shortlist, bar)
       slack = if must_try_all { Int.max_value() } else { query.perfect - bar.score }
       proof if not must_try_all {
@@ -221,34 +236,51 @@ fn Index.offer_prospects(
   claim @is_true(query, shortlist) and goes_on(old shortlist, shortlist)
   claim every prospect in prospects { @is_settled(query, shortlist, prospect.spelling) }
 
-  var bar = shortlist.bar(for_near: false)
+  var bar = query.bar(shortlist)
   for at, prospect in prospects {
     invariant @is_true(query, shortlist)
       and goes_on(old shortlist, shortlist)
-      and bar == shortlist.bar(for_near: false)
+      and bar == query.bar(shortlist)
     invariant every done in 0..at { @is_settled(query, shortlist, prospects[done].spelling) }
 
     spelling = prospect.spelling
     proof bar_is_fair(self, query, shortlist, bar)
     if not prospect.may_be_whole and spelling >= bar.cutoff(prospect.most) { continue }
 
-    Owner { place, exact_fit } = @spellings.owner(spelling)
-    fit: Fit = if prospect.may_be_whole { exact_fit } else { :partial }
-    var candidate = Candidate { place, spelling, fit, score: prospect.most }
+    owner = @spellings.owner(spelling)
+    var candidate =
+      candidate_for(query, spelling, owner, prospect.most, prospect.may_be_whole) else continue
     if not prospect.is_sure {
       // A place's aliases tend to score alike, so most of them can't beat the one that's listed.
       if shortlist.has_better(candidate) { continue }
       (score, is_whole) = placer.score(query, @spellings, spelling) else continue
-      candidate = Candidate {
-        place,
-        spelling,
-        fit: if is_whole { exact_fit } else { :partial },
-        score,
-      }
+      candidate = candidate_for(query, spelling, owner, score, is_whole) else continue
     }
 
     prove candidate == @candidate(query, spelling)
     shortlist.offer(candidate)
-    bar = shortlist.bar(for_near: false)
+    bar = query.bar(shortlist)
+  }
+}
+
+// Returns the match of a spelling in which the query's letters earn that much. A near match has to
+// be a name or an alias, and to score something.
+inline fn candidate_for(
+  query: Query,
+  spelling: Size,
+  owner: Owner,
+  earned: Int,
+  is_whole: Bool,
+) -> Candidate? {
+  if query.is_near() and (owner.exact_fit is not :whole_name or earned <= query.cost()) {
+    return none
+  }
+
+  Candidate {
+    place: owner.place,
+    spelling,
+    fit: if is_whole and not query.is_near() { owner.exact_fit } else { :partial },
+    score: earned - query.cost(),
+    left_out: query.left_out,
   }
 }

@@ -106,6 +106,16 @@ pub fn spans_into(edit spans: List<Span>, text: Str, count: Size) {
   }
 }
 
+// Returns the bytes of the character that the letter at `at` came from.
+pub fn span_of(text: Str, at: Size) -> Span {
+  proved require at < letters_in(text).size
+  claim spans_in(text).get(at) == result
+
+  var spans = List<Span>()
+  spans_into(edit spans, text, at + 1)
+  spans[at]
+}
+
 // A kind is the number of a letter's shape, or one of these.
 const gap_kind = 4
 const apostrophe_kind = 5

@@ -2,7 +2,8 @@
 
 import ./letters { Letter, fold_into, letters_in, letters_of }
 import ./model { perfect_for }
-import ./scoring
+import ./scoring { slip_cost }
+import ./shortlist { Bar, Shortlist }
 import ./spellings { Spellings, has_own_tag, tag_of, tags_tell_apart }
 
 pub type Query {
@@ -10,7 +11,7 @@ pub type Query {
   pub readonly letters: List<Letter>,
   pub readonly typed: ProofOnly<List<Letter>>,
   pub readonly left_out: Size?,
-  // No spelling scores more than this.
+  // No spelling earns more than this.
   pub readonly perfect: Int,
   // If so, a spelling's tags are enough to tell where the letters are.
   pub readonly has_own_tags: Bool,
@@ -55,6 +56,19 @@ pub fn Query.without(self, at: Size) -> Query {
   var others = copy @letters
   if others.remove(at).follows_gap() and at < others.size { others[at] = others[at].after_gap() }
   query_of(others, @typed, at)
+}
+
+pub inline fn Query.is_near(self) -> Bool { @left_out is not none }
+
+// How much less its matches score than their letters earn.
+pub inline fn Query.cost(self) -> Int {
+  if @is_near() { slip_cost } else { 0 }
+}
+
+// What the letters have to earn to get onto the list. A bar that nothing can clear stays that way.
+pub inline fn Query.bar(self, shortlist: Shortlist) -> Bar {
+  bar = shortlist.bar(for_near: @is_near())
+  Bar { ..bar, score: bar.score.saturating_add(@cost()) }
 }
 
 // A perfect match starts with the typed letters, and starts a word after each typed gap. `folded`

@@ -30,6 +30,9 @@ claim every other: Bool, opens_word: Bool {
     and points(other, true, opens_word) >= points(other, false, opens_word)
 }
 
+// A near match scores this much less than its letters earn.
+pub const slip_cost = 8
+
 // No spelling scores more than this.
 pub fn perfect_score(query: [Letter]) -> Int {
   claim result == perfect_for(query, query.size)

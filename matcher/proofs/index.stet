@@ -126,7 +126,7 @@ spec fn Index.is_fair(self, query: Query, shortlist: Shortlist, bar: Bar) -> Boo
 }
 
 proof fn bar_is_fair(index: Index, query: Query, shortlist: Shortlist, bar: Bar) {
-  require index.is_true(query, shortlist), bar == shortlist.bar(for_near: false)
+  require index.is_true(query, shortlist), bar == query.bar(shortlist)
   claim bar.score >= 0 and index.is_fair(query, shortlist, bar)
 
   // The bar compares addresses, where the list compares places. Those are in the same order.
