@@ -12,20 +12,55 @@ pub fn Directory.new(entries: [Entry]) -> Directory {
   Directory { places: entries.map(entry => (copy entry, texts_of(entry))) }
 }
 
-pub fn Directory.search(self, typed: Str) -> List<Hit> {
+pub fn Directory.search(self, typed: Str, forgive_slip: Bool = false) -> List<Hit> {
   query = letters(typed)
   if query.is_empty() { return [] }
 
+  may_slip =
+    forgive_slip and 4 <= query.size <= 32 and not query.any(letter => letter.char.is_digit())
+  slips = if may_slip { slips_in(query) } else { [] }
+
+  // Of a place's hits that tie, the first wins.
   best_hits = @places.filter_map(((entry, texts)) => {
-    texts.filter_map(name => hit_for(entry, name, query)).min_by(sort_key).map(hit => copy hit)
+    var hits = texts.filter_map(name => hit_for(entry, name, query))
+    for name in texts[..1 + entry.aliases.size] {
+      for slip in reverse slips {
+        if near_hit_for(entry, name, slip) is some(hit) { hits.push(hit) }
+      }
+    }
+
+    hits.min_by(sort_key).map(hit => copy hit)
   })
 
   best_hits.sorted_by(sort_key)
 }
 
-fn sort_key(hit: Hit) -> (Int, Int) {
+fn sort_key(hit: Hit) -> (Int, Int, Bool) {
   best_first = [Fit.airport_or_flight, :repadded_flight, :other_code, :whole_name, :partial]
-  (best_first.find(hit.fit) else panic("every fit is listed"), -hit.score)
+  (best_first.find(hit.fit) else panic("every fit is listed"), -hit.score, hit.left_out is not none)
+}
+
+// The other letters, as they'd be if this one had never been typed.
+data Slip { left_out: Letter, others: List<Letter> }
+
+fn slips_in(query: [Letter]) -> List<Slip> {
+  List.filled_by(query.size, skipped => {
+    var others = List<Letter>(), has_gap = false
+    for at, letter in query {
+      has_gap = has_gap or letter.follows_gap
+      if at == skipped { continue }
+      others.push(Letter { ..letter, follows_gap: has_gap })
+      has_gap = false
+    }
+
+    Slip { left_out: query[skipped], others }
+  })
+}
+
+fn near_hit_for(entry: Entry, name: Written, slip: Slip) -> Hit? {
+  hit = try hit_for(entry, name, slip.others)
+  if hit.score - 8 <= 0 { return none }
+  Hit { ..hit, fit: :partial, score: hit.score - 8, left_out: slip.left_out.span }
 }
 
 fn texts_of(entry: Entry) -> List<Written> {

@@ -3,7 +3,7 @@
 
 import random { Rng }
 import typeahead { Directory, Entry, Hit, Kind }
-import ./alphabets { characters, fold }
+import ./alphabets { characters, fold, letters }
 import ./plain
 
 fn pieces(list: Str) -> List<Text> { list.split('|').map(piece => "{piece}") }
@@ -87,6 +87,62 @@ fn Maker.expect_rules(edit self, entries: [Entry], searches: Size) {
   }
 }
 
+// A query as above, or two joined so that there are enough letters, most often with one slip and
+// no digit.
+fn Maker.slipped_query(edit self, entries: [Entry]) -> Text {
+  var meant = @query(entries)
+  if fold(meant).size < 4 { meant.add(@query(entries)) }
+
+  var keys = characters(meant).map(span => "{meant[span.start..span.end]}")
+  if @rng.chance(0.8) {
+    keys.retain(key => not fold(key).any(char => char.is_digit()))
+  }
+
+  keys.truncate([5, 10, 34][@rng.below(3)])
+  if keys.size < 2 { return meant }
+
+  // No name has a z, while most have any letter of the alphabet.
+  wrong_key: Text = if @rng.chance(0.5) { "z" } else { @text(1) }
+  at = @rng.below(keys.size - 1)
+  match @rng.below(4) {
+    0 => keys.swap(at, at + 1)
+    1 => keys[at] = wrong_key
+    2 => keys.insert(at, wrong_key)
+    else => {}
+  }
+
+  keys.join("")
+}
+
+// Returns how many near hits it saw.
+fn Maker.expect_forgiving_rules(edit self, entries: [Entry], searches: Size) -> Int {
+  (directory, plain_directory) = (Directory(entries), plain.Directory(entries))
+  var near_hits = 0
+  for _ in 0..searches {
+    typed = @slipped_query(entries)
+    expected = plain_directory.search(typed, forgive_slip: true)
+    for limit in [1, 3, 8, 50] {
+      hits = directory.search(typed, limit, forgive_slip: true)
+      expect (typed, hits) == (typed, copy expected.first_items(limit))
+      expect Set.of(hits.map(hit => hit.id)).size == hits.size
+
+      whole = directory.search(typed, limit).filter(hit => hit.fit is not :partial)
+      expect hits.first_items(whole.size) == whole[..]
+    }
+
+    for hit in directory.search(typed, forgive_slip: true) {
+      expect_highlights(hit, typed)
+      if hit.left_out is none { continue }
+
+      near_hits += 1
+      entry = entries.first_where(one => one.id == hit.id) else panic("a hit is an entry")
+      expect hit.matched == entry.name or entry.aliases.has(hit.matched)
+    }
+  }
+
+  near_hits
+}
+
 // This doesn't rely on how the plain version places the letters.
 fn expect_highlights(hit: Hit, typed: Str) {
   spans = hit.highlights
@@ -98,7 +154,15 @@ fn expect_highlights(hit: Hit, typed: Str) {
     whole.map(one => fold(hit.matched[one.start..one.end]))
   })
 
-  expect spells(lit, fold(typed))
+  query = letters(typed)
+  chars = query.map(letter => letter.char)
+  if hit.left_out is none {
+    expect spells(lit, chars)
+  } else {
+    expect List.filled_by(query.size, at => at).any(at => {
+      hit.left_out == query[at].span and spells(lit, chars[..at] + chars[at + 1..])
+    })
+  }
 }
 
 // True if each character gives at least one of the typed letters, and together they give them all.
@@ -149,6 +213,29 @@ test "a directory of thousands of names matches the plain version" {
   maker.expect_rules(entries, 25)
 }
 
+test "forgiving matches the plain version in small directories" (seed: u64) {
+  set_time_limit(120s)
+  for alphabet in every_alphabet {
+    var maker = Maker(seed, alphabet)
+    entries = maker.entries(maker.rng.below(20), 8)
+    _ = maker.expect_forgiving_rules(entries, 5)
+  }
+}
+
+test "forgiving matches the plain version for names of several blocks" {
+  set_time_limit(120s)
+  var maker = Maker(u64(each(0..4)), every_alphabet[each(0..every_alphabet.size)])
+  entries = maker.entries(5, 120)
+  expect maker.expect_forgiving_rules(entries, 25) > 0
+}
+
+test "forgiving matches the plain version among thousands of names" {
+  set_time_limit(120s)
+  var maker = Maker(u64(each(0..2)), every_alphabet[each(0..every_alphabet.size)])
+  entries = maker.entries(1100, 12)
+  expect maker.expect_forgiving_rules(entries, 20) > 0
+}
+
 test "every airport code and flight number puts its places first" (seed: u64) {
   for alphabet in every_alphabet {
     var maker = Maker(seed, alphabet)
@@ -177,6 +264,11 @@ test "a place that's listed for a small kana is listed while that kana is still 
   for (small, large) in [("ょ", "よ"), ("ッ", "ツ"), ("ｮ", "ﾖ"), ("ㇰ", "ク")] {
     so_far = maker.text(2)
     expect directory.search("{so_far}{large}") == directory.search("{so_far}{small}")
+
+    // The two kana are as long, so even the bytes that are left out are the same.
+    longer = maker.text(6)
+    expect directory.search("{longer}{large}", forgive_slip: true)
+      == directory.search("{longer}{small}", forgive_slip: true)
   }
 }
 
@@ -185,5 +277,12 @@ test "any text at all can be a name or a query" (name: Text, typed: Text) {
   expect directory.search("a {name}").map(hit => hit.fit) == [:whole_name]
   for hit in directory.search(typed) + directory.search(name) {
     expect hit.marked("", "") == "a {name}"
+  }
+
+  for slipped in [typed, "{typed}a{name}", "{name.first_bytes(8)}x"] {
+    for hit in directory.search(slipped, forgive_slip: true) {
+      expect hit.marked("", "") == "a {name}"
+      if hit.left_out is some(span) { expect not slipped[span.start..span.end].is_empty() }
+    }
   }
 }
