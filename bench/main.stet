@@ -1,5 +1,6 @@
 // Times a busy kiosk's day, in which the directory is rebuilt as the flights change, and searched
-// at every keystroke. Its arguments are the number of places and of searches.
+// at every keystroke. Its arguments are the number of places and of searches. After --slips, every
+// traveler slips and every search forgives.
 
 import random
 import typeahead { Directory, Hit }
@@ -9,19 +10,27 @@ import ./world
 const builds = 5
 
 fn main() -> u8 {
-  (places, searches) = requested_load() else {
-    Log.line("usage: bench [PLACES SEARCHES]")
+  arguments = Env.args().map(argument => "{argument}")
+  has_slips = arguments.first() == "--slips"
+  (places, searches) = requested_load(arguments[Int(has_slips)..]) else {
+    Log.line("usage: bench [--slips] [PLACES SEARCHES]")
     return 2
   }
 
-  var entries = world.made_up_entries(places), rng = random.new(2), day = Day {}
+  var entries = world.made_up_entries(places), rng = random.new(2), day = Day { has_slips }
   for build in 1..=builds {
     start = Clock.monotonic()
     directory = Directory(entries)
     day.building += Clock.monotonic() - start
 
     while day.searches < searches * build / builds {
-      day.serve(directory, travelers.next_traveler(edit rng, entries))
+      traveler = if has_slips {
+        travelers.next_slipping_traveler(edit rng, entries)
+      } else {
+        travelers.next_traveler(edit rng, entries)
+      }
+
+      day.serve(directory, traveler)
     }
 
     world.change_flights(edit rng, edit entries)
@@ -31,8 +40,8 @@ fn main() -> u8 {
   0
 }
 
-fn requested_load() -> (Size, Size)? {
-  match Env.args() {
+fn requested_load(arguments: [Text]) -> (Size, Size)? {
+  match arguments {
     [] => (10_000, 200_000)
     [places, searches] => (try positive(places.to_int()), try positive(searches.to_int()))
     else => none
@@ -45,6 +54,7 @@ fn positive(number: Int?) -> Size? {
 
 // `checksum` covers every field of every hit, so that two builds' answers can be compared.
 type Day {
+  has_slips: Bool,
   building: Duration = 0s,
   searching: [Duration; 4] = [0s; 4],
   slowest: Duration = 0s,
@@ -58,7 +68,7 @@ fn Day.serve(edit self, directory: Directory, traveler: travelers.Traveler) {
   for char in traveler.typed {
     typed.push_char(char)
     start = Clock.monotonic()
-    hits = directory.search(typed)
+    hits = directory.search(typed, forgive_slip: @has_slips)
     took = Clock.monotonic() - start
     @searching[Int(traveler.habit)] += took
     @slowest = max(@slowest, took)
@@ -75,6 +85,7 @@ fn Day.show(edit self, hit: Hit) {
   }
 
   for span in hit.highlights { @mix(span.start * 1000 + span.end) }
+  if hit.left_out is some(span) { @mix(span.start * 1000 + span.end) }
 }
 
 fn Day.mix(edit self, number: Int) {

@@ -35,6 +35,23 @@ pub fn next_traveler(edit rng: Rng, entries: [Entry]) -> Traveler {
   }
 }
 
+// Hits a wrong key, adds a letter or swaps two. One who misspells has already slipped twice.
+pub fn next_slipping_traveler(edit rng: Rng, entries: [Entry]) -> Traveler {
+  var traveler = next_traveler(edit rng, entries)
+  if traveler.habit is :misspelling { return traveler }
+
+  at = rng.below(traveler.typed.size - 1)
+  match rng.below(3) {
+    0 => traveler.typed[at] = wrong_key(edit rng)
+    1 => traveler.typed.insert(at, wrong_key(edit rng))
+    else => traveler.typed.swap(at, at + 1)
+  }
+
+  traveler
+}
+
+fn wrong_key(edit rng: Rng) -> Char { any_of(edit rng, 1, 'a', 26).char_list()[0] }
+
 // Keeps the first letter of each word, and some of the others.
 fn scattered(edit rng: Rng, name: Str) -> List<Char> {
   var typed = List<Char>()
@@ -59,7 +76,7 @@ fn misspelled(edit rng: Rng, meant: [Char]) -> List<Char> {
   var typed = copy meant
   at = rng.below(typed.size - 1)
   typed.swap(at, at + 1)
-  wrong_key = any_of(edit rng, 1, 'a', 26).char_list()[0]
-  typed[rng.below(typed.size)] = wrong_key
+  struck = wrong_key(edit rng)
+  typed[rng.below(typed.size)] = struck
   typed
 }

@@ -7,18 +7,25 @@ import ../bench/travelers
 import ../bench/world
 import ./plain
 
-fn expect_plain_hits(places: Size, visitors: Size) {
+fn expect_plain_hits(places: Size, visitors: Size, has_slips: Bool = false) {
   entries = world.made_up_entries(places)
   (directory, plain_directory) = (Directory(entries), plain.Directory(entries))
 
   var rng = random.new(1)
   for _ in 0..visitors {
+    traveler = if has_slips {
+      travelers.next_slipping_traveler(edit rng, entries)
+    } else {
+      travelers.next_traveler(edit rng, entries)
+    }
+
     var typed = ""
-    for char in travelers.next_traveler(edit rng, entries).typed {
+    for char in traveler.typed {
       typed.push_char(char)
-      expected = plain_directory.search(typed)
+      expected = plain_directory.search(typed, has_slips)
       for limit in [1, 8, 12] {
-        expect (typed, directory.search(typed, limit)) == (typed, copy expected.first_items(limit))
+        hits = directory.search(typed, limit, has_slips)
+        expect (typed, hits) == (typed, copy expected.first_items(limit))
       }
     }
   }
@@ -33,4 +40,10 @@ test "travelers get the plain version's hits at every keystroke" {
 test "they do in a directory of thousands of places too" {
   set_time_limit(120s)
   expect_plain_hits(2100, 12)
+}
+
+test "travelers who slip get the plain version's hits when they're forgiven" {
+  set_time_limit(120s)
+  (places, visitors) = each((300, 40), (2100, 6))
+  expect_plain_hits(places, visitors, has_slips: true)
 }
