@@ -15,3 +15,11 @@ for cores in 4 1; do
     exit 1
   fi
 done
+
+# This checksum is what tests/plain.tests gives, in six minutes, when the benchmark is built with it.
+expected="2002 searches found 13831 hits, with checksum 7714472945845771046"
+found=$(tmp/day --slips 10000 2000)
+if [ "$found" != "$expected" ]; then
+  echo "with slips: $found" >&2
+  exit 1
+fi
