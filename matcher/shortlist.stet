@@ -16,7 +16,7 @@ pub inline fn Candidate.is_near(self) -> Bool { @left_out is not none }
 
 // A tie goes to an ordinary match over a near one. Then it goes to the place, and then the
 // spelling, that the directory lists first.
-pub fn Candidate.outranks(self, other: Candidate) -> Bool {
+pub inline fn Candidate.outranks(self, other: Candidate) -> Bool {
   if @fit.level != other.fit.level { return @fit.level > other.fit.level }
   if @score != other.score { return @score > other.score }
   if @is_near() != other.is_near() { return other.is_near() }
@@ -40,7 +40,7 @@ pub spec fn Shortlist.accounts_for(self, candidate: Candidate) -> Bool {
 }
 
 // Adds the candidate, unless its place already has a better one or the list is full of better ones.
-pub fn Shortlist.offer(edit self, candidate: Candidate) {
+pub inline fn Shortlist.offer(edit self, candidate: Candidate) {
   claim @limit == old @limit
 
   // Nothing is made up, and nothing is left out without a reason.
