@@ -28,6 +28,7 @@ pub spec fn stands_for(record: Record, place: Int, letters: [Letter], exact_fit:
   record.owner.place == place
     and record.letters == letters
     and record.owner.exact_fit.level >= exact_fit.level
+    and (record.owner.exact_fit is :whole_name or exact_fit is not :whole_name)
 }
 
 // The text has no letters, or some record stands for it.
@@ -143,11 +144,13 @@ pub fn Part.add_all(edit self, texts: [Text], exact_fit: Fit) {
 // A repeat that's further back is kept, so that a place with thousands of names isn't slow to add.
 const look_back = 32
 
-// Many languages write a name alike, apart from accents. The first of those wins every tie.
+// Many languages write a name alike, apart from accents. The first of those wins every tie. A code
+// can't stand for a name, since only a name can be a near match.
 fn Part.is_repeat(self, exact_fit: Fit) -> Bool {
   @kept.last_items(look_back).any(earlier => {
     earlier.size == @folded.size
       and earlier.exact_fit.level >= exact_fit.level
+      and (earlier.exact_fit is :whole_name or exact_fit is not :whole_name)
       and @place_letters[earlier.start..earlier.start + earlier.size] == @folded[..]
   })
 }

@@ -14,6 +14,10 @@ test "a name with other words, other letters or a better fit is kept" {
   expect kept_count([("Gap", :whole_name), ("GAP", :airport_or_flight)]) == 2
 }
 
+test "a name is kept after a code with its letters, since it may be a near match" {
+  expect kept_count([("SAS", each(:other_code, :airport_or_flight)), ("SAS", :whole_name)]) == 2
+}
+
 test "another place's name is never a repeat" {
   expect summarized(["Gap", "Gap"]).1.addresses.size == 2
 }
