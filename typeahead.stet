@@ -256,10 +256,11 @@ table code_fit(kind: Kind) -> Fit {
 }
 
 // Where a plain scoring puts one of a place's spellings. `place` is the entry's position.
-spec data Standing { level: Int, score: Int, place: Int }
+spec data Standing { level: Int, score: Int, is_near: Bool, place: Int }
 
 spec fn Standing.is_before(self, other: Standing) -> Bool {
-  (-@level, -@score, @place) < (-other.level, -other.score, other.place)
+  (-@level, -@score, Int(@is_near), @place)
+    < (-other.level, -other.score, Int(other.is_near), other.place)
 }
 
 // How the text matches what was typed, or none if it lacks the letters. `fit` is for all of it.
@@ -269,14 +270,23 @@ spec fn plain_standing(query: [Letter], text: Str, fit: Fit, place: Int) -> Stan
   Standing {
     level: if name.size == query.size { fit.level } else { 0 },
     score: best_score(query, name),
+    is_near: false,
     place,
   }
+}
+
+// How a name or an alias matches with the letter at `at` left out, or none if it's no near match.
+spec fn near_standing(query: [Letter], at: Int, text: Str, place: Int) -> Standing? {
+  score = model.near_score(query, at, letters_in(text))
+  if score == no_score { return none }
+  Standing { level: 0, score, is_near: true, place }
 }
 
 spec fn Directory.standing(self, hit: Hit) -> Standing {
   Standing {
     level: hit.fit.level,
     score: hit.score,
+    is_near: hit.left_out is not none,
     place: @entries.find_where(entry => entry.id == hit.id) else -1,
   }
 }
@@ -290,6 +300,18 @@ spec fn Directory.is_true(self, hit: Hit, query: [Letter]) -> Bool {
       entry.has_spelling(hit.matched, fit)
         and plain_standing(query, hit.matched, fit, place) == @standing(hit)
     }
+}
+
+// The hit shows an entry and its name or an alias, as the near match that leaves out the letter at
+// `at`. It gives that letter's character, and its highlights spell the other letters.
+spec fn Directory.is_near(self, hit: Hit, typed: Str, at: Int) -> Bool {
+  (place, query) = (@standing(hit).place, letters_in(typed))
+  @entries.get(place) is some(entry)
+    and (hit.id, hit.kind, hit.name) == (entry.id, entry.kind, entry.name)
+    and entry.has_spelling(hit.matched, :whole_name)
+    and near_standing(query, at, hit.matched, place) == @standing(hit)
+    and hit.left_out == letters.spans_in(typed).get(at)
+    and highlights.spell(hit.highlights, hit.matched, model.without(query, at))
 }
 
 // The place is listed at least that well, or the list is full of better ones.
@@ -318,6 +340,27 @@ spec fn Directory.considers(
 
 spec fn Directory.misses_nothing(self, hits: [Hit], limit: Size, query: [Letter]) -> Bool {
   every place: Size, text: Text, fit: Fit { @considers(hits, limit, query, place, text, fit) }
+}
+
+// The hits account for this name or alias of that place, if it's one and it's a near match.
+spec fn Directory.considers_near(
+  self,
+  hits: [Hit],
+  limit: Size,
+  query: [Letter],
+  place: Int,
+  text: Text,
+  at: Int,
+) -> Bool {
+  opaque
+
+  entry = @entries.get(place) else return true
+  found = near_standing(query, at, text, place) else return true
+  @accounts_for(hits, limit, found) or not entry.has_spelling(text, :whole_name)
+}
+
+spec fn Directory.misses_nothing_near(self, hits: [Hit], limit: Size, query: [Letter]) -> Bool {
+  every place: Size, text: Text, at: Size { @considers_near(hits, limit, query, place, text, at) }
 }
 
 // What was typed is all of an airport code or a flight number of this entry, apart from case,
@@ -350,16 +393,33 @@ pub fn Directory.search(
   // No place is listed twice.
   claim every i in 0..result.size, j in i + 1..result.size { result[i].id != result[j].id }
 
-  // Hits are in order of fit, then of score, and then of the directory.
+  // Hits are in order of fit, then of score, then ordinary before near, and then of the directory.
   claim every i in 0..result.size, j in i + 1..result.size {
     @standing(result[i]).is_before(@standing(result[j]))
   }
 
-  // No hit is made up.
-  claim every hit in result { @is_true(hit, wanted) }
+  // No hit is made up, and none is near unless that was asked for.
+  claim every hit in result {
+    if hit.left_out is none {
+      @is_true(hit, wanted)
+    } else {
+      forgive_slip and any at in 0..wanted.size { @is_near(hit, typed, at) }
+    }
+  }
+
+  // What lacks a typed letter is never a code or a flight number, and the hit says that it lacks
+  // one.
+  claim every hit in result {
+    if best_score(wanted, letters_in(hit.matched)) == no_score {
+      hit.left_out is not none and hit.fit is :partial and any entry in @entries {
+        entry.id == hit.id and (hit.matched == entry.name or entry.aliases.has(hit.matched))
+      }
+    }
+  }
 
   // No shortcut loses or moves a place.
   claim @misses_nothing(result, limit, wanted)
+  claim if forgive_slip { @misses_nothing_near(result, limit, wanted) }
 
   // A place whose airport code or flight number was typed is listed as such, unless others with
   // that code fill the list. No other place is listed as such, and nothing else comes before them.
@@ -380,8 +440,10 @@ pub fn Directory.search(
     if result[j].fit is :airport_or_flight { result[i].fit is :airport_or_flight }
   }
 
-  // The highlighted letters spell what was typed.
-  claim every hit in result { highlights.spell(hit.highlights, hit.matched, wanted) }
+  // The highlighted letters spell what was typed. For a near hit, `is_near` says what they spell.
+  claim every hit in result {
+    if hit.left_out is none { highlights.spell(hit.highlights, hit.matched, wanted) }
+  }
 
   // Nothing that's typed crashes or hangs the kiosk.
   claim never panics
@@ -396,30 +458,27 @@ pub fn Directory.search(
   hits.reserve_exact(best.ranked.size)
   for rank, candidate in best.ranked {
     invariant hits.size == rank
-      and every done in 0..rank { @shows(hits[done], best.ranked[done], wanted) }
+      and every done in 0..rank { @shows(hits[done], best.ranked[done], typed) }
 
-    hits.push(
-      if candidate.left_out is some(at) {
-        Hit {
-          ..@hit(candidate, query.without(at), edit placer),
-          left_out: letters.span_of(typed, at),
-        }
-      } else {
-        @hit(candidate, query, edit placer)
-      }
-    )
+    if candidate.left_out is some(at) {
+      hits.push(@hit(candidate, typed, query.without(at), edit placer))
+    } else {
+      hits.push(@hit(candidate, typed, query, edit placer))
+    }
   }
 
   proof is_plain(self, query, best, hits)
+  proof if forgive_slip { is_forgiving(self, wanted, best, hits) }
   proof codes_lead(self, wanted, hits, limit)
   hits
 }
 
-fn Directory.hit(self, candidate: Candidate, query: Query, edit placer: Placer) -> Hit {
+fn Directory.hit(self, candidate: Candidate, typed: Str, query: Query, edit placer: Placer) -> Hit {
+  proved require query.typed == letters_in(typed)
   proved require query.letters.size > 0 and @index.spellings.has(candidate.spelling)
   proved require candidate == @index.candidate(query, candidate.spelling)
     and candidate.score != no_score
-  claim @shows(result, candidate, query.letters)
+  claim @shows(result, candidate, typed)
 
   proof spellings.is_listed(@index.spellings, candidate.spelling)
   place = @places[candidate.place]
@@ -441,14 +500,20 @@ fn Directory.hit(self, candidate: Candidate, query: Query, edit placer: Placer) 
     matched,
     fit: candidate.fit,
     score: candidate.score,
+    left_out: if query.left_out is some(at) { letters.span_of(typed, at) } else { none },
   }
 
   prove @standing(hit).place == candidate.place
-  prove plain_standing(
-    query.letters,
-    hit.matched,
-    @index.spellings.at(candidate.spelling).owner.exact_fit,
-    candidate.place,
-  ) == @standing(hit)
+  prove if query.left_out is some(at) {
+    near_standing(query.typed, at, hit.matched, candidate.place) == @standing(hit)
+  } else {
+    plain_standing(
+      query.letters,
+      hit.matched,
+      @index.spellings.at(candidate.spelling).owner.exact_fit,
+      candidate.place,
+    ) == @standing(hit)
+  }
+
   hit
 }

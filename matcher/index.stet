@@ -43,24 +43,46 @@ fn sort_both_ways(spellings: Spellings, take summaries: Summaries) -> (Starts, A
   )
 }
 
-// What plainly scoring the spelling gives.
-pub spec fn Index.candidate(self, query: Query, spelling: Size) -> Candidate {
+// What plainly scoring the spelling gives, with all of the typed letters or with one left out.
+pub spec fn Index.plain_match(self, typed: [Letter], left_out: Size?, spelling: Size) -> Candidate {
   record = @spellings.at(spelling)
+  at = left_out else return Candidate {
+    place: record.owner.place,
+    spelling,
+    fit: if record.letters.size == typed.size { record.owner.exact_fit } else { :partial },
+    score: best_score(typed, record.letters),
+  }
+
   Candidate {
     place: record.owner.place,
     spelling,
-    fit: if record.letters.size == query.letters.size { record.owner.exact_fit } else { :partial },
-    score: best_score(query.letters, record.letters),
+    fit: :partial,
+    score: if record.owner.exact_fit is :whole_name {
+      model.near_score(typed, at, record.letters)
+    } else {
+      no_score
+    },
+    left_out,
   }
 }
 
+pub spec fn Index.candidate(self, query: Query, spelling: Size) -> Candidate {
+  @plain_match(query.typed, query.left_out, spelling)
+}
+
 // Each candidate on the list is a match, with its plain fit and score.
-pub spec fn Index.is_true(self, query: Query, shortlist: Shortlist) -> Bool {
+pub spec fn Index.are_matches(self, typed: [Letter], shortlist: Shortlist) -> Bool {
   every kept in shortlist.ranked {
     @spellings.has(kept.spelling)
-      and kept == @candidate(query, kept.spelling)
+      and kept == @plain_match(typed, kept.left_out, kept.spelling)
       and kept.score != no_score
   }
+}
+
+// Only a query for near matches puts any on the list.
+pub spec fn Index.is_true(self, query: Query, shortlist: Shortlist) -> Bool {
+  @are_matches(query.typed, shortlist)
+    and (query.is_near() or every kept in shortlist.ranked { not kept.is_near() })
 }
 
 // Offering the spelling would change nothing.
@@ -75,8 +97,19 @@ pub spec fn Index.is_complete(self, query: Query, shortlist: Shortlist) -> Bool 
   }
 }
 
+// Offering the near matches that leave out that letter would change nothing.
+pub spec fn Index.forgives(self, typed: [Letter], at: Size, shortlist: Shortlist) -> Bool {
+  every spelling: Size {
+    if @spellings.has(spelling) {
+      near = @plain_match(typed, at, spelling)
+      near.score == no_score or shortlist.accounts_for(near)
+    }
+  }
+}
+
 // Returns the list that offering it every spelling that matches would give.
 pub fn Index.rank(self, query: Query, limit: Size) -> Shortlist {
+  proved require not query.is_near()
   claim result.limit == limit and @is_true(query, result)
   claim if query.letters.is_empty() {
     result.ranked.is_empty()
@@ -98,22 +131,32 @@ pub fn Index.rank(self, query: Query, limit: Size) -> Shortlist {
 
 // Offers the near matches to the list of ordinary ones.
 pub fn Index.forgive(self, query: Query, edit shortlist: Shortlist) {
+  proved require not query.is_near() and @are_matches(query.typed, shortlist)
+  claim @are_matches(query.typed, shortlist) and goes_on(old shortlist, shortlist)
+  claim every at in 0..query.typed.size { @forgives(query.typed, at, shortlist) }
+  claim model.allows_slip(query.typed) or shortlist.ranked == old shortlist.ranked
+
   if not query.allows_slip() { return }
 
   // The list keeps the first of a spelling's matches that tie, so the last letter goes first.
   for at in reverse 0..query.letters.size {
+    invariant @are_matches(query.typed, shortlist) and goes_on(old shortlist, shortlist)
+    invariant every done in at..query.typed.size { @forgives(query.typed, done, shortlist) }
+
     near = query.without(at)
 
     // Most often, the list is already full of better matches. No near match is an exact one.
     if near.perfect >= near.bar(shortlist).score {
       @offer_survivors(near, has_exact_matches: true, edit shortlist)
+    } else {
+      proof none_clears(self, near, shortlist)
     }
   }
 }
 
 // Returns true if the query has leaders, and all that fit on the list were perfect matches.
 fn Index.offer_leaders(self, query: Query, edit shortlist: Shortlist) -> Bool {
-  proved require shortlist.ranked.is_empty() and shortlist.limit > 0
+  proved require shortlist.ranked.is_empty() and shortlist.limit > 0 and not query.is_near()
   claim shortlist.limit == old shortlist.limit and @is_true(query, shortlist)
   claim if result and shortlist.limit <= leader_count { @is_complete(query, shortlist) }
   claim if result and shortlist.ranked.any(leader => leader.fit is :partial) {
@@ -157,7 +200,7 @@ const band_ends = [0, 2, 5, 7, 10, 15, largest_loss]
 fn Index.offer_survivors(self, query: Query, has_exact_matches: Bool, edit shortlist: Shortlist) {
   proved require query.letters.size > 0 and @is_true(query, shortlist)
   proved require if has_exact_matches { @has_exact_matches(query, shortlist) }
-  claim shortlist.limit == old shortlist.limit
+  claim goes_on(old shortlist, shortlist)
     and @is_true(query, shortlist)
     and @is_complete(query, shortlist)
 
@@ -171,6 +214,7 @@ fn Index.offer_survivors(self, query: Query, has_exact_matches: Bool, edit short
   var screen = Screen(query), placer = Placer(), batch = List<Size>(), prospects = List<Prospect>()
   var least_loss = 0
   for band, band_end in band_ends {
+    invariant goes_on(old shortlist, shortlist)
     invariant least_loss == if band == 0 { 0 } else { band_ends[band - 1] + 1 }
     invariant @are_waiting(query, shortlist, survivors, least_loss, -1)
       and if has_exact_matches { @has_exact_matches(query, shortlist) }
@@ -181,6 +225,7 @@ fn Index.offer_survivors(self, query: Query, has_exact_matches: Bool, edit short
     survivors.begin_band()
     proof band_begins(self, query, shortlist, waiting, survivors, least_loss, band_end)
     loop {
+      invariant goes_on(old shortlist, shortlist)
       invariant @are_waiting(query, shortlist, survivors, least_loss, band_end)
         and if has_exact_matches { @has_exact_matches(query, shortlist) }
       decreases max(survivors.blocks_ahead(), 0)

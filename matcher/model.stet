@@ -62,6 +62,12 @@ pub spec fn allows_slip(typed: [Letter]) -> Bool {
   4 <= typed.size <= 32 and every letter in typed { not ('0' <= letter.code_point() <= '9') }
 }
 
+// What a name scores as a near match that leaves out the letter at `at`.
+pub spec fn near_score(typed: [Letter], at: Int, name: [Letter]) -> Int {
+  score = best_score(without(typed, at), name) - 8
+  if allows_slip(typed) and 0 <= at < typed.size and score > 0 { score } else { no_score }
+}
+
 // Where the next letter would be adjacent.
 pub spec fn end_of(positions: [Size]) -> Int {
   if positions.size == 0 { 0 } else { positions[positions.size - 1] + 1 }

@@ -18,8 +18,13 @@ pub type Query {
 }
   claim @perfect == perfect_for(@letters, @letters.size) and letters.opens_with_gap(@letters)
   claim @has_own_tags == every letter in @letters { has_own_tag(letter) }
-  claim @letters == if @left_out is some(at) { model.without(@typed, at) } else { @typed }
-  claim if @left_out is some(at) { at < @typed.size and model.allows_slip(@typed) }
+  claim are_wanted(@letters, @typed, @left_out)
+
+// They're the typed letters, apart from one that may be left out.
+spec fn are_wanted(wanted: [Letter], typed: [Letter], left_out: Size?) -> Bool {
+  at = left_out else return wanted == typed
+  model.allows_slip(typed) and at < typed.size and wanted == model.without(typed, at)
+}
 
 pub fn Query.new(typed: Str) -> Query {
   claim result.typed == letters_in(typed) and result.left_out is none
@@ -33,6 +38,8 @@ inline fn query_of(
   take typed: ProofOnly<List<Letter>>,
   left_out: Size?,
 ) -> Query {
+  proved require letters.opens_with_gap(folded) and are_wanted(folded, typed, left_out)
+
   Query {
     perfect: scoring.perfect_score(folded),
     has_own_tags: folded.all(letter => has_own_tag(letter)),

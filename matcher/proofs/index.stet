@@ -3,7 +3,7 @@
 part of index
 
 // Whatever was settled still is.
-spec fn goes_on(before: Shortlist, shortlist: Shortlist) -> Bool {
+pub spec fn goes_on(before: Shortlist, shortlist: Shortlist) -> Bool {
   shortlist.limit == before.limit and every other: Candidate {
     if before.accounts_for(other) { shortlist.accounts_for(other) }
   }
@@ -20,16 +20,18 @@ spec fn Index.has_exact_matches(self, query: Query, shortlist: Shortlist) -> Boo
 // Common starts.
 
 spec fn Index.lists_leaders(self, query: Query, shortlist: Shortlist, leaders: [Int]) -> Bool {
-  shortlist.ranked.size <= leaders.size and every rank, kept in shortlist.ranked {
-    kept.spelling == leaders[rank]
-      and kept == @candidate(query, kept.spelling)
-      and kept.score == query.perfect
-      and model.starts_perfectly(
-        query.letters,
-        @spellings.at(kept.spelling).letters,
-        query.letters.size,
-      )
-  }
+  not query.is_near()
+    and shortlist.ranked.size <= leaders.size
+    and every rank, kept in shortlist.ranked {
+      kept.spelling == leaders[rank]
+        and kept == @candidate(query, kept.spelling)
+        and kept.score == query.perfect
+        and model.starts_perfectly(
+          query.letters,
+          @spellings.at(kept.spelling).letters,
+          query.letters.size,
+        )
+    }
 }
 
 proof fn next_leader(index: Index, query: Query, shortlist: Shortlist, leaders: [Int]) {
@@ -115,11 +117,16 @@ proof fn leaders_settle(
 
 // The bar.
 
+// What the query's letters earn, before the cost of a slip.
+spec fn Index.earned(self, query: Query, spelling: Size) -> Int {
+  best_score(query.letters, @spellings.at(spelling).letters)
+}
+
 spec fn Index.is_fair(self, query: Query, shortlist: Shortlist, bar: Bar) -> Bool {
   every spelling: Size {
     if @spellings.has(spelling)
         and @candidate(query, spelling).fit is :partial
-        and bar.keeps_out(spelling, @candidate(query, spelling).score) {
+        and bar.keeps_out(spelling, @earned(query, spelling)) {
       @is_settled(query, shortlist, spelling)
     }
   }
@@ -136,6 +143,19 @@ proof fn bar_is_fair(index: Index, query: Query, shortlist: Shortlist, bar: Bar)
     }
   } by {
     places_rise(index.spellings, kept.spelling, spelling)
+  }
+}
+
+proof fn none_clears(index: Index, query: Query, shortlist: Shortlist) {
+  require index.is_true(query, shortlist),
+    query.is_near(),
+    query.perfect < query.bar(shortlist).score
+  claim index.is_complete(query, shortlist)
+
+  bar_is_fair(index, query, shortlist, query.bar(shortlist))
+  prove every spelling: Size { index.earned(query, spelling) <= query.perfect } by {
+    spec name = index.spellings.at(spelling).letters
+    model.at_most_perfect(query.letters, name, query.letters.size, name.size)
   }
 }
 
@@ -234,7 +254,7 @@ proof fn hopeless_are_settled(
   prove every slot in 0..index.sieve.order.size {
     index.spellings.has(index.spelling_in(slot))
       and index.least_loss(query, slot)
-        <= query.perfect - index.candidate(query, index.spelling_in(slot)).score
+        <= query.perfect - index.earned(query, index.spelling_in(slot))
   } by {
     spec name = index.spellings.at(index.spelling_in(slot)).letters
     model.at_most_perfect(query.letters, name, query.letters.size, name.size)

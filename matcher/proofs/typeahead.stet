@@ -58,13 +58,22 @@ proof fn packs_one_more(before: [Record], part: Part, entries: [Entry], first: S
 }
 
 spec fn standing_of(candidate: Candidate) -> Standing {
-  Standing { level: candidate.fit.level, score: candidate.score, place: candidate.place }
+  Standing {
+    level: candidate.fit.level,
+    score: candidate.score,
+    is_near: candidate.is_near(),
+    place: candidate.place,
+  }
 }
 
-spec fn Directory.shows(self, hit: Hit, candidate: Candidate, query: [Letter]) -> Bool {
+spec fn Directory.shows(self, hit: Hit, candidate: Candidate, typed: Str) -> Bool {
+  query = letters_in(typed)
   @standing(hit) == standing_of(candidate)
-    and @is_true(hit, query)
-    and highlights.spell(hit.highlights, hit.matched, query)
+    and if candidate.left_out is some(at) {
+      @is_near(hit, typed, at)
+    } else {
+      @is_true(hit, query) and highlights.spell(hit.highlights, hit.matched, query)
+    }
 }
 
 spec fn Directory.shows_all(self, hits: [Hit], best: Shortlist) -> Bool {
@@ -73,6 +82,7 @@ spec fn Directory.shows_all(self, hits: [Hit], best: Shortlist) -> Bool {
 }
 
 proof fn is_plain(directory: Directory, query: Query, best: Shortlist, hits: [Hit]) {
+  require not query.is_near()
   require query.letters.size == 0 or directory.index.is_complete(query, best),
     directory.shows_all(hits, best)
   claim directory.misses_nothing(hits, best.limit, query.letters)
@@ -97,7 +107,9 @@ proof fn finds_spelling(
   text: Text,
   fit: Fit,
 ) {
-  require directory.index.is_complete(query, best), directory.shows_all(hits, best)
+  require not query.is_near(),
+    directory.index.is_complete(query, best),
+    directory.shows_all(hits, best)
   require place < directory.entries.size, directory.entries[place].has_spelling(text, fit)
   claim if plain_standing(query.letters, text, fit, place) is some(found) {
     directory.accounts_for(hits, best.limit, found)
@@ -111,6 +123,50 @@ proof fn finds_spelling(
         is some(record) {
       spellings.is_at_its_address(all, record)
       lists_it(directory, best, hits, directory.index.candidate(query, record.address), found)
+    }
+  }
+}
+
+proof fn is_forgiving(directory: Directory, query: [Letter], best: Shortlist, hits: [Hit]) {
+  require every at in 0..query.size { directory.index.forgives(query, at, best) }
+  require directory.shows_all(hits, best)
+  claim directory.misses_nothing_near(hits, best.limit, query)
+
+  prove every place: Size, text: Text, at: Size {
+    directory.considers_near(hits, best.limit, query, place, text, at)
+  } by {
+    if directory.entries.get(place) is some(entry)
+        and entry.has_spelling(text, :whole_name)
+        and at < query.size {
+      finds_name(directory, query, best, hits, place, text, at)
+    }
+  }
+}
+
+proof fn finds_name(
+  directory: Directory,
+  query: [Letter],
+  best: Shortlist,
+  hits: [Hit],
+  place: Size,
+  text: Text,
+  at: Size,
+) {
+  require directory.index.forgives(query, at, best), directory.shows_all(hits, best)
+  require place < directory.entries.size, directory.entries[place].has_spelling(text, :whole_name)
+  claim if near_standing(query, at, text, place) is some(found) {
+    directory.accounts_for(hits, best.limit, found)
+  }
+
+  spec all = directory.index.spellings
+  if near_standing(query, at, text, place) is some(found) {
+    prove has_entry(all.records, place, directory.entries[place])
+      and is_packed(all.records, place, text, :whole_name)
+    if all.records.first_where(
+      record => parts.stands_for(record, place, letters_in(text), :whole_name)
+    ) is some(record) {
+      spellings.is_at_its_address(all, record)
+      lists_it(directory, best, hits, directory.index.plain_match(query, at, record.address), found)
     }
   }
 }
@@ -131,7 +187,7 @@ proof fn lists_it(
 
 proof fn codes_lead(directory: Directory, query: [Letter], hits: [Hit], limit: Size) {
   require directory.misses_nothing(hits, limit, query),
-    every hit in hits { directory.is_true(hit, query) }
+    every hit in hits { hit.fit is :partial or directory.is_true(hit, query) }
   claim every entry in directory.entries {
     if entry.has_code(query) {
       (any hit in hits { hit.id == entry.id and hit.fit is :airport_or_flight })
@@ -162,6 +218,7 @@ proof fn codes_lead(directory: Directory, query: [Letter], hits: [Hit], limit: S
       directory.accounts_for(hits, limit, Standing {
         level: Fit.airport_or_flight.level,
         score: best_score(query, letters_in(code)),
+        is_near: false,
         place,
       })
     }
