@@ -473,6 +473,24 @@ pub fn Directory.search(
   hits
 }
 
+// Forgiving never moves a hit for a whole code, flight number or name, and never adds one.
+pub proof fn forgiving_keeps_whole_hits(directory: Directory, typed: Str, limit: Size) {
+  spec ordinary = directory.search(typed, limit)
+  spec forgiving = directory.search(typed, limit, forgive_slip: true)
+  claim keeps_whole_hits(ordinary, forgiving) and keeps_whole_hits(forgiving, ordinary)
+
+  whole_hits_agree(directory, letters_in(typed), limit, ordinary, forgiving, limit)
+}
+
+// Each hit that isn't partial has the same rank, place, fit and score in the other list.
+spec fn keeps_whole_hits(hits: [Hit], others: [Hit]) -> Bool {
+  every rank, hit in hits {
+    hit.fit is :partial
+      or (others.get(rank) is some(other)
+        and (other.id, other.fit, other.score) == (hit.id, hit.fit, hit.score))
+  }
+}
+
 fn Directory.hit(self, candidate: Candidate, typed: Str, query: Query, edit placer: Placer) -> Hit {
   proved require query.typed == letters_in(typed)
   proved require query.letters.size > 0 and @index.spellings.has(candidate.spelling)

@@ -226,3 +226,76 @@ proof fn codes_lead(directory: Directory, query: [Letter], hits: [Hit], limit: S
     prove directory.considers(hits, limit, query, place, code, :airport_or_flight)
   }
 }
+
+// What a search claims of its list, whether or not it forgives.
+spec fn Directory.is_ranking(self, hits: [Hit], limit: Size, query: [Letter]) -> Bool {
+  hits.size <= limit
+    and (every i in 0..hits.size, j in i + 1..hits.size {
+      hits[i].id != hits[j].id and @standing(hits[i]).is_before(@standing(hits[j]))
+    })
+    and (every hit in hits { hit.fit is :partial or @is_true(hit, query) })
+    and @misses_nothing(hits, limit, query)
+}
+
+// If one list has a whole hit at this rank, the other has the same.
+spec fn Directory.agrees_at(self, hits: [Hit], others: [Hit], rank: Int) -> Bool {
+  hit = hits.get(rank) else return true
+  hit.fit is :partial
+    or (others.get(rank) is some(other)
+      and other.id == hit.id
+      and @standing(other) == @standing(hit))
+}
+
+proof fn whole_hits_agree(
+  directory: Directory,
+  query: [Letter],
+  limit: Size,
+  one: [Hit],
+  other: [Hit],
+  count: Size,
+) {
+  require directory.is_ranking(one, limit, query), directory.is_ranking(other, limit, query)
+  claim every rank in 0..count {
+    directory.agrees_at(one, other, rank) and directory.agrees_at(other, one, rank)
+  }
+
+  if count > 0 {
+    whole_hits_agree(directory, query, limit, one, other, count - 1)
+    is_no_worse(directory, query, limit, one, other, count - 1)
+    is_no_worse(directory, query, limit, other, one, count - 1)
+  }
+}
+
+// The other list has to account for a whole hit, and can't do so with the hits that come before it.
+proof fn is_no_worse(
+  directory: Directory,
+  query: [Letter],
+  limit: Size,
+  hits: [Hit],
+  others: [Hit],
+  rank: Size,
+) {
+  require directory.is_ranking(hits, limit, query), directory.is_ranking(others, limit, query)
+  require every earlier in 0..rank { directory.agrees_at(hits, others, earlier) }
+  claim if rank < hits.size and hits[rank].fit is not :partial {
+    rank < others.size
+      and not directory.standing(hits[rank]).is_before(directory.standing(others[rank]))
+  }
+
+  if hits.get(rank) is some(hit) and hit.fit is not :partial {
+    spec found = directory.standing(hit)
+    prove directory.is_true(hit, query)
+    prove every fit: Fit {
+      directory.considers(others, limit, query, found.place, hit.matched, fit)
+    }
+
+    prove directory.accounts_for(others, limit, found)
+    prove every earlier in 0..rank {
+      hits[earlier].fit is not :partial
+        and earlier < others.size
+        and directory.standing(others[earlier]).place != found.place
+    } by {
+      prove directory.agrees_at(hits, others, earlier)
+    }
+  }
+}
