@@ -143,6 +143,13 @@ pub fn Index.forgive(self, query: Query, edit shortlist: Shortlist) {
     invariant @are_matches(query.typed, shortlist) and goes_on(old shortlist, shortlist)
     invariant every done in at..query.typed.size { @forgives(query.typed, done, shortlist) }
 
+    // Leaving out any letter of a run gives the same matches, and a key may have been held down.
+    letter = query.letters[at]
+    if query.letters.get(at + 1) == letter and not letter.follows_gap() {
+      prove model.without(query.typed, at) == model.without(query.typed, at + 1)
+      continue
+    }
+
     near = query.without(at)
 
     // Most often, the list is already full of better matches. No near match is an exact one.

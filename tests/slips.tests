@@ -108,6 +108,12 @@ test "of a place's near matches that tie, the first text is shown, whichever let
   expect forgiving([place("Bcdz", ["Abcz"])], "abcd") == ["[Bcd]z 10 (a)bcd"]
 }
 
+test "of a letter that's typed again and again, the last is left out" {
+  expect forgiving([place("Rome")], "roome") == ["[Rome] 15 ro(o)me"]
+  expect forgiving([place("Baaad")], "baaaad") == ["[Baaad] 20 baaa(a)d"]
+  expect forgiving([place("Los Angeles")], "los a an") == ["[Los] [An]geles 23 los a (a)n"]
+}
+
 test "letters are left out as they're read, and the hit gives their whole character" {
   entries = [
     place("Moscow", ["Москва"]),
