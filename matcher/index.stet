@@ -289,11 +289,10 @@ fn Index.offer_prospects(
   claim every prospect in prospects { @is_settled(query, shortlist, prospect.spelling) }
 
   var bar = query.bar(shortlist)
-  for at, prospect in prospects {
+  for prospect in prospects {
     invariant @is_true(query, shortlist)
       and goes_on(old shortlist, shortlist)
       and bar == query.bar(shortlist)
-    invariant every done in 0..at { @is_settled(query, shortlist, prospects[done].spelling) }
 
     spelling = prospect.spelling
     proof bar_is_fair(self, query, shortlist, bar)

@@ -141,8 +141,6 @@ proof fn bar_is_fair(index: Index, query: Query, shortlist: Shortlist, bar: Bar)
     if index.spellings.has(spelling) and kept.spelling <= spelling {
       kept.place <= index.candidate(query, spelling).place
     }
-  } by {
-    places_rise(index.spellings, kept.spelling, spelling)
   }
 }
 
@@ -152,6 +150,7 @@ proof fn none_clears(index: Index, query: Query, shortlist: Shortlist) {
     query.perfect < query.bar(shortlist).score
   claim index.is_complete(query, shortlist)
 
+  // The bar keeps out even a perfect match, and nothing earns more than one.
   bar_is_fair(index, query, shortlist, query.bar(shortlist))
   prove every spelling: Size { index.earned(query, spelling) <= query.perfect } by {
     spec name = index.spellings.at(spelling).letters

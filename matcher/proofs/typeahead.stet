@@ -165,7 +165,6 @@ proof fn finds_name(
     if all.records.first_where(
       record => parts.stands_for(record, place, letters_in(text), :whole_name)
     ) is some(record) {
-      spellings.is_at_its_address(all, record)
       lists_it(directory, best, hits, directory.index.plain_match(query, at, record.address), found)
     }
   }
