@@ -2,7 +2,8 @@
 Finds destinations, airlines and shops from a few scattered letters, and says which letters matched.
 "sfran" finds **S**an **Fran**cisco. Case, accents and punctuation are ignored, and a place can have
 aliases in any language. Many letters can be typed in a plain form, such as th for þ, よ for ょ and ه
-for ة, and NOTES.md has those rules. It needs no permissions.
+for ة, and NOTES.md has those rules. A search can also forgive one slip of the finger. It needs no
+permissions.
 
 ## Using it
 Add it to your program with `stet add PATH/TO/THIS/FOLDER kiosk/typeahead`. Build a `Directory` once,
@@ -22,23 +23,34 @@ fn main() {
   for typed in ["sfran", "munch", "ua901"] {
     for hit in directory.search(typed) { Console.print("{hit.name}: {hit.marked("[", "]")}") }
   }
+
+  slipped = "san fransisco"
+  for hit in directory.search(slipped, forgive_slip: true) {
+    Console.print("{hit.name}: {hit.marked("[", "]")}")
+    if hit.left_out is some(span) {
+      Console.print("  leaving out the {slipped[span.start..span.end]} at byte {span.start}")
+    }
+  }
 }
 ```
 ```text
 San Francisco: [S]an [Fran]cisco
 Munich: [Münch]en
 London: [UA] [901]
+San Francisco: [San] [Fran]c[isco]
+  leaving out the s at byte 8
 ```
 
 | Call | What it does |
 |-|-|
 | `Directory(entries)` | Indexes the entries. It fails if two have the same id, or one has no letter or digit to find it by. To change a directory, build a new one. |
 | `directory.search(typed, limit: 8)` | Returns the best hits. Each has the place's `id`, `kind` and `name`, the text that `matched`, and its `highlights` as spans of bytes. |
+| `directory.search(typed, forgive_slip: true)` | Lists near matches too. Such a hit's `left_out` is the span of `typed` to strike through, which is a whole character. Any other hit's is none. |
 | `hit.marked(open, close)` | Returns the matched text with marks around its highlights. It escapes nothing. |
 
-The demo searches a small terminal's directory:
+The demo searches a small terminal's directory, and forgives slips:
 
-    stet build demo/main.stet -o tmp/demo && tmp/demo sfran fra ua90 東京
+    stet build demo/main.stet -o tmp/demo && tmp/demo sfran fra ua90 東京 frankfrut
 
 ## Ranking
 A name, alias, code or flight number matches if it has the typed letters in order. A place is ranked
@@ -59,6 +71,12 @@ Next comes its `score`, and then the directory's order. The letters are placed t
 | Anywhere else | 0 |
 | At the start of a word, when it was typed first or after a space or punctuation | 3 more |
 
+If the search forgives, and 4 to 32 letters are typed with no digit, a name or an alias that has all
+but one of them is a *near match*. That covers a wrong key, an extra letter or two that are swapped.
+It scores what the other letters would earn, less 8, and is only listed if that's over 0. Its fit is
+always partial, and it comes after ordinary matches of the same score. A code or a flight number is
+never a near match.
+
 ## Speed
 A search goes through these stages, which are in matcher/:
 1. **Common starts** (starts.stet). If eight places start with what was typed, the best of them were
@@ -71,6 +89,9 @@ A search goes through these stages, which are in matcher/:
    could make the list.
 4. **Highlights** (placing.stet), for just the hits.
 
+A search that forgives then repeats stages 2 and 3 for each letter that it could leave out, unless the
+list is already full of better matches. It needs nothing more in the directory.
+
 The benchmark is a busy kiosk's day. It builds a made-up directory of 10,000 places, with 20 names
 each, five times, and makes 200,000 searches.
 
@@ -80,6 +101,9 @@ On a shared Xeon with four cores, a build takes 45 to 90 ms, or 135 ms on one co
 about 13 µs on average and 2 to 4 ms at worst, and the day takes about a quarter longer without
 AVX-512. The program peaks at about 60 MB, a third of which is its own list of entries.
 
+With `tmp/bench --slips`, every traveler slips and every search forgives. A search then takes about
+70 µs on average and 8 to 11 ms at worst, in a run where an ordinary one took 18 µs.
+
 Building uses every core that's idle, and a search uses one. A `limit` over 8 skips the first stage's
 shortcut, which doubles the time. These are much slower than usual:
 - **A limit in the thousands.** The time grows with the square of the list's length: 3 ms for 1,000
@@ -87,22 +111,31 @@ shortcut, which doubles the time. These are much slower than usual:
 - **Many names of 64 letters or more.** Each takes time and memory in proportion to its length times
   the query's. One letter repeated 16,000 times, with half of that typed, takes 2.5 s.
 - **Names with combining marks,** as Hindi and Thai have, or with ß, æ or þ.
+- **Forgiving a long run of common letters that no place has.** It can cost one search more for each
+  letter. With 10,000 places, "ae" 16 times over takes 90 ms, and 32 a's with spaces between take 0.2 s.
 
 ## What's proved and what's tested
-The claims are on `Directory.new` and `Directory.search`, in typeahead.stet. matcher/model.stet says
-what a match scores, and matcher/proofs/ has the lemmas.
+The claims are on `Directory.new`, `Directory.search` and `forgiving_keeps_whole_hits`, in
+typeahead.stet. matcher/model.stet says what a match scores, and matcher/proofs/ has the lemmas.
 
-Proved, for every directory that's built, whatever is typed and whatever the limit:
+Proved, for every directory that's built, whatever is typed, whatever the limit, and forgiving or not:
 - **The list is the one that plainly scoring every entry gives.** Each hit shows a name, alias, code
   or flight number of its entry, or a padding of that number, with the fit and score that it earns.
-  Hits are in order of fit, score and then the directory. A place that matches is listed under its
-  best match, unless the list is full of better places. So no stage above loses or moves a place, and
-  nor does dropping repeated names.
+  Hits are in order of fit, score, ordinary before near, and then the directory. A place that matches
+  is listed under its best match, unless the list is full of better places. So no stage above loses
+  or moves a place, and nor does dropping repeated names.
+- **If the search forgives, that takes in every left-out letter on every name and alias,** by the
+  rules under Ranking. If it doesn't, no hit is near.
+- **A hit that lacks a typed letter shows a name or an alias,** and says that it left a letter out. So
+  it never shows a code or a flight number, unless that's one of the place's names too.
+- **A hit for a whole code, flight number or name has the same rank, place, fit and score** whether
+  or not the search forgives.
 - **A place whose airport code or flight number is typed is found, and comes first.** If several
   share it, they all come before everything else, as far as the limit allows.
 - **No place is listed twice,** and the list is no longer than its limit.
-- **The highlights spell what was typed, in order.** They cover the characters of letters that earn the
-  hit's score, and nothing else. A character of several letters, such as ß, is highlighted whole.
+- **The highlights spell what was typed, in order,** apart from one letter of the character that a near
+  hit says was left out. They cover the characters of letters that earn the hit's score, and nothing
+  else. A character of several letters, such as ß, is highlighted whole.
 - **A search never panics or hangs,** unless memory runs out. The build still keeps some guards, and
   warns of two loops, which this proof covers.
 - Entries are only refused if two share an id, or one has nothing to find it by.
@@ -110,15 +143,16 @@ Proved, for every directory that's built, whatever is typed and whatever the lim
 Those proofs start from the letters that a text is read as, a flight's paddings, and the tables of
 points and fits. They assume that reading and padding return, and hold whatever they say. These are
 only tested:
-- **Reading text:** that case and accents are ignored, which letters have a plain form, where words
-  start, and which bytes each letter came from. So it's only tested that a place stays listed while a
-  small kana is still large. Each mark, punctuation character, digit and letter that doesn't
-  decompose is tried up to U+1FFFF, as is every invisible character. The table that reads most text
-  agrees with the slow reader on every character that it covers.
+- **Reading text:** that case and accents are ignored, which letters have a plain form, which are
+  digits, where words start, and which bytes each letter came from. So it's only tested that a place
+  stays listed while a small kana is still large. Each mark, punctuation character, digit and letter
+  that doesn't decompose is tried up to U+1FFFF, as is every invisible character. The table that reads
+  most text agrees with the slow reader on every character that it covers.
 - **Which other paddings a flight number has,** and that none is another flight's number
   (tests/flights.tests). The proofs cover finding those that are listed.
-- **Ties within one place:** which of its equally good names is shown, and which of two equally good
-  sets of letters is highlighted.
+- **Ties within one place:** which of its equally good names is shown, which of two equally good sets
+  of letters is highlighted, and which of two equally good letters is left out. So it's only tested
+  that forgiving leaves a whole hit's text and highlights alone.
 - **That the points and the order of fits are those under Ranking.**
 - **That building a directory never panics or hangs,** and that it refuses an entry with no letters.
 - **That `hit.marked` never panics** on a hit that a search returned.
@@ -128,4 +162,6 @@ In those last two, any index or sum that isn't proved safe is checked at run tim
 The main tests compare whole hits with a plain version that shares no code with the package, and reads
 text by its own short list of characters (tests/plain.tests and tests/alphabets.tests). They use
 generated directories in many scripts (tests/rules.tests), and the benchmark's kind with up to 2,100
-places (tests/kiosk.tests). test/day.sh checks the built benchmark's answers on one core and on four.
+places (tests/kiosk.tests), with and without forgiving. tests/slips.tests has examples of near matches.
+test/day.sh checks the built benchmark's answers on one core and on four, and 2,000 forgiving searches
+of its 10,000 places.
