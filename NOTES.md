@@ -1,9 +1,10 @@
 # Notes
 
 ## Open questions
-- **Should ' also stay an apostrophe before a mark that counts as a letter,** such as a Hindi vowel
-  sign? That pair splits a word, though ’ with the same mark doesn't. It's left alone, since the
-  owner allowed just one change to an ordinary search, for accents and invisible characters.
+- **Should a featured place ever come before a typed airport code or flight number?** The ticket lifts
+  it "to the top", but rule 1 and SPEC.md put those first, so they stay first. "san" lists San Diego,
+  whose code is SAN, and then a featured Sandwich Café. A flight number with other leading zeros stays
+  ahead too. An airline's or a shop's code doesn't.
 
 ## Rules that must always hold
 1. If I type an airport's code or a flight number, that place comes first.
@@ -16,6 +17,9 @@
 6. A place that's listed when I type a small kana is also listed while that kana is still large.
 7. Forgiving never shows a code or a flight number that lacks a letter that I typed, and never moves
    or changes a hit for a whole code, flight number or name.
+8. Featuring a place changes only where it stands. Its hit has the same text, highlights, fit and
+   score, and the places that aren't lifted keep their order.
+9. A shorter limit gives the start of the longer list.
 
 ## Other rules
 - A directory has no limit on its size. Lists are short, so a limit in the thousands may be slow.
@@ -30,7 +34,8 @@
 - A word starts after a space, punctuation or a symbol, at a capital after a small letter, and
   wherever letters, digits and Chinese characters meet. After an apostrophe, a capital starts one
   and a small letter doesn't. The apostrophes are ' ‘ ’ ʻ ʼ ʾ and ʿ. Each stays one when an accent or
-  an invisible character follows it.
+  an invisible character follows it. Before a mark that counts as a letter, such as a Hindi vowel
+  sign, ' splits a word, though ’ doesn't.
 - An invisible character, such as a soft hyphen or a zero-width space, doesn't split a word.
 - Spaces and punctuation are never highlighted, and don't have to be typed, even in an exact code.
 - Digits match across scripts, and full-width letters match ordinary ones.
@@ -66,3 +71,12 @@
   gives that text that score.
 - A near hit gives the bytes of the whole typed character that held the left-out letter, with its
   accents. Its highlights are those that the other letters would get.
+
+## Featuring a place
+- A featured place of any kind is lifted when its name or an alias starts with the typed letters,
+  wherever the spaces are. A later word, scattered letters, a near match, a code or a flight never lifts it.
+- A lifted place comes before every other, apart from those of rule 1. If it shares the typed airport
+  code or flight number, it comes first among the places that have the same fit.
+- Lifted places keep their usual order among themselves, and count toward the limit.
+- A lifted place is still listed under its best match. That may be another text than the one that
+  lifted it, such as its code, or a near match.
