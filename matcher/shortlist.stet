@@ -1,22 +1,31 @@
 // Keeps the best few places, each under the best of its spellings.
 
-// How exactly a spelling matches. A higher level outranks any score.
-pub table Fit       | level: Int {
-  partial           | 0
-  whole_name        | 1
-  other_code        | 2
-  repadded_flight   | 3
-  airport_or_flight | 4
+// How exactly a spelling matches. A higher level outranks any score. A featured place is only
+// lifted within its tier, so that it never passes a typed airport code or flight number.
+pub table Fit       | level: Int | tier: Int {
+  partial           | 0          | 0
+  whole_name        | 1          | 0
+  other_code        | 2          | 0
+  repadded_flight   | 3          | 1
+  airport_or_flight | 4          | 2
 }
 
-// A near match lacks the typed letter at `left_out`.
-pub data Candidate { place: Size, spelling: Size, fit: Fit, score: Int, left_out: Size? = none }
+pub data Candidate {
+  place: Size,
+  spelling: Size,
+  fit: Fit,
+  is_lifted: Bool = false,
+  score: Int,
+  // A near match lacks this typed letter.
+  left_out: Size? = none,
+}
 
 pub inline fn Candidate.is_near(self) -> Bool { @left_out is not none }
 
 // A tie goes to an ordinary match over a near one. Then it goes to the place, and then the
 // spelling, that the directory lists first.
 pub inline fn Candidate.outranks(self, other: Candidate) -> Bool {
+  if @is_lifted != other.is_lifted and @fit.tier == other.fit.tier { return @is_lifted }
   if @fit.level != other.fit.level { return @fit.level > other.fit.level }
   if @score != other.score { return @score > other.score }
   if @is_near() != other.is_near() { return other.is_near() }
@@ -76,8 +85,16 @@ pub fn Shortlist.has_better(self, candidate: Candidate) -> Bool {
     and not candidate.outranks(rival)
 }
 
-// To get onto the list, a partial match needs more than `score`, or that much and a spelling before
-// `spelling`.
+// Returns true if offering the candidate would change nothing.
+pub inline fn Shortlist.rules_out(self, candidate: Candidate) -> Bool {
+  claim if result { @accounts_for(candidate) }
+
+  (@ranked.size == @limit and (@ranked.last()?.outranks(candidate) else true))
+    or @has_better(candidate)
+}
+
+// To get onto the list, a partial match that isn't lifted needs more than `score`, or that much and
+// a spelling before `spelling`.
 pub data Bar { score: Int, spelling: Size }
 
 pub spec fn Bar.keeps_out(self, spelling: Size, score: Int) -> Bool {
@@ -92,6 +109,7 @@ pub fn Shortlist.bar(self, for_near: Bool) -> Bar {
   // place.
   claim every other: Candidate {
     if other.fit is :partial
+        and not other.is_lifted
         and other.is_near() == for_near
         and 0 <= other.score < Int.max_value()
         and other.spelling < past_every_spelling

@@ -2,19 +2,26 @@
 type Few = Int where 0 <= it < 5
 
 test "a shortlist is the start of all candidates, sorted and with each place once" (
-  offers: List<(Few, Few, Fit, Few, Few?)>,
+  offers: List<(Few, Few, Fit, Bool, Few, Few?)>,
   limit: Few,
 ) {
-  candidates = offers.map(((place, spelling, fit, score, left_out)) => {
-    Candidate { place, spelling, fit, score, left_out }
+  candidates = offers.map(((place, spelling, fit, is_lifted, score, left_out)) => {
+    Candidate { place, spelling, fit, is_lifted, score, left_out }
   })
 
   var shortlist = Shortlist(limit)
-  for candidate in candidates { shortlist.offer(candidate) }
+  for candidate in candidates {
+    (before, is_ruled_out) = (copy shortlist.ranked, shortlist.rules_out(candidate))
+    shortlist.offer(candidate)
+    expect is_ruled_out == (shortlist.ranked == before)
+  }
 
   var expected = List<Candidate>()
-  in_order =
-    candidates.sorted_by(c => (-Int(c.fit), -c.score, c.left_out is not none, c.place, c.spelling))
+  in_order = candidates
+    .sorted_by(c => (-Int(c.fit), -c.score, c.left_out is not none, c.place, c.spelling))
+    .sorted_by(
+      c => (c.fit is not :airport_or_flight, c.fit is not :repadded_flight, not c.is_lifted)
+    )
   for next in in_order {
     if not expected.any(kept => kept.place == next.place) { expected.push(next) }
   }
