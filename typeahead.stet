@@ -35,6 +35,8 @@ pub data Entry {
   codes: List<Text> = [],
   // The flight numbers that lead to it, such as "UA 901". Leading zeros in one don't matter.
   flights: List<Text> = [],
+  // If so, a search lifts it when its name or an alias starts with the typed letters.
+  is_featured: Bool = false,
 }
 
 // The entry can be found by this text, and typing all of it gives this fit.
@@ -165,7 +167,7 @@ pub fn Directory.new(entries: [Entry]) -> Directory fails EntryError {
   }
 
   places = entries.map(entry => Place { id: entry.id, kind: entry.kind, name: entry.name })
-  Directory { places, index: Index(packed), entries: proof_only(entries) }
+  Directory { places, index: Index(packed, featured_places(entries)), entries: proof_only(entries) }
 }
 
 fn check_ids(entries: [Entry]) fails EntryError {
@@ -180,6 +182,15 @@ fn check_ids(entries: [Entry]) fails EntryError {
     if ids.has(entry.id) { fail :duplicate_id(entry.id) }
     ids.add(entry.id)
   }
+}
+
+fn featured_places(entries: [Entry]) -> Set<Size> {
+  var places = Set<Size>()
+  for place, entry in entries {
+    if entry.is_featured { places.add(place) }
+  }
+
+  places
 }
 
 fn part_with_room_for(entries: [Entry]) -> Part {
@@ -381,6 +392,9 @@ spec fn has_same_letters(query: [Letter], text: Str) -> Bool {
 //
 // With `forgive_slip`, a name or an alias may lack one of the letters, and scores 8 less for it.
 // That's only if 4 to 32 letters were typed, and no digit.
+//
+// A featured place whose name or alias starts with the typed letters is lifted to the top, though
+// not past a place whose airport code or flight number was typed.
 pub fn Directory.search(
   self,
   typed: Str,
@@ -452,6 +466,7 @@ pub fn Directory.search(
   query = Query(typed)
   var best = @index.rank(query, limit)
   if forgive_slip { @index.forgive(query, edit best) }
+  @index.lift(query, forgive_slip, edit best)
   for candidate in best.ranked { @places.prefetch(candidate.place) }
 
   var placer = Placer(), hits = List<Hit>()

@@ -4,6 +4,7 @@ part proofs/index
 
 import parallel
 import ./addresses { Addresses }
+import ./featured { Featured }
 import ./letters { Letter }
 import ./model { best_score, no_score }
 import ./parts { Part, Summaries }
@@ -16,16 +17,22 @@ import ./spellings { Owner, Spellings, places_rise }
 import ./starts { Starts, leader_count }
 import ./survivors { Survivors, largest_loss }
 
-pub type Index { pub readonly spellings: Spellings, starts: Starts, sieve: Sieve }
+pub type Index {
+  pub readonly spellings: Spellings,
+  starts: Starts,
+  sieve: Sieve,
+  featured: Featured,
+}
   claim @starts.is_for(@spellings) and @sieve.is_for(@spellings)
 
 // The part has all of the places.
-pub fn Index.new(take part: Part) -> Index {
+pub fn Index.new(take part: Part, featured_places: Set<Size>) -> Index {
   claim result.spellings.records == old part.packer.records
 
   (spellings, summaries) = part.finish()
+  featured = Featured(featured_places, spellings, summaries.addresses)
   (starts, order) = sort_both_ways(spellings, summaries)
-  Index { sieve: Sieve(spellings, order), spellings, starts }
+  Index { sieve: Sieve(spellings, order), spellings, starts, featured }
 }
 
 // This takes the summaries so that they're freed before the sieve is made.
@@ -159,6 +166,71 @@ pub fn Index.forgive(self, query: Query, edit shortlist: Shortlist) {
       proof none_clears(self, near, shortlist)
     }
   }
+}
+
+// Offers again, as lifted, the matches of each featured place that has a name or an alias that
+// starts with the typed letters.
+pub fn Index.lift(self, query: Query, forgive_slip: Bool, edit shortlist: Shortlist) {
+  first = query.letters.first() else return
+  family = @featured.openings.get(first.code_point()) else return
+
+  var placer = Placer()
+  for place, openings in family {
+    if not openings.any(opening => opening.is_name and query.is_start_of(opening.letters)) {
+      continue
+    }
+
+    for opening in openings {
+      // Only a whole match can do better than a perfect one.
+      is_hopeless = opening.letters.size != query.letters.size
+        and shortlist.rules_out(partial_at_best(place, opening.spelling, query.perfect))
+      if not is_hopeless and query.is_start_of(opening.letters) {
+        @offer_lifted(query, opening.spelling, edit placer, edit shortlist)
+      }
+    }
+
+    // Its other matches all lose a point, so they only matter if a gap was typed inside a word.
+    if not shortlist.rules_out(partial_at_best(place, 0, query.perfect - 1)) {
+      @lift_all(query, forgive_slip, @featured.by_place[place], edit placer, edit shortlist)
+    }
+  }
+}
+
+// No partial match of the place outranks this, if it scores no more and has no earlier spelling.
+inline fn partial_at_best(place: Size, spelling: Size, score: Int) -> Candidate {
+  Candidate { place, spelling, fit: :partial, is_lifted: true, score }
+}
+
+// Offers each match of these spellings as lifted, with their near ones if the search forgives.
+fn Index.lift_all(
+  self,
+  query: Query,
+  forgive_slip: Bool,
+  batch: [Size],
+  edit placer: Placer,
+  edit shortlist: Shortlist,
+) {
+  for spelling in batch { @offer_lifted(query, spelling, edit placer, edit shortlist) }
+  if not (forgive_slip and query.allows_slip()) { return }
+
+  // As in `forgive`, the last letter goes first.
+  for at in reverse 0..query.letters.size {
+    near = query.without(at)
+    for spelling in batch { @offer_lifted(near, spelling, edit placer, edit shortlist) }
+  }
+}
+
+fn Index.offer_lifted(
+  self,
+  query: Query,
+  spelling: Size,
+  edit placer: Placer,
+  edit shortlist: Shortlist,
+) {
+  (earned, is_whole) = placer.score(query, @spellings, spelling) else return
+  candidate =
+    candidate_for(query, spelling, @spellings.owner(spelling), earned, is_whole) else return
+  shortlist.offer(Candidate { ..candidate, is_lifted: true })
 }
 
 // Returns true if the query has leaders, and all that fit on the list were perfect matches.

@@ -78,6 +78,18 @@ pub inline fn Query.bar(self, shortlist: Shortlist) -> Bar {
   Bar { ..bar, score: bar.score.saturating_add(@cost()) }
 }
 
+// Unlike a perfect match, the name needn't start a word after each typed gap.
+pub inline fn Query.is_start_of(self, name: [Letter]) -> Bool {
+  claim result == model.starts_with(@letters, name, @letters.size)
+
+  if name.size < @letters.size { return false }
+  for at, letter in @letters {
+    if name[at].code_point() != letter.code_point() { return false }
+  }
+
+  true
+}
+
 // A perfect match starts with the typed letters, and starts a word after each typed gap. `folded`
 // is only there to reuse its memory.
 pub fn Query.matches_perfectly(
