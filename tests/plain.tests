@@ -29,10 +29,26 @@ pub fn Directory.search(self, typed: Str, forgive_slip: Bool = false) -> List<Hi
       }
     }
 
-    hits.min_by(sort_key).map(hit => copy hit)
+    is_lifted = entry.is_featured
+      and texts[..1 + entry.aliases.size].any(name => starts_with(name.letters, query))
+    hits.min_by(sort_key).map(hit => (copy hit, is_lifted))
   })
 
-  best_hits.sorted_by(sort_key)
+  // An airport code or a flight number that was typed stays ahead of the lifted places.
+  best_hits
+    .sorted_by(((hit, is_lifted)) => {
+      (
+        hit.fit is not :airport_or_flight,
+        hit.fit is not :repadded_flight,
+        not is_lifted,
+        sort_key(hit),
+      )
+    })
+    .map(((hit, _)) => copy hit)
+}
+
+fn starts_with(name: [Letter], query: [Letter]) -> Bool {
+  name.first_items(query.size).map(letter => letter.char) == query.map(letter => letter.char)
 }
 
 fn sort_key(hit: Hit) -> (Int, Int, Bool) {

@@ -143,6 +143,69 @@ fn Maker.expect_forgiving_rules(edit self, entries: [Entry], searches: Size) -> 
   near_hits
 }
 
+// The start of one of an entry's texts, at times with spaces that the text doesn't have.
+fn Maker.start(edit self, entries: [Entry]) -> Text {
+  entry = @rng.choice(entries) else return @text(6)
+  texts = [entry.name] + entry.aliases + entry.codes + entry.flights
+  (text, gaps) = (texts[@rng.below(texts.size)], [0.0, 0.3, 1.0][@rng.below(3)])
+  var typed = ""
+  for span in characters(text).first_items([1, 2, 3, 5, 8, 100][@rng.below(6)]) {
+    typed.add(text[span.start..span.end])
+    if @rng.chance(gaps) { typed.add(" ") }
+  }
+
+  typed
+}
+
+// Features some of the entries, and returns how many lists that changed.
+fn Maker.expect_featuring_rules(edit self, unfeatured: [Entry], searches: Size) -> Int {
+  share = [0.1, 0.5, 1.0][@rng.below(3)]
+  entries = unfeatured.map(entry => Entry { ..entry, is_featured: @rng.chance(share) })
+  (directory, plain_directory) = (Directory(entries), plain.Directory(entries))
+  usual_directory = Directory(unfeatured)
+  var changed = 0
+  for _ in 0..searches {
+    typed = if @rng.chance(0.8) { @start(entries) } else { @slipped_query(entries) }
+    forgive_slip = @rng.chance(0.5)
+    expected = plain_directory.search(typed, forgive_slip)
+    for limit in [0, 1, 3, 8, 50] {
+      hits = directory.search(typed, limit, forgive_slip)
+      expect (typed, hits) == (typed, copy expected.first_items(limit))
+    }
+
+    all = directory.search(typed, entries.size, forgive_slip)
+    usual_hits = usual_directory.search(typed, entries.size, forgive_slip)
+    expect_only_moved(all, usual_hits, lifted_ids(entries, typed))
+    if all != usual_hits { changed += 1 }
+  }
+
+  changed
+}
+
+fn lifted_ids(entries: [Entry], typed: Str) -> Set<Text> {
+  wanted = fold(typed)
+  lifted = entries.filter(entry => {
+    entry.is_featured
+      and ([entry.name] + entry.aliases).any(
+        name => fold(name).first_items(wanted.size) == wanted[..]
+      )
+  })
+
+  Set.of(lifted.map(entry => entry.id))
+}
+
+// This doesn't rely on how the plain version sorts.
+fn expect_only_moved(hits: [Hit], usual_hits: [Hit], lifted: Set<Text>) {
+  for is_lifted in [true, false] {
+    expect hits.filter(hit => lifted.has(hit.id) == is_lifted)
+      == usual_hits.filter(hit => lifted.has(hit.id) == is_lifted)
+  }
+
+  for rank, hit in usual_hits {
+    if hit.fit is :airport_or_flight | :repadded_flight { expect hits[rank].fit == hit.fit }
+  }
+}
+
 // This doesn't rely on how the plain version places the letters.
 fn expect_highlights(hit: Hit, typed: Str) {
   spans = hit.highlights
@@ -236,6 +299,23 @@ test "forgiving matches the plain version among thousands of names" {
   expect maker.expect_forgiving_rules(entries, 20) > 0
 }
 
+test "featuring matches the plain version in small directories" (seed: u64) {
+  set_time_limit(120s)
+  for alphabet in every_alphabet {
+    var maker = Maker(seed, alphabet)
+    entries = maker.entries(maker.rng.below(20), 8)
+    _ = maker.expect_featuring_rules(entries, 6)
+  }
+}
+
+test "featuring matches the plain version for long names, and among thousands of names" {
+  set_time_limit(120s)
+  var maker = Maker(u64(each(0..2)), every_alphabet[each(0..every_alphabet.size)])
+  (count, name_size) = each((25, 90), (1100, 12))
+  entries = maker.entries(count, name_size)
+  expect maker.expect_featuring_rules(entries, 20) > 0
+}
+
 test "every airport code and flight number puts its places first" (seed: u64) {
   for alphabet in every_alphabet {
     var maker = Maker(seed, alphabet)
@@ -248,6 +328,19 @@ test "every airport code and flight number puts its places first" (seed: u64) {
       first_ids = directory.search(code, owners.size).map(hit => hit.id)
       expect first_ids.sorted() == owners.sorted()
     }
+  }
+}
+
+test "no featured shop can take a flight's place, even by having its name" (seed: u64) {
+  var maker = Maker(seed, usual)
+  entries = maker.entries(25, 3)
+  typed = List.filled_by(10, _ => maker.flight()) + entries.flat_map(top_codes)
+  shop = Entry { id: "shop", kind: :shop, name: "Shop", aliases: typed, is_featured: true }
+  (usual_directory, directory) = (Directory(entries), Directory([shop] + entries))
+  for code in typed {
+    wanted =
+      usual_directory.search(code).filter(hit => hit.fit is :airport_or_flight | :repadded_flight)
+    expect directory.search(code).first_items(wanted.size) == wanted[..]
   }
 }
 
