@@ -1,6 +1,6 @@
 // Times a busy kiosk's day, in which the directory is rebuilt as the flights change, and searched
 // at every keystroke. Its arguments are the number of places and of searches. After --slips, every
-// traveler slips and every search forgives.
+// traveler slips and every search forgives. After --featured, one place in 200 is featured.
 
 import random
 import typeahead { Directory, Hit }
@@ -11,13 +11,15 @@ const builds = 5
 
 fn main() -> u8 {
   arguments = Env.args().map(argument => "{argument}")
-  has_slips = arguments.first() == "--slips"
-  (places, searches) = requested_load(arguments[Int(has_slips)..]) else {
-    Log.line("usage: bench [--slips] [PLACES SEARCHES]")
+  (has_slips, has_featured) = (arguments.has("--slips"), arguments.has("--featured"))
+  (places, searches) = requested_load(arguments[Int(has_slips) + Int(has_featured)..]) else {
+    Log.line("usage: bench [--slips] [--featured] [PLACES SEARCHES]")
     return 2
   }
 
   var entries = world.made_up_entries(places), rng = random.new(2), day = Day { has_slips }
+  if has_featured { world.feature(edit entries, one_in: 200) }
+
   for build in 1..=builds {
     start = Clock.monotonic()
     directory = Directory(entries)

@@ -58,6 +58,10 @@ pub fn made_up_entries(count: Size) -> List<Entry> {
   entries
 }
 
+pub fn feature(edit entries: [Entry], one_in: Size) {
+  for number, edit entry in entries { entry.is_featured = (number + 1) % one_in == 0 }
+}
+
 pub fn change_flights(edit rng: Rng, edit entries: [Entry]) {
   airlines =
     entries.filter_map(entry => if entry.kind is :airline { copy entry.codes[0] } else { none })

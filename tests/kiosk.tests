@@ -7,8 +7,14 @@ import ../bench/travelers
 import ../bench/world
 import ./plain
 
-fn expect_plain_hits(places: Size, visitors: Size, has_slips: Bool = false) {
-  entries = world.made_up_entries(places)
+fn expect_plain_hits(
+  places: Size,
+  visitors: Size,
+  has_slips: Bool = false,
+  has_featured: Bool = false,
+) {
+  var entries = world.made_up_entries(places)
+  if has_featured { world.feature(edit entries, one_in: 7) }
   (directory, plain_directory) = (Directory(entries), plain.Directory(entries))
 
   var rng = random.new(1)
@@ -46,4 +52,9 @@ test "travelers who slip get the plain version's hits when they're forgiven" {
   set_time_limit(120s)
   (places, visitors) = each((300, 40), (2100, 6))
   expect_plain_hits(places, visitors, has_slips: true)
+}
+
+test "travelers get the plain version's hits when some places are featured" {
+  set_time_limit(120s)
+  expect_plain_hits(300, 40, has_slips: each(false, true), has_featured: true)
 }
