@@ -191,7 +191,7 @@ pub fn Index.lift(self, query: Query, forgive_slip: Bool, edit shortlist: Shortl
 
     // Its other matches all lose a point, so they only matter if a gap was typed inside a word.
     if not shortlist.rules_out(partial_at_best(place, 0, query.perfect - 1)) {
-      @lift_all(query, forgive_slip, @featured.by_place[place], edit placer, edit shortlist)
+      @lift_all(query, forgive_slip, place, edit placer, edit shortlist)
     }
   }
 }
@@ -201,21 +201,23 @@ inline fn partial_at_best(place: Size, spelling: Size, score: Int) -> Candidate 
   Candidate { place, spelling, fit: :partial, is_lifted: true, score }
 }
 
-// Offers each match of these spellings as lifted, with their near ones if the search forgives.
+// Offers each of the place's matches as lifted, with its near ones if the search forgives.
 fn Index.lift_all(
   self,
   query: Query,
   forgive_slip: Bool,
-  batch: [Size],
+  place: Size,
   edit placer: Placer,
   edit shortlist: Shortlist,
 ) {
+  batch = @featured.by_place[place]
   for spelling in batch { @offer_lifted(query, spelling, edit placer, edit shortlist) }
   if not (forgive_slip and query.allows_slip()) { return }
 
   // As in `forgive`, the last letter goes first.
   for at in reverse 0..query.letters.size {
     near = query.without(at)
+    if shortlist.rules_out(partial_at_best(place, 0, near.perfect - near.cost())) { continue }
     for spelling in batch { @offer_lifted(near, spelling, edit placer, edit shortlist) }
   }
 }
