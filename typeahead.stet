@@ -50,6 +50,15 @@ spec fn Entry.has_spelling(self, text: Text, fit: Fit) -> Bool {
   }
 }
 
+// It's featured, and its name or an alias starts with the typed letters.
+spec fn Entry.is_lifted_by(self, query: [Letter]) -> Bool {
+  opaque
+
+  @is_featured and query.size > 0 and any text: Text {
+    @has_spelling(text, :whole_name) and model.starts_with(query, letters_in(text), query.size)
+  }
+}
+
 spec fn Entry.has_letters(self) -> Bool {
   opaque
 
@@ -114,6 +123,7 @@ pub type Directory { places: List<Place>, index: Index, entries: ProofOnly<List<
   claim @places == @entries.map(entry => Place { id: entry.id, kind: entry.kind, name: entry.name })
   claim are_packed(@index.spellings.records, @entries, 0, @entries.size)
   claim every i in 0..@places.size, j in i + 1..@places.size { @places[i].id != @places[j].id }
+  claim every place, entry in @entries { @index.featured.places.has(place) == entry.is_featured }
 
 // How many entries one core packs at a time.
 const part_size = 64
@@ -185,8 +195,14 @@ fn check_ids(entries: [Entry]) fails EntryError {
 }
 
 fn featured_places(entries: [Entry]) -> Set<Size> {
+  claim every place, entry in entries { result.has(place) == entry.is_featured }
+
   var places = Set<Size>()
   for place, entry in entries {
+    invariant every other: Size {
+      places.has(other) == (other < place and entries[other].is_featured)
+    }
+
     if entry.is_featured { places.add(place) }
   }
 
@@ -269,9 +285,25 @@ table code_fit(kind: Kind) -> Fit {
 // Where a plain scoring puts one of a place's spellings. `place` is the entry's position.
 spec data Standing { level: Int, score: Int, is_near: Bool, place: Int }
 
+// This is their order unless just one of them is lifted.
 spec fn Standing.is_before(self, other: Standing) -> Bool {
   (-@level, -@score, Int(@is_near), @place)
     < (-other.level, -other.score, Int(other.is_near), other.place)
+}
+
+spec fn Directory.lifts(self, query: [Letter], place: Int) -> Bool {
+  @entries.get(place) is some(entry) and entry.is_lifted_by(query)
+}
+
+// A lifted place comes first, unless the other has a better fit that's an airport code or a flight
+// number.
+spec fn Directory.is_ahead(self, query: [Letter], one: Standing, other: Standing) -> Bool {
+  may_pass = one.level == other.level or max(one.level, other.level) < Fit.repadded_flight.level
+  if may_pass and @lifts(query, one.place) != @lifts(query, other.place) {
+    @lifts(query, one.place)
+  } else {
+    one.is_before(other)
+  }
 }
 
 // How the text matches what was typed, or none if it lacks the letters. `fit` is for all of it.
@@ -326,10 +358,16 @@ spec fn Directory.is_near(self, hit: Hit, typed: Str, at: Int) -> Bool {
 }
 
 // The place is listed at least that well, or the list is full of better ones.
-spec fn Directory.accounts_for(self, hits: [Hit], limit: Size, found: Standing) -> Bool {
+spec fn Directory.accounts_for(
+  self,
+  hits: [Hit],
+  limit: Size,
+  query: [Letter],
+  found: Standing,
+) -> Bool {
   (any hit in hits {
-    @standing(hit).place == found.place and not found.is_before(@standing(hit))
-  }) or (hits.size == limit and every hit in hits { @standing(hit).is_before(found) })
+    @standing(hit).place == found.place and not @is_ahead(query, found, @standing(hit))
+  }) or (hits.size == limit and every hit in hits { @is_ahead(query, @standing(hit), found) })
 }
 
 // The hits account for this spelling of that place, if it's one and it matches.
@@ -346,7 +384,7 @@ spec fn Directory.considers(
 
   entry = @entries.get(place) else return true
   found = plain_standing(query, text, fit, place) else return true
-  @accounts_for(hits, limit, found) or not entry.has_spelling(text, fit)
+  @accounts_for(hits, limit, query, found) or not entry.has_spelling(text, fit)
 }
 
 spec fn Directory.misses_nothing(self, hits: [Hit], limit: Size, query: [Letter]) -> Bool {
@@ -367,7 +405,7 @@ spec fn Directory.considers_near(
 
   entry = @entries.get(place) else return true
   found = near_standing(query, at, text, place) else return true
-  @accounts_for(hits, limit, found) or not entry.has_spelling(text, :whole_name)
+  @accounts_for(hits, limit, query, found) or not entry.has_spelling(text, :whole_name)
 }
 
 spec fn Directory.misses_nothing_near(self, hits: [Hit], limit: Size, query: [Letter]) -> Bool {
@@ -407,9 +445,10 @@ pub fn Directory.search(
   // No place is listed twice.
   claim every i in 0..result.size, j in i + 1..result.size { result[i].id != result[j].id }
 
-  // Hits are in order of fit, then of score, then ordinary before near, and then of the directory.
+  // Apart from lifting, hits are in order of fit, then of score, then ordinary before near, and
+  // then of the directory.
   claim every i in 0..result.size, j in i + 1..result.size {
-    @standing(result[i]).is_before(@standing(result[j]))
+    @is_ahead(wanted, @standing(result[i]), @standing(result[j]))
   }
 
   // No hit is made up, and none is near unless that was asked for.
@@ -454,6 +493,11 @@ pub fn Directory.search(
     if result[j].fit is :airport_or_flight { result[i].fit is :airport_or_flight }
   }
 
+  // Nor does a featured place's name push down a flight that was typed with other leading zeros.
+  claim every i in 0..result.size, j in i + 1..result.size {
+    if result[j].fit is :repadded_flight { result[i].fit is :airport_or_flight | :repadded_flight }
+  }
+
   // The highlighted letters spell what was typed. For a near hit, `is_near` says what they spell.
   claim every hit in result {
     if hit.left_out is none { highlights.spell(hit.highlights, hit.matched, wanted) }
@@ -467,6 +511,7 @@ pub fn Directory.search(
   var best = @index.rank(query, limit)
   if forgive_slip { @index.forgive(query, edit best) }
   @index.lift(query, forgive_slip, edit best)
+  proof lifts_exactly(self, wanted, forgive_slip, best)
   for candidate in best.ranked { @places.prefetch(candidate.place) }
 
   var placer = Placer(), hits = List<Hit>()
@@ -482,7 +527,7 @@ pub fn Directory.search(
     }
   }
 
-  proof is_plain(self, query, best, hits)
+  proof is_plain(self, query, forgive_slip, best, hits)
   proof if forgive_slip { is_forgiving(self, wanted, best, hits) }
   proof codes_lead(self, wanted, hits, limit)
   hits
@@ -494,7 +539,8 @@ pub proof fn forgiving_keeps_whole_hits(directory: Directory, typed: Str, limit:
   spec forgiving = directory.search(typed, limit, forgive_slip: true)
   claim keeps_whole_hits(ordinary, forgiving) and keeps_whole_hits(forgiving, ordinary)
 
-  whole_hits_agree(directory, letters_in(typed), limit, ordinary, forgiving, limit)
+  whole_hits_agree(directory, letters_in(typed), limit, ordinary, forgiving)
+  whole_hits_agree(directory, letters_in(typed), limit, forgiving, ordinary)
 }
 
 // Each hit that isn't partial has the same rank, place, fit and score in the other list.
@@ -509,7 +555,8 @@ spec fn keeps_whole_hits(hits: [Hit], others: [Hit]) -> Bool {
 fn Directory.hit(self, candidate: Candidate, typed: Str, query: Query, edit placer: Placer) -> Hit {
   proved require query.typed == letters_in(typed)
   proved require query.letters.size > 0 and @index.spellings.has(candidate.spelling)
-  proved require candidate == @index.candidate(query, candidate.spelling)
+  proved require Candidate { ..candidate, is_lifted: false }
+      == @index.candidate(query, candidate.spelling)
     and candidate.score != no_score
   claim @shows(result, candidate, typed)
 

@@ -172,6 +172,23 @@ pub proof fn at_most_perfect(query: [Letter], name: [Letter], count: Int, end: I
   if end > 0 and count > 0 { at_most_perfect(query, name, count - 1, end - 1) }
 }
 
+pub proof fn near_is_imperfect(typed: [Letter], at: Int, name: [Letter]) {
+  claim near_score(typed, at, name) < perfect_for(typed, typed.size)
+
+  if 0 <= at < typed.size {
+    at_most_perfect(without(typed, at), name, typed.size - 1, name.size)
+    fewer_earn_less(typed, at, typed.size - 1)
+  }
+}
+
+proof fn fewer_earn_less(typed: [Letter], at: Int, count: Int) {
+  require 0 <= at < typed.size, 0 <= count < typed.size
+  claim perfect_for(without(typed, at), count)
+    <= perfect_for(typed, if count <= at { count } else { count + 1 })
+
+  if count > 0 { fewer_earn_less(typed, at, count - 1) }
+}
+
 // A name that has all of the typed letters has the first of them too.
 pub proof fn has_fewer(query: [Letter], name: [Letter], fewer: Int, count: Int, end: Int) {
   require 0 <= fewer <= count, 0 <= end, best_by(query, name, count, end) != no_score
@@ -221,6 +238,14 @@ pub proof fn whole_is_a_start(query: [Letter], name: [Letter], count: Int) {
       has_fewer(query, name, 0, count, count - 1)
     }
   }
+}
+
+pub proof fn a_start_matches(query: [Letter], name: [Letter]) {
+  require starts_with(query, name, query.size)
+  claim best_score(query, name) != no_score
+
+  whole_is_a_start(query, name, query.size)
+  best_by_rises(query, name, query.size, query.size, name.size)
 }
 
 pub spec fn first_positions(count: Size) -> [Size] {

@@ -81,8 +81,84 @@ spec fn Directory.shows_all(self, hits: [Hit], best: Shortlist) -> Bool {
     and every rank, hit in hits { @standing(hit) == standing_of(best.ranked[rank]) }
 }
 
-proof fn is_plain(directory: Directory, query: Query, best: Shortlist, hits: [Hit]) {
-  require not query.is_near()
+// Just the places that should be lifted are, and each has been offered that way.
+spec fn Directory.has_lifted(self, query: [Letter], forgive_slip: Bool, best: Shortlist) -> Bool {
+  (every kept in best.ranked { kept.is_lifted == @lifts(query, kept.place) })
+    and every place: Size {
+      if @lifts(query, place) { @index.has_lifted(query, forgive_slip, place, best) }
+    }
+}
+
+proof fn lifts_alike(directory: Directory, query: [Letter], place: Size) {
+  claim directory.lifts(query, place) == directory.index.lifts(query, place)
+
+  spec all = directory.index.spellings
+  prove every spelling: Size {
+    if query.size > 0
+        and directory.index.featured.places.has(place)
+        and directory.index.is_lifting(query, place, spelling) {
+      directory.lifts(query, place)
+    }
+  } by {
+    spellings.is_listed(all, spelling)
+    prove directory.entries[place].has_spelling(all.at(spelling).text, :whole_name)
+  }
+
+  if directory.entries.get(place) is some(entry) and entry.is_featured and query.size > 0 {
+    prove every text: Text {
+      if entry.has_spelling(text, :whole_name)
+          and model.starts_with(query, letters_in(text), query.size) {
+        directory.index.lifts(query, place)
+      }
+    } by {
+      prove has_entry(all.records, place, entry)
+        and is_packed(all.records, place, text, :whole_name)
+      if all.records.first_where(
+        record => parts.stands_for(record, place, letters_in(text), :whole_name)
+      ) is some(record) {
+        spellings.is_at_its_address(all, record)
+        prove directory.index.is_lifting(query, place, record.address)
+      }
+    }
+  }
+}
+
+proof fn lifts_exactly(directory: Directory, query: [Letter], forgive_slip: Bool, best: Shortlist) {
+  require directory.index.are_allowed(query, forgive_slip, best)
+  require every place: Size {
+    if directory.index.lifts(query, place) {
+      directory.index.has_lifted(query, forgive_slip, place, best)
+    }
+  }
+
+  claim directory.has_lifted(query, forgive_slip, best)
+
+  prove every place: Size {
+    directory.lifts(query, place) == directory.index.lifts(query, place)
+  } by {
+    lifts_alike(directory, query, place)
+  }
+
+  // A match that was offered again as lifted outranks itself as it was.
+  prove every kept in best.ranked {
+    if directory.index.lifts(query, kept.place) { kept.is_lifted }
+  } by {
+    prove index.is_settled_as_lifted(
+      best,
+      directory.index.plain_match(query, kept.left_out, kept.spelling),
+    )
+    prove best.accounts_for(Candidate { ..kept, is_lifted: true })
+  }
+}
+
+proof fn is_plain(
+  directory: Directory,
+  query: Query,
+  forgive_slip: Bool,
+  best: Shortlist,
+  hits: [Hit],
+) {
+  require not query.is_near(), directory.has_lifted(query.letters, forgive_slip, best)
   require query.letters.size == 0 or directory.index.is_complete(query, best),
     directory.shows_all(hits, best)
   claim directory.misses_nothing(hits, best.limit, query.letters)
@@ -93,7 +169,7 @@ proof fn is_plain(directory: Directory, query: Query, best: Shortlist, hits: [Hi
     if directory.entries.get(place) is some(entry)
         and entry.has_spelling(text, fit)
         and query.letters.size > 0 {
-      finds_spelling(directory, query, best, hits, place, text, fit)
+      finds_spelling(directory, query, forgive_slip, best, hits, place, text, fit)
     }
   }
 }
@@ -101,6 +177,7 @@ proof fn is_plain(directory: Directory, query: Query, best: Shortlist, hits: [Hi
 proof fn finds_spelling(
   directory: Directory,
   query: Query,
+  forgive_slip: Bool,
   best: Shortlist,
   hits: [Hit],
   place: Size,
@@ -109,10 +186,11 @@ proof fn finds_spelling(
 ) {
   require not query.is_near(),
     directory.index.is_complete(query, best),
+    directory.has_lifted(query.letters, forgive_slip, best),
     directory.shows_all(hits, best)
   require place < directory.entries.size, directory.entries[place].has_spelling(text, fit)
   claim if plain_standing(query.letters, text, fit, place) is some(found) {
-    directory.accounts_for(hits, best.limit, found)
+    directory.accounts_for(hits, best.limit, query.letters, found)
   }
 
   spec all = directory.index.spellings
@@ -122,14 +200,16 @@ proof fn finds_spelling(
     if all.records.first_where(record => parts.stands_for(record, place, letters_in(text), fit))
         is some(record) {
       spellings.is_at_its_address(all, record)
-      lists_it(directory, best, hits, directory.index.candidate(query, record.address), found)
+      spec candidate = directory.index.candidate(query, record.address)
+      prove if directory.lifts(query.letters, place) { index.is_settled_as_lifted(best, candidate) }
+      lists_it(directory, query.letters, best, hits, candidate, found)
     }
   }
 }
 
 proof fn is_forgiving(directory: Directory, query: [Letter], best: Shortlist, hits: [Hit]) {
   require every at in 0..query.size { directory.index.forgives(query, at, best) }
-  require directory.shows_all(hits, best)
+  require directory.has_lifted(query, true, best), directory.shows_all(hits, best)
   claim directory.misses_nothing_near(hits, best.limit, query)
 
   prove every place: Size, text: Text, at: Size {
@@ -152,10 +232,12 @@ proof fn finds_name(
   text: Text,
   at: Size,
 ) {
-  require directory.index.forgives(query, at, best), directory.shows_all(hits, best)
+  require directory.index.forgives(query, at, best),
+    directory.has_lifted(query, true, best),
+    directory.shows_all(hits, best)
   require place < directory.entries.size, directory.entries[place].has_spelling(text, :whole_name)
   claim if near_standing(query, at, text, place) is some(found) {
-    directory.accounts_for(hits, best.limit, found)
+    directory.accounts_for(hits, best.limit, query, found)
   }
 
   spec all = directory.index.spellings
@@ -165,23 +247,31 @@ proof fn finds_name(
     if all.records.first_where(
       record => parts.stands_for(record, place, letters_in(text), :whole_name)
     ) is some(record) {
-      lists_it(directory, best, hits, directory.index.plain_match(query, at, record.address), found)
+      spellings.is_at_its_address(all, record)
+      spec candidate = directory.index.plain_match(query, at, record.address)
+      prove if directory.lifts(query, place) { index.is_settled_as_lifted(best, candidate) }
+      lists_it(directory, query, best, hits, candidate, found)
     }
   }
 }
 
 proof fn lists_it(
   directory: Directory,
+  query: [Letter],
   best: Shortlist,
   hits: [Hit],
   candidate: Candidate,
   found: Standing,
 ) {
-  require best.accounts_for(candidate),
+  require best.accounts_for(Candidate {
+    ..candidate,
+    is_lifted: directory.lifts(query, candidate.place),
+  }),
     found.place == candidate.place,
     not found.is_before(standing_of(candidate))
   require directory.shows_all(hits, best)
-  claim directory.accounts_for(hits, best.limit, found)
+  require every kept in best.ranked { kept.is_lifted == directory.lifts(query, kept.place) }
+  claim directory.accounts_for(hits, best.limit, query, found)
 }
 
 proof fn codes_lead(directory: Directory, query: [Letter], hits: [Hit], limit: Size) {
@@ -214,7 +304,7 @@ proof fn codes_lead(directory: Directory, query: [Letter], hits: [Hit], limit: S
   prove every place in 0..directory.entries.size, code: Text {
     if directory.entries[place].has_spelling(code, :airport_or_flight)
         and has_same_letters(query, code) {
-      directory.accounts_for(hits, limit, Standing {
+      directory.accounts_for(hits, limit, query, Standing {
         level: Fit.airport_or_flight.level,
         score: best_score(query, letters_in(code)),
         is_near: false,
@@ -230,71 +320,162 @@ proof fn codes_lead(directory: Directory, query: [Letter], hits: [Hit], limit: S
 spec fn Directory.is_ranking(self, hits: [Hit], limit: Size, query: [Letter]) -> Bool {
   hits.size <= limit
     and (every i in 0..hits.size, j in i + 1..hits.size {
-      hits[i].id != hits[j].id and @standing(hits[i]).is_before(@standing(hits[j]))
+      @standing(hits[i]).place != @standing(hits[j]).place
+        and @is_ahead(query, @standing(hits[i]), @standing(hits[j]))
     })
     and (every hit in hits { hit.fit is :partial or @is_true(hit, query) })
     and @misses_nothing(hits, limit, query)
-}
-
-// If one list has a whole hit at this rank, the other has the same.
-spec fn Directory.agrees_at(self, hits: [Hit], others: [Hit], rank: Int) -> Bool {
-  hit = hits.get(rank) else return true
-  hit.fit is :partial
-    or (others.get(rank) is some(other)
-      and other.id == hit.id
-      and @standing(other) == @standing(hit))
 }
 
 proof fn whole_hits_agree(
   directory: Directory,
   query: [Letter],
   limit: Size,
-  one: [Hit],
-  other: [Hit],
-  count: Size,
+  hits: [Hit],
+  others: [Hit],
 ) {
-  require directory.is_ranking(one, limit, query), directory.is_ranking(other, limit, query)
-  claim every rank in 0..count {
-    directory.agrees_at(one, other, rank) and directory.agrees_at(other, one, rank)
-  }
+  require directory.is_ranking(hits, limit, query), directory.is_ranking(others, limit, query)
+  claim keeps_whole_hits(hits, others)
 
-  if count > 0 {
-    whole_hits_agree(directory, query, limit, one, other, count - 1)
-    is_no_worse(directory, query, limit, one, other, count - 1)
-    is_no_worse(directory, query, limit, other, one, count - 1)
+  prove every rank, hit in hits {
+    if hit.fit is not :partial {
+      rank < others.size
+        and directory.standing(others[rank]) == directory.standing(hit)
+        and others[rank].id == hit.id
+    }
+  } by {
+    keeps_its_rank(directory, query, limit, hits, others, rank)
   }
 }
 
-// The other list has to account for a whole hit, and can't do so with the hits that come before it.
-proof fn is_no_worse(
+// Forgiving may reorder the lifted hits ahead of a whole one, so this has to count them.
+proof fn keeps_its_rank(
   directory: Directory,
   query: [Letter],
   limit: Size,
   hits: [Hit],
   others: [Hit],
-  rank: Size,
+  rank: Int,
 ) {
   require directory.is_ranking(hits, limit, query), directory.is_ranking(others, limit, query)
-  require every earlier in 0..rank { directory.agrees_at(hits, others, earlier) }
-  claim if rank < hits.size and hits[rank].fit is not :partial {
-    rank < others.size
-      and not directory.standing(hits[rank]).is_before(directory.standing(others[rank]))
+  require 0 <= rank < hits.size, hits[rank].fit is not :partial
+
+  spec found = directory.standing(hits[rank])
+  claim rank < others.size and directory.standing(others[rank]) == found
+
+  accounts_for_hit(directory, query, limit, others, hits[rank])
+  if others.find_where(
+    other => directory.standing(other).place == found.place
+      and not directory.is_ahead(query, found, directory.standing(other))
+  ) is some(at) {
+    prove others[at].fit is not :partial
+    accounts_for_hit(directory, query, limit, hits, others[at])
+    prove directory.standing(others[at]) == found
+    no_more_ahead(directory, query, limit, hits, others, rank, at)
+    no_more_ahead(directory, query, limit, others, hits, at, rank)
+  } else {
+    no_more_ahead(directory, query, limit, hits, others, rank, limit)
+  }
+}
+
+proof fn accounts_for_hit(
+  directory: Directory,
+  query: [Letter],
+  limit: Size,
+  hits: [Hit],
+  hit: Hit,
+) {
+  require directory.misses_nothing(hits, limit, query), directory.is_true(hit, query)
+  claim directory.accounts_for(hits, limit, query, directory.standing(hit))
+
+  prove every fit: Fit {
+    directory.considers(hits, limit, query, directory.standing(hit).place, hit.matched, fit)
+  }
+}
+
+spec fn Directory.rank_of(self, hits: [Hit], place: Int) -> Int {
+  hits.find_where(hit => @standing(hit).place == place) else -1
+}
+
+// The other list can't have more hits ahead of a whole one than its own list has.
+proof fn no_more_ahead(
+  directory: Directory,
+  query: [Letter],
+  limit: Size,
+  hits: [Hit],
+  others: [Hit],
+  rank: Int,
+  count: Int,
+) {
+  require directory.is_ranking(hits, limit, query), directory.is_ranking(others, limit, query)
+  require 0 <= rank < hits.size, hits[rank].fit is not :partial, 0 <= count <= others.size
+  require every at in 0..count {
+    directory.is_ahead(query, directory.standing(others[at]), directory.standing(hits[rank]))
   }
 
-  if hits.get(rank) is some(hit) and hit.fit is not :partial {
-    spec found = directory.standing(hit)
-    prove directory.is_true(hit, query)
-    prove every fit: Fit {
-      directory.considers(others, limit, query, found.place, hit.matched, fit)
-    }
+  claim count <= rank
 
-    prove directory.accounts_for(others, limit, found)
-    prove every earlier in 0..rank {
-      hits[earlier].fit is not :partial
-        and earlier < others.size
-        and directory.standing(others[earlier]).place != found.place
+  spec ranks =
+    others[..count].map(other => directory.rank_of(hits, directory.standing(other).place))
+  prove every at in 0..count {
+    0 <= ranks[at] < rank
+      and directory.standing(hits[ranks[at]]).place == directory.standing(others[at]).place
+  } by {
+    is_ahead_in_both(directory, query, limit, hits, rank, others[at])
+  }
+
+  pigeonhole_in_range(ranks, earlier => earlier, 0, rank)
+}
+
+// What's ahead of a whole hit is whole or lifted, and neither depends on forgiving.
+proof fn is_ahead_in_both(
+  directory: Directory,
+  query: [Letter],
+  limit: Size,
+  hits: [Hit],
+  rank: Int,
+  other: Hit,
+) {
+  require directory.is_ranking(hits, limit, query),
+    0 <= rank < hits.size,
+    hits[rank].fit is not :partial
+  require other.fit is :partial or directory.is_true(other, query)
+  require directory.is_ahead(query, directory.standing(other), directory.standing(hits[rank]))
+
+  spec place = directory.standing(other).place
+  claim 0 <= directory.rank_of(hits, place) < rank
+
+  if other.fit is :partial {
+    prove directory.lifts(query, place)
+    prove every text: Text {
+      if query.size > 0
+          and directory.entries[place].has_spelling(text, :whole_name)
+          and model.starts_with(query, letters_in(text), query.size) {
+        0 <= directory.rank_of(hits, place) < rank
+      }
     } by {
-      prove directory.agrees_at(hits, others, earlier)
+      model.a_start_matches(query, letters_in(text))
+      prove directory.considers(hits, limit, query, place, text, :whole_name)
+      if plain_standing(query, text, :whole_name, place) is some(found) {
+        is_listed_earlier(directory, query, limit, hits, rank, found)
+      }
     }
+  } else {
+    accounts_for_hit(directory, query, limit, hits, other)
+    is_listed_earlier(directory, query, limit, hits, rank, directory.standing(other))
   }
+}
+
+proof fn is_listed_earlier(
+  directory: Directory,
+  query: [Letter],
+  limit: Size,
+  hits: [Hit],
+  rank: Int,
+  found: Standing,
+) {
+  require directory.is_ranking(hits, limit, query),
+    directory.accounts_for(hits, limit, query, found)
+  require 0 <= rank < hits.size, directory.is_ahead(query, found, directory.standing(hits[rank]))
+  claim 0 <= directory.rank_of(hits, found.place) < rank
 }
