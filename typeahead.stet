@@ -552,6 +552,74 @@ spec fn keeps_whole_hits(hits: [Hit], others: [Hit]) -> Bool {
   }
 }
 
+// A shorter limit gives the first places of the longer list, with the same fits and scores.
+pub proof fn shorter_list_is_a_start(
+  directory: Directory,
+  typed: Str,
+  limit: Size,
+  longer_limit: Size,
+  forgive_slip: Bool,
+) {
+  require limit <= longer_limit
+
+  spec shorter = directory.search(typed, limit, forgive_slip)
+  spec longer = directory.search(typed, longer_limit, forgive_slip)
+  claim shorter.size == min(limit, longer.size) and every rank, hit in shorter {
+    (hit.id, hit.fit, hit.score) == (longer[rank].id, longer[rank].fit, longer[rank].score)
+  }
+
+  starts_agree(directory, typed, forgive_slip, shorter, limit, longer, longer_limit, limit)
+}
+
+// Two directories that differ only in what's featured give a place the same fit and score, and have
+// the places that aren't lifted in the same order. Only a full list can lack a place of the other.
+pub proof fn featuring_only_moves(
+  one: Directory,
+  other: Directory,
+  typed: Str,
+  limit: Size,
+  forgive_slip: Bool,
+) {
+  require one.has_entries_of(other)
+
+  spec (hits, others) =
+    (one.search(typed, limit, forgive_slip), other.search(typed, limit, forgive_slip))
+  claim every hit in hits, twin in others {
+    if hit.id == twin.id { (hit.fit, hit.score) == (twin.fit, twin.score) }
+  }
+
+  claim every j in 0..hits.size, i in 0..j, a in 0..others.size, b in 0..others.size {
+    if (others[a].id, others[b].id) == (hits[i].id, hits[j].id)
+        and not one.lifts(letters_in(typed), one.standing(hits[i]).place)
+        and not other.lifts(letters_in(typed), other.standing(others[b]).place) {
+      a < b
+    }
+  }
+
+  claim others.size == limit or every hit in hits {
+    any twin in others { twin.id == hit.id }
+  }
+
+  prove every hit in hits {
+    other.accounts_for(others, limit, letters_in(typed), one.standing(hit))
+  } by {
+    accounts_for_any_hit(one, other, typed, forgive_slip, others, limit, hit)
+  }
+
+  prove every i in 0..hits.size, a in 0..others.size {
+    if hits[i].id == others[a].id { one.standing(hits[i]) == other.standing(others[a]) }
+  } by {
+    twins_stand_alike(one, other, typed, forgive_slip, limit, hits, others, i, a)
+  }
+}
+
+// They have the same entries, apart from which are featured.
+spec fn Directory.has_entries_of(self, other: Directory) -> Bool {
+  @entries.size == other.entries.size and every place, entry in @entries {
+    entry == Entry { ..other.entries[place], is_featured: entry.is_featured }
+  }
+}
+
 fn Directory.hit(self, candidate: Candidate, typed: Str, query: Query, edit placer: Placer) -> Hit {
   proved require query.typed == letters_in(typed)
   proved require query.letters.size > 0 and @index.spellings.has(candidate.spelling)

@@ -479,3 +479,132 @@ proof fn is_listed_earlier(
   require 0 <= rank < hits.size, directory.is_ahead(query, found, directory.standing(hits[rank]))
   claim 0 <= directory.rank_of(hits, found.place) < rank
 }
+
+spec fn Directory.is_hit(self, hit: Hit, typed: Str, forgive_slip: Bool) -> Bool {
+  @is_true(hit, letters_in(typed))
+    or (forgive_slip and any at in 0..letters_in(typed).size { @is_near(hit, typed, at) })
+}
+
+// What a search claims of its list, near matches and all.
+spec fn Directory.is_answer(
+  self,
+  hits: [Hit],
+  limit: Size,
+  typed: Str,
+  forgive_slip: Bool,
+) -> Bool {
+  @is_ranking(hits, limit, letters_in(typed))
+    and (every hit in hits { @is_hit(hit, typed, forgive_slip) })
+    and (not forgive_slip or @misses_nothing_near(hits, limit, letters_in(typed)))
+}
+
+// A list accounts for the hits of another, whatever its limit and whatever its directory features.
+proof fn accounts_for_any_hit(
+  source: Directory,
+  directory: Directory,
+  typed: Str,
+  forgive_slip: Bool,
+  hits: [Hit],
+  limit: Size,
+  hit: Hit,
+) {
+  require source.has_entries_of(directory), source.is_hit(hit, typed, forgive_slip)
+  require directory.is_answer(hits, limit, typed, forgive_slip)
+
+  spec (query, found) = (letters_in(typed), source.standing(hit))
+  claim directory.accounts_for(hits, limit, query, found)
+
+  prove every fit: Fit {
+    source.entries[found.place].has_spelling(hit.matched, fit)
+        == directory.entries[found.place].has_spelling(hit.matched, fit)
+      and directory.considers(hits, limit, query, found.place, hit.matched, fit)
+  }
+
+  prove every at in 0..query.size {
+    if forgive_slip and source.is_near(hit, typed, at) {
+      directory.accounts_for(hits, limit, query, found)
+    }
+  } by {
+    prove directory.considers_near(hits, limit, query, found.place, hit.matched, at)
+  }
+}
+
+proof fn starts_agree(
+  directory: Directory,
+  typed: Str,
+  forgive_slip: Bool,
+  shorter: [Hit],
+  limit: Size,
+  longer: [Hit],
+  longer_limit: Size,
+  count: Size,
+) {
+  require directory.is_answer(shorter, limit, typed, forgive_slip)
+  require directory.is_answer(longer, longer_limit, typed, forgive_slip),
+    count <= limit <= longer_limit
+  claim directory.start_alike(shorter, longer, count)
+
+  if count > 0 {
+    starts_agree(directory, typed, forgive_slip, shorter, limit, longer, longer_limit, count - 1)
+    is_no_worse(directory, typed, forgive_slip, shorter, limit, longer, longer_limit, count - 1)
+    is_no_worse(directory, typed, forgive_slip, longer, longer_limit, shorter, limit, count - 1)
+  }
+}
+
+spec fn Directory.start_alike(self, hits: [Hit], others: [Hit], count: Int) -> Bool {
+  min(hits.size, count) == min(others.size, count)
+    and every rank in 0..min(hits.size, count) { @standing(hits[rank]) == @standing(others[rank]) }
+}
+
+// The other list has to account for the hit, and can't do so with the hits that come before it.
+proof fn is_no_worse(
+  directory: Directory,
+  typed: Str,
+  forgive_slip: Bool,
+  hits: [Hit],
+  limit: Size,
+  others: [Hit],
+  other_limit: Size,
+  rank: Size,
+) {
+  require directory.is_answer(hits, limit, typed, forgive_slip)
+  require directory.is_answer(others, other_limit, typed, forgive_slip)
+  require rank < other_limit, directory.start_alike(hits, others, rank)
+  claim if rank < hits.size {
+    rank < others.size
+      and not directory.is_ahead(
+        letters_in(typed),
+        directory.standing(hits[rank]),
+        directory.standing(others[rank]),
+      )
+  }
+
+  if rank < hits.size {
+    accounts_for_any_hit(directory, directory, typed, forgive_slip, others, other_limit, hits[rank])
+  }
+}
+
+proof fn twins_stand_alike(
+  one: Directory,
+  other: Directory,
+  typed: Str,
+  forgive_slip: Bool,
+  limit: Size,
+  hits: [Hit],
+  others: [Hit],
+  rank: Size,
+  other_rank: Size,
+) {
+  require one.has_entries_of(other),
+    rank < hits.size,
+    other_rank < others.size,
+    hits[rank].id == others[other_rank].id
+  require one.is_answer(hits, limit, typed, forgive_slip),
+    other.is_answer(others, limit, typed, forgive_slip)
+  claim one.standing(hits[rank]) == other.standing(others[other_rank])
+
+  prove one.standing(hits[rank]).place == other.standing(others[other_rank]).place
+
+  accounts_for_any_hit(one, other, typed, forgive_slip, others, limit, hits[rank])
+  accounts_for_any_hit(other, one, typed, forgive_slip, hits, limit, others[other_rank])
+}
