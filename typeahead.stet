@@ -540,6 +540,8 @@ pub proof fn forgiving_keeps_whole_hits(directory: Directory, typed: Str, limit:
   claim keeps_whole_hits(ordinary, forgiving) and keeps_whole_hits(forgiving, ordinary)
 
   whole_hits_agree(directory, letters_in(typed), limit, ordinary, forgiving)
+
+  // The same argument runs the other way.
   whole_hits_agree(directory, letters_in(typed), limit, forgiving, ordinary)
 }
 

@@ -69,7 +69,6 @@ pub fn Featured.new(places: Set<Size>, spellings: Spellings, addresses: [Size]) 
   if places.is_empty() { return featured }
 
   for at, spelling in addresses {
-    invariant featured.is_true(spellings) and identical(featured.places, places)
     invariant every done in 0..at { featured.covers(spellings, addresses[done]) }
 
     owner = spellings.owner(spelling)

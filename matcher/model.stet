@@ -177,16 +177,7 @@ pub proof fn near_is_imperfect(typed: [Letter], at: Int, name: [Letter]) {
 
   if 0 <= at < typed.size {
     at_most_perfect(without(typed, at), name, typed.size - 1, name.size)
-    fewer_earn_less(typed, at, typed.size - 1)
   }
-}
-
-proof fn fewer_earn_less(typed: [Letter], at: Int, count: Int) {
-  require 0 <= at < typed.size, 0 <= count < typed.size
-  claim perfect_for(without(typed, at), count)
-    <= perfect_for(typed, if count <= at { count } else { count + 1 })
-
-  if count > 0 { fewer_earn_less(typed, at, count - 1) }
 }
 
 // A name that has all of the typed letters has the first of them too.

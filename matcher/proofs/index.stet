@@ -361,22 +361,6 @@ proof fn openings_tell(index: Index, typed: [Letter], place: Size) {
   claim index.lifts(typed, place) == index.has_lifting_opening(typed, place)
 
   prove index.featured.is_true(index.spellings)
-
-  if typed.size > 0 {
-    prove every spelling: Size {
-      if index.featured.places.has(place) and index.is_lifting(typed, place, spelling) {
-        index.has_lifting_opening(typed, place)
-      }
-    } by {
-      prove index.featured.covers(index.spellings, spelling)
-    }
-
-    prove every opening in index.featured.openings_of(typed[0].code_point(), place) {
-      if opening.is_name and model.starts_with(typed, opening.letters, typed.size) {
-        index.is_lifting(typed, place, opening.spelling)
-      }
-    }
-  }
 }
 
 proof fn has_all_spellings(index: Index, typed: [Letter], place: Size) {
@@ -386,9 +370,6 @@ proof fn has_all_spellings(index: Index, typed: [Letter], place: Size) {
     index.featured.spellings_of(place).has(spelling)
       == (index.spellings.has(spelling) and index.spellings.at(spelling).owner.place == place)
   }
-
-  prove index.featured.is_true(index.spellings) and index.featured.places.has(place)
-  prove every spelling: Size { index.featured.covers(index.spellings, spelling) }
 }
 
 spec fn Index.has_lifted_first(
@@ -409,11 +390,6 @@ spec fn Index.has_lifted_start(self, query: Query, spelling: Size, shortlist: Sh
     or is_settled_as_lifted(shortlist, @candidate(query, spelling))
 }
 
-proof fn accounts_for_worse(shortlist: Shortlist, better: Candidate, worse: Candidate) {
-  require shortlist.accounts_for(better), worse.place == better.place, not worse.outranks(better)
-  claim shortlist.accounts_for(worse)
-}
-
 proof fn perfect_is_best(
   index: Index,
   query: Query,
@@ -430,9 +406,6 @@ proof fn perfect_is_best(
 
   spec name = index.spellings.at(spelling).letters
   model.at_most_perfect(query.letters, name, query.letters.size, name.size)
-  if found.score != no_score {
-    accounts_for_worse(shortlist, best, Candidate { ..found, is_lifted: true })
-  }
 }
 
 // Any match that's near, or doesn't start with the typed letters, is partial and loses a point.
@@ -463,7 +436,6 @@ proof fn starts_are_enough(
     spec (name, found) =
       (index.spellings.at(spelling).letters, index.plain_match(query.typed, left_out, spelling))
     if left_out is none and model.starts_with(typed, name, typed.size) {
-      prove index.featured.places.has(place) and index.featured.covers(index.spellings, spelling)
       prove index.has_lifted_start(query, spelling, shortlist)
     } else if found.score != no_score {
       if left_out is some(at) {
@@ -473,8 +445,6 @@ proof fn starts_are_enough(
         model.only_a_start_is_perfect(typed, name, typed.size, name.size)
         if name.size == typed.size { model.whole_is_a_start(typed, name, typed.size) }
       }
-
-      accounts_for_worse(shortlist, best, Candidate { ..found, is_lifted: true })
     }
   }
 }

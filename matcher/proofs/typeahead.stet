@@ -101,7 +101,6 @@ proof fn lifts_alike(directory: Directory, query: [Letter], place: Size) {
     }
   } by {
     spellings.is_listed(all, spelling)
-    prove directory.entries[place].has_spelling(all.at(spelling).text, :whole_name)
   }
 
   if directory.entries.get(place) is some(entry) and entry.is_featured and query.size > 0 {
@@ -111,13 +110,10 @@ proof fn lifts_alike(directory: Directory, query: [Letter], place: Size) {
         directory.index.lifts(query, place)
       }
     } by {
-      prove has_entry(all.records, place, entry)
-        and is_packed(all.records, place, text, :whole_name)
       if all.records.first_where(
         record => parts.stands_for(record, place, letters_in(text), :whole_name)
       ) is some(record) {
         spellings.is_at_its_address(all, record)
-        prove directory.index.is_lifting(query, place, record.address)
       }
     }
   }
@@ -147,7 +143,6 @@ proof fn lifts_exactly(directory: Directory, query: [Letter], forgive_slip: Bool
       best,
       directory.index.plain_match(query, kept.left_out, kept.spelling),
     )
-    prove best.accounts_for(Candidate { ..kept, is_lifted: true })
   }
 }
 
@@ -249,7 +244,6 @@ proof fn finds_name(
     ) is some(record) {
       spellings.is_at_its_address(all, record)
       spec candidate = directory.index.plain_match(query, at, record.address)
-      prove if directory.lifts(query, place) { index.is_settled_as_lifted(best, candidate) }
       lists_it(directory, query, best, hits, candidate, found)
     }
   }
@@ -368,7 +362,6 @@ proof fn keeps_its_rank(
     other => directory.standing(other).place == found.place
       and not directory.is_ahead(query, found, directory.standing(other))
   ) is some(at) {
-    prove others[at].fit is not :partial
     accounts_for_hit(directory, query, limit, hits, others[at])
     prove directory.standing(others[at]) == found
     no_more_ahead(directory, query, limit, hits, others, rank, at)
@@ -446,7 +439,6 @@ proof fn is_ahead_in_both(
   claim 0 <= directory.rank_of(hits, place) < rank
 
   if other.fit is :partial {
-    prove directory.lifts(query, place)
     prove every text: Text {
       if query.size > 0
           and directory.entries[place].has_spelling(text, :whole_name)
@@ -602,8 +594,6 @@ proof fn twins_stand_alike(
   require one.is_answer(hits, limit, typed, forgive_slip),
     other.is_answer(others, limit, typed, forgive_slip)
   claim one.standing(hits[rank]) == other.standing(others[other_rank])
-
-  prove one.standing(hits[rank]).place == other.standing(others[other_rank]).place
 
   accounts_for_any_hit(one, other, typed, forgive_slip, others, limit, hits[rank])
   accounts_for_any_hit(other, one, typed, forgive_slip, hits, limit, others[other_rank])
