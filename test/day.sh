@@ -23,3 +23,12 @@ if [ "$found" != "$expected" ]; then
   echo "with slips: $found" >&2
   exit 1
 fi
+
+# So are these, with 50 of the places featured.
+expected="2000 searches found 13365 hits, with checksum 7587317301372786797
+1012 searches found 6620 hits, with checksum 8673310593186610771"
+found=$(tmp/day --featured 10000 2000 && tmp/day --slips --featured 10000 1000)
+if [ "$found" != "$expected" ]; then
+  echo "with featured places: $found" >&2
+  exit 1
+fi
