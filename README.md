@@ -2,8 +2,8 @@
 Finds destinations, airlines and shops from a few scattered letters, and says which letters matched.
 "sfran" finds **S**an **Fran**cisco. Case, accents and punctuation are ignored, and a place can have
 aliases in any language. Many letters can be typed in a plain form, such as th for þ, よ for ょ and ه
-for ة, and NOTES.md has those rules. A search can also forgive one slip of the finger. It needs no
-permissions.
+for ة, and NOTES.md has those rules. A search can also forgive one slip of the finger, and lift
+featured places to the top. It needs no permissions.
 
 ## Using it
 Add it to your program with `stet add PATH/TO/THIS/FOLDER kiosk/typeahead`. Build a `Directory` once,
@@ -18,9 +18,10 @@ fn main() {
     Entry { id: "sfo", kind: :destination, name: "San Francisco", codes: ["SFO"] },
     Entry { id: "muc", kind: :destination, name: "Munich", aliases: ["München"] },
     Entry { id: "lhr", kind: :destination, name: "London", flights: ["UA 901"] },
+    Entry { id: "mugs", kind: :shop, name: "Mugs & More", is_featured: true },
   ])
 
-  for typed in ["sfran", "munch", "ua901"] {
+  for typed in ["sfran", "munch", "ua901", "mu"] {
     for hit in directory.search(typed) { Console.print("{hit.name}: {hit.marked("[", "]")}") }
   }
 
@@ -37,6 +38,8 @@ fn main() {
 San Francisco: [S]an [Fran]cisco
 Munich: [Münch]en
 London: [UA] [901]
+Mugs & More: [Mu]gs & More
+Munich: [Mu]nich
 San Francisco: [San] [Fran]c[isco]
   leaving out the s at byte 8
 ```
@@ -77,6 +80,19 @@ It scores what the other letters would earn, less 8, and is only listed if that'
 always partial, and it comes after ordinary matches of the same score. A code or a flight number is
 never a near match.
 
+## Featuring a place
+Give an entry of any kind `is_featured: true`. A search *lifts* it to the top of the list when its name
+or one of its aliases starts with the typed letters, whether or not the search forgives. One letter is
+enough, and case, accents, spaces and punctuation don't matter. A later word, scattered letters, a near
+match, or its own codes and flights don't lift it.
+
+- **A typed airport code or flight number still comes first,** even with other leading zeros. "san"
+  lists San Diego, whose code is SAN, and then a featured Sandwich Café. So a lifted place passes every
+  hit with fit 3, 4 or 5 above, but one with fit 1 or 2 only if it has that fit too.
+- Lifted places keep their usual order among themselves, and so do the rest.
+- A lifted place counts toward the limit, and is lifted even if it wouldn't have made the list.
+- Its hit is the one that it would have had anyway, with the same text, highlights, fit and score.
+
 ## Speed
 A search goes through these stages, which are in matcher/:
 1. **Common starts** (starts.stet). If eight places start with what was typed, the best of them were
@@ -92,6 +108,9 @@ A search goes through these stages, which are in matcher/:
 A search that forgives then repeats stages 2 and 3 for each letter that it could leave out, unless the
 list is already full of better matches. It needs nothing more in the directory.
 
+Featured places' texts are also kept by their first letter (featured.stet). Before stage 4, a search
+looks through those that share its own first letter, and scores the places that it lifts.
+
 The benchmark is a busy kiosk's day. It builds a made-up directory of 10,000 places, with 20 names
 each, five times, and makes 200,000 searches.
 
@@ -104,6 +123,9 @@ AVX-512. The program peaks at about 60 MB, a third of which is its own list of e
 With `tmp/bench --slips`, every traveler slips and every search forgives. A search then takes about
 70 µs on average and 8 to 11 ms at worst, in a run where an ordinary one took 18 µs.
 
+With `tmp/bench --featured`, 50 of the places are featured. That adds under 1 µs to the average search,
+which is about 8%, and the slowest takes as long as before.
+
 Building uses every core that's idle, and a search uses one. A `limit` over 8 skips the first stage's
 shortcut, which doubles the time. These are much slower than usual:
 - **A limit in the thousands.** The time grows with the square of the list's length: 3 ms for 1,000
@@ -113,17 +135,24 @@ shortcut, which doubles the time. These are much slower than usual:
 - **Names with combining marks,** as Hindi and Thai have, or with ß, æ or þ.
 - **Forgiving a long run of common letters that no place has.** It can cost one search more for each
   letter. With 10,000 places, "ae" 16 times over takes 90 ms, and 32 a's with spaces between take 0.2 s.
+- **Featuring thousands of places.** With all 10,000 featured, "a" takes up to 1 ms. A space inside a
+  word that most of them start with, as in "aero p", takes 6 to 35 ms.
 
 ## What's proved and what's tested
-The claims are on `Directory.new`, `Directory.search` and `forgiving_keeps_whole_hits`, in
+The claims are on `Directory.new`, `Directory.search` and the three `pub proof fn`s after it, in
 typeahead.stet. matcher/model.stet says what a match scores, and matcher/proofs/ has the lemmas.
 
 Proved, for every directory that's built, whatever is typed, whatever the limit, and forgiving or not:
 - **The list is the one that plainly scoring every entry gives.** Each hit shows a name, alias, code
   or flight number of its entry, or a padding of that number, with the fit and score that it earns.
-  Hits are in order of fit, score, ordinary before near, and then the directory. A place that matches
-  is listed under its best match, unless the list is full of better places. So no stage above loses
-  or moves a place, and nor does dropping repeated names.
+  Apart from lifting, hits are in order of fit, score, ordinary before near, and then the directory. A
+  place that matches is listed under its best match, unless the list is full of places that come
+  before it. So no stage above loses or moves a place, and nor does dropping repeated names.
+- **Just the featured places whose name or alias starts with the typed letters are lifted,** to where
+  Featuring a place says.
+- **Featuring changes no hit's fit or score,** and the places that aren't lifted keep their order. It
+  only pushes a place off a list that's full.
+- **A shorter limit gives the first places of the longer list,** with the same fits and scores.
 - **If the search forgives, that takes in every left-out letter on every name and alias,** by the
   rules under Ranking. If it doesn't, no hit is near.
 - **A hit that lacks a typed letter shows a name or an alias,** and says that it left a letter out. So
@@ -131,7 +160,8 @@ Proved, for every directory that's built, whatever is typed, whatever the limit,
 - **A hit for a whole code, flight number or name has the same rank, place, fit and score** whether
   or not the search forgives.
 - **A place whose airport code or flight number is typed is found, and comes first.** If several
-  share it, they all come before everything else, as far as the limit allows.
+  share it, they all come before everything else, as far as the limit allows. That holds whatever is
+  featured.
 - **No place is listed twice,** and the list is no longer than its limit.
 - **The highlights spell what was typed, in order,** apart from one letter of the character that a near
   hit says was left out. They cover the characters of letters that earn the hit's score, and nothing
@@ -152,7 +182,8 @@ only tested:
   (tests/flights.tests). The proofs cover finding those that are listed.
 - **Ties within one place:** which of its equally good names is shown, which of two equally good sets
   of letters is highlighted, and which of two equally good letters is left out. So it's only tested
-  that forgiving leaves a whole hit's text and highlights alone.
+  that forgiving leaves a whole hit's text and highlights alone, and that featuring and the limit
+  leave every hit's alone.
 - **That the points and the order of fits are those under Ranking.**
 - **That building a directory never panics or hangs,** and that it refuses an entry with no letters.
 - **That `hit.marked` never panics** on a hit that a search returned.
@@ -162,6 +193,6 @@ In those last two, any index or sum that isn't proved safe is checked at run tim
 The main tests compare whole hits with a plain version that shares no code with the package, and reads
 text by its own short list of characters (tests/plain.tests and tests/alphabets.tests). They use
 generated directories in many scripts (tests/rules.tests), and the benchmark's kind with up to 2,100
-places (tests/kiosk.tests), with and without forgiving. tests/slips.tests has examples of near matches.
-test/day.sh checks the built benchmark's answers on one core and on four, and 2,000 forgiving searches
-of its 10,000 places.
+places (tests/kiosk.tests), with and without forgiving and featuring. tests/slips.tests has examples of
+near matches, and tests/featured.tests of lifting. test/day.sh checks the built benchmark's answers on
+one core and on four, 2,000 forgiving searches of its 10,000 places, and 3,000 with 50 of them featured.
