@@ -124,7 +124,7 @@ With `tmp/bench --slips`, every traveler slips and every search forgives. A sear
 70 µs on average and 8 to 11 ms at worst, in a run where an ordinary one took 18 µs.
 
 With `tmp/bench --featured`, 50 of the places are featured. That adds under 1 µs to the average search,
-which is about 8%, and the slowest takes as long as before.
+which is 5 to 12%, and the slowest takes about as long as it does with none.
 
 Building uses every core that's idle, and a search uses one. A `limit` over 8 skips the first stage's
 shortcut, which doubles the time. These are much slower than usual:
