@@ -511,7 +511,7 @@ pub fn Directory.search(
   var best = @index.rank(query, limit)
   if forgive_slip { @index.forgive(query, edit best) }
   @index.lift(query, forgive_slip, edit best)
-  proof lifts_exactly(self, wanted, forgive_slip, best)
+  proof lifts_exactly(self, query, forgive_slip, best)
   for candidate in best.ranked { @places.prefetch(candidate.place) }
 
   var placer = Placer(), hits = List<Hit>()

@@ -119,29 +119,29 @@ proof fn lifts_alike(directory: Directory, query: [Letter], place: Size) {
   }
 }
 
-proof fn lifts_exactly(directory: Directory, query: [Letter], forgive_slip: Bool, best: Shortlist) {
-  require directory.index.are_allowed(query, forgive_slip, best)
+proof fn lifts_exactly(directory: Directory, query: Query, forgive_slip: Bool, best: Shortlist) {
+  require directory.index.are_allowed(query.typed, forgive_slip, best)
   require every place: Size {
-    if directory.index.lifts(query, place) {
-      directory.index.has_lifted(query, forgive_slip, place, best)
+    if directory.index.lifts(query.typed, place) {
+      directory.index.has_lifted(query.typed, forgive_slip, place, best)
     }
   }
 
-  claim directory.has_lifted(query, forgive_slip, best)
+  claim directory.has_lifted(query.typed, forgive_slip, best)
 
   prove every place: Size {
-    directory.lifts(query, place) == directory.index.lifts(query, place)
+    directory.lifts(query.typed, place) == directory.index.lifts(query.typed, place)
   } by {
-    lifts_alike(directory, query, place)
+    lifts_alike(directory, query.typed, place)
   }
 
   // A match that was offered again as lifted outranks itself as it was.
   prove every kept in best.ranked {
-    if directory.index.lifts(query, kept.place) { kept.is_lifted }
+    if directory.index.lifts(query.typed, kept.place) { kept.is_lifted }
   } by {
     prove index.is_settled_as_lifted(
       best,
-      directory.index.plain_match(query, kept.left_out, kept.spelling),
+      directory.index.plain_match(query.typed, kept.left_out, kept.spelling),
     )
   }
 }
