@@ -142,51 +142,47 @@ shortcut, which doubles the time. These are much slower than usual:
 The claims are on `Directory.new`, `Directory.search` and the three `pub proof fn`s after it, in
 typeahead.stet. matcher/model.stet says what a match scores, and matcher/proofs/ has the lemmas.
 
-Proved, for every directory that's built, whatever is typed, whatever the limit, and forgiving or not:
-- **The list is the one that plainly scoring every entry gives.** Each hit shows a name, alias, code
-  or flight number of its entry, or a padding of that number, with the fit and score that it earns.
-  Apart from lifting, hits are in order of fit, score, ordinary before near, and then the directory. A
-  place that matches is listed under its best match, unless the list is full of places that come
-  before it. So no stage above loses or moves a place, and nor does dropping repeated names.
-- **Just the featured places whose name or alias starts with the typed letters are lifted,** to where
-  Featuring a place says.
-- **Featuring changes no hit's fit or score,** and the places that aren't lifted keep their order. It
-  only pushes a place off a list that's full.
-- **A shorter limit gives the first places of the longer list,** with the same fits and scores.
-- **If the search forgives, that takes in every left-out letter on every name and alias,** by the
-  rules under Ranking. If it doesn't, no hit is near.
-- **A hit that lacks a typed letter shows a name or an alias,** and says that it left a letter out. So
-  it never shows a code or a flight number, unless that's one of the place's names too.
-- **A hit for a whole code, flight number or name has the same rank, place, fit and score** whether
-  or not the search forgives.
-- **A place whose airport code or flight number is typed is found, and comes first.** If several
-  share it, they all come before everything else, as far as the limit allows. That holds whatever is
-  featured.
-- **No place is listed twice,** and the list is no longer than its limit.
-- **The highlights spell what was typed, in order,** apart from one letter of the character that a near
-  hit says was left out. They cover the characters of letters that earn the hit's score, and nothing
-  else. A character of several letters, such as ß, is highlighted whole.
-- **A search never panics or hangs,** unless memory runs out. The build still keeps some guards, and
-  warns of two loops, which this proof covers.
-- Entries are only refused if two share an id, or one has nothing to find it by.
+The proofs start after a text has been read as letters. That reading is only tested, so a mistake there
+can still lose a place or misplace a highlight. REVIEWS.md lists the known ones.
 
-Those proofs start from the letters that a text is read as, a flight's paddings, and the tables of
-points and fits. They assume that reading and padding return, and hold whatever they say. These are
-only tested:
-- **Reading text:** that case and accents are ignored, which letters have a plain form, which are
-  digits, where words start, and which bytes each letter came from. So it's only tested that a place
-  stays listed while a small kana is still large. Each mark, punctuation character, digit and letter
-  that doesn't decompose is tried up to U+1FFFF, as is every invisible character. The table that reads
-  most text agrees with the slow reader on every character that it covers.
-- **Which other paddings a flight number has,** and that none is another flight's number
-  (tests/flights.tests). The proofs cover finding those that are listed.
+Proved, for any directory, typed text and limit, and forgiving or not:
+- **The list is the one that plainly scoring every entry gives.** A place that matches is listed under
+  its best match, with the fit and score that it earns, unless the list is full of places that come
+  before it. Apart from lifting, hits are in order of fit, score, ordinary before near, and then the
+  directory. So no shortcut under Speed loses or moves a place.
+- **A place whose airport code or flight number is typed comes first,** whatever is featured. If several
+  share it, they all come before everything else, as far as the limit allows.
+- **No place is listed twice,** and the list is no longer than its limit.
+- **The highlights spell what was typed, in order,** apart from the one letter that a near hit leaves
+  out. They cover the letters that earn the hit's score, and nothing else, except that a character of
+  several letters, such as ß, is highlighted whole.
+- **A shorter limit gives the first places of the longer list,** with the same fits and scores.
+- **Forgiving gives the list that trying every left-out letter on every name and alias would.** Without
+  it, no hit is near.
+- **A hit that lacks a typed letter says so, and shows a name or an alias.** It never shows a code or a
+  flight number, unless that's one of the place's names too.
+- **Forgiving never moves a hit for a whole code, flight number or name,** or changes its fit or score.
+- **A place is lifted if it's featured and its name or an alias starts with the typed letters,** and
+  not otherwise. It goes as far up as "Featuring a place" says.
+- **Featuring changes no hit's fit or score.** The places that aren't lifted keep their order, and one
+  is only pushed off the list if the list is full.
+- **A search never panics or hangs,** unless memory runs out. `stet add` still warns of guards, panics
+  and loops, since its count includes those that this proof rules out.
+- **A directory is only refused** if two entries share an id, or one has nothing to find it by.
+
+Only tested:
+- **Reading text:** that case and accents are ignored, which characters are letters or digits, which
+  have a plain form (such as よ for ょ), where words start, and which bytes each letter came from. The
+  tests go through the marks, punctuation, digits and most letters up to U+1FFFF, and every invisible
+  character.
+- **Flight numbers with other leading zeros:** that UA 901 also gets the form UA 0901, and that no such
+  form is another flight's number (tests/flights.tests). Finding the forms that it gets is proved.
 - **Ties within one place:** which of its equally good names is shown, which of two equally good sets
   of letters is highlighted, and which of two equally good letters is left out. So it's only tested
-  that forgiving leaves a whole hit's text and highlights alone, and that featuring and the limit
-  leave every hit's alone.
+  that featuring and the limit never change those, and that forgiving doesn't for a whole hit.
 - **That the points and the order of fits are those under Ranking.**
 - **That building a directory never panics or hangs,** and that it refuses an entry with no letters.
-- **That `hit.marked` never panics** on a hit that a search returned.
+- **That `hit.marked` puts its marks around the highlights,** and never panics on a hit from a search.
 
 In those last two, any index or sum that isn't proved safe is checked at run time.
 
