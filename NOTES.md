@@ -1,11 +1,5 @@
 # Notes
 
-## Open questions
-- **Should a featured place ever come before a typed airport code or flight number?** The ticket lifts
-  it "to the top", but rule 1 and SPEC.md put those first, so they stay first. "san" lists San Diego,
-  whose code is SAN, and then a featured Sandwich Café. A flight number with other leading zeros stays
-  ahead too. An airline's or a shop's code doesn't.
-
 ## Rules that must always hold
 1. If I type an airport's code or a flight number, that place comes first.
 2. The highlighted letters spell what I typed, in order, whatever their case and accents, apart from
@@ -20,6 +14,8 @@
 8. Featuring a place changes only where it stands. Its hit has the same text, highlights, fit and
    score, and the places that aren't lifted keep their order.
 9. A shorter limit gives the start of the longer list.
+10. An airport code or a flight number that I type, however it's padded, comes before a featured
+    place. An airline's or a shop's code doesn't come before one that's lifted.
 
 ## Other rules
 - A directory has no limit on its size. Lists are short, so a limit in the thousands may be slow.
@@ -75,7 +71,7 @@
 ## Featuring a place
 - A featured place of any kind is lifted when its name or an alias starts with the typed letters,
   wherever the spaces are. A later word, scattered letters, a near match, a code or a flight never lifts it.
-- A lifted place comes before every other, apart from those of rule 1. If it shares the typed airport
+- A lifted place comes before every other, apart from those of rule 10. If it shares the typed airport
   code or flight number, it comes first among the places that have the same fit.
 - Lifted places keep their usual order among themselves, and count toward the limit.
 - A lifted place is still listed under its best match. That may be another text than the one that

@@ -74,10 +74,10 @@ test "a place is lifted though it wouldn't have made the list" {
     == ["[Sa]ndwich Café 13"] + List.filled_by(7, n => "[Sa]nta {n + 1} 13")
 }
 
-test "a typed airport code stays ahead of a lifted place, but an airline's code doesn't" {
+test "a typed airport code stays ahead of a lifted place, but no other kind's code does" {
   entries = [
     featured("Sandwich Café"),
-    Entry { ..place("Servicios Aéreos", ["SAN"]), kind: :airline },
+    Entry { ..place("Servicios Aéreos", ["SAN"]), kind: each(Kind.airline, Kind.shop) },
     place("San Diego", ["SAN"]),
   ]
 
