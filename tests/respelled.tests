@@ -1,0 +1,36 @@
+// Names that can be written correctly in more than one way.
+
+import typeahead { Directory, Entry, Hit }
+
+fn places(names: [Text]) -> List<Entry> {
+  names.map(name => Entry { id: name, kind: :destination, name })
+}
+
+// Shows a hit's highlights and score, and any fit but partial.
+fn described(hit: Hit) -> Text {
+  var text = "{hit.marked("[", "]")} {hit.score}"
+  if hit.fit is not :partial { text.add(" {hit.fit.name}") }
+  text
+}
+
+fn found(entries: [Entry], typed: Str) -> List<Text> {
+  Directory(entries).search(typed).map(described)
+}
+
+// These are ലണ്ടൻ and ജർമ്മനി, which look the same in both forms.
+const older_london = "ലണ്ട\u{d28}\u{d4d}\u{200d}"
+const newer_london = "ലണ്ട\u{d7b}"
+const older_germany = "ജ\u{d30}\u{d4d}\u{200d}മ്മനി"
+const newer_germany = "ജ\u{d7c}മ്മനി"
+
+test "a name with a chillu in the older form is found by either form" {
+  expect found(places([older_london]), each(newer_london, older_london))
+    == ["[{older_london}] 33 whole_name"]
+}
+
+test "a name with a chillu in the newer form is found by the older, or by its consonant" {
+  entries = places([newer_london, newer_germany])
+  expect found(entries, older_london) == ["[{newer_london}] 33 whole_name"]
+  expect found(entries, older_germany) == ["[{newer_germany}] 43 whole_name"]
+  expect found(entries, "ലണ്ടന") == ["[{newer_london}] 28"]
+}
