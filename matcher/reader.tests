@@ -173,8 +173,23 @@ const large_kana = "あいうえおつやゆよわかけこゐゑを"
 
 test "every small kana is read as its large one" { expect words(small_kana) == words(large_kana) }
 
+// Every letter that Unicode calls a chillu, and the consonants that they're the final forms of.
+const chillus = chars_in([(0xd54, 0xd56), (0xd7a, 0xd7f)])
+const chillu_consonants = "മയഴണനരലളക".char_list()
+
+test "every chillu is read as its consonant and a virama, as its older form is" {
+  for at, chillu in chillus {
+    plain = "{chillu_consonants[at]}\u{d4d}"
+    for form in ["{chillu}", "{plain}\u{200d}"] {
+      expect words("{form} അ{form}മ {form}1") == "{plain} അ{plain}മ {plain}.1"
+      expect sources(form) == [form, form]
+    }
+  }
+}
+
 test "every other letter is read as itself, as қ and ー are" {
-  others = Set.of(respelled.char_list() + small_kana.char_list() + apostrophes + invisibles)
+  others =
+    Set.of(respelled.char_list() + small_kana.char_list() + chillus + apostrophes + invisibles)
   for char in chars_in([(0, 0x1ffff)]) {
     letter = unicode.fold_char(char)
     if not unicode.is_letter(char) or others.has(letter) { continue }

@@ -18,7 +18,7 @@ pub fn letters(text: Str) -> List<Letter> {
       :apostrophe => if before is not :gap { before = :lower }
       :invisible => {}
       :upper | :lower | :digit | :han => {
-        for char in base.char_list() + written[1..].filter(is_letter_mark) {
+        for char in base.char_list() + written[1..].filter(part => not is_accent(part)) {
           starts_word = sort != before and not (before is :upper and sort is :lower)
           found.push(Letter { char, span, starts_word, follows_gap: before is :gap })
           before = sort
@@ -32,12 +32,12 @@ pub fn letters(text: Str) -> List<Letter> {
 
 pub fn fold(text: Str) -> List<Char> { letters(text).map(letter => letter.char) }
 
-// Cuts the text before each character that isn't a mark on the one before it.
+// Cuts the text before each character that isn't a mark on the one before it, or joined to it.
 pub fn characters(text: Str) -> List<Span> {
   var spans = List<Span>(), start: Size = 0
   for char in text.chars {
     end = start + char.utf8_size()
-    if is_accent(char) or is_letter_mark(char) {
+    if is_accent(char) or is_letter_mark(char) or is_joined(text[..start], char) {
       spans[spans.size - 1].end = end
     } else {
       spans.push(Span { start, end })
@@ -49,13 +49,20 @@ pub fn characters(text: Str) -> List<Span> {
   spans
 }
 
-fn is_accent(char: Char) -> Bool {
-  char is '\u{301}' | '\u{306}' | '\u{3099}' | '\u{64e}' | '\u{93c}'
+// Malayalam's virama joins two consonants in one syllable.
+fn is_joined(before: Str, char: Char) -> Bool {
+  char is 'ക'..='ഹ' and before.trim_suffix("\u{200d}").ends_with("\u{d4d}")
 }
 
-// These are two of Hindi's vowel signs, its nasal dot, and two of Thai's tones.
+// A joiner is invisible, but it stays with its character as an accent does.
+fn is_accent(char: Char) -> Bool {
+  char is '\u{301}' | '\u{306}' | '\u{3099}' | '\u{64e}' | '\u{93c}' | '\u{200d}'
+}
+
+// These are two of Hindi's vowel signs, its nasal dot, two of Thai's tones, and a vowel sign and
+// the virama of Malayalam.
 fn is_letter_mark(char: Char) -> Bool {
-  char is '\u{93e}' | '\u{94b}' | '\u{902}' | '\u{e48}' | '\u{e49}'
+  char is '\u{93e}' | '\u{94b}' | '\u{902}' | '\u{e48}' | '\u{e49}' | '\u{d3f}' | '\u{d4d}'
 }
 
 // Each group is the plain letters, and then the characters that are read as them.
@@ -72,6 +79,7 @@ const small_letters = readings(
   "a:áãâａ e:éế i:íı o:öøố u:ü ss:ß ae:æ th:þ fi:ﬁ и:й ه:ة е:ё σ:σς ग:ग\u{95a} व:व ー:ー カ:ガ キ:ギ ク:グㇰ ケ:ゲ コ:ゴ"
     + " サ:ザ シ:ジ ス:ズ セ:ゼ ソ:ゾ タ:ダ チ:ヂ ツ:ヅッっつｯ テ:デ ト:ドとどﾄ ハ:バパ ヒ:ビピ フ:ブプ ヘ:ベペ ホ:ボポ"
     + " ア:ァ イ:ィ ウ:ゥ エ:ェ オ:ォ ヤ:ャ ユ:ュ ヨ:ョょよｮﾖ ワ:ヮ"
+    + " ന്:\u{d7b} ര്:\u{d7c} മ്:\u{d54}"
 )
 
 fn describe(written: Char) -> (Text, Sort) {
@@ -79,7 +87,7 @@ fn describe(written: Char) -> (Text, Sort) {
   if small_letters.get(written) is some(plain) { return (plain, :lower) }
 
   match written {
-    'a'..='z' | 'а'..='я' | 'ا'..='ي' | 'ァ'..='ン' | 'ㄱ' | 'ㅏ' | 'қ' | 'ม' =>
+    'a'..='z' | 'а'..='я' | 'ا'..='ي' | 'ァ'..='ン' | 'ㄱ' | 'ㅏ' | 'қ' | 'ม' | 'ക'..='ഹ' =>
       ("{written}", :lower)
     'A'..='Z' | 'А'..='Я' => ("{shifted(written, 32)}", :upper)
     '0'..='9' => ("{written}", :digit)

@@ -2,7 +2,7 @@
 // and shared codes are common.
 
 import random { Rng }
-import typeahead { Directory, Entry, Hit, Kind }
+import typeahead { Directory, Entry, Fit, Hit, Kind }
 import ./alphabets { characters, fold, letters }
 import ./plain
 
@@ -24,7 +24,16 @@ const variants = pieces(
     + "|'\u{301}|'\u{200c}"
 )
 
-const every_alphabet = [usual, lookalikes, unusual, variants]
+// In each alphabet, = joins the correct ways to write one thing.
+const alike = [ways("\u{d7b}=ന്\u{200d}=ന്|\u{d7c}=ര്\u{200d}=ര്|\u{d54}=മ്\u{200d}=മ്|ന|മ|നി| ")]
+
+fn ways(list: Str) -> List<List<Text>> {
+  list.split('|').map(thing => thing.split('=').map(way => "{way}"))
+}
+
+const every_way = alike.flat_map(things => things.flat_map(thing => copy thing))
+
+const every_alphabet = [usual, lookalikes, unusual, variants, every_way]
 
 type Maker { rng: Rng, alphabet: List<Text> }
 
@@ -362,6 +371,35 @@ test "a place that's listed for a small kana is listed while that kana is still 
     longer = maker.text(6)
     expect directory.search("{longer}{large}", forgive_slip: true)
       == directory.search("{longer}{small}", forgive_slip: true)
+  }
+}
+
+// Makers with one seed make the same things, but each writes them in a mixture of its own.
+fn writer_of(things: [List<Text>], seed: u64, edit rng: Rng) -> Maker {
+  Maker(seed, (things + things).map(thing => copy thing[rng.below(thing.size)]))
+}
+
+fn Maker.partly_featured(edit self) -> Directory {
+  Directory(@entries(12, 6).map(entry => Entry { ..entry, is_featured: @rng.chance(0.3) }))
+}
+
+fn standings(hits: [Hit]) -> List<(Text, Fit, Int, Bool)> {
+  hits.map(hit => (copy hit.id, hit.fit, hit.score, hit.left_out is none))
+}
+
+// This doesn't rely on how the plain version reads.
+test "no correct way to write or type a name changes the places, fits or scores" (seed: u64) {
+  set_time_limit(120s)
+  var rng = random.new(seed)
+  for things in alike {
+    var one = writer_of(things, seed, edit rng), other = writer_of(things, seed, edit rng)
+    (directory, rewritten) = (one.partly_featured(), other.partly_featured())
+    for forgive_slip in [false, false, true, true] {
+      (typed, retyped) = (one.text(5), other.text(5))
+      expected = (typed, standings(directory.search(typed, 8, forgive_slip)))
+      expect (typed, standings(directory.search(retyped, 8, forgive_slip))) == expected
+      expect (typed, standings(rewritten.search(typed, 8, forgive_slip))) == expected
+    }
   }
 }
 
