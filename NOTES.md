@@ -46,6 +46,8 @@
 - þ is read as "th", as ß is read as "ss". ة is read as ه.
 - The mark on й is an accent, as are those on ё, ї, ў, ґ and the like. қ and the other letters that an
   alphabet adds to Russian's are letters of their own, so such a place needs an alias.
+- A Malayalam chillu is read as its consonant and a virama, like its older form with U+200D. So
+  ൺ ൻ ർ ൽ ൾ ൿ are ണ് ന് ര് ല് ള് ക്, and U+0D54 to U+0D56 are മ് യ് ഴ്.
 - Korean is compared key by key, so a half-typed syllable or initial consonants alone will match.
 - The marks of Arabic and Hebrew count as accents. So does the nukta, in any script. That's any mark
   that Unicode names or classes as one, such as Javanese's cecak telu, but not Burmese's dot below,

@@ -155,6 +155,16 @@ fn keys_for(part: Char) -> Text? {
     'й' => "и"
     'þ' => "th"
     'ة' => "ه"
+    // Malayalam's chillus were once written this way, and then a joiner. Many names still are.
+    'ൺ' => "ണ്"
+    'ൻ' => "ന്"
+    'ർ' => "ര്"
+    'ൽ' => "ല്"
+    'ൾ' => "ള്"
+    'ൿ' => "ക്"
+    'ൔ' => "മ്"
+    'ൕ' => "യ്"
+    'ൖ' => "ഴ്"
     else => east_asian.keys_for(part)
   }
 }
