@@ -34,3 +34,15 @@ test "a name with a chillu in the newer form is found by the older, or by its co
   expect found(entries, older_germany) == ["[{newer_germany}] 43 whole_name"]
   expect found(entries, "ലണ്ടന") == ["[{newer_london}] 28"]
 }
+
+test "Yerevan is found with և, եւ or եվ, in either case" {
+  entries = places(["Երևան", "ԵՐԵՎԱՆ", "Երեւան"])
+  expect found(entries, each("Երևան", "ԵՐԵՎԱՆ", "ԵՐԵՒԱՆ"))
+    == ["[Երևան] 33 whole_name", "[ԵՐԵՎԱՆ] 33 whole_name", "[Երեւան] 33 whole_name"]
+  expect found(entries, "ԵՐԵՎ") == ["[Երև]ան 23", "[ԵՐԵՎ]ԱՆ 23", "[Երեւ]ան 23"]
+}
+
+test "after another letter, ւ isn't վ" {
+  expect found(places(["Կուբա"]), "կու") == ["[Կու]բա 18"]
+  expect found(places(["Կուբա"]), "կով") == []
+}
