@@ -21,7 +21,16 @@ fn is_common(text: Str) -> Bool {
 
 test "the usual scripts are read by the table" {
   expect is_common(
-    each("São Paulo", "O’Hare", "Шереметьево", "مطار دبي", "羽田エアポート", "광주ㄱ")
+    each(
+      "São Paulo",
+      "O’Hare",
+      "Шереметьево",
+      "مطار دبي",
+      "羽田エアポート",
+      "광주ㄱ",
+      "Կուբա",
+      "ԿՈՒԲԱ",
+    )
   )
   expect not is_common(each("Zu\u{308}rich", "Gießen", "गोवा", "\u{24e61}"))
 }
@@ -34,6 +43,16 @@ test "each character of the table is read as the reader does, beside every kind 
   }
 }
 
+test "each character of the table is read as the reader does, before ւ and after ե" {
+  set_time_limit(120s)
+  for code in 0..roles.size {
+    char = char_at(code)
+
+    // They're tried apart, since one pair that the table lacks sends a whole text to the reader.
+    for pair in ["{char}ւ", "{char}Ւ", "ե{char}"] { expect_as_read(pair) }
+  }
+}
+
 test "each later character is read as the reader does" {
   set_time_limit(120s)
   for code in roles.size..0x1_0000 {
@@ -42,7 +61,7 @@ test "each later character is read as the reader does" {
   }
 }
 
-const pieces: List<Text> = "a|B|7| |'|’|ʾ|ẚ|þ|ょ|\u{95a}|\u{93c}|\r|\n|é|\u{301}|ß|ŉ|Я|ب|東|ド|\u{3099}|가|괅|\u{11a8}|ㄱ|\u{200d}|✈".split(
+const pieces: List<Text> = "a|B|7| |'|’|ʾ|ẚ|þ|ょ|\u{95a}|\u{93c}|\r|\n|é|\u{301}|ß|ŉ|Я|ب|東|ド|\u{3099}|가|괅|\u{11a8}|ㄱ|\u{200d}|✈|ե|ւ|և".split(
   '|'
 ).map(piece => "{piece}")
 

@@ -253,6 +253,27 @@ test "' is a gap when a mark that counts as a letter follows it" {
   expect words("a'{each('\u{93e}', '\u{e48}', '\u{345}')}b") == "a b"
 }
 
+test "two Armenian characters are read as they're spelled out, in any case, but եւ is եվ" {
+  // The last two ranges are ligatures, such as և and ﬔ.
+  armenian = chars_in([(0x531, 0x556), (0x561, 0x586), (0x587, 0x587), (0xfb13, 0xfb17)])
+  for first in armenian {
+    for second in armenian {
+      pair = "{first}{second}"
+      expect (pair, folded(pair)) == (pair, unicode.fold_full(pair).replace("եւ", "եվ").char_list())
+    }
+  }
+}
+
+test "ւ is still straight after ե past an accent or an invisible character, but nothing else" {
+  for ignored in accents() + invisibles {
+    expect (Int(ignored), words("ե{ignored}ւ")) == (Int(ignored), "եվ")
+  }
+
+  for between in apostrophes + " -՛✈1a".char_list() {
+    expect (between, folded("ե{between}ւ").last()) == (between, some('ւ'))
+  }
+}
+
 test "any other punctuation, symbol, space or control character is a gap" {
   for char in chars_in([(0, 0x1ffff)]) {
     label = unicode.category(char).label

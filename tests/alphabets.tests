@@ -9,10 +9,13 @@ pub data Letter { char: Char, span: Span, starts_word: Bool, follows_gap: Bool }
 type Sort = gap | apostrophe | invisible | upper | lower | digit | han
 
 pub fn letters(text: Str) -> List<Letter> {
-  var found = List<Letter>(), before = Sort.gap
+  var found = List<Letter>(), before = Sort.gap, last_plain = ""
   for span in characters(text) {
     written = text[span.start..span.end].char_list()
-    (base, sort) = describe(written[0])
+    (plain, sort) = describe(written[0])
+    base: Text = if last_plain == "ե" and plain == "ւ" { "վ" } else { plain }
+    if sort is not :invisible { last_plain = plain }
+
     match sort {
       :gap => before = :gap
       :apostrophe => if before is not :gap { before = :lower }
@@ -73,13 +76,13 @@ fn readings(groups: Str) -> Map<Char, Text> {
   }))
 }
 
-const capitals = readings("a:ÁＡ o:Ø ae:Æ th:Þ i:İ и:Й е:Ё σ:Σ")
+const capitals = readings("a:ÁＡ o:Ø ae:Æ th:Þ i:İ и:Й е:Ё σ:Σ ե:Ե ւ:Ւ վ:Վ")
 
 const small_letters = readings(
   "a:áãâａ e:éế i:íı o:öøố u:ü ss:ß ae:æ th:þ fi:ﬁ и:й ه:ة е:ё σ:σς ग:ग\u{95a} व:व ー:ー カ:ガ キ:ギ ク:グㇰ ケ:ゲ コ:ゴ"
     + " サ:ザ シ:ジ ス:ズ セ:ゼ ソ:ゾ タ:ダ チ:ヂ ツ:ヅッっつｯ テ:デ ト:ドとどﾄ ハ:バパ ヒ:ビピ フ:ブプ ヘ:ベペ ホ:ボポ"
     + " ア:ァ イ:ィ ウ:ゥ エ:ェ オ:ォ ヤ:ャ ユ:ュ ヨ:ョょよｮﾖ ワ:ヮ"
-    + " ന്:\u{d7b} ര്:\u{d7c} മ്:\u{d54}"
+    + " ന്:\u{d7b} ര്:\u{d7c} മ്:\u{d54} եվ:և ե:ե ւ:ւ վ:վ ո:ո"
 )
 
 fn describe(written: Char) -> (Text, Sort) {

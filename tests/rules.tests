@@ -25,7 +25,10 @@ const variants = pieces(
 )
 
 // In each alphabet, = joins the correct ways to write one thing.
-const alike = [ways("\u{d7b}=ന്\u{200d}=ന്|\u{d7c}=ര്\u{200d}=ര്|\u{d54}=മ്\u{200d}=മ്|ന|മ|നി| ")]
+const alike = [
+  ways("\u{d7b}=ന്\u{200d}=ന്|\u{d7c}=ര്\u{200d}=ര്|\u{d54}=മ്\u{200d}=മ്|ന|മ|നി| "),
+  ways("և=եւ=եվ=ե\u{ad}ւ|Եւ=Եվ|ԵՒ=ԵՎ|ե|Ե|ւ|Ւ|վ|ո|'| "),
+]
 
 fn ways(list: Str) -> List<List<Text>> {
   list.split('|').map(thing => thing.split('=').map(way => "{way}"))
@@ -220,10 +223,11 @@ fn expect_highlights(hit: Hit, typed: Str) {
   spans = hit.highlights
   for i in 1..spans.size { expect spans[i - 1].end < spans[i].start }
 
+  name = letters(hit.matched)
   lit = spans.flat_map(span => {
     whole = characters(hit.matched).filter(one => span.start <= one.start and one.end <= span.end)
     expect whole.first()?.start == span.start and whole.last()?.end == span.end
-    whole.map(one => fold(hit.matched[one.start..one.end]))
+    whole.map(one => name.filter(letter => letter.span == one).map(letter => letter.char))
   })
 
   query = letters(typed)
