@@ -48,6 +48,9 @@
   alphabet adds to Russian's are letters of their own, so such a place needs an alias.
 - A Malayalam chillu is read as its consonant and a virama, like its older form with U+200D. So
   ൺ ൻ ർ ൽ ൾ ൿ are ണ് ന് ര് ല് ള് ക്, and U+0D54 to U+0D56 are മ് യ് ഴ്.
+- Armenian's և, եւ and եվ are all read as the two letters եվ, in either case. Anywhere but straight
+  after ե, ւ is a letter of its own. An accent or an invisible character between the two doesn't part
+  them, but a space, a symbol or any punctuation does, even an apostrophe.
 - Korean is compared key by key, so a half-typed syllable or initial consonants alone will match.
 - The marks of Arabic and Hebrew count as accents. So does the nukta, in any script. That's any mark
   that Unicode names or classes as one, such as Javanese's cecak telu, but not Burmese's dot below,

@@ -121,6 +121,9 @@ const gap_kind = 4
 const apostrophe_kind = 5
 const unusual_kind = 6
 
+// The kind of ւ is this plus the number of its shape. Most Armenian names have one, in ու.
+const yiwn_kind = 7
+
 const small_kind = Int(Shape.small)
 
 // For each character up to the end of kana and Korean's keys, its letter above a byte for its kind.
@@ -131,6 +134,7 @@ fn char_at(code: Int) -> Char { Char.of(u32(code)) else panic("it isn't a surrog
 fn packed(role: Role) -> u32 {
   match role {
     :letter(folded, shape) => u32(Int(folded) * 256 + Int(shape))
+    :yiwn(shape) => u32(Int('ւ') * 256 + yiwn_kind + Int(shape))
     :gap => gap_kind
     :apostrophe => apostrophe_kind
     :unusual => unusual_kind
@@ -180,6 +184,11 @@ inline fn step_at(bytes: [u8], at: Size, previous: Previous) -> Step? {
     kind = Int(role & 0xff)
     if kind < gap_kind { return letter_step(end, previous, role >> 8, kind) }
     if kind == unusual_kind { return none }
+    if kind >= yiwn_kind {
+      if ends_with_ech(bytes[..at]) { return none }
+      return letter_step(end, previous, role >> 8, kind - yiwn_kind)
+    }
+
     return Step {
       end,
       previous: if kind == gap_kind or previous == gap_kind { gap_kind } else { small_kind },
@@ -197,6 +206,8 @@ inline fn step_at(bytes: [u8], at: Size, previous: Previous) -> Step? {
     ending: (code - first_syllable) % endings,
   }
 }
+
+fn ends_with_ech(bytes: [u8]) -> Bool { bytes.ends_with("ե") or bytes.ends_with("Ե") }
 
 // Returns a character of up to three bytes, and where it ends.
 inline fn decode(bytes: [u8], at: Size) -> (Size, Size)? {

@@ -71,7 +71,12 @@ pub fn boundary_after(previous: Shape?, shape: Shape) -> Boundary {
   if is_change(before, shape) { :change } else { :inside_word }
 }
 
-type Reader { letters: List<Reading> = [], previous: Shape? = none }
+type Reader {
+  letters: List<Reading> = [],
+  previous: Shape? = none,
+  // The last letter is Armenian's ե, and no gap or apostrophe has come since.
+  is_after_ech: Bool = false,
+}
 
 // It has read everything before the character from `start` to `end`, and perhaps some of that.
 spec fn Reader.is_at(self, start: Int, end: Int) -> Bool {
@@ -88,11 +93,18 @@ spec fn Reader.is_at(self, start: Int, end: Int) -> Bool {
 inline fn Reader.add(edit self, folded: Char, shape: Shape, span: Span) {
   @letters.push(Reading { folded, boundary: boundary_after(@previous, shape), span })
   @previous = shape
+  @is_after_ech = folded == 'ե'
+}
+
+inline fn Reader.pass_gap(edit self) {
+  @previous = none
+  @is_after_ech = false
 }
 
 // Only a capital starts a word after an apostrophe, so "O'Hare" has two words and "Peet's" has one.
 fn Reader.pass_apostrophe(edit self) {
   if @previous is not none { @previous = :small }
+  @is_after_ech = false
 }
 
 inline fn Reader.read_ascii(edit self, byte: u8, at: Size) {
@@ -102,7 +114,7 @@ inline fn Reader.read_ascii(edit self, byte: u8, at: Size) {
     'A'..='Z' => @add(Char(byte.lower_ascii()), :capital, span)
     '0'..='9' => @add(Char(byte), :digit, span)
     '\'' => @pass_apostrophe()
-    else => @previous = none
+    else => @pass_gap()
   }
 }
 
@@ -115,7 +127,7 @@ fn Reader.read(edit self, character: Str, at: Size) {
   // This comes before decomposing, which would turn ™ into the letters TM.
   if unicode.is_punctuation_or_symbol(first) {
     is_apostrophe = first is '‘' | '’' or (first == '\'' and starts_with_ignored(character[1..]))
-    if is_apostrophe { @pass_apostrophe() } else { @previous = none }
+    if is_apostrophe { @pass_apostrophe() } else { @pass_gap() }
     return
   }
 
@@ -131,7 +143,10 @@ fn Reader.read(edit self, character: Str, at: Size) {
     } else if unicode.digit_value(part) is some(value) {
       @add(Char(u8('0' + value)), :digit, span)
     } else if is_gap(part) {
-      @previous = none
+      @pass_gap()
+    } else if part == 'ւ' and @is_after_ech {
+      // և decomposes to the classical spelling եւ, but Armenia now writes եվ.
+      @add('վ', shape, span)
     } else if keys_for(part) is some(keys) {
       for key in keys.chars {
         invariant if was_there { @is_at(at, span.end) }
@@ -207,7 +222,8 @@ fn is_gap(part: Char) -> Bool {
 
 // What a character does wherever it stands, so long as no `:unusual` one is beside it. An unusual
 // one joins its neighbor, as an accent does, or holds several letters, or is ignored.
-pub type Role = letter(Char, Shape) | gap | apostrophe | unusual
+// Armenian's `:yiwn`, ւ, is a letter like any other unless it comes after ե.
+pub type Role = letter(Char, Shape) | yiwn(Shape) | gap | apostrophe | unusual
 
 pub fn role_of(char: Char) -> Role {
   if unicode.grapheme_count("a{char}{char}a") != 4 { return :unusual }
@@ -218,6 +234,7 @@ pub fn role_of(char: Char) -> Role {
   match (reader.letters[..], reader.previous) {
     ([], none) => :gap
     ([], some(:small)) => :apostrophe
+    ([only], some(shape)) if only.folded == 'ւ' => :yiwn(shape)
     ([only], some(shape)) if unicode.nfkd("{char}").char_list().all(part => is_plain(part)) =>
       :letter(only.folded, shape)
     else => :unusual
