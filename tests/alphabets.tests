@@ -57,9 +57,9 @@ fn is_joined(before: Str, char: Char) -> Bool {
   char is 'ക'..='ഹ' and before.trim_suffix("\u{200d}").ends_with("\u{d4d}")
 }
 
-// A joiner is invisible, but it stays with its character as an accent does.
+// A joiner or a non-joiner is invisible, but it stays with its character as an accent does.
 fn is_accent(char: Char) -> Bool {
-  char is '\u{301}' | '\u{306}' | '\u{3099}' | '\u{64e}' | '\u{93c}' | '\u{200d}'
+  char is '\u{301}' | '\u{306}' | '\u{3099}' | '\u{64e}' | '\u{93c}' | '\u{200c}' | '\u{200d}'
 }
 
 // These are two of Hindi's vowel signs, its nasal dot, two of Thai's tones, and a vowel sign and
@@ -98,7 +98,7 @@ fn describe(written: Char) -> (Text, Sort) {
     '가'..='힣' => (korean_keys(Int(written) - Int('가')), :lower)
     '一'..='\u{9fff}' | '\u{20000}'..='\u{2a6df}' => ("{written}", :han)
     '\'' | '‘' | '’' | 'ʻ' | 'ʼ' | 'ʾ' | 'ʿ' => ("", :apostrophe)
-    '\u{ad}' | '\u{200b}' | '\u{200c}' | '\u{200f}' | '\u{feff}' => ("", :invisible)
+    '\u{ad}' | '\u{200b}' | '\u{200f}' | '\u{feff}' => ("", :invisible)
     '\0'..='\u{7f}' | '–' | '™' | '✈' => ("", :gap)
     else => panic("the plain version doesn't know this character")
   }

@@ -21,7 +21,7 @@ const unusual = pieces(
 // Some of these are read alike, and some only look alike.
 const variants = pieces(
   "t|T|h|þ|Þ|ة|ه| |'|‘|ʻ|ʼ|ʾ|ʿ|\u{200b}|\u{200f}|\u{feff}|к|қ|ग|गं|ม|ม่|ม้|ょ|よ|ｮ|ヨ|ㇰ|ク|ग\u{93c}|\u{95a}"
-    + "|'\u{301}|'\u{200c}"
+    + "|'\u{301}|'\u{200c}|ه\u{200c}"
 )
 
 // In each alphabet, = joins the correct ways to write one thing.

@@ -131,3 +131,7 @@ test "an ordinary hit leaves nothing out" {
   expect ordinary(entries, "hare") == ["O'\u{200c}[hare] 15"]
   expect forgiving(entries, "hare") == ["O'\u{200c}[hare] 15"]
 }
+
+test "a non-joiner is struck out with the letter that it follows" {
+  expect forgiving([place("O'Hare")], "o'z\u{200c}hare") == ["[O]'[Hare] 20 o'(z\u{200c})hare"]
+}
