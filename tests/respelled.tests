@@ -46,3 +46,16 @@ test "after another letter, ւ isn't վ" {
   expect found(places(["Կուբա"]), "կու") == ["[Կու]բա 18"]
   expect found(places(["Կուբա"]), "կով") == []
 }
+
+test "Persian's ۀ matches ه, with or without a hamza" {
+  (apart, joined) = ("ایالات متحد\u{647}\u{654} آمریکا", "ایالات متحد\u{6c0} آمریکا")
+  expect found(places([apart, joined]), each(apart, joined, "ایالات متحد\u{647} آمریکا")) == [
+    "[ایالات] [متحد\u{647}\u{654}] [آمریکا] 94 whole_name",
+    "[ایالات] [متحد\u{6c0}] [آمریکا] 94 whole_name",
+  ]
+}
+
+test "Kurdish's ە matches ه" {
+  erbil = "\u{647}\u{6d5}ولێر"
+  expect found(places([erbil]), "\u{647}\u{647}ولێر") == ["[{erbil}] 33 whole_name"]
+}
