@@ -78,6 +78,24 @@ test "every accented Latin, Greek or Cyrillic letter reads as its plain one" {
   }
 }
 
+// Each Arabic letter that has a hamza or a madda built in, and the letter that it shows under that.
+const marked_arabic = "\u{622}\u{623}\u{624}\u{625}\u{626}\u{6c0}\u{6c2}\u{6d3}".char_list()
+const unmarked_arabic = "\u{627}\u{627}\u{648}\u{627}\u{64a}\u{647}\u{6c1}\u{6d2}".char_list()
+
+test "every Arabic letter with a hamza or a madda reads as the one that it shows, in every form" {
+  for char in chars_in([(0, 0x1ffff)]) {
+    if unicode.script(char) is not :arabic { continue }
+    if unicode.nfd("{char}") != "{char}" { expect marked_arabic.has(char) }
+
+    // This undoes a presentation form or a ligature.
+    for part in unicode.nfkc("{char}").chars {
+      at = marked_arabic.find(part) else continue
+      shown = unicode.nfkc("{char}").replace("{part}", "{unmarked_arabic[at]}")
+      expect (char, folded("{char}")) == (char, folded(shown))
+    }
+  }
+}
+
 // Unicode's blocks of diacritical marks, and then those that hold Cyrillic's, Hebrew's, Arabic's
 // and kana's marks. The rest are rare marks that several scripts share, such as Vedic and musical
 // ones.
@@ -155,10 +173,10 @@ test "every other mark is a letter, as Thai's tones and Hindi's virama are" {
 }
 
 // Unicode doesn't decompose these, and yet they're read as other letters, or as none.
-const respelled = "æðøßþđħıĸłŋœŧƀɓƃɔƈɖɗƌǝəɛƒɠɣɩɨƙƚɲƞɵƥʃƭʈʊʋƴƶʒǥȥⱥȼⱦʉʌɇɉɋɍɏґةىکیـ"
+const respelled = "æðøßþđħıĸłŋœŧƀɓƃɔƈɖɗƌǝəɛƒɠɣɩɨƙƚɲƞɵƥʃƭʈʊʋƴƶʒǥȥⱥȼⱦʉʌɇɉɋɍɏґة\u{6d5}ىکیـ"
 
 test "those letters are read as their plain spellings, in either case" {
-  plain = "aedossthdhiklnoetbbbocdddeeefggiiklnnopsttuvyzzgzactuvejqryгهيكي"
+  plain = "aedossthdhiklnoetbbbocdddeeefggiiklnnopsttuvyzzgzactuvejqryгههيكي"
   expect folded(each(respelled, unicode.upper(respelled))) == plain.char_list()
 }
 

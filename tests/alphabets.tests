@@ -59,7 +59,8 @@ fn is_joined(before: Str, char: Char) -> Bool {
 
 // A joiner or a non-joiner is invisible, but it stays with its character as an accent does.
 fn is_accent(char: Char) -> Bool {
-  char is '\u{301}' | '\u{306}' | '\u{3099}' | '\u{64e}' | '\u{93c}' | '\u{200c}' | '\u{200d}'
+  char is '\u{301}' | '\u{306}' | '\u{3099}' | '\u{64e}' | '\u{654}' | '\u{93c}'
+    or char is '\u{200c}' | '\u{200d}'
 }
 
 // These are two of Hindi's vowel signs, its nasal dot, two of Thai's tones, and a vowel sign and
@@ -79,7 +80,7 @@ fn readings(groups: Str) -> Map<Char, Text> {
 const capitals = readings("a:ÁＡ o:Ø ae:Æ th:Þ i:İ и:Й е:Ё σ:Σ ե:Ե ւ:Ւ վ:Վ")
 
 const small_letters = readings(
-  "a:áãâａ e:éế i:íı o:öøố u:ü ss:ß ae:æ th:þ fi:ﬁ и:й ه:ة е:ё σ:σς ग:ग\u{95a} व:व ー:ー カ:ガ キ:ギ ク:グㇰ ケ:ゲ コ:ゴ"
+  "a:áãâａ e:éế i:íı o:öøố u:ü ss:ß ae:æ th:þ fi:ﬁ и:й ه:ة\u{6c0}\u{6d5} е:ё σ:σς ग:ग\u{95a} व:व ー:ー カ:ガ キ:ギ ク:グㇰ ケ:ゲ コ:ゴ"
     + " サ:ザ シ:ジ ス:ズ セ:ゼ ソ:ゾ タ:ダ チ:ヂ ツ:ヅッっつｯ テ:デ ト:ドとどﾄ ハ:バパ ヒ:ビピ フ:ブプ ヘ:ベペ ホ:ボポ"
     + " ア:ァ イ:ィ ウ:ゥ エ:ェ オ:ォ ヤ:ャ ユ:ュ ヨ:ョょよｮﾖ ワ:ヮ"
     + " ന്:\u{d7b} ര്:\u{d7c} മ്:\u{d54} եվ:և ե:ե ւ:ւ վ:վ ո:ո"
