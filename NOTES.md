@@ -43,7 +43,7 @@
   aliases, codes and flights.
 - Hiragana matches katakana, and voicing marks count as accents. A small kana is read as its large
   one, in hiragana, katakana and half-width. ー is a letter.
-- þ is read as "th", as ß is read as "ss". ة is read as ه.
+- þ is read as "th", as ß is read as "ss". ة, ۀ (U+06C0) and ە (U+06D5) are read as ه.
 - The mark on й is an accent, as are those on ё, ї, ў, ґ and the like. қ and the other letters that an
   alphabet adds to Russian's are letters of their own, so such a place needs an alias.
 - A Malayalam chillu is read as its consonant and a virama, like its older form with U+200D. So

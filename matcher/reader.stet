@@ -170,6 +170,8 @@ fn keys_for(part: Char) -> Text? {
     'й' => "и"
     'þ' => "th"
     'ة' => "ه"
+    // Persian's ۀ decomposes to this and a hamza, though it looks like ه with one.
+    '\u{6d5}' => "ه"
     // Malayalam's chillus were once written this way, and then a joiner. Many names still are.
     'ൺ' => "ണ്"
     'ൻ' => "ന്"
