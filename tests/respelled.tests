@@ -59,3 +59,13 @@ test "Kurdish's ە matches ه" {
   erbil = "\u{647}\u{6d5}ولێر"
   expect found(places([erbil]), "\u{647}\u{647}ولێر") == ["[{erbil}] 33 whole_name"]
 }
+
+test "the emoji ℹ️ is a symbol, so it doesn't keep a featured place from the top" {
+  emoji = each("\u{2139}\u{fe0f}", "\u{2139}")
+  desk = Entry { id: "desk", kind: :shop, name: "{emoji} Information", is_featured: true }
+  entries = places(["Innsbruck", "Indianapolis"]) + [desk]
+  expect found(entries, "in") == ["{emoji} [In]formation 13", "[In]nsbruck 13", "[In]dianapolis 13"]
+  expect found(entries, "i") == ["{emoji} [I]nformation 8", "[I]nnsbruck 8", "[I]ndianapolis 8"]
+  expect found(entries, "information") == ["{emoji} [Information] 58 whole_name"]
+  expect found(entries, each("\u{2139}\u{fe0f}", "\u{2139}")) == []
+}
