@@ -301,6 +301,37 @@ test "any other punctuation, symbol, space or control character is a gap" {
   }
 }
 
+test "every emoji but the keycaps' digits is a gap, whatever its category" {
+  ranges = unicode.property_ranges("Emoji") else panic("it's one of Unicode's properties")
+  for emoji in chars_in(ranges.chunks(2).map(range => (range[0], range[1]))) {
+    if emoji.is_digit() { continue }
+
+    for form in ["{emoji}", "{emoji}\u{fe0f}", "{emoji}\u{fe0e}"] {
+      expect (form, words("{form}a{form}b{form}")) == (form, "a b")
+      expect sources("{form} a") == ["a"]
+    }
+  }
+}
+
+// Arabic's number sign and Malayalam's dot reph join what follows them, and the marks and the
+// joiner join what's before.
+const neighbors =
+  "aA1 '✈クեւന\u{600}\u{d4e}\u{301}\u{3099}\u{ff9e}\u{93e}\u{d4d}\u{200d}".char_list()
+
+// The two have to be as long, since the spans are compared too.
+fn expect_read_alike(one: Char, other: Char) {
+  for before in neighbors {
+    for after in neighbors {
+      text = "a{before}{one}{after}a"
+      expect (text, read_all(text)) == (text, read_all("a{before}{other}{after}a"))
+    }
+  }
+}
+
+test "ℹ is read as another emoji is, beside every kind of neighbor" {
+  expect_read_alike('\u{2139}', '☕')
+}
+
 test "every script's digits are read as 0 to 9" {
   digits = chars_in([(0, 0x1ffff)]).filter(char => unicode.category(char).label == "Nd")
   for ten in digits.chunks(10) {

@@ -57,10 +57,10 @@ fn is_joined(before: Str, char: Char) -> Bool {
   char is 'ക'..='ഹ' and before.trim_suffix("\u{200d}").ends_with("\u{d4d}")
 }
 
-// A joiner or a non-joiner is invisible, but it stays with its character as an accent does.
+// The last three are invisible, but they stay with their character as an accent does.
 fn is_accent(char: Char) -> Bool {
   char is '\u{301}' | '\u{306}' | '\u{3099}' | '\u{64e}' | '\u{654}' | '\u{93c}'
-    or char is '\u{200c}' | '\u{200d}'
+    or char is '\u{200c}' | '\u{200d}' | '\u{fe0f}'
 }
 
 // These are two of Hindi's vowel signs, its nasal dot, two of Thai's tones, and a vowel sign and
@@ -100,7 +100,7 @@ fn describe(written: Char) -> (Text, Sort) {
     '一'..='\u{9fff}' | '\u{20000}'..='\u{2a6df}' => ("{written}", :han)
     '\'' | '‘' | '’' | 'ʻ' | 'ʼ' | 'ʾ' | 'ʿ' => ("", :apostrophe)
     '\u{ad}' | '\u{200b}' | '\u{200f}' | '\u{feff}' => ("", :invisible)
-    '\0'..='\u{7f}' | '–' | '™' | '✈' => ("", :gap)
+    '\0'..='\u{7f}' | '–' | '™' | '✈' | '\u{2139}' => ("", :gap)
     else => panic("the plain version doesn't know this character")
   }
 }

@@ -29,6 +29,7 @@ const alike = [
   ways("\u{d7b}=ന്\u{200d}=ന്|\u{d7c}=ര്\u{200d}=ര്|\u{d54}=മ്\u{200d}=മ്|ന|മ|നി| "),
   ways("և=եւ=եվ=ե\u{ad}ւ|Եւ=Եվ|ԵՒ=ԵՎ|ե|Ե|ւ|Ւ|վ|ո|'| "),
   ways("\u{6c0}=\u{647}\u{654}=\u{6d5}\u{654}=\u{647}=\u{6d5}|ب|د| "),
+  ways("\u{2139}\u{fe0f}=\u{2139}=✈= |i|I|n"),
 ]
 
 fn ways(list: Str) -> List<List<Text>> {
