@@ -32,6 +32,8 @@
   and a small letter doesn't. The apostrophes are ' ‘ ’ ʻ ʼ ʾ and ʿ. Each stays one when an accent or
   an invisible character follows it. Before a mark that counts as a letter, such as a Hindi vowel
   sign, ' splits a word, though ’ doesn't.
+- ℹ (U+2139), with or without U+FE0F, is a symbol like any other emoji. It splits words, and is never
+  matched or highlighted. A directory refuses an entry that has nothing else to find it by.
 - An invisible character, such as a soft hyphen or a zero-width space, doesn't split a word.
 - Spaces and punctuation are never highlighted, and don't have to be typed, even in an exact code.
 - Digits match across scripts, and full-width letters match ordinary ones.

@@ -38,8 +38,9 @@ pub fn read_all(text: Str) -> List<Reading> {
       reader.read_ascii(byte, at)
     }
   } else {
+    replaced = with_stand_ins(text)
     var at: Size = 0
-    for character in unicode.graphemes(text) {
+    for character in unicode.graphemes(if replaced is some(other) { other[..] } else { text }) {
       invariant reader.is_at(at, at)
 
       if character.size == 1 {
@@ -53,6 +54,23 @@ pub fn read_all(text: Str) -> List<Reading> {
   }
 
   take reader.letters
+}
+
+// Unicode's category for a character isn't always what a traveler takes it for. Such a one is read
+// as another that has the right category. That has as many bytes, so the spans fit the text itself.
+table stand_in(char: Char) -> Char? {
+  // The emoji ℹ is classed as a letter, and decomposes to i.
+  '\u{2139}' => '✈'
+  else       => none
+}
+
+// Returns none if the text needs none, which saves copying it.
+fn with_stand_ins(text: Str) -> Text? {
+  if text.chars.all(char => stand_in(char) is none) { return none }
+
+  var replaced = ""
+  for char in text.chars { replaced.push_char(stand_in(char) else char) }
+  replaced
 }
 
 pub type Shape = capital | small | digit | ideograph
@@ -227,7 +245,8 @@ fn is_gap(part: Char) -> Bool {
 // Armenian's `:yiwn`, ւ, is a letter like any other unless it comes after ե.
 pub type Role = letter(Char, Shape) | yiwn(Shape) | gap | apostrophe | unusual
 
-pub fn role_of(char: Char) -> Role {
+pub fn role_of(written: Char) -> Role {
+  char = stand_in(written) else written
   if unicode.grapheme_count("a{char}{char}a") != 4 { return :unusual }
 
   // Only a gap loses track of the digit, and only an apostrophe changes it without adding a letter.
