@@ -69,3 +69,20 @@ test "the emoji ℹ️ is a symbol, so it doesn't keep a featured place from the
   expect found(entries, "information") == ["{emoji} [Information] 58 whole_name"]
   expect found(entries, each("\u{2139}\u{fe0f}", "\u{2139}")) == []
 }
+
+const uk = "グレートブリテン及び北アイルランド連合王国"
+
+test "a voicing mark that's typed by itself doesn't change the order" {
+  entries = places(["グアム", uk, "ハ\u{309c}リ"])
+  expect found(entries, each("ク\u{309b}ア", "グア"))
+    == ["[グア]ム 13", "[グ]レートブリテン及び北[ア]イルランド連合王国 12"]
+  expect found(entries, "パリ") == ["[ハ]\u{309c}[リ] 13 whole_name"]
+  expect found(entries, each("\u{309b}", "\u{309c}")) == []
+}
+
+test "a voicing mark by itself isn't struck out with the kana before it" {
+  typed = "ロント\u{309b}ク\u{309b}ン"
+  [hit] = Directory(places(["ロンドン"])).search(typed, forgive_slip: true) else panic("one hit")
+  expect described(hit) == "[ロンドン] 15"
+  expect hit.left_out.map(span => "{typed[span.start..span.end]}") == "ク"
+}
