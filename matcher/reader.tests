@@ -292,10 +292,13 @@ test "ւ is still straight after ե past an accent or an invisible character, bu
   }
 }
 
+const lone_voicing_marks = ['\u{309b}', '\u{309c}']
+
 test "any other punctuation, symbol, space or control character is a gap" {
   for char in chars_in([(0, 0x1ffff)]) {
     label = unicode.category(char).label
-    if not (label[0] is 'P' | 'S' | 'Z' or label == "Cc") or apostrophes.has(char) { continue }
+    if not (label[0] is 'P' | 'S' | 'Z' or label == "Cc") { continue }
+    if apostrophes.has(char) or lone_voicing_marks.has(char) { continue }
 
     expect (Int(char), words("a{char}b")) == (Int(char), "a b")
   }
@@ -330,6 +333,23 @@ fn expect_read_alike(one: Char, other: Char) {
 
 test "ℹ is read as another emoji is, beside every kind of neighbor" {
   expect_read_alike('\u{2139}', '☕')
+}
+
+test "a voicing mark by itself is read as a zero-width space is, beside every kind of neighbor" {
+  expect_read_alike(each(lone_voicing_marks), '\u{200b}')
+}
+
+test "no form of a voicing mark is a letter or splits a word, after any kana" {
+  marks = chars_in([(0, 0x1ffff)])
+    .filter(char => { unicode.nfkd("{char}").trim() is "\u{3099}" | "\u{309a}" })
+
+  // Each of the two can be combining, by itself or half-width.
+  expect marks.size == 6
+  for kana in chars_in([(0x3041, 0x3096), (0x30a1, 0x30fa), (0xff66, 0xff9d)]) {
+    for mark in marks {
+      expect (mark, words("{kana}{mark}ア")) == (mark, words("{kana}ア"))
+    }
+  }
 }
 
 test "every script's digits are read as 0 to 9" {

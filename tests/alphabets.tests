@@ -100,6 +100,7 @@ fn describe(written: Char) -> (Text, Sort) {
     '一'..='\u{9fff}' | '\u{20000}'..='\u{2a6df}' => ("{written}", :han)
     '\'' | '‘' | '’' | 'ʻ' | 'ʼ' | 'ʾ' | 'ʿ' => ("", :apostrophe)
     '\u{ad}' | '\u{200b}' | '\u{200f}' | '\u{feff}' => ("", :invisible)
+    '\u{309b}' | '\u{309c}' => ("", :invisible)
     '\0'..='\u{7f}' | '–' | '™' | '✈' | '\u{2139}' => ("", :gap)
     else => panic("the plain version doesn't know this character")
   }

@@ -30,6 +30,7 @@ const alike = [
   ways("և=եւ=եվ=ե\u{ad}ւ|Եւ=Եվ|ԵՒ=ԵՎ|ե|Ե|ւ|Ւ|վ|ո|'| "),
   ways("\u{6c0}=\u{647}\u{654}=\u{6d5}\u{654}=\u{647}=\u{6d5}|ب|د| "),
   ways("\u{2139}\u{fe0f}=\u{2139}=✈= |i|I|n"),
+  ways("グ=ク\u{3099}=ク\u{309b}|パ=ハ\u{309c}|=\u{309b}=\u{309c}|ア|東| "),
 ]
 
 fn ways(list: Str) -> List<List<Text>> {
