@@ -45,6 +45,8 @@
   aliases, codes and flights.
 - Hiragana matches katakana, and voicing marks count as accents. A small kana is read as its large
   one, in hiragana, katakana and half-width. ー is a letter.
+- A voicing mark by itself, ゛ or ゜ (U+309B or U+309C), neither matches nor splits a word. Like a
+  zero-width space, it isn't highlighted or struck out.
 - þ is read as "th", as ß is read as "ss". ة, ۀ (U+06C0) and ە (U+06D5) are read as ه.
 - The mark on й is an accent, as are those on ё, ї, ў, ґ and the like. қ and the other letters that an
   alphabet adds to Russian's are letters of their own, so such a place needs an alias.

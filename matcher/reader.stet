@@ -60,8 +60,11 @@ pub fn read_all(text: Str) -> List<Reading> {
 // as another that has the right category. That has as many bytes, so the spans fit the text itself.
 table stand_in(char: Char) -> Char? {
   // The emoji ℹ is classed as a letter, and decomposes to i.
-  '\u{2139}' => '✈'
-  else       => none
+  '\u{2139}'               => '✈'
+  // The voicing marks ゛ and ゜ are accents that are classed as symbols. This is a zero-width
+  // space.
+  '\u{309b}' or '\u{309c}' => '\u{200b}'
+  else                     => none
 }
 
 // Returns none if the text needs none, which saves copying it.
