@@ -1,5 +1,10 @@
 # Notes
 
+## Open questions
+- **Should Arabic's ٱ (U+0671) be read as ا?** Its wasla is one of Arabic's marks, which count as
+  accents. But the ticket on other spellings doesn't list it, and asks that other answers stay as they
+  were. So it's still a letter of its own, and "الرياض" doesn't find ٱلرِّيَاض.
+
 ## Rules that must always hold
 1. If I type an airport's code or a flight number, that place comes first.
 2. The highlighted letters spell what I typed, in order, whatever their case and accents, apart from
@@ -16,6 +21,8 @@
 9. A shorter limit gives the start of the longer list.
 10. An airport code or a flight number that I type, however it's padded, comes before a featured
     place. An airline's or a shop's code doesn't come before one that's lifted.
+11. Where two spellings are read alike, such as և and եվ, I get the same places, in the same order and
+    with the same fits and scores, whichever I type or the directory uses.
 
 ## Other rules
 - A directory has no limit on its size. Lists are short, so a limit in the thousands may be slow.
@@ -23,7 +30,8 @@
   such as two stops of one flight, all come before everything else.
 - What's typed and the directory's texts are read alike. A hit shows the directory's own spelling.
 - A character of several letters is highlighted whole, even if only part of it was typed. That goes
-  for ß, æ and þ, and for a Korean or Hindi syllable.
+  for ß, æ, þ and և, and for a Korean, Hindi or Malayalam syllable. A chillu in its older form is one
+  character with a consonant that follows it, so a highlight there can be longer than in the newer.
 - Text with no letter or digit finds nothing. A name, alias or code with none is never matched.
 - All of the typed letters have to be in one name, alias, code or flight number. A search that
   forgives may leave one out, but there's no allowance for words in another order.
@@ -56,9 +64,9 @@
   after ե, ւ is a letter of its own. An accent or an invisible character between the two doesn't part
   them, but a space, a symbol or any punctuation does, even an apostrophe.
 - Korean is compared key by key, so a half-typed syllable or initial consonants alone will match.
-- The marks of Arabic and Hebrew count as accents. So does the nukta, in any script. That's any mark
-  that Unicode names or classes as one, such as Javanese's cecak telu, but not Burmese's dot below,
-  which is a tone.
+- The marks of Arabic and Hebrew count as accents, apart from the wasla on ٱ. So does the nukta, in any
+  script. That's any mark that Unicode names or classes as one, such as Javanese's cecak telu, but not
+  Burmese's dot below, which is a tone.
 - The other marks of Hindi, Thai and other scripts count as letters, be they vowel signs, tones, ं or
   the virama. So does Greek's iota subscript.
 

@@ -2,8 +2,9 @@
 Finds destinations, airlines and shops from a few scattered letters, and says which letters matched.
 "sfran" finds **S**an **Fran**cisco. Case, accents and punctuation are ignored, and a place can have
 aliases in any language. Many letters can be typed in a plain form, such as th for þ, よ for ょ and ه
-for ة, and NOTES.md has those rules. A search can also forgive one slip of the finger, and lift
-featured places to the top. It needs no permissions.
+for ة. Others have two correct spellings that are read alike, such as Armenian's և and եվ, or the older
+and newer forms of Malayalam's ൻ. NOTES.md has those rules. A search can also forgive one slip of the
+finger, and lift featured places to the top. It needs no permissions.
 
 ## Using it
 Add it to your program with `stet add PATH/TO/THIS/FOLDER kiosk/typeahead`. Build a `Directory` once,
@@ -132,7 +133,7 @@ shortcut, which doubles the time. These are much slower than usual:
   hits, 0.2 s for 10,000 and over 20 s for 100,000.
 - **Many names of 64 letters or more.** Each takes time and memory in proportion to its length times
   the query's. One letter repeated 16,000 times, with half of that typed, takes 2.5 s.
-- **Names with combining marks,** as Hindi and Thai have, or with ß, æ or þ.
+- **Names with combining marks,** as Hindi and Thai have, or with ß, æ, þ, և, եւ, a chillu, ℹ, ゛ or ゜.
 - **Forgiving a long run of common letters that no place has.** It can cost one search more for each
   letter. With 10,000 places, "ae" 16 times over takes 90 ms, and 32 a's with spaces between take 0.2 s.
 - **Featuring thousands of places.** With all 10,000 featured, "a" takes up to 1 ms. A space inside a
@@ -143,7 +144,10 @@ The claims are on `Directory.new`, `Directory.search` and the three `pub proof f
 typeahead.stet. matcher/model.stet says what a match scores, and matcher/proofs/ has the lemmas.
 
 The proofs start after a text has been read as letters. That reading is only tested, so a mistake there
-can still lose a place or misplace a highlight. REVIEWS.md lists the known ones.
+can still lose a place or misplace a highlight. One is known: the wasla on Arabic's ٱ (U+0671) isn't
+ignored as its other marks are, so "الرياض" doesn't find a name that's written ٱلرِّيَاض. Give such a
+place an alias with a plain ا. The other bugs in REVIEWS.md are fixed, though its questions about
+look-alike letters and odd flight numbers still stand.
 
 Proved, for any directory, typed text and limit, and forgiving or not:
 - **The list is the one that plainly scoring every entry gives.** A place that matches is listed under
@@ -173,8 +177,9 @@ Proved, for any directory, typed text and limit, and forgiving or not:
 Only tested:
 - **Reading text:** that case and accents are ignored, which characters are letters or digits, which
   have a plain form (such as よ for ょ), where words start, and which bytes each letter came from. The
-  tests go through the marks, punctuation, digits and most letters up to U+1FFFF, and every invisible
-  character.
+  tests go through the marks, punctuation, digits and most letters up to U+1FFFF, and every emoji and
+  invisible character. So it's only tested that a name's other correct spellings give the same places,
+  fits and scores (tests/respelled.tests and tests/rules.tests).
 - **Flight numbers with other leading zeros:** that UA 901 also gets the form UA 0901, and that no such
   form is another flight's number (tests/flights.tests). Finding the forms that it gets is proved.
 - **Ties within one place:** which of its equally good names is shown, which of two equally good sets
