@@ -1,21 +1,6 @@
 // Names that can be written correctly in more than one way.
 
-import typeahead { Directory, Entry, Hit }
-
-fn places(names: [Text]) -> List<Entry> {
-  names.map(name => Entry { id: name, kind: :destination, name })
-}
-
-// Shows a hit's highlights and score, and any fit but partial.
-fn described(hit: Hit) -> Text {
-  var text = "{hit.marked("[", "]")} {hit.score}"
-  if hit.fit is not :partial { text.add(" {hit.fit.name}") }
-  text
-}
-
-fn found(entries: [Entry], typed: Str) -> List<Text> {
-  Directory(entries).search(typed).map(described)
-}
+import ./examples { featured, forgiving, found, places, shop }
 
 // These are ലണ്ടൻ and ജർമ്മനി, which look the same in both forms.
 const older_london = "ലണ്ട\u{d28}\u{d4d}\u{200d}"
@@ -62,7 +47,7 @@ test "Kurdish's ە matches ه" {
 
 test "the emoji ℹ️ is a symbol, so it doesn't keep a featured place from the top" {
   emoji = each("\u{2139}\u{fe0f}", "\u{2139}")
-  desk = Entry { id: "desk", kind: :shop, name: "{emoji} Information", is_featured: true }
+  desk = featured(shop("{emoji} Information"))
   entries = places(["Innsbruck", "Indianapolis"]) + [desk]
   expect found(entries, "in") == ["{emoji} [In]formation 13", "[In]nsbruck 13", "[In]dianapolis 13"]
   expect found(entries, "i") == ["{emoji} [I]nformation 8", "[I]nnsbruck 8", "[I]ndianapolis 8"]
@@ -81,8 +66,6 @@ test "a voicing mark that's typed by itself doesn't change the order" {
 }
 
 test "a voicing mark by itself isn't struck out with the kana before it" {
-  typed = "ロント\u{309b}ク\u{309b}ン"
-  [hit] = Directory(places(["ロンドン"])).search(typed, forgive_slip: true) else panic("one hit")
-  expect described(hit) == "[ロンドン] 15"
-  expect hit.left_out.map(span => "{typed[span.start..span.end]}") == "ク"
+  expect forgiving(places(["ロンドン"]), "ロント\u{309b}ク\u{309b}ン")
+    == ["[ロンドン] 15 ロント\u{309b}(ク)\u{309b}ン"]
 }

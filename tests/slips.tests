@@ -1,29 +1,7 @@
 // Searches that forgive a slip.
 
-import typeahead { Directory, Entry, Hit, Kind }
-
-fn place(name: Str, take aliases: List<Text> = [], take codes: List<Text> = []) -> Entry {
-  Entry { id: name, kind: :destination, name, aliases, codes }
-}
-
-// Shows a hit's highlights and score, any fit but partial, and what was typed if some was left out.
-fn described(hit: Hit, typed: Str) -> Text {
-  var text = "{hit.marked("[", "]")} {hit.score}"
-  if hit.fit is not :partial { text.add(" {hit.fit.name}") }
-  if hit.left_out is some(span) {
-    text.add(" {typed[..span.start]}({typed[span.start..span.end]}){typed[span.end..]}")
-  }
-
-  text
-}
-
-fn forgiving(entries: [Entry], typed: Str, limit: Size = 8) -> List<Text> {
-  Directory(entries).search(typed, limit, forgive_slip: true).map(hit => described(hit, typed))
-}
-
-fn ordinary(entries: [Entry], typed: Str) -> List<Text> {
-  Directory(entries).search(typed).map(hit => described(hit, typed))
-}
+import typeahead { Entry, Kind }
+import ./examples { forgiving, found, place, shop }
 
 test "swapped, wrong and extra letters are forgiven, once and only if that's asked for" {
   entries = [place("Frankfurt"), place("San Francisco")]
@@ -34,7 +12,7 @@ test "swapped, wrong and extra letters are forgiven, once and only if that's ask
   expect forgiving(entries, "frnakfrut") == []
 
   typed = each("frankfrut", "drankfurt", "san fransisco", "san dfran", "frnakfrut")
-  expect ordinary(entries, typed) == []
+  expect found(entries, typed) == []
 }
 
 test "near and ordinary matches share one list, where an ordinary one wins a tie" {
@@ -60,9 +38,9 @@ test "a code is never a near match" {
 
 test "a name that's spelled like a code may be near, but nothing is once a digit is typed" {
   entries = [
-    Entry { ..place("London Heathrow", codes: ["LHR", "EGLL"]), flights: ["BA 117"] },
+    place("London Heathrow", codes: ["LHR", "EGLL"], flights: ["BA 117"]),
     Entry { ..place("SAS", codes: ["SAS"]), kind: :airline },
-    Entry { ..place("Terminal 5 Lounge"), kind: :shop },
+    shop("Terminal 5 Lounge"),
   ]
 
   expect forgiving(entries, "lhrr") == ["[L]ondon Heat[hr]ow 5 lhr(r)"]
@@ -93,19 +71,19 @@ test "a slip is forgiven among 32 letters, but not 33" {
 
 test "a place is listed under a near match that beats its ordinary one" {
   entries = [place("Saint Thomas Lowland")]
-  expect ordinary(entries, "osol") == ["Saint Th[o]ma[s] L[o]w[l]and 0"]
+  expect found(entries, "osol") == ["Saint Th[o]ma[s] L[o]w[l]and 0"]
   expect forgiving(entries, "osol") == ["[S]aint Th[o]mas [L]owland 4 (o)sol"]
 }
 
 test "a whole name keeps its hit, though a near match scores more" {
-  entries = [place("A B C D E F"), place("Abcdefg", ["A B C D E F X"])]
+  entries = [place("A B C D E F"), place("Abcdefg", aliases: ["A B C D E F X"])]
   expect forgiving(entries, "a b c d e f g")
     == ["[Abcdefg] 38 whole_name", "[A] [B] [C] [D] [E] [F] 40 a b c d e f (g)"]
 }
 
 test "of a place's near matches that tie, the first text is shown, whichever letter it lacks" {
-  expect forgiving([place("Abcz", ["Bcdz"])], "abcd") == ["[Abc]z 10 abc(d)"]
-  expect forgiving([place("Bcdz", ["Abcz"])], "abcd") == ["[Bcd]z 10 (a)bcd"]
+  expect forgiving([place("Abcz", aliases: ["Bcdz"])], "abcd") == ["[Abc]z 10 abc(d)"]
+  expect forgiving([place("Bcdz", aliases: ["Abcz"])], "abcd") == ["[Bcd]z 10 (a)bcd"]
 }
 
 test "of a letter that's typed again and again, the last is left out" {
@@ -116,9 +94,9 @@ test "of a letter that's typed again and again, the last is left out" {
 
 test "letters are left out as they're read, and the hit gives their whole character" {
   entries = [
-    place("Moscow", ["Москва"]),
-    place("Strasbourg", ["Straßburg"]),
-    place("Seoul", ["서울"]),
+    place("Moscow", aliases: ["Москва"]),
+    place("Strasbourg", aliases: ["Straßburg"]),
+    place("Seoul", aliases: ["서울"]),
   ]
   expect forgiving(entries, "мосвка") == ["[Мос]к[ва] 15 мосв(к)а"]
   expect forgiving(entries, "strasßburg") == ["[Straßburg] 45 stras(ß)burg"]
@@ -127,8 +105,8 @@ test "letters are left out as they're read, and the hit gives their whole charac
 }
 
 test "an ordinary hit leaves nothing out" {
-  entries = [Entry { ..place("O'\u{200c}hare"), kind: :shop }]
-  expect ordinary(entries, "hare") == ["O'\u{200c}[hare] 15"]
+  entries = [shop("O'\u{200c}hare")]
+  expect found(entries, "hare") == ["O'\u{200c}[hare] 15"]
   expect forgiving(entries, "hare") == ["O'\u{200c}[hare] 15"]
 }
 
