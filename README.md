@@ -179,7 +179,7 @@ Only tested:
   have a plain form (such as よ for ょ), where words start, and which bytes each letter came from. The
   tests go through the marks, punctuation, digits and most letters up to U+1FFFF, and every emoji and
   invisible character. So it's only tested that a name's other correct spellings give the same places,
-  fits and scores (tests/respelled.tests and tests/rules.tests).
+  fits and scores (tests/reading.tests and tests/rules.tests).
 - **Flight numbers with other leading zeros:** that UA 901 also gets the form UA 0901, and that no such
   form is another flight's number (tests/flights.tests). Finding the forms that it gets is proved.
 - **Ties within one place:** which of its equally good names is shown, which of two equally good sets

@@ -1,7 +1,48 @@
-// Writes flights from known parts, so that no code has to say where their numbers start.
+// Searches for flight numbers.
 
 import sim
 import typeahead { Directory, Entry, Fit }
+import ./examples { airport, highlighted }
+
+test "a flight number comes first, however it's spaced or padded" {
+  entries = [
+    airport("NRT", "Tokyo", flights: ["UA 901", "UA 9000"]),
+    airport("LHR", "London", flights: ["UA 90"]),
+  ]
+
+  expect highlighted(entries, each("ua90", "UA 90", "ua-90"))[0] == "[UA] [90]"
+  expect highlighted(entries, "UA0090") == ["[UA] [0090]"]
+  expect highlighted(entries, "UA090") == ["[UA] [090]", "[UA] [090]1"]
+  expect highlighted(entries, "901") == ["UA [901]"]
+}
+
+test "a code as it's listed beats a flight that only matches with other zeros" {
+  lagos = airport("LOS", "Lagos", flights: ["BA 03", "UT 9"])
+  entries = [lagos, airport("UT09", "Tavaputs", flights: ["BA 3"])]
+  hits = Directory(entries).search(each("BA 3", "UT09"))
+  expect hits.map(hit => (hit.id, hit.fit))
+    == [("UT09", :airport_or_flight), ("LOS", :repadded_flight)]
+}
+
+test "a flight number is padded alike in any script" {
+  entries = [
+    airport("SGC", "Surgut", flights: ["ЮТ 105"]),
+    airport("HND", "Tokyo", flights: ["ＮＨ９０"]),
+  ]
+
+  expect highlighted(entries, "ЮТ 1005") == []
+  expect highlighted(entries, "ЮТ 0105") == ["[ЮТ] [0105]"]
+  expect highlighted(entries, "nh090") == ["[ＮＨ０９０]"]
+}
+
+test "a flight that's listed without its airline is padded in front" {
+  entries = [airport("LHR", "London", flights: ["901"])]
+  expect highlighted(entries, "9001") == []
+  expect highlighted(entries, "0901") == ["[0901]"]
+}
+
+// The last test writes flights from these parts, so that no code has to say where their numbers
+// start.
 
 const airlines: List<Text> = [
   "UA",
