@@ -1,7 +1,7 @@
 // Examples of ranking, and of building a directory. tests/ has those of reading text, flights,
 // forgiving and featuring.
 
-import ./tests/examples { airport, highlighted, shop }
+import ./tests/examples { airport, highlighted, shop, shops }
 
 test "scattered letters favor word starts and runs" {
   entries = [shop("Transfrance"), shop("Sunglass Hut"), airport("SFO", "San Francisco")]
@@ -27,6 +27,12 @@ test "a place is listed once, under the name that matches best" {
   expect directory.search("МНХ").map(one => one.marked("<", ">")) == ["<М>ю<нх>ен"]
 }
 
+test "marking a hit escapes nothing" {
+  [hit] = Directory([shop("Fish & <Chips>")]).search("fc") else panic("one hit")
+  expect hit.fit is :partial and hit.score == 12
+  expect hit.marked("<b>", "</b>") == "<b>F</b>ish & <<b>C</b>hips>"
+}
+
 test "ties keep the directory's order, and eight are listed by default" {
   entries = List.filled_by(12, i => shop("Stand {20 - i}"))
   expect Directory(entries).search("st").map(hit => hit.id) == entries[..8].map(entry => entry.id)
@@ -41,6 +47,18 @@ test "entries that would be listed twice or never are refused" {
   expect Directory([shop("Gap"), shop("Zara"), shop("Gap")]) fails :duplicate_id("Gap")
   expect Directory([shop("Gap"), shop("☕")]) fails :no_letters("☕")
   expect highlighted([airport("OSL", "", aliases: ["-", "Oslo"])], "lo") == ["Os[lo]"]
+}
+
+fn refusal(names: [Text]) -> Text? {
+  _ = Directory(shops(names)) catch error { return "{error}" }
+  none
+}
+
+test "a refusal names the entry, and a repeated id is found before an entry with no letters" {
+  emoji = "\u{2139}\u{fe0f}"
+  expect refusal(["Gap", "Gap"]) == "two entries have the id Gap"
+  expect refusal(["Gap", emoji]) == "entry {emoji} has no letter or digit to find it by"
+  expect refusal([emoji, "Gap", "Gap"]) == "two entries have the id Gap"
 }
 
 test "an airport's code beats an airline's, then a whole name, then any partial match" {

@@ -52,6 +52,10 @@ pub fn highlighted(entries: [Entry], typed: Str, limit: Size = 8) -> List<Text> 
   Directory(entries).search(typed, limit).map(hit => hit.marked("[", "]"))
 }
 
+pub fn names_found(entries: [Entry], typed: Str, limit: Size = 8) -> List<Text> {
+  Directory(entries).search(typed, limit).map(hit => hit.name)
+}
+
 fn described(hit: Hit, typed: Str) -> Text {
   var text = "{hit.marked("[", "]")} {hit.score}"
   if hit.fit is not :partial { text.add(" {hit.fit.name}") }

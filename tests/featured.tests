@@ -1,7 +1,7 @@
 // Searches of directories that feature some places.
 
 import typeahead { Directory, Entry, Kind }
-import ./examples { featured, forgiving, found, place, shop }
+import ./examples { featured, forgiving, found, names_found, place, shop }
 
 test "one letter lifts a featured place of any kind, which counts toward the limit" {
   starbucks = Entry { ..featured(shop("Starbucks")), kind: each(Kind.all) }
@@ -85,9 +85,26 @@ test "a typed flight number stays ahead of a lifted place, however it's padded" 
   expect found(entries, "ua090") == ["[UA] [090] 28 repadded_flight", "[UA] [090] Lounge 28"]
 }
 
+test "every place with the typed flight stays ahead, and part of a padding lifts nothing" {
+  entries = [
+    featured(shop("UA 90 Lounge")),
+    place("Tel Aviv", flights: ["UA 90"]),
+    place("Newark", flights: ["UA 90"]),
+  ]
+
+  expect found(entries, "ua90")
+    == ["[UA] [90] 23 airport_or_flight", "[UA] [90] 23 airport_or_flight", "[UA] [90] Lounge 23"]
+  expect names_found(entries, "ua90") == ["Tel Aviv", "Newark", "UA 90 Lounge"]
+  expect names_found(entries, "ua90", limit: 1) == ["Tel Aviv"]
+  expect found(entries, "ua0090")
+    == ["[UA] [0090] 33 repadded_flight", "[UA] [0090] 33 repadded_flight"]
+  expect found(entries, "ua00") == ["[UA] [00]90 23", "[UA] [00]90 23"]
+  expect names_found(entries, each("ua0090", "ua00")) == ["Tel Aviv", "Newark"]
+}
+
 test "a place is lifted past others that share its typed code" {
   entries = [place("Gatwick", codes: ["LON"]), featured(place("London City", codes: ["LON"]))]
-  expect Directory(entries).search("lon").map(hit => hit.name) == ["London City", "Gatwick"]
+  expect names_found(entries, "lon") == ["London City", "Gatwick"]
 }
 
 test "a place's own codes and flights don't lift it" {

@@ -1,7 +1,9 @@
 // Examples of how names and typed text are read, by subject.
 
 import typeahead { Directory }
-import ./examples { airport, featured, forgiving, found, highlighted, places, shop, shops }
+import ./examples {
+  airport, featured, forgiving, found, highlighted, names_found, place, places, shop, shops,
+}
 
 // Case, accents and other marks.
 
@@ -29,6 +31,10 @@ test "a nukta may be typed or left out" {
   names: List<Text> = ["फ्रैंकफर्ट", "ज़्यूरिख़"]
   expect found(shops(names), each("फ\u{93c}\u{094d}रैंक", "\u{95e}\u{094d}रैंक")) == ["[फ्रैंक]फर्ट 33"]
   expect found(shops(names), "ज्यूरिख") == ["[ज़्यूरिख़] 38 whole_name"]
+}
+
+test "Hebrew's vowel points are accents, and are highlighted with their letters" {
+  expect found(places(["יְרוּשָׁלַיִם"]), "ירושלים") == ["[יְרוּשָׁלַיִם] 38 whole_name"]
 }
 
 test "Thai's tones tell names apart" {
@@ -78,6 +84,14 @@ test "þ is read as th, and is highlighted whole" {
   expect found(shops(names), "t") == ["[Þ]órshöfn 8", "[T]horshavn 8"]
 }
 
+test "ue or oe for ü or ö needs an alias, or else is a slip" {
+  entries = [place("München"), place("Köln", aliases: ["Koeln"])]
+  expect found(entries, "muenchen") == []
+  expect forgiving(entries, "muenchen") == ["[München] 30 mu(e)nchen"]
+  expect found(entries, "koeln") == ["[Koeln] 28 whole_name"]
+  expect names_found(entries, "koeln") == ["Köln"]
+}
+
 test "a letter that an alphabet adds to Russian's needs an alias" {
   expect highlighted([shop("Қостанай")], "костанай") == []
   expect highlighted([shop("Қостанай", aliases: ["Костанай"])], "кос") == ["[Кос]танай"]
@@ -88,6 +102,12 @@ test "Yerevan is found with և, եւ or եվ, in either case" {
   expect found(entries, each("Երևան", "ԵՐԵՎԱՆ", "ԵՐԵՒԱՆ"))
     == ["[Երևան] 33 whole_name", "[ԵՐԵՎԱՆ] 33 whole_name", "[Երեւան] 33 whole_name"]
   expect found(entries, "ԵՐԵՎ") == ["[Երև]ան 23", "[ԵՐԵՎ]ԱՆ 23", "[Երեւ]ան 23"]
+}
+
+test "a featured place is lifted by any spelling of և, but not by a near match" {
+  entries = [place("Երեւան"), featured(shop("Երևանի Սուրճ"))]
+  expect found(entries, "ԵՐԵՎԱՆ") == ["[Երևան]ի Սուրճ 33", "[Երեւան] 33 whole_name"]
+  expect forgiving(entries, "երևխան") == ["[Երեւան] 25 երև(խ)ան", "[Երևան]ի Սուրճ 25 երև(խ)ան"]
 }
 
 test "after another letter, ւ isn't վ" {
@@ -116,6 +136,13 @@ test "Kurdish's ە matches ه" {
   expect found(places([erbil]), "\u{647}\u{647}ولێر") == ["[{erbil}] 33 whole_name"]
 }
 
+test "ٱ is a letter of its own, so it needs an alias" {
+  with_wasla = "ٱلرِّيَاض"
+  entries = [place(with_wasla), place("Riyadh", aliases: [with_wasla, "الرياض"])]
+  expect found(entries, "الرياض") == ["[الرياض] 33 whole_name"]
+  expect names_found(entries, "الرياض") == ["Riyadh"]
+}
+
 // Malayalam.
 
 // These are ലണ്ടൻ and ജർമ്മനി, which look the same in both forms.
@@ -134,6 +161,11 @@ test "a name with a chillu in the newer form is found by the older, or by its co
   expect found(entries, older_london) == ["[{newer_london}] 33 whole_name"]
   expect found(entries, older_germany) == ["[{newer_germany}] 43 whole_name"]
   expect found(entries, "ലണ്ടന") == ["[{newer_london}] 28"]
+}
+
+test "a chillu in the older form is highlighted with the consonant after it" {
+  expect found(places([older_germany, newer_germany]), "ജ\u{d7c}")
+    == ["[ജ\u{d30}\u{d4d}\u{200d}മ്മ]നി 18", "[ജ\u{d7c}]മ്മനി 18"]
 }
 
 // Japanese.
