@@ -192,7 +192,7 @@ Only tested:
 In those last two, any index or sum that isn't proved safe is checked at run time.
 
 The main tests compare whole hits with a plain version that shares no code with the package, and reads
-text by its own short list of characters (tests/plain.tests and tests/alphabets.tests). They use
+text by its own short list of characters (tests/plain.tests and tests/plain_reading.tests). They use
 generated directories in many scripts (tests/rules.tests), and the benchmark's kind with up to 2,100
 places (tests/kiosk.tests), with and without forgiving and featuring. tests/slips.tests has examples of
 near matches, and tests/featured.tests of lifting. test/day.sh checks the built benchmark's answers on

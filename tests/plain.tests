@@ -2,7 +2,7 @@
 // code, so that a slip there can't change both sides.
 
 import typeahead { Entry, Fit, Hit, Span }
-import ./alphabets { Letter, letters }
+import ./plain_reading { Letter, letters }
 
 data Written { text: Text, exact_fit: Fit, letters: List<Letter> }
 

@@ -3,7 +3,7 @@
 
 import random { Rng }
 import typeahead { Directory, Entry, Fit, Hit, Kind }
-import ./alphabets { characters, fold, letters }
+import ./plain_reading { characters, fold, letters }
 import ./plain
 
 fn pieces(list: Str) -> List<Text> { list.split('|').map(piece => "{piece}") }
