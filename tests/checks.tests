@@ -5,73 +5,84 @@ import ./making { Maker }
 import ./plain
 import ./plain_reading { characters, fold, letters }
 
-pub fn expect_rules(edit maker: Maker, entries: [Entry], searches: Size) {
-  (directory, plain_directory) = (Directory(entries), plain.Directory(entries))
-  for _ in 0..searches {
-    typed = maker.query(entries)
-    expected = plain_directory.search(typed)
-    for limit in [1, 3, 8, 50] {
-      hits = directory.search(typed, limit)
-      expect (typed, hits) == (typed, copy expected.first_items(limit))
-      expect Set.of(hits.map(hit => hit.id)).size == hits.size
-    }
+// These three differ in what they type. `Checker.search` checks every search alike.
 
-    for hit in directory.search(typed) { expect_highlights(hit, typed) }
+pub fn expect_rules(edit maker: Maker, entries: [Entry], searches: Size) {
+  checker = Checker(entries)
+  for _ in 0..searches {
+    _ = checker.search(maker.query(entries), forgive_slip: false)
   }
 }
 
 // Returns how many near hits it saw.
 pub fn expect_forgiving_rules(edit maker: Maker, entries: [Entry], searches: Size) -> Int {
-  (directory, plain_directory) = (Directory(entries), plain.Directory(entries))
+  checker = Checker(entries)
   var near_hits = 0
   for _ in 0..searches {
-    typed = maker.slipped_query(entries)
-    expected = plain_directory.search(typed, forgive_slip: true)
-    for limit in [1, 3, 8, 50] {
-      hits = directory.search(typed, limit, forgive_slip: true)
-      expect (typed, hits) == (typed, copy expected.first_items(limit))
-      expect Set.of(hits.map(hit => hit.id)).size == hits.size
-
-      whole = directory.search(typed, limit).filter(hit => hit.fit is not :partial)
-      expect hits.first_items(whole.size) == whole[..]
-    }
-
-    for hit in directory.search(typed, forgive_slip: true) {
-      expect_highlights(hit, typed)
-      if hit.left_out is none { continue }
-
-      near_hits += 1
-      entry = entries.first_where(one => one.id == hit.id) else panic("a hit is an entry")
-      expect hit.matched == entry.name or entry.aliases.has(hit.matched)
-    }
+    hits = checker.search(maker.slipped_query(entries), forgive_slip: true)
+    near_hits += hits.count(hit => hit.left_out is not none)
   }
 
   near_hits
 }
 
-// Features some of the entries, and returns how many lists that changed.
+// Features some of the entries, and also compares each list with the one that has none featured.
+// Returns how many of those differed.
 pub fn expect_featuring_rules(edit maker: Maker, unfeatured: [Entry], searches: Size) -> Int {
   share = [0.1, 0.5, 1.0][maker.rng.below(3)]
   entries = unfeatured.map(entry => Entry { ..entry, is_featured: maker.rng.chance(share) })
-  (directory, plain_directory) = (Directory(entries), plain.Directory(entries))
-  usual_directory = Directory(unfeatured)
+  (checker, usual_directory) = (Checker(entries), Directory(unfeatured))
   var changed = 0
   for _ in 0..searches {
     typed = if maker.rng.chance(0.8) { maker.start(entries) } else { maker.slipped_query(entries) }
     forgive_slip = maker.rng.chance(0.5)
-    expected = plain_directory.search(typed, forgive_slip)
-    for limit in [0, 1, 3, 8, 50] {
-      hits = directory.search(typed, limit, forgive_slip)
-      expect (typed, hits) == (typed, copy expected.first_items(limit))
-    }
+    _ = checker.search(typed, forgive_slip)
 
-    all = directory.search(typed, entries.size, forgive_slip)
+    all = checker.directory.search(typed, entries.size, forgive_slip)
     usual_hits = usual_directory.search(typed, entries.size, forgive_slip)
     expect_only_moved(all, usual_hits, lifted_ids(entries, typed))
     if all != usual_hits { changed += 1 }
   }
 
   changed
+}
+
+type Checker { entries: List<Entry>, directory: Directory, plain_directory: plain.Directory }
+
+fn Checker.new(entries: [Entry]) -> Checker {
+  Checker { entries, directory: Directory(entries), plain_directory: plain.Directory(entries) }
+}
+
+// Checks one search at several limits, and returns its hits at the usual one.
+fn Checker.search(self, typed: Str, forgive_slip: Bool) -> List<Hit> {
+  expected = @plain_directory.search(typed, forgive_slip)
+  for limit in [0, 1, 3, 8, 50] {
+    listed = @directory.search(typed, limit, forgive_slip)
+    expect (typed, listed) == (typed, copy expected.first_items(limit))
+    expect Set.of(listed.map(hit => hit.id)).size == listed.size
+    if forgive_slip {
+      expect_whole_hits_kept(listed, @directory.search(typed, limit))
+    }
+  }
+
+  hits = @directory.search(typed, forgive_slip: forgive_slip)
+  for hit in hits {
+    expect_highlights(hit, typed)
+    if hit.left_out is not none { @expect_name(hit) }
+  }
+
+  hits
+}
+
+fn expect_whole_hits_kept(forgiving: [Hit], ordinary: [Hit]) {
+  for rank, hit in ordinary {
+    if hit.fit is not :partial { expect forgiving[rank] == hit }
+  }
+}
+
+fn Checker.expect_name(self, hit: Hit) {
+  entry = @entries.first_where(one => one.id == hit.id) else panic("a hit is an entry")
+  expect hit.matched == entry.name or entry.aliases.has(hit.matched)
 }
 
 fn lifted_ids(entries: [Entry], typed: Str) -> Set<Text> {
