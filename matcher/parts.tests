@@ -1,3 +1,5 @@
+import ./samples { packed }
+
 fn kept_count(texts: [(Str, Fit)]) -> Size {
   var part = Part()
   for (text, fit) in texts { part.add(text, fit) }
@@ -19,5 +21,5 @@ test "a name is kept after a code with its letters, since it may be a near match
 }
 
 test "another place's name is never a repeat" {
-  expect summarized(["Gap", "Gap"]).1.addresses.size == 2
+  expect packed(["Gap", "Gap"]).1.addresses.size == 2
 }

@@ -1,9 +1,9 @@
 import random
 import ./letters { letters_of }
-import ./parts { summarized }
+import ./samples { all_texts, packed }
 
 fn expect_as_scored(edit placer: Placer, typed: Str, name: Text) {
-  (spellings, summaries) = summarized([name])
+  (spellings, summaries) = packed([name])
   expect summaries.addresses == [0]
 
   (query, folded) = (Query(typed), letters_of(name))
@@ -20,13 +20,9 @@ fn expect_as_scored(edit placer: Placer, typed: Str, name: Text) {
 }
 
 test "it finds the scorer's way in every small name" {
-  pieces: List<Text> = ["a", "b", " a"]
-  var names = copy pieces, placer = Placer()
-  for _ in 1..5 {
-    names = pieces + names.flat_map(name => pieces.map(piece => piece + name))
-  }
-
-  for typed in names.filter(name => letters_of(name).size <= 3) {
+  var placer = Placer()
+  names = all_texts(5)
+  for typed in all_texts(3) {
     for name in names { expect_as_scored(edit placer, typed, name) }
   }
 }

@@ -1,4 +1,5 @@
 import ./letters { letters_of }
+import ./samples { all_texts }
 
 fn score(typed: Str, name: Str) -> Int? {
   var scorer = Scorer()
@@ -35,16 +36,6 @@ test "a run can cross from one block to the next" {
   expect score("xabc", "x{"y".repeat(before)}abc") == 18
 }
 
-// Every text of up to `most` of these pieces.
-fn all_texts(pieces: [Str], most: Int) -> List<Text> {
-  var texts: List<Text> = [""]
-  for _ in 0..most {
-    texts = [""] + texts.flat_map(text => pieces.map(piece => "{piece}{text}"))
-  }
-
-  texts
-}
-
 // Every way to place the query in the name, found by trying each subset of its letters.
 fn all_placements(query: [Letter], name: [Letter]) -> List<List<Size>> {
   var placements = List<List<Size>>()
@@ -74,9 +65,9 @@ fn total(query: [Letter], name: [Letter], placement: [Size]) -> Int {
 }
 
 test "no placement beats the one that's found, in any small name" {
-  queries = all_texts(["a", "b", " a"], 3).map(typed => letters_of(typed))
+  queries = ([""] + all_texts(3)).map(typed => letters_of(typed))
   var scorer = Scorer()
-  for text in all_texts(["a", "b", " a"], 5) {
+  for text in [""] + all_texts(5) {
     name = letters_of(text)
     for query in queries {
       placements = all_placements(query, name)

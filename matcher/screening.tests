@@ -1,8 +1,8 @@
 import random
 import ./letters { letters_of }
+import ./samples { all_texts, packed }
 import ./scoring { Scorer }
 import ./shortlist { past_every_spelling }
-import ./spellings { packed }
 
 // Returns each prospect with the index of its name.
 fn screened(
@@ -11,7 +11,8 @@ fn screened(
   score: Int = 0,
   before: Size? = none,
 ) -> List<(Int, Prospect)> {
-  (spellings, addresses) = packed(names)
+  (spellings, summaries) = packed(names)
+  addresses = summaries.addresses
   bar = Bar { score, spelling: before.map(index => addresses[index]) else past_every_spelling }
   var screen = Screen(Query(typed)), prospects = List<Prospect>()
   screen.pass(spellings, addresses, bar, edit prospects)
@@ -68,13 +69,8 @@ fn has_in_order(typed: Str, name: Str) -> Bool {
 }
 
 test "it agrees with the scorer on every small name" {
-  pieces: List<Text> = ["a", "b", " a"]
-  var names = copy pieces
-  for _ in 1..5 {
-    names = pieces + names.flat_map(name => pieces.map(piece => piece + name))
-  }
-
-  for typed in names.filter(name => letters_of(name).size <= 3) {
+  names = all_texts(5)
+  for typed in all_texts(3) {
     expect_as_scored(typed, names, 0)
     expect screened(typed, names).size == names.count(name => has_in_order(typed, name))
     expect screened(typed, names).any(((_, prospect)) => prospect.is_sure)

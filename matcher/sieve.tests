@@ -1,12 +1,12 @@
 import random
 import ./letters { letters_of }
-import ./parts { summarized }
+import ./samples { packed }
 import ./scoring { Scorer }
 
 data Sample { sieve: Sieve, spellings: Spellings, addresses: List<Size> }
 
 fn sieve_of(texts: [Text]) -> Sample {
-  (spellings, summaries) = summarized(texts)
+  (spellings, summaries) = packed(texts)
   Sample {
     sieve: Sieve(spellings, slot_order(summaries.addresses, summaries.profiles)),
     spellings,

@@ -1,12 +1,14 @@
 import sim
 import ./letters { letters_of }
+import ./samples { packed }
 
 fn tag(text: Str) -> u8 { tag_of(letters_of(text)[0]) }
 
 test "masks have a bit for each position" {
-  (spellings, addresses) = packed(["San Ana", "Aaa Aaa"])
-  expect (spellings.tags(addresses[0]).positions_of(tag("a")) & 0b111111) == 0b101010
-  expect (spellings.tags(addresses[0]).word_starts() & 0b111111) == 0b001001
+  (spellings, summaries) = packed(["San Ana", "Aaa Aaa"])
+  tags = spellings.tags(summaries.addresses[0])
+  expect (tags.positions_of(tag("a")) & 0b111111) == 0b101010
+  expect (tags.word_starts() & 0b111111) == 0b001001
 }
 
 test "each of ASCII's letters and digits has a tag that no other letter has" {
@@ -27,8 +29,16 @@ test "masks agree with the letters, as far as they reach" (size: u8) {
   var text = ""
   for _ in 0..size { text.add(["a", "b", " a", "я", " 東"][Sim.below(5)]) }
   folded = letters_of(text)
-  (spellings, addresses) = packed(["ab", text, "a я"])
-  tags = spellings.tags(addresses[1])
+
+  // The text may be empty, which `packed` would leave out.
+  var packer = Packer()
+  owner = Owner { place: 0, exact_fit: :whole_name }
+  packer.push(letters_of("ab"), "ab", owner)
+  address = packer.size()
+  packer.push(folded, text, owner)
+  packer.push(letters_of("a я"), "a я", owner)
+  spellings = Spellings(packer)
+  tags = spellings.tags(address)
   expect tags.size == min(folded.size, mask_size)
 
   for k in 0..tags.size {

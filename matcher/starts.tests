@@ -1,9 +1,9 @@
 import ./letters { letters_of }
-import ./parts { summarized }
+import ./samples { packed }
 
 // Returns the leaders' texts.
 fn leaders_among(texts: [Text], typed: Str) -> List<Text>? {
-  (spellings, summaries) = summarized(texts)
+  (spellings, summaries) = packed(texts)
   starts = Starts(spellings, summaries.addresses, summaries.first_letters)
   (try starts.leaders_for(letters_of(typed), proof_only(spellings))).map(
     spelling => "{spellings.text(spelling)}"
