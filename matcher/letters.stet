@@ -6,7 +6,8 @@
 part proofs/letters
 
 import text_search { Span }
-import ./reader { Boundary, Role, Shape }
+import ./characters { Shape }
+import ./reader { Boundary, Role }
 
 // A code point, above two bits for its boundary.
 pub type Letter { bits: u32 }
