@@ -133,7 +133,7 @@ shortcut, which doubles the time. These are much slower than usual:
   hits, 0.2 s for 10,000 and over 20 s for 100,000.
 - **Many names of 64 letters or more.** Each takes time and memory in proportion to its length times
   the query's. One letter repeated 16,000 times, with half of that typed, takes 2.5 s.
-- **Names with combining marks,** as Hindi and Thai have, or with ß, æ, þ, և, եւ, a chillu, ℹ, ゛ or ゜.
+- **Names with combining marks,** as Hindi and Thai have, or with ß, æ, þ, և, a chillu, ℹ, ゛ or ゜.
 - **Forgiving a long run of common letters that no place has.** It can cost one search more for each
   letter. With 10,000 places, "ae" 16 times over takes 90 ms, and 32 a's with spaces between take 0.2 s.
 - **Featuring thousands of places.** With all 10,000 featured, "a" takes up to 1 ms. A space inside a

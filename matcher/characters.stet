@@ -5,18 +5,21 @@ import text_search
 import unicode
 import ./east_asian
 
-// A word may start where this changes.
-pub type Shape = capital | small | digit | ideograph
+// A word may start where this changes. Only a gap is `:blank`.
+pub type Shape = capital | small | digit | ideograph | blank
 
-// A letter or digit is given as it's compared. A `gap` splits words. A character may have several
-// meanings in a row, as ß has two letters, or none if it's invisible.
-pub type Meaning = letter(Char, Shape) | apostrophe | gap
+// A character may have several meanings in a row, as ß has two letters, or none if it's invisible.
+// - `:letter`: a letter or a digit, as it's compared
+// - `:variable_letter`: one that `letter_after` may change, by what comes before it
+// - `:gap`: a space, punctuation or a symbol, which splits words
+pub type Meaning = letter(Char, Shape) | variable_letter(Char, Shape) | apostrophe | gap
 
 // - `:spelled`: it's compared as these letters, since a traveler may not be able to type it, or not
 //   bother. Case and accents are dropped first, so this covers its other forms too.
+// - `:after`: straight after the first of these letters, it's compared as the second.
 // - `:stand_in`: Unicode's category for it isn't what a traveler takes it for, so it's replaced
 //   before the text is cut into characters. The other has as many bytes, so spans still fit.
-type Exception = apostrophe | spelled(Str) | stand_in(Char)
+type Exception = apostrophe | spelled(Str) | after(Char, Char) | stand_in(Char)
 
 inline table exception(char: Char) -> Exception? {
   '\'' or '‘' or '’' or 'ʻ' or 'ʼ' or 'ʾ' or 'ʿ' => :apostrophe
@@ -35,6 +38,8 @@ inline table exception(char: Char) -> Exception? {
   'ൔ'                      => :spelled("മ്")
   'ൕ'                      => :spelled("യ്")
   'ൖ'                      => :spelled("ഴ്")
+  // Armenian's և decomposes to the classical spelling եւ, but Armenia now writes եվ.
+  'ւ'                      => :after('ե', 'վ')
   // The emoji ℹ is classed as a letter, and decomposes to i.
   '\u{2139}'               => :stand_in('✈')
   // The voicing marks ゛ and ゜ are accents that are classed as symbols. This is a zero-width
@@ -62,6 +67,8 @@ pub inline fn each_meaning(character: Str, read: fn(Meaning)) {
       read(:apostrophe)
     } else if exception(part) is some(:spelled(letters)) {
       for letter in letters.chars { read(:letter(letter, shape)) }
+    } else if exception(part) is some(:after(_, _)) {
+      read(:variable_letter(part, shape))
     } else if unicode.digit_value(part) is some(value) {
       read(:letter(Char(u8('0' + value)), :digit))
     } else if is_gap(part) {
@@ -121,6 +128,11 @@ fn is_nukta(mark: Char) -> Bool {
 }
 
 // The rest only applies the rules above.
+
+// Returns what a letter is compared as, given what's straight before it.
+pub fn letter_after(before: Char, letter: Char) -> Char {
+  if exception(letter) is some(:after(first, other)) and before == first { other } else { letter }
+}
 
 inline fn or_stand_in(char: Char) -> Char {
   if exception(char) is some(:stand_in(other)) { other } else { char }

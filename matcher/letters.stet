@@ -6,8 +6,8 @@
 part proofs/letters
 
 import text_search { Span }
-import ./characters { Shape }
-import ./reader { Boundary, Role }
+import ./characters { Meaning, Shape, letter_after }
+import ./reader { Boundary, Previous, after_gap }
 
 // A code point, above two bits for its boundary.
 pub type Letter { bits: u32 }
@@ -31,13 +31,13 @@ pub fn Letter.after_gap(self) -> Letter {
 
 // The letters of a text. Each claim about a search is in terms of these.
 pub spec fn letters_in(text: Str) -> [Letter] {
-  if is_covered(text.bytes, 0, gap_kind) { return table_letters(text.bytes, 0, gap_kind) }
+  if is_covered(text.bytes, 0, after_gap) { return table_letters(text.bytes, 0, after_gap) }
   reader.readings(text).map(reading => Letter(reading.folded, reading.boundary))
 }
 
 // For each of those letters, the bytes of the character that it came from.
 pub spec fn spans_in(text: Str) -> [Span] {
-  if is_covered(text.bytes, 0, gap_kind) { return table_spans(text.bytes, 0, gap_kind) }
+  if is_covered(text.bytes, 0, after_gap) { return table_spans(text.bytes, 0, after_gap) }
   reader.readings(text).map(reading => reading.span)
 }
 
@@ -59,12 +59,12 @@ pub fn fold_into(edit letters: List<Letter>, text: Str) {
   claim letters == letters_in(text) and opens_with_gap(letters)
 
   letters.clear()
-  var at: Size = 0, previous: Previous = gap_kind
+  var at: Size = 0, previous = after_gap
   while at < text.size {
-    invariant is_covered(text.bytes, at, previous) == is_covered(text.bytes, 0, gap_kind)
+    invariant is_covered(text.bytes, at, previous) == is_covered(text.bytes, 0, after_gap)
     invariant letters + table_letters(text.bytes, at, previous)
-      == table_letters(text.bytes, 0, gap_kind)
-    invariant opens_with_gap(letters) and (letters.size > 0 or previous == gap_kind)
+      == table_letters(text.bytes, 0, after_gap)
+    invariant opens_with_gap(letters) and (letters.size > 0 or previous.shape is :blank)
     decreases text.size - at
 
     step = step_at(text.bytes, at, previous) else {
@@ -72,8 +72,15 @@ pub fn fold_into(edit letters: List<Letter>, text: Str) {
       return
     }
 
-    if step.letter is some(letter) { letters.push(letter) }
-    if step.ending is some(ending) { letters.extend(ending_keys[ending]) }
+    match step.content {
+      :nothing => {}
+      :letter(letter) => letters.push(letter)
+      :syllable(initial, ending) => {
+        letters.push(initial)
+        letters.extend(ending_keys[ending])
+      }
+    }
+
     (at, previous) = (step.end, step.previous)
   }
 }
@@ -86,12 +93,12 @@ pub fn spans_into(edit spans: List<Span>, text: Str, count: Size) {
   // In other text, a later character could join an earlier one, or send it all to the reader.
   can_stop = text.is_ascii()
   spans.clear()
-  var at: Size = 0, previous: Previous = gap_kind
-  proof if can_stop { ascii_is_covered(text.bytes, 0, gap_kind) }
-  proof one_span_each(text.bytes, 0, gap_kind)
+  var at: Size = 0, previous = after_gap
+  proof if can_stop { ascii_is_covered(text.bytes, 0, after_gap) }
+  proof one_span_each(text.bytes, 0, after_gap)
   while at < text.size and not (can_stop and spans.size >= count) {
-    invariant is_covered(text.bytes, at, previous) == is_covered(text.bytes, 0, gap_kind)
-    invariant spans + table_spans(text.bytes, at, previous) == table_spans(text.bytes, 0, gap_kind)
+    invariant is_covered(text.bytes, at, previous) == is_covered(text.bytes, 0, after_gap)
+    invariant spans + table_spans(text.bytes, at, previous) == table_spans(text.bytes, 0, after_gap)
     invariant reader.are_in_order(spans) and every span in spans { span.end <= at }
     decreases text.size - at
 
@@ -101,8 +108,12 @@ pub fn spans_into(edit spans: List<Span>, text: Str, count: Size) {
     }
 
     span = Span { start: at, end: step.end }
-    if step.letter is not none { spans.push(span) }
-    if step.ending is some(ending) { spans.grow_by(ending_keys[ending].size, span) }
+    match step.content {
+      :nothing => {}
+      :letter(_) => spans.push(span)
+      :syllable(_, ending) => spans.grow_by(1 + ending_keys[ending].size, span)
+    }
+
     (at, previous) = (step.end, step.previous)
   }
 }
@@ -117,35 +128,11 @@ pub fn span_of(text: Str, at: Size) -> Span {
   spans[at]
 }
 
-// A kind is the number of a letter's shape, or one of these.
-const gap_kind = 4
-const apostrophe_kind = 5
-const unusual_kind = 6
+// The meaning of each character up to the end of kana and Korean's keys, if it has just one.
+const meanings: List<Meaning?> =
+  List.filled_by(0x3190, code => characters.sole_meaning(char_at(code)))
 
-// The kind of ւ is this plus the number of its shape. Most Armenian names have one, in ու.
-const yiwn_kind = 7
-
-const small_kind = Int(Shape.small)
-
-// For each character up to the end of kana and Korean's keys, its letter above a byte for its kind.
-const roles: List<u32> = List.filled_by(0x3190, code => packed(reader.role_of(char_at(code))))
-
-fn char_at(code: Int) -> Char { Char.of(u32(code)) else panic("it isn't a surrogate") }
-
-fn packed(role: Role) -> u32 {
-  match role {
-    :letter(folded, shape) => u32(Int(folded) * 256 + Int(shape))
-    :yiwn(shape) => u32(Int('ւ') * 256 + yiwn_kind + Int(shape))
-    :gap => gap_kind
-    :apostrophe => apostrophe_kind
-    :unusual => unusual_kind
-  }
-}
-
-// The boundary between two kinds is at `4 * previous + next`.
-const boundaries: List<u8> = List.filled_by(4 * (gap_kind + 1), at => {
-  u8(Int(reader.boundary_after(Shape.all.get(at / 4), Shape.all[at % 4])))
-})
+inline fn char_at(code: Int) -> Char { Char.of(u32(code)) else panic("it isn't a surrogate") }
 
 // A Korean syllable is numbered by its initial, then its vowel, and then its final if it has one.
 const first_syllable = 0xac00
@@ -160,55 +147,51 @@ const ending_keys: List<List<Letter>> = List.filled_by(endings, ending => {
   keys[1..].map(key => Letter(key.folded, key.boundary))
 })
 
-// The kind of the last letter, or `gap_kind` after a gap.
-type Previous = Int where 0 <= it <= gap_kind
 type Ending = Int where 0 <= it < endings
 
-// One character, which stops at `end`. If it's a Korean syllable, its `ending` follows its
-// `letter`.
-data Step { end: Size, previous: Previous, letter: Letter? = none, ending: Ending? = none }
+// The letters of one character. A Korean syllable has its initial, and then its ending's keys.
+type Content = nothing | letter(Letter) | syllable(Letter, Ending)
+
+// One character, which stops at `end`.
+data Step { end: Size, previous: Previous, content: Content = :nothing }
 
 // Reads the character at `at`, or returns none if the table doesn't cover it.
 inline fn step_at(bytes: [u8], at: Size, previous: Previous) -> Step? {
   claim if result is some(step) { at < step.end <= bytes.size }
-  claim if previous == gap_kind and result is some(step) {
-    if step.letter is some(letter) {
-      letter.follows_gap()
-    } else {
-      step.previous == gap_kind and step.ending is none
+  claim if previous.shape is :blank and result is some(step) {
+    match step.content {
+      :nothing => step.previous.shape is :blank
+      :letter(first) | :syllable(first, _) => first.follows_gap()
     }
   }
 
   (code, end) = try decode(bytes, at)
-  if code < roles.size {
-    role = roles[code]
-    kind = Int(role & 0xff)
-    if kind < gap_kind { return letter_step(end, previous, role >> 8, kind) }
-    if kind == unusual_kind { return none }
-    if kind >= yiwn_kind {
-      if ends_with_ech(bytes[..at]) { return none }
-      return letter_step(end, previous, role >> 8, kind - yiwn_kind)
-    }
-
-    return Step {
-      end,
-      previous: if kind == gap_kind or previous == gap_kind { gap_kind } else { small_kind },
+  if code < meanings.size {
+    return match meanings[code] {
+      some(:letter(folded, shape)) => letter_step(end, previous, folded, shape)
+      some(:variable_letter(letter, shape)) =>
+        letter_step(end, previous, letter_after(previous.char, letter), shape)
+      some(:apostrophe) => Step { end, previous: reader.after_apostrophe(previous) }
+      some(:gap) => Step { end, previous: after_gap }
+      none => none
     }
   }
 
   if 0x3400 <= code <= 0x4dbf or 0x4e00 <= code <= 0x9fff {
-    return letter_step(end, previous, u32(code), Int(Shape.ideograph))
+    return letter_step(end, previous, char_at(code), :ideograph)
   }
 
   if not (first_syllable <= code < first_syllable + syllables) { return none }
-  initial = u32(first_initial + (code - first_syllable) / endings)
+  initial = char_at(first_initial + (code - first_syllable) / endings)
   Step {
-    ..letter_step(end, previous, initial, small_kind),
-    ending: (code - first_syllable) % endings,
+    end,
+    previous: Previous { shape: :small, char: initial },
+    content: :syllable(
+      Letter(initial, previous.boundary_before(:small)),
+      (code - first_syllable) % endings,
+    ),
   }
 }
-
-fn ends_with_ech(bytes: [u8]) -> Bool { bytes.ends_with("ե") or bytes.ends_with("Ե") }
 
 // Returns a character of up to three bytes, and where it ends.
 inline fn decode(bytes: [u8], at: Size) -> (Size, Size)? {
@@ -222,9 +205,7 @@ inline fn decode(bytes: [u8], at: Size) -> (Size, Size)? {
   if lead < 0xf0 { (((lead & 0x0f) << 12) | (second << 6) | third, at + 3) } else { none }
 }
 
-inline fn letter_step(end: Size, previous: Previous, code_point: u32, kind: Int) -> Step {
-  require 0 <= kind < gap_kind and code_point < 1 << 24
-
-  letter = Letter { bits: (code_point << 2) | u32(boundaries[4 * previous + kind]) }
-  Step { end, previous: kind, letter }
+inline fn letter_step(end: Size, previous: Previous, folded: Char, shape: Shape) -> Step {
+  letter = Letter(folded, previous.boundary_before(shape))
+  Step { end, previous: Previous { shape, char: folded }, content: :letter(letter) }
 }

@@ -15,7 +15,7 @@ fn expect_as_read(text: Str) {
 
 fn is_common(text: Str) -> Bool {
   var at: Size = 0
-  while step_at(text.bytes, at, gap_kind) is some(step) { at = step.end }
+  while step_at(text.bytes, at, after_gap) is some(step) { at = step.end }
   at == text.size
 }
 
@@ -30,6 +30,7 @@ test "the usual scripts are read by the table" {
       "광주ㄱ",
       "Կուբա",
       "ԿՈՒԲԱ",
+      "Երեւան",
     )
   )
   expect not is_common(each("Zu\u{308}rich", "Gießen", "गोवा", "\u{24e61}"))
@@ -37,7 +38,7 @@ test "the usual scripts are read by the table" {
 
 test "each character of the table is read as the reader does, beside every kind of neighbor" {
   set_time_limit(120s)
-  for code in 0..roles.size {
+  for code in 0..meanings.size {
     char = char_at(code)
     expect_as_read("{char}A{char}{char}a{char}1{char}東{char} {char}가{char}'{char}")
   }
@@ -45,17 +46,15 @@ test "each character of the table is read as the reader does, beside every kind 
 
 test "each character of the table is read as the reader does, before ւ and after ե" {
   set_time_limit(120s)
-  for code in 0..roles.size {
+  for code in 0..meanings.size {
     char = char_at(code)
-
-    // They're tried apart, since one pair that the table lacks sends a whole text to the reader.
     for pair in ["{char}ւ", "{char}Ւ", "ե{char}"] { expect_as_read(pair) }
   }
 }
 
 test "each later character is read as the reader does" {
   set_time_limit(120s)
-  for code in roles.size..0x1_0000 {
+  for code in meanings.size..0x1_0000 {
     char = Char.of(u32(code)) else continue
     expect_as_read("{char}a")
   }

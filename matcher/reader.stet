@@ -2,9 +2,10 @@
 // start. characters.stet says what each character means. This reads any text, but slowly, so
 // letters.stet only falls back on it.
 
+import arrays
 import text_search { Span }
 import unicode
-import ./characters { Meaning, Shape, ascii_meanings }
+import ./characters { Meaning, Shape, ascii_meanings, letter_after }
 
 // What comes just before a letter. A `gap` is a space, punctuation or the start of the text. A
 // `change` starts a word without a gap, as in "easyJet", "UA901" and "羽田エアポート".
@@ -62,30 +63,39 @@ pub fn read_all(text: Str) -> List<Reading> {
   take reader.letters
 }
 
-table is_change(before: Shape, after: Shape) -> Bool {
-  :capital   | :capital or :small => false
-  :small     | :small             => false
-  :digit     | :digit             => false
-  :ideograph | :ideograph         => false
-  _          | _                  => true
+table boundary_between(before: Shape, after: Shape) -> Boundary {
+  :blank     | _                  => :gap
+  :capital   | :capital or :small => :inside_word
+  :small     | :small             => :inside_word
+  :digit     | :digit             => :inside_word
+  :ideograph | :ideograph         => :inside_word
+  _          | _                  => :change
 }
 
-// `previous` is the shape of the last letter, or none after a gap.
-pub fn boundary_after(previous: Shape?, shape: Shape) -> Boundary {
-  before = previous else return :gap
-  if is_change(before, shape) { :change } else { :inside_word }
+// Looking one up is quicker than working it out.
+const boundaries =
+  arrays.map(Shape.all, before => arrays.map(Shape.all, after => boundary_between(before, after)))
+
+// All that the next letter's reading depends on. `char` is the last letter, gap or apostrophe.
+pub data Previous { shape: Shape, char: Char }
+
+// The start of a text counts as a gap too.
+pub const after_gap = Previous { shape: :blank, char: ' ' }
+
+pub inline fn Previous.boundary_before(self, next: Shape) -> Boundary {
+  boundaries[Int(@shape)][Int(next)]
 }
 
-type Reader {
-  letters: List<Reading> = [],
-  previous: Shape? = none,
-  // The last letter is Armenian's ե, and no gap or apostrophe has come since.
-  is_after_ech: Bool = false,
+// Only a capital starts a word after an apostrophe, so "O'Hare" has two words and "Peet's" has one.
+pub inline fn after_apostrophe(previous: Previous) -> Previous {
+  if previous.shape is :blank { after_gap } else { Previous { shape: :small, char: '\'' } }
 }
+
+type Reader { letters: List<Reading> = [], previous: Previous = after_gap }
 
 // It has read everything before the character from `start` to `end`, and perhaps some of that.
 spec fn Reader.is_at(self, start: Int, end: Int) -> Bool {
-  (if @letters.size == 0 { @previous is none } else { @letters[0].boundary is :gap })
+  (if @letters.size == 0 { @previous.shape is :blank } else { @letters[0].boundary is :gap })
     and (every letter in @letters {
       letter.span.start <= letter.span.end
         and ((letter.span.start == start and letter.span.end == end) or letter.span.end <= start)
@@ -95,44 +105,16 @@ spec fn Reader.is_at(self, start: Int, end: Int) -> Bool {
     }
 }
 
-inline fn Reader.add(edit self, folded: Char, shape: Shape, span: Span) {
-  @letters.push(Reading { folded, boundary: boundary_after(@previous, shape), span })
-  @previous = shape
-  @is_after_ech = folded == 'ե'
-}
-
-inline fn Reader.pass_gap(edit self) {
-  @previous = none
-  @is_after_ech = false
-}
-
-// Only a capital starts a word after an apostrophe, so "O'Hare" has two words and "Peet's" has one.
-fn Reader.pass_apostrophe(edit self) {
-  if @previous is not none { @previous = :small }
-  @is_after_ech = false
-}
-
 inline fn Reader.read(edit self, meaning: Meaning, span: Span) {
   match meaning {
-    // և decomposes to the classical spelling եւ, but Armenia now writes եվ.
-    :letter('ւ', shape) if @is_after_ech => @add('վ', shape, span)
     :letter(folded, shape) => @add(folded, shape, span)
-    :apostrophe => @pass_apostrophe()
-    :gap => @pass_gap()
+    :variable_letter(letter, shape) => @add(letter_after(@previous.char, letter), shape, span)
+    :apostrophe => @previous = after_apostrophe(@previous)
+    :gap => @previous = after_gap
   }
 }
 
-// What a character does wherever it stands, so long as no `:unusual` one is beside it. An unusual
-// one joins its neighbor, as an accent does, or holds several letters, or is ignored.
-// Armenian's `:yiwn`, ւ, is a letter like any other unless it comes after ե.
-pub type Role = letter(Char, Shape) | yiwn(Shape) | gap | apostrophe | unusual
-
-pub fn role_of(written: Char) -> Role {
-  meaning = characters.sole_meaning(written) else return :unusual
-  match meaning {
-    :letter('ւ', shape) => :yiwn(shape)
-    :letter(folded, shape) => :letter(folded, shape)
-    :apostrophe => :apostrophe
-    :gap => :gap
-  }
+inline fn Reader.add(edit self, folded: Char, shape: Shape, span: Span) {
+  @letters.push(Reading { folded, boundary: @previous.boundary_before(shape), span })
+  @previous = Previous { shape, char: folded }
 }

@@ -11,8 +11,11 @@ spec fn is_covered(bytes: [u8], at: Size, previous: Previous) -> Bool {
 }
 
 spec fn letters_of_step(step: Step) -> [Letter] {
-  (if step.letter is some(letter) { [letter] } else { [] })
-    + if step.ending is some(ending) { ending_keys[ending] } else { [] }
+  match step.content {
+    :nothing => []
+    :letter(letter) => [letter]
+    :syllable(initial, ending) => [initial] + ending_keys[ending]
+  }
 }
 
 spec fn table_letters(bytes: [u8], at: Size, previous: Previous) -> [Letter] {
