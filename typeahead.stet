@@ -3,10 +3,13 @@
 //
 //     directory = Directory([Entry { id: "sfo", kind: :destination, name: "San Francisco" }])
 //     for hit in directory.search("sfran") { Console.print(hit.marked("[", "]")) }
+//
+// This file has the interface, and the claims that are proved of it. directory/terms.stet defines
+// the terms in those claims.
 
 pub module
 
-part directory/building, directory/terms, matcher/proofs/typeahead
+part directory/building, directory/hits, directory/terms, matcher/proofs/typeahead
 
 import parallel
 import text_search
@@ -202,26 +205,14 @@ pub fn Directory.search(
   if forgive_slip { @index.forgive(query, edit best) }
   @index.lift(query, forgive_slip, edit best)
   proof lifts_exactly(self, query, forgive_slip, best)
-  for candidate in best.ranked { @places.prefetch(candidate.place) }
-
-  var placer = Placer(), hits = List<Hit>()
-  hits.reserve_exact(best.ranked.size)
-  for rank, candidate in best.ranked {
-    invariant hits.size == rank
-      and every done in 0..rank { @shows(hits[done], best.ranked[done], typed) }
-
-    if candidate.left_out is some(at) {
-      hits.push(@hit(candidate, typed, query.without(at), edit placer))
-    } else {
-      hits.push(@hit(candidate, typed, query, edit placer))
-    }
-  }
-
+  hits = @hits_for(best, query, typed)
   proof is_plain(self, query, forgive_slip, best, hits)
   proof if forgive_slip { is_forgiving(self, wanted, best, hits) }
   proof codes_lead(self, wanted, hits, limit)
   hits
 }
+
+// The rest are claims that compare two searches.
 
 // Forgiving never moves a hit for a whole code, flight number or name, and never adds one.
 pub proof fn forgiving_keeps_whole_hits(directory: Directory, typed: Str, limit: Size) {
@@ -283,61 +274,5 @@ pub proof fn featuring_only_moves(
     any twin in others { twin.id == hit.id }
   }
 
-  prove every hit in hits {
-    other.accounts_for(others, limit, letters_in(typed), one.standing(hit))
-  } by {
-    accounts_for_any_hit(one, other, typed, forgive_slip, others, limit, hit)
-  }
-
-  prove every i in 0..hits.size, a in 0..others.size {
-    if hits[i].id == others[a].id { one.standing(hits[i]) == other.standing(others[a]) }
-  } by {
-    twins_stand_alike(one, other, typed, forgive_slip, limit, hits, others, i, a)
-  }
-}
-
-fn Directory.hit(self, candidate: Candidate, typed: Str, query: Query, edit placer: Placer) -> Hit {
-  proved require query.typed == letters_in(typed)
-  proved require query.letters.size > 0 and @index.spellings.has(candidate.spelling)
-  proved require Candidate { ..candidate, is_lifted: false }
-      == @index.candidate(query, candidate.spelling)
-    and candidate.score != no_score
-  claim @shows(result, candidate, typed)
-
-  proof spellings.is_listed(@index.spellings, candidate.spelling)
-  place = @places[candidate.place]
-  place.id.bytes.prefetch(0)
-  place.name.bytes.prefetch(0)
-
-  matched = @index.spellings.text(candidate.spelling)
-  hit = Hit {
-    id: place.id,
-    kind: place.kind,
-    name: place.name,
-    highlights: placer.highlights(
-      query,
-      @index.spellings,
-      candidate.spelling,
-      candidate.score + query.cost(),
-      matched,
-    ),
-    matched,
-    fit: candidate.fit,
-    score: candidate.score,
-    left_out: if query.left_out is some(at) { letters.span_of(typed, at) } else { none },
-  }
-
-  prove @standing(hit).place == candidate.place
-  prove if query.left_out is some(at) {
-    near_standing(query.typed, at, hit.matched, candidate.place) == @standing(hit)
-  } else {
-    plain_standing(
-      query.letters,
-      hit.matched,
-      @index.spellings.at(candidate.spelling).owner.exact_fit,
-      candidate.place,
-    ) == @standing(hit)
-  }
-
-  hit
+  lists_agree(one, other, typed, forgive_slip, limit, hits, others)
 }

@@ -576,6 +576,33 @@ proof fn is_no_worse(
   }
 }
 
+// The other list accounts for each hit, and a place stands alike in both.
+proof fn lists_agree(
+  one: Directory,
+  other: Directory,
+  typed: Str,
+  forgive_slip: Bool,
+  limit: Size,
+  hits: [Hit],
+  others: [Hit],
+) {
+  require one.has_entries_of(other)
+  require one.is_answer(hits, limit, typed, forgive_slip),
+    other.is_answer(others, limit, typed, forgive_slip)
+
+  claim every hit in hits {
+    other.accounts_for(others, limit, letters_in(typed), one.standing(hit))
+  } by {
+    accounts_for_any_hit(one, other, typed, forgive_slip, others, limit, hit)
+  }
+
+  claim every i in 0..hits.size, a in 0..others.size {
+    if hits[i].id == others[a].id { one.standing(hits[i]) == other.standing(others[a]) }
+  } by {
+    twins_stand_alike(one, other, typed, forgive_slip, limit, hits, others, i, a)
+  }
+}
+
 proof fn twins_stand_alike(
   one: Directory,
   other: Directory,
