@@ -1,13 +1,20 @@
 // Keeps the best few places, each under the best of its spellings.
 
-// How exactly a spelling matches. A higher level outranks any score. A featured place is only
-// lifted within its tier, so that it never passes a typed airport code or flight number.
-pub table Fit       | level: Int | tier: Int {
-  partial           | 0          | 0
-  whole_name        | 1          | 0
-  other_code        | 2          | 0
-  repadded_flight   | 3          | 1
-  airport_or_flight | 4          | 2
+// How exactly a spelling matches. A higher level outranks any score.
+pub table Fit       | level: Int {
+  partial           | 0
+  whole_name        | 1
+  other_code        | 2
+  repadded_flight   | 3
+  airport_or_flight | 4
+}
+
+// A featured place is only lifted within its tier, so that it never passes a typed airport code or
+// flight number.
+inline table tier_of(fit: Fit) -> Int {
+  :partial or :whole_name or :other_code => 0
+  :repadded_flight                       => 1
+  :airport_or_flight                     => 2
 }
 
 pub data Candidate {
@@ -25,7 +32,7 @@ pub inline fn Candidate.is_near(self) -> Bool { @left_out is not none }
 // A tie goes to an ordinary match over a near one. Then it goes to the place, and then the
 // spelling, that the directory lists first.
 pub inline fn Candidate.outranks(self, other: Candidate) -> Bool {
-  if @is_lifted != other.is_lifted and @fit.tier == other.fit.tier { return @is_lifted }
+  if @is_lifted != other.is_lifted and tier_of(@fit) == tier_of(other.fit) { return @is_lifted }
   if @fit.level != other.fit.level { return @fit.level > other.fit.level }
   if @score != other.score { return @score > other.score }
   if @is_near() != other.is_near() { return other.is_near() }
