@@ -187,7 +187,7 @@ pub fn Index.rank(self, query: Query, limit: Size) -> Shortlist {
 
   // Exact matches lead, so if a partial one is among the leaders, there are no others.
   has_exact_matches = has_leaders and shortlist.ranked.any(leader => leader.fit is :partial)
-  @offer_survivors(query, has_exact_matches, edit shortlist)
+  @offer_survivors(query, seeks_exact_matches: not has_exact_matches, edit shortlist)
   shortlist
 }
 
@@ -214,9 +214,10 @@ pub fn Index.forgive(self, query: Query, edit shortlist: Shortlist) {
 
     near = query.without(at)
 
-    // Most often, the list is already full of better matches. No near match is an exact one.
+    // Most often, the list is already full of better matches.
     if near.perfect >= near.bar(shortlist).score {
-      @offer_survivors(near, has_exact_matches: true, edit shortlist)
+      // No near match is an exact one.
+      @offer_survivors(near, seeks_exact_matches: false, edit shortlist)
     } else {
       proof none_clears(self, near, shortlist)
     }
@@ -413,9 +414,10 @@ fn Index.offer_leaders(self, query: Query, edit shortlist: Shortlist) -> Bool {
 // Survivors are scored in bands, by the points that they must lose. Each band ends at one of these.
 const band_ends = [0, 2, 5, 7, 10, 15, largest_loss]
 
-fn Index.offer_survivors(self, query: Query, has_exact_matches: Bool, edit shortlist: Shortlist) {
+// An exact match makes the list whatever it scores, so seeking those rules out a shortcut.
+fn Index.offer_survivors(self, query: Query, seeks_exact_matches: Bool, edit shortlist: Shortlist) {
   proved require query.letters.size > 0 and @is_true(query, shortlist)
-  proved require if has_exact_matches { @has_exact_matches(query, shortlist) }
+  proved require if not seeks_exact_matches { @has_exact_matches(query, shortlist) }
   claim goes_on(old shortlist, shortlist)
     and @is_true(query, shortlist)
     and @is_complete(query, shortlist)
@@ -433,17 +435,17 @@ fn Index.offer_survivors(self, query: Query, has_exact_matches: Bool, edit short
     invariant goes_on(old shortlist, shortlist)
     invariant least_loss == if band == 0 { 0 } else { band_ends[band - 1] + 1 }
     invariant @are_waiting(query, shortlist, survivors, least_loss, -1)
-      and if has_exact_matches { @has_exact_matches(query, shortlist) }
+      and if not seeks_exact_matches { @has_exact_matches(query, shortlist) }
 
     // The first band has all of the exact matches, which don't have to score well.
-    must_try_all = least_loss == 0 and not has_exact_matches
+    must_try_all = least_loss == 0 and seeks_exact_matches
     spec waiting = survivors
     survivors.begin_band()
     proof band_begins(self, query, shortlist, waiting, survivors, least_loss, band_end)
     loop {
       invariant goes_on(old shortlist, shortlist)
       invariant @are_waiting(query, shortlist, survivors, least_loss, band_end)
-        and if has_exact_matches { @has_exact_matches(query, shortlist) }
+        and if not seeks_exact_matches { @has_exact_matches(query, shortlist) }
       decreases max(survivors.blocks_ahead(), 0)
 
       bar = query.bar(shortlist)
