@@ -17,6 +17,7 @@ import ./matcher/flights
 import ./matcher/highlights
 import ./matcher/index { Index }
 import ./matcher/letters { Letter, letters_in }
+import ./matcher/matches { plain_match }
 import ./matcher/model { best_score, no_score }
 import ./matcher/parts { Part, is_packed }
 import ./matcher/placing { Placer }

@@ -6,12 +6,13 @@ import parallel
 import ./addresses { Addresses }
 import ./featured { Featured }
 import ./letters { Letter }
+import ./matches { candidate_for, plain_match }
 import ./model { best_score, no_score }
 import ./parts { Part, Summaries }
 import ./placing { Placer }
 import ./query { Query }
 import ./screening { Prospect, Screen }
-import ./shortlist { Bar, Candidate, Fit, Shortlist }
+import ./shortlist { Bar, Candidate, Fit, Shortlist, goes_on }
 import ./sieve { Sieve }
 import ./spellings { Owner, Spellings, places_rise }
 import ./starts { Starts, leader_count }
@@ -51,38 +52,15 @@ fn sort_both_ways(spellings: Spellings, take summaries: Summaries) -> (Starts, A
   )
 }
 
-// What plainly scoring the spelling gives, with all of the typed letters or with one left out.
-pub spec fn Index.plain_match(self, typed: [Letter], left_out: Size?, spelling: Size) -> Candidate {
-  record = @spellings.at(spelling)
-  at = left_out else return Candidate {
-    place: record.owner.place,
-    spelling,
-    fit: if record.letters.size == typed.size { record.owner.exact_fit } else { :partial },
-    score: best_score(typed, record.letters),
-  }
-
-  Candidate {
-    place: record.owner.place,
-    spelling,
-    fit: :partial,
-    score: if record.owner.exact_fit is :whole_name {
-      model.near_score(typed, at, record.letters)
-    } else {
-      no_score
-    },
-    left_out,
-  }
-}
-
 pub spec fn Index.candidate(self, query: Query, spelling: Size) -> Candidate {
-  @plain_match(query.typed, query.left_out, spelling)
+  plain_match(@spellings, query.typed, query.left_out, spelling)
 }
 
 // Each candidate on the list is a match, with its plain fit and score.
 pub spec fn Index.are_matches(self, typed: [Letter], shortlist: Shortlist) -> Bool {
   every kept in shortlist.ranked {
     @spellings.has(kept.spelling)
-      and kept == @plain_match(typed, kept.left_out, kept.spelling)
+      and kept == plain_match(@spellings, typed, kept.left_out, kept.spelling)
       and kept.score != no_score
   }
 }
@@ -109,7 +87,7 @@ pub spec fn Index.is_complete(self, query: Query, shortlist: Shortlist) -> Bool 
 pub spec fn Index.forgives(self, typed: [Letter], at: Size, shortlist: Shortlist) -> Bool {
   every spelling: Size {
     if @spellings.has(spelling) {
-      near = @plain_match(typed, at, spelling)
+      near = plain_match(@spellings, typed, at, spelling)
       near.score == no_score or shortlist.accounts_for(near)
     }
   }
@@ -140,7 +118,7 @@ pub spec fn Index.are_allowed(
   every kept in shortlist.ranked {
     @spellings.has(kept.spelling)
       and Candidate { ..kept, is_lifted: false }
-        == @plain_match(typed, kept.left_out, kept.spelling)
+        == plain_match(@spellings, typed, kept.left_out, kept.spelling)
       and kept.score != no_score
       and (forgive_slip or not kept.is_near())
       and (@lifts(typed, kept.place) or not kept.is_lifted)
@@ -164,7 +142,7 @@ pub spec fn Index.has_lifted(
     if @spellings.has(spelling)
         and @spellings.at(spelling).owner.place == place
         and (forgive_slip or left_out is none) {
-      is_settled_as_lifted(shortlist, @plain_match(typed, left_out, spelling))
+      is_settled_as_lifted(shortlist, plain_match(@spellings, typed, left_out, spelling))
     }
   }
 }
@@ -522,27 +500,5 @@ fn Index.offer_prospects(
     prove candidate == @candidate(query, spelling)
     shortlist.offer(candidate)
     bar = query.bar(shortlist)
-  }
-}
-
-// Returns the match of a spelling in which the query's letters earn that much. A near match has to
-// be a name or an alias, and to score something.
-inline fn candidate_for(
-  query: Query,
-  spelling: Size,
-  owner: Owner,
-  earned: Int,
-  is_whole: Bool,
-) -> Candidate? {
-  if query.is_near() and (owner.exact_fit is not :whole_name or earned <= query.cost()) {
-    return none
-  }
-
-  Candidate {
-    place: owner.place,
-    spelling,
-    fit: if is_whole and not query.is_near() { owner.exact_fit } else { :partial },
-    score: earned - query.cost(),
-    left_out: query.left_out,
   }
 }

@@ -55,6 +55,13 @@ pub spec fn Shortlist.accounts_for(self, candidate: Candidate) -> Bool {
     or (@ranked.size == @limit and @ranked.all(kept => kept.outranks(candidate)))
 }
 
+// The list still accounts for all that it did before.
+pub spec fn goes_on(before: Shortlist, shortlist: Shortlist) -> Bool {
+  shortlist.limit == before.limit and every other: Candidate {
+    if before.accounts_for(other) { shortlist.accounts_for(other) }
+  }
+}
+
 // Adds the candidate, unless its place already has a better one or the list is full of better ones.
 pub inline fn Shortlist.offer(edit self, candidate: Candidate) {
   claim @limit == old @limit

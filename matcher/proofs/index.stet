@@ -2,13 +2,6 @@
 
 part of index
 
-// Whatever was settled still is.
-pub spec fn goes_on(before: Shortlist, shortlist: Shortlist) -> Bool {
-  shortlist.limit == before.limit and every other: Candidate {
-    if before.accounts_for(other) { shortlist.accounts_for(other) }
-  }
-}
-
 spec fn Index.has_exact_matches(self, query: Query, shortlist: Shortlist) -> Bool {
   every spelling: Size {
     if @spellings.has(spelling) and @candidate(query, spelling).fit is not :partial {
@@ -381,7 +374,7 @@ spec fn Index.has_lifted_first(
   shortlist: Shortlist,
 ) -> Bool {
   every at in 0..min(count, batch.size) {
-    is_settled_as_lifted(shortlist, @plain_match(typed, left_out, batch[at]))
+    is_settled_as_lifted(shortlist, plain_match(@spellings, typed, left_out, batch[at]))
   }
 }
 
@@ -430,11 +423,13 @@ proof fn starts_are_enough(
   spec typed = query.letters
   prove every spelling: Size, left_out: Size? {
     if index.spellings.has(spelling) and index.spellings.at(spelling).owner.place == place {
-      is_settled_as_lifted(shortlist, index.plain_match(query.typed, left_out, spelling))
+      is_settled_as_lifted(shortlist, plain_match(index.spellings, query.typed, left_out, spelling))
     }
   } by {
-    spec (name, found) =
-      (index.spellings.at(spelling).letters, index.plain_match(query.typed, left_out, spelling))
+    spec (name, found) = (
+      index.spellings.at(spelling).letters,
+      plain_match(index.spellings, query.typed, left_out, spelling),
+    )
     if left_out is none and model.starts_with(typed, name, typed.size) {
       prove index.has_lifted_start(query, spelling, shortlist)
     } else if found.score != no_score {

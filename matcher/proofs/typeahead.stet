@@ -141,7 +141,7 @@ proof fn lifts_exactly(directory: Directory, query: Query, forgive_slip: Bool, b
   } by {
     prove index.is_settled_as_lifted(
       best,
-      directory.index.plain_match(query.typed, kept.left_out, kept.spelling),
+      plain_match(directory.index.spellings, query.typed, kept.left_out, kept.spelling),
     )
   }
 }
@@ -243,7 +243,7 @@ proof fn finds_name(
       record => parts.stands_for(record, place, letters_in(text), :whole_name)
     ) is some(record) {
       spellings.is_at_its_address(all, record)
-      spec candidate = directory.index.plain_match(query, at, record.address)
+      spec candidate = plain_match(directory.index.spellings, query, at, record.address)
       lists_it(directory, query, best, hits, candidate, found)
     }
   }
