@@ -13,6 +13,7 @@ part directory/building, directory/hits, directory/terms, matcher/proofs/typeahe
 
 import parallel
 import text_search
+import ./matcher/featured
 import ./matcher/flights
 import ./matcher/highlights
 import ./matcher/index { Index }
@@ -204,7 +205,7 @@ pub fn Directory.search(
   query = Query(typed)
   var best = @index.rank(query, limit)
   if forgive_slip { @index.forgive(query, edit best) }
-  @index.lift(query, forgive_slip, edit best)
+  @index.featured.lift(@index.spellings, query, forgive_slip, edit best)
   proof lifts_exactly(self, query, forgive_slip, best)
   hits = @hits_for(best, query, typed)
   proof is_plain(self, query, forgive_slip, best, hits)

@@ -4,8 +4,10 @@ part of typeahead
 
 inline fn Directory.hits_for(self, best: Shortlist, query: Query, typed: Str) -> List<Hit> {
   proved require query.typed == letters_in(typed) and not query.is_near()
-  proved require @index.are_allowed(query.typed, true, best)
-    and (query.letters.size > 0 or best.ranked.is_empty())
+  proved require every kept in best.ranked {
+    query.letters.size > 0 and featured.is_match(@index.spellings, query.typed, true, kept)
+  }
+
   claim result.size == best.ranked.size
     and every rank, hit in result { @shows(hit, best.ranked[rank], typed) }
 

@@ -93,60 +93,6 @@ pub spec fn Index.forgives(self, typed: [Letter], at: Size, shortlist: Shortlist
   }
 }
 
-// It's a name or an alias of that place, and starts with the typed letters.
-pub spec fn Index.is_lifting(self, typed: [Letter], place: Size, spelling: Size) -> Bool {
-  @spellings.has(spelling)
-    and @spellings.at(spelling).owner == Owner { place, exact_fit: :whole_name }
-    and model.starts_with(typed, @spellings.at(spelling).letters, typed.size)
-}
-
-pub spec fn Index.lifts(self, typed: [Letter], place: Size) -> Bool {
-  opaque
-
-  typed.size > 0
-    and @featured.places.has(place)
-    and any spelling: Size { @is_lifting(typed, place, spelling) }
-}
-
-// Each candidate is a match with its plain fit and score, and is only lifted or near if it may be.
-pub spec fn Index.are_allowed(
-  self,
-  typed: [Letter],
-  forgive_slip: Bool,
-  shortlist: Shortlist,
-) -> Bool {
-  every kept in shortlist.ranked {
-    @spellings.has(kept.spelling)
-      and Candidate { ..kept, is_lifted: false }
-        == plain_match(@spellings, typed, kept.left_out, kept.spelling)
-      and kept.score != no_score
-      and (forgive_slip or not kept.is_near())
-      and (@lifts(typed, kept.place) or not kept.is_lifted)
-  }
-}
-
-// Offering it as lifted would change nothing.
-pub spec fn is_settled_as_lifted(shortlist: Shortlist, candidate: Candidate) -> Bool {
-  candidate.score == no_score or shortlist.accounts_for(Candidate { ..candidate, is_lifted: true })
-}
-
-// The same goes for each of the place's matches.
-pub spec fn Index.has_lifted(
-  self,
-  typed: [Letter],
-  forgive_slip: Bool,
-  place: Size,
-  shortlist: Shortlist,
-) -> Bool {
-  every spelling: Size, left_out: Size? {
-    if @spellings.has(spelling)
-        and @spellings.at(spelling).owner.place == place
-        and (forgive_slip or left_out is none) {
-      is_settled_as_lifted(shortlist, plain_match(@spellings, typed, left_out, spelling))
-    }
-  }
-}
-
 // Returns the list that offering it every spelling that matches would give.
 pub fn Index.rank(self, query: Query, limit: Size) -> Shortlist {
   proved require not query.is_near()
@@ -200,153 +146,6 @@ pub fn Index.forgive(self, query: Query, edit shortlist: Shortlist) {
       proof none_clears(self, near, shortlist)
     }
   }
-}
-
-// Offers again, as lifted, the matches of each featured place that has a name or an alias that
-// starts with the typed letters.
-pub fn Index.lift(self, query: Query, forgive_slip: Bool, edit shortlist: Shortlist) {
-  proved require not query.is_near() and @are_allowed(query.typed, forgive_slip, shortlist)
-  claim @are_allowed(query.typed, forgive_slip, shortlist) and goes_on(old shortlist, shortlist)
-  claim query.letters.size > 0 or shortlist.ranked == old shortlist.ranked
-  claim every place: Size {
-    if @lifts(query.typed, place) { @has_lifted(query.typed, forgive_slip, place, shortlist) }
-  }
-
-  prove every place: Size {
-    @lifts(query.typed, place) == @has_lifting_opening(query.typed, place)
-  } by {
-    openings_tell(self, query.typed, place)
-  }
-
-  first = query.letters.first() else return
-  family = @featured.openings.get(first.code_point()) else return
-
-  var placer = Placer()
-  for place, openings in family {
-    invariant @are_allowed(query.typed, forgive_slip, shortlist)
-      and goes_on(old shortlist, shortlist)
-    invariant every done: Size {
-      if @lifts(query.typed, done) and not _rest.has(done) {
-        @has_lifted(query.typed, forgive_slip, done, shortlist)
-      }
-    }
-
-    prove openings == @featured.openings_of(first.code_point(), place)
-    if not openings.any(opening => opening.is_name and query.is_start_of(opening.letters)) {
-      continue
-    }
-
-    prove @lifts(query.typed, place)
-      and every opening in openings { opening.is_of(@spellings, place) }
-    spec before = shortlist
-    for at, opening in openings {
-      invariant @are_allowed(query.typed, forgive_slip, shortlist) and goes_on(before, shortlist)
-      invariant every done in 0..at { @has_lifted_start(query, openings[done].spelling, shortlist) }
-
-      // Only a whole match can do better than a perfect one.
-      is_hopeless = opening.letters.size != query.letters.size
-        and shortlist.rules_out(partial_at_best(place, opening.spelling, query.perfect))
-      proof if is_hopeless {
-        perfect_is_best(self, query, opening.spelling, opening.spelling, shortlist)
-      }
-
-      if not is_hopeless and query.is_start_of(opening.letters) {
-        @offer_lifted(query, opening.spelling, edit placer, edit shortlist)
-      }
-    }
-
-    // Its other matches all lose a point, so they only matter if a gap was typed inside a word.
-    if not shortlist.rules_out(partial_at_best(place, 0, query.perfect - 1)) {
-      @lift_all(query, forgive_slip, place, edit placer, edit shortlist)
-    } else {
-      proof starts_are_enough(self, query, forgive_slip, place, shortlist)
-    }
-  }
-}
-
-// No partial match of the place outranks this, if it scores no more and has no earlier spelling.
-inline fn partial_at_best(place: Size, spelling: Size, score: Int) -> Candidate {
-  Candidate { place, spelling, fit: :partial, is_lifted: true, score }
-}
-
-// Offers each of the place's matches as lifted, with its near ones if the search forgives.
-fn Index.lift_all(
-  self,
-  query: Query,
-  forgive_slip: Bool,
-  place: Size,
-  edit placer: Placer,
-  edit shortlist: Shortlist,
-) {
-  proved require not query.is_near() and @lifts(query.typed, place)
-  proved require @are_allowed(query.typed, forgive_slip, shortlist)
-  claim @are_allowed(query.typed, forgive_slip, shortlist) and goes_on(old shortlist, shortlist)
-  claim @has_lifted(query.typed, forgive_slip, place, shortlist)
-
-  proof has_all_spellings(self, query.typed, place)
-  batch = @featured.by_place[place]
-  for count, spelling in batch {
-    invariant @are_allowed(query.typed, forgive_slip, shortlist)
-      and goes_on(old shortlist, shortlist)
-    invariant @has_lifted_first(query.typed, none, batch, count, shortlist)
-
-    @offer_lifted(query, spelling, edit placer, edit shortlist)
-  }
-
-  if not (forgive_slip and query.allows_slip()) { return }
-
-  // As in `forgive`, the last letter goes first.
-  for at in reverse 0..query.letters.size {
-    invariant @are_allowed(query.typed, forgive_slip, shortlist)
-      and goes_on(old shortlist, shortlist)
-    invariant @has_lifted_first(query.typed, none, batch, batch.size, shortlist)
-    invariant every done in at..query.typed.size {
-      @has_lifted_first(query.typed, done, batch, batch.size, shortlist)
-    }
-
-    near = query.without(at)
-    if shortlist.rules_out(partial_at_best(place, 0, near.perfect - near.cost())) {
-      prove every spelling in batch {
-        is_settled_as_lifted(shortlist, @candidate(near, spelling))
-      } by {
-        perfect_is_best(self, near, 0, spelling, shortlist)
-      }
-
-      continue
-    }
-
-    spec before = shortlist
-    for count, spelling in batch {
-      invariant @are_allowed(query.typed, forgive_slip, shortlist) and goes_on(before, shortlist)
-      invariant @has_lifted_first(query.typed, at, batch, count, shortlist)
-
-      @offer_lifted(near, spelling, edit placer, edit shortlist)
-    }
-  }
-}
-
-fn Index.offer_lifted(
-  self,
-  query: Query,
-  spelling: Size,
-  edit placer: Placer,
-  edit shortlist: Shortlist,
-) {
-  proved require @spellings.has(spelling)
-    and @lifts(query.typed, @spellings.at(spelling).owner.place)
-  claim goes_on(old shortlist, shortlist)
-    and is_settled_as_lifted(shortlist, @candidate(query, spelling))
-  claim every forgive_slip: Bool {
-    if @are_allowed(query.typed, forgive_slip, old shortlist)
-        and (forgive_slip or not query.is_near()) {
-      @are_allowed(query.typed, forgive_slip, shortlist)
-    }
-  }
-
-  (earned, is_whole) = placer.score(query, @spellings, spelling) else return
-  candidate =
-    candidate_for(query, spelling, @spellings.owner(spelling), earned, is_whole) else return
-  shortlist.offer(Candidate { ..candidate, is_lifted: true })
 }
 
 // Returns true if the query has leaders, and all that fit on the list were perfect matches.

@@ -115,6 +115,7 @@ pub spec fn Bar.keeps_out(self, spelling: Size, score: Int) -> Bool {
   score < @score or (score == @score and spelling >= @spelling)
 }
 
+pub const before_every_spelling: Size = 0
 pub const past_every_spelling: Size = 1 << 56
 
 // Returns the bar for near matches, or else the one for ordinary ones.
@@ -136,9 +137,12 @@ pub fn Shortlist.bar(self, for_near: Bool) -> Bar {
   if @ranked.size < @limit { return Bar { score: 0, spelling: past_every_spelling } }
   if @ranked.last() is some(worst) and worst.fit is :partial {
     if worst.is_near() == for_near { return Bar { score: worst.score, spelling: worst.spelling } }
-    Bar { score: worst.score, spelling: if for_near { 0 } else { past_every_spelling } }
+    Bar {
+      score: worst.score,
+      spelling: if for_near { before_every_spelling } else { past_every_spelling },
+    }
   } else {
-    Bar { score: Int.max_value(), spelling: 0 }
+    Bar { score: Int.max_value(), spelling: before_every_spelling }
   }
 }
 
@@ -148,5 +152,11 @@ pub inline fn Bar.cutoff(self, score: Int) -> Size {
     (spelling >= result) == @keeps_out(spelling, score)
   }
 
-  if score > @score { past_every_spelling } else if score == @score { @spelling } else { 0 }
+  if score > @score {
+    past_every_spelling
+  } else if score == @score {
+    @spelling
+  } else {
+    before_every_spelling
+  }
 }

@@ -341,105 +341,3 @@ proof fn batch_is_settled(
   require every spelling in batch { index.is_settled(query, shortlist, spelling) }
   claim index.are_waiting(query, shortlist, survivors, least_loss, band_end)
 }
-
-// Featured places.
-
-spec fn Index.has_lifting_opening(self, typed: [Letter], place: Size) -> Bool {
-  typed.size > 0 and any opening in @featured.openings_of(typed[0].code_point(), place) {
-    opening.is_name and model.starts_with(typed, opening.letters, typed.size)
-  }
-}
-
-proof fn openings_tell(index: Index, typed: [Letter], place: Size) {
-  claim index.lifts(typed, place) == index.has_lifting_opening(typed, place)
-
-  prove index.featured.is_true(index.spellings)
-}
-
-proof fn has_all_spellings(index: Index, typed: [Letter], place: Size) {
-  require index.lifts(typed, place)
-  claim index.featured.by_place.has(place)
-  claim every spelling: Size {
-    index.featured.spellings_of(place).has(spelling)
-      == (index.spellings.has(spelling) and index.spellings.at(spelling).owner.place == place)
-  }
-}
-
-spec fn Index.has_lifted_first(
-  self,
-  typed: [Letter],
-  left_out: Size?,
-  batch: [Size],
-  count: Int,
-  shortlist: Shortlist,
-) -> Bool {
-  every at in 0..min(count, batch.size) {
-    is_settled_as_lifted(shortlist, plain_match(@spellings, typed, left_out, batch[at]))
-  }
-}
-
-spec fn Index.has_lifted_start(self, query: Query, spelling: Size, shortlist: Shortlist) -> Bool {
-  not model.starts_with(query.letters, @spellings.at(spelling).letters, query.letters.size)
-    or is_settled_as_lifted(shortlist, @candidate(query, spelling))
-}
-
-proof fn perfect_is_best(
-  index: Index,
-  query: Query,
-  earlier: Size,
-  spelling: Size,
-  shortlist: Shortlist,
-) {
-  spec found = index.candidate(query, spelling)
-  spec best = partial_at_best(found.place, earlier, query.perfect - query.cost())
-
-  require earlier <= spelling, found.fit is :partial, shortlist.accounts_for(best)
-
-  claim is_settled_as_lifted(shortlist, found)
-
-  spec name = index.spellings.at(spelling).letters
-  model.at_most_perfect(query.letters, name, query.letters.size, name.size)
-}
-
-// Any match that's near, or doesn't start with the typed letters, is partial and loses a point.
-proof fn starts_are_enough(
-  index: Index,
-  query: Query,
-  forgive_slip: Bool,
-  place: Size,
-  shortlist: Shortlist,
-) {
-  spec best = partial_at_best(place, 0, query.perfect - 1)
-
-  require not query.is_near(), query.letters.size > 0, index.lifts(query.typed, place)
-  require every opening in index.featured.openings_of(query.letters[0].code_point(), place) {
-    index.has_lifted_start(query, opening.spelling, shortlist)
-  }
-
-  require shortlist.accounts_for(best)
-
-  claim index.has_lifted(query.typed, forgive_slip, place, shortlist)
-
-  spec typed = query.letters
-  prove every spelling: Size, left_out: Size? {
-    if index.spellings.has(spelling) and index.spellings.at(spelling).owner.place == place {
-      is_settled_as_lifted(shortlist, plain_match(index.spellings, query.typed, left_out, spelling))
-    }
-  } by {
-    spec (name, found) = (
-      index.spellings.at(spelling).letters,
-      plain_match(index.spellings, query.typed, left_out, spelling),
-    )
-    if left_out is none and model.starts_with(typed, name, typed.size) {
-      prove index.has_lifted_start(query, spelling, shortlist)
-    } else if found.score != no_score {
-      if left_out is some(at) {
-        model.near_is_imperfect(typed, at, name)
-      } else {
-        model.at_most_perfect(typed, name, typed.size, name.size)
-        model.only_a_start_is_perfect(typed, name, typed.size, name.size)
-        if name.size == typed.size { model.whole_is_a_start(typed, name, typed.size) }
-      }
-    }
-  }
-}

@@ -85,18 +85,25 @@ spec fn Directory.shows_all(self, hits: [Hit], best: Shortlist) -> Bool {
 spec fn Directory.has_lifted(self, query: [Letter], forgive_slip: Bool, best: Shortlist) -> Bool {
   (every kept in best.ranked { kept.is_lifted == @lifts(query, kept.place) })
     and every place: Size {
-      if @lifts(query, place) { @index.has_lifted(query, forgive_slip, place, best) }
+      if @lifts(query, place) {
+        featured.has_lifted(@index.spellings, query, forgive_slip, place, best)
+      }
     }
 }
 
+// The same as `lifts`, but by the packed spellings and not the entries.
+spec fn Directory.index_lifts(self, query: [Letter], place: Size) -> Bool {
+  @index.featured.lifts(@index.spellings, query, place)
+}
+
 proof fn lifts_alike(directory: Directory, query: [Letter], place: Size) {
-  claim directory.lifts(query, place) == directory.index.lifts(query, place)
+  claim directory.lifts(query, place) == directory.index_lifts(query, place)
 
   spec all = directory.index.spellings
   prove every spelling: Size {
     if query.size > 0
         and directory.index.featured.places.has(place)
-        and directory.index.is_lifting(query, place, spelling) {
+        and featured.is_lifting(all, query, place, spelling) {
       directory.lifts(query, place)
     }
   } by {
@@ -107,7 +114,7 @@ proof fn lifts_alike(directory: Directory, query: [Letter], place: Size) {
     prove every text: Text {
       if entry.has_spelling(text, :whole_name)
           and model.starts_with(query, letters_in(text), query.size) {
-        directory.index.lifts(query, place)
+        directory.index_lifts(query, place)
       }
     } by {
       if all.records.first_where(
@@ -120,26 +127,28 @@ proof fn lifts_alike(directory: Directory, query: [Letter], place: Size) {
 }
 
 proof fn lifts_exactly(directory: Directory, query: Query, forgive_slip: Bool, best: Shortlist) {
-  require directory.index.are_allowed(query.typed, forgive_slip, best)
+  require directory.index.featured.allows(
+    directory.index.spellings, query.typed, forgive_slip, best,
+  )
   require every place: Size {
-    if directory.index.lifts(query.typed, place) {
-      directory.index.has_lifted(query.typed, forgive_slip, place, best)
+    if directory.index_lifts(query.typed, place) {
+      featured.has_lifted(directory.index.spellings, query.typed, forgive_slip, place, best)
     }
   }
 
   claim directory.has_lifted(query.typed, forgive_slip, best)
 
   prove every place: Size {
-    directory.lifts(query.typed, place) == directory.index.lifts(query.typed, place)
+    directory.lifts(query.typed, place) == directory.index_lifts(query.typed, place)
   } by {
     lifts_alike(directory, query.typed, place)
   }
 
   // A match that was offered again as lifted outranks itself as it was.
   prove every kept in best.ranked {
-    if directory.index.lifts(query.typed, kept.place) { kept.is_lifted }
+    if directory.index_lifts(query.typed, kept.place) { kept.is_lifted }
   } by {
-    prove index.is_settled_as_lifted(
+    prove featured.is_settled_as_lifted(
       best,
       plain_match(directory.index.spellings, query.typed, kept.left_out, kept.spelling),
     )
@@ -196,7 +205,10 @@ proof fn finds_spelling(
         is some(record) {
       spellings.is_at_its_address(all, record)
       spec candidate = directory.index.candidate(query, record.address)
-      prove if directory.lifts(query.letters, place) { index.is_settled_as_lifted(best, candidate) }
+      prove if directory.lifts(query.letters, place) {
+        featured.is_settled_as_lifted(best, candidate)
+      }
+
       lists_it(directory, query.letters, best, hits, candidate, found)
     }
   }
