@@ -39,7 +39,7 @@ pub inline fn is_ideograph(letter: Letter) -> Bool { letter.code_point() >= 0x34
 
 // Hundreds of ideographs share each bucket. Their names are short, which leaves room among the
 // pairs for two more columns to tell them apart.
-pub inline fn ideograph_marks(letter: Letter) -> [Size; 2] {
+pub inline fn for_ideograph(letter: Letter) -> [Size; 2] {
   [hashed_pair(letter.code_point(), 0), hashed_pair(1, letter.code_point())]
 }
 

@@ -138,17 +138,17 @@ pub proof fn best_by_stays(query: [Letter], name: [Letter], count: Int, early: I
 }
 
 // Ending just there earns more than ending anywhere earlier.
-pub spec fn leads(query: [Letter], name: [Letter], count: Int, end: Int) -> Bool {
+pub spec fn is_peak(query: [Letter], name: [Letter], count: Int, end: Int) -> Bool {
   best_at(query, name, count, end) > best_by(query, name, count, end - 1)
 }
 
-pub proof fn lead_lasts(query: [Letter], name: [Letter], count: Int, early: Int, late: Int) {
+pub proof fn peak_lasts(query: [Letter], name: [Letter], count: Int, early: Int, late: Int) {
   require -1 <= early <= late,
-    every end in early + 1..late + 1 { not leads(query, name, count, end) }
+    every end in early + 1..late + 1 { not is_peak(query, name, count, end) }
   claim best_by(query, name, count, early) == best_by(query, name, count, late)
   decreases late - early
 
-  if early < late { lead_lasts(query, name, count, early, late - 1) }
+  if early < late { peak_lasts(query, name, count, early, late - 1) }
 }
 
 pub proof fn last_needs_room(query: [Letter], name: [Letter], count: Int, end: Int) {
@@ -260,7 +260,7 @@ pub spec fn best_end(query: [Letter], name: [Letter], count: Int, end: Int) -> I
 
   if end <= 0 {
     0
-  } else if leads(query, name, count, end) {
+  } else if is_peak(query, name, count, end) {
     end
   } else {
     best_end(query, name, count, end - 1)

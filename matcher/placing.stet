@@ -153,13 +153,13 @@ simd fn Placer.best_way(edit self, query: Query, spellings: Spellings, spelling:
 }
 
 // Clears the positions of other letters that have the same tag.
-inline fn without_lookalikes(found: u64, wanted: Letter, spelling: [Letter]) -> u64 {
+inline fn without_lookalikes(found: u64, wanted: Letter, name: [Letter]) -> u64 {
   proved require every k in 0..64 {
-    if has_bit(found, k) { k < spelling.size }
+    if has_bit(found, k) { k < name.size }
   }
 
   claim every k in 0..64 {
-    has_bit(result, k) == (has_bit(found, k) and is_same(wanted, spelling[k]))
+    has_bit(result, k) == (has_bit(found, k) and is_same(wanted, name[k]))
   }
 
   var kept: u64 = 0, left = found
@@ -169,24 +169,22 @@ inline fn without_lookalikes(found: u64, wanted: Letter, spelling: [Letter]) -> 
     }
 
     invariant every k in 0..64 {
-      has_bit(kept, k)
-        == (has_bit(found, k) and not has_bit(left, k) and is_same(wanted, spelling[k]))
+      has_bit(kept, k) == (has_bit(found, k) and not has_bit(left, k) and is_same(wanted, name[k]))
     }
 
     decreases left
 
     position = masks.first_set_bit(left)
     left = masks.clear_first_set_bit(left)
-    kept = with_bit(kept, position, spelling[position].code_point() == wanted.code_point())
+    kept = with_bit(kept, position, name[position].code_point() == wanted.code_point())
   }
 
   kept
 }
 
 // The best way for some of the typed letters to end at each position. A way is kept just after its
-// last letter. `ends` has those positions, and `leaders` has the ones that outscore all before
-// them.
-data Ends { ends: u64, leaders: u64 }
+// last letter. `all` has those positions, and `peaks` has the ones that outscore all before them.
+data Ends { all: u64, peaks: u64 }
 
 // The two rows of `ways` take turns to hold the ways of one typed letter.
 inline fn best_of(
@@ -203,36 +201,36 @@ inline fn best_of(
     and result.score != no_score
 
   ways[0][0] = Way {}
-  var marks = Ends { ends: 1, leaders: 1 }
+  var ends = Ends { all: 1, peaks: 1 }
   prove is_best_to(Way {}, query, name, 0, 0)
   proof model.best_by_rises(query, name, 0, 0, room(found, query, name, 0))
   for i in 0..query.size {
-    invariant is_row(ways[i % 2], marks, query, name, i, room(found, query, name, i))
+    invariant is_row(ways[i % 2], ends, query, name, i, room(found, query, name, i))
     invariant best_by(query, name, i, room(found, query, name, i)) != no_score
 
     spec (last, next_last) = (room(found, query, name, i), room(found, query, name, i + 1))
-    marks = add_row(edit ways, i, marks, query, found[i], word_starts, name, proof_only(next_last))
+    ends = add_row(edit ways, i, ends, query, found[i], word_starts, name, proof_only(next_last))
     proof model.best_by_rises(query, name, i + 1, last + 1, next_last)
   }
 
-  proof last_leader_is_best(
+  proof last_peak_is_best(
     ways[query.size % 2],
-    marks,
-    marks.leaders,
+    ends,
+    ends.peaks,
     query,
     name,
     query.size,
     name.size,
     name.size,
   )
-  ways[query.size % 2][last_set_bit(marks.leaders)]
+  ways[query.size % 2][last_set_bit(ends.peaks)]
 }
 
 // Fills in the row for `query[i]`, which may land at any position of `found`, from the one before.
 inline fn add_row(
   edit ways: [[Way; mask_size]],
   i: Size,
-  marks: Ends,
+  ends: Ends,
   query: [Letter],
   found: u64,
   word_starts: u64,
@@ -243,18 +241,17 @@ inline fn add_row(
     and i < query.size
     and name.size < mask_size
     and is_found(found, query[i], name, last)
-  proved require is_row(ways[i % 2], marks, query, name, i, last_set_bit(found))
+  proved require is_row(ways[i % 2], ends, query, name, i, last_set_bit(found))
   proved require every k in 0..name.size { has_bit(word_starts, k) == name[k].starts_word() }
   claim is_row(ways[1 - i % 2], result, query, name, i + 1, last)
 
-  ends = marks.ends
   opens_word = query[i].follows_gap()
-  var left = found & from_first_bit(ends), new_leaders: u64 = 0, top_score = no_score
+  var left = found & from_first_bit(ends.all), new_peaks: u64 = 0, top_score = no_score
   prove every k in 0..64 {
     has_bit(left, k) == (k < last and best_at(query, name, i + 1, k + 1) != no_score)
   } by {
     if has_bit(found, k) {
-      first_end_is_enough(ways[i % 2], marks, query, name, i, last_set_bit(found), k)
+      first_end_is_enough(ways[i % 2], ends, query, name, i, last_set_bit(found), k)
     }
   }
 
@@ -267,7 +264,7 @@ inline fn add_row(
       and top_score == best_by(query, name, i + 1, done)
     invariant every k in 0..64 { has_bit(left, k) == (has_bit(landings, k) and k >= done) }
     invariant every end in 0..64 {
-      has_bit(new_leaders, end) == (end <= done and model.leads(query, name, i + 1, end))
+      has_bit(new_peaks, end) == (end <= done and model.is_peak(query, name, i + 1, end))
     }
 
     invariant every end in 0..done + 1 {
@@ -292,7 +289,7 @@ inline fn add_row(
       position,
       so_far,
       ways[i % 2],
-      marks,
+      ends,
       has(word_starts, position),
       opens_word,
       proof_only(query),
@@ -301,7 +298,7 @@ inline fn add_row(
       proof_only(last_set_bit(found)),
     )
     ways[1 - i % 2][position + 1] = way
-    new_leaders = with_bit(new_leaders, position + 1, way.score > top_score)
+    new_peaks = with_bit(new_peaks, position + 1, way.score > top_score)
     top_score = max(top_score, way.score)
     spec done = position + 1
   }
@@ -310,7 +307,7 @@ inline fn add_row(
     not has_bit(left, end - 1) and best_at(query, name, i + 1, end) == no_score
   }
 
-  Ends { ends: new_ends, leaders: new_leaders }
+  Ends { all: new_ends, peaks: new_peaks }
 }
 
 // Returns the best way on from the row to `position`. `so_far` has the bits up to and including it.
@@ -318,7 +315,7 @@ inline fn way_to(
   position: Size,
   so_far: u64,
   row: [Way; mask_size],
-  marks: Ends,
+  ends: Ends,
   is_at_word_start: Bool,
   opens_word: Bool,
   query: ProofOnly<List<Letter>>,
@@ -326,18 +323,17 @@ inline fn way_to(
   i: ProofOnly<Size>,
   last: ProofOnly<Int>,
 ) -> Way {
-  proved require position <= last < mask_size and is_row(row, marks, query, name, i, last)
+  proved require position <= last < mask_size and is_row(row, ends, query, name, i, last)
   proved require best_at(query, name, i + 1, position + 1) != no_score
   proved require is_at_word_start == name[position].starts_word()
     and opens_word == query[i].follows_gap()
   proved require every k in 0..64 { has_bit(so_far, k) == (k <= position) }
   claim is_best_to(result, query, name, i + 1, position + 1)
 
-  proof last_leader_is_best(row, marks, marks.leaders & so_far, query, name, i, last, position)
-  (nearest_end, best_end) =
-    (last_set_bit(marks.ends & so_far), last_set_bit(marks.leaders & so_far))
+  proof last_peak_is_best(row, ends, ends.peaks & so_far, query, name, i, last, position)
+  (nearest_end, best_end) = (last_set_bit(ends.all & so_far), last_set_bit(ends.peaks & so_far))
   (nearest, best) = (row[nearest_end], row[best_end])
-  is_adjacent = has(marks.ends, position)
+  is_adjacent = has(ends.all, position)
   proof model.best_by_rises(query, name, i, nearest_end, position)
   by_nearest = nearest.score + points(is_adjacent, is_at_word_start, opens_word)
   by_best = best.score + points(false, is_at_word_start, opens_word)

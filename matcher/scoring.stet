@@ -1,5 +1,6 @@
-// Finds the best way to place the typed letters, in order, in one spelling of any length. It sets
-// the rules, which screening.stet and placing.stet follow faster for spellings that fit in a mask.
+// Finds the best way to place the typed letters, in order, in a name of any length. As in
+// model.stet, a `name` is the letters of any name, alias or code. This sets the rules, which
+// screening.stet and placing.stet follow faster for names that fit in a mask.
 
 part proofs/scoring
 
@@ -33,7 +34,7 @@ claim every other: Bool, opens_word: Bool {
 // A near match scores this much less than its letters earn.
 pub const slip_cost = 8
 
-// No spelling scores more than this.
+// No name scores more than this.
 pub fn perfect_score(query: [Letter]) -> Int {
   claim result == perfect_for(query, query.size)
 
@@ -47,29 +48,29 @@ pub fn perfect_score(query: [Letter]) -> Int {
 // index of the step that the letter before it took on that way.
 data Step { position: Int, score: Int, previous: Size, way: ProofOnly<List<Size>> }
 
-// Keeps its steps between spellings only to reuse their memory.
+// Keeps its steps between names only to reuse their memory.
 pub type Scorer { steps: List<Step> }
 
 pub fn Scorer.new() -> Scorer { Scorer { steps: [] } }
 
-// Returns the best total of points, or none if the spelling doesn't have the letters in order.
-pub fn Scorer.score(edit self, query: [Letter], spelling: [Letter]) -> Int? {
-  claim (result else no_score) == best_score(query, spelling) and result != no_score
+// Returns the best total of points, or none if the name doesn't have the letters in order.
+pub fn Scorer.score(edit self, query: [Letter], name: [Letter]) -> Int? {
+  claim (result else no_score) == best_score(query, name) and result != no_score
   claim never panics
   claim terminates
 
-  last = try find_steps(edit @steps, query, spelling)
+  last = try find_steps(edit @steps, query, name)
   @steps[last].score
 }
 
 // Returns where each typed letter lands to earn that total.
-pub fn Scorer.positions(edit self, query: [Letter], spelling: [Letter]) -> List<Size>? {
-  claim (result is none) == (best_score(query, spelling) == no_score)
-  claim if result is some(found) { model.is_best_placement(query, spelling, found) }
+pub fn Scorer.positions(edit self, query: [Letter], name: [Letter]) -> List<Size>? {
+  claim (result is none) == (best_score(query, name) == no_score)
+  claim if result is some(found) { model.is_best_placement(query, name, found) }
   claim never panics
   claim terminates
 
-  var at = try find_steps(edit @steps, query, spelling)
+  var at = try find_steps(edit @steps, query, name)
   spec whole = @steps[at].way
   var positions = List<Size>.filled(query.size, 0)
   for i in reverse 0..query.size {
@@ -85,13 +86,13 @@ pub fn Scorer.positions(edit self, query: [Letter], spelling: [Letter]) -> List<
 
 // Makes a row of steps for each typed letter, from the set bits of its masks, and returns the index
 // of the best step in the last row. Of those that tie, that's the earliest.
-simd fn find_steps(edit steps: List<Step>, query: [Letter], spelling: [Letter]) -> Size? {
-  claim (result is none) == (best_score(query, spelling) == no_score)
+simd fn find_steps(edit steps: List<Step>, query: [Letter], name: [Letter]) -> Size? {
+  claim (result is none) == (best_score(query, name) == no_score)
   claim if result is some(best) {
     best < steps.size
-      and steps[best].score == best_score(query, spelling)
+      and steps[best].score == best_score(query, name)
       and steps[best].way.size == query.size
-      and all_linked(steps, query, spelling)
+      and all_linked(steps, query, name)
   }
 
   steps.clear()
@@ -100,11 +101,11 @@ simd fn find_steps(edit steps: List<Step>, query: [Letter], spelling: [Letter]) 
   var row_start: Size = 0
   for count in 0..query.size {
     row_end = steps.size
-    add_row(edit steps, row_start, query, count, spelling)
+    add_row(edit steps, row_start, query, count, name)
     if steps.size == row_end {
-      proof model.best_by_stays(query, spelling, count + 1, -1, spelling.size)
-      proof if best_score(query, spelling) != no_score {
-        model.has_fewer(query, spelling, count + 1, query.size, spelling.size)
+      proof model.best_by_stays(query, name, count + 1, -1, name.size)
+      proof if best_score(query, name) != no_score {
+        model.has_fewer(query, name, count + 1, query.size, name.size)
       }
 
       return none
@@ -114,13 +115,13 @@ simd fn find_steps(edit steps: List<Step>, query: [Letter], spelling: [Letter]) 
   }
 
   var best = row_start
-  proof model.best_by_stays(query, spelling, query.size, -1, steps[best].position)
+  proof model.best_by_stays(query, name, query.size, -1, steps[best].position)
   for at in row_start + 1..steps.size {
-    invariant steps[best].score == best_by(query, spelling, query.size, steps[at - 1].position + 1)
+    invariant steps[best].score == best_by(query, name, query.size, steps[at - 1].position + 1)
 
     proof model.best_by_stays(
       query,
-      spelling,
+      name,
       query.size,
       steps[at - 1].position + 1,
       steps[at].position,
@@ -128,13 +129,7 @@ simd fn find_steps(edit steps: List<Step>, query: [Letter], spelling: [Letter]) 
     if steps[at].score > steps[best].score { best = at }
   }
 
-  proof model.best_by_stays(
-    query,
-    spelling,
-    query.size,
-    steps[steps.size - 1].position + 1,
-    spelling.size,
-  )
+  proof model.best_by_stays(query, name, query.size, steps[steps.size - 1].position + 1, name.size)
   best
 }
 
@@ -145,14 +140,12 @@ inline fn add_row(
   row_start: Size,
   query: [Letter],
   count: Size,
-  spelling: [Letter],
+  name: [Letter],
 ) {
-  proved require count < query.size
-    and row_start < steps.size
-    and all_linked(steps, query, spelling)
-  proved require is_row(steps, row_start, steps.size, query, spelling, count, spelling.size)
-  claim all_linked(steps, query, spelling)
-  claim is_row(steps, old steps.size, steps.size, query, spelling, count + 1, spelling.size)
+  proved require count < query.size and row_start < steps.size and all_linked(steps, query, name)
+  proved require is_row(steps, row_start, steps.size, query, name, count, name.size)
+  claim all_linked(steps, query, name)
+  claim is_row(steps, old steps.size, steps.size, query, name, count + 1, name.size)
 
   (letter, row_end) = (query[count], steps.size)
   opens_word = letter.follows_gap()
@@ -162,45 +155,43 @@ inline fn add_row(
   // most.
   var nearest = row_start, best = row_start
   first = steps[row_start].position + 1
-  proof model.best_by_stays(query, spelling, count, -1, first - 1)
-  prove every end in 0..first { best_by(query, spelling, count, end) == no_score }
+  proof model.best_by_stays(query, name, count, -1, first - 1)
+  prove every end in 0..first { best_by(query, name, count, end) == no_score }
 
   spec var done = first
-  for from in first..spelling.size by mask_size {
-    invariant done == min(from, spelling.size)
-    invariant all_linked(steps, query, spelling)
-      and is_row(steps, row_end, steps.size, query, spelling, count + 1, done)
+  for from in first..name.size by mask_size {
+    invariant done == min(from, name.size)
+    invariant all_linked(steps, query, name)
+      and is_row(steps, row_end, steps.size, query, name, count + 1, done)
     invariant row_start <= best <= nearest < row_end
       and before[best].position <= before[nearest].position < done
 
-    var found = positions_of(letter, spelling[from..].first_items(mask_size))
+    var found = positions_of(letter, name[from..].first_items(mask_size))
     while found != 0 {
-      invariant from <= done <= min(from + mask_size, spelling.size)
+      invariant from <= done <= min(from + mask_size, name.size)
       invariant every k in 0..64 {
-        has_bit(found, k)
-          == (done <= from + k < spelling.size and is_same(letter, spelling[from + k]))
+        has_bit(found, k) == (done <= from + k < name.size and is_same(letter, name[from + k]))
       }
 
-      invariant all_linked(steps, query, spelling)
-        and is_row(steps, row_end, steps.size, query, spelling, count + 1, done)
+      invariant all_linked(steps, query, name)
+        and is_row(steps, row_end, steps.size, query, name, count + 1, done)
       invariant row_start <= best <= nearest < row_end
         and before[best].position <= before[nearest].position < done
-      invariant before[best].score == best_by(query, spelling, count, before[nearest].position + 1)
+      invariant before[best].score == best_by(query, name, count, before[nearest].position + 1)
       decreases found
 
       position = from + masks.first_set_bit(found)
 
-      prove none_between(query, spelling, count + 1, done, position)
+      prove none_between(query, name, count + 1, done, position)
       found = masks.clear_first_set_bit(found)
       while nearest + 1 < row_end and steps[nearest + 1].position < position {
         invariant row_start <= best <= nearest < row_end
           and before[best].position <= before[nearest].position < position
-        invariant before[best].score
-          == best_by(query, spelling, count, before[nearest].position + 1)
+        invariant before[best].score == best_by(query, name, count, before[nearest].position + 1)
 
         proof model.best_by_stays(
           query,
-          spelling,
+          name,
           count,
           before[nearest].position + 1,
           before[nearest + 1].position,
@@ -209,13 +200,13 @@ inline fn add_row(
         if steps[nearest].score > steps[best].score { best = nearest }
       }
 
-      proof model.best_by_stays(query, spelling, count, before[nearest].position + 1, position)
+      proof model.best_by_stays(query, name, count, before[nearest].position + 1, position)
       is_adjacent = steps[nearest].position + 1 == position
-      is_at_word_start = spelling[position].starts_word()
+      is_at_word_start = name[position].starts_word()
       by_nearest = steps[nearest].score + points(is_adjacent, is_at_word_start, opens_word)
       by_best = steps[best].score + points(false, is_at_word_start, opens_word)
       previous = if by_nearest >= by_best { nearest } else { best }
-      prove max(by_nearest, by_best) == best_at(query, spelling, count + 1, position + 1)
+      prove max(by_nearest, by_best) == best_at(query, name, count + 1, position + 1)
       steps.push(Step {
         position,
         score: max(by_nearest, by_best),
@@ -226,11 +217,11 @@ inline fn add_row(
       spec done = position + 1
     }
 
-    prove every at in done..min(from + mask_size, spelling.size) {
-      not has_bit(found, at - from) and not is_same(letter, spelling[at])
+    prove every at in done..min(from + mask_size, name.size) {
+      not has_bit(found, at - from) and not is_same(letter, name[at])
     }
 
-    spec done = min(from + mask_size, spelling.size)
+    spec done = min(from + mask_size, name.size)
   }
 }
 

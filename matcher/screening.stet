@@ -16,8 +16,8 @@ import ./scoring { points }
 import ./shortlist { Bar }
 import ./spellings { Spellings, has_own_tag, mask_size, tag_of, tags_tell_apart }
 
-// A level is a number of points lost. Losses below this are told apart.
-const most_levels = 24
+// A loss is a number of points short of a perfect match. Losses below this are told apart.
+const most_losses_tried = 24
 
 // The most that one letter can lose.
 const largest_step = 8
@@ -25,8 +25,9 @@ const largest_step = 8
 // How many spellings ahead their records are asked for.
 const read_ahead = 24
 
-// Placing the letters in one spelling takes about as long as this many levels do for a whole group.
-const levels_per_placing = 8
+// Placing the letters in one spelling takes about as long as trying this many losses does for a
+// whole group.
+const losses_per_placing = 8
 
 // It's more than any match can lose.
 const no_match: u64 = 1 << 32
@@ -176,7 +177,7 @@ pub simd fn Screen.pass(
       sizes,
       too_much,
       group.size,
-      min(slack + 1, most_levels),
+      min(slack + 1, most_losses_tried),
       @has_own_tags,
       @typed,
       proof_only(names),
@@ -230,13 +231,13 @@ inline fn Ways.judge(
   sizes: Row,
   too_much: Row,
   count: Size,
-  levels: Size,
+  losses_tried: Size,
   has_own_tags: Bool,
   query: ProofOnly<List<Letter>>,
   names: ProofOnly<List<List<Letter>>>,
 ) -> Verdict {
   proved require count == names.size
-    and 1 <= levels <= most_levels
+    and 1 <= losses_tried <= most_losses_tried
     and wanted.size == positions.size
     and are_wanted(wanted, query)
   proved require show_all(positions, word_starts, sizes, query, names)
@@ -259,8 +260,8 @@ inline fn Ways.judge(
     }
   }
 
-  if kept.count_ones() * levels_per_placing > levels {
-    closer = @least_losses(wanted, positions, word_starts, sizes, levels, query, names)
+  if kept.count_ones() * losses_per_placing > losses_tried {
+    closer = @least_losses(wanted, positions, word_starts, sizes, losses_tried, query, names)
     spec rough = losses
     for k in 0..lanes {
       invariant every j in 0..lanes {
@@ -271,7 +272,10 @@ inline fn Ways.judge(
     }
 
     kept &= lanes_where(k => losses[k] < too_much[k])
-    if has_own_tags { sure = lanes_where(k => closer[k] < u64(levels)) & kept }
+    if has_own_tags {
+      sure = lanes_where(k => closer[k] < u64(losses_tried)) & kept
+    }
+
     prove every name in names {
       name.size >= mask_size
         or best_by(query, name, wanted.size, name.size) == no_score
@@ -363,97 +367,104 @@ inline fn Wanted.least_loss(self, found: u64, next: u64, word_starts: u64) -> u6
 }
 
 // For each loss, `adjacent` has the positions just after the last letter, and `later` has those and
-// all that follow. They begin with empty rows for losses below zero.
+// all that follow. They begin with empty rows for losses below zero, so a loss's `index` is
+// `largest_step` more than the loss.
 type Ways {
-  adjacent: [Row; largest_step + most_levels] = [[u64(0); lanes]; largest_step + most_levels],
-  later: [Row; largest_step + most_levels] = [[u64(0); lanes]; largest_step + most_levels],
+  adjacent: [Row; largest_step + most_losses_tried] =
+    [[u64(0); lanes]; largest_step + most_losses_tried],
+  later: [Row; largest_step + most_losses_tried] =
+    [[u64(0); lanes]; largest_step + most_losses_tried],
 }
-  claim every level in 0..largest_step, k in 0..lanes { @adjacent[level][k] == 0 }
-  claim every level in 0..largest_step + most_levels, k in 0..lanes {
-    @later[level][k] == from_first_bit(@adjacent[level][k])
+  claim every index in 0..largest_step, k in 0..lanes { @adjacent[index][k] == 0 }
+  claim every index in 0..largest_step + most_losses_tried, k in 0..lanes {
+    @later[index][k] == from_first_bit(@adjacent[index][k])
   }
 
-// Returns the fewest points that each lane loses, or `levels` if it's that many or more.
+// Returns the fewest points that each lane loses, or `losses_tried` if it's that many or more.
 inline fn Ways.least_losses(
   edit self,
   wanted: [Wanted],
   positions: [Row],
   word_starts: Row,
   sizes: Row,
-  levels: Size,
+  losses_tried: Size,
   query: ProofOnly<List<Letter>>,
   names: ProofOnly<List<List<Letter>>>,
 ) -> Row {
-  require levels <= most_levels, wanted.size == positions.size
+  require losses_tried <= most_losses_tried, wanted.size == positions.size
   proved require are_wanted(wanted, query) and show_all(positions, word_starts, sizes, query, names)
-  claim every k in 0..lanes { result[k] <= levels }
-  claim every k, name in names { is_least_loss(result[k], levels, query, name, wanted.size) }
+  claim every k in 0..lanes { result[k] <= losses_tried }
+  claim every k, name in names {
+    is_least_loss(result[k], losses_tried, query, name, wanted.size)
+  }
 
-  for level in 0..levels {
-    invariant every done in largest_step..largest_step + level {
+  for loss in 0..losses_tried {
+    invariant every done in largest_step..largest_step + loss {
       is_row(@adjacent[done], done, query, names, 1)
     }
 
     var next = [u64(0); lanes]
     for k in 0..lanes {
-      invariant every j in 0..min(k, names.size) { is_level(next[j], level, query, names[j], 1) }
-
-      proof if k < names.size {
-        first_level(positions[0][k], word_starts[k], level, query, names[k])
+      invariant every j in 0..min(k, names.size) {
+        has_ends_within(next[j], loss, query, names[j], 1)
       }
 
-      next[k] = wanted[0].first_ends(positions[0][k], word_starts[k], level)
+      proof if k < names.size {
+        first_letter_step(positions[0][k], word_starts[k], loss, query, names[k])
+      }
+
+      next[k] = wanted[0].first_ends(positions[0][k], word_starts[k], loss)
     }
 
-    @set(largest_step + level, next)
+    @set(largest_step + loss, next)
   }
 
   for i in 1..wanted.size {
-    invariant every level in largest_step..largest_step + levels {
-      is_row(@adjacent[level], level, query, names, i)
+    invariant every index in largest_step..largest_step + losses_tried {
+      is_row(@adjacent[index], index, query, names, i)
     }
 
     letter = wanted[i]
     found = positions[i]
-    prove every level in 0..largest_step, k in 0..names.size {
-      is_level(@adjacent[level][k], level - largest_step, query, names[k], i)
+    prove every index in 0..largest_step, k in 0..names.size {
+      has_ends_within(@adjacent[index][k], index - largest_step, query, names[k], i)
     } by {
-      nothing_gains(level - largest_step, query, names[k], i)
+      nothing_gains(index - largest_step, query, names[k], i)
     }
 
-    for level in reverse largest_step..largest_step + levels {
-      invariant every to_do in 0..level { is_row(@adjacent[to_do], to_do, query, names, i) }
-      invariant every done in level..largest_step + levels {
+    for index in reverse largest_step..largest_step + losses_tried {
+      invariant every to_do in 0..index { is_row(@adjacent[to_do], to_do, query, names, i) }
+      invariant every done in index..largest_step + losses_tried {
         is_row(@adjacent[done], done, query, names, i + 1)
       }
 
       var next = [u64(0); lanes]
       for k in 0..lanes {
         invariant every j in 0..min(k, names.size) {
-          is_level(next[j], level - largest_step, query, names[j], i + 1)
+          has_ends_within(next[j], index - largest_step, query, names[j], i + 1)
         }
 
         proof if k < names.size {
-          next_level(
+          next_letter_step(
             found[k],
             word_starts[k],
-            level - largest_step,
+            index - largest_step,
             query,
             names[k],
             i,
-            @adjacent[level][k],
-            @adjacent[level - letter.only_word_start][k],
-            @adjacent[level - letter.only_adjacent][k],
-            @adjacent[level - letter.astray][k],
+            @adjacent[index][k],
+            @adjacent[index - letter.only_word_start][k],
+            @adjacent[index - letter.only_adjacent][k],
+            @adjacent[index - letter.astray][k],
           )
         }
 
-        at_word_start = @adjacent[level][k] | @later[level - letter.only_word_start][k]
-        anywhere = @adjacent[level - letter.only_adjacent][k] | @later[level - letter.astray][k]
+        at_word_start = @adjacent[index][k] | @later[index - letter.only_word_start][k]
+        anywhere = @adjacent[index - letter.only_adjacent][k] | @later[index - letter.astray][k]
         next[k] = after_each(found[k] & ((word_starts[k] & at_word_start) | anywhere))
       }
 
-      @set(level, next)
+      @set(index, next)
     }
   }
 
@@ -462,7 +473,7 @@ inline fn Ways.least_losses(
     model.at_most_perfect(query, name, wanted.size, name.size)
   }
 
-  for loss, ends in @adjacent[largest_step..largest_step + levels] {
+  for loss, ends in @adjacent[largest_step..largest_step + losses_tried] {
     invariant every k in 0..lanes { losses[k] <= loss }
 
     for k in 0..lanes {
@@ -488,14 +499,14 @@ inline fn Wanted.first_ends(self, found: u64, word_starts: u64, loss: Int) -> u6
   after_each(found & ((word_starts & at_word_start) | anywhere))
 }
 
-inline fn Ways.set(edit self, level: Size, next: Row) {
-  require largest_step <= level < largest_step + most_levels
-  claim every other in 0..largest_step + most_levels {
-    @adjacent[other] == if other == level { next } else { (old @adjacent)[other] }
+inline fn Ways.set(edit self, index: Size, next: Row) {
+  require largest_step <= index < largest_step + most_losses_tried
+  claim every other in 0..largest_step + most_losses_tried {
+    @adjacent[other] == if other == index { next } else { (old @adjacent)[other] }
   }
 
-  for k in 0..lanes { @adjacent[level][k] = next[k] }
-  for k in 0..lanes { @later[level][k] = from_first_bit(next[k]) }
+  for k in 0..lanes { @adjacent[index][k] = next[k] }
+  for k in 0..lanes { @later[index][k] = from_first_bit(next[k]) }
 }
 
 // Masks run on into the bytes after a spelling's tags. A way that uses those ends past bit `size`.

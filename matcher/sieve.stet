@@ -198,9 +198,9 @@ fn Lane.add(edit self, letters: [Letter], bit: Size) {
     own[columns.word_start] = bits.with_bit(own[columns.word_start], bit, letter.starts_word())
     if at > 0 { @set_other(columns.pair(letters[at - 1], letter), bit) }
     if columns.is_ideograph(letter) {
-      marks = columns.ideograph_marks(letter)
-      @set_other(marks[0], bit)
-      @set_other(marks[1], bit)
+      extra_columns = columns.for_ideograph(letter)
+      @set_other(extra_columns[0], bit)
+      @set_other(extra_columns[1], bit)
     }
 
     prove @keeps(before) and @has_letter(bit, letters, at)
@@ -297,7 +297,7 @@ pub simd fn Sieve.sift(self, typed: [Letter], spellings: ProofOnly<Spellings>) -
   to_read = @shards.map(shard => shard.blocks_with_all(query))
   var survivors = Survivors(to_read.sum(blocks => blocks.count_ones()))
   var probes = List.filled(query.size, Probe { bucket: 0, adjacent: 0 })
-  marks = marks_of(query)
+  extra_columns = extra_columns_of(query)
   for number, shard in @shards {
     invariant probes.size == query.size
       and @has_sifted(number * shard_size, survivors, typed, spellings)
@@ -337,7 +337,15 @@ pub simd fn Sieve.sift(self, typed: [Letter], spellings: ProofOnly<Spellings>) -
       left = masks.clear_first_set_bit(left)
       if left != 0 { @prefetch(masks.first_set_bit(left), probes) }
 
-      @sift_block(number, block, probes, marks, edit survivors, proof_only(typed), spellings)
+      @sift_block(
+        number,
+        block,
+        probes,
+        extra_columns,
+        edit survivors,
+        proof_only(typed),
+        spellings,
+      )
       spec done = block + 1
     }
 
@@ -352,7 +360,7 @@ inline fn Sieve.sift_block(
   number: Size,
   block: Size,
   probes: [Probe],
-  marks: [Size],
+  extra_columns: [Size],
   edit survivors: Survivors,
   query: ProofOnly<List<Letter>>,
   spellings: ProofOnly<Spellings>,
@@ -362,7 +370,7 @@ inline fn Sieve.sift_block(
     and block < @shards[number].blocks
   proved require 0 < probes.size <= most_sifted
     and @shards[number].is_aimed_at(query, probes)
-    and are_marks(marks, query)
+    and are_extra_columns(extra_columns, query)
     and query[0].follows_gap()
   proved require is_order_of(@order.items, spellings)
     and @has_sifted(number * shard_size + block * block_size, survivors, query, spellings)
@@ -371,15 +379,16 @@ inline fn Sieve.sift_block(
   shard = @shards[number]
   first_slot = number * shard_size + block * block_size
   spec group = shard.filled[block * lanes..(block + 1) * lanes]
-  proof finds_rows(shard, @rows, block, probes, marks, query)
+  proof finds_rows(shard, @rows, block, probes, extra_columns, query)
   var alive = @in_order(block, probes, query, proof_only(group))
   spec ordered = alive
-  for done, mark in marks {
+  for done, column in extra_columns {
     invariant every k in 0..lanes, bit in 0..64 {
-      has_bit(alive[k], bit) == (has_bit(ordered[k], bit) and group[k].has_marks(bit, marks, done))
+      has_bit(alive[k], bit)
+        == (has_bit(ordered[k], bit) and group[k].has_columns(bit, extra_columns, done))
     }
 
-    row = @rows[shard.first_row + other_row(mark, block, shard.blocks)]
+    row = @rows[shard.first_row + other_row(column, block, shard.blocks)]
     for k in 0..lanes { alive[k] &= row[k] }
   }
 
@@ -395,7 +404,9 @@ inline fn Sieve.sift_block(
       )
     }
   } by {
-    sifts_slot(shard, number, @rows, @order.items, spellings, block, bit, query, probes.size, marks)
+    sifts_slot(
+      shard, number, @rows, @order.items, spellings, block, bit, query, probes.size, extra_columns,
+    )
   }
 
   if lanes_where(k => alive[k] != 0) != 0 {
@@ -416,15 +427,15 @@ inline fn Shard.blocks_with_all(self, query: [Letter]) -> u64 {
 }
 
 // Returns the columns that the typed ideographs need too.
-fn marks_of(query: [Letter]) -> List<Size> {
-  claim are_marks(result, query)
+fn extra_columns_of(query: [Letter]) -> List<Size> {
+  claim are_extra_columns(result, query)
 
-  var marks = List<Size>()
+  var extra_columns = List<Size>()
   for letter in query {
-    if columns.is_ideograph(letter) { marks.extend(columns.ideograph_marks(letter)) }
+    if columns.is_ideograph(letter) { extra_columns.extend(columns.for_ideograph(letter)) }
   }
 
-  marks
+  extra_columns
 }
 
 // Points the probes at this shard.

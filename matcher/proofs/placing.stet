@@ -34,20 +34,20 @@ spec fn is_found(mask: u64, typed: Letter, name: [Letter], end: Int) -> Bool {
 // The row has the ways for `count` letters to end, up to and including `last`.
 spec fn is_row(
   row: [Way; mask_size],
-  marks: Ends,
+  ends: Ends,
   query: [Letter],
   name: [Letter],
   count: Int,
   last: Int,
 ) -> Bool {
   (every end in 0..64 {
-    has_bit(marks.ends, end) == (end <= last and best_at(query, name, count, end) != no_score)
+    has_bit(ends.all, end) == (end <= last and best_at(query, name, count, end) != no_score)
   })
     and (every end in 0..64 {
-      has_bit(marks.leaders, end) == (end <= last and model.leads(query, name, count, end))
+      has_bit(ends.peaks, end) == (end <= last and model.is_peak(query, name, count, end))
     })
     and every end in 0..64 {
-      if has_bit(marks.ends, end) { is_best_to(row[end], query, name, count, end) }
+      if has_bit(ends.all, end) { is_best_to(row[end], query, name, count, end) }
     }
 }
 
@@ -84,37 +84,35 @@ proof fn goes_on(
 
 proof fn first_end_is_enough(
   row: [Way; mask_size],
-  marks: Ends,
+  ends: Ends,
   query: [Letter],
   name: [Letter],
   count: Int,
   last: Int,
   end: Int,
 ) {
-  require is_row(row, marks, query, name, count, last), 0 <= end <= last < 64
-  claim (end >= marks.ends.trailing_zeros()) == (best_by(query, name, count, end) != no_score)
+  require is_row(row, ends, query, name, count, last), 0 <= end <= last < 64
+  claim (end >= ends.all.trailing_zeros()) == (best_by(query, name, count, end) != no_score)
 }
 
-proof fn last_leader_is_best(
+proof fn last_peak_is_best(
   row: [Way; mask_size],
-  marks: Ends,
-  leaders: u64,
+  ends: Ends,
+  peaks: u64,
   query: [Letter],
   name: [Letter],
   count: Int,
   last: Int,
   end: Int,
 ) {
-  require is_row(row, marks, query, name, count, last),
+  require is_row(row, ends, query, name, count, last),
     0 <= end <= last < 64,
     best_by(query, name, count, end) != no_score
-  require every k in 0..64 {
-    has_bit(leaders, k) == (has_bit(marks.leaders, k) and k <= end)
-  }
+  require every k in 0..64 { has_bit(peaks, k) == (has_bit(ends.peaks, k) and k <= end) }
 
-  spec best = last_set_bit(leaders)
+  spec best = last_set_bit(peaks)
   claim 0 <= best <= end
-    and has_bit(marks.ends, best)
+    and has_bit(ends.all, best)
     and is_best_to(row[best], query, name, count, best)
   claim row[best].score == best_by(query, name, count, end)
 }

@@ -132,7 +132,7 @@ proof fn rough_step(
 
 // The mask has each position where `count` letters can end within the loss. If they have their own
 // tags, it has no others, up to the name's end.
-spec fn is_level(mask: u64, loss: Int, query: [Letter], name: [Letter], count: Int) -> Bool {
+spec fn has_ends_within(mask: u64, loss: Int, query: [Letter], name: [Letter], count: Int) -> Bool {
   opaque
 
   name.size >= mask_size or every end in 0..name.size + 1 {
@@ -148,24 +148,32 @@ spec fn agrees(is_set: Bool, is_true: Bool, query: [Letter]) -> Bool {
   if is_true { is_set } else { not is_set or not all_have_own_tags(query) }
 }
 
-spec fn is_row(row: Row, level: Int, query: [Letter], names: [List<Letter>], count: Int) -> Bool {
-  names.size <= lanes
-    and every k, name in names { is_level(row[k], level - largest_step, query, name, count) }
+spec fn is_row(row: Row, index: Int, query: [Letter], names: [List<Letter>], count: Int) -> Bool {
+  names.size <= lanes and every k, name in names {
+    has_ends_within(row[k], index - largest_step, query, name, count)
+  }
 }
 
-// The name loses at least this much. With its own tags it loses just that, unless that's `levels`.
-spec fn is_least_loss(loss: u64, levels: Int, query: [Letter], name: [Letter], count: Int) -> Bool {
+// The name loses at least this much. With its own tags it loses just that, unless that's
+// `losses_tried`.
+spec fn is_least_loss(
+  loss: u64,
+  losses_tried: Int,
+  query: [Letter],
+  name: [Letter],
+  count: Int,
+) -> Bool {
   score = best_by(query, name, count, name.size)
   name.size >= mask_size
     or (not is_within(score, Int(loss) - 1, query, count)
       and (is_within(score, Int(loss), query, count)
-        or loss >= levels
+        or loss >= losses_tried
         or not all_have_own_tags(query)))
 }
 
 proof fn nothing_gains(loss: Int, query: [Letter], name: [Letter], count: Int) {
   require loss < 0, 0 <= count <= query.size
-  claim is_level(0, loss, query, name, count)
+  claim has_ends_within(0, loss, query, name, count)
 
   prove every end in 0..name.size + 1 {
     best_at(query, name, count, end) <= perfect_for(query, count)
@@ -174,7 +182,13 @@ proof fn nothing_gains(loss: Int, query: [Letter], name: [Letter], count: Int) {
   }
 }
 
-proof fn first_level(found: u64, word_starts: u64, loss: Size, query: [Letter], name: [Letter]) {
+proof fn first_letter_step(
+  found: u64,
+  word_starts: u64,
+  loss: Size,
+  query: [Letter],
+  name: [Letter],
+) {
   require query.size > 0,
     query[0].follows_gap(),
     name.size > 0,
@@ -185,7 +199,7 @@ proof fn first_level(found: u64, word_starts: u64, loss: Size, query: [Letter], 
   }
 
   spec ends = Wanted(query[0]).first_ends(found, word_starts, loss)
-  claim is_level(ends, loss, query, name, 1)
+  claim has_ends_within(ends, loss, query, name, 1)
 
   if name.size < mask_size {
     prove every at in 0..name.size {
@@ -209,7 +223,7 @@ proof fn any_earlier_end(
   count: Int,
   end: Int,
 ) {
-  require is_level(mask, loss, query, name, count), 0 <= end <= name.size < mask_size
+  require has_ends_within(mask, loss, query, name, count), 0 <= end <= name.size < mask_size
   claim agrees(
     has_bit(from_first_bit(mask), end),
     is_within(best_by(query, name, count, end), loss, query, count),
@@ -217,8 +231,8 @@ proof fn any_earlier_end(
   )
 }
 
-// The last four are the levels that the letter comes from, by what it loses.
-proof fn next_level(
+// The last four are the masks that the letter comes from, by what it loses.
+proof fn next_letter_step(
   found: u64,
   word_starts: u64,
   loss: Int,
@@ -237,17 +251,17 @@ proof fn next_level(
 
   spec letter = Wanted(query[i])
 
-  require is_level(lossless, loss, query, name, i),
-    is_level(only_word_start, loss - letter.only_word_start, query, name, i)
-  require is_level(only_adjacent, loss - letter.only_adjacent, query, name, i),
-    is_level(astray, loss - letter.astray, query, name, i)
+  require has_ends_within(lossless, loss, query, name, i),
+    has_ends_within(only_word_start, loss - letter.only_word_start, query, name, i)
+  require has_ends_within(only_adjacent, loss - letter.only_adjacent, query, name, i),
+    has_ends_within(astray, loss - letter.astray, query, name, i)
 
   spec ends = after_each(
     found
       & ((word_starts & (lossless | from_first_bit(only_word_start)))
         | (only_adjacent | from_first_bit(astray)))
   )
-  claim is_level(ends, loss, query, name, i + 1)
+  claim has_ends_within(ends, loss, query, name, i + 1)
 
   if name.size < mask_size {
     prove every at in 0..name.size {
@@ -265,7 +279,7 @@ proof fn next_level(
 }
 
 proof fn any_end(mask: u64, size: u64, loss: Int, query: [Letter], name: [Letter], count: Int) {
-  require is_level(mask, loss, query, name, count), size == min(name.size, mask_size)
+  require has_ends_within(mask, loss, query, name, count), size == min(name.size, mask_size)
   claim name.size >= mask_size
     or agrees(
       (mask & through_bit(size)) != 0,

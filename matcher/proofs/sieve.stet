@@ -44,12 +44,12 @@ spec fn Lane.has_letter(self, bit: Int, name: [Letter], at: Int) -> Bool {
   require 0 <= at < name.size
 
   own = @by_bucket[columns.bucket(name[at])]
-  marks = columns.ideograph_marks(name[at])
+  extra_columns = columns.for_ideograph(name[at])
   has_bit(own[zone_of(name.size, at)], bit)
     and (has_bit(own[columns.word_start], bit) or not name[at].starts_word())
     and has_bit(@others[adjacent_column(name, at)], bit)
     and if columns.is_ideograph(name[at]) {
-      has_bit(@others[marks[0]], bit) and has_bit(@others[marks[1]], bit)
+      has_bit(@others[extra_columns[0]], bit) and has_bit(@others[extra_columns[1]], bit)
     }
 }
 
@@ -216,16 +216,18 @@ spec fn Sieve.has_sifted(
   }
 }
 
-spec fn are_marks(marks: [Size], query: [Letter]) -> Bool {
-  every mark in marks {
-    mark < columns.other_count and any letter in query {
-      columns.is_ideograph(letter) and columns.ideograph_marks(letter).has(mark)
+spec fn are_extra_columns(extra_columns: [Size], query: [Letter]) -> Bool {
+  every column in extra_columns {
+    column < columns.other_count and any letter in query {
+      columns.is_ideograph(letter) and columns.for_ideograph(letter).has(column)
     }
   }
 }
 
-spec fn Lane.has_marks(self, bit: Int, marks: [Size], count: Int) -> Bool {
-  every at in 0..min(count, marks.size) { has_bit(@others.get(marks[at]) else 0, bit) }
+spec fn Lane.has_columns(self, bit: Int, extra_columns: [Size], count: Int) -> Bool {
+  every at in 0..min(count, extra_columns.size) {
+    has_bit(@others.get(extra_columns[at]) else 0, bit)
+  }
 }
 
 spec fn Shard.is_aimed_at(self, query: [Letter], probes: [Probe]) -> Bool {
@@ -261,19 +263,22 @@ proof fn finds_rows(
   rows: [Row],
   block: Size,
   probes: [Probe],
-  marks: [Size],
+  extra_columns: [Size],
   query: [Letter],
 ) {
   require shard.first_row + shard.blocks * rows_per_block <= rows.size,
     shard.filled.size == shard.blocks * lanes
   require shard.is_in(rows[shard.first_row..shard.first_row + shard.blocks * rows_per_block])
-  require block < shard.blocks, shard.is_aimed_at(query, probes), are_marks(marks, query)
+  require block < shard.blocks,
+    shard.is_aimed_at(query, probes),
+    are_extra_columns(extra_columns, query)
 
   spec group = shard.filled[block * lanes..(block + 1) * lanes]
   claim are_probed(rows, block, probes, query, group)
-  claim every mark in marks, k in 0..lanes {
-    shard.first_row + other_row(mark, block, shard.blocks) < rows.size
-      and rows[shard.first_row + other_row(mark, block, shard.blocks)][k] == group[k].others[mark]
+  claim every column in extra_columns, k in 0..lanes {
+    shard.first_row + other_row(column, block, shard.blocks) < rows.size
+      and rows[shard.first_row + other_row(column, block, shard.blocks)][k]
+        == group[k].others[column]
   }
 
   prove every column in 0..columns.other_count, k in 0..lanes {
@@ -445,17 +450,18 @@ proof fn match_is_kept(
   query: [Letter],
   name: [Letter],
   count: Int,
-  marks: [Size],
+  extra_columns: [Size],
 ) {
   require 0 <= bit < 64,
     lane.has(bit, name),
     0 < count <= query.size,
-    are_marks(marks, query),
+    are_extra_columns(extra_columns, query),
     query[0].follows_gap(),
     name.size > 0,
     name[0].starts_word()
   claim is_kept(
-    has_bit(lane.reached(query, count, zones - 1), bit) and lane.has_marks(bit, marks, marks.size),
+    has_bit(lane.reached(query, count, zones - 1), bit)
+      and lane.has_columns(bit, extra_columns, extra_columns.size),
     lane.loss(bit, query, count),
     query,
     name,
@@ -466,7 +472,7 @@ proof fn match_is_kept(
     match_reaches(lane, bit, query, name, count, name.size, zones - 1)
     prove every i, letter in query {
       if columns.is_ideograph(letter) {
-        every mark in columns.ideograph_marks(letter) { has_bit(lane.others[mark], bit) }
+        every column in columns.for_ideograph(letter) { has_bit(lane.others[column], bit) }
       }
     } by {
       prove lane.has_letter(bit, name, model.position_of(query, name, i))
@@ -498,18 +504,18 @@ proof fn sifts_slot(
   bit: Size,
   query: [Letter],
   count: Int,
-  marks: [Size],
+  extra_columns: [Size],
 ) {
   require shard.is_number(number, rows, order, spellings),
     is_order_of(order, spellings),
     block < shard.blocks,
     bit < block_size
-  require 0 < count <= query.size, are_marks(marks, query), query[0].follows_gap()
+  require 0 < count <= query.size, are_extra_columns(extra_columns, query), query[0].follows_gap()
 
   spec lane = shard.filled[block * lanes + bit / 64]
   spec slot = number * shard_size + block * block_size + bit
   spec is_alive = has_bit(lane.reached(query, count, zones - 1), bit % 64)
-    and lane.has_marks(bit % 64, marks, marks.size)
+    and lane.has_columns(bit % 64, extra_columns, extra_columns.size)
   claim if slot >= order.size {
     not is_alive
   } else {
@@ -527,6 +533,6 @@ proof fn sifts_slot(
       zones - 1,
     )
   } else {
-    match_is_kept(lane, bit % 64, query, spellings.at(order[slot]).letters, count, marks)
+    match_is_kept(lane, bit % 64, query, spellings.at(order[slot]).letters, count, extra_columns)
   }
 }
