@@ -14,7 +14,7 @@ import ./query { Query }
 import ./screening { Prospect, Screen }
 import ./shortlist { Bar, Candidate, Fit, Shortlist, goes_on }
 import ./sieve { Sieve }
-import ./spellings { Owner, Spellings, places_rise }
+import ./spellings { Spellings }
 import ./starts { Starts, leader_count }
 import ./survivors { Survivors, largest_loss }
 

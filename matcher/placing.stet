@@ -13,7 +13,7 @@ import ./letters { Letter, fold_into }
 import ./model { best_at, best_by, best_score, is_same, no_score }
 import ./query { Query }
 import ./scoring { Scorer, points }
-import ./spellings { Spellings, Tags, mask_size, is_listed, tag_of, tags_tell_apart }
+import ./spellings { Spellings, mask_size, tag_of, tags_tell_apart }
 
 // `path` has a bit for where each letter so far has landed.
 data Way { score: Int = 0, path: u64 = 0, positions: ProofOnly<List<Size>> = proof_only([]) }

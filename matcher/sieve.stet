@@ -411,7 +411,7 @@ inline fn Sieve.sift_block(
 
   if lanes_where(k => alive[k] != 0) != 0 {
     survivors.add(first_slot, alive, @losses(block, probes, query, proof_only(group)))
-  } else {}
+  }
 }
 
 inline fn Shard.blocks_with_all(self, query: [Letter]) -> u64 {

@@ -19,7 +19,9 @@ fn Sample.kept(self, typed: Str, slack: Size = 1000, cutoff: Size? = none) -> Li
   var survivors = @sieve.sift(letters_of(typed), proof_only(@spellings))
   var numbers = List<Int>()
   var batch = List<Size>()
-  while survivors.next_batch(@sieve.order, slack, cutoff, edit batch) {
+
+  // As in a search, the slack that's asked for goes no further than the last band.
+  while survivors.next_batch(@sieve.order, min(slack, largest_loss), cutoff, edit batch) {
     for spelling in batch {
       numbers.push(@addresses.partition_point(address => address < spelling))
     }

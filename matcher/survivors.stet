@@ -374,7 +374,7 @@ inline fn Block.hand_out(edit self, slack: Size) -> (Row, Row) {
       row_has(equal, bit) == (row_has(@waiting, bit) and compared(@digits, bit, slack, n) == 0)
     }
 
-    allowed = spread_bit(min(slack, largest_loss), n)
+    allowed = spread_bit(slack, n)
     spec (was_within, was_equal) = (within, equal)
     for k in 0..lanes {
       within[k] = (~@digits[n][k] & (allowed | within[k])) | (allowed & within[k])

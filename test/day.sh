@@ -1,8 +1,7 @@
 #!/bin/sh
-# Runs the whole of a busy kiosk's day through the built benchmark, on several cores and on one. The
-# checksum is what the untuned package gave, in the commit that added this benchmark, once it too
-# read й as и. Reading small kana as large ones then changed it, to what the package before that
-# change gives when the benchmark writes every kana large.
+# Runs the whole of a busy kiosk's day through the built benchmark, on several cores and on one, and
+# then shorter days with slips and with featured places. A checksum covers every hit, so one that
+# differs means that some answer has changed.
 set -eu
 cd "$(dirname "$0")/.."
 stet build bench/main.stet -o tmp/day >/dev/null
