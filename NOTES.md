@@ -63,8 +63,6 @@ What's typed and the directory's texts are read alike.
 
 ### Searches and hits
 - A directory has no limit on its size.
-- All of the typed letters have to be in one name, alias, code or flight number. A search that
-  forgives may leave one out, but there's no allowance for words in another order.
 - A place's best match may be a near one, though it has an ordinary one too. If several of its texts
   match equally well, the hit shows the first, in the directory's own spelling: its name, then its
   aliases, codes and flights. A near hit leaves out the last letter that gives that text that score.

@@ -1,14 +1,18 @@
 # typeahead
-Finds destinations, airlines and shops from a few scattered letters, and says which letters matched.
-"sfran" finds **S**an **Fran**cisco. Case, accents and punctuation are ignored, and a place can have
-aliases in any language. Many letters can be typed in a plain form, such as th for þ, よ for ょ and ه
-for ة. Others have two correct spellings that are read alike, such as Armenian's և and եվ, or the older
-and newer forms of Malayalam's ൻ. NOTES.md has those rules. A search can also forgive one slip of the
-finger, and lift featured places to the top. It needs no permissions.
+This Stet package powers the search box of an airport kiosk. You give it a directory of destinations,
+airlines and shops. As a traveler types a few scattered letters, it returns a short ranked list of places,
+and says which letters to highlight. For example, "sfran" finds **S**an **Fran**cisco.
 
-## Using it
-Add it to your program with `stet add PATH/TO/THIS/FOLDER kiosk/typeahead`. Build a `Directory` once,
-and search it at each keystroke.
+A search ignores case, accents and punctuation, and a place can have aliases in any language. Many letters
+can be typed in a plainer form, such as th for þ, and NOTES.md lists them. A search can also forgive one
+slip of the finger, and lift featured places to the top. The package needs no permissions.
+
+## Building a directory and searching it
+In your program's folder, add the package with `stet add PATH/TO/THIS/FOLDER kiosk/typeahead`. Then build
+a `Directory` once from a list of entries, and search it at each keystroke. Each entry needs an id of your
+choosing, a kind and a name. It may also have aliases, codes and flight numbers.
+
+Save this as src/main.stet, and run it with `stet run src/main.stet`.
 
 ```stet
 import kiosk/typeahead { Directory, Entry }
@@ -35,6 +39,7 @@ fn main() {
   }
 }
 ```
+It prints each hit's name, and then the text that matched, with its highlights in brackets.
 ```text
 San Francisco: [S]an [Fran]cisco
 Munich: [Münch]en
@@ -45,20 +50,36 @@ San Francisco: [San] [Fran]c[isco]
   leaving out the s at byte 8
 ```
 
-| Call | What it does |
-|-|-|
-| `Directory(entries)` | Indexes the entries. It fails if two have the same id, or one has no letter or digit to find it by. To change a directory, build a new one. |
-| `directory.search(typed, limit: 8)` | Returns the best hits. Each has the place's `id`, `kind` and `name`, the text that `matched`, and its `highlights` as spans of bytes. |
-| `directory.search(typed, forgive_slip: true)` | Lists near matches too. Such a hit's `left_out` is the span of `typed` to strike through, which is a whole character. Any other hit's is none. |
-| `hit.marked(open, close)` | Returns the matched text with marks around its highlights. It escapes nothing. |
+- `Directory(entries)` indexes the entries. It fails if two have the same id, or if one has no letter or
+  digit to find it by. To change a directory, build a new one.
+- `directory.search(typed, limit: 8)` returns the best hits. Each has the place's `id`, `kind` and `name`,
+  the text that `matched`, and its `highlights` as spans of bytes.
+- `directory.search(typed, forgive_slip: true)` lists near matches too. Such a hit's `left_out` is the
+  span of `typed` to strike through, which is a whole character. For any other hit, it's none.
+- `hit.marked(open, close)` returns the matched text with marks around its highlights. It escapes
+  nothing, so build HTML from `highlights` instead.
 
 The demo searches a small terminal's directory, and forgives slips:
 
     stet build demo/main.stet -o tmp/demo && tmp/demo sfran fra ua90 東京 frankfrut
 
+## Limits, and what to do about them
+- **A flight is one bare number.** "UA 901 / LH 90" and "easyJet U2 812" are misread. List each number by
+  itself and with only its airline's code, as in `flights: ["UA 901", "LH 90", "U2 812"]`.
+- **A train needs its space,** since G105 is read as airline G1's flight 05. List it as "G 105", which a
+  traveler can still type without the space.
+- **Some ways of typing a letter don't match it.** Those are ٱ typed as ا, Urdu's ہ typed as ه, Thai's แ
+  typed as เ twice, қ typed as к, and ue, oe or aa typed for ü, ö or å. Give the place an alias that's
+  spelled the way that it's typed, such as "Koeln" for Köln.
+- **ʹ, ʺ and ʽ are letters,** though they look like apostrophes. A name that has one may need an alias
+  without it, such as "Lviv" for Lʹviv. So may a name that travelers type with one.
+- **Typed words must be in order and in one text.** "heathrow london" doesn't find London Heathrow, and
+  "new york jfk" doesn't find New York by its name and its code together. Add "Heathrow London" or
+  "New York JFK" as an alias.
+
 ## Ranking
 A name, alias, code or flight number matches if it has the typed letters in order. A place is ranked
-by its best match. First comes the hit's `fit`, from best to worst:
+by its best match. Hits are first ordered by their `fit`, which is one of these, from best to worst:
 
 1. All of a destination's code or of a flight number
 2. A flight number with other leading zeros, such as UA0901 for UA 901
@@ -66,7 +87,8 @@ by its best match. First comes the hit's `fit`, from best to worst:
 4. All of a name or an alias
 5. Part of any of those
 
-Next comes its `score`, and then the directory's order. The letters are placed to score most:
+Hits with the same fit are ordered by their `score`, and then as the directory lists them. The typed
+letters are placed where they earn the most points:
 
 | A typed letter that lands | Points |
 |-|-|
@@ -92,7 +114,8 @@ match, or its own codes and flights don't lift it.
   hit with fit 3, 4 or 5 above, but one with fit 1 or 2 only if it has that fit too.
 - Lifted places keep their usual order among themselves, and so do the rest.
 - A lifted place counts toward the limit, and is lifted even if it wouldn't have made the list.
-- Its hit is the one that it would have had anyway, with the same text, highlights, fit and score.
+- Its hit is the one that it would have had anyway, with the same text, highlights, fit and score. So it
+  may show another text than the one that lifted it, such as its code, or be a near match.
 
 ## Speed
 A search goes through these stages, which are in matcher/:
@@ -104,7 +127,7 @@ A search goes through these stages, which are in matcher/:
 3. **Masks** (screening.stet). For the survivors, likeliest first, SIMD comparisons build masks of each
    letter's positions and of word starts, and score eight texts at once. That ends when no survivor
    could make the list.
-4. **Highlights** (placing.stet), for just the hits.
+4. **Highlights** (placing.stet). These are only worked out for the hits.
 
 A search that forgives then repeats stages 2 and 3 for each letter that it could leave out, unless the
 list is already full of better matches. It needs nothing more in the directory.
@@ -140,16 +163,15 @@ shortcut, which doubles the time. These are much slower than usual:
   word that most of them start with, as in "aero p", takes 6 to 35 ms.
 
 ## What's proved and what's tested
-The claims are on `Directory.new`, `Directory.search` and the three `pub proof fn`s after it, in
-typeahead.stet. matcher/model.stet says what a match scores, and matcher/proofs/ has the lemmas.
+The compiler proves some of the package's promises for every input, and the others are only tested. The
+claims are in typeahead.stet, on `Directory.new`, `Directory.search` and the three `pub proof fn`s after
+them. directory/terms.stet defines their terms, matcher/model.stet says what a match scores, and
+matcher/proofs/ has the lemmas.
 
 The proofs start after a text has been read as letters. That reading is only tested, so a mistake there
-can still lose a place or misplace a highlight. One is known: the wasla on Arabic's ٱ (U+0671) isn't
-ignored as its other marks are, so "الرياض" doesn't find a name that's written ٱلرِّيَاض. Give such a
-place an alias with a plain ا. The other bugs in REVIEWS.md are fixed, though its questions about
-look-alike letters and odd flight numbers still stand.
+could still lose a place or misplace a highlight.
 
-Proved, for any directory, typed text and limit, and forgiving or not:
+These are proved for any directory, typed text and limit, whether or not the search forgives:
 - **The list is the one that plainly scoring every entry gives.** A place that matches is listed under
   its best match, with the fit and score that it earns, unless the list is full of places that come
   before it. Apart from lifting, hits are in order of fit, score, ordinary before near, and then the
@@ -174,7 +196,7 @@ Proved, for any directory, typed text and limit, and forgiving or not:
   and loops, since its count includes those that this proof rules out.
 - **A directory is only refused** if two entries share an id, or one has nothing to find it by.
 
-Only tested:
+These are only tested:
 - **Reading text:** that case and accents are ignored, which characters are letters or digits, which
   have a plain form (such as よ for ょ), where words start, and which bytes each letter came from. The
   tests go through the marks, punctuation, digits and most letters up to U+1FFFF, and every emoji and
@@ -194,6 +216,7 @@ In those last two, any index or sum that isn't proved safe is checked at run tim
 The main tests compare whole hits with a plain version that shares no code with the package, and reads
 text by its own short list of characters (tests/plain.tests and tests/plain_reading.tests). They use
 generated directories in many scripts (tests/rules.tests), and the benchmark's kind with up to 2,100
-places (tests/kiosk.tests), with and without forgiving and featuring. tests/slips.tests has examples of
-near matches, and tests/featured.tests of lifting. test/day.sh checks the built benchmark's answers on
-one core and on four, 2,000 forgiving searches of its 10,000 places, and 3,000 with 50 of them featured.
+places (tests/kiosk.tests), with and without forgiving and featuring. There are examples of ranking in
+typeahead.tests, and of reading text, flights, slips and featuring in tests/. test/day.sh checks the built
+benchmark's answers on one core and on four, 2,000 forgiving searches of its 10,000 places, and 3,000
+with 50 of them featured.
