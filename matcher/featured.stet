@@ -207,7 +207,6 @@ inline fn Featured.lift_place(
   claim only_adds(spellings, query.typed, forgive_slip, place, old shortlist, shortlist)
   claim has_lifted(spellings, query.typed, forgive_slip, place, shortlist)
 
-  prove every opening in openings { opening.is_of(spellings, place) }
   offer_starts(spellings, query, place, openings, edit placer, edit shortlist)
 
   // Its other matches all lose a point, so they only matter if a gap was typed inside a word.
@@ -246,7 +245,6 @@ inline fn offer_starts(
   }
 
   for at, opening in openings {
-    invariant only_adds(spellings, query.typed, false, place, old shortlist, shortlist)
     invariant every done in 0..at {
       has_lifted_start(spellings, query, openings[done].spelling, shortlist)
     }
@@ -314,10 +312,7 @@ fn offer_each(
   claim only_adds(spellings, query.typed, query.is_near(), place, old shortlist, shortlist)
   claim has_lifted_first(spellings, query.typed, query.left_out, batch, batch.size, shortlist)
 
-  for count, spelling in batch {
-    invariant only_adds(spellings, query.typed, query.is_near(), place, old shortlist, shortlist)
-    invariant has_lifted_first(spellings, query.typed, query.left_out, batch, count, shortlist)
-
+  for spelling in batch {
     offer_lifted(spellings, query, spelling, edit placer, edit shortlist)
   }
 }

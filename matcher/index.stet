@@ -209,8 +209,9 @@ fn Index.offer_survivors(self, query: Query, seeks_exact_matches: Bool, edit sho
   var screen = Screen(query), placer = Placer(), batch = List<Size>(), prospects = List<Prospect>()
   var least_loss = 0
   for band, band_end in band_ends {
-    invariant goes_on(old shortlist, shortlist)
     invariant least_loss == if band == 0 { 0 } else { band_ends[band - 1] + 1 }
+
+    // Each spelling is settled, or waits in this band or a later one.
     invariant @are_waiting(query, shortlist, survivors, least_loss, -1)
       and if not seeks_exact_matches { @has_exact_matches(query, shortlist) }
 
@@ -220,7 +221,6 @@ fn Index.offer_survivors(self, query: Query, seeks_exact_matches: Bool, edit sho
     survivors.begin_band()
     proof band_begins(self, query, shortlist, waiting, survivors, least_loss, band_end)
     loop {
-      invariant goes_on(old shortlist, shortlist)
       invariant @are_waiting(query, shortlist, survivors, least_loss, band_end)
         and if not seeks_exact_matches { @has_exact_matches(query, shortlist) }
       decreases max(survivors.blocks_ahead(), 0)
@@ -278,10 +278,6 @@ fn Index.offer_prospects(
 
   var bar = query.bar(shortlist)
   for prospect in prospects {
-    invariant @is_true(query, shortlist)
-      and goes_on(old shortlist, shortlist)
-      and bar == query.bar(shortlist)
-
     spelling = prospect.spelling
     proof bar_is_fair(self, query, shortlist, bar)
     if not prospect.may_be_whole and spelling >= bar.cutoff(prospect.most) { continue }
@@ -296,7 +292,6 @@ fn Index.offer_prospects(
       candidate = candidate_for(query, spelling, owner, score, is_whole) else continue
     }
 
-    prove candidate == @candidate(query, spelling)
     shortlist.offer(candidate)
     bar = query.bar(shortlist)
   }

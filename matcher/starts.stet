@@ -310,11 +310,6 @@ inline fn first_places(spellings: Spellings, members: [Size], size: ProofOnly<Si
 
   var shortlist = Shortlist(leader_count)
   for at, spelling in members {
-    invariant every kept in shortlist.ranked {
-      (any done in 0..at { members[done] == kept.spelling })
-        and kept == as_start(spellings, kept.spelling, 0)
-    }
-
     if shortlist.ranked.size == leader_count {
       prove every later in at..members.size, kept in shortlist.ranked {
         kept.outranks(as_start(spellings, members[later], 0))

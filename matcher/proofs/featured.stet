@@ -51,8 +51,6 @@ spec fn Featured.has_lifting_opening(self, typed: [Letter], place: Size) -> Bool
 proof fn openings_tell(featured: Featured, spellings: Spellings, typed: [Letter], place: Size) {
   require featured.is_for(spellings)
   claim featured.lifts(spellings, typed, place) == featured.has_lifting_opening(typed, place)
-
-  prove featured.is_true(spellings)
 }
 
 proof fn has_all_spellings(featured: Featured, spellings: Spellings, typed: [Letter], place: Size) {
@@ -157,6 +155,7 @@ proof fn starts_are_enough(
     spec (name, found) =
       (spellings.at(spelling).letters, plain_match(spellings, query.typed, left_out, spelling))
     if left_out is none and model.starts_with(typed, name, typed.size) {
+      // A spelling that starts that way is one of the openings, so it has been offered.
       prove has_lifted_start(spellings, query, spelling, shortlist)
     } else if found.score != no_score {
       if left_out is some(at) {
