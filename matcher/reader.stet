@@ -2,7 +2,6 @@
 // start. characters.stet says what each character means. This reads any text, but slowly, so
 // letters.stet only falls back on it.
 
-import arrays
 import text_search { Span }
 import unicode
 import ./characters { Meaning, Shape, ascii_meanings, letter_after }
@@ -73,8 +72,8 @@ table boundary_between(before: Shape, after: Shape) -> Boundary {
 }
 
 // Looking one up is quicker than working it out.
-const boundaries =
-  arrays.map(Shape.all, before => arrays.map(Shape.all, after => boundary_between(before, after)))
+const boundaries: List<Boundary> =
+  Shape.all.flat_map(before => Shape.all.map(after => boundary_between(before, after)))
 
 // All that the next letter's reading depends on. `char` is the last letter, gap or apostrophe.
 pub data Previous { shape: Shape, char: Char }
@@ -83,7 +82,7 @@ pub data Previous { shape: Shape, char: Char }
 pub const after_gap = Previous { shape: :blank, char: ' ' }
 
 pub inline fn Previous.boundary_before(self, next: Shape) -> Boundary {
-  boundaries[Int(@shape)][Int(next)]
+  boundaries[Int(@shape) * Shape.all.size + Int(next)]
 }
 
 // Only a capital starts a word after an apostrophe, so "O'Hare" has two words and "Peet's" has one.
