@@ -177,20 +177,16 @@ inline fn step_at(bytes: [u8], at: Size, previous: Previous) -> Step? {
     }
   }
 
-  if 0x3400 <= code <= 0x4dbf or 0x4e00 <= code <= 0x9fff {
-    return letter_step(end, previous, char_at(code), :ideograph)
+  if code >= first_syllable {
+    return if code < first_syllable + syllables {
+      syllable_step(end, previous, code - first_syllable)
+    } else {
+      none
+    }
   }
 
-  if not (first_syllable <= code < first_syllable + syllables) { return none }
-  initial = char_at(first_initial + (code - first_syllable) / endings)
-  Step {
-    end,
-    previous: Previous { shape: :small, char: initial },
-    content: :syllable(
-      Letter(initial, previous.boundary_before(:small)),
-      (code - first_syllable) % endings,
-    ),
-  }
+  is_ideograph = 0x4e00 <= code <= 0x9fff or 0x3400 <= code <= 0x4dbf
+  if is_ideograph { letter_step(end, previous, char_at(code), :ideograph) } else { none }
 }
 
 // Returns a character of up to three bytes, and where it ends.
@@ -208,4 +204,13 @@ inline fn decode(bytes: [u8], at: Size) -> (Size, Size)? {
 inline fn letter_step(end: Size, previous: Previous, folded: Char, shape: Shape) -> Step {
   letter = Letter(folded, previous.boundary_before(shape))
   Step { end, previous: Previous { shape, char: folded }, content: :letter(letter) }
+}
+
+inline fn syllable_step(end: Size, previous: Previous, syllable: Size) -> Step {
+  initial = char_at(first_initial + syllable / endings)
+  Step {
+    end,
+    previous: Previous { shape: :small, char: initial },
+    content: :syllable(Letter(initial, previous.boundary_before(:small)), syllable % endings),
+  }
 }
